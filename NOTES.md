@@ -1,0 +1,14 @@
+# Notes
+
+## Open questions
+- **How do readings that use different tokens compare?** SPEC.md only orders those that use the same ones. Here every reading with matches outranks every reading without. If no chair is purple, "purple chair" is first read as chairs or as purple things, with the other word left over, and only then as purple chairs, with a count of 0.
+- **Are there values that aren't required?** SPEC.md speaks of "required values", and of no other kind. Here a filter requires all of its values, and "or" and "not" are words like any other.
+- **When are two values the same?** Here, when they differ only in case, in spaces at their ends or in how an accent is encoded. A caller who runs a filter in a store of their own has to compare that way to get the same count.
+
+## Rules that must always hold
+1. Every word that I typed is used exactly once in a reading, or is listed as left over.
+2. No reading asks for two values of a field that can only hold one.
+3. A reading's count is exactly the number of my records that match its filter.
+4. A reading that finds something always comes before one that uses the same words and finds nothing.
+5. A reading only asks for values that are in my records, and that the words it points to really spell, give or take a small slip.
+6. No better reading is left out, unless I'm told that the search was cut short.

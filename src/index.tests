@@ -1,0 +1,18 @@
+type FewValues = Size where it < 4
+
+test "it finds what a scan of every record does" (rows: [List<FewValues>], wanted: [FewValues]) {
+  var index = Index.new(), expected = List<RecordId>()
+  for record, row in rows {
+    expect index.add(row.map(value => ValueId(value))) == record
+    if wanted.all(value => row.has(value)) { expected.push(record) }
+  }
+
+  expect index.holding_all(wanted.map(value => ValueId(value))) == expected
+}
+
+test "a record is found at any distance along a long list" {
+  evens = List.filled_by(70, at => RecordId(2 * at))
+  for record in 0..150 {
+    expect intersection([record], evens).size == Int(record % 2 == 0 and record < 140)
+  }
+}

@@ -1,0 +1,93 @@
+// The fields of a catalog, and a number for each value that they've held.
+
+import unicode
+
+import ./index { ValueId }
+
+// Whether a record may hold just one value of a field, or any number.
+pub type Cardinality = single | multiple
+
+pub data Field { name: Text, cardinality: Cardinality }
+
+// Declares a field that holds at most one value in each record, such as a maker.
+pub fn Field.single(name: Str) -> Field { Field { name, cardinality: :single } }
+
+// Declares a field that may hold several values in one record, such as its materials.
+pub fn Field.multiple(name: Str) -> Field { Field { name, cardinality: :multiple } }
+
+// Requires a record to hold this value in this field.
+pub data Condition { field: Text, value: Text }
+
+pub Condition is Shown {
+  fn text(self) -> Text { "{@field}={@value}" }
+}
+
+// Each case holds the name of the field.
+pub type Error = duplicate_field(Text) | unknown_field(Text) | several_values(Text)
+
+pub Error is Shown {
+  fn text(self) -> Text {
+    match self {
+      :duplicate_field(name) => "the field \"{name}\" is declared twice"
+      :unknown_field(name) => "the catalog has no field called \"{name}\""
+      :several_values(name) => "a record has two values for the single-valued field \"{name}\""
+    }
+  }
+}
+
+// A position in the list of fields.
+type FieldId = Size
+
+// Two values are the same exactly when their keys are equal.
+type ValueKey { field: FieldId, name_key: Text }
+
+// The text is that of the first record to hold the value.
+type Value { field: FieldId, text: Text }
+
+pub type Schema { fields: List<Field>, values: List<Value>, ids: Map<ValueKey, ValueId> }
+
+pub fn Schema.new(fields: [Field]) -> Schema {
+  for at, field in fields {
+    if fields[..at].any(earlier => earlier.name == field.name) {
+      fail Error.duplicate_field(field.name)
+    }
+  }
+
+  Schema { fields, values: [], ids: Map() }
+}
+
+// Returns the number of each of a record's values, and gives a number to any that's new.
+pub fn Schema.learn(edit self, record: [(Str, Str)]) -> List<ValueId> {
+  keys = record.map(((field, text)) => @key_of(field, text))
+  @check_cardinality(keys)
+
+  var ids = List<ValueId>()
+  for at, key in keys {
+    id = @ids.get_or_insert(key, @values.size)
+    if id == @values.size { @values.push(Value { field: key.field, text: record[at].1 }) }
+    ids.push(id)
+  }
+
+  ids
+}
+
+// Returns the number of a condition's value, or none if no record has held it.
+pub fn Schema.find(self, condition: Condition) -> ValueId? {
+  @ids.get(@key_of(condition.field, condition.value))
+}
+
+fn Schema.key_of(self, field_name: Str, text: Str) -> ValueKey {
+  field =
+    @fields.find_where(each => each.name == field_name) else fail Error.unknown_field(field_name)
+  ValueKey { field, name_key: unicode.name_key(text) }
+}
+
+fn Schema.check_cardinality(self, keys: [ValueKey]) {
+  for key in keys {
+    field = @fields[key.field]
+    if field.cardinality is :single
+        and keys.any(other => other.field == key.field and other != key) {
+      fail Error.several_values(field.name)
+    }
+  }
+}

@@ -1,0 +1,25 @@
+import ./tokens { words_of }
+
+// Describes each mention as the query's words and the value that they stand for.
+fn found(values: [Str], query: Str) -> List<Text> {
+  var phrases = Phrases.new()
+  for id, value in values { phrases.learn(id, words_of(value)) }
+  words = words_of(query)
+  var lines = List<Text>()
+  for mentions in phrases.mentions(words) {
+    for mention in mentions {
+      lines.push("{words[mention.first..mention.end].join(" ")}: {values[mention.value]}")
+    }
+  }
+
+  lines.sorted()
+}
+
+expect found([], "chair") == []
+expect found(["Chair", "--", ""], "a chair -- now") == ["chair: Chair"]
+expect found(["Red"], "red red") == ["red: Red", "red: Red"]
+
+test "mentions may overlap" {
+  expect found(["Orange", "Orange County", "County"], "orange county")
+    == ["county: County", "orange county: Orange County", "orange: Orange"]
+}

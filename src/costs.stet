@@ -1,0 +1,41 @@
+// What makes one reading worse than another. A reading's cost is the sum of these.
+
+import ./phrases { Mention }
+
+// The most that rarity can add to a reading that has matches.
+const rarity_scale = 1000
+
+// This makes one long phrase cheaper than several short ones.
+const span_cost = 100
+
+// This is above any other cost of a word, so that a reading uses every word that it can.
+pub const leftover_cost = 3000
+
+// How much of a filter's likelihood is judged from its values' separate frequencies. The rest comes
+// from how often they occur together.
+const independent_weight = 0.1
+
+pub fn mention_cost(_mention: Mention) -> Int { span_cost }
+
+// Returns how surprising it would be for someone to want these values together. Each frequency is
+// the number of records that hold one value, and `match_count` is the number that hold them all.
+//
+// The search relies on this never falling when a value is added to a filter.
+pub fn rarity_cost(frequencies: [Size], match_count: Size, record_count: Size) -> Int {
+  if frequencies.is_empty() { return 0 }
+  total = F64(record_count)
+
+  // A product of many small shares would round to 0, so their logarithms are added.
+  var log_independent = independent_weight.ln()
+  for frequency in frequencies { log_independent += (F64(frequency) / total).ln() }
+  together = (1.0 - independent_weight) * F64(match_count) / total
+  log_likelihood = if match_count == 0 {
+    log_independent
+  } else {
+    (together + log_independent.exp()).ln()
+  }
+
+  // Half a record is the unit, so that the costs keep their balance in a catalog of any size.
+  surprise = log_likelihood / (0.5 / total).ln()
+  (surprise * F64(rarity_scale)).round().to_int() else panic("every value is held by some record")
+}

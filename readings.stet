@@ -2,26 +2,57 @@
 
 pub module
 
-import ./src/index { Index, ValueId }
+import ./src/index { Index }
+import ./src/phrases { Phrases }
+import ./src/reading
 import ./src/schema { Schema }
+import ./src/search
+import ./src/tokens { fold, tokenize, words_of }
 
 pub type Cardinality = schema.Cardinality
 pub type Condition = schema.Condition
 pub type Error = schema.Error
 pub type Field = schema.Field
+pub type Reading = reading.Reading
+pub type Span = reading.Span
+pub type Token = tokens.Token
+
+pub type Limit = Size where it >= 1
+
+pub data Interpretation {
+  tokens: List<Token>,
+  readings: List<Reading>,  // The best comes first. There's always at least one.
+}
 
 // What has been learned from some records. They're numbered from 0, in the order they were added.
-pub type Catalog { schema: Schema, index: Index }
+pub type Catalog { schema: Schema, index: Index, phrases: Phrases }
 
 // Returns a catalog with no records. It fails if two fields have the same name.
 pub fn Catalog.new(fields: [Field]) -> Catalog fails Error {
-  Catalog { schema: Schema.new(fields), index: Index.new() }
+  Catalog { schema: Schema.new(fields), index: Index.new(), phrases: Phrases.new() }
 }
 
 // Learns a record from its (field, value) pairs, and returns its number. A record may leave out any
 // field, and repeat a multi-valued one. A record that's refused changes nothing.
 pub fn Catalog.add(edit self, record: [(Str, Str)]) -> ignorable Size fails Error {
-  @index.add(@schema.learn(record))
+  first_new = @schema.value_count()
+  values = @schema.learn(record)
+  for value in first_new..@schema.value_count() {
+    @phrases.learn(value, words_of(@schema.condition(value).value))
+  }
+
+  @index.add(values)
+}
+
+// Returns the best readings of a query, each with a different filter. Those with matches come
+// first. If no word is recognized, the only reading has an empty filter and leaves every token
+// over.
+pub fn Catalog.interpret(self, query: Str, max_readings: Limit = 10) -> Interpretation {
+  typed = tokenize(query)
+  mentions = @phrases.mentions(typed.map(token => fold(token.text)))
+  drafts = search.best_drafts(@schema, @index, mentions, max_readings)
+  readings = drafts.map(draft => reading.describe(draft, typed, @schema))
+  Interpretation { tokens: typed, readings }
 }
 
 pub fn Catalog.record_count(self) -> Size { @index.record_count }

@@ -62,3 +62,65 @@ test "a record that doesn't fit the fields is refused, and takes no number" {
   expect catalog.record_count() == 7
   expect catalog.matching(filter_of([("color", "Teal")])) == [5]
 }
+
+// Describes each reading by its filter, its leftover words and its count.
+fn summaries(catalog: Catalog, query: Str, max_readings: Limit = 10) -> List<Text> {
+  answer = catalog.interpret(query, max_readings)
+  answer.readings.map(found => {
+    conditions = found.filter.map(condition => "{condition}")
+    leftovers = found.leftovers.map(position => "?{answer.tokens[position].text}")
+    "{(conditions + leftovers).join(", ")}: {found.match_count}"
+  })
+}
+
+test "orange county chair may mean a place, a color or a maker" {
+  found = summaries(shop(), "orange county chair", 100)
+  expect found[0] == "place=Orange County, kind=Chair: 2"
+  expect found[1] == "color=Orange, maker=County, kind=Chair: 1"
+  expect found.last() == "maker=Orange County, kind=Chair: 0"
+}
+
+test "the other words decide which field a phrase belongs to" {
+  expect summaries(shop(), "orange county table", 1) == ["maker=Orange County, kind=Table: 1"]
+  expect summaries(shop(), "orange county", 2)
+    == ["place=Orange County: 2", "maker=Orange County: 1"]
+}
+
+test "a reading points back at the query" {
+  answer = shop().interpret("très cheap SAO-paulo oak!")
+  best = answer.readings[0]
+  expect best.filter == filter_of([("place", "São Paulo"), ("material", "Oak")])
+  expect best.spans.map(span => span.condition) == best.filter
+  expect best.spans.map(span => (span.first_token, span.end_token)) == [(2, 4), (4, 5)]
+  expect best.spans.map(span => (span.start, span.end)) == [(12, 21), (22, 25)]
+  expect best.leftovers == [0, 1]
+}
+
+test "only a multi-valued field takes two values" {
+  expect summaries(shop(), "red black") == ["color=Black, ?red: 2", "color=Red, ?black: 1"]
+  expect summaries(shop(), "steel oak", 1) == ["material=Steel, material=Oak: 1"]
+}
+
+test "a value that's typed twice is required once" {
+  expect summaries(shop(), "red red") == ["color=Red: 1"]
+  expect shop().interpret("red red").readings[0].spans.size == 2
+}
+
+test "a reading without matches follows those that leave a word over" {
+  expect summaries(shop(), "purple chair")
+    == ["kind=Chair, ?purple: 3", "color=Purple, ?chair: 1", "color=Purple, kind=Chair: 0"]
+}
+
+test "a query with no known word has one reading, which filters nothing" {
+  expect summaries(shop(), "something nice") == ["?something, ?nice: 5"]
+  expect summaries(shop(), "") == [": 5"]
+  expect summaries(Catalog.new([]), "chair") == ["?chair: 0"]
+}
+
+test "a record counts as soon as it's added, and one that's refused never does" {
+  var catalog = shop()
+  expect catalog.add([("kind", "Lamp"), ("kind", "Rug")]) fails :several_values("kind")
+  expect summaries(catalog, "lamp") == ["?lamp: 5"]
+  catalog.add([("kind", "LAMP")])
+  expect summaries(catalog, "lamp") == ["kind=LAMP: 1"]
+}

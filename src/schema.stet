@@ -76,6 +76,19 @@ pub fn Schema.find(self, condition: Condition) -> ValueId? {
   @ids.get(@key_of(condition.field, condition.value))
 }
 
+pub fn Schema.value_count(self) -> Size { @values.size }
+
+pub fn Schema.condition(self, value: ValueId) -> Condition {
+  Condition { field: @fields[@values[value].field].name, value: @values[value].text }
+}
+
+// Returns whether a filter that requires `values` may require `added` too.
+pub fn Schema.can_join(self, values: [ValueId], added: ValueId) -> Bool {
+  field = @values[added].field
+  @fields[field].cardinality is :multiple
+    or values.all(value => value == added or @values[value].field != field)
+}
+
 fn Schema.key_of(self, field_name: Str, text: Str) -> ValueKey {
   field =
     @fields.find_where(each => each.name == field_name) else fail Error.unknown_field(field_name)

@@ -1,0 +1,129 @@
+// Finds the best ways to divide a query among the values that it mentions.
+//
+// This is an A* search from the first token to the last. A draft never improves as it's extended:
+// it can only lose matches, and its cost already counts the least that the remaining tokens could
+// add. So finished drafts leave the queue in their final order.
+
+import ./costs
+import ./index { Index, RecordId, ValueId, intersection }
+import ./phrases { Mention }
+import ./schema { Schema }
+
+// Some values in ascending order, and the records that hold them all. With no values that would be
+// every record, so they aren't listed.
+pub data Selection { values: List<ValueId>, records: List<RecordId> }
+
+// A reading of the tokens before `position`. Those that no mention covers are left over.
+pub data Draft {
+  position: Size,
+  mentions: List<Mention>,
+  selection: Frozen<Selection>,
+  match_count: Size,
+  fit_cost: Int,  // What the mentions and leftovers so far have cost.
+  rarity_cost: Int,
+  cost: Int,  // Those two, and the least that the remaining tokens could cost.
+}
+
+// Returns up to `limit` readings, best first. Each is the best of those that have its values.
+// `mentions` has, for each token, the mentions that start there.
+pub fn best_drafts(
+  schema: Schema,
+  index: Index,
+  mentions: [List<Mention>],
+  limit: Size,
+) -> List<Draft> {
+  least_costs = least_remaining_costs(mentions)
+  is_unrecognized = mentions.all(starting => starting.is_empty())
+  var queue = Heap<Draft>(), finished = List<Draft>()
+  var visited = List.filled(mentions.size + 1, Set<List<ValueId>>())
+  queue.push(Draft.blank(index, least_costs), outranks)
+  while finished.size < limit and queue.pop(outranks) is some(draft) {
+    // An earlier draft that got here with the same values was at least as good.
+    if not visited[draft.position].add(draft.selection.values) { continue }
+
+    if draft.position == mentions.size {
+      if is_unrecognized or not draft.selection.values.is_empty() { finished.push(draft) }
+      continue
+    }
+
+    queue.push(draft.with_leftover(least_costs), outranks)
+    for mention in mentions[draft.position] {
+      if schema.can_join(draft.selection.values, mention.value) {
+        queue.push(draft.with_mention(mention, index, least_costs), outranks)
+      }
+    }
+  }
+
+  finished
+}
+
+// Having matches comes before any cost. A tie goes to the draft that's nearer the end, so that the
+// search finishes one before it starts on its equals, and then to the values learned first.
+fn outranks(a: Draft, b: Draft) -> Bool {
+  if (a.match_count > 0) != (b.match_count > 0) { return a.match_count > 0 }
+  if a.cost != b.cost { return a.cost < b.cost }
+  if a.position != b.position { return a.position > b.position }
+  a.selection.values < b.selection.values
+}
+
+// Returns the least that the tokens from each position on could cost, if no values clashed.
+fn least_remaining_costs(mentions: [List<Mention>]) -> List<Int> {
+  var least = List.filled(mentions.size + 1, 0)
+  for position in reverse 0..mentions.size {
+    least[position] = costs.leftover_cost + least[position + 1]
+    for mention in mentions[position] {
+      least[position] = min(least[position], costs.mention_cost(mention) + least[mention.end])
+    }
+  }
+
+  least
+}
+
+fn Draft.blank(index: Index, least_costs: [Int]) -> Draft {
+  Draft {
+    position: 0,
+    mentions: [],
+    selection: Frozen.of(Selection { values: [], records: [] }),
+    match_count: index.record_count,
+    fit_cost: 0,
+    rarity_cost: 0,
+    cost: least_costs[0],
+  }
+}
+
+fn Draft.with_leftover(self, least_costs: [Int]) -> Draft {
+  position = @position + 1
+  fit_cost = @fit_cost + costs.leftover_cost
+  Draft { ..self, position, fit_cost, cost: fit_cost + @rarity_cost + least_costs[position] }
+}
+
+fn Draft.with_mention(self, mention: Mention, index: Index, least_costs: [Int]) -> Draft {
+  is_repeat = @selection.values.has(mention.value)
+  selection = if is_repeat {
+    @selection
+  } else {
+    Frozen.of(@selection.narrowed(mention.value, index))
+  }
+
+  match_count = selection.records.size
+  frequencies: List<Size> = selection.values.map(value => index.holding(value).size)
+  fit_cost = @fit_cost + costs.mention_cost(mention)
+  rarity_cost = costs.rarity_cost(frequencies, match_count, index.record_count)
+  Draft {
+    position: mention.end,
+    mentions: @mentions + [mention],
+    selection,
+    match_count,
+    fit_cost,
+    rarity_cost,
+    cost: fit_cost + rarity_cost + least_costs[mention.end],
+  }
+}
+
+fn Selection.narrowed(self, value: ValueId, index: Index) -> Selection {
+  holders = index.holding(value)
+  Selection {
+    values: (@values + [value]).sorted(),
+    records: if @values.is_empty() { holders } else { intersection(@records, holders) },
+  }
+}

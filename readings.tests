@@ -124,3 +124,24 @@ test "a record counts as soon as it's added, and one that's refused never does" 
   catalog.add([("kind", "LAMP")])
   expect summaries(catalog, "lamp") == ["kind=LAMP: 1"]
 }
+
+test "small misspellings are corrected, and counted" {
+  best = shop().interpret("hermn miler chiar").readings[0]
+  expect best.filter == filter_of([("maker", "Herman Miller"), ("kind", "Chair")])
+  expect best.spans.map(span => span.edits) == [2, 1]
+}
+
+test "a rare value that's spelled right outranks a common one that isn't" {
+  var catalog = Catalog.new([Field.single("kind")])
+  for _ in 0..1000 { catalog.add([("kind", "Table")]) }
+  catalog.add([("kind", "Cable")])
+  expect summaries(catalog, "cable") == ["kind=Cable: 1", "kind=Table: 1000"]
+}
+
+test "a correction that has matches outranks the exact words that have none" {
+  var catalog = shop()
+  catalog.add([("kind", "Cable")])
+  found = summaries(catalog, "purple cable")
+  expect found[0] == "color=Purple, kind=Table: 1"
+  expect found.last() == "color=Purple, kind=Cable: 0"
+}

@@ -8,6 +8,9 @@ const rarity_scale = 1000
 // This makes one long phrase cheaper than several short ones.
 const span_cost = 100
 
+// A rare value that was typed correctly is thus preferred to a common one that needs an edit.
+const edit_cost = rarity_scale
+
 // This is above any other cost of a word, so that a reading uses every word that it can.
 pub const leftover_cost = 3000
 
@@ -15,7 +18,7 @@ pub const leftover_cost = 3000
 // from how often they occur together.
 const independent_weight = 0.1
 
-pub fn mention_cost(_mention: Mention) -> Int { span_cost }
+pub fn mention_cost(mention: Mention) -> Int { span_cost + edit_cost * mention.edits }
 
 // Returns how surprising it would be for someone to want these values together. Each frequency is
 // the number of records that hold one value, and `match_count` is the number that hold them all.

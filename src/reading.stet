@@ -12,6 +12,7 @@ pub data Span {
   end_token: Size,  // The position just past its last token.
   start: Size,      // The offset in the query of its first byte.
   end: Size,        // The offset just past its last byte.
+  edits: Size,      // How many slips of spelling were corrected.
 }
 
 // One way to understand a query.
@@ -42,6 +43,7 @@ fn span_of(mention: Mention, tokens: [Token], schema: Schema) -> Span {
     end_token: mention.end,
     start: tokens[mention.first].start,
     end: tokens[mention.end - 1].end,
+    edits: mention.edits,
   }
 }
 

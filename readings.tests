@@ -77,7 +77,7 @@ test "orange county chair may mean a place, a color or a maker" {
   found = summaries(shop(), "orange county chair", 100)
   expect found[0] == "place=Orange County, kind=Chair: 2"
   expect found[1] == "color=Orange, maker=County, kind=Chair: 1"
-  expect found.last() == "maker=Orange County, kind=Chair: 0"
+  expect found.first_where(line => line.ends_with(": 0")) == "maker=Orange County, kind=Chair: 0"
 }
 
 test "the other words decide which field a phrase belongs to" {
@@ -144,4 +144,19 @@ test "a correction that has matches outranks the exact words that have none" {
   found = summaries(catalog, "purple cable")
   expect found[0] == "color=Purple, kind=Table: 1"
   expect found.last() == "color=Purple, kind=Cable: 0"
+}
+
+test "part of a name can stand for all of it" {
+  best = shop().interpret("miller chair").readings[0]
+  expect best.filter == filter_of([("maker", "Herman Miller"), ("kind", "Chair")])
+  expect best.spans.map(span => span.is_partial) == [true, false]
+}
+
+test "the one value that has matches is found among a thousand that share a word" {
+  var catalog = Catalog.new([Field.single("name"), Field.single("city")])
+  for n in 0..1000 {
+    catalog.add([("name", "Smith {n}"), ("city", if n == 777 { "Boston" } else { "Denver" })])
+  }
+
+  expect summaries(catalog, "smith boston", 1) == ["name=Smith 777, city=Boston: 1"]
 }

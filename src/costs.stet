@@ -8,17 +8,22 @@ const rarity_scale = 1000
 // This makes one long phrase cheaper than several short ones.
 const span_cost = 100
 
+// This is for a span that has only some of its value's words.
+const partial_cost = 500
+
 // A rare value that was typed correctly is thus preferred to a common one that needs an edit.
 const edit_cost = rarity_scale
 
-// This is above any other cost of a word, so that a reading uses every word that it can.
+// This is above what any word costs in a span, so that a reading uses the words that it can.
 pub const leftover_cost = 3000
 
 // How much of a filter's likelihood is judged from its values' separate frequencies. The rest comes
 // from how often they occur together.
 const independent_weight = 0.1
 
-pub fn mention_cost(mention: Mention) -> Int { span_cost + edit_cost * mention.edits }
+pub fn mention_cost(mention: Mention) -> Int {
+  span_cost + edit_cost * mention.edits + partial_cost * Int(mention.is_partial)
+}
 
 // Returns how surprising it would be for someone to want these values together. Each frequency is
 // the number of records that hold one value, and `match_count` is the number that hold them all.

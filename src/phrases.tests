@@ -20,6 +20,23 @@ expect found(["Chair", "--", ""], "a chair -- now") == ["chair: Chair"]
 expect found(["Red"], "red red") == ["red: Red", "red: Red"]
 
 test "mentions may overlap" {
-  expect found(["Orange", "Orange County", "County"], "orange county")
-    == ["county: County", "orange county: Orange County", "orange: Orange"]
+  expect found(["Orange", "Orange County", "County"], "orange county") == [
+    "county: County",
+    "county: Orange County",
+    "orange county: Orange County",
+    "orange: Orange",
+    "orange: Orange County",
+  ]
+}
+
+test "part of a value mentions it if it has a third of its letters" {
+  expect found(["Herman Miller"], "miler") == ["miler: Herman Miller"]
+  expect found(["The Chair Company"], "the") == []
+  expect found(["ab cdef", "ab cdefg"], "ab") == ["ab: ab cdef"]
+}
+
+test "tokens that fit a value twice mention it once, with the fewest edits" {
+  var phrases = Phrases.new()
+  phrases.learn(0, words_of("cable table"))
+  expect phrases.mentions(words_of("table"))[0].map(mention => mention.edits) == [0]
 }

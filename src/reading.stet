@@ -9,10 +9,11 @@ import ./tokens { Token }
 pub data Span {
   condition: Condition,
   first_token: Size,
-  end_token: Size,  // The position just past its last token.
-  start: Size,      // The offset in the query of its first byte.
-  end: Size,        // The offset just past its last byte.
-  edits: Size,      // How many slips of spelling were corrected.
+  end_token: Size,   // The position just past its last token.
+  start: Size,       // The offset in the query of its first byte.
+  end: Size,         // The offset just past its last byte.
+  edits: Size,       // How many slips of spelling were corrected.
+  is_partial: Bool,  // Whether it has only some of the value's words.
 }
 
 // One way to understand a query.
@@ -44,6 +45,7 @@ fn span_of(mention: Mention, tokens: [Token], schema: Schema) -> Span {
     start: tokens[mention.first].start,
     end: tokens[mention.end - 1].end,
     edits: mention.edits,
+    is_partial: mention.is_partial,
   }
 }
 

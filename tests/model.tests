@@ -1,0 +1,187 @@
+// Compares the package with a model that tries every division of a query and scans every record.
+
+import random
+import readings { Catalog, Field, Interpretation, Reading }
+
+import ./plain_spelling { plain_edits }
+
+// There are few words, so that phrases overlap. Some are an edit apart, and one is too short to
+// stand for a longer value.
+type Word = oak | pine | pink | table | cable | of
+type FieldName = color | maker | tags
+type Cell { field: FieldName, first: Word, second: Word?, is_upper: Bool }
+type Query = List<Word> where it.size <= 4
+type Table = List<List<Cell>> where it.size <= 6 and it.all(cells => cells.size <= 4)
+
+// A field's name, and a value in lower case.
+type Pair = (Text, Text)
+
+type World { catalog: Catalog, records: List<List<Pair>>, words: List<Text> }
+
+// The values that a division requires, and what its spans and leftovers cost.
+type Division { pairs: List<Pair>, cost: Int }
+
+fn World.new(rows: [List<Cell>], query: [Word]) -> World {
+  var catalog = Catalog.new([Field.single("color"), Field.single("maker"), Field.multiple("tags")])
+  var records = List<List<Pair>>()
+  for cells in rows {
+    given = cells.map(cell => cell.pair())
+    record = given.map(pair => (copy pair.0, pair.1.lower_ascii()))
+    is_added = {
+      catalog.add(given.map(pair => (pair.0[..], pair.1[..])))
+      true
+    } catch _ {
+      false
+    }
+
+    expect is_added == is_possible(record)
+    if is_added { records.push(record) }
+  }
+
+  World { catalog, records, words: query.map(word => "{word}") }
+}
+
+fn Cell.pair(self) -> Pair {
+  text = if @second is some(second) { "{@first} {second}" } else { "{@first}" }
+  ("{@field}", if @is_upper { text.upper_ascii() } else { text })
+}
+
+fn is_possible(pairs: [Pair]) -> Bool {
+  pairs.all(a => a.0 == "tags" or pairs.all(b => a.0 != b.0 or a == b))
+}
+
+fn distinct(pairs: [Pair]) -> List<Pair> { Set.of(pairs).keys().sorted() }
+
+fn World.count(self, pairs: [Pair]) -> Int {
+  @records.count(record => pairs.all(pair => record.has(pair)))
+}
+
+// Returns what it costs to read these words as this value, or none if they can't be.
+fn span_cost(typed: [Text], value: Str) -> Int? {
+  words = value.words().list()
+  var costs = List<Int>()
+  for start in 0..words.size - typed.size + 1 {
+    run = words[start..start + typed.size]
+    edits = List.filled_by(run.size, at => plain_edits(typed[at], run[at])).filter_map(n => n)
+    if edits.size == run.size and 3 * run.join("").size >= words.join("").size {
+      costs.push(100 + 1000 * edits.sum() + if run.size < words.size { 500 } else { 0 })
+    }
+  }
+
+  costs.min()
+}
+
+fn World.rarity(self, pairs: [Pair]) -> Int {
+  if pairs.is_empty() { return 0 }
+  total = F64(@records.size)
+  var apart = 1.0
+  for pair in pairs { apart *= F64(@count([pair])) / total }
+  likelihood = 0.9 * F64(@count(pairs)) / total + 0.1 * apart
+  (-1000.0 * likelihood.ln() / (2.0 * total).ln()).round().to_int() else panic("it isn't finite")
+}
+
+// Returns the least cost of every filter that the query could be read as.
+fn World.best_costs(self) -> Map<List<Pair>, Int> {
+  var best = Map<List<Pair>, Int>()
+  for division in divisions(@words, distinct(@records.flat_map(record => record))) {
+    edit cost = best.get_or_insert(distinct(division.pairs), division.cost)
+    cost = min(cost, division.cost)
+  }
+
+  if best.size > 1 {
+    best.retain((pairs, _) => not pairs.is_empty() and is_possible(pairs))
+  }
+
+  Map.of_pairs(best.map((pairs, cost) => (copy pairs, cost + @rarity(pairs))))
+}
+
+fn divisions(words: [Text], known: [Pair]) -> List<Division> {
+  if words.is_empty() { return [Division { pairs: [], cost: 0 }] }
+  var found = divisions(words[1..], known).map(rest => Division { ..rest, cost: rest.cost + 3000 })
+  for size in 1..=words.size {
+    rests = divisions(words[size..], known)
+    for pair in known {
+      cost = span_cost(words[..size], pair.1) else continue
+      for rest in rests {
+        found.push(Division { pairs: rest.pairs + [pair], cost: rest.cost + cost })
+      }
+    }
+  }
+
+  found
+}
+
+fn pairs_of(found: Reading) -> List<Pair> {
+  found.filter.map(condition => (copy condition.field, condition.value.lower_ascii())).sorted()
+}
+
+// Checks all that has to hold of an answer, whichever readings it has.
+fn World.expect_sound(self, answer: Interpretation) {
+  expect answer.tokens.map(token => token.text) == @words
+  expect Set.of(answer.readings.map(pairs_of)).size == answer.readings.size
+  expect answer.readings.map(found => (found.match_count == 0, found.cost)).is_sorted()
+  for found in answer.readings {
+    pairs = pairs_of(found)
+    expect is_possible(pairs)
+    expect found.match_count == @count(pairs)
+    expect found.match_count == @catalog.matching(found.filter).size
+    expect pairs == distinct(
+      found.spans.map(span => (copy span.condition.field, span.condition.value.lower_ascii()))
+    )
+    for at in 0..@words.size {
+      uses = found.spans.count(span => span.first_token <= at < span.end_token)
+      expect uses + found.leftovers.count(position => position == at) == 1
+    }
+
+    var cost = 3000 * found.leftovers.size + @rarity(pairs)
+    for span in found.spans {
+      typed = @words[span.first_token..span.end_token]
+      reported = 100 + 1000 * span.edits + 500 * Int(span.is_partial)
+      expect span_cost(typed, span.condition.value.lower_ascii()) == reported
+      expect @words.join(" ")[span.start..span.end] == typed.join(" ")
+      cost += reported
+    }
+
+    expect found.cost == cost
+  }
+}
+
+// Checks that no better reading was left out.
+fn World.expect_best(self, answer: Interpretation, max_readings: Size) {
+  best = @best_costs()
+  ranks = best.map((pairs, cost) => (@count(pairs) == 0, cost)).sorted()
+  expect answer.readings.map(found => (found.match_count == 0, found.cost))
+    == ranks.first_items(max_readings)
+  for found in answer.readings { expect best.get(pairs_of(found)) == found.cost }
+}
+
+fn World.expect_agreement(self) {
+  for max_readings in [1, 4, 100_000] {
+    answer = @catalog.interpret(@words.join(" "), max_readings)
+    @expect_sound(answer)
+    @expect_best(answer, max_readings)
+  }
+}
+
+test "the readings are the model's" (rows: Table, query: Query) {
+  World.new(rows, query).expect_agreement()
+}
+
+// Generated tables are often nearly empty, so these always have rivals for every word.
+fn crowded_world(seed: u64) -> World {
+  var rng = random.new(seed)
+  rows = List.filled_by(6, _ => [FieldName.color, :maker, :tags, :tags].map(field => Cell {
+    field,
+    first: any_word(edit rng),
+    second: if rng.below(3) == 0 { any_word(edit rng) } else { none },
+    is_upper: rng.below(4) == 0,
+  }))
+
+  World.new(rows, List.filled_by(3, _ => any_word(edit rng)))
+}
+
+fn any_word(edit rng: random.Rng) -> Word { Word.all[rng.below(Word.all.size)] }
+
+test "the readings of a crowded catalog are the model's" {
+  crowded_world(u64(each(0..40))).expect_agreement()
+}

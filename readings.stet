@@ -22,6 +22,10 @@ pub type Limit = Size where it >= 1
 pub data Interpretation {
   tokens: List<Token>,
   readings: List<Reading>,  // The best comes first. There's always at least one.
+
+  // This is false if the search ran out of effort, so that a better reading may be missing. The
+  // counts are exact either way.
+  is_exhaustive: Bool,
 }
 
 // What has been learned from some records. They're numbered from 0, in the order they were added.
@@ -47,12 +51,19 @@ pub fn Catalog.add(edit self, record: [(Str, Str)]) -> ignorable Size fails Erro
 // Returns the best readings of a query, each with a different filter. Those with matches come
 // first. If no word is recognized, the only reading has an empty filter and leaves every token
 // over.
-pub fn Catalog.interpret(self, query: Str, max_readings: Limit = 10) -> Interpretation {
+//
+// `effort` is about how many unfinished readings the search may extend.
+pub fn Catalog.interpret(
+  self,
+  query: Str,
+  max_readings: Limit = 10,
+  effort: Size = 20_000,
+) -> Interpretation {
   typed = tokenize(query)
   mentions = @phrases.mentions(typed.map(token => fold(token.text)))
-  drafts = search.best_drafts(@schema, @index, mentions, max_readings)
-  readings = drafts.map(draft => reading.describe(draft, typed, @schema))
-  Interpretation { tokens: typed, readings }
+  outcome = search.best_drafts(@schema, @index, mentions, max_readings, effort)
+  readings = outcome.drafts.map(draft => reading.describe(draft, typed, @schema))
+  Interpretation { tokens: typed, readings, is_exhaustive: outcome.is_exhaustive }
 }
 
 pub fn Catalog.record_count(self) -> Size { @index.record_count }

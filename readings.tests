@@ -160,3 +160,19 @@ test "the one value that has matches is found among a thousand that share a word
 
   expect summaries(catalog, "smith boston", 1) == ["name=Smith 777, city=Boston: 1"]
 }
+
+test "a query with too many readings to try is still answered, and says that it was cut short" {
+  // Each word could fill any field, and there are more words than fields.
+  names = List.filled_by(12, n => "field{n}")
+  words = List.filled_by(20, n => "word{n}")
+  var catalog = Catalog.new(names.map(name => Field.single(name)))
+  for shift in 0..20 {
+    catalog.add(List.filled_by(12, n => (names[n][..], words[(n + shift) % 20][..])))
+  }
+
+  answer = catalog.interpret(words.join(" "), effort: 2000)
+  expect not answer.is_exhaustive
+  expect answer.readings.map(found => found.match_count) == List.filled(10, 1)
+  expect answer.readings[0].filter.size == 12
+  expect shop().interpret("orange county chair").is_exhaustive
+}

@@ -3,6 +3,11 @@
 // This is an A* search from the first token to the last. A draft never improves as it's extended:
 // it can only lose matches, and its cost already counts the least that the remaining tokens could
 // add. So finished drafts leave the queue in their final order.
+//
+// A query can have exponentially many readings, so only so many drafts may pass each token. Those
+// with matches arrive first, and each can be finished by leaving the rest over. So if one of them
+// is turned away, enough have passed to fill the answer, and no reading without matches takes its
+// place.
 
 import ./costs
 import ./index { Index, RecordId, ValueId, intersection }
@@ -24,23 +29,35 @@ pub data Draft {
   cost: Int,  // Those two, and the least that the remaining tokens could cost.
 }
 
+pub data Outcome { drafts: List<Draft>, is_exhaustive: Bool }
+
 // Returns up to `limit` readings, best first. Each is the best of those that have its values.
-// `mentions` has, for each token, the mentions that start there.
+// `mentions` has, for each token, the mentions that start there. `effort` is shared out among the
+// tokens.
 pub fn best_drafts(
   schema: Schema,
   index: Index,
   mentions: [List<Mention>],
   limit: Size,
-) -> List<Draft> {
+  effort: Size,
+) -> Outcome {
+  // The draft that has no values takes a place too.
+  width = max(limit + 1, effort / max(mentions.size, 1))
   least_costs = least_remaining_costs(mentions)
   is_unrecognized = mentions.all(starting => starting.is_empty())
-  var queue = Heap<Draft>(), finished = List<Draft>()
+  var queue = Heap<Draft>(), finished = List<Draft>(), is_exhaustive = true
   var visited = List.filled(mentions.size + 1, Set<List<ValueId>>())
   queue.push(Draft.blank(index, least_costs), outranks)
   while finished.size < limit and queue.pop(outranks) is some(draft) {
     // An earlier draft that got here with the same values was at least as good.
-    if not visited[draft.position].add(draft.selection.values) { continue }
+    edit passed = visited[draft.position]
+    if passed.has(draft.selection.values) { continue }
+    if passed.size == width {
+      is_exhaustive = false
+      continue
+    }
 
+    passed.add(draft.selection.values)
     if draft.position == mentions.size {
       if is_unrecognized or not draft.selection.values.is_empty() { finished.push(draft) }
       continue
@@ -54,7 +71,7 @@ pub fn best_drafts(
     }
   }
 
-  finished
+  Outcome { drafts: finished, is_exhaustive }
 }
 
 // Having matches comes before any cost. A tie goes to the draft that's nearer the end, so that the

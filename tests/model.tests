@@ -160,6 +160,15 @@ fn World.expect_agreement(self) {
     answer = @catalog.interpret(@words.join(" "), max_readings)
     @expect_sound(answer)
     @expect_best(answer, max_readings)
+    expect answer.is_exhaustive
+
+    // A hurried search may miss the best readings, but it says so, and still finds as many with
+    // matches.
+    hurried = @catalog.interpret(@words.join(" "), max_readings, effort: 0)
+    @expect_sound(hurried)
+    if hurried.is_exhaustive { @expect_best(hurried, max_readings) }
+    expect hurried.readings.map(found => found.match_count > 0)
+      == answer.readings.map(found => found.match_count > 0)
   }
 }
 

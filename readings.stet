@@ -66,7 +66,7 @@ pub fn Catalog.interpret(
   Interpretation { tokens: typed, readings, is_exhaustive: outcome.is_exhaustive }
 }
 
-pub fn Catalog.record_count(self) -> Size { @index.record_count }
+pub fn Catalog.record_count(self) -> Size { @index.rows.size }
 
 // Returns the numbers of the records that meet every condition, in ascending order. It fails if a
 // condition names a field that the catalog doesn't have.

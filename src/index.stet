@@ -5,21 +5,21 @@ pub type ValueId = Size
 pub type RecordId = Size
 
 pub type Index {
-  pub readonly record_count: Size = 0,
-  holders: List<List<RecordId>> = [],  // For each value, its records in ascending order.
+  pub readonly rows: List<List<ValueId>> = [],  // For each record, its values.
+  holders: List<List<RecordId>> = [],           // For each value, its records in ascending order.
 }
 
 pub fn Index.new() -> Index { Index {} }
 
 // Adds a record that holds these values. One that's listed twice counts once.
 pub fn Index.add(edit self, values: [ValueId]) -> RecordId {
-  record = @record_count
+  record = @rows.size
   for value in values {
     @holders.grow_to(value + 1, [])
     if @holders[value].last() != record { @holders[value].push(record) }
   }
 
-  @record_count += 1
+  @rows.push(values)
   record
 }
 
@@ -31,7 +31,7 @@ pub fn Index.holding(self, value: ValueId) -> [RecordId] {
 // Returns the records that hold all of these values, in ascending order.
 pub fn Index.holding_all(self, values: [ValueId]) -> List<RecordId> {
   rarest_first = values.sorted_by(value => @holding(value).size)
-  rarest = rarest_first.first() else return List.filled_by(@record_count, record => record)
+  rarest = rarest_first.first() else return List.filled_by(@rows.size, record => record)
   var records = copy @holding(rarest)
   for value in rarest_first[1..] { records = intersection(records, @holding(value)) }
   records

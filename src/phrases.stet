@@ -35,7 +35,7 @@ pub fn Phrases.learn(edit self, value: ValueId, folded: [Text]) {
   @phrases.push(Phrase { value, letter_count: words.sum(word => word.letter_count), words })
 }
 
-// Returns, for each of a query's folded words, the mentions that start there.
+// Returns, for each of a query's folded words, the mentions that start there, sorted by value.
 pub fn Phrases.mentions(self, words: [Text]) -> List<List<Mention>> {
   query = words.map(word => @vocabulary.near(word))
   List.filled_by(words.size, first => @mentions_at(query, first))

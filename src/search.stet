@@ -32,8 +32,8 @@ pub data Draft {
 pub data Outcome { drafts: List<Draft>, is_exhaustive: Bool }
 
 // Returns up to `limit` readings, best first. Each is the best of those that have its values.
-// `mentions` has, for each token, the mentions that start there. `effort` is shared out among the
-// tokens.
+// `mentions` has, for each token, the mentions that start there, in the order of their values.
+// `effort` is shared out among the tokens.
 pub fn best_drafts(
   schema: Schema,
   index: Index,
@@ -44,7 +44,10 @@ pub fn best_drafts(
   // The draft that has no values takes a place too.
   width = max(limit + 1, effort / max(mentions.size, 1))
   least_costs = least_remaining_costs(mentions)
-  is_unrecognized = mentions.all(starting => starting.is_empty())
+  is_unrecognized = not mentions_at_least(mentions, 1)
+
+  // Each value alone is a reading with matches, so enough of them leave no room for one without.
+  needs_matches = mentions_at_least(mentions, limit)
   var queue = Heap<Draft>(), finished = List<Draft>(), is_exhaustive = true
   var visited = List.filled(mentions.size + 1, Set<List<ValueId>>())
   queue.push(Draft.blank(index, least_costs), outranks)
@@ -64,10 +67,12 @@ pub fn best_drafts(
     }
 
     queue.push(draft.with_leftover(least_costs), outranks)
-    for mention in mentions[draft.position] {
-      if schema.can_join(draft.selection.values, mention.value) {
-        queue.push(draft.with_mention(mention, index, least_costs), outranks)
-      }
+    starting = mentions[draft.position]
+    candidates = if needs_matches { draft.shortlist(starting, index) } else { copy starting }
+    for mention in candidates {
+      if not schema.can_join(draft.selection.values, mention.value) { continue }
+      extended = draft.with_mention(mention, index, least_costs)
+      if extended.match_count > 0 or not needs_matches { queue.push(extended, outranks) }
     }
   }
 
@@ -81,6 +86,19 @@ fn outranks(a: Draft, b: Draft) -> Bool {
   if a.cost != b.cost { return a.cost < b.cost }
   if a.position != b.position { return a.position > b.position }
   a.selection.values < b.selection.values
+}
+
+// Returns whether the query mentions this many different values.
+fn mentions_at_least(mentions: [List<Mention>], count: Size) -> Bool {
+  var values = Set<ValueId>()
+  for starting in mentions {
+    for mention in starting {
+      values.add(mention.value)
+      if values.size >= count { return true }
+    }
+  }
+
+  false
 }
 
 // Returns the least that the tokens from each position on could cost, if no values clashed.
@@ -101,11 +119,27 @@ fn Draft.blank(index: Index, least_costs: [Int]) -> Draft {
     position: 0,
     mentions: [],
     selection: Frozen.of(Selection { values: [], records: [] }),
-    match_count: index.record_count,
+    match_count: index.rows.size,
     fit_cost: 0,
     rarity_cost: 0,
     cost: least_costs[0],
   }
+}
+
+// Returns some of the mentions, among them all those that would leave this draft with matches. A
+// word may be part of thousands of titles, and then it's quicker to start from the draft's records.
+fn Draft.shortlist(self, mentions: [Mention], index: Index) -> List<Mention> {
+  if @selection.values.is_empty() or @match_count >= mentions.size { return mentions }
+  var held = Set<ValueId>(), kept = List<Mention>()
+  for record in @selection.records { held.extend(index.rows[record]) }
+  for value in held {
+    for mention in mentions[mentions.partition_point(each => each.value < value)..] {
+      if mention.value != value { break }
+      kept.push(mention)
+    }
+  }
+
+  kept
 }
 
 fn Draft.with_leftover(self, least_costs: [Int]) -> Draft {
@@ -125,7 +159,7 @@ fn Draft.with_mention(self, mention: Mention, index: Index, least_costs: [Int]) 
   match_count = selection.records.size
   frequencies: List<Size> = selection.values.map(value => index.holding(value).size)
   fit_cost = @fit_cost + costs.mention_cost(mention)
-  rarity_cost = costs.rarity_cost(frequencies, match_count, index.record_count)
+  rarity_cost = costs.rarity_cost(frequencies, match_count, index.rows.size)
   Draft {
     position: mention.end,
     mentions: @mentions + [mention],

@@ -57,7 +57,7 @@ pub fn Catalog.interpret(
   self,
   query: Str,
   max_readings: Limit = 10,
-  effort: Size = 20_000,
+  effort: Size = 300_000,
 ) -> Interpretation {
   typed = tokenize(query)
   mentions = @phrases.mentions(typed.map(token => fold(token.text)))

@@ -2,6 +2,7 @@
 
 pub module
 
+import ./src/drafts
 import ./src/index { Index }
 import ./src/phrases { Phrases }
 import ./src/reading
@@ -59,10 +60,34 @@ pub fn Catalog.interpret(
   max_readings: Limit = 10,
   effort: Size = 300_000,
 ) -> Interpretation {
+  // Each token is in exactly one span, or else is listed once as left over.
+  claim every found in result.readings { found.uses_each_token_once(result.tokens.size) }
+
+  // Only a multi-valued field is required to hold two values.
+  claim every found in result.readings { @schema.allows(found.filter) }
+
+  // Each count is what a scan of every record would give.
+  claim every found in result.readings {
+    found.match_count == @index.rows.count(row => @schema.meets(row, found.filter))
+  }
+
+  // No reading without matches comes before one that has some.
+  claim every later in 0..result.readings.size {
+    every earlier in 0..later {
+      result.readings[earlier].match_count > 0 or result.readings[later].match_count == 0
+    }
+  }
+
   typed = tokenize(query)
   mentions = @phrases.mentions(typed.map(token => fold(token.text)))
   outcome = search.best_drafts(@schema, @index, mentions, max_readings, effort)
   readings = outcome.drafts.map(draft => reading.describe(draft, typed, @schema))
+  prove every at, found in readings {
+    found.match_count == @index.rows.count(row => @schema.meets(row, found.filter))
+  } by {
+    drafts.counts_filter(outcome.drafts[at], found.filter, @schema, @index)
+  }
+
   Interpretation { tokens: typed, readings, is_exhaustive: outcome.is_exhaustive }
 }
 

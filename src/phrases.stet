@@ -37,11 +37,18 @@ pub fn Phrases.learn(edit self, value: ValueId, folded: [Text]) {
 
 // Returns, for each of a query's folded words, the mentions that start there, sorted by value.
 pub fn Phrases.mentions(self, words: [Text]) -> List<List<Mention>> {
+  claim result.size == words.size
+  claim every first, starting in result {
+    every mention in starting { mention.first == first and first < mention.end <= words.size }
+  }
+
   query = words.map(word => @vocabulary.near(word))
   List.filled_by(words.size, first => @mentions_at(query, first))
 }
 
 fn Phrases.mentions_at(self, query: [Spellings], first: Size) -> List<Mention> {
+  claim every mention in result { mention.first == first and first < mention.end <= query.size }
+
   var mentions = List<Mention>()
   for word, _ in query[first] {
     for occurrence in @occurrences[word] {
@@ -64,6 +71,10 @@ fn Phrase.push_mentions(
   query: [Spellings],
   first: Size,
 ) {
+  claim every mention in mentions {
+    (old mentions).has(mention) or (mention.first == first and first < mention.end <= query.size)
+  }
+
   var end = first, edits: Size = 0, letter_count: Size = 0
   for word in @words[position..] {
     spellings = query.get(end) else return

@@ -1,8 +1,9 @@
 // What a caller is told about a query, in names and not numbers.
 
+import ./index { ValueId, holds_all }
 import ./phrases { Mention }
 import ./schema { Condition, Schema }
-import ./search { Draft }
+import ./drafts { Draft, are_in_order }
 import ./tokens { Token }
 
 // A run of the query's tokens, and the value that it was read as.
@@ -26,15 +27,35 @@ pub data Reading {
 }
 
 pub fn describe(draft: Draft, tokens: [Token], schema: Schema) -> Reading {
-  var values = List<Size>()
-  for mention in draft.mentions { values.push_unique(mention.value) }
+  proved require draft.is_divided(), draft.position == tokens.size
+  proved require schema.are_compatible(draft.selection.values)
+
+  claim result.uses_each_token_once(tokens.size)
+  claim schema.allows(result.filter)
+  claim result.match_count == draft.match_count
+  claim every row: List<ValueId> {
+    schema.meets(row, result.filter) == holds_all(row, draft.selection.values)
+  }
+
   Reading {
-    filter: values.map(value => schema.condition(value)),
+    filter: schema.filter(mentioned_values(draft.mentions)),
     match_count: draft.match_count,
     spans: draft.mentions.map(mention => span_of(mention, tokens, schema)),
     leftovers: uncovered(draft.mentions, tokens.size),
     cost: draft.cost,
   }
+}
+
+// Returns each value once, in the order in which they're first mentioned.
+fn mentioned_values(mentions: [Mention]) -> List<ValueId> {
+  claim every mention in mentions { result.has(mention.value) }
+  claim every value in result {
+    any mention in mentions { mention.value == value }
+  }
+
+  var values = List<ValueId>()
+  for mention in mentions { values.push_unique(mention.value) }
+  values
 }
 
 fn span_of(mention: Mention, tokens: [Token], schema: Schema) -> Span {
@@ -51,12 +72,57 @@ fn span_of(mention: Mention, tokens: [Token], schema: Schema) -> Span {
 
 // Returns the positions that fall outside some mentions, which are in order and don't overlap.
 fn uncovered(mentions: [Mention], token_count: Size) -> List<Size> {
+  proved require are_in_order(mentions, token_count)
+  claim every position in result { position < token_count }
+  claim every token in 0..token_count {
+    result.count(position => position == token)
+        + mentions.count(mention => mention.first <= token < mention.end)
+      == 1
+  }
+
   var positions = List<Size>(), done: Size = 0
-  for mention in mentions {
-    for position in done..mention.first { positions.push(position) }
+  for at, mention in mentions {
+    invariant done == if at == 0 { 0 } else { mentions[at - 1].end }
+    invariant every position in positions { position < token_count }
+    invariant every token in 0..token_count {
+      positions.count(position => position == token)
+          + mentions[..at].count(each => each.first <= token < each.end)
+        == Int(token < done)
+    }
+
+    push_range(edit positions, done, mention.first)
     done = mention.end
   }
 
-  for position in done..token_count { positions.push(position) }
+  push_range(edit positions, done, token_count)
   positions
+}
+
+fn push_range(edit positions: List<Size>, start: Size, end: Size) {
+  claim every position in positions { position < end or (old positions).has(position) }
+  claim every token: Int {
+    positions.count(position => position == token)
+      == (old positions).count(position => position == token) + Int(start <= token < end)
+  }
+
+  for next in start..end {
+    invariant every token: Int {
+      positions.count(position => position == token)
+        == (old positions).count(position => position == token) + Int(start <= token < next)
+    }
+
+    positions.push(next)
+  }
+}
+
+// The package's claims are written in these terms.
+
+pub spec fn Reading.uses_each_token_once(self, token_count: Int) -> Bool {
+  (every span in @spans { span.first_token < span.end_token <= token_count })
+    and (every position in @leftovers { position < token_count })
+    and every token in 0..token_count {
+      @leftovers.count(position => position == token)
+          + @spans.count(span => span.first_token <= token < span.end_token)
+        == 1
+    }
 }

@@ -2,7 +2,7 @@
 
 import unicode
 
-import ./index { ValueId }
+import ./index { ValueId, holds_all }
 
 // Whether a record may hold just one value of a field, or any number.
 pub type Cardinality = single | multiple
@@ -44,7 +44,18 @@ type ValueKey { field: FieldId, name_key: Text }
 // The text is that of the first record to hold the value.
 type Value { field: FieldId, text: Text }
 
-pub type Schema { fields: List<Field>, values: List<Value>, ids: Map<ValueKey, ValueId> }
+pub type Schema {
+  pub readonly fields: List<Field>,
+  values: List<Value>,
+  ids: Map<ValueKey, ValueId>,
+}
+  claim every later in 0..@fields.size {
+    every earlier in 0..later { @fields[earlier].name != @fields[later].name }
+  }
+  claim every _, id in @ids { id < @values.size }
+  claim every id, value in @values {
+    @ids.get(ValueKey { field: value.field, name_key: unicode.name_key(value.text) }) == id
+  }
 
 pub fn Schema.new(fields: [Field]) -> Schema {
   for at, field in fields {
@@ -62,7 +73,13 @@ pub fn Schema.learn(edit self, record: [(Str, Str)]) -> List<ValueId> {
   @check_cardinality(keys)
 
   var ids = List<ValueId>()
+  prove every at, key in keys { key.name_key == unicode.name_key(record[at].1) }
   for at, key in keys {
+    invariant every _, id in @ids { id < @values.size }
+    invariant every id, value in @values {
+      @ids.get(ValueKey { field: value.field, name_key: unicode.name_key(value.text) }) == id
+    }
+
     id = @ids.get_or_insert(key, @values.size)
     if id == @values.size { @values.push(Value { field: key.field, text: record[at].1 }) }
     ids.push(id)
@@ -79,11 +96,29 @@ pub fn Schema.find(self, condition: Condition) -> ValueId? {
 pub fn Schema.value_count(self) -> Size { @values.size }
 
 pub fn Schema.condition(self, value: ValueId) -> Condition {
+  claim every id: ValueId { @is_named(id, result) == (id == value) }
+
   Condition { field: @fields[@values[value].field].name, value: @values[value].text }
+}
+
+// Returns the filter that requires these values.
+pub fn Schema.filter(self, values: [ValueId]) -> List<Condition> {
+  claim every row: List<ValueId> { @meets(row, result) == holds_all(row, values) }
+  claim if @are_compatible(values) { @allows(result) }
+
+  filter = values.map(value => @condition(value))
+  prove every at, value in values { @is_named(value, filter[at]) }
+  prove every at, condition in filter {
+    every id: ValueId { @is_named(id, condition) == (id == values[at]) }
+  }
+
+  filter
 }
 
 // Returns whether a filter that requires `values` may require `added` too.
 pub fn Schema.can_join(self, values: [ValueId], added: ValueId) -> Bool {
+  claim result == every value in values { not @clash(value, added) }
+
   field = @values[added].field
   @fields[field].cardinality is :multiple
     or values.all(value => value == added or @values[value].field != field)
@@ -103,4 +138,47 @@ fn Schema.check_cardinality(self, keys: [ValueKey]) {
       fail Error.several_values(field.name)
     }
   }
+}
+
+// The claims are written in these terms.
+
+// Whether these are two values of one single-valued field.
+pub spec fn Schema.clash(self, a: ValueId, b: ValueId) -> Bool {
+  a != b
+    and a < @values.size
+    and b < @values.size
+    and @values[a].field == @values[b].field
+    and @fields.get(@values[a].field) is some(field)
+    and field.cardinality is :single
+}
+
+pub spec fn Schema.are_compatible(self, values: [ValueId]) -> Bool {
+  every a in values {
+    every b in values { not @clash(a, b) }
+  }
+}
+
+// Whether a filter only requires two values of a field if it was declared as multi-valued.
+pub spec fn Schema.allows(self, filter: [Condition]) -> Bool {
+  every a in filter {
+    every b in filter {
+      if a.field == b.field and a.value != b.value {
+        every field in @fields { field.name != a.field or field.cardinality is :multiple }
+      }
+    }
+  }
+}
+
+// Whether a record that holds these values meets every condition of a filter.
+pub spec fn Schema.meets(self, row: [ValueId], filter: [Condition]) -> Bool {
+  every condition in filter {
+    any value in row { @is_named(value, condition) }
+  }
+}
+
+pub spec fn Schema.is_named(self, id: ValueId, condition: Condition) -> Bool {
+  @values.get(id) is some(value)
+    and value.text == condition.value
+    and @fields.get(value.field) is some(field)
+    and field.name == condition.field
 }

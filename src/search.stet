@@ -10,26 +10,17 @@
 // place.
 
 import ./costs
-import ./index { Index, RecordId, ValueId, intersection }
+import ./drafts { Draft }
+import ./index { Index, ValueId }
 import ./phrases { Mention }
 import ./schema { Schema }
 
-// Some values in ascending order, and the records that hold them all. With no values that would be
-// every record, so they aren't listed.
-pub data Selection { values: List<ValueId>, records: List<RecordId> }
-
-// A reading of the tokens before `position`. Those that no mention covers are left over.
-pub data Draft {
-  position: Size,
-  mentions: List<Mention>,
-  selection: Frozen<Selection>,
-  match_count: Size,
-  fit_cost: Int,  // What the mentions and leftovers so far have cost.
-  rarity_cost: Int,
-  cost: Int,  // Those two, and the least that the remaining tokens could cost.
-}
-
 pub data Outcome { drafts: List<Draft>, is_exhaustive: Bool }
+
+// The drafts that wait to be extended. Those with matches all go first, whatever they cost.
+type Queue { with_matches: Heap<Draft> = Heap(), without_matches: Heap<Draft> = Heap() }
+  claim every draft in @with_matches.items() { draft.match_count > 0 }
+  claim every draft in @without_matches.items() { draft.match_count == 0 }
 
 // Returns up to `limit` readings, best first. Each is the best of those that have its values.
 // `mentions` has, for each token, the mentions that start there, in the order of their values.
@@ -41,6 +32,19 @@ pub fn best_drafts(
   limit: Size,
   effort: Size,
 ) -> Outcome {
+  proved require every first, starting in mentions {
+    every mention in starting {
+      mention.first == first and first < mention.end <= mentions.size
+    }
+  }
+
+  claim result.drafts.size <= limit
+  claim every draft in result.drafts {
+    draft.position == mentions.size and draft.is_sound(schema, index)
+  }
+
+  claim matches_come_first(result.drafts)
+
   // The draft that has no values takes a place too.
   width = max(limit + 1, effort / max(mentions.size, 1))
   least_costs = least_remaining_costs(mentions)
@@ -48,10 +52,22 @@ pub fn best_drafts(
 
   // Each value alone is a reading with matches, so enough of them leave no room for one without.
   needs_matches = mentions_at_least(mentions, limit)
-  var queue = Heap<Draft>(), finished = List<Draft>(), is_exhaustive = true
+  var queue = Queue {}, finished = List<Draft>(), is_exhaustive = true
   var visited = List.filled(mentions.size + 1, Set<List<ValueId>>())
-  queue.push(Draft.blank(index, least_costs), outranks)
-  while finished.size < limit and queue.pop(outranks) is some(draft) {
+  queue.push_all([Draft.blank(index, least_costs)])
+  while finished.size < limit and queue.pop() is some(draft) {
+    invariant every each in queue.items() { each.is_sound(schema, index) }
+    invariant every each in finished {
+      each.position == mentions.size and each.is_sound(schema, index)
+    }
+
+    invariant matches_come_first(finished)
+    invariant every done in finished {
+      if done.match_count == 0 {
+        every each in queue.items() { each.match_count == 0 }
+      }
+    }
+
     // An earlier draft that got here with the same values was at least as good.
     edit passed = visited[draft.position]
     if passed.has(draft.selection.values) { continue }
@@ -66,23 +82,36 @@ pub fn best_drafts(
       continue
     }
 
-    queue.push(draft.with_leftover(least_costs), outranks)
-    starting = mentions[draft.position]
-    candidates = if needs_matches { draft.shortlist(starting, index) } else { copy starting }
-    for mention in candidates {
-      if not schema.can_join(draft.selection.values, mention.value) { continue }
-      extended = draft.with_mention(mention, index, least_costs)
-      if extended.match_count > 0 or not needs_matches { queue.push(extended, outranks) }
-    }
+    extensions =
+      draft.extensions(mentions[draft.position], schema, index, least_costs, needs_matches)
+    queue.push_all(extensions)
   }
 
   Outcome { drafts: finished, is_exhaustive }
 }
 
-// Having matches comes before any cost. A tie goes to the draft that's nearer the end, so that the
-// search finishes one before it starts on its equals, and then to the values learned first.
-fn outranks(a: Draft, b: Draft) -> Bool {
-  if (a.match_count > 0) != (b.match_count > 0) { return a.match_count > 0 }
+fn Queue.push_all(edit self, take added: List<Draft>) {
+  claim every each in @items() { (old self).items().has(each) or (old added).has(each) }
+
+  for draft in take added {
+    edit heap = if draft.match_count > 0 { @with_matches } else { @without_matches }
+    heap.push(draft, is_cheaper)
+  }
+}
+
+fn Queue.pop(edit self) -> Draft? {
+  claim every each in @items() { (old self).items().has(each) }
+  claim if result is some(draft) { (old self).items().has(draft) }
+  claim if result is some(draft) and draft.match_count == 0 {
+    every each in @items() { each.match_count == 0 }
+  }
+
+  @with_matches.pop(is_cheaper) else { @without_matches.pop(is_cheaper) }
+}
+
+// A tie goes to the draft that's nearer the end, so that the search finishes one before it starts
+// on its equals, and then to the values learned first.
+fn is_cheaper(a: Draft, b: Draft) -> Bool {
   if a.cost != b.cost { return a.cost < b.cost }
   if a.position != b.position { return a.position > b.position }
   a.selection.values < b.selection.values
@@ -114,67 +143,14 @@ fn least_remaining_costs(mentions: [List<Mention>]) -> List<Int> {
   least
 }
 
-fn Draft.blank(index: Index, least_costs: [Int]) -> Draft {
-  Draft {
-    position: 0,
-    mentions: [],
-    selection: Frozen.of(Selection { values: [], records: [] }),
-    match_count: index.rows.size,
-    fit_cost: 0,
-    rarity_cost: 0,
-    cost: least_costs[0],
-  }
-}
+// The claims above are written in these terms.
 
-// Returns some of the mentions, among them all those that would leave this draft with matches. A
-// word may be part of thousands of titles, and then it's quicker to start from the draft's records.
-fn Draft.shortlist(self, mentions: [Mention], index: Index) -> List<Mention> {
-  if @selection.values.is_empty() or @match_count >= mentions.size { return mentions }
-  var held = Set<ValueId>(), kept = List<Mention>()
-  for record in @selection.records { held.extend(index.rows[record]) }
-  for value in held {
-    for mention in mentions[mentions.partition_point(each => each.value < value)..] {
-      if mention.value != value { break }
-      kept.push(mention)
+spec fn Queue.items(self) -> [Draft] { @with_matches.items() + @without_matches.items() }
+
+pub spec fn matches_come_first(drafts: [Draft]) -> Bool {
+  every later in 0..drafts.size {
+    every earlier in 0..later {
+      drafts[earlier].match_count > 0 or drafts[later].match_count == 0
     }
-  }
-
-  kept
-}
-
-fn Draft.with_leftover(self, least_costs: [Int]) -> Draft {
-  position = @position + 1
-  fit_cost = @fit_cost + costs.leftover_cost
-  Draft { ..self, position, fit_cost, cost: fit_cost + @rarity_cost + least_costs[position] }
-}
-
-fn Draft.with_mention(self, mention: Mention, index: Index, least_costs: [Int]) -> Draft {
-  is_repeat = @selection.values.has(mention.value)
-  selection = if is_repeat {
-    @selection
-  } else {
-    Frozen.of(@selection.narrowed(mention.value, index))
-  }
-
-  match_count = selection.records.size
-  frequencies: List<Size> = selection.values.map(value => index.holding(value).size)
-  fit_cost = @fit_cost + costs.mention_cost(mention)
-  rarity_cost = costs.rarity_cost(frequencies, match_count, index.rows.size)
-  Draft {
-    position: mention.end,
-    mentions: @mentions + [mention],
-    selection,
-    match_count,
-    fit_cost,
-    rarity_cost,
-    cost: fit_cost + rarity_cost + least_costs[mention.end],
-  }
-}
-
-fn Selection.narrowed(self, value: ValueId, index: Index) -> Selection {
-  holders = index.holding(value)
-  Selection {
-    values: (@values + [value]).sorted(),
-    records: if @values.is_empty() { holders } else { intersection(@records, holders) },
   }
 }

@@ -1,0 +1,179 @@
+// A reading in the making, and the ways in which it can go on.
+
+import ./costs
+import ./index { Index, RecordId, ValueId, holds_all, intersection, size_is_count }
+import ./phrases { Mention }
+import ./schema { Condition, Schema }
+
+// Some values in ascending order, and the records that hold them all. With no values that would be
+// every record, so they aren't listed.
+pub data Selection { values: List<ValueId>, records: List<RecordId> }
+
+// A reading of the tokens before `position`. Those that no mention covers are left over.
+pub data Draft {
+  position: Size,
+  mentions: List<Mention>,
+  selection: Frozen<Selection>,
+  match_count: Size,
+  fit_cost: Int,  // What the mentions and leftovers so far have cost.
+  rarity_cost: Int,
+  cost: Int,  // Those two, and the least that the remaining tokens could cost.
+}
+
+// `least_costs` has the least that the tokens from each position on could cost.
+pub fn Draft.blank(index: Index, least_costs: [Int]) -> Draft {
+  claim result.is_counted(index)
+
+  Draft {
+    position: 0,
+    mentions: [],
+    selection: Frozen.of(Selection { values: [], records: [] }),
+    match_count: index.rows.size,
+    fit_cost: 0,
+    rarity_cost: 0,
+    cost: least_costs[0],
+  }
+}
+
+// Returns the drafts that leave the next token over, or use one of the mentions that start there.
+pub fn Draft.extensions(
+  self,
+  starting: [Mention],
+  schema: Schema,
+  index: Index,
+  least_costs: [Int],
+  needs_matches: Bool,
+) -> List<Draft> {
+  proved require @is_sound(schema, index)
+  proved require every mention in starting { @position == mention.first < mention.end }
+  claim every each in result { each.is_sound(schema, index) }
+  claim every each in result { @match_count > 0 or each.match_count == 0 }
+
+  var extensions: List<Draft> = [@with_leftover(least_costs)]
+  candidates = if needs_matches { @shortlist(starting, index) } else { copy starting }
+  for mention in candidates {
+    invariant every each in extensions { each.is_sound(schema, index) }
+    invariant every each in extensions { @match_count > 0 or each.match_count == 0 }
+
+    if not schema.can_join(@selection.values, mention.value) { continue }
+    extended = @with_mention(mention, index, least_costs)
+    prove extended.is_sound(schema, index)
+    if extended.match_count > 0 or not needs_matches { extensions.push(extended) }
+  }
+
+  extensions
+}
+
+// Returns some of the mentions, among them all those that would leave this draft with matches. A
+// word may be part of thousands of titles, and then it's quicker to start from the draft's records.
+fn Draft.shortlist(self, mentions: [Mention], index: Index) -> List<Mention> {
+  claim every mention in result { mentions.has(mention) }
+
+  if @selection.values.is_empty() or @match_count >= mentions.size { return mentions }
+  var held = Set<ValueId>(), kept = List<Mention>()
+  for record in @selection.records { held.extend(index.rows[record]) }
+  for value in held {
+    for mention in mentions[mentions.partition_point(each => each.value < value)..] {
+      if mention.value != value { break }
+      kept.push(mention)
+    }
+  }
+
+  kept
+}
+
+fn Draft.with_leftover(self, least_costs: [Int]) -> Draft {
+  position = @position + 1
+  fit_cost = @fit_cost + costs.leftover_cost
+  Draft { ..self, position, fit_cost, cost: fit_cost + @rarity_cost + least_costs[position] }
+}
+
+fn Draft.with_mention(self, mention: Mention, index: Index, least_costs: [Int]) -> Draft {
+  proved require @is_counted(index)
+  claim result.is_counted(index)
+  claim if @match_count == 0 { result.match_count == 0 }
+  claim result.position == mention.end and result.mentions == @mentions + [mention]
+  claim every value: ValueId {
+    result.selection.values.has(value) == (value == mention.value or @selection.values.has(value))
+  }
+
+  claim if @is_divided() and @position == mention.first < mention.end { result.is_divided() }
+
+  is_repeat = @selection.values.has(mention.value)
+  selection = if is_repeat {
+    @selection
+  } else {
+    Frozen.of(@selection.narrowed(mention.value, index))
+  }
+
+  match_count = selection.records.size
+  frequencies: List<Size> = selection.values.map(value => index.holding(value).size)
+  fit_cost = @fit_cost + costs.mention_cost(mention)
+  rarity_cost = costs.rarity_cost(frequencies, match_count, index.rows.size)
+  Draft {
+    position: mention.end,
+    mentions: @mentions + [mention],
+    selection,
+    match_count,
+    fit_cost,
+    rarity_cost,
+    cost: fit_cost + rarity_cost + least_costs[mention.end],
+  }
+}
+
+fn Selection.narrowed(self, value: ValueId, index: Index) -> Selection {
+  proved require @values.is_empty() or index.lists_holders(@records, @values)
+  claim is_permutation(result.values, @values + [value])
+  claim index.lists_holders(result.records, result.values)
+
+  holders = index.holding(value)
+  Selection {
+    values: (@values + [value]).sorted(),
+    records: if @values.is_empty() { holders } else { intersection(@records, holders) },
+  }
+}
+
+// The claims above are written in these terms.
+
+pub spec fn Draft.is_sound(self, schema: Schema, index: Index) -> Bool {
+  @is_divided() and @is_counted(index) and schema.are_compatible(@selection.values)
+}
+
+// Whether its mentions share no token, and its values are just those that they mention.
+pub spec fn Draft.is_divided(self) -> Bool {
+  are_in_order(@mentions, @position)
+    and (every mention in @mentions { @selection.values.has(mention.value) })
+    and every value in @selection.values {
+      any mention in @mentions { mention.value == value }
+    }
+}
+
+pub spec fn Draft.is_counted(self, index: Index) -> Bool {
+  if @selection.values.is_empty() {
+    @match_count == index.rows.size
+  } else {
+    @match_count == @selection.records.size
+      and index.lists_holders(@selection.records, @selection.values)
+  }
+}
+
+pub spec fn are_in_order(mentions: [Mention], token_count: Int) -> Bool {
+  every later, mention in mentions {
+    mention.first < mention.end <= token_count
+      and every earlier in 0..later { mentions[earlier].end <= mention.first }
+  }
+}
+
+// A draft's count is that of any filter which requires just its values.
+pub proof fn counts_filter(draft: Draft, filter: [Condition], schema: Schema, index: Index) {
+  require draft.is_counted(index)
+  require every row: List<ValueId> {
+    schema.meets(row, filter) == holds_all(row, draft.selection.values)
+  }
+
+  claim draft.match_count == index.rows.count(row => schema.meets(row, filter))
+
+  values = draft.selection.values
+  if not values.is_empty() { size_is_count(index, draft.selection.records, values) }
+  count_same(index.rows, row => schema.meets(row, filter), row => holds_all(row, values))
+}

@@ -34,12 +34,19 @@ pub type Catalog { schema: Schema, index: Index, phrases: Phrases }
 
 // Returns a catalog with no records. It fails if two fields have the same name.
 pub fn Catalog.new(fields: [Field]) -> Catalog fails Error {
+  claim if succeeds {
+    result.schema.fields == fields and result.index.rows.is_empty()
+  }
+
   Catalog { schema: Schema.new(fields), index: Index.new(), phrases: Phrases.new() }
 }
 
 // Learns a record from its (field, value) pairs, and returns its number. A record may leave out any
 // field, and repeat a multi-valued one. A record that's refused changes nothing.
 pub fn Catalog.add(edit self, record: [(Str, Str)]) -> ignorable Size fails Error {
+  claim @schema.fields == old @schema.fields
+  claim if fails { identical(self, old self) }
+
   first_new = @schema.value_count()
   values = @schema.learn(record)
   for value in first_new..@schema.value_count() {
@@ -62,6 +69,9 @@ pub fn Catalog.interpret(
 ) -> Interpretation {
   // Each token is in exactly one span, or else is listed once as left over.
   claim every found in result.readings { found.uses_each_token_once(result.tokens.size) }
+
+  // A filter requires just what its spans stand for.
+  claim every found in result.readings { found.filter_follows_spans() }
 
   // Only a multi-valued field is required to hold two values.
   claim every found in result.readings { @schema.allows(found.filter) }

@@ -31,6 +31,7 @@ pub fn describe(draft: Draft, tokens: [Token], schema: Schema) -> Reading {
   proved require schema.are_compatible(draft.selection.values)
 
   claim result.uses_each_token_once(tokens.size)
+  claim result.filter_follows_spans()
   claim schema.allows(result.filter)
   claim result.match_count == draft.match_count
   claim every row: List<ValueId> {
@@ -125,4 +126,10 @@ pub spec fn Reading.uses_each_token_once(self, token_count: Int) -> Bool {
           + @spans.count(span => span.first_token <= token < span.end_token)
         == 1
     }
+}
+
+pub spec fn Reading.filter_follows_spans(self) -> Bool {
+  (every span in @spans { @filter.has(span.condition) }) and every condition in @filter {
+    any span in @spans { span.condition == condition }
+  }
 }

@@ -104,6 +104,7 @@ pub fn Schema.condition(self, value: ValueId) -> Condition {
 // Returns the filter that requires these values.
 pub fn Schema.filter(self, values: [ValueId]) -> List<Condition> {
   claim every row: List<ValueId> { @meets(row, result) == holds_all(row, values) }
+  claim result.size == values.size and every at, value in values { @is_named(value, result[at]) }
   claim if @are_compatible(values) { @allows(result) }
 
   filter = values.map(value => @condition(value))

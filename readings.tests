@@ -176,3 +176,14 @@ test "a query with too many readings to try is still answered, and says that it 
   expect answer.readings[0].filter.size == 12
   expect shop().interpret("orange county chair").is_exhaustive
 }
+
+test "any value that has a word is found by typing it" (values: [Text]) {
+  var catalog = Catalog.new([Field.single("name")])
+  for value in values { catalog.add([("name", value)]) }
+  for record, value in values {
+    if words_of(value).is_empty() { continue }
+    expect catalog.interpret(value, values.size).readings.any(found => {
+      found.leftovers.is_empty() and catalog.matching(found.filter).has(record)
+    })
+  }
+}

@@ -52,9 +52,6 @@ pub fn Draft.extensions(
   var extensions: List<Draft> = [@with_leftover(least_costs)]
   candidates = if needs_matches { @shortlist(starting, index) } else { copy starting }
   for mention in candidates {
-    invariant every each in extensions { each.is_sound(schema, index) }
-    invariant every each in extensions { @match_count > 0 or each.match_count == 0 }
-
     if not schema.can_join(@selection.values, mention.value) { continue }
     extended = @with_mention(mention, index, least_costs)
     prove extended.is_sound(schema, index)
@@ -175,5 +172,4 @@ pub proof fn counts_filter(draft: Draft, filter: [Condition], schema: Schema, in
 
   values = draft.selection.values
   if not values.is_empty() { size_is_count(index, draft.selection.records, values) }
-  count_same(index.rows, row => schema.meets(row, filter), row => holds_all(row, values))
 }

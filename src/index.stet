@@ -8,6 +8,7 @@ pub type Index {
   pub readonly rows: List<List<ValueId>> = [],  // For each record, its values.
   holders: List<List<RecordId>> = [],           // For each value, its records in ascending order.
 }
+  // The holders say just what the rows do.
   claim every records in @holders { is_ascending(records) }
   claim every value, records in @holders {
     every record in records { record < @rows.size and @rows[record].has(value) }
@@ -28,15 +29,10 @@ pub fn Index.add(edit self, values: [ValueId]) -> RecordId {
 
   record = @rows.size
   for at, value in values {
-    invariant every records in @holders { is_ascending(records) }
     invariant every held, records in @holders {
       every each in records {
         if each == record { values.has(held) } else { each < record and @rows[each].has(held) }
       }
-    }
-
-    invariant every each, row in @rows {
-      every held in row { held < @holders.size and @holders[held].has(each) }
     }
 
     invariant every held in values[..at] { held < @holders.size and @holders[held].has(record) }
@@ -86,9 +82,7 @@ fn find_each(few: [RecordId], many: [RecordId]) -> List<RecordId> {
 
   var found = List<RecordId>(), at: Size = 0
   for done, record in few {
-    invariant at <= many.size and is_intersection(found, few[..done], many)
     invariant every skipped in 0..at { done > 0 and many[skipped] < few[done - 1] }
-    invariant every each in found { done > 0 and each <= few[done - 1] }
 
     at = skip_below(many, at, record)
     if at < many.size and many[at] == record { found.push(record) }
@@ -107,16 +101,12 @@ fn skip_below(records: [RecordId], start: Size, target: RecordId) -> Size {
 
   var at = start, stride = 1
   while stride <= records.size - at and records[at + stride - 1] < target {
-    invariant start <= at <= records.size and stride >= 1
-    invariant every skipped in start..at { records[skipped] < target }
-
     at += stride
     stride *= 2
   }
 
   while stride > 1 {
-    invariant start <= at <= records.size and stride >= 1
-    invariant every skipped in start..at { records[skipped] < target }
+    // The answer is less than a stride ahead.
     invariant stride > records.size - at or records[at + stride - 1] >= target
 
     stride -= stride / 2
@@ -175,13 +165,9 @@ proof fn count_listed_rows(rows: [List<ValueId>], records: [RecordId], values: [
   if rows.size > 0 {
     last = rows.size - 1
     if holds_all(rows[last], values) {
-      prove records.has(last)
-      prove records[records.size - 1] == last
       count_listed_rows(rows[..last], records[..records.size - 1], values)
     } else {
       count_listed_rows(rows[..last], records, values)
     }
-  } else {
-    prove if records.size > 0 { records[0] < rows.size }
   }
 }

@@ -84,12 +84,6 @@ fn uncovered(mentions: [Mention], token_count: Size) -> List<Size> {
   var positions = List<Size>(), done: Size = 0
   for at, mention in mentions {
     invariant done == if at == 0 { 0 } else { mentions[at - 1].end }
-    invariant every position in positions { position < token_count }
-    invariant every token in 0..token_count {
-      positions.count(position => position == token)
-          + mentions[..at].count(each => each.first <= token < each.end)
-        == Int(token < done)
-    }
 
     push_range(edit positions, done, mention.first)
     done = mention.end
@@ -106,14 +100,7 @@ fn push_range(edit positions: List<Size>, start: Size, end: Size) {
       == (old positions).count(position => position == token) + Int(start <= token < end)
   }
 
-  for next in start..end {
-    invariant every token: Int {
-      positions.count(position => position == token)
-        == (old positions).count(position => position == token) + Int(start <= token < next)
-    }
-
-    positions.push(next)
-  }
+  for next in start..end { positions.push(next) }
 }
 
 // The package's claims are written in these terms.

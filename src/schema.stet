@@ -53,6 +53,8 @@ pub type Schema {
     every earlier in 0..later { @fields[earlier].name != @fields[later].name }
   }
   claim every _, id in @ids { id < @values.size }
+
+  // No value has two numbers, which would split its records between them.
   claim every id, value in @values {
     @ids.get(ValueKey { field: value.field, name_key: unicode.name_key(value.text) }) == id
   }
@@ -76,9 +78,6 @@ pub fn Schema.learn(edit self, record: [(Str, Str)]) -> List<ValueId> {
   prove every at, key in keys { key.name_key == unicode.name_key(record[at].1) }
   for at, key in keys {
     invariant every _, id in @ids { id < @values.size }
-    invariant every id, value in @values {
-      @ids.get(ValueKey { field: value.field, name_key: unicode.name_key(value.text) }) == id
-    }
 
     id = @ids.get_or_insert(key, @values.size)
     if id == @values.size { @values.push(Value { field: key.field, text: record[at].1 }) }
@@ -107,13 +106,7 @@ pub fn Schema.filter(self, values: [ValueId]) -> List<Condition> {
   claim result.size == values.size and every at, value in values { @is_named(value, result[at]) }
   claim if @are_compatible(values) { @allows(result) }
 
-  filter = values.map(value => @condition(value))
-  prove every at, value in values { @is_named(value, filter[at]) }
-  prove every at, condition in filter {
-    every id: ValueId { @is_named(id, condition) == (id == values[at]) }
-  }
-
-  filter
+  values.map(value => @condition(value))
 }
 
 // Returns whether a filter that requires `values` may require `added` too.

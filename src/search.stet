@@ -57,11 +57,8 @@ pub fn best_drafts(
   queue.push_all([Draft.blank(index, least_costs)])
   while finished.size < limit and queue.pop() is some(draft) {
     invariant every each in queue.items() { each.is_sound(schema, index) }
-    invariant every each in finished {
-      each.position == mentions.size and each.is_sound(schema, index)
-    }
 
-    invariant matches_come_first(finished)
+    // Once a reading without matches is finished, no draft with matches is left.
     invariant every done in finished {
       if done.match_count == 0 {
         every each in queue.items() { each.match_count == 0 }

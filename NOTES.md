@@ -12,3 +12,13 @@
 4. A reading that finds something always comes before one that uses the same words and finds nothing.
 5. A reading only asks for values that are in my records, and that the words it points to really spell, give or take a small slip.
 6. No better reading is left out, unless I'm told that the search was cut short.
+
+## Other rules that a user would notice
+- A filter spells a value as the first record to hold it did, and lists its conditions in the order of the query.
+- Field names are compared exactly.
+- A value that's typed twice is one condition with two spans.
+- Readings that tie always come in the same order for the same records, added in the same order.
+- Punctuation divides words, except inside a number (1.5, 3/4), an apostrophe between letters (Levi's), and a + or # that ends a word (C++).
+- Each Chinese character is a word. Other scripts that have no spaces aren't divided.
+- A missing or an extra space isn't a misspelling, so "armchair" doesn't find Arm Chair.
+- A value with no words, such as a blank, is stored like any other, but no query can name it.

@@ -61,7 +61,7 @@ Here p is 0.9 times the share of records that hold all the values together, plus
 
 A long query, or a word that's part of very many values, can have too many readings to try. The search then keeps the most promising, as many as `effort` allows, and sets `is_exhaustive` to false. All that's proved below still holds.
 
-bench/main.stet learns a million products with different titles in about 3 s, and peaks at 800 MB. Three words then take 3 ms. A query of up to six words takes up to 0.4 s if one of them is in tens of thousands of titles, and up to a third of those are cut short. So leave out titles and descriptions unless people should filter by them. 600 words take 1.3 s. A query's size isn't limited, so a server should limit it.
+bench/main.stet learns a million products with different titles in about 3 s, and peaks at 800 MB. Three words then take 3 ms. A query of up to six words takes up to half a second if one of them is in tens of thousands of titles, and up to a third of those are cut short. So leave out titles and descriptions unless people should filter by them. 600 words take about a second. A query's size isn't limited, so a server should limit it.
 
 ## What's proved
 

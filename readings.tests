@@ -63,6 +63,44 @@ test "a record that doesn't fit the fields is refused, and takes no number" {
   expect catalog.matching(filter_of([("color", "Teal")])) == [5]
 }
 
+test "field names are compared exactly" {
+  other = each("Café", "café ", "cafe", "cafe\u{301}", "caf", "")
+  var catalog = Catalog.new([Field.single("café")])
+  expect catalog.add([(other, "Noir")]) fails :unknown_field(_)
+  expect catalog.matching(filter_of([(other, "Noir")])) fails :unknown_field(_)
+
+  var both = Catalog.new([Field.single("café"), Field.single(other)])
+  both.add([("café", "Noir"), (other, "Latte")])
+  expect both.matching(filter_of([(other, "Latte")])) == [0]
+  expect both.matching(filter_of([(other, "Noir")])) == []
+  expect summaries(both, "noir latte", 1) == ["café=Noir, {other}=Latte: 1"]
+}
+
+test "every value of a wide record counts, and every condition of a long filter" {
+  // Record n lacks just tag n, and the last record has them all.
+  tags = List.filled_by(100, n => "tag{n}")
+  pairs = tags.map(tag => ("tag", tag[..]))
+  var catalog = Catalog.new([Field.multiple("tag")])
+  for tag in tags { catalog.add(pairs.filter(pair => pair.1 != tag)) }
+  catalog.add(pairs)
+
+  best = catalog.interpret(tags.join(" "), 1).readings[0]
+  expect best.filter == filter_of(pairs)
+  expect best.match_count == 1
+  expect catalog.matching(best.filter) == [100]
+  expect catalog.matching(best.filter[1..99]) == [0, 99, 100]
+  expect catalog.add(pairs + [("size", "L")]) fails :unknown_field("size")
+}
+
+test "a value with no words is stored, but no query names it" {
+  var catalog = Catalog.new([Field.single("name")])
+  for name in ["", " ", "--"] { catalog.add([("name", name)]) }
+  expect catalog.matching(filter_of([("name", "")])) == [0, 1]
+  expect catalog.matching(filter_of([("name", "--")])) == [2]
+  expect catalog.add([("name", ""), ("name", "Oak")]) fails :several_values("name")
+  expect summaries(catalog, "--") == [": 3"]
+}
+
 // Describes each reading by its filter, its leftover words and its count.
 fn summaries(catalog: Catalog, query: Str, max_readings: Limit = 10) -> List<Text> {
   answer = catalog.interpret(query, max_readings)
@@ -104,6 +142,14 @@ test "only a multi-valued field takes two values" {
 test "a value that's typed twice is required once" {
   expect summaries(shop(), "red red") == ["color=Red: 1"]
   expect shop().interpret("red red").readings[0].spans.size == 2
+}
+
+test "a filter spells values as their first records did, in the order of the query" {
+  var catalog = Catalog.new([Field.multiple("material")])
+  catalog.add([("material", " oAK"), ("material", "Steel")])
+  catalog.add([("material", "STEEL"), ("material", "Oak")])
+  expect summaries(catalog, "oak steel", 1) == ["material= oAK, material=Steel: 2"]
+  expect summaries(catalog, "steel oak steel", 1) == ["material=Steel, material= oAK: 2"]
 }
 
 test "a reading without matches follows those that leave a word over" {

@@ -157,6 +157,29 @@ test "a reading without matches follows those that leave a word over" {
     == ["kind=Chair, ?purple: 3", "color=Purple, ?chair: 1", "color=Purple, kind=Chair: 0"]
 }
 
+test "of the values that tie for a word, the one that was added first comes first" {
+  fields =
+    each(["color", "maker", "place"], ["place", "color", "maker"], ["place", "maker", "color"])
+  var catalog = Catalog.new([Field.single("color"), Field.single("maker"), Field.single("place")])
+  for field in fields { catalog.add([(field, "Orange")]) }
+  expected = fields.map(field => "{field}=Orange: 1")
+  for limit in 1..=3 {
+    expect summaries(catalog, "orange", limit) == expected[..limit]
+  }
+}
+
+test "the search finishes one reading before it starts on those that tie with it" {
+  // Each word is in both fields, so over a million readings tie.
+  words = List.filled_by(20, n => "word{n}")
+  var catalog = Catalog.new([Field.multiple("a"), Field.multiple("b")])
+  catalog.add(words.reversed().flat_map(word => [("a", word[..]), ("b", word[..])]))
+
+  answer = catalog.interpret(words.join(" "), 4, effort: 0)
+  expect answer.is_exhaustive
+  expect answer.readings.map(found => found.filter.map(condition => condition.field).join(""))
+    == ["aa", "ab", "ba", "bb"].map(ending => "a".repeat(18) + ending)
+}
+
 test "a query with no known word has one reading, which filters nothing" {
   expect summaries(shop(), "something nice") == ["?something, ?nice: 5"]
   expect summaries(shop(), "") == [": 5"]

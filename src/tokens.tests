@@ -4,10 +4,24 @@ expect words_of("Orange-County,  CHAIR.") == ["orange", "county", "chair"]
 expect words_of("Café Cafe\u{301} Straße ＴＶ") == ["cafe", "cafe", "strasse", "tv"]
 expect words_of("Levi's Levi’s 'kids' arm\u{ad}chair") == ["levis", "levis", "kids", "armchair"]
 expect words_of("1.5 3/4 oak/ash 2. 5") == ["1.5", "3/4", "oak", "ash", "2", "5"]
+expect words_of("1,000 1,234,567.89, 1,,2 1.,2") == ["1,000", "1,234,567.89", "1", "2", "1", "2"]
 expect words_of("C++, F# red+chair #1") == ["c++", "f#", "red", "chair", "1"]
 expect words_of("red\u{200b}chair\u{a0}oak") == ["red", "chair", "oak"]
 expect words_of("红色ikea椅子") == ["红", "色", "ikea", "椅", "子"]
 expect words_of("लाल कुर्सी") == ["लाल", "कुर्सी"]
+expect words_of("oʼclock it''s café's cafe\u{301}'s") == ["oclock", "it", "s", "cafes", "cafes"]
+expect words_of("m² Ⅳ c+红") == ["m2", "iv", "c", "红"]
+
+test "every punctuation mark divides words, but for the few exceptions" {
+  for byte in `!"#$%&'()*+,-./:;<=>?@[\]^_{|}~`.bytes {
+    mark = "{Char(byte)}"
+    is_in_number = mark is "." | "," | "/"
+    expect words_of("1{mark}2").join(" ") == if is_in_number { "1{mark}2" } else { "1 2" }
+    expect words_of("a{mark}b").join(" ") == if mark == "'" { "ab" } else { "a b" }
+    expect words_of("a{mark} b").join(" ") == if mark is "+" | "#" { "a{mark} b" } else { "a b" }
+    expect words_of("{mark}a{mark}1{mark}b {mark}2") == ["a", "1", "b", "2"]
+  }
+}
 
 test "a token's offsets count bytes" {
   expect tokenize("¡Café Noir!")

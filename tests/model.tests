@@ -18,14 +18,10 @@ type Pair = (Text, Text)
 
 type World { catalog: Catalog, records: List<List<Pair>>, words: List<Text> }
 
-// The values that a division requires, and what its spans and leftovers cost.
-type Division { pairs: List<Pair>, cost: Int }
-
-fn World.new(rows: [List<Cell>], query: [Word]) -> World {
+fn World.new(rows: [List<Pair>], words: [Text]) -> World {
   var catalog = Catalog.new([Field.single("color"), Field.single("maker"), Field.multiple("tags")])
   var records = List<List<Pair>>()
-  for cells in rows {
-    given = cells.map(cell => cell.pair())
+  for given in rows {
     record = given.map(pair => (copy pair.0, pair.1.lower_ascii()))
     is_added = {
       catalog.add(given.map(pair => (pair.0[..], pair.1[..])))
@@ -38,7 +34,11 @@ fn World.new(rows: [List<Cell>], query: [Word]) -> World {
     if is_added { records.push(record) }
   }
 
-  World { catalog, records, words: query.map(word => "{word}") }
+  World { catalog, records, words }
+}
+
+fn small_world(rows: [List<Cell>], query: [Word]) -> World {
+  World.new(rows.map(cells => cells.map(cell => cell.pair())), query.map(word => "{word}"))
 }
 
 fn Cell.pair(self) -> Pair {
@@ -82,33 +82,34 @@ fn World.rarity(self, pairs: [Pair]) -> Int {
 
 // Returns the least cost of every filter that the query could be read as.
 fn World.best_costs(self) -> Map<List<Pair>, Int> {
-  var best = Map<List<Pair>, Int>()
-  for division in divisions(@words, distinct(@records.flat_map(record => record))) {
-    edit cost = best.get_or_insert(distinct(division.pairs), division.cost)
-    cost = min(cost, division.cost)
-  }
-
-  if best.size > 1 {
-    best.retain((pairs, _) => not pairs.is_empty() and is_possible(pairs))
-  }
-
+  var best = divisions(@words, distinct(@records.flat_map(record => record)))
+  if best.size > 1 { best.retain((pairs, _) => not pairs.is_empty()) }
   Map.of_pairs(best.map((pairs, cost) => (copy pairs, cost + @rarity(pairs))))
 }
 
-fn divisions(words: [Text], known: [Pair]) -> List<Division> {
-  if words.is_empty() { return [Division { pairs: [], cost: 0 }] }
-  var found = divisions(words[1..], known).map(rest => Division { ..rest, cost: rest.cost + 3000 })
-  for size in 1..=words.size {
-    rests = divisions(words[size..], known)
-    for pair in known {
-      cost = span_cost(words[..size], pair.1) else continue
-      for rest in rests {
-        found.push(Division { pairs: rest.pairs + [pair], cost: rest.cost + cost })
+// Returns each filter that some division of the words requires, with the least that the spans and
+// leftovers of such a division cost.
+fn divisions(words: [Text], known: [Pair]) -> Map<List<Pair>, Int> {
+  var up_to = List.filled(words.size + 1, Map<List<Pair>, Int>())
+  keep_least(edit up_to[0], [], 0)
+  for start in 0..words.size {
+    before = copy up_to[start]
+    for pairs, cost in before { keep_least(edit up_to[start + 1], pairs, cost + 3000) }
+    for end in start + 1..=words.size {
+      for pair in known {
+        added = span_cost(words[start..end], pair.1) else continue
+        for pairs, cost in before { keep_least(edit up_to[end], pairs + [pair], cost + added) }
       }
     }
   }
 
-  found
+  up_to[words.size]
+}
+
+fn keep_least(edit costs: Map<List<Pair>, Int>, pairs: [Pair], cost: Int) {
+  if not is_possible(pairs) { return }
+  edit least = costs.get_or_insert(distinct(pairs), cost)
+  least = min(least, cost)
 }
 
 fn pairs_of(found: Reading) -> List<Pair> {
@@ -147,8 +148,7 @@ fn World.expect_sound(self, answer: Interpretation) {
 }
 
 // Checks that no better reading was left out.
-fn World.expect_best(self, answer: Interpretation, max_readings: Size) {
-  best = @best_costs()
+fn World.expect_best(self, answer: Interpretation, best: Map<List<Pair>, Int>, max_readings: Size) {
   ranks = best.map((pairs, cost) => (@count(pairs) == 0, cost)).sorted()
   expect answer.readings.map(found => (found.match_count == 0, found.cost))
     == ranks.first_items(max_readings)
@@ -156,24 +156,25 @@ fn World.expect_best(self, answer: Interpretation, max_readings: Size) {
 }
 
 fn World.expect_agreement(self) {
-  for max_readings in [1, 4, 100_000] {
+  best = @best_costs()
+  for max_readings in [1, 2, 4, 10, 100_000] {
     answer = @catalog.interpret(@words.join(" "), max_readings)
     @expect_sound(answer)
-    @expect_best(answer, max_readings)
+    @expect_best(answer, best, max_readings)
     expect answer.is_exhaustive
 
     // A hurried search may miss the best readings, but it says so, and still finds as many with
     // matches.
     hurried = @catalog.interpret(@words.join(" "), max_readings, effort: 0)
     @expect_sound(hurried)
-    if hurried.is_exhaustive { @expect_best(hurried, max_readings) }
+    if hurried.is_exhaustive { @expect_best(hurried, best, max_readings) }
     expect hurried.readings.map(found => found.match_count > 0)
       == answer.readings.map(found => found.match_count > 0)
   }
 }
 
 test "the readings are the model's" (rows: Table, query: Query) {
-  World.new(rows, query).expect_agreement()
+  small_world(rows, query).expect_agreement()
 }
 
 // Generated tables are often nearly empty, so these always have rivals for every word.
@@ -186,11 +187,70 @@ fn crowded_world(seed: u64) -> World {
     is_upper: rng.below(4) == 0,
   }))
 
-  World.new(rows, List.filled_by(3, _ => any_word(edit rng)))
+  small_world(rows, List.filled_by(3, _ => any_word(edit rng)))
 }
 
 fn any_word(edit rng: random.Rng) -> Word { Word.all[rng.below(Word.all.size)] }
 
 test "the readings of a crowded catalog are the model's" {
   crowded_world(u64(each(0..40))).expect_agreement()
+}
+
+// A larger world has more records, longer values and longer queries. Its words have lengths on both
+// sides of each limit on edits, and come in pairs that are one or two edits apart.
+const long_words = """
+  of ash oak pine pink table cable walnut walrus leather feather armchair armchairs
+  mahogany monogamy bookshelf bookshelves sideboard slideboards x1000 x1001 1,000
+  """
+
+fn any_of(edit rng: random.Rng, texts: [Text]) -> Text { texts[rng.below(texts.size)] }
+
+fn large_world(seed: u64) -> World {
+  var rng = random.new(seed)
+  words: List<Text> = long_words.words().map(word => "{word}")
+  values = List.filled_by(12, _ => {
+    word_count = 1 + rng.below(1 + rng.below(7))
+    List.filled_by(word_count, _ => any_of(edit rng, words)).join(" ")
+  })
+
+  rows = List.filled_by(10 + rng.below(50), _ => {
+    var row: List<Pair> = [
+      ("color", any_of(edit rng, values[..4])),
+      ("maker", any_of(edit rng, values[3..7])),
+    ]
+    for _ in 0..rng.below(5) { row.push(("tags", any_of(edit rng, values[6..]))) }
+    row
+  })
+
+  // The query is made of whole values and their ends, with some slips.
+  var query = List<Text>()
+  while query.size < 8 {
+    phrase = any_of(edit rng, values)
+    meant = phrase.words().list()
+    start = if rng.below(3) == 0 { rng.below(meant.size) } else { 0 }
+    for word in meant[start..] { query.push(misspelled(edit rng, word)) }
+  }
+
+  World.new(rows, query)
+}
+
+// Makes up to one more edit than a word of this length is allowed.
+fn misspelled(edit rng: random.Rng, word: Str) -> Text {
+  if word.contains(",") or rng.below(2) == 0 { return word }
+  var letters = copy word.bytes
+  for _ in 0..=rng.below(1 + word.size / 4) {
+    at = rng.below(letters.size - 1)
+    match rng.below(4) {
+      0 => letters.insert(at, 'e')
+      1 => { _ = letters.remove(at) }
+      2 => letters[at] = 'a'
+      else => letters.swap(at, at + 1)
+    }
+  }
+
+  letters.utf8_lossy()
+}
+
+test "the readings of long, misspelled queries in larger catalogs are the model's" {
+  large_world(u64(each(0..40))).expect_agreement()
 }

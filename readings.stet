@@ -3,10 +3,10 @@
 pub module
 
 import ./src/drafts
-import ./src/index { Index }
+import ./src/index { Index, ValueId, holds_all }
 import ./src/phrases { Phrases }
 import ./src/reading
-import ./src/schema { Schema }
+import ./src/schema { Schema, is_match }
 import ./src/search
 import ./src/tokens { fold, tokenize, words_of }
 
@@ -30,13 +30,21 @@ pub data Interpretation {
 }
 
 // What has been learned from some records. They're numbered from 0, in the order they were added.
-pub type Catalog { schema: Schema, index: Index, phrases: Phrases }
+pub type Catalog {
+  schema: Schema,
+  index: Index,
+  phrases: Phrases,
+
+  // The records just as the caller gave them. Only proofs keep these, so they take no memory.
+  records: ProofOnly<List<List<(Text, Text)>>> = proof_only([]),
+}
+  claim @records.size == @index.rows.size
+  claim every at, record in @records { @schema.encodes(@index.rows[at], record) }
 
 // Returns a catalog with no records. It fails if two fields have the same name.
 pub fn Catalog.new(fields: [Field]) -> Catalog fails Error {
-  claim if succeeds {
-    result.schema.fields == fields and result.index.rows.is_empty()
-  }
+  claim succeeds == fields.all_distinct(field => field.name)
+  claim if succeeds { result.schema.fields == fields and result.records.is_empty() }
 
   Catalog { schema: Schema.new(fields), index: Index.new(), phrases: Phrases.new() }
 }
@@ -45,6 +53,11 @@ pub fn Catalog.new(fields: [Field]) -> Catalog fails Error {
 // field, and repeat a multi-valued one. A record that's refused changes nothing.
 pub fn Catalog.add(edit self, record: [(Str, Str)]) -> ignorable Size fails Error {
   claim @schema.fields == old @schema.fields
+  claim succeeds == (old @schema).accepts(record)
+  claim if succeeds {
+    result == (old @records).size and @records == old @records + [record]
+  }
+
   claim if fails { identical(self, old self) }
 
   first_new = @schema.value_count()
@@ -53,6 +66,7 @@ pub fn Catalog.add(edit self, record: [(Str, Str)]) -> ignorable Size fails Erro
     @phrases.learn(value, words_of(@schema.condition(value).value))
   }
 
+  @records = proof_only(@records + [record])
   @index.add(values)
 }
 
@@ -78,7 +92,7 @@ pub fn Catalog.interpret(
 
   // Each count is what a scan of every record would give.
   claim every found in result.readings {
-    found.match_count == @index.rows.count(row => @schema.meets(row, found.filter))
+    found.match_count == @records.count(record => is_match(record, found.filter))
   }
 
   // No reading without matches comes before one that has some.
@@ -93,9 +107,10 @@ pub fn Catalog.interpret(
   outcome = search.best_drafts(@schema, @index, mentions, max_readings, effort)
   readings = outcome.drafts.map(draft => reading.describe(draft, typed, @schema))
   prove every at, found in readings {
-    found.match_count == @index.rows.count(row => @schema.meets(row, found.filter))
+    found.match_count == @records.count(record => is_match(record, found.filter))
   } by {
-    drafts.counts_filter(outcome.drafts[at], found.filter, @schema, @index)
+    drafts.counts_rows(outcome.drafts[at], @index)
+    rows_agree(self, outcome.drafts[at].selection.values, found.filter)
   }
 
   Interpretation { tokens: typed, readings, is_exhaustive: outcome.is_exhaustive }
@@ -108,4 +123,17 @@ pub fn Catalog.record_count(self) -> Size { @index.rows.size }
 pub fn Catalog.matching(self, filter: [Condition]) -> List<Size> fails Error {
   values = filter.filter_map(condition => @schema.find(condition))
   if values.size < filter.size { [] } else { @index.holding_all(values) }
+}
+
+// The rows that hold a filter's values are those of the records that match it.
+proof fn rows_agree(catalog: Catalog, values: [ValueId], filter: [Condition]) {
+  require catalog.schema.encodes_filter(values, filter)
+  claim every at, row in catalog.index.rows {
+    holds_all(row, values) == is_match(catalog.records[at], filter)
+  } by {
+    schema.row_agrees(catalog.schema, row, catalog.records[at], values, filter)
+  }
+
+  claim catalog.index.rows.count(row => holds_all(row, values))
+    == catalog.records.count(record => is_match(record, filter))
 }

@@ -3,7 +3,7 @@
 import ./costs
 import ./index { Index, RecordId, ValueId, holds_all, intersection, size_is_count }
 import ./phrases { Mention }
-import ./schema { Condition, Schema }
+import ./schema { Schema }
 
 // Some values in ascending order, and the records that hold them all. With no values that would be
 // every record, so they aren't listed.
@@ -161,14 +161,10 @@ pub spec fn are_in_order(mentions: [Mention], token_count: Int) -> Bool {
   }
 }
 
-// A draft's count is that of any filter which requires just its values.
-pub proof fn counts_filter(draft: Draft, filter: [Condition], schema: Schema, index: Index) {
+// A draft's count is what a scan of the rows would give.
+pub proof fn counts_rows(draft: Draft, index: Index) {
   require draft.is_counted(index)
-  require every row: List<ValueId> {
-    schema.meets(row, filter) == holds_all(row, draft.selection.values)
-  }
-
-  claim draft.match_count == index.rows.count(row => schema.meets(row, filter))
+  claim draft.match_count == index.rows.count(row => holds_all(row, draft.selection.values))
 
   values = draft.selection.values
   if not values.is_empty() { size_is_count(index, draft.selection.records, values) }

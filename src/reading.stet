@@ -1,6 +1,6 @@
 // What a caller is told about a query, in names and not numbers.
 
-import ./index { ValueId, holds_all }
+import ./index { ValueId }
 import ./phrases { Mention }
 import ./schema { Condition, Schema }
 import ./drafts { Draft, are_in_order }
@@ -34,9 +34,7 @@ pub fn describe(draft: Draft, tokens: [Token], schema: Schema) -> Reading {
   claim result.filter_follows_spans()
   claim schema.allows(result.filter)
   claim result.match_count == draft.match_count
-  claim every row: List<ValueId> {
-    schema.meets(row, result.filter) == holds_all(row, draft.selection.values)
-  }
+  claim schema.encodes_filter(draft.selection.values, result.filter)
 
   Reading {
     filter: schema.filter(mentioned_values(draft.mentions)),

@@ -52,7 +52,12 @@ pub type Schema {
   claim every later in 0..@fields.size {
     every earlier in 0..later { @fields[earlier].name != @fields[later].name }
   }
-  claim every _, id in @ids { id < @values.size }
+  claim every value in @values { value.field < @fields.size }
+  claim every key, id in @ids {
+    id < @values.size
+      and key.field == @values[id].field
+      and key.name_key == unicode.name_key(@values[id].text)
+  }
 
   // No value has two numbers, which would split its records between them.
   claim every id, value in @values {
@@ -60,6 +65,8 @@ pub type Schema {
   }
 
 pub fn Schema.new(fields: [Field]) -> Schema {
+  claim succeeds == fields.all_distinct(field => field.name)
+
   for at, field in fields {
     if fields[..at].any(earlier => earlier.name == field.name) {
       fail Error.duplicate_field(field.name)
@@ -71,13 +78,24 @@ pub fn Schema.new(fields: [Field]) -> Schema {
 
 // Returns the number of each of a record's values, and gives a number to any that's new.
 pub fn Schema.learn(edit self, record: [(Str, Str)]) -> List<ValueId> {
+  claim succeeds == (old self).accepts(record)
+  claim if succeeds { @encodes(result, record) } else { identical(self, old self) }
+  claim @extends(old self)
+
   keys = record.map(((field, text)) => @key_of(field, text))
   @check_cardinality(keys)
 
   var ids = List<ValueId>()
   prove every at, key in keys { key.name_key == unicode.name_key(record[at].1) }
   for at, key in keys {
-    invariant every _, id in @ids { id < @values.size }
+    invariant every known, id in @ids {
+      id < @values.size
+        and known.field == @values[id].field
+        and known.name_key == unicode.name_key(@values[id].text)
+    }
+
+    invariant ids.size == at and every done in 0..at { @ids.get(keys[done]) == ids[done] }
+    invariant (old @values).is_prefix_of(@values)
 
     id = @ids.get_or_insert(key, @values.size)
     if id == @values.size { @values.push(Value { field: key.field, text: record[at].1 }) }
@@ -89,6 +107,13 @@ pub fn Schema.learn(edit self, record: [(Str, Str)]) -> List<ValueId> {
 
 // Returns the number of a condition's value, or none if no record has held it.
 pub fn Schema.find(self, condition: Condition) -> ValueId? {
+  claim succeeds == @has_field(condition.field)
+  claim if succeeds {
+    every id: ValueId {
+      @stands_for(id, condition.field, condition.value) == (result == id)
+    }
+  }
+
   @ids.get(@key_of(condition.field, condition.value))
 }
 
@@ -102,7 +127,7 @@ pub fn Schema.condition(self, value: ValueId) -> Condition {
 
 // Returns the filter that requires these values.
 pub fn Schema.filter(self, values: [ValueId]) -> List<Condition> {
-  claim every row: List<ValueId> { @meets(row, result) == holds_all(row, values) }
+  claim @encodes_filter(values, result)
   claim result.size == values.size and every at, value in values { @is_named(value, result[at]) }
   claim if @are_compatible(values) { @allows(result) }
 
@@ -119,12 +144,26 @@ pub fn Schema.can_join(self, values: [ValueId], added: ValueId) -> Bool {
 }
 
 fn Schema.key_of(self, field_name: Str, text: Str) -> ValueKey {
+  claim succeeds == @has_field(field_name)
+  claim if succeeds {
+    result.field < @fields.size
+      and @fields[result.field].name == field_name
+      and result.name_key == unicode.name_key(text)
+  }
+
   field =
     @fields.find_where(each => each.name == field_name) else fail Error.unknown_field(field_name)
   ValueKey { field, name_key: unicode.name_key(text) }
 }
 
 fn Schema.check_cardinality(self, keys: [ValueKey]) {
+  proved require every key in keys { key.field < @fields.size }
+  claim succeeds == every a in keys {
+    every b in keys {
+      a.field != b.field or a.name_key == b.name_key or @fields[a.field].cardinality is :multiple
+    }
+  }
+
   for key in keys {
     field = @fields[key.field]
     if field.cardinality is :single
@@ -135,6 +174,54 @@ fn Schema.check_cardinality(self, keys: [ValueKey]) {
 }
 
 // The claims are written in these terms.
+
+// Whether a record, as the caller gave it, meets every condition of a filter.
+pub spec fn is_match(record: [(Str, Str)], filter: [Condition]) -> Bool {
+  every condition in filter {
+    any pair in record {
+      pair.0 == condition.field and is_same_value(pair.1, condition.value)
+    }
+  }
+}
+
+pub spec fn is_same_value(a: Str, b: Str) -> Bool { name_key_of(a) == name_key_of(b) }
+
+// A proof's texts can be longer than any that a program can hold.
+spec fn name_key_of(text: Str) -> [u8] {
+  if text.size <= Size.max_items() { unicode.name_key(text) } else { text }
+}
+
+pub spec fn Schema.has_field(self, name: Str) -> Bool {
+  any field in @fields { field.name == name }
+}
+
+// Whether a record's fields are all declared, and only multi-valued ones have two values.
+pub spec fn Schema.accepts(self, record: [(Str, Str)]) -> Bool {
+  every a in record {
+    @has_field(a.0) and every b in record {
+      if a.0 == b.0 and not is_same_value(a.1, b.1) {
+        every field in @fields { field.name != a.0 or field.cardinality is :multiple }
+      }
+    }
+  }
+}
+
+// Whether a row has the number of each of a record's values, and no others.
+pub spec fn Schema.encodes(self, row: [ValueId], record: [(Str, Str)]) -> Bool {
+  row.size == record.size and every at, pair in record { @stands_for(row[at], pair.0, pair.1) }
+}
+
+pub spec fn Schema.stands_for(self, id: ValueId, field_name: Str, text: Str) -> Bool {
+  @values.get(id) is some(value)
+    and is_same_value(value.text, text)
+    and @fields.get(value.field) is some(field)
+    and field.name == field_name
+}
+
+// Whether each of an earlier schema's numbers still means what it did.
+pub spec fn Schema.extends(self, earlier: Schema) -> Bool {
+  @fields == earlier.fields and earlier.values.is_prefix_of(@values)
+}
 
 // Whether these are two values of one single-valued field.
 pub spec fn Schema.clash(self, a: ValueId, b: ValueId) -> Bool {
@@ -163,16 +250,30 @@ pub spec fn Schema.allows(self, filter: [Condition]) -> Bool {
   }
 }
 
-// Whether a record that holds these values meets every condition of a filter.
-pub spec fn Schema.meets(self, row: [ValueId], filter: [Condition]) -> Bool {
-  every condition in filter {
-    any value in row { @is_named(value, condition) }
-  }
-}
-
 pub spec fn Schema.is_named(self, id: ValueId, condition: Condition) -> Bool {
   @values.get(id) is some(value)
     and value.text == condition.value
     and @fields.get(value.field) is some(field)
     and field.name == condition.field
+}
+
+// A row meets a filter of the schema's own conditions just when its record does.
+pub proof fn row_agrees(
+  schema: Schema,
+  row: [ValueId],
+  record: [(Str, Str)],
+  values: [ValueId],
+  filter: [Condition],
+) {
+  require schema.encodes(row, record), schema.encodes_filter(values, filter)
+  claim holds_all(row, values) == is_match(record, filter)
+}
+
+pub spec fn Schema.encodes_filter(self, values: [ValueId], filter: [Condition]) -> Bool {
+  (every value in values {
+    any condition in filter { @stands_for(value, condition.field, condition.value) }
+  })
+    and every condition in filter {
+      any value in values { @stands_for(value, condition.field, condition.value) }
+    }
 }

@@ -3,7 +3,7 @@
 pub module
 
 import ./src/drafts
-import ./src/index { Index, ValueId, holds_all }
+import ./src/index { Index, ValueId, holds_all, is_ascending, size_is_count }
 import ./src/phrases { Phrases }
 import ./src/reading
 import ./src/schema { Schema, is_match }
@@ -116,13 +116,34 @@ pub fn Catalog.interpret(
   Interpretation { tokens: typed, readings, is_exhaustive: outcome.is_exhaustive }
 }
 
-pub fn Catalog.record_count(self) -> Size { @index.rows.size }
+pub fn Catalog.record_count(self) -> Size {
+  claim result == @records.size
+
+  @index.rows.size
+}
 
 // Returns the numbers of the records that meet every condition, in ascending order. It fails if a
 // condition names a field that the catalog doesn't have.
 pub fn Catalog.matching(self, filter: [Condition]) -> List<Size> fails Error {
-  values = filter.filter_map(condition => @schema.find(condition))
-  if values.size < filter.size { [] } else { @index.holding_all(values) }
+  claim succeeds == every condition in filter { @schema.has_field(condition.field) }
+  claim if succeeds {
+    is_ascending(result) and every number in result { number < @records.size }
+  }
+
+  claim if succeeds {
+    every number, record in @records { result.has(number) == is_match(record, filter) }
+  }
+
+  // So it lists as many records as a reading with this filter counts.
+  claim if succeeds {
+    result.size == @records.count(record => is_match(record, filter))
+  }
+
+  values = @schema.find_all(filter) else return []
+  numbers = @index.holding_all(values)
+  proof rows_agree(self, values, filter)
+  proof size_is_count(@index, numbers, values)
+  numbers
 }
 
 // The rows that hold a filter's values are those of the records that match it.

@@ -105,8 +105,22 @@ pub fn Schema.learn(edit self, record: [(Str, Str)]) -> List<ValueId> {
   ids
 }
 
+// Returns the numbers of a filter's values, or none if there's one that no record has held.
+pub fn Schema.find_all(self, filter: [Condition]) -> List<ValueId>? {
+  claim succeeds == every condition in filter { @has_field(condition.field) }
+  claim if succeeds and result is some(values) { @encodes_filter(values, filter) }
+  claim if succeeds and result is none {
+    any condition in filter {
+      every id: ValueId { not @stands_for(id, condition.field, condition.value) }
+    }
+  }
+
+  found = filter.map(condition => @find(condition))
+  if found.has(none) { none } else { found.filter_map(id => id) }
+}
+
 // Returns the number of a condition's value, or none if no record has held it.
-pub fn Schema.find(self, condition: Condition) -> ValueId? {
+fn Schema.find(self, condition: Condition) -> ValueId? {
   claim succeeds == @has_field(condition.field)
   claim if succeeds {
     every id: ValueId {

@@ -2,11 +2,13 @@
 
 pub module
 
-import ./src/drafts
+part proofs/readings
+
+import ./src/drafts { Draft }
 import ./src/index { Index, ValueId, holds_all, is_ascending, size_is_count }
 import ./src/phrases { Phrases }
 import ./src/reading
-import ./src/schema { Schema, is_match }
+import ./src/schema { Schema, has_value, is_match }
 import ./src/search
 import ./src/tokens { fold, tokenize, words_of }
 
@@ -40,6 +42,7 @@ pub type Catalog {
 }
   claim @records.size == @index.rows.size
   claim every at, record in @records { @schema.encodes(@index.rows[at], record) }
+  claim every value in 0..@schema.value_count() { @index.is_held(value) }
 
 // Returns a catalog with no records. It fails if two fields have the same name.
 pub fn Catalog.new(fields: [Field]) -> Catalog fails Error {
@@ -90,10 +93,11 @@ pub fn Catalog.interpret(
   // Only a multi-valued field is required to hold two values.
   claim every found in result.readings { @schema.allows(found.filter) }
 
-  // Each count is what a scan of every record would give.
-  claim every found in result.readings {
-    found.match_count == @records.count(record => is_match(record, found.filter))
-  }
+  // A filter only asks for values that some record has.
+  claim every found in result.readings { @has_values(found.filter) }
+
+  // Each count is what a scan of the caller's records would give.
+  claim every found in result.readings { found.match_count == @count_matches(found.filter) }
 
   // No reading without matches comes before one that has some.
   claim every later in 0..result.readings.size {
@@ -105,14 +109,7 @@ pub fn Catalog.interpret(
   typed = tokenize(query)
   mentions = @phrases.mentions(typed.map(token => fold(token.text)))
   outcome = search.best_drafts(@schema, @index, mentions, max_readings, effort)
-  readings = outcome.drafts.map(draft => reading.describe(draft, typed, @schema))
-  prove every at, found in readings {
-    found.match_count == @records.count(record => is_match(record, found.filter))
-  } by {
-    drafts.counts_rows(outcome.drafts[at], @index)
-    rows_agree(self, outcome.drafts[at].selection.values, found.filter)
-  }
-
+  readings = outcome.drafts.map(draft => @describe(draft, typed))
   Interpretation { tokens: typed, readings, is_exhaustive: outcome.is_exhaustive }
 }
 
@@ -135,9 +132,7 @@ pub fn Catalog.matching(self, filter: [Condition]) -> List<Size> fails Error {
   }
 
   // So it lists as many records as a reading with this filter counts.
-  claim if succeeds {
-    result.size == @records.count(record => is_match(record, filter))
-  }
+  claim if succeeds { result.size == @count_matches(filter) }
 
   values = @schema.find_all(filter) else return []
   numbers = @index.holding_all(values)
@@ -146,15 +141,27 @@ pub fn Catalog.matching(self, filter: [Condition]) -> List<Size> fails Error {
   numbers
 }
 
-// The rows that hold a filter's values are those of the records that match it.
-proof fn rows_agree(catalog: Catalog, values: [ValueId], filter: [Condition]) {
-  require catalog.schema.encodes_filter(values, filter)
-  claim every at, row in catalog.index.rows {
-    holds_all(row, values) == is_match(catalog.records[at], filter)
-  } by {
-    schema.row_agrees(catalog.schema, row, catalog.records[at], values, filter)
-  }
+fn Catalog.describe(self, draft: Draft, typed: [Token]) -> Reading {
+  proved require draft.is_sound(@schema, @index), draft.position == typed.size
+  claim result.uses_each_token_once(typed.size) and result.filter_follows_spans()
+  claim @schema.allows(result.filter) and @has_values(result.filter)
+  claim result.match_count == draft.match_count == @count_matches(result.filter)
 
-  claim catalog.index.rows.count(row => holds_all(row, values))
-    == catalog.records.count(record => is_match(record, filter))
+  found = reading.describe(draft, typed, @schema)
+  proof drafts.counts_rows(draft, @index)
+  proof rows_agree(self, draft.selection.values, found.filter)
+  proof values_are_held(self, draft.selection.values, found.filter)
+  found
+}
+
+// The claims above are written in these terms.
+
+spec fn Catalog.count_matches(self, filter: [Condition]) -> Int {
+  @records.count(record => is_match(record, filter))
+}
+
+spec fn Catalog.has_values(self, filter: [Condition]) -> Bool {
+  every condition in filter {
+    any record in @records { has_value(record, condition) }
+  }
 }

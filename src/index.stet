@@ -136,6 +136,10 @@ pub spec fn holds_all(row: [ValueId], values: [ValueId]) -> Bool {
   every value in values { row.has(value) }
 }
 
+pub spec fn Index.is_held(self, value: ValueId) -> Bool {
+  any row in @rows { row.has(value) }
+}
+
 // Whether these are just the records that hold all of the values, each listed once and in order.
 pub spec fn Index.lists_holders(self, records: [RecordId], values: [ValueId]) -> Bool {
   is_ascending(records)

@@ -81,6 +81,9 @@ pub fn Schema.learn(edit self, record: [(Str, Str)]) -> List<ValueId> {
   claim succeeds == (old self).accepts(record)
   claim if succeeds { @encodes(result, record) } else { identical(self, old self) }
   claim @extends(old self)
+  claim if succeeds {
+    every id in (old self).value_count()..@value_count() { result.has(id) }
+  }
 
   keys = record.map(((field, text)) => @key_of(field, text))
   @check_cardinality(keys)
@@ -191,10 +194,12 @@ fn Schema.check_cardinality(self, keys: [ValueKey]) {
 
 // Whether a record, as the caller gave it, meets every condition of a filter.
 pub spec fn is_match(record: [(Str, Str)], filter: [Condition]) -> Bool {
-  every condition in filter {
-    any pair in record {
-      pair.0 == condition.field and is_same_value(pair.1, condition.value)
-    }
+  every condition in filter { has_value(record, condition) }
+}
+
+pub spec fn has_value(record: [(Str, Str)], condition: Condition) -> Bool {
+  any pair in record {
+    pair.0 == condition.field and is_same_value(pair.1, condition.value)
   }
 }
 

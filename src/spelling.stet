@@ -1,0 +1,41 @@
+// Says what it means for typed words to spell a value. These terms are only for claims, and share
+// nothing with the code that they judge.
+
+import unicode
+
+// A proof's texts can be longer than any that a program can hold.
+pub spec fn letters(word: Str) -> [Char] {
+  if word.size <= Size.max_items() { word.chars.remaining() } else { [] }
+}
+
+// Whether a typed word is the one that was meant, give or take a small slip.
+pub spec fn is_near(typed: Str, meant: Str) -> Bool {
+  typed == meant
+    or (has_no_digit(typed)
+      and has_no_digit(meant)
+      and slips(typed, meant) <= min(letters(typed).size / 4, 2))
+}
+
+pub spec fn has_no_digit(word: Str) -> Bool {
+  every letter in letters(word) { not unicode.is_digit(letter) }
+}
+
+pub spec fn slips(typed: Str, meant: Str) -> Int { distance(letters(typed), letters(meant)) }
+
+// The fewest edits that turn one word into another. An edit adds, drops or replaces a letter, or
+// swaps two neighbors, and no letter is edited twice.
+pub spec fn distance(a: [Char], b: [Char]) -> Int {
+  decreases a.size + b.size
+  claim result >= 0
+
+  if a.is_empty() or b.is_empty() { return a.size + b.size }
+  i = a.size - 1
+  j = b.size - 1
+  replaced = distance(a[..i], b[..j]) + Int(a[i] != b[j])
+  fewest = min(replaced, min(distance(a[..i], b), distance(a, b[..j])) + 1)
+  if i > 0 and j > 0 and a[i] == b[j - 1] and a[i - 1] == b[j] {
+    min(fewest, distance(a[..i - 1], b[..j - 1]) + 1)
+  } else {
+    fewest
+  }
+}

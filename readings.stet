@@ -10,7 +10,7 @@ import ./src/phrases { Phrases }
 import ./src/reading
 import ./src/schema { Schema, has_value, is_match }
 import ./src/search
-import ./src/tokens { fold, tokenize, words_of }
+import ./src/tokens { fold_each, tokenize, words_of }
 
 pub type Cardinality = schema.Cardinality
 pub type Condition = schema.Condition
@@ -43,6 +43,8 @@ pub type Catalog {
   claim @records.size == @index.rows.size
   claim every at, record in @records { @schema.encodes(@index.rows[at], record) }
   claim every value in 0..@schema.value_count() { @index.is_held(value) }
+  claim @phrases.values.size == @schema.value_count()
+  claim every value, words in @phrases.values { words == words_of(@schema.text_of(value)) }
 
 // Returns a catalog with no records. It fails if two fields have the same name.
 pub fn Catalog.new(fields: [Field]) -> Catalog fails Error {
@@ -66,7 +68,10 @@ pub fn Catalog.add(edit self, record: [(Str, Str)]) -> ignorable Size fails Erro
   first_new = @schema.value_count()
   values = @schema.learn(record)
   for value in first_new..@schema.value_count() {
-    @phrases.learn(value, words_of(@schema.condition(value).value))
+    invariant @phrases.values.size == value
+    invariant every done, words in @phrases.values { words == words_of(@schema.text_of(done)) }
+
+    @phrases.learn(value, words_of(@schema.text_of(value)))
   }
 
   @records = proof_only(@records + [record])
@@ -96,6 +101,15 @@ pub fn Catalog.interpret(
   // A filter only asks for values that some record has.
   claim every found in result.readings { @has_values(found.filter) }
 
+  // Each span points to words of the query that really spell its value.
+  claim result.tokens == tokenize(query)
+  claim every found in result.readings {
+    every span in found.spans {
+      span.covers(result.tokens)
+        and span.is_spelled(words_of(query), words_of(span.condition.value))
+    }
+  }
+
   // Each count is what a scan of the caller's records would give.
   claim every found in result.readings { found.match_count == @count_matches(found.filter) }
 
@@ -107,9 +121,10 @@ pub fn Catalog.interpret(
   }
 
   typed = tokenize(query)
-  mentions = @phrases.mentions(typed.map(token => fold(token.text)))
+  words = fold_each(typed)
+  mentions = @phrases.mentions(words)
   outcome = search.best_drafts(@schema, @index, mentions, max_readings, effort)
-  readings = outcome.drafts.map(draft => @describe(draft, typed))
+  readings = outcome.drafts.map(draft => @describe(draft, typed, words))
   Interpretation { tokens: typed, readings, is_exhaustive: outcome.is_exhaustive }
 }
 
@@ -141,11 +156,15 @@ pub fn Catalog.matching(self, filter: [Condition]) -> List<Size> fails Error {
   numbers
 }
 
-fn Catalog.describe(self, draft: Draft, typed: [Token]) -> Reading {
+fn Catalog.describe(self, draft: Draft, typed: [Token], words: [Text]) -> Reading {
+  proved require every mention in draft.mentions { @phrases.is_spelled(mention, words) }
   proved require draft.is_sound(@schema, @index), draft.position == typed.size
   claim result.uses_each_token_once(typed.size) and result.filter_follows_spans()
   claim @schema.allows(result.filter) and @has_values(result.filter)
   claim result.match_count == draft.match_count == @count_matches(result.filter)
+  claim every span in result.spans {
+    span.covers(typed) and span.is_spelled(words, words_of(span.condition.value))
+  }
 
   found = reading.describe(draft, typed, @schema)
   proof drafts.counts_rows(draft, @index)

@@ -47,6 +47,10 @@ pub fn Draft.extensions(
   proved require @is_sound(schema, index)
   proved require every mention in starting { @position == mention.first < mention.end }
   claim every each in result { each.is_sound(schema, index) }
+  claim every each in result {
+    every mention in each.mentions { @mentions.has(mention) or starting.has(mention) }
+  }
+
   claim every each in result { @match_count > 0 or each.match_count == 0 }
 
   var extensions: List<Draft> = [@with_leftover(least_costs)]
@@ -143,6 +147,13 @@ pub spec fn Draft.is_divided(self) -> Bool {
     and every value in @selection.values {
       any mention in @mentions { mention.value == value }
     }
+}
+
+// Whether it only uses mentions that were found in the query.
+pub spec fn Draft.is_from(self, found: [List<Mention>]) -> Bool {
+  every mention in @mentions {
+    mention.first < found.size and found[mention.first].has(mention)
+  }
 }
 
 pub spec fn Draft.is_counted(self, index: Index) -> Bool {

@@ -1,7 +1,10 @@
 // Learns the words of each value, and finds where a query mentions one.
 
+part proofs/phrases
+
 import ./index { ValueId }
-import ./vocabulary { Edits, Vocabulary, WordId }
+import ./spelling { letter_total, letters, run_slips, spells, spells_from }
+import ./vocabulary { Edits, Vocabulary, WordId, lists_near }
 
 // The query's tokens from `first` up to but not including `end` could stand for this value.
 pub data Mention { first: Size, end: Size, value: ValueId, edits: Size, is_partial: Bool }
@@ -20,19 +23,52 @@ pub type Phrases {
   vocabulary: Vocabulary = Vocabulary.new(),
   phrases: List<Phrase> = [],
   occurrences: List<List<Occurrence>> = [],  // These are listed by word.
-}
 
-pub fn Phrases.new() -> Phrases { Phrases {} }
+  // For proofs, each value's folded words.
+  pub readonly values: ProofOnly<List<List<Text>>> = proof_only([]),
+}
+  claim @values.size == @phrases.size
+  claim every value, phrase in @phrases {
+    phrase.value == value and phrase.has_words(@values[value], @vocabulary.words)
+  }
+  claim every at, phrase in @phrases { lists_occurrences(@occurrences, at, phrase.words) }
+
+pub fn Phrases.new() -> Phrases {
+  claim result.values.is_empty()
+
+  Phrases {}
+}
 
 // Learns a new value's folded words. A value that has none can't be mentioned.
 pub fn Phrases.learn(edit self, value: ValueId, folded: [Text]) {
-  words = folded.map(word => Word { id: @vocabulary.learn(word), letter_count: word.char_count() })
+  proved require value == @values.size
+  claim @values == old @values + [folded]
+
+  words = learn_words(edit @vocabulary, folded)
   for position, word in words {
+    invariant every at, phrase in @phrases { lists_occurrences(@occurrences, at, phrase.words) }
+    invariant lists_occurrences(@occurrences, @phrases.size, words[..position])
+
     @occurrences.grow_to(word.id + 1, [])
     @occurrences[word.id].push(Occurrence { phrase: @phrases.size, position })
   }
 
   @phrases.push(Phrase { value, letter_count: words.sum(word => word.letter_count), words })
+  @values = proof_only(@values + [folded])
+}
+
+fn learn_words(edit vocabulary: Vocabulary, folded: [Text]) -> List<Word> {
+  claim are_numbered(result, folded, vocabulary.words)
+  claim (old vocabulary.words).is_prefix_of(vocabulary.words)
+
+  var words = List<Word>()
+  for at, word in folded {
+    invariant are_numbered(words, folded[..at], vocabulary.words)
+
+    words.push(Word { id: vocabulary.learn(word), letter_count: word.char_count() })
+  }
+
+  words
 }
 
 // Returns, for each of a query's folded words, the mentions that start there, sorted by value.
@@ -42,25 +78,67 @@ pub fn Phrases.mentions(self, words: [Text]) -> List<List<Mention>> {
     every mention in starting { mention.first == first and first < mention.end <= words.size }
   }
 
+  claim every starting in result { is_sorted_by_value(starting) }
+  claim every starting in result {
+    every mention in starting { @is_spelled(mention, words) }
+  }
+
+  claim every mention: Mention {
+    if @is_spelled(mention, words) { has_as_close(result[mention.first], mention) }
+  }
+
   query = words.map(word => @vocabulary.near(word))
+  prove every mention: Mention { @offers(mention, query) == @is_spelled(mention, words) } by {
+    offers_what_is_spelled(self, query, words, mention)
+  }
+
   List.filled_by(words.size, first => @mentions_at(query, first))
 }
 
 fn Phrases.mentions_at(self, query: [Spellings], first: Size) -> List<Mention> {
   claim every mention in result { mention.first == first and first < mention.end <= query.size }
 
+  claim is_sorted_by_value(result)
+  claim every mention in result { @offers(mention, query) }
+  claim every mention: Mention {
+    if mention.first == first and @offers(mention, query) { has_as_close(result, mention) }
+  }
+
   var mentions = List<Mention>()
-  for word, _ in query[first] {
-    for occurrence in @occurrences[word] {
+  words = query[first].keys()
+  for at, word in words {
+    invariant every phrase in @phrases {
+      every position, each in phrase.words {
+        if words[..at].has(each.id) { phrase.is_listed(mentions, position, query, first) }
+      }
+    }
+
+    spec earlier = mentions
+    for done, occurrence in @occurrences[word] {
+      invariant every mention in earlier { mentions.has(mention) }
+      invariant every each in @occurrences[word][..done] {
+        each.phrase < @phrases.size
+          and @phrases[each.phrase].is_listed(mentions, each.position, query, first)
+      }
+
       @phrases[occurrence.phrase].push_mentions(edit mentions, occurrence.position, query, first)
     }
   }
 
-  // The same tokens may fit several places in one value, and only the closest fit matters.
+  keep_closest(edit mentions)
+  mentions
+}
+
+// The same tokens may fit several places in one value, and only the closest fit matters.
+fn keep_closest(edit mentions: List<Mention>) {
+  claim is_sorted_by_value(mentions)
+  claim every mention in mentions { (old mentions).has(mention) }
+  claim every mention in old mentions { has_as_close(mentions, mention) }
+
   mentions.sort_by(mention => (mention.value, mention.end, mention.edits))
+  proof first_of_each_is_closest(mentions)
   mentions.dedup_by(mention => (mention.value, mention.end))
   mentions.shrink_to_fit()
-  mentions
 }
 
 // Adds each mention that lines up the words from `position` on with the tokens from `first` on.
@@ -72,11 +150,35 @@ fn Phrase.push_mentions(
   first: Size,
 ) {
   claim every mention in mentions {
-    (old mentions).has(mention) or (mention.first == first and first < mention.end <= query.size)
+    (old mentions).has(mention) or (mention.first == first and @offers(mention, position, query))
   }
 
+  claim every mention in old mentions { mentions.has(mention) }
+  claim @is_listed(mentions, position, query, first)
+
   var end = first, edits: Size = 0, letter_count: Size = 0
-  for word in @words[position..] {
+  for done, word in @words[position..] {
+    invariant end == first + done and @run_edits(position, query, first, done) == edits
+    invariant done == 0 or (end <= query.size and query[first].has(@words[position].id))
+    invariant every mention in mentions {
+      (old mentions).has(mention) or (mention.first == first and @offers(mention, position, query))
+    }
+
+    invariant letter_count == @words[position..position + done].sum(each => each.letter_count)
+    invariant every mention: Mention {
+      if mention.first == first and mention.end <= end and @offers(mention, position, query) {
+        mentions.has(mention)
+      }
+    }
+
+    prove every size in done + 1..@words.size + 1 {
+      if @run_edits(position, query, first, done + 1) is none {
+        @run_edits(position, query, first, size) is none
+      }
+    } by {
+      broken_run_stays_broken(self, position, query, first, done + 1, size)
+    }
+
     spellings = query.get(end) else return
     needed = spellings.get(word.id) else return
     end += 1
@@ -97,3 +199,26 @@ fn Phrase.push_mentions(
 // Part of a value can stand for it if it has a third of its letters. So "miller" can mean Herman
 // Miller, but "the" can't mean The Chair Company.
 fn is_enough(part_letters: Size, whole_letters: Size) -> Bool { 3 * part_letters >= whole_letters }
+
+// The claims above are written in these terms.
+
+// Whether the typed words that a mention points to really spell its value.
+pub spec fn Phrases.is_spelled(self, mention: Mention, words: [Text]) -> Bool {
+  mention.first < mention.end <= words.size
+    and @values.get(mention.value) is some(meant)
+    and spells(words[mention.first..mention.end], meant, mention.edits)
+    and mention.is_partial == (mention.end - mention.first < meant.size)
+}
+
+// Whether one of the mentions ends where this one does, has its value and needs no more edits.
+pub spec fn has_as_close(mentions: [Mention], mention: Mention) -> Bool {
+  any each in mentions {
+    each.value == mention.value and each.end == mention.end and each.edits <= mention.edits
+  }
+}
+
+pub spec fn is_sorted_by_value(mentions: [Mention]) -> Bool {
+  every later in 0..mentions.size {
+    every earlier in 0..later { mentions[earlier].value <= mentions[later].value }
+  }
+}

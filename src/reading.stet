@@ -4,6 +4,7 @@ import ./index { ValueId }
 import ./phrases { Mention }
 import ./schema { Condition, Schema }
 import ./drafts { Draft, are_in_order }
+import ./spelling { spells }
 import ./tokens { Token }
 
 // A run of the query's tokens, and the value that it was read as.
@@ -34,6 +35,11 @@ pub fn describe(draft: Draft, tokens: [Token], schema: Schema) -> Reading {
   claim result.filter_follows_spans()
   claim schema.allows(result.filter)
   claim result.match_count == draft.match_count
+  claim result.spans.size == draft.mentions.size
+  claim every at, span in result.spans {
+    describes(span, draft.mentions[at], schema) and span.covers(tokens)
+  }
+
   claim schema.encodes_filter(draft.selection.values, result.filter)
 
   Reading {
@@ -117,4 +123,26 @@ pub spec fn Reading.filter_follows_spans(self) -> Bool {
   (every span in @spans { @filter.has(span.condition) }) and every condition in @filter {
     any span in @spans { span.condition == condition }
   }
+}
+
+// Whether a span's bytes run from the start of its first token to the end of its last.
+pub spec fn Span.covers(self, tokens: [Token]) -> Bool {
+  @first_token < @end_token <= tokens.size
+    and @start == tokens[@first_token].start
+    and @end == tokens[@end_token - 1].end
+}
+
+pub spec fn describes(span: Span, mention: Mention, schema: Schema) -> Bool {
+  schema.is_named(mention.value, span.condition)
+    and span.first_token == mention.first
+    and span.end_token == mention.end
+    and span.edits == mention.edits
+    and span.is_partial == mention.is_partial
+}
+
+// Whether a span's part of the typed words spells the words of its value, as the span says it does.
+pub spec fn Span.is_spelled(self, typed: [Text], meant: [Text]) -> Bool {
+  @first_token < @end_token <= typed.size
+    and spells(typed[@first_token..@end_token], meant, @edits)
+    and @is_partial == (@end_token - @first_token < meant.size)
 }

@@ -136,6 +136,8 @@ fn Schema.find(self, condition: Condition) -> ValueId? {
 
 pub fn Schema.value_count(self) -> Size { @values.size }
 
+pub fn Schema.text_of(self, value: ValueId) -> Str { @values[value].text }
+
 pub fn Schema.condition(self, value: ValueId) -> Condition {
   claim every id: ValueId { @is_named(id, result) == (id == value) }
 

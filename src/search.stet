@@ -40,7 +40,7 @@ pub fn best_drafts(
 
   claim result.drafts.size <= limit
   claim every draft in result.drafts {
-    draft.position == mentions.size and draft.is_sound(schema, index)
+    draft.position == mentions.size and draft.is_sound(schema, index) and draft.is_from(mentions)
   }
 
   claim matches_come_first(result.drafts)
@@ -56,7 +56,9 @@ pub fn best_drafts(
   var visited = List.filled(mentions.size + 1, Set<List<ValueId>>())
   queue.push_all([Draft.blank(index, least_costs)])
   while finished.size < limit and queue.pop() is some(draft) {
-    invariant every each in queue.items() { each.is_sound(schema, index) }
+    invariant every each in queue.items() {
+      each.is_sound(schema, index) and each.is_from(mentions)
+    }
 
     // Once a reading without matches is finished, no draft with matches is left.
     invariant every done in finished {

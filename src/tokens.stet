@@ -17,6 +17,12 @@ type Role = letter | digit | mark | ideograph | silent | punctuation | suffix | 
 
 // Returns the words of a text, in order.
 pub fn tokenize(text: Str) -> List<Token> {
+  claim every token in result {
+    token.start < token.end <= text.size and token.text == text[token.start..token.end]
+  }
+
+  claim every at in 1..result.size { result[at - 1].end <= result[at].start }
+
   var tokens = List<Token>(), start: Size = 0
   while first_char(text[start..]) is some(first) {
     if role_of(first) is :letter | :digit | :ideograph {
@@ -32,7 +38,7 @@ pub fn tokenize(text: Str) -> List<Token> {
 }
 
 // Returns the form in which words are compared, which has no case, accents or apostrophes.
-pub fn fold(word: Str) -> Text {
+fn fold(word: Str) -> Text {
   var spoken = ""
   for char in word.chars {
     if role_of(char) is not :silent { spoken.push_char(char) }
@@ -42,7 +48,9 @@ pub fn fold(word: Str) -> Text {
 }
 
 // Returns the folded words of a text.
-pub fn words_of(text: Str) -> List<Text> { tokenize(text).map(token => fold(token.text)) }
+pub fn words_of(text: Str) -> List<Text> { fold_each(tokenize(text)) }
+
+pub fn fold_each(tokens: [Token]) -> List<Text> { tokens.map(token => fold(token.text)) }
 
 // Returns where a word ends, given where its first character does.
 fn word_end(text: Str, first_end: Size, first_role: Role) -> Size {

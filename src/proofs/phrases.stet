@@ -1,0 +1,162 @@
+// Why the mentions that are found by words' numbers are just those that the words spell.
+
+part of phrases
+
+spec fn are_numbered(words: [Word], texts: [Text], known: [Text]) -> Bool {
+  words.size == texts.size and every at, word in words {
+    word.id < known.size
+      and known[word.id] == texts[at]
+      and word.letter_count == letters(texts[at]).size
+  }
+}
+
+spec fn Phrase.has_words(self, texts: [Text], known: [Text]) -> Bool {
+  are_numbered(@words, texts, known) and @letter_count == @words.sum(word => word.letter_count)
+}
+
+spec fn lists_occurrences(occurrences: [List<Occurrence>], phrase: Int, words: [Word]) -> Bool {
+  every position, word in words {
+    word.id < occurrences.size
+      and any each in occurrences[word.id] { each.phrase == phrase and each.position == position }
+  }
+}
+
+// These three are `is_spelled`, `spells_from` and `run_slips`, in terms of numbers.
+
+spec fn Phrases.offers(self, mention: Mention, query: [Spellings]) -> Bool {
+  mention.value < @phrases.size and any position in 0..@phrases[mention.value].words.size {
+    @phrases[mention.value].offers(mention, position, query)
+  }
+}
+
+spec fn Phrase.offers(self, mention: Mention, position: Int, query: [Spellings]) -> Bool {
+  size = mention.end - mention.first
+  mention.value == @value
+    and 0 <= position < position + size <= @words.size
+    and mention.end <= query.size
+    and query[mention.first].has(@words[position].id)
+    and @run_edits(position, query, mention.first, size) == mention.edits
+    and 3 * @words[position..position + size].sum(word => word.letter_count) >= @letter_count
+    and mention.is_partial == (size < @words.size)
+}
+
+spec fn Phrase.run_edits(self, position: Int, query: [Spellings], first: Int, size: Int) -> Int? {
+  if size <= 0 { return 0 }
+  earlier = try @run_edits(position, query, first, size - 1)
+  word = try @words.get(position + size - 1)
+  spellings = try query.get(first + size - 1)
+  earlier + (try spellings.get(word.id))
+}
+
+// Whether `mentions` has all that start at this word of the phrase and this token.
+spec fn Phrase.is_listed(
+  self,
+  mentions: [Mention],
+  position: Int,
+  query: [Spellings],
+  first: Int,
+) -> Bool {
+  every mention: Mention {
+    if mention.first == first and @offers(mention, position, query) { mentions.has(mention) }
+  }
+}
+
+proof fn broken_run_stays_broken(
+  phrase: Phrase,
+  position: Int,
+  query: [Spellings],
+  first: Int,
+  shorter: Int,
+  size: Int,
+) {
+  decreases size - shorter
+  require shorter <= size
+  claim if phrase.run_edits(position, query, first, shorter) is none {
+    phrase.run_edits(position, query, first, size) is none
+  }
+
+  if shorter < size {
+    broken_run_stays_broken(phrase, position, query, first, shorter, size - 1)
+  }
+}
+
+spec fn is_looked_up(query: [Spellings], words: [Text], known: [Text]) -> Bool {
+  query.size == words.size and every at, word in words { lists_near(query[at], word, known) }
+}
+
+proof fn offers_what_is_spelled(
+  phrases: Phrases,
+  query: [Spellings],
+  words: [Text],
+  mention: Mention,
+) {
+  require is_looked_up(query, words, phrases.vocabulary.words)
+  claim phrases.offers(mention, query) == phrases.is_spelled(mention, words)
+
+  if mention.value < phrases.values.size and mention.first < mention.end <= words.size {
+    phrase = phrases.phrases[mention.value]
+    meant = phrases.values[mention.value]
+    size = mention.end - mention.first
+    prove every start in 0..meant.size - size + 1 {
+      phrase.offers(mention, start, query)
+        == (mention.is_partial == (size < meant.size)
+          and spells_from(words[mention.first..mention.end], meant, start, mention.edits))
+    } by {
+      edits_agree(phrases, mention.value, start, query, words, mention.first, size)
+      broken_run_stays_broken(phrase, start, query, mention.first, 1, size)
+      letters_agree(phrase.words, meant, phrases.vocabulary.words)
+      letters_agree(
+        phrase.words[start..start + size],
+        meant[start..start + size],
+        phrases.vocabulary.words,
+      )
+    }
+  }
+}
+
+proof fn edits_agree(
+  phrases: Phrases,
+  value: ValueId,
+  start: Int,
+  query: [Spellings],
+  words: [Text],
+  first: Int,
+  size: Int,
+) {
+  require is_looked_up(query, words, phrases.vocabulary.words), value < phrases.values.size
+  require 0 <= first <= first + size <= words.size
+  claim phrases.phrases[value].run_edits(start, query, first, size)
+    == run_slips(words[first..first + size], phrases.values[value], start)
+
+  if size > 0 {
+    edits_agree(phrases, value, start, query, words, first, size - 1)
+  }
+}
+
+proof fn letters_agree(words: [Word], texts: [Text], known: [Text]) {
+  require are_numbered(words, texts, known)
+  claim words.sum(word => word.letter_count) == letter_total(texts)
+
+  if words.size > 0 {
+    letters_agree(words[..words.size - 1], texts[..words.size - 1], known)
+  }
+}
+
+spec fn first_of_each(mentions: [Mention]) -> [Mention] {
+  mentions.deduped_by(mention => (mention.value, mention.end))
+}
+
+proof fn first_of_each_is_closest(mentions: [Mention]) {
+  require is_sorted_by_value(mentions)
+  require every at in 1..mentions.size {
+    mentions[at - 1].value != mentions[at].value
+      or mentions[at - 1].end != mentions[at].end
+      or mentions[at - 1].edits <= mentions[at].edits
+  }
+
+  claim every mention in first_of_each(mentions) { mentions.has(mention) }
+  claim is_sorted_by_value(first_of_each(mentions))
+  claim every mention in mentions { has_as_close(first_of_each(mentions), mention) }
+
+  if mentions.size > 0 { first_of_each_is_closest(mentions[..mentions.size - 1]) }
+}

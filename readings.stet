@@ -6,7 +6,8 @@ part proofs/readings
 
 import ./src/drafts { Draft }
 import ./src/index { Index, ValueId, holds_all, is_ascending, size_is_count }
-import ./src/phrases { Phrases }
+import ./src/phrases { Mention, Phrases }
+import ./src/ranking { cost_of }
 import ./src/reading
 import ./src/schema { Schema, has_value, is_match }
 import ./src/search
@@ -113,6 +114,9 @@ pub fn Catalog.interpret(
   // Each count is what a scan of the caller's records would give.
   claim every found in result.readings { found.match_count == @count_matches(found.filter) }
 
+  // Each cost is that of the reading's spans, leftovers and filter.
+  claim every found in result.readings { @is_priced(found, result.tokens.size) }
+
   // No reading without matches comes before one that has some.
   claim every later in 0..result.readings.size {
     every earlier in 0..later {
@@ -159,6 +163,8 @@ pub fn Catalog.matching(self, filter: [Condition]) -> List<Size> fails Error {
 fn Catalog.describe(self, draft: Draft, typed: [Token], words: [Text]) -> Reading {
   proved require every mention in draft.mentions { @phrases.is_spelled(mention, words) }
   proved require draft.is_sound(@schema, @index), draft.position == typed.size
+  proved require draft.cost == cost_of(draft.mentions, typed.size, @index)
+  claim result.cost == draft.cost and @is_priced(result, typed.size)
   claim result.uses_each_token_once(typed.size) and result.filter_follows_spans()
   claim @schema.allows(result.filter) and @has_values(result.filter)
   claim result.match_count == draft.match_count == @count_matches(result.filter)
@@ -182,5 +188,14 @@ spec fn Catalog.count_matches(self, filter: [Condition]) -> Int {
 spec fn Catalog.has_values(self, filter: [Condition]) -> Bool {
   every condition in filter {
     any record in @records { has_value(record, condition) }
+  }
+}
+
+spec fn Catalog.is_priced(self, found: Reading, token_count: Int) -> Bool {
+  opaque
+
+  any division: List<Mention> {
+    reading.are_spans_of(found.spans, division, @schema)
+      and found.cost == cost_of(division, token_count, @index)
   }
 }

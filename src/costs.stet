@@ -1,5 +1,6 @@
 // What makes one reading worse than another. A reading's cost is the sum of these.
 
+import ./index { Index, ValueId }
 import ./phrases { Mention }
 
 // The most that rarity can add to a reading that has matches.
@@ -25,11 +26,16 @@ pub fn mention_cost(mention: Mention) -> Int {
   span_cost + edit_cost * mention.edits + partial_cost * Int(mention.is_partial)
 }
 
+pub fn filter_rarity(values: [ValueId], match_count: Size, index: Index) -> Int {
+  frequencies: List<Size> = values.map(value => index.holding(value).size)
+  rarity_cost(frequencies, match_count, index.rows.size)
+}
+
 // Returns how surprising it would be for someone to want these values together. Each frequency is
 // the number of records that hold one value, and `match_count` is the number that hold them all.
 //
 // The search relies on this never falling when a value is added to a filter.
-pub fn rarity_cost(frequencies: [Size], match_count: Size, record_count: Size) -> Int {
+fn rarity_cost(frequencies: [Size], match_count: Size, record_count: Size) -> Int {
   if frequencies.is_empty() { return 0 }
   total = F64(record_count)
 

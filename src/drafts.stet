@@ -3,6 +3,7 @@
 import ./costs
 import ./index { Index, RecordId, ValueId, holds_all, intersection, size_is_count }
 import ./phrases { Mention }
+import ./ranking { fit_of, price_of, rarity_of, values_of, with_value }
 import ./schema { Schema }
 
 // Some values in ascending order, and the records that hold them all. With no values that would be
@@ -22,8 +23,9 @@ pub data Draft {
 
 // `least_costs` has the least that the tokens from each position on could cost.
 pub fn Draft.blank(index: Index, least_costs: [Int]) -> Draft {
-  claim result.is_counted(index)
+  claim result.is_counted(index) and result.is_priced(index, least_costs)
 
+  prove rarity_of([], index) == 0
   Draft {
     position: 0,
     mentions: [],
@@ -44,9 +46,12 @@ pub fn Draft.extensions(
   least_costs: [Int],
   needs_matches: Bool,
 ) -> List<Draft> {
-  proved require @is_sound(schema, index)
+  proved require @is_sound(schema, index), @is_priced(index, least_costs)
   proved require every mention in starting { @position == mention.first < mention.end }
-  claim every each in result { each.is_sound(schema, index) }
+  claim every each in result {
+    each.is_sound(schema, index) and each.is_priced(index, least_costs)
+  }
+
   claim every each in result {
     every mention in each.mentions { @mentions.has(mention) or starting.has(mention) }
   }
@@ -90,15 +95,16 @@ fn Draft.with_leftover(self, least_costs: [Int]) -> Draft {
 }
 
 fn Draft.with_mention(self, mention: Mention, index: Index, least_costs: [Int]) -> Draft {
-  proved require @is_counted(index)
-  claim result.is_counted(index)
+  proved require @is_counted(index), @is_priced(index, least_costs)
+  proved require @position == mention.first < mention.end
+  claim result.is_counted(index) and result.is_priced(index, least_costs)
   claim if @match_count == 0 { result.match_count == 0 }
   claim result.position == mention.end and result.mentions == @mentions + [mention]
   claim every value: ValueId {
     result.selection.values.has(value) == (value == mention.value or @selection.values.has(value))
   }
 
-  claim if @is_divided() and @position == mention.first < mention.end { result.is_divided() }
+  claim if @is_divided() { result.is_divided() }
 
   is_repeat = @selection.values.has(mention.value)
   selection = if is_repeat {
@@ -108,9 +114,10 @@ fn Draft.with_mention(self, mention: Mention, index: Index, least_costs: [Int]) 
   }
 
   match_count = selection.records.size
-  frequencies: List<Size> = selection.values.map(value => index.holding(value).size)
   fit_cost = @fit_cost + costs.mention_cost(mention)
-  rarity_cost = costs.rarity_cost(frequencies, match_count, index.rows.size)
+  rarity_cost = costs.filter_rarity(selection.values, match_count, index)
+  proof size_is_count(index, selection.records, selection.values)
+  prove rarity_cost == rarity_of(selection.values, index)
   Draft {
     position: mention.end,
     mentions: @mentions + [mention],
@@ -124,7 +131,7 @@ fn Draft.with_mention(self, mention: Mention, index: Index, least_costs: [Int]) 
 
 fn Selection.narrowed(self, value: ValueId, index: Index) -> Selection {
   proved require @values.is_empty() or index.lists_holders(@records, @values)
-  claim is_permutation(result.values, @values + [value])
+  claim result.values == (@values + [value]).sorted()
   claim index.lists_holders(result.records, result.values)
 
   holders = index.holding(value)
@@ -163,6 +170,14 @@ pub spec fn Draft.is_counted(self, index: Index) -> Bool {
     @match_count == @selection.records.size
       and index.lists_holders(@selection.records, @selection.values)
   }
+}
+
+pub spec fn Draft.is_priced(self, index: Index, least_costs: [Int]) -> Bool {
+  @selection.values == values_of(@mentions)
+    and @fit_cost == fit_of(@mentions, @position)
+    and @rarity_cost == rarity_of(@selection.values, index)
+    and @position < least_costs.size
+    and @cost == @fit_cost + @rarity_cost + least_costs[@position]
 }
 
 pub spec fn are_in_order(mentions: [Mention], token_count: Int) -> Bool {

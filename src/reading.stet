@@ -35,11 +35,8 @@ pub fn describe(draft: Draft, tokens: [Token], schema: Schema) -> Reading {
   claim result.filter_follows_spans()
   claim schema.allows(result.filter)
   claim result.match_count == draft.match_count
-  claim result.spans.size == draft.mentions.size
-  claim every at, span in result.spans {
-    describes(span, draft.mentions[at], schema) and span.covers(tokens)
-  }
-
+  claim result.cost == draft.cost and are_spans_of(result.spans, draft.mentions, schema)
+  claim every span in result.spans { span.covers(tokens) }
   claim schema.encodes_filter(draft.selection.values, result.filter)
 
   Reading {
@@ -132,7 +129,11 @@ pub spec fn Span.covers(self, tokens: [Token]) -> Bool {
     and @end == tokens[@end_token - 1].end
 }
 
-pub spec fn describes(span: Span, mention: Mention, schema: Schema) -> Bool {
+pub spec fn are_spans_of(spans: [Span], division: [Mention], schema: Schema) -> Bool {
+  spans.size == division.size and every at, span in spans { describes(span, division[at], schema) }
+}
+
+spec fn describes(span: Span, mention: Mention, schema: Schema) -> Bool {
   schema.is_named(mention.value, span.condition)
     and span.first_token == mention.first
     and span.end_token == mention.end

@@ -13,6 +13,7 @@ import ./costs
 import ./drafts { Draft }
 import ./index { Index, ValueId }
 import ./phrases { Mention }
+import ./ranking { cost_of, values_of }
 import ./schema { Schema }
 
 pub data Outcome { drafts: List<Draft>, is_exhaustive: Bool }
@@ -43,6 +44,11 @@ pub fn best_drafts(
     draft.position == mentions.size and draft.is_sound(schema, index) and draft.is_from(mentions)
   }
 
+  claim every draft in result.drafts {
+    draft.selection.values == values_of(draft.mentions)
+      and draft.cost == cost_of(draft.mentions, mentions.size, index)
+  }
+
   claim matches_come_first(result.drafts)
 
   // The draft that has no values takes a place too.
@@ -57,7 +63,7 @@ pub fn best_drafts(
   queue.push_all([Draft.blank(index, least_costs)])
   while finished.size < limit and queue.pop() is some(draft) {
     invariant every each in queue.items() {
-      each.is_sound(schema, index) and each.is_from(mentions)
+      each.is_sound(schema, index) and each.is_from(mentions) and each.is_priced(index, least_costs)
     }
 
     // Once a reading without matches is finished, no draft with matches is left.
@@ -131,6 +137,8 @@ fn mentions_at_least(mentions: [List<Mention>], count: Size) -> Bool {
 
 // Returns the least that the tokens from each position on could cost, if no values clashed.
 fn least_remaining_costs(mentions: [List<Mention>]) -> List<Int> {
+  claim result.size == mentions.size + 1 and result[mentions.size] == 0
+
   var least = List.filled(mentions.size + 1, 0)
   for position in reverse 0..mentions.size {
     least[position] = costs.leftover_cost + least[position + 1]

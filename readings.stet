@@ -7,7 +7,7 @@ part proofs/readings
 import ./src/drafts { Draft }
 import ./src/index { Index, ValueId, holds_all, is_ascending, size_is_count }
 import ./src/phrases { Mention, Phrases }
-import ./src/ranking { cost_of }
+import ./src/ranking { cost_of, is_no_worse, rarity_never_falls }
 import ./src/reading
 import ./src/schema { Schema, has_value, is_match }
 import ./src/search
@@ -121,6 +121,15 @@ pub fn Catalog.interpret(
   claim every later in 0..result.readings.size {
     every earlier in 0..later {
       result.readings[earlier].match_count > 0 or result.readings[later].match_count == 0
+    }
+  }
+
+  // Otherwise the lower cost comes first.
+  claim if rarity_never_falls(@index) {
+    every later, b in result.readings {
+      every a in result.readings[..later] {
+        is_no_worse(a.match_count > 0, a.cost, b.match_count > 0, b.cost)
+      }
     }
   }
 

@@ -3,7 +3,7 @@
 import ./costs
 import ./index { Index, RecordId, ValueId, holds_all, intersection, size_is_count }
 import ./phrases { Mention }
-import ./ranking { fit_of, price_of, rarity_of, values_of, with_value }
+import ./ranking { fit_of, is_no_worse, price_of, rarity_of, values_of, with_value }
 import ./schema { Schema }
 
 // Some values in ascending order, and the records that hold them all. With no values that would be
@@ -57,6 +57,7 @@ pub fn Draft.extensions(
   }
 
   claim every each in result { @match_count > 0 or each.match_count == 0 }
+  claim every each in result { each.follows(self, starting) }
 
   var extensions: List<Draft> = [@with_leftover(least_costs)]
   candidates = if needs_matches { @shortlist(starting, index) } else { copy starting }
@@ -178,6 +179,17 @@ pub spec fn Draft.is_priced(self, index: Index, least_costs: [Int]) -> Bool {
     and @rarity_cost == rarity_of(@selection.values, index)
     and @position < least_costs.size
     and @cost == @fit_cost + @rarity_cost + least_costs[@position]
+}
+
+// Whether it's an earlier draft with one more leftover, or one of these mentions.
+pub spec fn Draft.follows(self, earlier: Draft, starting: [Mention]) -> Bool {
+  (@position == earlier.position + 1 and @mentions == earlier.mentions) or any mention in starting {
+    @position == mention.end and @mentions == earlier.mentions + [mention]
+  }
+}
+
+pub spec fn Draft.is_as_good(self, other: Draft) -> Bool {
+  is_no_worse(@match_count > 0, @cost, other.match_count > 0, other.cost)
 }
 
 pub spec fn are_in_order(mentions: [Mention], token_count: Int) -> Bool {

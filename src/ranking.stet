@@ -28,6 +28,28 @@ pub spec fn rarity_of(values: [ValueId], index: Index) -> Int {
   costs.filter_rarity(values, index.rows.count(row => holds_all(row, values)), index)
 }
 
+// The search's order rests on this, which is only tested, in costs.tests.
+pub spec fn rarity_never_falls(index: Index) -> Bool {
+  opaque
+
+  every division: List<Mention> {
+    if not division.is_empty() and division.all(mention => index.is_held(mention.value)) {
+      rarity_of(values_of(division[..division.size - 1]), index)
+        <= rarity_of(values_of(division), index)
+    }
+  }
+}
+
+// Those with matches come first, and then the lower cost wins.
+pub spec fn is_no_worse(
+  has_matches: Bool,
+  cost: Int,
+  other_has_matches: Bool,
+  other_cost: Int,
+) -> Bool {
+  if has_matches == other_has_matches { cost <= other_cost } else { has_matches }
+}
+
 // The values that a division requires, each once and in ascending order.
 pub spec fn values_of(division: [Mention]) -> [ValueId] {
   last = division.last() else return []
@@ -39,4 +61,13 @@ pub spec fn with_value(values: [ValueId], value: ValueId) -> [ValueId] {
 
   if values.has(value) { return values }
   if values.size < Size.max_items() { (values + [value]).sorted() } else { values + [value] }
+}
+
+pub proof fn last_mention_adds_rarity(division: [Mention], index: Index) {
+  require 0 < division.size <= Size.max_items()
+  require every mention in division { index.is_held(mention.value) }
+  claim if rarity_never_falls(index) {
+    rarity_of(values_of(division[..division.size - 1]), index)
+      <= rarity_of(values_of(division), index)
+  }
 }

@@ -9,11 +9,13 @@
 // is turned away, enough have passed to fill the answer, and no reading without matches takes its
 // place.
 
+part proofs/search
+
 import ./costs
 import ./drafts { Draft }
 import ./index { Index, ValueId }
 import ./phrases { Mention }
-import ./ranking { cost_of, values_of }
+import ./ranking { cost_of, price_of, rarity_never_falls, values_of }
 import ./schema { Schema }
 
 pub data Outcome { drafts: List<Draft>, is_exhaustive: Bool }
@@ -22,6 +24,7 @@ pub data Outcome { drafts: List<Draft>, is_exhaustive: Bool }
 type Queue { with_matches: Heap<Draft> = Heap(), without_matches: Heap<Draft> = Heap() }
   claim every draft in @with_matches.items() { draft.match_count > 0 }
   claim every draft in @without_matches.items() { draft.match_count == 0 }
+  claim is_heap(@with_matches.items(), is_cheaper) and is_heap(@without_matches.items(), is_cheaper)
 
 // Returns up to `limit` readings, best first. Each is the best of those that have its values.
 // `mentions` has, for each token, the mentions that start there, in the order of their values.
@@ -33,12 +36,7 @@ pub fn best_drafts(
   limit: Size,
   effort: Size,
 ) -> Outcome {
-  proved require every first, starting in mentions {
-    every mention in starting {
-      mention.first == first and first < mention.end <= mentions.size
-    }
-  }
-
+  proved require are_placed(mentions, index)
   claim result.drafts.size <= limit
   claim every draft in result.drafts {
     draft.position == mentions.size and draft.is_sound(schema, index) and draft.is_from(mentions)
@@ -50,6 +48,8 @@ pub fn best_drafts(
   }
 
   claim matches_come_first(result.drafts)
+  claim if rarity_never_falls(index) { are_ranked(result.drafts) }
+  claim result.drafts.all_distinct(draft => draft.selection.values)
 
   // The draft that has no values takes a place too.
   width = max(limit + 1, effort / max(mentions.size, 1))
@@ -62,9 +62,12 @@ pub fn best_drafts(
   var visited = List.filled(mentions.size + 1, Set<List<ValueId>>())
   queue.push_all([Draft.blank(index, least_costs)])
   while finished.size < limit and queue.pop() is some(draft) {
-    invariant every each in queue.items() {
-      each.is_sound(schema, index) and each.is_from(mentions) and each.is_priced(index, least_costs)
+    invariant every each in queue.items() { is_valid(each, schema, index, mentions, least_costs) }
+    invariant if rarity_never_falls(index) {
+      are_ranked(finished) and precede(finished, queue.items())
     }
+
+    invariant every done in finished { visited[mentions.size].has(done.selection.values) }
 
     // Once a reading without matches is finished, no draft with matches is left.
     invariant every done in finished {
@@ -89,6 +92,12 @@ pub fn best_drafts(
 
     extensions =
       draft.extensions(mentions[draft.position], schema, index, least_costs, needs_matches)
+    prove every each in extensions {
+      if rarity_never_falls(index) { draft.is_as_good(each) }
+    } by {
+      never_improves(draft, each, schema, index, mentions, least_costs)
+    }
+
     queue.push_all(extensions)
   }
 
@@ -97,9 +106,15 @@ pub fn best_drafts(
 
 fn Queue.push_all(edit self, take added: List<Draft>) {
   claim every each in @items() { (old self).items().has(each) or (old added).has(each) }
+  claim every each in (old self).items() + old added { @items().has(each) }
 
-  for draft in take added {
+  for at, draft in take added {
+    invariant every each in (old self).items() + (old added)[..at] { @items().has(each) }
+    invariant is_heap(@with_matches.items(), is_cheaper)
+      and is_heap(@without_matches.items(), is_cheaper)
+
     edit heap = if draft.match_count > 0 { @with_matches } else { @without_matches }
+    proof drafts_are_ordered(heap.items() + [draft])
     heap.push(draft, is_cheaper)
   }
 }
@@ -111,6 +126,12 @@ fn Queue.pop(edit self) -> Draft? {
     every each in @items() { each.match_count == 0 }
   }
 
+  claim every each in (old self).items() {
+    result is some(draft) and draft.is_as_good(each) and (each == draft or @items().has(each))
+  }
+
+  proof drafts_are_ordered(@with_matches.items())
+  proof drafts_are_ordered(@without_matches.items())
   @with_matches.pop(is_cheaper) else { @without_matches.pop(is_cheaper) }
 }
 
@@ -137,12 +158,24 @@ fn mentions_at_least(mentions: [List<Mention>], count: Size) -> Bool {
 
 // Returns the least that the tokens from each position on could cost, if no values clashed.
 fn least_remaining_costs(mentions: [List<Mention>]) -> List<Int> {
-  claim result.size == mentions.size + 1 and result[mentions.size] == 0
+  proved require every first, starting in mentions {
+    every mention in starting { first < mention.end <= mentions.size }
+  }
+
+  claim are_least(result, mentions)
 
   var least = List.filled(mentions.size + 1, 0)
   for position in reverse 0..mentions.size {
+    invariant least[mentions.size] == 0
+    invariant every first in position..mentions.size { is_least_at(least, first, mentions[first]) }
+
     least[position] = costs.leftover_cost + least[position + 1]
-    for mention in mentions[position] {
+    for at, mention in mentions[position] {
+      invariant least[mentions.size] == 0 and is_least_at(least, position, mentions[position][..at])
+      invariant every first in position + 1..mentions.size {
+        is_least_at(least, first, mentions[first])
+      }
+
       least[position] = min(least[position], costs.mention_cost(mention) + least[mention.end])
     }
   }
@@ -158,6 +191,23 @@ pub spec fn matches_come_first(drafts: [Draft]) -> Bool {
   every later in 0..drafts.size {
     every earlier in 0..later {
       drafts[earlier].match_count > 0 or drafts[later].match_count == 0
+    }
+  }
+}
+
+pub spec fn are_ranked(drafts: [Draft]) -> Bool {
+  every later in 0..drafts.size {
+    every earlier in 0..later { drafts[earlier].is_as_good(drafts[later]) }
+  }
+}
+
+// Whether each mention is listed under its first token, and has a value that some record holds.
+pub spec fn are_placed(mentions: [List<Mention>], index: Index) -> Bool {
+  every first, starting in mentions {
+    every mention in starting {
+      mention.first == first
+        and first < mention.end <= mentions.size
+        and index.is_held(mention.value)
     }
   }
 }

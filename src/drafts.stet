@@ -2,7 +2,7 @@
 
 import ./costs
 import ./index { Index, RecordId, ValueId, holds_all, intersection, size_is_count }
-import ./phrases { Mention }
+import ./phrases { Mention, is_sorted_by_value }
 import ./ranking { fit_of, is_no_worse, price_of, rarity_of, values_of, with_value }
 import ./schema { Schema }
 
@@ -48,6 +48,7 @@ pub fn Draft.extensions(
 ) -> List<Draft> {
   proved require @is_sound(schema, index), @is_priced(index, least_costs)
   proved require every mention in starting { @position == mention.first < mention.end }
+  proved require is_sorted_by_value(starting)
   claim every each in result {
     each.is_sound(schema, index) and each.is_priced(index, least_costs)
   }
@@ -58,10 +59,19 @@ pub fn Draft.extensions(
 
   claim every each in result { @match_count > 0 or each.match_count == 0 }
   claim every each in result { each.follows(self, starting) }
+  claim @is_extended(result, starting, schema, index, needs_matches)
 
   var extensions: List<Draft> = [@with_leftover(least_costs)]
   candidates = if needs_matches { @shortlist(starting, index) } else { copy starting }
-  for mention in candidates {
+  for at, mention in candidates {
+    invariant reaches(extensions, @position + 1, @selection.values, @fit_cost + 3000)
+    invariant every tried in candidates[..at] {
+      values = with_value(@selection.values, tried.value)
+      if is_wanted(values, schema, index, needs_matches) {
+        reaches(extensions, tried.end, values, @fit_cost + price_of(tried))
+      }
+    }
+
     if not schema.can_join(@selection.values, mention.value) { continue }
     extended = @with_mention(mention, index, least_costs)
     prove extended.is_sound(schema, index)
@@ -74,19 +84,44 @@ pub fn Draft.extensions(
 // Returns some of the mentions, among them all those that would leave this draft with matches. A
 // word may be part of thousands of titles, and then it's quicker to start from the draft's records.
 fn Draft.shortlist(self, mentions: [Mention], index: Index) -> List<Mention> {
+  proved require @is_counted(index), is_sorted_by_value(mentions)
   claim every mention in result { mentions.has(mention) }
+  claim every mention in mentions {
+    if index.has_match(with_value(@selection.values, mention.value)) { result.has(mention) }
+  }
 
   if @selection.values.is_empty() or @match_count >= mentions.size { return mentions }
   var held = Set<ValueId>(), kept = List<Mention>()
-  for record in @selection.records { held.extend(index.rows[record]) }
-  for value in held {
-    for mention in mentions[mentions.partition_point(each => each.value < value)..] {
-      if mention.value != value { break }
-      kept.push(mention)
+  for at, record in @selection.records {
+    invariant every done in @selection.records[..at] {
+      every value in index.rows[done] { held.has(value) }
     }
+
+    held.extend(index.rows[record])
+  }
+
+  prove every mention in mentions {
+    if index.has_match(with_value(@selection.values, mention.value)) { held.has(mention.value) }
+  }
+
+  for value in held {
+    invariant every mention in mentions {
+      if held.has(mention.value) and not _rest.has(mention.value) { kept.has(mention) }
+    }
+
+    kept.extend(mentions_of(value, mentions))
   }
 
   kept
+}
+
+fn mentions_of(value: ValueId, mentions: [Mention]) -> [Mention] {
+  proved require is_sorted_by_value(mentions)
+  claim every mention in result { mentions.has(mention) }
+  claim every mention in mentions { mention.value != value or result.has(mention) }
+
+  rest = mentions[mentions.partition_point(each => each.value < value)..]
+  rest[..rest.find_where(each => each.value != value) else rest.size]
 }
 
 fn Draft.with_leftover(self, least_costs: [Int]) -> Draft {
@@ -185,6 +220,40 @@ pub spec fn Draft.is_priced(self, index: Index, least_costs: [Int]) -> Bool {
 pub spec fn Draft.follows(self, earlier: Draft, starting: [Mention]) -> Bool {
   (@position == earlier.position + 1 and @mentions == earlier.mentions) or any mention in starting {
     @position == mention.end and @mentions == earlier.mentions + [mention]
+  }
+}
+
+// Whether `drafts` has each wanted way of going on from this one, or another that's as good.
+pub spec fn Draft.is_extended(
+  self,
+  drafts: [Draft],
+  starting: [Mention],
+  schema: Schema,
+  index: Index,
+  needs_matches: Bool,
+) -> Bool {
+  reaches(drafts, @position + 1, @selection.values, @fit_cost + 3000)
+    and every mention in starting {
+      values = with_value(@selection.values, mention.value)
+      if is_wanted(values, schema, index, needs_matches) {
+        reaches(drafts, mention.end, values, @fit_cost + price_of(mention))
+      }
+    }
+}
+
+pub spec fn is_wanted(
+  values: [ValueId],
+  schema: Schema,
+  index: Index,
+  needs_matches: Bool,
+) -> Bool {
+  schema.are_compatible(values) and (index.has_match(values) or not needs_matches)
+}
+
+// Whether one of the drafts got to this position with these values, and has cost no more.
+pub spec fn reaches(drafts: [Draft], position: Int, values: [ValueId], fit_cost: Int) -> Bool {
+  any draft in drafts {
+    draft.position == position and draft.selection.values == values and draft.fit_cost <= fit_cost
   }
 }
 

@@ -140,6 +140,10 @@ pub spec fn Index.is_held(self, value: ValueId) -> Bool {
   any row in @rows { row.has(value) }
 }
 
+pub spec fn Index.has_match(self, values: [ValueId]) -> Bool {
+  any row in @rows { holds_all(row, values) }
+}
+
 // Whether these are just the records that hold all of the values, each listed once and in order.
 pub spec fn Index.lists_holders(self, records: [RecordId], values: [ValueId]) -> Bool {
   is_ascending(records)

@@ -14,7 +14,7 @@ part proofs/search
 import ./costs
 import ./drafts { Draft }
 import ./index { Index, ValueId }
-import ./phrases { Mention }
+import ./phrases { Mention, is_sorted_by_value }
 import ./ranking { cost_of, price_of, rarity_never_falls, values_of }
 import ./schema { Schema }
 
@@ -36,7 +36,8 @@ pub fn best_drafts(
   limit: Size,
   effort: Size,
 ) -> Outcome {
-  proved require are_placed(mentions, index)
+  proved require are_placed(mentions, index),
+    every starting in mentions { is_sorted_by_value(starting) }
   claim result.drafts.size <= limit
   claim every draft in result.drafts {
     draft.position == mentions.size and draft.is_sound(schema, index) and draft.is_from(mentions)

@@ -58,6 +58,10 @@ pub fn Draft.extensions(
   }
 
   claim every each in result { @match_count > 0 or each.match_count == 0 }
+  claim every each in result {
+    not needs_matches or @match_count == 0 or each.match_count > 0
+  }
+
   claim every each in result { each.follows(self, starting) }
   claim @is_extended(result, starting, schema, index, needs_matches)
 

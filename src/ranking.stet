@@ -52,6 +52,10 @@ pub spec fn is_no_worse(
 
 // The values that a division requires, each once and in ascending order.
 pub spec fn values_of(division: [Mention]) -> [ValueId] {
+  claim every value: ValueId {
+    result.has(value) == division.any(mention => mention.value == value)
+  }
+
   last = division.last() else return []
   with_value(values_of(division[..division.size - 1]), last.value)
 }

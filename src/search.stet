@@ -9,13 +9,15 @@
 // is turned away, enough have passed to fill the answer, and no reading without matches takes its
 // place.
 
-part proofs/search
+part proofs/search, proofs/rivals
 
 import ./costs
-import ./drafts { Draft }
-import ./index { Index, ValueId }
+import ./drafts { Draft, are_in_order, is_wanted, reaches }
+import ./index { Index, ValueId, holds_all }
 import ./phrases { Mention, is_sorted_by_value }
-import ./ranking { cost_of, price_of, rarity_never_falls, values_of }
+import ./ranking {
+  cost_of, fit_of, is_no_worse, price_of, rarity_never_falls, rarity_of, values_of,
+}
 import ./schema { Schema }
 
 pub data Outcome { drafts: List<Draft>, is_exhaustive: Bool }
@@ -36,8 +38,8 @@ pub fn best_drafts(
   limit: Size,
   effort: Size,
 ) -> Outcome {
-  proved require are_placed(mentions, index),
-    every starting in mentions { is_sorted_by_value(starting) }
+  proved require limit > 0, are_placed(mentions, index)
+  proved require every starting in mentions { is_sorted_by_value(starting) }
   claim result.drafts.size <= limit
   claim every draft in result.drafts {
     draft.position == mentions.size and draft.is_sound(schema, index) and draft.is_from(mentions)
@@ -52,6 +54,14 @@ pub fn best_drafts(
   claim if rarity_never_falls(index) { are_ranked(result.drafts) }
   claim result.drafts.all_distinct(draft => draft.selection.values)
 
+  claim if result.is_exhaustive and rarity_never_falls(index) {
+    every rival: List<Mention> {
+      if not rival.is_empty() and is_rival(rival, mentions, schema) {
+        leaves_no_room(result.drafts, limit, rival, mentions.size, index)
+      }
+    }
+  }
+
   // The draft that has no values takes a place too.
   width = max(limit + 1, effort / max(mentions.size, 1))
   least_costs = least_remaining_costs(mentions)
@@ -62,6 +72,11 @@ pub fn best_drafts(
   var queue = Queue {}, finished = List<Draft>(), is_exhaustive = true
   var visited = List.filled(mentions.size + 1, Set<List<ValueId>>())
   queue.push_all([Draft.blank(index, least_costs)])
+
+  // For proofs, all the drafts that have entered the queue, and those that have left it and passed.
+  spec task = Task { schema, index, mentions, least: least_costs, needs_matches }
+  spec var queued = queue.items()
+  spec var closed = List<Draft>()
   while finished.size < limit and queue.pop() is some(draft) {
     invariant every each in queue.items() { is_valid(each, schema, index, mentions, least_costs) }
     invariant if rarity_never_falls(index) {
@@ -69,6 +84,16 @@ pub fn best_drafts(
     }
 
     invariant every done in finished { visited[mentions.size].has(done.selection.values) }
+    invariant if needs_matches {
+      every each in queue.items() + finished { each.match_count > 0 }
+    }
+
+    invariant task.are_valid(closed) and task.are_extended(closed, queued)
+    invariant are_visited(closed, visited) and are_finished(closed, finished, mentions.size)
+    invariant if rarity_never_falls(index) { precede(closed, queue.items()) }
+    invariant if is_exhaustive and rarity_never_falls(index) {
+      none_is_lost(queued, queue.items(), closed)
+    }
 
     // Once a reading without matches is finished, no draft with matches is left.
     invariant every done in finished {
@@ -79,13 +104,18 @@ pub fn best_drafts(
 
     // An earlier draft that got here with the same values was at least as good.
     edit passed = visited[draft.position]
-    if passed.has(draft.selection.values) { continue }
+    if passed.has(draft.selection.values) {
+      proof first_is_cheapest(task, closed, draft)
+      continue
+    }
+
     if passed.size == width {
       is_exhaustive = false
       continue
     }
 
     passed.add(draft.selection.values)
+    spec closed += [draft]
     if draft.position == mentions.size {
       if is_unrecognized or not draft.selection.values.is_empty() { finished.push(draft) }
       continue
@@ -99,7 +129,20 @@ pub fn best_drafts(
       never_improves(draft, each, schema, index, mentions, least_costs)
     }
 
+    proof stay_extended(task, closed[..closed.size - 1], draft, queued, extensions)
+    spec queued += extensions
     queue.push_all(extensions)
+  }
+
+  prove every rival: List<Mention> {
+    if is_exhaustive
+        and rarity_never_falls(index)
+        and not rival.is_empty()
+        and is_rival(rival, mentions, schema) {
+      leaves_no_room(finished, limit, rival, mentions.size, index)
+    }
+  } by {
+    rival_is_no_better(task, queued, queue.items(), closed, finished, limit, rival)
   }
 
   Outcome { drafts: finished, is_exhaustive }
@@ -146,11 +189,20 @@ fn is_cheaper(a: Draft, b: Draft) -> Bool {
 
 // Returns whether the query mentions this many different values.
 fn mentions_at_least(mentions: [List<Mention>], count: Size) -> Bool {
+  claim if result { has_values(mentions, count) }
+
   var values = Set<ValueId>()
   for starting in mentions {
+    invariant every value in values { is_mentioned(value, mentions) }
+
     for mention in starting {
+      invariant every value in values { is_mentioned(value, mentions) }
+
       values.add(mention.value)
-      if values.size >= count { return true }
+      if values.size >= count {
+        proof enough_values(mentions, values.keys(), count)
+        return true
+      }
     }
   }
 
@@ -211,4 +263,34 @@ pub spec fn are_placed(mentions: [List<Mention>], index: Index) -> Bool {
         and index.is_held(mention.value)
     }
   }
+}
+
+// Whether it's a division of the query into these mentions, or others that cost more.
+pub spec fn is_rival(rival: [Mention], mentions: [List<Mention>], schema: Schema) -> Bool {
+  are_in_order(rival, mentions.size)
+    and schema.are_compatible(values_of(rival))
+    and every mention in rival {
+      any each in mentions[mention.first] {
+        each.value == mention.value
+          and each.end == mention.end
+          and price_of(each) <= price_of(mention)
+      }
+    }
+}
+
+// Whether the drafts have a rival's values at no greater cost, or are a full answer without it.
+pub spec fn leaves_no_room(
+  drafts: [Draft],
+  limit: Int,
+  rival: [Mention],
+  token_count: Int,
+  index: Index,
+) -> Bool {
+  cost = cost_of(rival, token_count, index)
+  (any draft in drafts {
+    draft.selection.values == values_of(rival) and draft.cost <= cost
+  })
+    or (drafts.size == limit and every draft in drafts {
+      is_no_worse(draft.match_count > 0, draft.cost, index.has_match(values_of(rival)), cost)
+    })
 }

@@ -7,7 +7,7 @@ part proofs/readings
 import ./src/drafts { Draft }
 import ./src/index { Index, ValueId, holds_all, is_ascending, size_is_count }
 import ./src/phrases { Mention, Phrases }
-import ./src/ranking { cost_of, is_no_worse, rarity_never_falls }
+import ./src/ranking { cost_of, is_no_worse, rarity_never_falls, values_of }
 import ./src/reading
 import ./src/schema { Schema, has_value, is_match }
 import ./src/search
@@ -133,11 +133,29 @@ pub fn Catalog.interpret(
     }
   }
 
+  // No better reading is left out, unless the answer says that the search was cut short.
+  claim if result.is_exhaustive and rarity_never_falls(@index) {
+    every rival: List<Mention> {
+      if @is_way_to_read(rival, words_of(query)) {
+        @leaves_no_room(result.readings, max_readings, rival, result.tokens.size)
+      }
+    }
+  }
+
   typed = tokenize(query)
   words = fold_each(typed)
   mentions = @phrases.mentions(words)
   outcome = search.best_drafts(@schema, @index, mentions, max_readings, effort)
   readings = outcome.drafts.map(draft => @describe(draft, typed, words))
+  prove every rival: List<Mention> {
+    if outcome.is_exhaustive and rarity_never_falls(@index) and @is_way_to_read(rival, words) {
+      @leaves_no_room(readings, max_readings, rival, words.size)
+    }
+  } by {
+    search_sees_rival(self, words, mentions, rival)
+    readings_leave_no_room(self, outcome.drafts, readings, max_readings, rival, words.size)
+  }
+
   Interpretation { tokens: typed, readings, is_exhaustive: outcome.is_exhaustive }
 }
 
@@ -177,6 +195,7 @@ fn Catalog.describe(self, draft: Draft, typed: [Token], words: [Text]) -> Readin
   claim result.uses_each_token_once(typed.size) and result.filter_follows_spans()
   claim @schema.allows(result.filter) and @has_values(result.filter)
   claim result.match_count == draft.match_count == @count_matches(result.filter)
+  claim @schema.encodes_filter(draft.selection.values, result.filter)
   claim every span in result.spans {
     span.covers(typed) and span.is_spelled(words, words_of(span.condition.value))
   }
@@ -207,4 +226,31 @@ spec fn Catalog.is_priced(self, found: Reading, token_count: Int) -> Bool {
     reading.are_spans_of(found.spans, division, @schema)
       and found.cost == cost_of(division, token_count, @index)
   }
+}
+
+// Whether it has some spans that share no word, spell their values and have no clash among them.
+spec fn Catalog.is_way_to_read(self, rival: [Mention], words: [Text]) -> Bool {
+  not rival.is_empty()
+    and drafts.are_in_order(rival, words.size)
+    and @schema.are_compatible(values_of(rival))
+    and every mention in rival { @phrases.is_spelled(mention, words) }
+}
+
+// Whether a rival's filter is in the answer at no greater cost, or else the answer is full of
+// readings that are at least as good.
+spec fn Catalog.leaves_no_room(
+  self,
+  readings: [Reading],
+  max_readings: Int,
+  rival: [Mention],
+  token_count: Int,
+) -> Bool {
+  values = values_of(rival)
+  cost = cost_of(rival, token_count, @index)
+  (any found in readings {
+    @schema.encodes_filter(values, found.filter) and found.cost <= cost
+  })
+    or (readings.size == max_readings and every found in readings {
+      is_no_worse(found.match_count > 0, found.cost, @index.has_match(values), cost)
+    })
 }

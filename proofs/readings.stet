@@ -1,4 +1,5 @@
-// Lemmas that carry facts about the index's rows over to the caller's records.
+// Lemmas that carry facts about the index's rows over to the caller's records, and facts about
+// drafts over to readings.
 
 part of readings
 
@@ -47,4 +48,45 @@ proof fn counts_agree(
   if rows.size > 0 {
     counts_agree(rows[..rows.size - 1], values, records[..rows.size - 1], filter)
   }
+}
+
+proof fn search_sees_rival(
+  catalog: Catalog,
+  words: [Text],
+  mentions: [List<Mention>],
+  rival: [Mention],
+) {
+  require catalog.is_way_to_read(rival, words), mentions.size == words.size
+  require every first, starting in mentions {
+    every mention in starting {
+      mention.first == first and catalog.phrases.is_spelled(mention, words)
+    }
+  }
+
+  require every mention: Mention {
+    if catalog.phrases.is_spelled(mention, words) {
+      phrases.has_as_close(mentions[mention.first], mention)
+    }
+  }
+
+  claim search.is_rival(rival, mentions, catalog.schema)
+}
+
+proof fn readings_leave_no_room(
+  catalog: Catalog,
+  best: [Draft],
+  readings: [Reading],
+  limit: Int,
+  rival: [Mention],
+  token_count: Int,
+) {
+  require search.leaves_no_room(best, limit, rival, token_count, catalog.index),
+    readings.size == best.size
+  require every at, draft in best {
+    readings[at].cost == draft.cost
+      and readings[at].match_count == draft.match_count
+      and catalog.schema.encodes_filter(draft.selection.values, readings[at].filter)
+  }
+
+  claim catalog.leaves_no_room(readings, limit, rival, token_count)
 }

@@ -31,3 +31,48 @@ test "adding a value never lowers the cost" (
   total = first + second - both + neither
   expect rarity_cost([first, second], both, total) >= rarity_cost([first], first, total)
 }
+
+// The proof that the best readings are found assumes what the rest of these tests check.
+
+// A filter's values are sorted, so the new one's frequency may be added at any position.
+fn expect_no_fall(frequencies: [Size], added: Size, before: Size, after: Size, total: Size) {
+  for at in 0..=frequencies.size {
+    longer = frequencies[..at] + [added] + frequencies[at..]
+    expect rarity_cost(longer, after, total) >= rarity_cost(frequencies, before, total)
+  }
+}
+
+test "rarity never falls in any catalog of four records and three values" {
+  for holdings in 0..1 << 12 {
+    var index = Index.new()
+    for record in 0..4 { _ = index.add(values_in(holdings >> (3 * record))) }
+    for more in 0..8 {
+      if values_in(more).any(value => index.holding(value).is_empty()) { continue }
+      for dropped in [1, 2, 4] {
+        expect rarity_in(index, values_in(more & ~dropped)) <= rarity_in(index, values_in(more))
+      }
+    }
+  }
+}
+
+fn values_in(bits: Int) -> List<ValueId> {
+  [ValueId(0), 1, 2].filter(value => ((bits >> value) & 1) == 1)
+}
+
+fn rarity_in(index: Index, values: [ValueId]) -> Int {
+  filter_rarity(values, index.holding_all(values).size, index)
+}
+
+// Rounding matters most when the new value changes almost nothing.
+test "rarity never falls in a long filter, even for a value that nearly every record holds" (
+  matches: u32,
+  others: [u32],
+  lacking: u8,
+) {
+  frequencies = others.map(count => Size(max(Int(matches) + count, 1)))
+  total = Int(matches) + others.sum(count => max(Int(count), 1))
+  lost = each(0, min(Int(lacking), matches))
+  if total > lacking {
+    expect_no_fall(frequencies, total - lacking, matches, matches - lost, total)
+  }
+}

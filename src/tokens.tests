@@ -9,6 +9,7 @@ expect words_of("C++, F# red+chair #1") == ["c++", "f#", "red", "chair", "1"]
 expect words_of("red\u{200b}chair\u{a0}oak") == ["red", "chair", "oak"]
 expect words_of("红色ikea椅子") == ["红", "色", "ikea", "椅", "子"]
 expect words_of("लाल कुर्सी") == ["लाल", "कुर्सी"]
+expect words_of("เก้าอี้สีแดง あかいいす").size == 2
 expect words_of("oʼclock it''s café's cafe\u{301}'s") == ["oclock", "it", "s", "cafes", "cafes"]
 expect words_of("m² Ⅳ c+红") == ["m2", "iv", "c", "红"]
 

@@ -41,9 +41,12 @@ pub type Catalog {
   // The records just as the caller gave them. Only proofs keep these, so they take no memory.
   records: ProofOnly<List<List<(Text, Text)>>> = proof_only([]),
 }
+  // The index holds just those records' values, and no other value is known.
   claim @records.size == @index.rows.size
   claim every at, record in @records { @schema.encodes(@index.rows[at], record) }
   claim every value in 0..@schema.value_count() { @index.is_held(value) }
+
+  // Each value is found by its own words.
   claim @phrases.values.size == @schema.value_count()
   claim every value, words in @phrases.values { words == words_of(@schema.text_of(value)) }
 
@@ -228,7 +231,7 @@ spec fn Catalog.is_priced(self, found: Reading, token_count: Int) -> Bool {
   }
 }
 
-// Whether it has some spans that share no word, spell their values and have no clash among them.
+// Whether a rival has some mentions, which share no word, spell their values and don't clash.
 spec fn Catalog.is_way_to_read(self, rival: [Mention], words: [Text]) -> Bool {
   not rival.is_empty()
     and drafts.are_in_order(rival, words.size)

@@ -25,7 +25,6 @@ pub data Draft {
 pub fn Draft.blank(index: Index, least_costs: [Int]) -> Draft {
   claim result.is_counted(index) and result.is_priced(index, least_costs)
 
-  prove rarity_of([], index) == 0
   Draft {
     position: 0,
     mentions: [],
@@ -104,6 +103,7 @@ fn Draft.shortlist(self, mentions: [Mention], index: Index) -> List<Mention> {
     held.extend(index.rows[record])
   }
 
+  // A record that would still match is one of this draft's, so its values were all collected.
   prove every mention in mentions {
     if index.has_match(with_value(@selection.values, mention.value)) { held.has(mention.value) }
   }

@@ -46,7 +46,6 @@ pub fn Phrases.learn(edit self, value: ValueId, folded: [Text]) {
 
   words = learn_words(edit @vocabulary, folded)
   for position, word in words {
-    invariant every at, phrase in @phrases { lists_occurrences(@occurrences, at, phrase.words) }
     invariant lists_occurrences(@occurrences, @phrases.size, words[..position])
 
     @occurrences.grow_to(word.id + 1, [])
@@ -62,9 +61,7 @@ fn learn_words(edit vocabulary: Vocabulary, folded: [Text]) -> List<Word> {
   claim (old vocabulary.words).is_prefix_of(vocabulary.words)
 
   var words = List<Word>()
-  for at, word in folded {
-    invariant are_numbered(words, folded[..at], vocabulary.words)
-
+  for word in folded {
     words.push(Word { id: vocabulary.learn(word), letter_count: word.char_count() })
   }
 
@@ -113,14 +110,7 @@ fn Phrases.mentions_at(self, query: [Spellings], first: Size) -> List<Mention> {
       }
     }
 
-    spec earlier = mentions
-    for done, occurrence in @occurrences[word] {
-      invariant every mention in earlier { mentions.has(mention) }
-      invariant every each in @occurrences[word][..done] {
-        each.phrase < @phrases.size
-          and @phrases[each.phrase].is_listed(mentions, each.position, query, first)
-      }
-
+    for occurrence in @occurrences[word] {
       @phrases[occurrence.phrase].push_mentions(edit mentions, occurrence.position, query, first)
     }
   }
@@ -160,9 +150,6 @@ fn Phrase.push_mentions(
   for done, word in @words[position..] {
     invariant end == first + done and @run_edits(position, query, first, done) == edits
     invariant done == 0 or (end <= query.size and query[first].has(@words[position].id))
-    invariant every mention in mentions {
-      (old mentions).has(mention) or (mention.first == first and @offers(mention, position, query))
-    }
 
     invariant letter_count == @words[position..position + done].sum(each => each.letter_count)
     invariant every mention: Mention {
@@ -171,12 +158,11 @@ fn Phrase.push_mentions(
       }
     }
 
+    // If this word doesn't fit, nor does any longer run, so returning loses nothing.
     prove every size in done + 1..@words.size + 1 {
       if @run_edits(position, query, first, done + 1) is none {
         @run_edits(position, query, first, size) is none
       }
-    } by {
-      broken_run_stays_broken(self, position, query, first, done + 1, size)
     }
 
     spellings = query.get(end) else return

@@ -232,6 +232,16 @@ pub spec fn Schema.encodes(self, row: [ValueId], record: [(Str, Str)]) -> Bool {
   row.size == record.size and every at, pair in record { @stands_for(row[at], pair.0, pair.1) }
 }
 
+// The same, for a filter's values in any order.
+pub spec fn Schema.encodes_filter(self, values: [ValueId], filter: [Condition]) -> Bool {
+  (every value in values {
+    any condition in filter { @stands_for(value, condition.field, condition.value) }
+  })
+    and every condition in filter {
+      any value in values { @stands_for(value, condition.field, condition.value) }
+    }
+}
+
 pub spec fn Schema.stands_for(self, id: ValueId, field_name: Str, text: Str) -> Bool {
   @values.get(id) is some(value)
     and is_same_value(value.text, text)
@@ -278,7 +288,7 @@ pub spec fn Schema.is_named(self, id: ValueId, condition: Condition) -> Bool {
     and field.name == condition.field
 }
 
-// A row meets a filter of the schema's own conditions just when its record does.
+// A row holds a filter's values just when its record matches that filter.
 pub proof fn row_agrees(
   schema: Schema,
   row: [ValueId],
@@ -288,13 +298,4 @@ pub proof fn row_agrees(
 ) {
   require schema.encodes(row, record), schema.encodes_filter(values, filter)
   claim holds_all(row, values) == is_match(record, filter)
-}
-
-pub spec fn Schema.encodes_filter(self, values: [ValueId], filter: [Condition]) -> Bool {
-  (every value in values {
-    any condition in filter { @stands_for(value, condition.field, condition.value) }
-  })
-    and every condition in filter {
-      any value in values { @stands_for(value, condition.field, condition.value) }
-    }
 }

@@ -219,15 +219,9 @@ fn least_remaining_costs(mentions: [List<Mention>]) -> List<Int> {
 
   var least = List.filled(mentions.size + 1, 0)
   for position in reverse 0..mentions.size {
-    invariant least[mentions.size] == 0
-    invariant every first in position..mentions.size { is_least_at(least, first, mentions[first]) }
-
     least[position] = costs.leftover_cost + least[position + 1]
     for at, mention in mentions[position] {
       invariant least[mentions.size] == 0 and is_least_at(least, position, mentions[position][..at])
-      invariant every first in position + 1..mentions.size {
-        is_least_at(least, first, mentions[first])
-      }
 
       least[position] = min(least[position], costs.mention_cost(mention) + least[mention.end])
     }

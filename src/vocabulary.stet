@@ -94,6 +94,7 @@ pub fn Vocabulary.near(self, word: Str) -> Map<WordId, Edits> {
   max_edits = allowed_edits(typed.size)
   var seen = Set<Alignment>(), pending: List<Alignment> = [root]
   for edits in 0..max_edits + 1 {
+    // The earlier rounds saw just the alignments that need fewer edits.
     invariant every each: Alignment { seen.has(each) == @is_within(typed, each, edits - 1) }
     invariant @are_within(typed, pending, edits)
     invariant seen.has(root) or pending.has(root)

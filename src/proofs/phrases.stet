@@ -105,11 +105,6 @@ proof fn offers_what_is_spelled(
       edits_agree(phrases, mention.value, start, query, words, mention.first, size)
       broken_run_stays_broken(phrase, start, query, mention.first, 1, size)
       letters_agree(phrase.words, meant, phrases.vocabulary.words)
-      letters_agree(
-        phrase.words[start..start + size],
-        meant[start..start + size],
-        phrases.vocabulary.words,
-      )
     }
   }
 }

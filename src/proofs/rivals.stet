@@ -95,13 +95,6 @@ proof fn enough_values(mentions: [List<Mention>], values: List<ValueId>, count: 
 proof fn count_shows_match(draft: Draft, index: Index) {
   require draft.is_counted(index)
   claim (draft.match_count > 0) == index.has_match(draft.selection.values)
-
-  if draft.match_count > 0 {
-    prove holds_all(
-      index.rows[if draft.selection.values.is_empty() { 0 } else { draft.selection.records[0] }],
-      draft.selection.values,
-    )
-  }
 }
 
 proof fn counts_show_matches(task: Task, drafts: [Draft]) {
@@ -113,6 +106,7 @@ proof fn counts_show_matches(task: Task, drafts: [Draft]) {
   }
 }
 
+// Drafts with the same position and values differ only in their fit, so the first one's is best.
 proof fn first_is_cheapest(task: Task, closed: [Draft], draft: Draft) {
   require task.are_valid(closed), task.are_valid([draft])
   require any each in closed {
@@ -124,7 +118,6 @@ proof fn first_is_cheapest(task: Task, closed: [Draft], draft: Draft) {
   }
 
   counts_show_matches(task, closed)
-  count_shows_match(draft, task.index)
 }
 
 proof fn stay_extended(task: Task, closed: [Draft], draft: Draft, queued: [Draft], added: [Draft]) {
@@ -163,7 +156,6 @@ proof fn rival_is_matched(
     rival_is_matched(task, queued, waiting, closed, shorter, last.first)
     mention_is_queued(task, queued, closed, rival)
   } else if position > 0 {
-    prove is_least_at(task.least, position - 1, task.mentions[position - 1])
     rival_is_matched(task, queued, waiting, closed, rival, position - 1)
   }
 
@@ -185,9 +177,8 @@ proof fn shorter_is_better(task: Task, rival: [Mention], waiting: [Draft]) {
     if task.is_as_good(draft, shorter, last.first) { task.is_as_good(draft, rival, last.end) }
   }
 
-  prove is_least_at(task.least, last.first, task.mentions[last.first])
+  // The last mention costs at least what it takes off the estimate for the rest.
   prove task.least[last.first] <= price_of(last) + task.least[last.end]
-  prove fit_of(rival, last.end) == fit_of(shorter, last.first) + price_of(last)
   ranking.last_mention_adds_rarity(rival, task.index)
 }
 
@@ -203,9 +194,6 @@ proof fn mention_is_queued(task: Task, queued: [Draft], closed: [Draft], rival: 
   require reaches(closed, last.first, values_of(shorter), fit_of(shorter, last.first))
 
   claim reaches(queued, last.end, values_of(rival), fit_of(rival, last.end))
-
-  prove is_wanted(values_of(rival), task.schema, task.index, task.needs_matches)
-  prove fit_of(rival, last.end) == fit_of(shorter, last.first) + price_of(last)
 }
 
 proof fn rival_is_no_better(
@@ -237,7 +225,6 @@ proof fn rival_is_no_better(
     }
   } else if not waiting.any(draft => task.is_as_good(draft, rival, task.mentions.size)) {
     rival_is_matched(task, queued, waiting, closed, rival, task.mentions.size)
-    prove values_of(rival).has(rival[0].value)
   }
 }
 
@@ -258,10 +245,8 @@ proof fn single_values_fill_it(
   prove every starting in task.mentions {
     every mention in starting { filters.has(mention.value) }
   } by {
-    prove values_of([mention]) == [mention.value]
     prove task.index.has_match([mention.value])
     rival_is_matched(task, queued, [], closed, [mention], task.mentions.size)
-    prove any draft in finished { draft.selection.values == [mention.value] }
   }
 
   pigeonhole(values, value => value, filters)

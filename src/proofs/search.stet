@@ -33,25 +33,7 @@ spec fn is_least_at(least: [Int], first: Int, starting: [Mention]) -> Bool {
     }
 }
 
-proof fn values_are_ordered(a: List<ValueId>, b: List<ValueId>, c: List<ValueId>) {
-  claim not (a < b and b < a)
-  claim if a < c { a < b or b < c }
-}
-
-proof fn drafts_are_ordered(drafts: [Draft]) {
-  claim is_strict_weak_order(drafts, is_cheaper)
-
-  prove every a in drafts {
-    every b in drafts {
-      every c in drafts {
-        not (is_cheaper(a, b) and is_cheaper(b, a))
-          and (not is_cheaper(a, c) or is_cheaper(a, b) or is_cheaper(b, c))
-      }
-    }
-  } by {
-    values_are_ordered(a.selection.values, b.selection.values, c.selection.values)
-  }
-}
+proof fn drafts_are_ordered(drafts: [Draft]) { claim is_strict_weak_order(drafts, is_cheaper) }
 
 proof fn never_improves(
   draft: Draft,

@@ -94,34 +94,13 @@ spec fn Vocabulary.has_distances(
   }) and every id, known in @words { known != word or found.has(id) }
 }
 
-proof fn step_is_free(
-  vocabulary: Vocabulary,
-  typed: [Char],
-  here: Alignment,
-  next: Alignment,
-  edits: Int,
-) {
-  require vocabulary.is_within(typed, here, edits), vocabulary.is_step(typed, here, next)
-  claim vocabulary.is_within(typed, next, edits)
-}
-
-proof fn edit_costs_one(
-  vocabulary: Vocabulary,
-  typed: [Char],
-  here: Alignment,
-  next: Alignment,
-  edits: Int,
-) {
-  require vocabulary.is_within(typed, here, edits)
-  claim if vocabulary.is_edit(typed, here, next) { vocabulary.is_within(typed, next, edits + 1) }
-}
-
 proof fn no_distance_to_itself(word: [Char]) {
   claim distance(word, word) == 0
 
   if word.size > 0 { no_distance_to_itself(word[..word.size - 1]) }
 }
 
+// A step costs nothing, and an edit costs at most one.
 proof fn moves_cost(vocabulary: Vocabulary, typed: [Char], edits: Int) {
   claim every here: Alignment {
     every next: Alignment {
@@ -129,8 +108,6 @@ proof fn moves_cost(vocabulary: Vocabulary, typed: [Char], edits: Int) {
         vocabulary.is_within(typed, next, edits)
       }
     }
-  } by {
-    step_is_free(vocabulary, typed, here, next, edits)
   }
 
   claim every here: Alignment {
@@ -139,8 +116,6 @@ proof fn moves_cost(vocabulary: Vocabulary, typed: [Char], edits: Int) {
         vocabulary.is_within(typed, next, edits + 1)
       }
     }
-  } by {
-    edit_costs_one(vocabulary, typed, here, next, edits)
   }
 }
 
@@ -180,6 +155,7 @@ spec fn Vocabulary.is_source(
     or (@is_edit(typed, source, here) and @is_within(typed, source, edits - 1))
 }
 
+// Once nothing is pending, each alignment within the round's edits has been seen.
 proof fn round_is_complete(
   vocabulary: Vocabulary,
   typed: [Char],

@@ -41,3 +41,9 @@ test "tokens are pieces of the text, in order, and no letter falls between them"
   between.add(text[done..])
   expect not between.bytes.any(byte => byte.is_letter() or byte.is_digit())
 }
+
+// The claims about spelling use `words_of` too, so only tests would notice if it lost something.
+test "no word is too long, and no text has too many" {
+  words = List.filled_by(2000, n => "word{n}") + ["ab".repeat(5000) + "c"]
+  expect words_of(words.join(" ").upper_ascii()) == words
+}

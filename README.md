@@ -45,7 +45,7 @@ A reading has a `filter`, a `match_count`, a `cost`, its `spans`, and its `lefto
 
 ## How a query is read
 
-Words are compared without case, accents or apostrophes. A span stands for a value if it has all of the value's words, or a run of them with at least a third of its letters, so "miller" can mean Herman Miller. A typed word of 4 to 7 letters may be one edit off, and a longer one two. An edit adds, drops or replaces a letter, or swaps two neighbors. Words with digits are never corrected.
+Words are compared without case, accents or apostrophes. A span stands for a value if it has all of the value's words, or a run of them with at least a third of its letters, so "miller" can mean Herman Miller. A typed word of 4 to 7 letters may be one edit off, and a longer one two. An edit adds, drops or replaces a letter, or swaps two neighbors, and no letter is edited twice. Words with digits are never corrected.
 
 Readings with matches come first, and then the lower cost wins:
 
@@ -65,19 +65,31 @@ bench/main.stet learns a million products with different titles in about 3 s, an
 
 ## What's proved
 
-For every catalog and query, whenever `interpret` returns:
-- In each reading, every token is in exactly one span, or else is listed once as left over. The filter has just the conditions that the spans stand for.
-- No filter requires two values of a single-valued field.
-- Each match count is the number of the catalog's stored records that meet the filter.
-- No reading without matches comes before one that has some.
+These hold for every catalog, record, filter and query, whenever the call returns. "Your records" are the pairs just as you gave them to `add`. Field names are compared exactly, and values by Stet's `unicode.name_key`.
 
-A record that `add` refuses leaves the catalog as it was.
+Of records:
+- `Catalog.new`, `add` and `matching` fail in just the cases listed under Calls. A record that `add` refuses leaves the catalog as it was, and any other gets the next number.
+- `matching` lists just those of your records that meet every condition, once each and in order.
+
+Of the readings that `interpret` returns:
+- Every token is in exactly one span, or else is listed once as left over. The filter has just the conditions that the spans stand for.
+- No filter requires two values of a single-valued field, or a value that none of your records has.
+- Each match count is the number of your records that meet the filter, which is as many as `matching` lists.
+- No reading without matches comes before one that has some.
+- A span's bytes are those of its tokens, and its words spell its value by the rules above, with the `edits` and `is_partial` that it reports. Dividing text into those words is only tested.
+- A reading's cost is the sum in the table above. The formula for rarity is only tested.
+
+Two more are proved on one assumption, that adding a value to a filter never lowers its rarity cost. That cost is worked out with logarithms, so the assumption is only tested.
+- Among the readings with matches, and among those without, the lower cost comes first.
+- If `is_exhaustive` is true, no better reading is left out. Take any way to read the query that has a span. Either its filter is in the answer at no greater cost, or the answer has `max_readings` readings that are all at least as good.
 
 ## What's only tested
 
-- That `add` stores just the values that it's given, and that `matching` looks up the right ones.
-- Dividing text into words, spelling, and that a span's words really spell its value.
-- The costs and the order that they give, and that the best readings are returned if `is_exhaustive` is true.
+- Dividing text into words, and ignoring their case, accents and apostrophes. It's only proved that tokens are pieces of the query, in order.
+- The formula for rarity, and that it never falls.
+- That ordinary queries aren't cut short.
+- That there's at least one reading and at most `max_readings`, that no two have the same filter, and that a filter is only empty if no word is known.
 - That a reading without matches is only returned if every filter with matches was too, even in a search that's cut short.
+- The order of readings that tie, and that a filter lists each condition once, in the query's order, spelled as in the first record to hold it.
 
-tests/model.tests compares most of those with a model that tries every division of a query. Indexes and arithmetic that the compiler can't prove safe are checked at run time.
+tests/model.tests compares whole answers with a model that tries every division of a query. Its catalogs have up to about 60 records, with values of several words, and its longer queries have eight words or more, some of them misspelled. Indexes and arithmetic that the compiler can't prove safe are checked at run time.

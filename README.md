@@ -59,9 +59,11 @@ Readings with matches come first, and then the lower cost wins:
 
 Here p is 0.9 times the share of records that hold all the values together, plus 0.1 times the product of each value's own share.
 
-A long query, or a word that's part of very many values, can have too many readings to try. The search then keeps the most promising, as many as `effort` allows, and sets `is_exhaustive` to false. All that's proved below still holds.
+A long query, or a word that's part of very many values, can have too many readings to try. The search then keeps the most promising, as many as `effort` allows, and sets `is_exhaustive` to false. All that's proved below still holds, but the best reading may be missing.
 
-bench/main.stet learns a million products with different titles in about 3 s, and peaks at 800 MB. Three words then take 3 ms. A query of up to six words takes up to half a second if one of them is in tens of thousands of titles, and up to a third of those are cut short. So leave out titles and descriptions unless people should filter by them. 600 words take about a second. A query's size isn't limited, so a server should limit it.
+bench/main.stet learns a million products with different titles in about 3 s, and peaks at 800 MB. Three words then take 3 ms. A query of up to six words takes up to half a second if one of them is in tens of thousands of titles, and up to a third of those are cut short. So leave out titles and descriptions unless people should filter by them. 600 words take about a second.
+
+`effort` doesn't limit all of the work. So that the answer can be filled, the search always takes `max_readings` + 1 readings past each word, and tries every value that the word could mean on each of them. Its time and memory grow with the records that hold those values, and with the square of the query's length. With a million records that each have 20 yes-or-no fields, "yes yes no" takes 3 s and 900 MB at any effort up to the default. So a server should limit both a query's size and `max_readings`, and can call `interpret` inside `tasks.isolated` for a hard limit.
 
 ## What's proved
 
@@ -87,7 +89,7 @@ Two more are proved on one assumption, that adding a value to a filter never low
 
 - Dividing text into words, and ignoring their case, accents and apostrophes. It's only proved that tokens are pieces of the query, in order.
 - The formula for rarity, and that it never falls.
-- That ordinary queries aren't cut short.
+- That ordinary queries aren't cut short, and that `effort` limits a search's memory. Its time is mostly measured by hand.
 - That there's at least one reading and at most `max_readings`, that no two have the same filter, and that a filter is only empty if no word is known.
 - That a reading without matches is only returned if every filter with matches was too, even in a search that's cut short.
 - The order of readings that tie, and that a filter lists each condition once, in the query's order, spelled as in the first record to hold it.

@@ -86,7 +86,9 @@ pub fn Catalog.add(edit self, record: [(Str, Str)]) -> ignorable Size fails Erro
 // first. If no word is recognized, the only reading has an empty filter and leaves every token
 // over.
 //
-// `effort` is about how many unfinished readings the search may extend.
+// `effort` is about how many unfinished readings the search may extend. One that has many ways to
+// go on, or many records to look at, counts as several. However small it is, each token lets one
+// more than `max_readings` pass, so that the answer can be filled.
 pub fn Catalog.interpret(
   self,
   query: Str,

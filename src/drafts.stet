@@ -6,6 +6,10 @@ import ./phrases { Mention, is_sorted_by_value }
 import ./ranking { fit_of, is_no_worse, price_of, rarity_of, values_of, with_value }
 import ./schema { Schema }
 
+// The search's work is counted in steps. Looking at a record or a value is one step.
+const steps_per_draft = 32
+const steps_per_mention = 4
+
 // Some values in ascending order, and the records that hold them all. With no values that would be
 // every record, so they aren't listed.
 pub data Selection { values: List<ValueId>, records: List<RecordId> }
@@ -37,6 +41,7 @@ pub fn Draft.blank(index: Index, least_costs: [Int]) -> Draft {
 }
 
 // Returns the drafts that leave the next token over, or use one of the mentions that start there.
+// The work of finding them is added to `steps`.
 pub fn Draft.extensions(
   self,
   starting: [Mention],
@@ -44,6 +49,7 @@ pub fn Draft.extensions(
   index: Index,
   least_costs: [Int],
   needs_matches: Bool,
+  edit steps: Int,
 ) -> List<Draft> {
   proved require @is_sound(schema, index), @is_priced(index, least_costs)
   proved require every mention in starting { @position == mention.first < mention.end }
@@ -65,7 +71,8 @@ pub fn Draft.extensions(
   claim @is_extended(result, starting, schema, index, needs_matches)
 
   var extensions: List<Draft> = [@with_leftover(least_costs)]
-  candidates = if needs_matches { @shortlist(starting, index) } else { copy starting }
+  candidates = if needs_matches { @shortlist(starting, index, edit steps) } else { copy starting }
+  steps += @steps_to_copy() + candidates.size * (1 + @selection.values.size)
   for at, mention in candidates {
     invariant reaches(extensions, @position + 1, @selection.values, @fit_cost + 3000)
     invariant every tried in candidates[..at] {
@@ -77,6 +84,7 @@ pub fn Draft.extensions(
 
     if not schema.can_join(@selection.values, mention.value) { continue }
     extended = @with_mention(mention, index, least_costs)
+    steps += @steps_to_copy() + min(@match_count, index.holding(mention.value).size)
     prove extended.is_sound(schema, index)
     if extended.match_count > 0 or not needs_matches { extensions.push(extended) }
   }
@@ -84,9 +92,11 @@ pub fn Draft.extensions(
   extensions
 }
 
+fn Draft.steps_to_copy(self) -> Int { steps_per_draft + steps_per_mention * @mentions.size }
+
 // Returns some of the mentions, among them all those that would leave this draft with matches. A
 // word may be part of thousands of titles, and then it's quicker to start from the draft's records.
-fn Draft.shortlist(self, mentions: [Mention], index: Index) -> List<Mention> {
+fn Draft.shortlist(self, mentions: [Mention], index: Index, edit steps: Int) -> List<Mention> {
   proved require @is_counted(index), is_sorted_by_value(mentions)
   claim every mention in result { mentions.has(mention) }
   claim every mention in mentions {
@@ -101,6 +111,7 @@ fn Draft.shortlist(self, mentions: [Mention], index: Index) -> List<Mention> {
     }
 
     held.extend(index.rows[record])
+    steps += index.rows[record].size
   }
 
   // A record that would still match is one of this draft's, so its values were all collected.

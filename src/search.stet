@@ -4,10 +4,10 @@
 // it can only lose matches, and its cost already counts the least that the remaining tokens could
 // add. So finished drafts leave the queue in their final order.
 //
-// A query can have exponentially many readings, so only so many drafts may pass each token. Those
-// with matches arrive first, and each can be finished by leaving the rest over. So if one of them
-// is turned away, enough have passed to fill the answer, and no reading without matches takes its
-// place.
+// A query can have exponentially many readings, so each token turns drafts away once it has used
+// its share of the effort, and has let enough pass to fill the answer. Those with matches arrive
+// first, and each can be finished by leaving the rest over. So if one of them is turned away, no
+// reading without matches takes its place.
 
 part proofs/search, proofs/rivals
 
@@ -19,6 +19,10 @@ import ./ranking {
   cost_of, fit_of, is_no_worse, price_of, rarity_never_falls, rarity_of, values_of,
 }
 import ./schema { Schema }
+
+// Extending a draft takes one unit of effort, and one more for each time that it takes this many
+// steps.
+const steps_per_effort = 128
 
 pub data Outcome { drafts: List<Draft>, is_exhaustive: Bool }
 
@@ -62,8 +66,7 @@ pub fn best_drafts(
     }
   }
 
-  // The draft that has no values takes a place too.
-  width = max(limit + 1, effort / max(mentions.size, 1))
+  var efforts_left: List<Int> = List.filled(mentions.size + 1, effort / max(mentions.size, 1))
   least_costs = least_remaining_costs(mentions)
   is_unrecognized = not mentions_at_least(mentions, 1)
 
@@ -109,7 +112,8 @@ pub fn best_drafts(
       continue
     }
 
-    if passed.size == width {
+    // The draft that has no values takes a place too, so one more than the limit may always pass.
+    if passed.size > limit and efforts_left[draft.position] <= 0 {
       is_exhaustive = false
       continue
     }
@@ -121,8 +125,10 @@ pub fn best_drafts(
       continue
     }
 
-    extensions =
-      draft.extensions(mentions[draft.position], schema, index, least_costs, needs_matches)
+    starting = mentions[draft.position]
+    var steps = 0
+    extensions = draft.extensions(starting, schema, index, least_costs, needs_matches, edit steps)
+    efforts_left[draft.position] -= 1 + steps / steps_per_effort
     prove every each in extensions {
       if rarity_never_falls(index) { draft.is_as_good(each) }
     } by {

@@ -256,3 +256,21 @@ test "any value that has a word is found by typing it" (values: [Text]) {
     })
   }
 }
+
+test "a value is found however its characters were typed" {
+  var catalog = Catalog.new([Field.single("name")])
+  for name in ["Levi's", "S", "C", "C++", "5", "1.5", "X100", "Ka\u{2bb}ū"] {
+    catalog.add([("name", name)])
+  }
+
+  (query, name) = each(
+    ("Levi\u{b4}s", "Levi's"),
+    ("Levi\u{2018}s", "Levi's"),
+    ("\u{ff23}\u{ff0b}\u{ff0b}", "C++"),
+    ("\u{ff11}\u{ff0e}\u{ff15}", "1.5"),
+    ("1\u{2060}.5", "1.5"),
+    ("X\u{ad}100", "X100"),
+    ("kau", "Ka\u{2bb}ū"),
+  )
+  expect summaries(catalog, query) == ["name={name}: 1"]
+}

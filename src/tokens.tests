@@ -1,3 +1,5 @@
+import random
+
 expect words_of("") == []
 expect words_of(" -- ?! ") == []
 expect words_of("Orange-County,  CHAIR.") == ["orange", "county", "chair"]
@@ -46,4 +48,39 @@ test "tokens are pieces of the text, in order, and no letter falls between them"
 test "no word is too long, and no text has too many" {
   words = List.filled_by(2000, n => "word{n}") + ["ab".repeat(5000) + "c"]
   expect words_of(words.join(" ").upper_ascii()) == words
+}
+
+// A character's plain form, and then the other ways to type it.
+table Key    | forms: Str {
+  letter     | "cC\u{ff43}"
+  accent     | "\u{301}\u{341}"
+  digit      | "1\u{ff11}"
+  ideograph  | "红"
+  apostrophe | "'\u{2019}\u{2018}\u{2bc}\u{2bb}\u{2032}\u{b4}`\u{ff07}\u{ff40}"
+  point      | ".\u{ff0e}"
+  comma      | ","
+  slash      | "/\u{ff0f}"
+  plus       | "+\u{ff0b}"
+  hash       | "#\u{ff03}"
+  hyphen     | "-\u{2010}\u{2011}\u{2013}\u{2212}\u{ff0d}"
+  space      | " \t\n\u{a0}\u{3000}\u{200b}"
+}
+
+const invisibles = "\u{ad}\u{34f}\u{200c}\u{200d}\u{200e}\u{2060}\u{fe0f}\u{feff}"
+
+fn any_char(edit rng: random.Rng, text: Str) -> Char {
+  chars = text.char_list()
+  chars[rng.below(chars.size)]
+}
+
+test "a text has the same words however it's typed, and whatever is hidden in it" (seed: u64) {
+  var rng = random.new(seed), plain = "", typed = ""
+  for _ in 0..200 {
+    key = if rng.below(3) == 0 { Key.all[rng.below(3)] } else { Key.all[rng.below(Key.all.size)] }
+    plain.push_char(key.forms.char_list()[0])
+    typed.push_char(any_char(edit rng, key.forms))
+    while rng.below(4) == 0 { typed.push_char(any_char(edit rng, invisibles)) }
+  }
+
+  expect words_of(typed) == words_of(plain)
 }

@@ -13,7 +13,19 @@ pub data Token {
 }
 
 // What a character does to the word around it.
-type Role = letter | digit | mark | ideograph | silent | punctuation | suffix | separator
+type Role =
+  | letter
+  | digit
+  | mark
+  | ideograph
+  | invisible
+  | apostrophe
+  | punctuation
+  | suffix
+  | separator
+
+// A character that can be seen, and the offsets of its bytes.
+type Glyph { role: Role, start: Size, end: Size }
 
 // Returns the words of a text, in order.
 pub fn tokenize(text: Str) -> List<Token> {
@@ -23,14 +35,13 @@ pub fn tokenize(text: Str) -> List<Token> {
 
   claim every at in 1..result.size { result[at - 1].end <= result[at].start }
 
-  var tokens = List<Token>(), start: Size = 0
-  while first_char(text[start..]) is some(first) {
-    if role_of(first) is :letter | :digit | :ideograph {
-      end = word_end(text, start + first.utf8_size(), role_of(first))
-      tokens.push(Token { text: text[start..end], start, end })
-      start = end
+  var tokens = List<Token>(), done: Size = 0
+  while next_glyph(text, done) is some(first) {
+    if first.role is :letter | :digit | :ideograph {
+      done = word_end(text, first)
+      tokens.push(Token { text: text[first.start..done], start: first.start, end: done })
     } else {
-      start += first.utf8_size()
+      done = first.end
     }
   }
 
@@ -41,7 +52,7 @@ pub fn tokenize(text: Str) -> List<Token> {
 fn fold(word: Str) -> Text {
   var spoken = ""
   for char in word.chars {
-    if role_of(char) is not :silent { spoken.push_char(char) }
+    if role_of(char) is not :invisible | :apostrophe { spoken.push_char(char) }
   }
 
   text_search.fold(unicode.fold_full(unicode.nfkc(spoken)))
@@ -52,19 +63,21 @@ pub fn words_of(text: Str) -> List<Text> { fold_each(tokenize(text)) }
 
 pub fn fold_each(tokens: [Token]) -> List<Text> { tokens.map(token => fold(token.text)) }
 
-// Returns where a word ends, given where its first character does.
-fn word_end(text: Str, first_end: Size, first_role: Role) -> Size {
-  var end = first_end, previous = first_role
-  while first_char(text[end..]) is some(char) {
-    role = role_of(char)
-    if not continues_word(previous, role, first_role_of(text[end + char.utf8_size()..])) { break }
-    if role is not :mark { previous = role }
-    end += char.utf8_size()
+// Returns where the word that starts with this glyph ends.
+fn word_end(text: Str, first: Glyph) -> Size {
+  claim result >= first.end
+
+  var end = first.end, previous = first.role
+  while next_glyph(text, end) is some(glyph) {
+    if not continues_word(previous, glyph.role, next_role(text, glyph.end)) { break }
+    if glyph.role is not :mark { previous = glyph.role }
+    end = glyph.end
   }
 
   // The signs in "C++" and "F#" belong to the word, but the one in "red+chair" divides two.
-  (signs, rest) = unicode.split_prefix_where(text[end..], char => role_of(char) is :suffix)
-  if first_role_of(rest) is :letter | :digit | :ideograph { end } else { end + signs.size }
+  var signs_end = end
+  while next_glyph(text, signs_end) is some(sign) and sign.role is :suffix { signs_end = sign.end }
+  if next_role(text, signs_end) is :letter | :digit | :ideograph { end } else { signs_end }
 }
 
 // Chinese has no spaces, so each ideograph is a word, and the catalog's phrases join them up.
@@ -72,17 +85,21 @@ table continues_word(previous: Role, current: Role, next: Role) -> Bool {
   _          | :mark             | _       => true
   :ideograph | _                 | _       => false
   _          | :letter or :digit | _       => true
-  :letter    | :silent           | :letter => true  // Levi's
+  :letter    | :apostrophe       | :letter => true  // Levi's
   :digit     | :punctuation      | :digit  => true  // 1.5 or 3/4
   _          | _                 | _       => false
 }
 
+// The forms from U+FF00 on are full-width. That comma is left out, since it divides the items of a
+// Chinese list with no space after it.
 fn role_of(char: Char) -> Role {
   match char {
-    '\'' | '’' | 'ʼ' => :silent
-    '.' | ',' | '/' => :punctuation
-    '+' | '#' => :suffix
-    _ if unicode.is_default_ignorable(char) and char != zero_width_space => :silent
+    '\'' | '\u{2018}' | '\u{2019}' | '\u{2032}' | '\u{ff07}' => :apostrophe  // Quotes, a prime
+    '`' | '\u{b4}' | '\u{ff40}' => :apostrophe                               // Lone accents
+    '\u{2bb}' | '\u{2bc}' => :apostrophe                                     // As in Hawaiian
+    '.' | ',' | '/' | '\u{ff0e}' | '\u{ff0f}' => :punctuation
+    '+' | '#' | '\u{ff0b}' | '\u{ff03}' => :suffix
+    _ if unicode.is_default_ignorable(char) and char != zero_width_space => :invisible
     _ if unicode.script(char) is :han => :ideograph
     _ if unicode.is_letter(char) => :letter
     else => match unicode.category(char) {
@@ -93,9 +110,18 @@ fn role_of(char: Char) -> Role {
   }
 }
 
-fn first_role_of(text: Str) -> Role { first_char(text).map(role_of) else :separator }
+// Returns the first glyph from this offset on.
+fn next_glyph(text: Str, from: Size) -> Glyph? {
+  claim if result is some(glyph) { from <= glyph.start < glyph.end }
 
-fn first_char(text: Str) -> Char? {
-  for char in text.chars { return char }
+  var start = from
+  for char in text[from..].chars {
+    glyph = Glyph { role: role_of(char), start, end: start + char.utf8_size() }
+    if glyph.role is not :invisible { return glyph }
+    start = glyph.end
+  }
+
   none
 }
+
+fn next_role(text: Str, from: Size) -> Role { next_glyph(text, from)?.role else :separator }

@@ -13,6 +13,7 @@ expect words_of("红色ikea椅子") == ["红", "色", "ikea", "椅", "子"]
 expect words_of("लाल कुर्सी") == ["लाल", "कुर्सी"]
 expect words_of("เก้าอี้สีแดง あかいいす").size == 2
 expect words_of("oʼclock it''s café's cafe\u{301}'s") == ["oclock", "it", "s", "cafes", "cafes"]
+expect words_of("1\u{ff0c}2") == ["1", "2"]
 expect words_of("m² Ⅳ c+红") == ["m2", "iv", "c", "红"]
 
 test "every punctuation mark divides words, but for the few exceptions" {

@@ -274,3 +274,12 @@ test "a value is found however its characters were typed" {
   )
   expect summaries(catalog, query) == ["name={name}: 1"]
 }
+
+test "a minus sign or a leading point makes another number" {
+  var catalog = Catalog.new([Field.single("power"), Field.single("width")])
+  for power in ["+2.50", "+2.50", "-2.50"] { catalog.add([("power", power)]) }
+  for width in ["5mm", "5mm", ".5mm"] { catalog.add([("width", width)]) }
+  expect summaries(catalog, "-2.50") == ["power=-2.50: 1"]
+  expect summaries(catalog, "2.50") == ["power=+2.50: 2"]
+  expect summaries(catalog, ".5mm") == ["width=.5mm: 1"]
+}

@@ -1,3 +1,5 @@
+import random
+
 fn shop() -> Catalog {
   var catalog = Catalog.new([
     Field.single("kind"),
@@ -282,4 +284,23 @@ test "a minus sign or a leading point makes another number" {
   expect summaries(catalog, "-2.50") == ["power=-2.50: 1"]
   expect summaries(catalog, "2.50") == ["power=+2.50: 2"]
   expect summaries(catalog, ".5mm") == ["width=.5mm: 1"]
+}
+
+// Each choice gives another number, and none can be written in two ways.
+fn any_number(edit rng: random.Rng) -> Text {
+  sign = ["", "-"][rng.below(2)]
+  digits = ["2", "5", "25", "2,500", "2.5", "5.2", ".2", ".5", ".25", "2/3", "3/2"][rng.below(11)]
+  "{sign}{digits}"
+}
+
+test "a number that's typed is read as that number, and as no other" (seed: u64) {
+  var rng = random.new(seed), catalog = Catalog.new([Field.single("size")])
+  unit = ["", "mm", "°", "%"][rng.below(4)]
+  sizes = List.filled_by(20, _ => any_number(edit rng) + unit)
+  for size in sizes { catalog.add([("size", size)]) }
+
+  typed = any_number(edit rng) + unit
+  query = [typed, "size {typed}", "({typed})", "size: \"{typed}\"."][rng.below(4)]
+  found = catalog.interpret(query).readings.flat_map(each => each.filter)
+  expect found == if sizes.has(typed) { filter_of([("size", typed)]) } else { [] }
 }

@@ -19,6 +19,7 @@
 - A value that's typed twice is one condition with two spans.
 - Readings that tie always come in the same order for the same records, added in the same order. Of the values that tie for one word, the one that was added first comes first.
 - Punctuation divides words, except inside a number (1.5, 3/4 or 1,000), an apostrophe between letters (Levi's), and a + or # that ends a word (C++).
+- A minus sign or a point that starts a number is part of it (-2, .5), unless it follows a word, a dash or a point with no space between (10-12, No.5). Numbers are compared as they're written, so "22" doesn't find .22, nor ".5" 0.5, nor "1000" 1,000.
 - A curly quote, a prime, an okina or an accent that's typed alone (´ or `) counts as an apostrophe. A full-width character counts as its plain form, but a full-width comma always divides words.
 - Invisible characters are ignored, except that a zero-width space is a space.
 - Each Chinese character is a word. Other scripts that have no spaces aren't divided.

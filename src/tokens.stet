@@ -20,8 +20,11 @@ type Role =
   | ideograph
   | invisible
   | apostrophe
+  | minus
+  | point
   | punctuation
   | suffix
+  | space
   | separator
 
 // A character that can be seen, and the offsets of its bytes.
@@ -36,12 +39,18 @@ pub fn tokenize(text: Str) -> List<Token> {
   claim every at in 1..result.size { result[at - 1].end <= result[at].start }
 
   var tokens = List<Token>(), done: Size = 0
+
+  // The dash in "10%-20%" and the dots in "...5" aren't part of the number that follows them.
+  var may_lead = true
   while next_glyph(text, done) is some(first) {
-    if first.role is :letter | :digit | :ideograph {
+    if first.role is :letter | :digit | :ideograph or (may_lead and leads_number(text, first)) {
       done = word_end(text, first)
       tokens.push(Token { text: text[first.start..done], start: first.start, end: done })
+      may_lead = false
     } else {
       done = first.end
+      if first.role is :minus | :point { may_lead = false }
+      if first.role is :space { may_lead = true }
     }
   }
 
@@ -63,6 +72,16 @@ pub fn words_of(text: Str) -> List<Text> { fold_each(tokenize(text)) }
 
 pub fn fold_each(tokens: [Token]) -> List<Text> { tokens.map(token => fold(token.text)) }
 
+// Returns whether a glyph is the sign or the point that starts a number such as -2, .5 or -.5.
+fn leads_number(text: Str, glyph: Glyph) -> Bool {
+  second = next_glyph(text, glyph.end) else return false
+  match (glyph.role, second.role) {
+    (:minus | :point, :digit) => true
+    (:minus, :point) => next_role(text, second.end) is :digit
+    else => false
+  }
+}
+
 // Returns where the word that starts with this glyph ends.
 fn word_end(text: Str, first: Glyph) -> Size {
   claim result >= first.end
@@ -82,12 +101,13 @@ fn word_end(text: Str, first: Glyph) -> Size {
 
 // Chinese has no spaces, so each ideograph is a word, and the catalog's phrases join them up.
 table continues_word(previous: Role, current: Role, next: Role) -> Bool {
-  _          | :mark             | _       => true
-  :ideograph | _                 | _       => false
-  _          | :letter or :digit | _       => true
-  :letter    | :apostrophe       | :letter => true  // Levi's
-  :digit     | :punctuation      | :digit  => true  // 1.5 or 3/4
-  _          | _                 | _       => false
+  _          | :mark                  | _       => true
+  :ideograph | _                      | _       => false
+  _          | :letter or :digit      | _       => true
+  :letter    | :apostrophe            | :letter => true  // Levi's
+  :digit     | :point or :punctuation | :digit  => true  // 1.5 or 3/4
+  :minus     | :point                 | :digit  => true  // -.5
+  _          | _                      | _       => false
 }
 
 // The forms from U+FF00 on are full-width. That comma is left out, since it divides the items of a
@@ -97,9 +117,12 @@ fn role_of(char: Char) -> Role {
     '\'' | '\u{2018}' | '\u{2019}' | '\u{2032}' | '\u{ff07}' => :apostrophe  // Quotes, a prime
     '`' | '\u{b4}' | '\u{ff40}' => :apostrophe                               // Lone accents
     '\u{2bb}' | '\u{2bc}' => :apostrophe                                     // As in Hawaiian
-    '.' | ',' | '/' | '\u{ff0e}' | '\u{ff0f}' => :punctuation
+    '-' | '\u{2010}' | '\u{2011}' | '\u{2013}' | '\u{2212}' | '\u{ff0d}' => :minus
+    '.' | '\u{ff0e}' => :point
+    ',' | '/' | '\u{ff0f}' => :punctuation
     '+' | '#' | '\u{ff0b}' | '\u{ff03}' => :suffix
-    _ if unicode.is_default_ignorable(char) and char != zero_width_space => :invisible
+    _ if char.is_space() or char == zero_width_space => :space
+    _ if unicode.is_default_ignorable(char) => :invisible
     _ if unicode.script(char) is :han => :ideograph
     _ if unicode.is_letter(char) => :letter
     else => match unicode.category(char) {

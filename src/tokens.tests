@@ -7,6 +7,11 @@ expect words_of("Café Cafe\u{301} Straße ＴＶ") == ["cafe", "cafe", "strasse
 expect words_of("Levi's Levi’s 'kids' arm\u{ad}chair") == ["levis", "levis", "kids", "armchair"]
 expect words_of("1.5 3/4 oak/ash 2. 5") == ["1.5", "3/4", "oak", "ash", "2", "5"]
 expect words_of("1,000 1,234,567.89, 1,,2 1.,2") == ["1,000", "1,234,567.89", "1", "2", "1", "2"]
+expect words_of("-2 .5 -.5 (\u{2212}3) $.99 +.5") == ["-2", ".5", "-.5", "-3", ".99", ".5"]
+
+expect words_of("10-12 10%-20% No.5 - 6 ...7 --8 -.")
+  == ["10", "12", "10", "20", "no", "5", "6", "7", "8"]
+
 expect words_of("C++, F# red+chair #1") == ["c++", "f#", "red", "chair", "1"]
 expect words_of("red\u{200b}chair\u{a0}oak") == ["red", "chair", "oak"]
 expect words_of("红色ikea椅子") == ["红", "色", "ikea", "椅", "子"]
@@ -23,7 +28,8 @@ test "every punctuation mark divides words, but for the few exceptions" {
     expect words_of("1{mark}2").join(" ") == if is_in_number { "1{mark}2" } else { "1 2" }
     expect words_of("a{mark}b").join(" ") == if mark == "'" { "ab" } else { "a b" }
     expect words_of("a{mark} b").join(" ") == if mark is "+" | "#" { "a{mark} b" } else { "a b" }
-    expect words_of("{mark}a{mark}1{mark}b {mark}2") == ["a", "1", "b", "2"]
+    number = if mark is "-" | "." { "{mark}2" } else { "2" }
+    expect words_of("{mark}a{mark}1{mark}b {mark}2") == ["a", "1", "b", number]
   }
 }
 

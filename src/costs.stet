@@ -15,7 +15,8 @@ const partial_cost = 500
 // A rare value that was typed correctly is thus preferred to a common one that needs an edit.
 const edit_cost = rarity_scale
 
-// This is above what any word costs in a span, so that a reading uses the words that it can.
+// This is above what any word costs in a span, so that a reading uses the words that it can. Only
+// with its value's rarity can a word that needs two edits cost more.
 pub const leftover_cost = 3000
 
 // How much of a filter's likelihood is judged from its values' separate frequencies. The rest comes

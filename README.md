@@ -59,7 +59,7 @@ Readings with matches come first, and then the lower cost wins:
 
 Here p is 0.9 times the share of records that hold all the values together, plus 0.1 times the product of each value's own share.
 
-A long query, or a word that's part of very many values, can have too many readings to try. The search then keeps the most promising, as many as `effort` allows, and sets `is_exhaustive` to false. All that's proved below still holds, but the best reading may be missing.
+A long query, or a word that's part of very many values, can have too many readings to try. The search then keeps the most promising, as many as `effort` allows, and sets `is_exhaustive` to false. All that's proved below still holds, but the best reading may be missing, even if it's the obvious one. With 100,000 Smiths, of whom one is in Boston, "find me a smith in boston" leaves boston over. More words make that happen sooner, since they share the effort, so "smith boston" is still read right. More effort cures it, and the longer query is right at an effort of 1,000,000.
 
 bench/main.stet learns a million products with different titles in about 3 s, and peaks at 800 MB. Three words then take 3 ms. A query of up to six words takes up to half a second if one of them is in tens of thousands of titles, and up to a third of those are cut short. So leave out titles and descriptions unless people should filter by them. 600 words take about a second.
 

@@ -304,3 +304,44 @@ test "a number that's typed is read as that number, and as no other" (seed: u64)
   found = catalog.interpret(query).readings.flat_map(each => each.filter)
   expect found == if sizes.has(typed) { filter_of([("size", typed)]) } else { [] }
 }
+
+// Returns a catalog of ten records, nine of which hold the common value.
+fn nine_and_one(common: Str, rare: Str) -> Catalog {
+  var catalog = Catalog.new([Field.single("name")])
+  for _ in 0..9 { catalog.add([("name", common)]) }
+  catalog.add([("name", rare)])
+  catalog
+}
+
+// Lists the value and the cost of each reading, in a catalog that has one single-valued field.
+fn prices(catalog: Catalog, query: Str) -> List<(Text, Int)> {
+  catalog.interpret(query).readings.map(found => (copy found.filter[0].value, found.cost))
+}
+
+test "a minus after a letter counts, whether it's typed or left out" {
+  catalog = nine_and_one("BBB", "BBB-")
+  expect prices(catalog, "BBB-") == [("BBB-", 869), ("BBB", 1135)]
+  expect prices(catalog, "bbb-rated") == [("BBB", 3135), ("BBB-", 4869)]
+  expect summaries(catalog, "bbb-rated") == ["name=BBB, ?rated: 9", "name=BBB-, ?rated: 1"]
+  expect prices(nine_and_one("BBB-", "BBB"), "bbb") == [("BBB", 869), ("BBB-", 1135)]
+}
+
+test "an accent counts if it's typed, and is free to leave out" {
+  catalog = nine_and_one("Rose", "Rosé")
+  expect prices(catalog, each("ROSÉ", "rose\u{301}")) == [("Rosé", 869), ("Rose", 1135)]
+  expect prices(catalog, "rose") == [("Rose", 135), ("Rosé", 869)]
+  expect prices(nine_and_one("Cake", "Cafe"), "café") == [("Cafe", 1869), ("Cake", 2135)]
+}
+
+test "a currency or percent sign counts if it's typed, and is free to leave out" {
+  catalog = nine_and_one("$10", "10%")
+  expect prices(catalog, "10%") == [("10%", 869), ("$10", 1135)]
+  expect prices(catalog, "10") == [("$10", 135), ("10%", 869)]
+  expect prices(catalog, "10$") == [("$10", 135), ("10%", 1869)]
+  expect prices(catalog, "€10") == [("$10", 1135), ("10%", 1869)]
+  expect catalog.interpret("10%").tokens == [Token { text: "10", start: 0, end: 2 }]
+}
+
+test "inches aren't feet" {
+  expect prices(nine_and_one("6'", "6\""), each("6”", "6''")) == [("6\"", 869), ("6'", 1135)]
+}

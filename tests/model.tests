@@ -3,7 +3,7 @@
 import random
 import readings { Catalog, Field, Interpretation, Reading }
 
-import ./plain_spelling { plain_edits }
+import ./plain_spelling { bare, is_loose, plain_edits, without_signs }
 
 // There are few words, so that phrases overlap. Some are an edit apart, and one is too short to
 // stand for a longer value.
@@ -62,14 +62,18 @@ fn span_cost(typed: [Text], value: Str) -> Int? {
   var costs = List<Int>()
   for start in 0..words.size - typed.size + 1 {
     run = words[start..start + typed.size]
-    edits = List.filled_by(run.size, at => plain_edits(typed[at], run[at])).filter_map(n => n)
-    if edits.size == run.size and 3 * run.join("").size >= words.join("").size {
-      costs.push(100 + 1000 * edits.sum() + if run.size < words.size { 500 } else { 0 })
+    pairs = List.filled_by(run.size, at => (typed[at][..], run[at]))
+    edits = pairs.filter_map(pair => plain_edits(bare(pair.0), bare(pair.1)))
+    loose_words = pairs.count(pair => is_loose(pair.0, pair.1))
+    if edits.size == run.size and 3 * letter_count(run) >= letter_count(words) {
+      costs.push(100 + 1000 * (edits.sum() + loose_words) + 500 * Int(run.size < words.size))
     }
   }
 
   costs.min()
 }
+
+fn letter_count(words: [Str]) -> Int { words.sum(word => bare(word).size) }
 
 fn World.rarity(self, pairs: [Pair]) -> Int {
   if pairs.is_empty() { return 0 }
@@ -118,7 +122,7 @@ fn pairs_of(found: Reading) -> List<Pair> {
 
 // Checks all that has to hold of an answer, whichever readings it has.
 fn World.expect_sound(self, answer: Interpretation) {
-  expect answer.tokens.map(token => token.text) == @words
+  expect answer.tokens.map(token => token.text[..]) == @words.map(word => without_signs(word))
   expect Set.of(answer.readings.map(pairs_of)).size == answer.readings.size
   expect answer.readings.map(found => (found.match_count == 0, found.cost)).is_sorted()
   for found in answer.readings {
@@ -139,7 +143,7 @@ fn World.expect_sound(self, answer: Interpretation) {
       typed = @words[span.first_token..span.end_token]
       reported = 100 + 1000 * span.edits + 500 * Int(span.is_partial)
       expect span_cost(typed, span.condition.value.lower_ascii()) == reported
-      expect @words.join(" ")[span.start..span.end] == typed.join(" ")
+      expect @words.join(" ")[span.start..span.end] == without_signs(typed.join(" "))
       cost += reported
     }
 
@@ -253,4 +257,42 @@ fn misspelled(edit rng: random.Rng, word: Str) -> Text {
 
 test "the readings of long, misspelled queries in larger catalogs are the model's" {
   large_world(u64(each(0..40))).expect_agreement()
+}
+
+// Returns one of a few words, often with an accent or a sign. Two of them are an edit apart.
+fn marked_word(edit rng: random.Rng) -> Text {
+  word = any_of(edit rng, ["cafe", "cake", "creme", "10"])
+  endings: List<Text> = if word == "10" { ["%", "°", "'", "\"", "$"] } else { ["-", "-", "%"] }
+  accented = word
+    .replace("e", any_of(edit rng, ["e", "e", "é", "è"]))
+    .replace("a", any_of(edit rng, ["a", "a", "á"]))
+  before = if rng.below(5) == 0 { any_of(edit rng, ["$", "€"]) } else { "" }
+  after = if rng.below(3) == 0 { any_of(edit rng, endings) } else { "" }
+  before + accented + after
+}
+
+fn marked_phrase(edit rng: random.Rng) -> Text {
+  List.filled_by(1 + rng.below(1 + rng.below(5)), _ => marked_word(edit rng)).join(" ")
+}
+
+test "the readings of words with accents and signs are the model's" (seed: u64) {
+  var rng = random.new(seed)
+  values = List.filled_by(8, _ => marked_phrase(edit rng))
+  rows = List.filled_by(8, _ => FieldName.all.map(field => ("{field}", any_of(edit rng, values))))
+  World.new(rows, List.filled_by(3, _ => marked_word(edit rng))).expect_agreement()
+}
+
+test "a value that fits what was typed comes before a loose one, however rare it is" (seed: u64) {
+  var rng = random.new(seed), catalog = Catalog.new([Field.single("name")])
+  typed = marked_word(edit rng)
+  for _ in 0..30 {
+    value = marked_word(edit rng)
+    if bare(value) != bare(typed) { continue }
+    for _ in 0..1 << rng.below(8) { catalog.add([("name", value)]) }
+  }
+
+  catalog.add([("name", typed)])
+  readings = catalog.interpret(typed, 100).readings
+  are_loose = readings.map(found => is_loose(typed, found.filter[0].value))
+  expect are_loose.is_sorted() and not are_loose[0]
 }

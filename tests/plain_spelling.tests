@@ -1,4 +1,23 @@
-// The rule for misspellings, worked out the textbook way. It only handles ASCII.
+// The rules for misspellings and loose words, worked out the textbook way. They only handle ASCII
+// and a few accents and signs, and a sign has to be where it counts as one.
+
+import unicode
+
+const signs = "$€%°'\"-"
+const accented = "áéè"
+
+pub fn without_signs(text: Str) -> Str { unicode.trim_where(text, char => has_char(signs, char)) }
+
+pub fn bare(word: Str) -> Text {
+  without_signs(word).replace("á", "a").replace("é", "e").replace("è", "e")
+}
+
+pub fn is_loose(typed: Str, meant: Str) -> Bool {
+  (signs + accented).chars.any(char => has_char(typed, char) and not has_char(meant, char))
+    or (meant.ends_with("-") and not typed.ends_with("-"))
+}
+
+fn has_char(text: Str, char: Char) -> Bool { text.char_list().has(char) }
 
 // Returns how many edits turn `typed` into `meant`, or none if that isn't a small misspelling.
 pub fn plain_edits(typed: Str, meant: Str) -> Int? {

@@ -11,7 +11,8 @@ import ./src/ranking { cost_of, is_no_worse, rarity_never_falls, values_of }
 import ./src/reading
 import ./src/schema { Schema, has_value, is_match }
 import ./src/search
-import ./src/tokens { fold_each, tokenize, words_of }
+import ./src/tokens { tokenize }
+import ./src/words { Word, words_at, words_of }
 
 pub type Cardinality = schema.Cardinality
 pub type Condition = schema.Condition
@@ -112,7 +113,7 @@ pub fn Catalog.interpret(
   claim every found in result.readings {
     every span in found.spans {
       span.covers(result.tokens)
-        and span.is_spelled(words_of(query), words_of(span.condition.value))
+        and reading.is_spelled(span, words_of(query), words_of(span.condition.value))
     }
   }
 
@@ -148,7 +149,7 @@ pub fn Catalog.interpret(
   }
 
   typed = tokenize(query)
-  words = fold_each(typed)
+  words = words_at(query, typed)
   mentions = @phrases.mentions(words)
   outcome = search.best_drafts(@schema, @index, mentions, max_readings, effort)
   readings = outcome.drafts.map(draft => @describe(draft, typed, words))
@@ -192,7 +193,7 @@ pub fn Catalog.matching(self, filter: [Condition]) -> List<Size> fails Error {
   numbers
 }
 
-fn Catalog.describe(self, draft: Draft, typed: [Token], words: [Text]) -> Reading {
+fn Catalog.describe(self, draft: Draft, typed: [Token], words: [Word]) -> Reading {
   proved require every mention in draft.mentions { @phrases.is_spelled(mention, words) }
   proved require draft.is_sound(@schema, @index), draft.position == typed.size
   proved require draft.cost == cost_of(draft.mentions, typed.size, @index)
@@ -202,7 +203,7 @@ fn Catalog.describe(self, draft: Draft, typed: [Token], words: [Text]) -> Readin
   claim result.match_count == draft.match_count == @count_matches(result.filter)
   claim @schema.encodes_filter(draft.selection.values, result.filter)
   claim every span in result.spans {
-    span.covers(typed) and span.is_spelled(words, words_of(span.condition.value))
+    span.covers(typed) and reading.is_spelled(span, words, words_of(span.condition.value))
   }
 
   found = reading.describe(draft, typed, @schema)
@@ -234,7 +235,7 @@ spec fn Catalog.is_priced(self, found: Reading, token_count: Int) -> Bool {
 }
 
 // Whether a rival has some mentions, which share no word, spell their values and don't clash.
-spec fn Catalog.is_way_to_read(self, rival: [Mention], words: [Text]) -> Bool {
+spec fn Catalog.is_way_to_read(self, rival: [Mention], words: [Word]) -> Bool {
   not rival.is_empty()
     and drafts.are_in_order(rival, words.size)
     and @schema.are_compatible(values_of(rival))

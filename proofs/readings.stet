@@ -52,7 +52,7 @@ proof fn counts_agree(
 
 proof fn search_sees_rival(
   catalog: Catalog,
-  words: [Text],
+  words: [Word],
   mentions: [List<Mention>],
   rival: [Mention],
 ) {

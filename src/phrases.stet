@@ -5,13 +5,14 @@ part proofs/phrases
 import ./index { ValueId }
 import ./spelling { letter_total, letters, run_slips, spells, spells_from }
 import ./vocabulary { Edits, Vocabulary, WordId, lists_near }
+import ./words { Word }
 
 // The query's tokens from `first` up to but not including `end` could stand for this value.
 pub data Mention { first: Size, end: Size, value: ValueId, edits: Size, is_partial: Bool }
 
-type Word { id: WordId, letter_count: Size }
+type KnownWord { id: WordId, letter_count: Size }
 
-type Phrase { value: ValueId, words: List<Word>, letter_count: Size }
+type Phrase { value: ValueId, words: List<KnownWord>, letter_count: Size }
 
 // The position of a word in one of the phrases.
 type Occurrence { phrase: Size, position: Size }
@@ -25,7 +26,7 @@ pub type Phrases {
   occurrences: List<List<Occurrence>> = [],  // These are listed by word.
 
   // For proofs, each value's folded words.
-  pub readonly values: ProofOnly<List<List<Text>>> = proof_only([]),
+  pub readonly values: ProofOnly<List<List<Word>>> = proof_only([]),
 }
   claim @values.size == @phrases.size
   claim every value, phrase in @phrases {
@@ -40,7 +41,7 @@ pub fn Phrases.new() -> Phrases {
 }
 
 // Learns a new value's folded words. A value that has none can't be mentioned.
-pub fn Phrases.learn(edit self, value: ValueId, folded: [Text]) {
+pub fn Phrases.learn(edit self, value: ValueId, folded: [Word]) {
   proved require value == @values.size
   claim @values == old @values + [folded]
 
@@ -56,20 +57,20 @@ pub fn Phrases.learn(edit self, value: ValueId, folded: [Text]) {
   @values = proof_only(@values + [folded])
 }
 
-fn learn_words(edit vocabulary: Vocabulary, folded: [Text]) -> List<Word> {
+fn learn_words(edit vocabulary: Vocabulary, folded: [Word]) -> List<KnownWord> {
   claim are_numbered(result, folded, vocabulary.words)
   claim (old vocabulary.words).is_prefix_of(vocabulary.words)
 
-  var words = List<Word>()
+  var words = List<KnownWord>()
   for word in folded {
-    words.push(Word { id: vocabulary.learn(word), letter_count: word.char_count() })
+    words.push(KnownWord { id: vocabulary.learn(word.text), letter_count: word.text.char_count() })
   }
 
   words
 }
 
 // Returns, for each of a query's folded words, the mentions that start there, sorted by value.
-pub fn Phrases.mentions(self, words: [Text]) -> List<List<Mention>> {
+pub fn Phrases.mentions(self, words: [Word]) -> List<List<Mention>> {
   claim result.size == words.size
   claim every first, starting in result {
     every mention in starting { mention.first == first and first < mention.end <= words.size }
@@ -84,7 +85,7 @@ pub fn Phrases.mentions(self, words: [Text]) -> List<List<Mention>> {
     if @is_spelled(mention, words) { has_as_close(result[mention.first], mention) }
   }
 
-  query = words.map(word => @vocabulary.near(word))
+  query = words.map(word => @vocabulary.near(word.text))
   prove every mention: Mention { @offers(mention, query) == @is_spelled(mention, words) } by {
     offers_what_is_spelled(self, query, words, mention)
   }
@@ -189,7 +190,7 @@ fn is_enough(part_letters: Size, whole_letters: Size) -> Bool { 3 * part_letters
 // The claims above are written in these terms.
 
 // Whether the typed words that a mention points to really spell its value.
-pub spec fn Phrases.is_spelled(self, mention: Mention, words: [Text]) -> Bool {
+pub spec fn Phrases.is_spelled(self, mention: Mention, words: [Word]) -> Bool {
   mention.first < mention.end <= words.size
     and @values.get(mention.value) is some(meant)
     and spells(words[mention.first..mention.end], meant, mention.edits)

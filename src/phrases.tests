@@ -1,4 +1,4 @@
-import ./tokens { words_of }
+import ./words { words_of }
 
 // Describes each mention as the query's words and the value that they stand for.
 fn found(values: [Str], query: Str) -> List<Text> {
@@ -8,7 +8,8 @@ fn found(values: [Str], query: Str) -> List<Text> {
   var lines = List<Text>()
   for mentions in phrases.mentions(words) {
     for mention in mentions {
-      lines.push("{words[mention.first..mention.end].join(" ")}: {values[mention.value]}")
+      typed = words[mention.first..mention.end].map(word => word.text[..])
+      lines.push("{typed.join(" ")}: {values[mention.value]}")
     }
   }
 

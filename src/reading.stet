@@ -6,6 +6,7 @@ import ./schema { Condition, Schema }
 import ./drafts { Draft, are_in_order }
 import ./spelling { spells }
 import ./tokens { Token }
+import ./words { Word }
 
 // A run of the query's tokens, and the value that it was read as.
 pub data Span {
@@ -142,8 +143,8 @@ spec fn describes(span: Span, mention: Mention, schema: Schema) -> Bool {
 }
 
 // Whether a span's part of the typed words spells the words of its value, as the span says it does.
-pub spec fn Span.is_spelled(self, typed: [Text], meant: [Text]) -> Bool {
-  @first_token < @end_token <= typed.size
-    and spells(typed[@first_token..@end_token], meant, @edits)
-    and @is_partial == (@end_token - @first_token < meant.size)
+pub spec fn is_spelled(span: Span, typed: [Word], meant: [Word]) -> Bool {
+  span.first_token < span.end_token <= typed.size
+    and spells(typed[span.first_token..span.end_token], meant, span.edits)
+    and span.is_partial == (span.end_token - span.first_token < meant.size)
 }

@@ -3,29 +3,31 @@
 
 import unicode
 
+import ./words { Word }
+
 // Whether some typed words stand for a value that has the words `meant`, with this many edits. They
 // have to spell a run of those words that has at least a third of their letters.
-pub spec fn spells(typed: [Text], meant: [Text], edits: Int) -> Bool {
+pub spec fn spells(typed: [Word], meant: [Word], edits: Int) -> Bool {
   opaque
 
   any start in 0..meant.size { spells_from(typed, meant, start, edits) }
 }
 
-pub spec fn spells_from(typed: [Text], meant: [Text], start: Int, edits: Int) -> Bool {
+pub spec fn spells_from(typed: [Word], meant: [Word], start: Int, edits: Int) -> Bool {
   0 <= start < start + typed.size <= meant.size
     and run_slips(typed, meant, start) == edits
     and 3 * letter_total(meant[start..start + typed.size]) >= letter_total(meant)
 }
 
 // The edits that turn the typed words into those from `start` on, or none if one isn't near enough.
-pub spec fn run_slips(typed: [Text], meant: [Text], start: Int) -> Int? {
+pub spec fn run_slips(typed: [Word], meant: [Word], start: Int) -> Int? {
   last = typed.last() else return 0
   earlier = try run_slips(typed[..typed.size - 1], meant, start)
   word = try meant.get(start + typed.size - 1)
-  if is_near(last, word) { earlier + slips(last, word) } else { none }
+  if is_near(last.text, word.text) { earlier + slips(last.text, word.text) } else { none }
 }
 
-pub spec fn letter_total(words: [Text]) -> Int { words.sum(word => letters(word).size) }
+pub spec fn letter_total(words: [Word]) -> Int { words.sum(word => letters(word.text).size) }
 
 // Whether a typed word is the one that was meant, give or take a small slip.
 pub spec fn is_near(typed: Str, meant: Str) -> Bool {

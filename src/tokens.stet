@@ -1,6 +1,5 @@
 // Divides text into words. Queries and field values both go through here, so that they agree.
 
-import text_search
 import unicode
 
 const zero_width_space: Char = '\u{200b}'
@@ -13,7 +12,7 @@ pub data Token {
 }
 
 // What a character does to the word around it.
-type Role =
+pub type Role =
   | letter
   | digit
   | mark
@@ -28,7 +27,7 @@ type Role =
   | separator
 
 // A character that can be seen, and the offsets of its bytes.
-type Glyph { role: Role, start: Size, end: Size }
+pub data Glyph { char: Char, role: Role, start: Size, end: Size }
 
 // Returns the words of a text, in order.
 pub fn tokenize(text: Str) -> List<Token> {
@@ -56,21 +55,6 @@ pub fn tokenize(text: Str) -> List<Token> {
 
   tokens
 }
-
-// Returns the form in which words are compared, which has no case, accents or apostrophes.
-fn fold(word: Str) -> Text {
-  var spoken = ""
-  for char in word.chars {
-    if role_of(char) is not :invisible | :apostrophe { spoken.push_char(char) }
-  }
-
-  text_search.fold(unicode.fold_full(unicode.nfkc(spoken)))
-}
-
-// Returns the folded words of a text.
-pub fn words_of(text: Str) -> List<Text> { fold_each(tokenize(text)) }
-
-pub fn fold_each(tokens: [Token]) -> List<Text> { tokens.map(token => fold(token.text)) }
 
 // Returns whether a glyph is the sign or the point that starts a number such as -2, .5 or -.5.
 fn leads_number(text: Str, glyph: Glyph) -> Bool {
@@ -112,7 +96,7 @@ table continues_word(previous: Role, current: Role, next: Role) -> Bool {
 
 // The forms from U+FF00 on are full-width. That comma is left out, since it divides the items of a
 // Chinese list with no space after it.
-fn role_of(char: Char) -> Role {
+pub fn role_of(char: Char) -> Role {
   match char {
     '\'' | '\u{2018}' | '\u{2019}' | '\u{2032}' | '\u{ff07}' => :apostrophe  // Quotes, a prime
     '`' | '\u{b4}' | '\u{ff40}' => :apostrophe                               // Lone accents
@@ -134,12 +118,12 @@ fn role_of(char: Char) -> Role {
 }
 
 // Returns the first glyph from this offset on.
-fn next_glyph(text: Str, from: Size) -> Glyph? {
+pub fn next_glyph(text: Str, from: Size) -> Glyph? {
   claim if result is some(glyph) { from <= glyph.start < glyph.end }
 
   var start = from
   for char in text[from..].chars {
-    glyph = Glyph { role: role_of(char), start, end: start + char.utf8_size() }
+    glyph = Glyph { char, role: role_of(char), start, end: start + char.utf8_size() }
     if glyph.role is not :invisible { return glyph }
     start = glyph.end
   }
@@ -147,4 +131,4 @@ fn next_glyph(text: Str, from: Size) -> Glyph? {
   none
 }
 
-fn next_role(text: Str, from: Size) -> Role { next_glyph(text, from)?.role else :separator }
+pub fn next_role(text: Str, from: Size) -> Role { next_glyph(text, from)?.role else :separator }

@@ -1,5 +1,9 @@
 import random
 
+import ./words as folding
+
+fn words_of(text: Str) -> List<Text> { folding.words_of(text).map(word => copy word.text) }
+
 expect words_of("") == []
 expect words_of(" -- ?! ") == []
 expect words_of("Orange-County,  CHAIR.") == ["orange", "county", "chair"]

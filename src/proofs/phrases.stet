@@ -2,19 +2,23 @@
 
 part of phrases
 
-spec fn are_numbered(words: [Word], texts: [Text], known: [Text]) -> Bool {
-  words.size == texts.size and every at, word in words {
+spec fn are_numbered(words: [KnownWord], folded: [Word], known: [Text]) -> Bool {
+  words.size == folded.size and every at, word in words {
     word.id < known.size
-      and known[word.id] == texts[at]
-      and word.letter_count == letters(texts[at]).size
+      and known[word.id] == folded[at].text
+      and word.letter_count == letters(folded[at].text).size
   }
 }
 
-spec fn Phrase.has_words(self, texts: [Text], known: [Text]) -> Bool {
-  are_numbered(@words, texts, known) and @letter_count == @words.sum(word => word.letter_count)
+spec fn Phrase.has_words(self, folded: [Word], known: [Text]) -> Bool {
+  are_numbered(@words, folded, known) and @letter_count == @words.sum(word => word.letter_count)
 }
 
-spec fn lists_occurrences(occurrences: [List<Occurrence>], phrase: Int, words: [Word]) -> Bool {
+spec fn lists_occurrences(
+  occurrences: [List<Occurrence>],
+  phrase: Int,
+  words: [KnownWord],
+) -> Bool {
   every position, word in words {
     word.id < occurrences.size
       and any each in occurrences[word.id] { each.phrase == phrase and each.position == position }
@@ -80,14 +84,14 @@ proof fn broken_run_stays_broken(
   }
 }
 
-spec fn is_looked_up(query: [Spellings], words: [Text], known: [Text]) -> Bool {
-  query.size == words.size and every at, word in words { lists_near(query[at], word, known) }
+spec fn is_looked_up(query: [Spellings], words: [Word], known: [Text]) -> Bool {
+  query.size == words.size and every at, word in words { lists_near(query[at], word.text, known) }
 }
 
 proof fn offers_what_is_spelled(
   phrases: Phrases,
   query: [Spellings],
-  words: [Text],
+  words: [Word],
   mention: Mention,
 ) {
   require is_looked_up(query, words, phrases.vocabulary.words)
@@ -114,7 +118,7 @@ proof fn edits_agree(
   value: ValueId,
   start: Int,
   query: [Spellings],
-  words: [Text],
+  words: [Word],
   first: Int,
   size: Int,
 ) {
@@ -128,12 +132,12 @@ proof fn edits_agree(
   }
 }
 
-proof fn letters_agree(words: [Word], texts: [Text], known: [Text]) {
-  require are_numbered(words, texts, known)
-  claim words.sum(word => word.letter_count) == letter_total(texts)
+proof fn letters_agree(words: [KnownWord], folded: [Word], known: [Text]) {
+  require are_numbered(words, folded, known)
+  claim words.sum(word => word.letter_count) == letter_total(folded)
 
   if words.size > 0 {
-    letters_agree(words[..words.size - 1], texts[..words.size - 1], known)
+    letters_agree(words[..words.size - 1], folded[..words.size - 1], known)
   }
 }
 

@@ -1,0 +1,114 @@
+// Turns tokens into the form in which a query's words are compared with a value's.
+
+import text_search
+import unicode
+
+import ./tokens { Role, Token, next_glyph, next_role, role_of, tokenize }
+
+// Its capital is a plain I, so it can't count as accented without making case matter.
+const dotless_i: Char = '\u{131}'
+
+// Something that a word's folded text leaves out: an accent on one of its letters, or a sign.
+pub type Mark = accent(Accent) | currency(Char) | percent | degree | foot | inch | minus
+
+// A letter such as ø, which can't be taken apart, is its own accent.
+pub data Accent { letter: Char, accent: Char }
+
+pub data Word {
+  text: Text,  // This is folded, so it has no case, accents or apostrophes.
+  marks: List<Mark>,
+}
+
+pub fn words_of(text: Str) -> List<Word> { words_at(text, tokenize(text)) }
+
+// Returns a word for each of a text's tokens.
+pub fn words_at(text: Str, found: [Token]) -> List<Word> {
+  List.filled_by(found.size, at => {
+    gap_start = if at == 0 { 0 } else { found[at - 1].end }
+    word_of(text[gap_start..found[at].start], found[at].text, text[found[at].end..])
+  })
+}
+
+// `gap` is the text since the last token, and `rest` is all that follows this one.
+fn word_of(gap: Str, token: Str, rest: Str) -> Word {
+  caseless = unicode.fold_full(plain_form(token))
+  text = text_search.fold(caseless)
+  var marks = if text == caseless { List<Mark>() } else { accents_of(caseless) }
+  if currency_before(gap) is some(sign) { marks.push(sign) }
+  if sign_after(token, rest) is some(sign) { marks.push(sign) }
+  Word { text, marks }
+}
+
+// Returns a token without its apostrophes and invisible characters, and the rest in one form each.
+fn plain_form(token: Str) -> Text {
+  var spoken = ""
+  for char in token.chars {
+    if role_of(char) is not :invisible | :apostrophe { spoken.push_char(char) }
+  }
+
+  unicode.nfkc(spoken)
+}
+
+// An accent is whatever folding takes from a letter, so the breve of the Russian й isn't one.
+fn accents_of(caseless: Str) -> List<Mark> {
+  var accents = Set<Mark>(), letter: Char = ' '
+  for char in caseless.chars {
+    parts = if is_changed_by_folding(char) { unicode.nfd("{char}") } else { "{char}" }
+    for part in parts.chars {
+      if role_of(part) is not :mark { letter = part }
+      if role_of(letter) is :letter and part != dotless_i and is_changed_by_folding(part) {
+        accents.add(:accent(Accent { letter, accent: part }))
+      }
+    }
+  }
+
+  accents.keys()
+}
+
+fn is_changed_by_folding(char: Char) -> Bool { text_search.fold("{char}") != "{char}" }
+
+fn currency_before(gap: Str) -> Mark? {
+  currency_of(try last_char(gap, role => role is not :invisible))
+}
+
+fn sign_after(token: Str, rest: Str) -> Mark? {
+  glyph = try next_glyph(rest, 0)
+  last = role_of(try last_char(token, role => role is not :invisible | :mark))
+  if glyph.role is :minus {
+    is_hyphen = next_role(rest, glyph.end) is :letter | :digit | :ideograph
+    return if last is :letter | :ideograph and not is_hyphen { :minus } else { none }
+  }
+
+  sign = try sign_of(glyph.char)
+  if sign is :foot | :inch and last is not :digit { return none }
+  is_doubled = next_glyph(rest, glyph.end) is some(second) and sign_of(second.char) == sign
+  if sign is :foot and is_doubled { :inch } else { sign }
+}
+
+// Feet and inches may be straight, curly, prime or full-width.
+fn sign_of(char: Char) -> Mark? {
+  match char {
+    '%' | '\u{ff05}' => :percent
+    '°' => :degree
+    '\'' | '\u{2018}' | '\u{2019}' | '\u{2032}' | '\u{ff07}' => :foot
+    '"' | '\u{201c}' | '\u{201d}' | '\u{2033}' | '\u{ff02}' => :inch
+    else => currency_of(char)
+  }
+}
+
+fn currency_of(char: Char) -> Mark? {
+  if unicode.category(char) is not :currency_symbol { return none }
+
+  // A full-width sign has a plain form, but ₨ would become two letters.
+  [plain] = unicode.nfkc("{char}").char_list() else return :currency(char)
+  :currency(plain)
+}
+
+fn last_char(text: Str, is_wanted: fn(Role) -> Bool) -> Char? {
+  var chars = text.chars
+  while chars.next_back() is some(char) {
+    if is_wanted(role_of(char)) { return char }
+  }
+
+  none
+}

@@ -1,0 +1,62 @@
+fn marks_of(text: Str) -> List<List<Mark>> { words_of(text).map(word => copy word.marks) }
+
+fn accent(letter: Char, accent: Char) -> Mark { :accent(Accent { letter, accent }) }
+
+const acute: Char = '\u{301}'
+const dollar = Mark.currency('$')
+
+test "a currency sign belongs to each word that it touches" {
+  expect marks_of("$10 10$ \u{ff04}ten $ 10 $") == [[dollar], [dollar], [dollar], []]
+  expect marks_of("US$10") == [[dollar], [dollar]]
+  expect marks_of("€$10£¥") == [[dollar, :currency('£')]]
+  expect marks_of("$-2 $.99 C++$") == [[dollar], [dollar], [dollar]]
+  expect marks_of("\u{ffe5}5 ₨5") == [[:currency('¥')], [:currency('₨')]]
+}
+
+test "a percent or degree sign belongs to the word before it" {
+  expect marks_of("10% ten\u{ff05} %10 10 %") == [[:percent], [:percent], [], []]
+  expect marks_of("20°C $5%% 5°'") == [[:degree], [], [dollar, :percent], [:degree]]
+}
+
+test "feet and inches follow a digit" {
+  foot = each("'", "‘", "’", "′", "\u{ff07}")
+  inch = each("\"", "“", "”", "\u{2033}", "\u{ff02}", "''", "’′")
+  expect marks_of("6{foot}2{inch} ½{inch} 6{foot}\"") == [[:foot], [:inch], [:inch], [:foot]]
+  expect marks_of("kids{foot} {inch}oak{inch} {foot}6 6 {inch}") == [[], [], [], []]
+}
+
+test "a minus follows a letter, and joins nothing to it" {
+  minus = each("-", "\u{2013}", "\u{2212}", "\u{ff0d}")
+  for text in ["A{minus}", "(A{minus})", "A{minus} ", "A{minus}{minus}", "红{minus}"] {
+    expect marks_of(text) == [[:minus]]
+  }
+
+  expect marks_of("e\u{301}{minus}") == [[accent('e', acute), :minus]]
+  for text in ["A{minus}B", "A{minus}1", "A{minus}红", "A1{minus} A", "A+{minus} A {minus}"] {
+    expect marks_of(text) == [[], []]
+  }
+
+  expect marks_of("{minus}2") == [[]]
+}
+
+test "an invisible character doesn't part a word from its sign" {
+  expect marks_of("$\u{200e}1 6\u{2060}'\u{2060}' A\u{ad}- A-\u{ad}B")
+    == [[dollar], [:inch], [:minus], [], []]
+}
+
+test "a word has each accent that folding takes from it" {
+  expect marks_of("Résumé") == [[accent('e', acute)]]
+  expect marks_of("Việt") == [[accent('e', '\u{323}'), accent('e', '\u{302}')]]
+  expect marks_of("Søren Łódź")[0] == [accent('ø', 'ø')]
+  expect marks_of("Straße ＴＶ Levi´s ılık чай が कुर्सी").all(marks => marks.is_empty())
+}
+
+test "no letter's accents depend on its case or its encoding" {
+  for code in 0..0x2000 {
+    char = Char.of(u32(code)) else continue
+    if not unicode.is_letter(char) { continue }
+    for other in [unicode.upper("{char}"), unicode.lower("{char}"), unicode.nfd("{char}")] {
+      expect marks_of(other) == marks_of("{char}")
+    }
+  }
+}

@@ -1,7 +1,8 @@
 # Notes
 
 ## Open questions
-- **Should what was typed decide between values that differ only in accents or symbols?** Here it doesn't, and the more common one comes first. So "Rosé" may first be read as Rose, "10%" as $10 and "A-" as A. A small cost for such a difference would put the exact one first.
+- **May looseness change a span's edits, if its words fit one value in two places?** The ticket says that it never does, but also that no better reading is left out. They clash only if the place with more edits is the cheaper one. Here the cheaper place wins, so "crème brûlée" is read in "Creme Brulee Crème Brûlées" with one edit, and not with two loose words. If they cost the same, the fewer edits win.
+- **Does it matter where in a word an accent is?** Here it only has to be on the same letter somewhere in the value's word, so "résumé" isn't loose for Resumé.
 
 ## Rules that must always hold
 1. Every word that I typed is used exactly once in a reading, or is listed as left over.
@@ -10,6 +11,7 @@
 4. Every reading that finds something comes before every reading that finds nothing, whichever words they use.
 5. A reading only asks for values that are in my records, and that the words it points to really spell, give or take a small slip.
 6. No better reading is left out, unless I'm told that the search was cut short.
+7. Of two readings that have matches, and differ only in one value's accents or signs, the one with fewer loose words comes first.
 
 ## Other rules that a user would notice
 - Two values are the same when they differ only in case, in spaces at their ends or in how an accent is encoded. So Rose and Rosé are two values. A caller who runs a filter in a store of their own has to compare that way to get the same count.
@@ -23,6 +25,8 @@
 - Punctuation divides words, except inside a number (1.5, 3/4 or 1,000), an apostrophe between letters (Levi's), and a + or # that ends a word (C++).
 - A minus sign or a point that starts a number is part of it (-2, .5), unless it follows a word, a dash or a point with no space between (10-12, No.5). Numbers are compared as they're written, so "22" doesn't find .22, nor ".5" 0.5, nor "1000" 1,000.
 - A curly quote, a prime, an okina or an accent that's typed alone (´ or `) counts as an apostrophe. A full-width character counts as its plain form, but a full-width comma always divides words.
+- An accent is whatever comparing words takes from a letter. So ø, ł and æ count as accented, and й and the dotless ı don't. One of a letter's two accents may be left out, so "viêt" isn't loose for Việt.
+- A hyphen or an en dash counts as a minus. An okina or an accent that's typed alone isn't a foot mark.
 - Invisible characters are ignored, except that a zero-width space is a space.
 - An apostrophe after a digit divides words, so "70's" doesn't find 70s.
 - A + or # that ends a word counts as a letter when it's corrected, so "A+++" may be corrected to A++ with one edit.

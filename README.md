@@ -41,11 +41,19 @@ To try your own words on a small shop, build the demo: `stet build demo/main.ste
 | `matching(filter)` | Returns the numbers of the records that meet all of a filter's conditions. It fails for an unknown field. |
 | `record_count()` | Returns how many records there are. |
 
-A reading has a `filter`, a `match_count`, a `cost`, its `spans`, and its `leftovers`, which are positions in `tokens`. A span has its `condition`, its tokens (`first_token..end_token`), its bytes in the query (`start..end`), its `edits` and `is_partial`.
+A reading has a `filter`, a `match_count`, a `cost`, its `spans`, and its `leftovers`, which are positions in `tokens`. A span has its `condition`, its tokens (`first_token..end_token`), its bytes in the query (`start..end`), its `edits`, its count of `loose_words` and `is_partial`.
 
 ## How a query is read
 
 Words are compared without case, accents or apostrophes. A span stands for a value if it has all of the value's words, or a run of them with at least a third of its letters, so "miller" can mean Herman Miller. A typed word of 4 to 7 letters may be one edit off, and a longer one two. An edit adds, drops or replaces a letter, or swaps two neighbors, and no letter is edited twice. Words with digits are never corrected.
+
+A typed word in a span is *loose* if it has an accented letter or a sign that the value's word lacks, or if only the value's word has a minus. So "Rosé" is loose for Rose, "10%" for $10 and "BBB" for BBB-. Leaving out an accent or any other sign is free. A word's signs are these, in their plain or full-width forms, and they aren't part of its token or its span's bytes:
+- a currency sign that touches it, on either side
+- a % or ° right after it
+- a foot or inch mark (straight, curly or prime) right after its last character, if that's a digit. Two foot marks make an inch mark.
+- a minus right after its last character, if that's a letter and no letter or digit comes next
+
+A sign can't always be told from punctuation. The closing quote in `"size 10"` is taken for an inch mark, and the dash in `chair- oak` for a minus, so 10 and chair can be loose there.
 
 Readings with matches come first, and then the lower cost wins:
 
@@ -54,6 +62,7 @@ Readings with matches come first, and then the lower cost wins:
 | Each span | 100 |
 | A span that's only part of its value | 500 more |
 | Each edit | 1,000 |
+| Each loose word | 1,000 |
 | Each leftover word | 3,000 |
 | The filter's rarity | -1,000 ln(p) / ln(2 × records), which is at most 1,000 if it has a match |
 
@@ -78,7 +87,7 @@ Of the readings that `interpret` returns:
 - No filter requires two values of a single-valued field, or a value that none of your records has.
 - Each match count is the number of your records that meet the filter, which is as many as `matching` lists.
 - No reading without matches comes before one that has some.
-- A span's bytes are those of its tokens, and its words spell its value by the rules above, with the `edits` and `is_partial` that it reports. Dividing text into those words is only tested.
+- A span's bytes are those of its tokens, and its words spell its value by the rules above, with the `edits`, `loose_words` and `is_partial` that it reports. Dividing text into those words, and finding their accents and signs, is only tested.
 - A reading's cost is the sum in the table above. The formula for rarity is only tested.
 
 Two more are proved on one assumption, that adding a value to a filter never lowers its rarity cost. That cost is worked out with logarithms, so the assumption is only tested.
@@ -87,11 +96,11 @@ Two more are proved on one assumption, that adding a value to a filter never low
 
 ## What's only tested
 
-- Dividing text into words, and ignoring their case, accents and apostrophes. It's only proved that tokens are pieces of the query, in order.
-- The formula for rarity, and that it never falls.
+- Dividing text into words, ignoring their case and apostrophes, and finding their accents and signs. It's only proved that tokens are pieces of the query, in order.
+- The formula for rarity, that it never falls, and that with a match it's too small to outweigh a loose word.
 - That ordinary queries aren't cut short, and that `effort` limits a search's memory. Its time is mostly measured by hand.
 - That there's at least one reading and at most `max_readings`, that no two have the same filter, and that a filter is only empty if no word is known.
 - That a reading without matches is only returned if every filter with matches was too, even in a search that's cut short.
 - The order of readings that tie, and that a filter lists each condition once, in the query's order, spelled as in the first record to hold it.
 
-tests/model.tests compares whole answers with a model that tries every division of a query. Its catalogs have up to about 60 records, with values of several words, and its longer queries have eight words or more, some of them misspelled. Indexes and arithmetic that the compiler can't prove safe are checked at run time.
+tests/model.tests compares whole answers with a model that tries every division of a query. Its catalogs have up to about 60 records, with values of several words, and its longer queries have eight words or more, some of them misspelled. Shorter ones have accents and signs. Indexes and arithmetic that the compiler can't prove safe are checked at run time.

@@ -345,3 +345,26 @@ test "a currency or percent sign counts if it's typed, and is free to leave out"
 test "inches aren't feet" {
   expect prices(nine_and_one("6'", "6\""), each("6”", "6''")) == [("6\"", 869), ("6'", 1135)]
 }
+
+// Lists the edits and the loose words of each reading's first span.
+fn faults(catalog: Catalog, query: Str) -> List<(Size, Size)> {
+  catalog.interpret(query).readings.map(found => (found.spans[0].edits, found.spans[0].loose_words))
+}
+
+test "a span counts each loose word once, apart from its edits" {
+  expect faults(nine_and_one("BBB", "BBB-"), "BBB-") == [(0, 0), (0, 1)]
+  expect faults(nine_and_one("Rose", "Rosé"), "rose") == [(0, 0), (0, 0)]
+  expect faults(nine_and_one("Cake", "Cafe"), "café") == [(0, 1), (1, 1)]
+  expect faults(nine_and_one("Creme Brulee", "Tart"), "$crème- brûlée%") == [(0, 2)]
+}
+
+test "an accent fits the same letter anywhere in the word, even beside another accent" {
+  expect faults(nine_and_one("Resumé", "Resúme"), "résumé") == [(0, 0), (0, 1)]
+  expect faults(nine_and_one("Việt", "Vièt"), "viêt") == [(0, 0), (0, 1)]
+}
+
+test "words that fit a value twice take the cheaper place, or else the one with fewer edits" {
+  expect faults(nine_and_one("Rose Rosé", "Tart"), "rosé") == [(0, 0)]
+  expect faults(nine_and_one("Rosés Rose", "Tart"), "rosé") == [(0, 1)]
+  expect faults(nine_and_one("Creme Brulee Crème Brûlées", "Tart"), "crème brûlée") == [(1, 0)]
+}

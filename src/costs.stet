@@ -15,8 +15,12 @@ const partial_cost = 500
 // A rare value that was typed correctly is thus preferred to a common one that needs an edit.
 const edit_cost = rarity_scale
 
-// This is above what any word costs in a span, so that a reading uses the words that it can. Only
-// with its value's rarity can a word that needs two edits cost more.
+// Likewise, a rare value that has the accents and signs that were typed is preferred to a common
+// one that doesn't.
+const loose_cost = rarity_scale
+
+// This is above what most words cost in a span, so that a reading uses the words that it can. With
+// its value's rarity, a word can cost more if it needs two edits, or needs one and is loose.
 pub const leftover_cost = 3000
 
 // How much of a filter's likelihood is judged from its values' separate frequencies. The rest comes
@@ -24,7 +28,10 @@ pub const leftover_cost = 3000
 const independent_weight = 0.1
 
 pub fn mention_cost(mention: Mention) -> Int {
-  span_cost + edit_cost * mention.edits + partial_cost * Int(mention.is_partial)
+  span_cost
+    + edit_cost * mention.edits
+    + loose_cost * mention.loose_words
+    + partial_cost * Int(mention.is_partial)
 }
 
 pub fn filter_rarity(values: [ValueId], match_count: Size, index: Index) -> Int {

@@ -17,7 +17,7 @@ pub spec fn fit_of(division: [Mention], token_count: Int) -> Int {
 }
 
 pub spec fn price_of(mention: Mention) -> Int {
-  100 + 1000 * mention.edits + 500 * Int(mention.is_partial)
+  100 + 1000 * mention.edits + 1000 * mention.loose_words + 500 * Int(mention.is_partial)
 }
 
 // The prover can't follow logarithms, so this is whatever the code works out for the true count.

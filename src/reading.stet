@@ -12,11 +12,12 @@ import ./words { Word }
 pub data Span {
   condition: Condition,
   first_token: Size,
-  end_token: Size,   // The position just past its last token.
-  start: Size,       // The offset in the query of its first byte.
-  end: Size,         // The offset just past its last byte.
-  edits: Size,       // How many slips of spelling were corrected.
-  is_partial: Bool,  // Whether it has only some of the value's words.
+  end_token: Size,    // The position just past its last token.
+  start: Size,        // The offset in the query of its first byte.
+  end: Size,          // The offset just past its last byte.
+  edits: Size,        // How many slips of spelling were corrected.
+  loose_words: Size,  // How many of its words have accents or signs that don't fit the value's.
+  is_partial: Bool,   // Whether it has only some of the value's words.
 }
 
 // One way to understand a query.
@@ -69,6 +70,7 @@ fn span_of(mention: Mention, tokens: [Token], schema: Schema) -> Span {
     start: tokens[mention.first].start,
     end: tokens[mention.end - 1].end,
     edits: mention.edits,
+    loose_words: mention.loose_words,
     is_partial: mention.is_partial,
   }
 }
@@ -139,12 +141,13 @@ spec fn describes(span: Span, mention: Mention, schema: Schema) -> Bool {
     and span.first_token == mention.first
     and span.end_token == mention.end
     and span.edits == mention.edits
+    and span.loose_words == mention.loose_words
     and span.is_partial == mention.is_partial
 }
 
 // Whether a span's part of the typed words spells the words of its value, as the span says it does.
 pub spec fn is_spelled(span: Span, typed: [Word], meant: [Word]) -> Bool {
   span.first_token < span.end_token <= typed.size
-    and spells(typed[span.first_token..span.end_token], meant, span.edits)
+    and spells(typed[span.first_token..span.end_token], meant, span.edits, span.loose_words)
     and span.is_partial == (span.end_token - span.first_token < meant.size)
 }

@@ -3,19 +3,26 @@
 
 import unicode
 
-import ./words { Word }
+import ./words { Mark, Word }
 
-// Whether some typed words stand for a value that has the words `meant`, with this many edits. They
-// have to spell a run of those words that has at least a third of their letters.
-pub spec fn spells(typed: [Word], meant: [Word], edits: Int) -> Bool {
+// Whether some typed words stand for a value that has the words `meant`, with this many edits and
+// loose words. They have to spell a run of those words that has at least a third of their letters.
+pub spec fn spells(typed: [Word], meant: [Word], edits: Int, loose_words: Int) -> Bool {
   opaque
 
-  any start in 0..meant.size { spells_from(typed, meant, start, edits) }
+  any start in 0..meant.size { spells_from(typed, meant, start, edits, loose_words) }
 }
 
-pub spec fn spells_from(typed: [Word], meant: [Word], start: Int, edits: Int) -> Bool {
+pub spec fn spells_from(
+  typed: [Word],
+  meant: [Word],
+  start: Int,
+  edits: Int,
+  loose_words: Int,
+) -> Bool {
   0 <= start < start + typed.size <= meant.size
     and run_slips(typed, meant, start) == edits
+    and loose_total(typed, meant, start) == loose_words
     and 3 * letter_total(meant[start..start + typed.size]) >= letter_total(meant)
 }
 
@@ -25,6 +32,18 @@ pub spec fn run_slips(typed: [Word], meant: [Word], start: Int) -> Int? {
   earlier = try run_slips(typed[..typed.size - 1], meant, start)
   word = try meant.get(start + typed.size - 1)
   if is_near(last.text, word.text) { earlier + slips(last.text, word.text) } else { none }
+}
+
+// How many of the typed words are loose, if they stand for those from `start` on.
+pub spec fn loose_total(typed: [Word], meant: [Word], start: Int) -> Int {
+  last = typed.last() else return 0
+  word = meant.get(start + typed.size - 1) else return 0
+  loose_total(typed[..typed.size - 1], meant, start) + Int(is_loose(last.marks, word.marks))
+}
+
+// Whether an accent or a sign was typed that the value's word lacks, or only that word has a minus.
+pub spec fn is_loose(typed: [Mark], meant: [Mark]) -> Bool {
+  (any mark in typed { not meant.has(mark) }) or (meant.has(:minus) and not typed.has(:minus))
 }
 
 pub spec fn letter_total(words: [Word]) -> Int { words.sum(word => letters(word.text).size) }

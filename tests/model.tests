@@ -141,7 +141,7 @@ fn World.expect_sound(self, answer: Interpretation) {
     var cost = 3000 * found.leftovers.size + @rarity(pairs)
     for span in found.spans {
       typed = @words[span.first_token..span.end_token]
-      reported = 100 + 1000 * span.edits + 500 * Int(span.is_partial)
+      reported = 100 + 1000 * (span.edits + span.loose_words) + 500 * Int(span.is_partial)
       expect span_cost(typed, span.condition.value.lower_ascii()) == reported
       expect @words.join(" ")[span.start..span.end] == without_signs(typed.join(" "))
       cost += reported

@@ -7,6 +7,7 @@ spec fn are_numbered(words: [KnownWord], folded: [Word], known: [Text]) -> Bool 
     word.id < known.size
       and known[word.id] == folded[at].text
       and word.letter_count == letters(folded[at].text).size
+      and word.marks() == folded[at].marks
   }
 }
 
@@ -25,31 +26,45 @@ spec fn lists_occurrences(
   }
 }
 
-// These three are `is_spelled`, `spells_from` and `run_slips`, in terms of numbers.
+// These four are `is_spelled`, `spells_from`, `run_slips` and `loose_total`, in terms of numbers.
 
-spec fn Phrases.offers(self, mention: Mention, query: [Spellings]) -> Bool {
+spec fn Phrases.offers(self, mention: Mention, query: [TypedWord]) -> Bool {
   mention.value < @phrases.size and any position in 0..@phrases[mention.value].words.size {
     @phrases[mention.value].offers(mention, position, query)
   }
 }
 
-spec fn Phrase.offers(self, mention: Mention, position: Int, query: [Spellings]) -> Bool {
+spec fn Phrase.offers(self, mention: Mention, position: Int, query: [TypedWord]) -> Bool {
   size = mention.end - mention.first
   mention.value == @value
     and 0 <= position < position + size <= @words.size
     and mention.end <= query.size
-    and query[mention.first].has(@words[position].id)
+    and query[mention.first].spellings.has(@words[position].id)
     and @run_edits(position, query, mention.first, size) == mention.edits
+    and @run_looseness(position, query, mention.first, size) == mention.loose_words
     and 3 * @words[position..position + size].sum(word => word.letter_count) >= @letter_count
     and mention.is_partial == (size < @words.size)
 }
 
-spec fn Phrase.run_edits(self, position: Int, query: [Spellings], first: Int, size: Int) -> Int? {
+spec fn Phrase.run_edits(self, position: Int, query: [TypedWord], first: Int, size: Int) -> Int? {
   if size <= 0 { return 0 }
   earlier = try @run_edits(position, query, first, size - 1)
   word = try @words.get(position + size - 1)
-  spellings = try query.get(first + size - 1)
-  earlier + (try spellings.get(word.id))
+  typed = try query.get(first + size - 1)
+  earlier + (try typed.spellings.get(word.id))
+}
+
+spec fn Phrase.run_looseness(
+  self,
+  position: Int,
+  query: [TypedWord],
+  first: Int,
+  size: Int,
+) -> Int {
+  if size <= 0 { return 0 }
+  word = @words.get(position + size - 1) else return 0
+  typed = query.get(first + size - 1) else return 0
+  @run_looseness(position, query, first, size - 1) + Int(is_loose(typed.marks, word.marks()))
 }
 
 // Whether `mentions` has all that start at this word of the phrase and this token.
@@ -57,7 +72,7 @@ spec fn Phrase.is_listed(
   self,
   mentions: [Mention],
   position: Int,
-  query: [Spellings],
+  query: [TypedWord],
   first: Int,
 ) -> Bool {
   every mention: Mention {
@@ -68,7 +83,7 @@ spec fn Phrase.is_listed(
 proof fn broken_run_stays_broken(
   phrase: Phrase,
   position: Int,
-  query: [Spellings],
+  query: [TypedWord],
   first: Int,
   shorter: Int,
   size: Int,
@@ -84,13 +99,15 @@ proof fn broken_run_stays_broken(
   }
 }
 
-spec fn is_looked_up(query: [Spellings], words: [Word], known: [Text]) -> Bool {
-  query.size == words.size and every at, word in words { lists_near(query[at], word.text, known) }
+spec fn is_looked_up(query: [TypedWord], words: [Word], known: [Text]) -> Bool {
+  query.size == words.size and every at, word in words {
+    lists_near(query[at].spellings, word.text, known) and query[at].marks == word.marks
+  }
 }
 
 proof fn offers_what_is_spelled(
   phrases: Phrases,
-  query: [Spellings],
+  query: [TypedWord],
   words: [Word],
   mention: Mention,
 ) {
@@ -104,20 +121,26 @@ proof fn offers_what_is_spelled(
     prove every start in 0..meant.size - size + 1 {
       phrase.offers(mention, start, query)
         == (mention.is_partial == (size < meant.size)
-          and spells_from(words[mention.first..mention.end], meant, start, mention.edits))
+          and spells_from(
+            words[mention.first..mention.end],
+            meant,
+            start,
+            mention.edits,
+            mention.loose_words,
+          ))
     } by {
-      edits_agree(phrases, mention.value, start, query, words, mention.first, size)
+      runs_agree(phrases, mention.value, start, query, words, mention.first, size)
       broken_run_stays_broken(phrase, start, query, mention.first, 1, size)
       letters_agree(phrase.words, meant, phrases.vocabulary.words)
     }
   }
 }
 
-proof fn edits_agree(
+proof fn runs_agree(
   phrases: Phrases,
   value: ValueId,
   start: Int,
-  query: [Spellings],
+  query: [TypedWord],
   words: [Word],
   first: Int,
   size: Int,
@@ -126,9 +149,11 @@ proof fn edits_agree(
   require 0 <= first <= first + size <= words.size
   claim phrases.phrases[value].run_edits(start, query, first, size)
     == run_slips(words[first..first + size], phrases.values[value], start)
+  claim phrases.phrases[value].run_looseness(start, query, first, size)
+    == loose_total(words[first..first + size], phrases.values[value], start)
 
   if size > 0 {
-    edits_agree(phrases, value, start, query, words, first, size - 1)
+    runs_agree(phrases, value, start, query, words, first, size - 1)
   }
 }
 
@@ -150,7 +175,7 @@ proof fn first_of_each_is_closest(mentions: [Mention]) {
   require every at in 1..mentions.size {
     mentions[at - 1].value != mentions[at].value
       or mentions[at - 1].end != mentions[at].end
-      or mentions[at - 1].edits <= mentions[at].edits
+      or mentions[at - 1].faults() <= mentions[at].faults()
   }
 
   claim every mention in first_of_each(mentions) { mentions.has(mention) }

@@ -368,3 +368,20 @@ test "words that fit a value twice take the cheaper place, or else the one with 
   expect faults(nine_and_one("Rosés Rose", "Tart"), "rosé") == [(0, 1)]
   expect faults(nine_and_one("Creme Brulee Crème Brûlées", "Tart"), "crème brûlée") == [(1, 0)]
 }
+
+test "an era is found with an apostrophe too, and its s isn't a size" {
+  var catalog = Catalog.new([Field.single("era"), Field.single("size"), Field.single("kind")])
+  for _ in 0..9 {
+    catalog.add([("era", "80s"), ("size", "S"), ("kind", "Dress")])
+  }
+
+  catalog.add([("era", "70s"), ("size", "M"), ("kind", "Dress")])
+
+  answer = catalog.interpret("70's dress")
+  best = answer.readings[0]
+  expect answer.tokens.map(token => token.text) == ["70's", "dress"]
+  expect best.filter == filter_of([("era", "70s"), ("kind", "Dress")])
+  expect (best.match_count, best.cost) == (1, 969)
+  expect best.spans.map(span => (span.edits, span.loose_words)) == [(0, 0), (0, 0)]
+  expect answer.readings.all(found => found.filter.all(condition => condition.field != "size"))
+}

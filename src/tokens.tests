@@ -95,3 +95,36 @@ test "a text has the same words however it's typed, and whatever is hidden in it
 
   expect words_of(typed) == words_of(plain)
 }
+
+// Returns a few characters of any kind, each typed in any way.
+fn any_text(edit rng: random.Rng) -> Text {
+  var text = ""
+  for _ in 0..rng.below(4) {
+    text.push_char(any_char(edit rng, Key.all[rng.below(Key.all.size)].forms))
+  }
+
+  text
+}
+
+test "an apostrophe before a word's last s changes no word, and no sign" (seed: u64) {
+  var rng = random.new(seed)
+  for _ in 0..20 {
+    stem = "{any_text(edit rng)}{any_char(edit rng, "cé07\u{ff11}²½")}"
+    apostrophe = any_char(edit rng, Key.apostrophe.forms)
+    hidden = if rng.below(4) == 0 { "{any_char(edit rng, invisibles)}" } else { "" }
+    s = any_char(edit rng, "sS\u{ff53}\u{ff33}")
+    rest = if rng.below(4) == 0 {
+      ""
+    } else {
+      "{any_char(edit rng, " .,-/)红")}{any_text(edit rng)}"
+    }
+
+    expect folding.words_of("{stem}{apostrophe}{hidden}{s}{rest}")
+      == folding.words_of("{stem}{s}{rest}")
+  }
+}
+
+test "any other apostrophe after a digit divides words" {
+  rest = each("2\"", "c", "sofa", "s2", "s's", "ś", "s\u{301}", "s\u{ad}c", "'s", " s")
+  expect words_of("6'{rest}") == ["6"] + words_of(rest)
+}

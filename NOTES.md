@@ -22,13 +22,13 @@
 - Field names are compared exactly.
 - A value that's typed twice is one condition with two spans.
 - Readings that tie always come in the same order for the same records, added in the same order. Of the values that tie for one word, the one that was added first comes first.
-- Punctuation divides words, except inside a number (1.5, 3/4 or 1,000), an apostrophe between letters (Levi's), and a + or # that ends a word (C++).
+- Punctuation divides words, except inside a number (1.5, 3/4 or 1,000), an apostrophe between letters (Levi's) or before a last s (70's), and a + or # that ends a word (C++).
 - A minus sign or a point that starts a number is part of it (-2, .5), unless it follows a word, a dash or a point with no space between (10-12, No.5). Numbers are compared as they're written, so "22" doesn't find .22, nor ".5" 0.5, nor "1000" 1,000.
 - A curly quote, a prime, an okina or an accent that's typed alone (´ or `) counts as an apostrophe. A full-width character counts as its plain form, but a full-width comma always divides words.
 - An accent is whatever comparing words takes from a letter. So ø, ł and æ count as accented, and й and the dotless ı don't. One of a letter's two accents may be left out, so "viêt" isn't loose for Việt.
 - A hyphen or an en dash counts as a minus. An okina or an accent that's typed alone isn't a foot mark.
 - Invisible characters are ignored, except that a zero-width space is a space.
-- An apostrophe after a digit divides words, so "70's" doesn't find 70s.
+- An apostrophe between a digit and an s that ends the word joins them, so "70's" finds 70s. Any other apostrophe after a digit divides words, so 6'2" is two.
 - A + or # that ends a word counts as a letter when it's corrected, so "A+++" may be corrected to A++ with one edit.
 - Each Chinese character is a word. Other scripts that have no spaces aren't divided.
 - A missing or an extra space isn't a misspelling, so "armchair" doesn't find Arm Chair.

@@ -72,7 +72,9 @@ fn word_end(text: Str, first: Glyph) -> Size {
 
   var end = first.end, previous = first.role
   while next_glyph(text, end) is some(glyph) {
-    if not continues_word(previous, glyph.role, next_role(text, glyph.end)) { break }
+    is_joined = continues_word(previous, glyph.role, next_role(text, glyph.end))
+      or (previous is :digit and glyph.role is :apostrophe and is_last_s(text, glyph.end))
+    if not is_joined { break }
     if glyph.role is not :mark { previous = glyph.role }
     end = glyph.end
   }
@@ -81,6 +83,14 @@ fn word_end(text: Str, first: Glyph) -> Size {
   var signs_end = end
   while next_glyph(text, signs_end) is some(sign) and sign.role is :suffix { signs_end = sign.end }
   if next_role(text, signs_end) is :letter | :digit | :ideograph { end } else { signs_end }
+}
+
+// Returns whether an s comes next and ends its word, as after the apostrophe in 70's.
+fn is_last_s(text: Str, from: Size) -> Bool {
+  letter = next_glyph(text, from) else return false
+  if letter.char is not 's' | 'S' | '\u{ff53}' | '\u{ff33}' { return false }
+  after = next_glyph(text, letter.end) else return true
+  not continues_word(:letter, after.role, next_role(text, after.end))
 }
 
 // Chinese has no spaces, so each ideograph is a word, and the catalog's phrases join them up.

@@ -385,3 +385,18 @@ test "an era is found with an apostrophe too, and its s isn't a size" {
   expect best.spans.map(span => (span.edits, span.loose_words)) == [(0, 0), (0, 0)]
   expect answer.readings.all(found => found.filter.all(condition => condition.field != "size"))
 }
+
+fn odd_numbers() -> Catalog {
+  var catalog = Catalog.new([Field.single("name")])
+  for name in ["102", "m2", "1/2", "¾", "11/2"] { catalog.add([("name", name)]) }
+  catalog
+}
+
+test "a raised digit is a plain one after a letter, but not after a digit" {
+  var catalog = odd_numbers()
+  expect prices(catalog, "m²") == [("m2", 799)]
+  expect summaries(catalog, "10²") == ["?10²: 5"]
+  catalog.add([("name", "10²")])
+  expect summaries(catalog, "10²") == ["name=10²: 1"]
+  expect summaries(catalog, "102") == ["name=102: 1"]
+}

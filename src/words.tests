@@ -60,3 +60,37 @@ test "no letter's accents depend on its case or its encoding" {
     }
   }
 }
+
+fn texts_of(text: Str) -> List<Text> { words_of(text).map(word => copy word.text) }
+
+const numerals: List<Text> = ["1", "2", "¹", "²", "⁻²", "⁺²", "₁", "₂", "₋₂", "①", "②"]
+
+test "numbers that are written differently are each one word, and never the same one" {
+  var numbers = Map<Text, Text>()
+  for first in ["1", "2", "12", "21"] {
+    for second in numerals + [""] {
+      for third in numerals + [""] {
+        number = first + second + third
+        expect texts_of(number).size == 1
+        expect numbers.get_or_insert(texts_of(number)[0], number) == number
+      }
+    }
+  }
+}
+
+test "no numeral of any script runs into the ordinary digit beside it" {
+  for code in 0..0x20000 {
+    char = Char.of(u32(code)) else continue
+    if unicode.category(char) is not :other_number { continue }
+    plain = unicode.nfkc("{char}")
+    if plain == "{char}" { continue }
+    expect texts_of("7{char}") != texts_of("7{plain}")
+    expect texts_of("{char}7") != texts_of("{plain}7")
+  }
+}
+
+test "a raised or lowered number that follows no other is a plain one" {
+  expect texts_of("m² CO₂ C₁₂H₂₂O₁₁ x²³ ²³⁵U ¹/₂ ⑫")
+    == ["m2", "co2", "c12h22o11", "x23", "235u", "1/2", "12"]
+  expect texts_of("10²m² \u{ff11}0\u{2060}² 10\u{301}²") == texts_of("10²m2 10² 10²")
+}

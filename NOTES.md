@@ -12,6 +12,7 @@
 5. A reading only asks for values that are in my records, and that the words it points to really spell, give or take a small slip.
 6. No better reading is left out, unless I'm told that the search was cut short.
 7. Of two readings that have matches, and differ only in one value's accents or signs, the one with fewer loose words comes first.
+8. A number that I type is never read as a different number.
 
 ## Other rules that a user would notice
 - Two values are the same when they differ only in case, in spaces at their ends or in how an accent is encoded. So Rose and Rosé are two values. A caller who runs a filter in a store of their own has to compare that way to get the same count.
@@ -24,6 +25,7 @@
 - Readings that tie always come in the same order for the same records, added in the same order. Of the values that tie for one word, the one that was added first comes first.
 - Punctuation divides words, except inside a number (1.5, 3/4 or 1,000), an apostrophe between letters (Levi's) or before a last s (70's), and a + or # that ends a word (C++).
 - A minus sign or a point that starts a number is part of it (-2, .5), unless it follows a word, a dash or a point with no space between (10-12, No.5). Numbers are compared as they're written, so "22" doesn't find .22, nor ".5" 0.5, nor "1000" 1,000.
+- A raised, lowered or circled digit counts as an ordinary one ("m²" finds m2), unless that would run two numbers together. So "10²" finds only 10², and the same goes for 10⁻², 10₂ and ①②.
 - A curly quote, a prime, an okina or an accent that's typed alone (´ or `) counts as an apostrophe. A full-width character counts as its plain form, but a full-width comma always divides words.
 - An accent is whatever comparing words takes from a letter. So ø, ł and æ count as accented, and й and the dotless ı don't. One of a letter's two accents may be left out, so "viêt" isn't loose for Việt.
 - A hyphen or an en dash counts as a minus. An okina or an accent that's typed alone isn't a foot mark.

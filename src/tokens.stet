@@ -114,6 +114,7 @@ pub fn role_of(char: Char) -> Role {
     '-' | '\u{2010}' | '\u{2011}' | '\u{2013}' | '\u{2212}' | '\u{ff0d}' => :minus
     '.' | '\u{ff0e}' => :point
     ',' | '/' | '\u{ff0f}' => :punctuation
+    '⁺' | '⁻' | '₊' | '₋' => :punctuation  // As in 10⁻²
     '+' | '#' | '\u{ff0b}' | '\u{ff03}' => :suffix
     _ if char.is_space() or char == zero_width_space => :space
     _ if unicode.is_default_ignorable(char) => :invisible

@@ -19,6 +19,9 @@ pub data Word {
   marks: List<Mark>,
 }
 
+// How a character writes part of a number. A whole one, such as ½ or ⑫, is a number by itself.
+type Numeral = ordinary | raised | lowered | whole | other
+
 pub fn words_of(text: Str) -> List<Word> { words_at(text, tokenize(text)) }
 
 // Returns a word for each of a text's tokens.
@@ -41,12 +44,46 @@ fn word_of(gap: Str, token: Str, rest: Str) -> Word {
 
 // Returns a token without its apostrophes and invisible characters, and the rest in one form each.
 fn plain_form(token: Str) -> Text {
-  var spoken = ""
+  var spoken = "", previous = Numeral.other
   for char in token.chars {
-    if role_of(char) is not :invisible | :apostrophe { spoken.push_char(char) }
+    role = role_of(char)
+    if role is :invisible | :apostrophe { continue }
+    if role is not :mark {
+      numeral = numeral_of(char)
+      spoken.add(break_between(previous, numeral))
+      previous = numeral
+    }
+
+    spoken.push_char(char)
   }
 
   unicode.nfkc(spoken)
+}
+
+// All numerals become ordinary digits, so this keeps 10² from becoming 102. No token has these
+// characters of its own.
+table break_between(previous: Numeral, next: Numeral) -> Str {
+  :other    | _         => ""
+  _         | :other    => ""
+  :ordinary | :ordinary => ""
+  :raised   | :raised   => ""
+  :lowered  | :lowered  => ""
+  _         | :raised   => "^"
+  _         | :lowered  => "_"
+  _         | :ordinary => " "
+  _         | :whole    => "|"
+}
+
+fn numeral_of(char: Char) -> Numeral {
+  match char {
+    '⁰' | '¹' | '²' | '³' | '⁴'..='⁻' => :raised
+    '₀'..='₋' => :lowered
+    else => match unicode.category(char) {
+      :decimal_number => :ordinary
+      :other_number => :whole
+      else => :other
+    }
+  }
 }
 
 // An accent is whatever folding takes from a letter, so the breve of the Russian й isn't one.

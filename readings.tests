@@ -400,3 +400,13 @@ test "a raised digit is a plain one after a letter, but not after a digit" {
   expect summaries(catalog, "10²") == ["name=10²: 1"]
   expect summaries(catalog, "102") == ["name=102: 1"]
 }
+
+test "a fraction is found in either form, and a mixed number isn't a fraction" {
+  var catalog = odd_numbers()
+  expect prices(catalog, "½") == [("1/2", 799)]
+  expect prices(catalog, "3/4") == [("¾", 799)]
+  expect summaries(catalog, "1½") == ["?1½: 5"]
+  for name in ["1 1/2", "1½"] { catalog.add([("name", name)]) }
+  expect summaries(catalog, "1½") == ["name=1½: 1"]
+  expect summaries(catalog, "11/2") == ["name=11/2: 1"]
+}

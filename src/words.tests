@@ -94,3 +94,26 @@ test "a raised or lowered number that follows no other is a plain one" {
     == ["m2", "co2", "c12h22o11", "x23", "235u", "1/2", "12"]
   expect texts_of("10²m² \u{ff11}0\u{2060}² 10\u{301}²") == texts_of("10²m2 10² 10²")
 }
+
+test "each fraction is the same word however it's written, unless it joins another number" {
+  for code in 0..0x20000 {
+    char = Char.of(u32(code)) else continue
+    if unicode.category(char) is not :other_number { continue }
+    (top, rest) = unicode.nfkc("{char}").cut_text("\u{2044}")
+    bottom = rest else continue
+
+    // One character is only the top of a fraction, and its slash.
+    ending = if bottom.is_empty() { "8" } else { "" }
+    fraction = "{char}{ending}"
+    for slash in ["/", "\u{ff0f}", "\u{2044}"] {
+      long = "{top}{slash}{bottom}{ending}"
+      for setting in ["_", "-_", "x_", "_mm", "1 _\"", "1-_", "$_", "_,3"] {
+        expect words_of(setting.replace("_", fraction)) == words_of(setting.replace("_", long))
+      }
+
+      expect texts_of("1{fraction}").size == 1
+      expect texts_of("1{fraction}") != texts_of("1{long}")
+      expect texts_of("1{fraction}") != texts_of("1 {long}")
+    }
+  }
+}

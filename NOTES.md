@@ -26,6 +26,7 @@
 - Punctuation divides words, except inside a number (1.5, 3/4 or 1,000), an apostrophe between letters (Levi's) or before a last s (70's), and a + or # that ends a word (C++).
 - A minus sign or a point that starts a number is part of it (-2, .5), unless it follows a word, a dash or a point with no space between (10-12, No.5). Numbers are compared as they're written, so "22" doesn't find .22, nor ".5" 0.5, nor "1000" 1,000.
 - A raised, lowered or circled digit counts as an ordinary one ("m²" finds m2), unless that would run two numbers together. So "10²" finds only 10², and the same goes for 10⁻², 10₂ and ①②.
+- A fraction that's one character is the same word as its form with a slash, unless a digit touches it. So "½" finds 1/2, but 1½ is one word, which is neither 11/2 nor 1 1/2. Unicode's fraction slash counts as a slash.
 - A curly quote, a prime, an okina or an accent that's typed alone (´ or `) counts as an apostrophe. A full-width character counts as its plain form, but a full-width comma always divides words.
 - An accent is whatever comparing words takes from a letter. So ø, ł and æ count as accented, and й and the dotless ı don't. One of a letter's two accents may be left out, so "viêt" isn't loose for Việt.
 - A hyphen or an en dash counts as a minus. An okina or an accent that's typed alone isn't a foot mark.

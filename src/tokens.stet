@@ -113,7 +113,7 @@ pub fn role_of(char: Char) -> Role {
     '\u{2bb}' | '\u{2bc}' => :apostrophe                                     // As in Hawaiian
     '-' | '\u{2010}' | '\u{2011}' | '\u{2013}' | '\u{2212}' | '\u{ff0d}' => :minus
     '.' | '\u{ff0e}' => :point
-    ',' | '/' | '\u{ff0f}' => :punctuation
+    ',' | '/' | '\u{2044}' | '\u{ff0f}' => :punctuation
     '⁺' | '⁻' | '₊' | '₋' => :punctuation  // As in 10⁻²
     '+' | '#' | '\u{ff0b}' | '\u{ff03}' => :suffix
     _ if char.is_space() or char == zero_width_space => :space

@@ -70,7 +70,7 @@ table Key    | forms: Str {
   apostrophe | "'\u{2019}\u{2018}\u{2bc}\u{2bb}\u{2032}\u{b4}`\u{ff07}\u{ff40}"
   point      | ".\u{ff0e}"
   comma      | ","
-  slash      | "/\u{ff0f}"
+  slash      | "/\u{ff0f}\u{2044}"
   plus       | "+\u{ff0b}"
   hash       | "#\u{ff03}"
   hyphen     | "-\u{2010}\u{2011}\u{2013}\u{2212}\u{ff0d}"

@@ -8,6 +8,9 @@ import ./tokens { Role, Token, next_glyph, next_role, role_of, tokenize }
 // Its capital is a plain I, so it can't count as accented without making case matter.
 const dotless_i: Char = '\u{131}'
 
+// This is what Unicode puts in the long form of ½.
+const fraction_slash = "\u{2044}"
+
 // Something that a word's folded text leaves out: an accent on one of its letters, or a sign.
 pub type Mark = accent(Accent) | currency(Char) | percent | degree | foot | inch | minus
 
@@ -45,7 +48,9 @@ fn word_of(gap: Str, token: Str, rest: Str) -> Word {
 // Returns a token without its apostrophes and invisible characters, and the rest in one form each.
 fn plain_form(token: Str) -> Text {
   var spoken = "", previous = Numeral.other
-  for char in token.chars {
+
+  // ⅟ isn't a whole number, since the digits after it are its own.
+  for char in token.replace("⅟", "¹/").chars {
     role = role_of(char)
     if role is :invisible | :apostrophe { continue }
     if role is not :mark {
@@ -57,7 +62,7 @@ fn plain_form(token: Str) -> Text {
     spoken.push_char(char)
   }
 
-  unicode.nfkc(spoken)
+  unicode.nfkc(spoken).replace(fraction_slash, "/")
 }
 
 // All numerals become ordinary digits, so this keeps 10² from becoming 102. No token has these

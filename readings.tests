@@ -410,3 +410,10 @@ test "a fraction is found in either form, and a mixed number isn't a fraction" {
   expect summaries(catalog, "1½") == ["name=1½: 1"]
   expect summaries(catalog, "11/2") == ["name=11/2: 1"]
 }
+
+test "a minus before a currency sign makes another number" {
+  catalog = nine_and_one("$10", "-$10")
+  expect summaries(catalog, "-$10") == ["name=-$10: 1"]
+  expect summaries(catalog, "$10") == ["name=$10: 9"]
+  expect catalog.interpret("-$10").tokens == [Token { text: "10", start: 2, end: 4 }]
+}

@@ -117,3 +117,16 @@ test "each fraction is the same word however it's written, unless it joins anoth
     }
   }
 }
+
+test "a currency sign doesn't change a number, on either side of its minus" {
+  before = each("", "owes ", "(", "5-", "a", "5 - ", "-")
+  minus = each("", "-", "\u{2212}")
+  digits = each("10", ".50", "1,000", "½")
+  currency = each("$", "€", "\u{ffe5}")
+
+  // With no minus, it's only the currency sign that divides the number from a word before it.
+  if before == "a" and minus.is_empty() { return }
+  expected = texts_of("{before}{minus}{digits}")
+  expect texts_of("{before}{minus}{currency}{digits}") == expected
+  expect texts_of("{before}{currency}{minus}{digits}") == expected
+}

@@ -3,6 +3,7 @@
 ## Open questions
 - **May looseness change a span's edits, if its words fit one value in two places?** The ticket says that it never does, but also that no better reading is left out. They clash only if the place with more edits is the cheaper one. Here the cheaper place wins, so "crème brûlée" is read in "Creme Brulee Crème Brûlées" with one edit, and not with two loose words. If they cost the same, the fewer edits win.
 - **Does it matter where in a word an accent is?** Here it only has to be on the same letter somewhere in the value's word, so "résumé" isn't loose for Resumé.
+- **Is a number with a space in it one number?** Here each word is a number of its own. So "1/2", and now "½" too, can stand for part of the value 1 1/2, and the span then says `is_partial`.
 
 ## Rules that must always hold
 1. Every word that I typed is used exactly once in a reading, or is listed as left over.
@@ -24,7 +25,7 @@
 - A value that's typed twice is one condition with two spans.
 - Readings that tie always come in the same order for the same records, added in the same order. Of the values that tie for one word, the one that was added first comes first.
 - Punctuation divides words, except inside a number (1.5, 3/4 or 1,000), an apostrophe between letters (Levi's) or before a last s (70's), and a + or # that ends a word (C++).
-- A minus sign or a point that starts a number is part of it (-2, .5), unless it follows a word, a dash or a point with no space between (10-12, No.5). Numbers are compared as they're written, so "22" doesn't find .22, nor ".5" 0.5, nor "1000" 1,000.
+- A minus sign or a point that starts a number is part of it (-2, .5), unless it follows a word, a dash or a point with no space between (10-12, No.5). Numbers are compared as they're written, so "22" doesn't find .22, nor ".5" 0.5, nor "1000" 1,000. A currency sign doesn't part a number from its minus, so "-$10" doesn't find $10, though its token is just 10.
 - A raised, lowered or circled digit counts as an ordinary one ("m²" finds m2), unless that would run two numbers together. So "10²" finds only 10², and the same goes for 10⁻², 10₂ and ①②.
 - A fraction that's one character is the same word as its form with a slash, unless a digit touches it. So "½" finds 1/2, but 1½ is one word, which is neither 11/2 nor 1 1/2. Unicode's fraction slash counts as a slash.
 - A curly quote, a prime, an okina or an accent that's typed alone (´ or `) counts as an apostrophe. A full-width character counts as its plain form, but a full-width comma always divides words.

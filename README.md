@@ -97,6 +97,7 @@ Two more are proved on one assumption, that adding a value to a filter never low
 ## What's only tested
 
 - Dividing text into words, ignoring their case and apostrophes, and finding their accents and signs. It's only proved that tokens are pieces of the query, in order.
+- That two different numbers are never the same word, as 10² and 102 aren't, and that ½ and 1/2 are.
 - The formula for rarity, that it never falls, and that with a match it's too small to outweigh a loose word.
 - That ordinary queries aren't cut short, and that `effort` limits a search's memory. Its time is mostly measured by hand.
 - That there's at least one reading and at most `max_readings`, that no two have the same filter, and that a filter is only empty if no word is known.

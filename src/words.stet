@@ -31,8 +31,23 @@ pub fn words_of(text: Str) -> List<Word> { words_at(text, tokenize(text)) }
 pub fn words_at(text: Str, found: [Token]) -> List<Word> {
   List.filled_by(found.size, at => {
     gap_start = if at == 0 { 0 } else { found[at - 1].end }
-    word_of(text[gap_start..found[at].start], found[at].text, text[found[at].end..])
+    gap = text[gap_start..found[at].start]
+    word_of(gap, with_minus(gap, found[at].text, follows_word: at > 0), text[found[at].end..])
   })
+}
+
+// A currency sign keeps the minus in -$10 out of the token, though it's part of the number. So this
+// returns the token that there would be without that sign.
+fn with_minus(gap: Str, token: Str, follows_word: Bool) -> Text {
+  has_currency = gap.chars.any(char => currency_of(char) is not none)
+  if not has_currency or not gap.chars.any(char => role_of(char) is :minus) { return token }
+  var text = if follows_word { "x" } else { "" }
+  for char in gap.chars {
+    if currency_of(char) is none { text.push_char(char) }
+  }
+
+  last = tokenize(text + token).last() else panic("the token is still there")
+  last.text
 }
 
 // `gap` is the text since the last token, and `rest` is all that follows this one.

@@ -72,7 +72,7 @@ A long query, or a word that's part of very many values, can have too many readi
 
 bench/main.stet learns a million products with different titles in about 3.5 s, and peaks at 870 MB. Three words then take 3 ms. A query of up to six words takes up to half a second if one of them is in tens of thousands of titles, and up to a third of those are cut short. So leave out titles and descriptions unless people should filter by them. 600 words take about a second.
 
-`effort` doesn't limit all of the work. So that the answer can be filled, the search always takes `max_readings` + 1 readings past each word, and tries every value that the word could mean on each of them. Its time and memory grow with the records that hold those values, and with the square of the query's length. With a million records that each have 20 yes-or-no fields, "yes yes no" takes 3 s and 900 MB at any effort up to the default. So a server should limit both a query's size and `max_readings`, and can call `interpret` inside `tasks.isolated` for a hard limit.
+`effort` doesn't limit all of the work. So that the answer can be filled, the search always takes `max_readings` + 1 readings past each word, and tries every value that the word could mean on each of them. Its time and memory grow with the records that hold those values, and with the square of the query's length. With a million records that each have 20 yes-or-no fields, "yes yes no" takes 3 s and 900 MB at any effort up to the default. If a value and a query both repeat the same words hundreds of times, the time grows with the cube of their length, and 1,500 words take about 15 s. So a server should limit both a query's size and `max_readings`, and can call `interpret` inside `tasks.isolated` for a hard limit.
 
 ## What's proved
 

@@ -1,28 +1,33 @@
 # Notes
 
 ## Open questions
-- **May looseness change a span's edits, if its words fit one value in two places?** The ticket says that it never does, but also that no better reading is left out. They clash only if the place with more edits is the cheaper one. Here the cheaper place wins, so "crème brûlée" is read in "Creme Brulee Crème Brûlées" with one edit, and not with two loose words. If they cost the same, the fewer edits win.
-- **Does it matter where in a word an accent is?** Here it only has to be on the same letter somewhere in the value's word, so "résumé" isn't loose for Resumé.
-- **Is a number with a space in it one number?** Here each word is a number of its own. So "1/2", and now "½" too, can stand for part of the value 1 1/2, and the span then says `is_partial`.
+- **If a partial span's words fit one value in two places, does the value go with both numbers of edits?** Here the cheaper place wins, as it does elsewhere. So "table" has one span for Cable Table, with no edits, and the span that corrects it to "cable" stands for Cable Box without Cable Table.
+- **Does "never corrected" hold inside a span?** Here it does, so "except" doesn't find Excerpt, and "withot" excludes nothing. But "withot arms" still finds the value Without Arms.
+- **Do the accents and signs of "or" or a not word matter inside a span?** Here they do, for rule 7. So "nó" excludes as "no" does, but it's loose for the value No.
+- **Does a digit start -5 or .5?** Here it doesn't, so "no -5" can exclude -5. It does start $5 and ½.
 
 ## Rules that must always hold
-1. Every word that I typed is used exactly once in a reading, or is listed as left over.
-2. No reading asks for two values of a field that can only hold one.
+1. Every word that I typed is used exactly once in a reading: it's in a span, or is listed as joining or excluding, or is listed as left over.
+2. No reading requires two conditions of a field that can only hold one value. Its one condition has just the values that the field's lists and lone spans all share, and there's at least one.
 3. A reading's count is exactly the number of my records that match its filter.
 4. Every reading that finds something comes before every reading that finds nothing, whichever words they use.
-5. A reading only asks for values that are in my records, and that the words it points to really spell, give or take a small slip.
+5. A reading only requires or excludes values that are in my records, and that the words it points to really spell, give or take a small slip.
 6. No better reading is left out, unless I'm told that the search was cut short.
 7. Of two readings that have matches, and differ only in one value's accents or signs, the one with fewer loose words comes first.
 8. A number that I type is never read as a different number.
+9. The word right after my not word is never used to require anything, unless the not word is itself in a span.
 
 ## Other rules that a user would notice
 - Two values are the same when they differ only in case, in spaces at their ends or in how an accent is encoded. So Rose and Rosé are two values. A caller who runs a filter in a store of their own has to compare that way to get the same count.
-- A filter requires all of its values. For now, "or" and "not" are words like any other.
+- If some words fit one value in two places, the cheaper place wins, so "crème brûlée" is read in "Creme Brulee Crème Brûlées" with one edit, and not with two loose words. If they cost the same, the fewer edits win. A place that has a third of the value's letters only loses to another that has.
+- An accent only has to be on the same letter somewhere in the value's word, so "résumé" isn't loose for Resumé.
+- Each word is a number of its own. So "1/2" or "½" can stand for part of the value 1 1/2, and the span then says `is_partial`.
+- A condition that I write with no values is met by no record if it's required, and by every record if it's excluded.
 - A search has no hard limit, and always fills the answer.
 - A search that's cut short may miss the obvious reading.
-- A filter spells a value as the first record to hold it did, and lists its conditions in the order of the query.
+- A filter spells a value as the first record to hold it did, and lists each condition where its first span comes in the query.
 - Field names are compared exactly.
-- A value that's typed twice is one condition with two spans.
+- A condition that's typed twice is listed once, with all of its spans, and its rarity counts once.
 - Readings that tie always come in the same order for the same records, added in the same order. Of the values that tie for one word, the one that was added first comes first.
 - Punctuation divides words, except inside a number (1.5, 3/4 or 1,000), an apostrophe between letters (Levi's) or before a last s (70's), and a + or # that ends a word (C++).
 - A minus sign or a point that starts a number is part of it (-2, .5), unless it follows a word, a dash or a point with no space between (10-12, No.5). Numbers are compared as they're written, so "22" doesn't find .22, nor ".5" 0.5, nor "1000" 1,000. A currency sign doesn't part a number from its minus, so "-$10" doesn't find $10, though its token is just 10.

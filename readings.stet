@@ -5,7 +5,7 @@ pub module
 part proofs/readings
 
 import ./src/drafts { Draft }
-import ./src/index { Index, ValueId, holds_all, is_ascending, size_is_count }
+import ./src/index { Index, Term, ValueId, holds_all, meets_all, is_ascending, size_is_count }
 import ./src/phrases { Mention, Phrases }
 import ./src/ranking { cost_of, is_no_worse, rarity_never_falls, values_of }
 import ./src/reading
@@ -112,8 +112,9 @@ pub fn Catalog.interpret(
   claim result.tokens == tokenize(query)
   claim every found in result.readings {
     every span in found.spans {
-      span.covers(result.tokens)
-        and reading.is_spelled(span, words_of(query), words_of(span.condition.value))
+      span.covers(result.tokens) and every value in span.values {
+        reading.is_spelled(span, words_of(query), words_of(value))
+      }
     }
   }
 
@@ -172,7 +173,8 @@ pub fn Catalog.record_count(self) -> Size {
 }
 
 // Returns the numbers of the records that meet every condition, in ascending order. It fails if a
-// condition names a field that the catalog doesn't have.
+// condition names a field that the catalog doesn't have, but a value may be one that no record
+// holds.
 pub fn Catalog.matching(self, filter: [Condition]) -> List<Size> fails Error {
   claim succeeds == every condition in filter { @schema.has_field(condition.field) }
   claim if succeeds {
@@ -186,10 +188,9 @@ pub fn Catalog.matching(self, filter: [Condition]) -> List<Size> fails Error {
   // So it lists as many records as a reading with this filter counts.
   claim if succeeds { result.size == @count_matches(filter) }
 
-  values = @schema.find_all(filter) else return []
-  numbers = @index.holding_all(values)
-  proof rows_agree(self, values, filter)
-  proof size_is_count(@index, numbers, values)
+  terms = @schema.terms_of(filter)
+  numbers = @index.matching(terms)
+  proof size_is_count(@index, numbers, row => meets_all(row, terms))
   numbers
 }
 
@@ -203,7 +204,8 @@ fn Catalog.describe(self, draft: Draft, typed: [Token], words: [Word]) -> Readin
   claim result.match_count == draft.match_count == @count_matches(result.filter)
   claim @schema.encodes_filter(draft.selection.values, result.filter)
   claim every span in result.spans {
-    span.covers(typed) and reading.is_spelled(span, words, words_of(span.condition.value))
+    span.covers(typed)
+      and every value in span.values { reading.is_spelled(span, words, words_of(value)) }
   }
 
   found = reading.describe(draft, typed, @schema)
@@ -221,7 +223,9 @@ spec fn Catalog.count_matches(self, filter: [Condition]) -> Int {
 
 spec fn Catalog.has_values(self, filter: [Condition]) -> Bool {
   every condition in filter {
-    any record in @records { has_value(record, condition) }
+    every value in condition.values {
+      any record in @records { has_value(record, condition.field, value) }
+    }
   }
 }
 

@@ -30,7 +30,7 @@ fn shop() -> Catalog {
 }
 
 fn filter_of(pairs: [(Str, Str)]) -> List<Condition> {
-  pairs.map(((field, value)) => Condition { field, value })
+  pairs.map(((field, value)) => Condition { field, values: [value] })
 }
 
 test "a filter finds the records that meet all of its conditions" {
@@ -315,7 +315,7 @@ fn nine_and_one(common: Str, rare: Str) -> Catalog {
 
 // Lists the value and the cost of each reading, in a catalog that has one single-valued field.
 fn prices(catalog: Catalog, query: Str) -> List<(Text, Int)> {
-  catalog.interpret(query).readings.map(found => (copy found.filter[0].value, found.cost))
+  catalog.interpret(query).readings.map(found => (found.filter[0].values.join("|"), found.cost))
 }
 
 test "a minus after a letter counts, whether it's typed or left out" {

@@ -8,15 +8,6 @@ proof fn values_are_held(catalog: Catalog, values: [ValueId], filter: [Condition
   claim catalog.has_values(filter)
 
   prove every value in values { catalog.index.is_held(value) }
-  prove every condition in filter {
-    every at, row in catalog.index.rows {
-      every value in row {
-        if catalog.schema.stands_for(value, condition.field, condition.value) {
-          has_value(catalog.records[at], condition)
-        }
-      }
-    }
-  }
 }
 
 // The rows that hold a filter's values are those of the records that match it.

@@ -60,7 +60,7 @@ fn values_in(bits: Int) -> List<ValueId> {
 }
 
 fn rarity_in(index: Index, values: [ValueId]) -> Int {
-  filter_rarity(values, index.holding_all(values).size, index)
+  filter_rarity(values, index.rows.count(row => values.all(value => row.has(value))), index)
 }
 
 // Rounding matters most when the new value changes almost nothing.

@@ -167,7 +167,7 @@ fn Draft.with_mention(self, mention: Mention, index: Index, least_costs: [Int]) 
   match_count = selection.records.size
   fit_cost = @fit_cost + costs.mention_cost(mention)
   rarity_cost = costs.filter_rarity(selection.values, match_count, index)
-  proof size_is_count(index, selection.records, selection.values)
+  proof size_is_count(index, selection.records, row => holds_all(row, selection.values))
   prove rarity_cost == rarity_of(selection.values, index)
   Draft {
     position: mention.end,
@@ -181,9 +181,9 @@ fn Draft.with_mention(self, mention: Mention, index: Index, least_costs: [Int]) 
 }
 
 fn Selection.narrowed(self, value: ValueId, index: Index) -> Selection {
-  proved require @values.is_empty() or index.lists_holders(@records, @values)
+  proved require @values.is_empty() or index.lists(@records, row => holds_all(row, @values))
   claim result.values == (@values + [value]).sorted()
-  claim index.lists_holders(result.records, result.values)
+  claim index.lists(result.records, row => holds_all(row, result.values))
 
   holders = index.holding(value)
   Selection {
@@ -219,7 +219,7 @@ pub spec fn Draft.is_counted(self, index: Index) -> Bool {
     @match_count == index.rows.size
   } else {
     @match_count == @selection.records.size
-      and index.lists_holders(@selection.records, @selection.values)
+      and index.lists(@selection.records, row => holds_all(row, @selection.values))
   }
 }
 
@@ -289,5 +289,7 @@ pub proof fn counts_rows(draft: Draft, index: Index) {
   claim draft.match_count == index.rows.count(row => holds_all(row, draft.selection.values))
 
   values = draft.selection.values
-  if not values.is_empty() { size_is_count(index, draft.selection.records, values) }
+  if not values.is_empty() {
+    size_is_count(index, draft.selection.records, row => holds_all(row, values))
+  }
 }

@@ -1,8 +1,14 @@
-// Knows which records hold each value, and finds those that hold several at once.
+// Knows which records hold each value, and finds those that meet some conditions.
 
 // Values and records are both numbered from 0, in the order in which they were added.
 pub type ValueId = Size
 pub type RecordId = Size
+
+// A position in the list of fields.
+pub type FieldId = Size
+
+// A condition, in numbers. Its values may be many, so they're shared.
+pub data Term { values: Frozen<List<ValueId>>, is_excluded: Bool, field: FieldId }
 
 pub type Index {
   pub readonly rows: List<List<ValueId>> = [],  // For each record, its values.
@@ -52,20 +58,60 @@ pub fn Index.holding(self, value: ValueId) -> [RecordId] {
   if value < @holders.size { @holders[value] } else { [] }
 }
 
-// Returns the records that hold all of these values, in ascending order.
-pub fn Index.holding_all(self, values: [ValueId]) -> List<RecordId> {
+// Returns the records that hold any of these values, in ascending order.
+pub fn Index.holding_any(self, values: [ValueId]) -> List<RecordId> {
   claim @lists_holders(result, values)
 
-  rarest_first = values.sorted_by(value => @holding(value).size)
-  rarest = rarest_first.first() else return List.filled_by(@rows.size, record => record)
-  var records = copy @holding(rarest)
-  for at in 1..rarest_first.size {
-    invariant @lists_holders(records, rarest_first[..at])
+  var records = List<RecordId>()
+  for value in values { records.extend(@holding(value)) }
+  ascending(records)
+}
 
-    records = intersection(records, @holding(rarest_first[at]))
+// Returns how many records hold each of these values, added up.
+pub fn Index.holding_total(self, values: [ValueId]) -> Int {
+  values.sum(value => @holding(value).size)
+}
+
+// Returns the records that meet all of these terms, in ascending order.
+pub fn Index.matching(self, terms: [Term]) -> List<RecordId> {
+  claim @lists_matches(result, terms)
+
+  rarest_first = terms.sorted_by(term => (term.is_excluded, @holding_total(term.values)))
+  is_any_required = rarest_first.first() is some(rarest) and not rarest.is_excluded
+  var records = if is_any_required {
+    @holding_any(rarest_first[0].values)
+  } else {
+    List.filled_by(@rows.size, record => RecordId(record))
+  }
+
+  for at in Int(is_any_required)..rarest_first.size {
+    invariant @lists_matches(records, rarest_first[..at])
+
+    term = rarest_first[at]
+    holders = if term.values.size == 1 {
+      @holding(term.values[0])
+    } else {
+      @holding_any(term.values)
+    }
+
+    records = if term.is_excluded {
+      difference(records, holders)
+    } else {
+      intersection(records, holders)
+    }
   }
 
   records
+}
+
+// Returns each of some numbers once, in ascending order.
+pub fn ascending(take numbers: List<Size>) -> List<Size> {
+  claim is_ascending(result)
+  claim every number: Size { result.has(number) == (old numbers).has(number) }
+
+  numbers.sort()
+  numbers.dedup()
+  numbers
 }
 
 // Returns the records that are in both of two ascending lists.
@@ -89,6 +135,25 @@ fn find_each(few: [RecordId], many: [RecordId]) -> List<RecordId> {
   }
 
   found
+}
+
+// Returns the records that are in the first of two ascending lists, and not in the second.
+fn difference(left: [RecordId], right: [RecordId]) -> List<RecordId> {
+  proved require is_ascending(left), is_ascending(right)
+  claim is_ascending(result)
+  claim every record: RecordId {
+    result.has(record) == (left.has(record) and not right.has(record))
+  }
+
+  var kept = List<RecordId>(), at: Size = 0
+  for done, record in left {
+    invariant every skipped in 0..at { done > 0 and right[skipped] < left[done - 1] }
+
+    at = skip_below(right, at, record)
+    if at == right.size or right[at] != record { kept.push(record) }
+  }
+
+  kept
 }
 
 // Returns the first position from `start` on whose record isn't below `target`. The stride doubles
@@ -136,6 +201,14 @@ pub spec fn holds_all(row: [ValueId], values: [ValueId]) -> Bool {
   every value in values { row.has(value) }
 }
 
+pub spec fn holds_any(row: [ValueId], values: [ValueId]) -> Bool {
+  any value in values { row.has(value) }
+}
+
+pub spec fn meets_all(row: [ValueId], terms: [Term]) -> Bool {
+  every term in terms { holds_any(row, term.values) != term.is_excluded }
+}
+
 pub spec fn Index.is_held(self, value: ValueId) -> Bool {
   any row in @rows { row.has(value) }
 }
@@ -144,38 +217,54 @@ pub spec fn Index.has_match(self, values: [ValueId]) -> Bool {
   any row in @rows { holds_all(row, values) }
 }
 
-// Whether these are just the records that hold all of the values, each listed once and in order.
-pub spec fn Index.lists_holders(self, records: [RecordId], values: [ValueId]) -> Bool {
+// Whether these are just the records whose rows are wanted, each listed once and in order.
+pub spec fn Index.lists(self, records: [RecordId], is_wanted: fn(List<ValueId>) -> Bool) -> Bool {
   is_ascending(records)
-    and (every record in records { record < @rows.size and holds_all(@rows[record], values) })
+    and (every record in records { record < @rows.size and is_wanted(@rows[record]) })
     and every record, row in @rows {
-      if holds_all(row, values) { records.has(record) }
+      if is_wanted(row) { records.has(record) }
     }
 }
 
-// Such a list's size is what a scan of every record would count.
-pub proof fn size_is_count(index: Index, records: [RecordId], values: [ValueId]) {
-  require index.lists_holders(records, values)
-  claim records.size == index.rows.count(row => holds_all(row, values))
-
-  count_listed_rows(index.rows, records, values)
+pub spec fn Index.lists_holders(self, records: [RecordId], values: [ValueId]) -> Bool {
+  @lists(records, row => holds_any(row, values))
 }
 
-proof fn count_listed_rows(rows: [List<ValueId>], records: [RecordId], values: [ValueId]) {
+pub spec fn Index.lists_matches(self, records: [RecordId], terms: [Term]) -> Bool {
+  @lists(records, row => meets_all(row, terms))
+}
+
+// Such a list's size is what a scan of every record would count.
+pub proof fn size_is_count(
+  index: Index,
+  records: [RecordId],
+  is_wanted: fn(List<ValueId>) -> Bool,
+) {
+  require index.lists(records, is_wanted)
+  claim records.size == index.rows.count(is_wanted)
+
+  count_listed_rows(index.rows, records, is_wanted)
+}
+
+proof fn count_listed_rows(
+  rows: [List<ValueId>],
+  records: [RecordId],
+  is_wanted: fn(List<ValueId>) -> Bool,
+) {
   require is_ascending(records)
-  require every record in records { record < rows.size and holds_all(rows[record], values) }
+  require every record in records { record < rows.size and is_wanted(rows[record]) }
   require every record, row in rows {
-    if holds_all(row, values) { records.has(record) }
+    if is_wanted(row) { records.has(record) }
   }
 
-  claim records.size == rows.count(row => holds_all(row, values))
+  claim records.size == rows.count(is_wanted)
 
   if rows.size > 0 {
     last = rows.size - 1
-    if holds_all(rows[last], values) {
-      count_listed_rows(rows[..last], records[..records.size - 1], values)
+    if is_wanted(rows[last]) {
+      count_listed_rows(rows[..last], records[..records.size - 1], is_wanted)
     } else {
-      count_listed_rows(rows[..last], records, values)
+      count_listed_rows(rows[..last], records, is_wanted)
     }
   }
 }

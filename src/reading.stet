@@ -8,9 +8,10 @@ import ./spelling { spells }
 import ./tokens { Token }
 import ./words { Word }
 
-// A run of the query's tokens, and the value that it was read as.
+// A run of the query's tokens, and the values that it was read as.
 pub data Span {
-  condition: Condition,
+  values: List<Text>,
+  condition: Condition,  // The one in the filter that it's part of.
   first_token: Size,
   end_token: Size,    // The position just past its last token.
   start: Size,        // The offset in the query of its first byte.
@@ -64,6 +65,7 @@ fn mentioned_values(mentions: [Mention]) -> List<ValueId> {
 
 fn span_of(mention: Mention, tokens: [Token], schema: Schema) -> Span {
   Span {
+    values: [schema.text_of(mention.value)],
     condition: schema.condition(mention.value),
     first_token: mention.first,
     end_token: mention.end,

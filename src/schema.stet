@@ -2,7 +2,7 @@
 
 import unicode
 
-import ./index { ValueId, holds_all }
+import ./index { FieldId, Term, ValueId, holds_all, holds_any, meets_all }
 
 // Whether a record may hold just one value of a field, or any number.
 pub type Cardinality = single | multiple
@@ -15,11 +15,14 @@ pub fn Field.single(name: Str) -> Field { Field { name, cardinality: :single } }
 // Declares a field that may hold several values in one record, such as its materials.
 pub fn Field.multiple(name: Str) -> Field { Field { name, cardinality: :multiple } }
 
-// Requires a record to hold this value in this field.
-pub data Condition { field: Text, value: Text }
+// A record meets a required condition by holding any of its values in its field. It meets an
+// excluded one by holding none of them, even if it lacks the field.
+pub data Condition { field: Text, values: List<Text>, is_excluded: Bool = false }
 
 pub Condition is Shown {
-  fn text(self) -> Text { "{@field}={@value}" }
+  fn text(self) -> Text {
+    "{@field}{if @is_excluded { "!=" } else { "=" }}{@values.join("|")}"
+  }
 }
 
 // Each case holds the name of the field.
@@ -34,9 +37,6 @@ pub Error is Shown {
     }
   }
 }
-
-// A position in the list of fields.
-type FieldId = Size
 
 // Two values are the same exactly when their keys are equal.
 type ValueKey { field: FieldId, name_key: Text }
@@ -108,30 +108,29 @@ pub fn Schema.learn(edit self, record: [(Str, Str)]) -> List<ValueId> {
   ids
 }
 
-// Returns the numbers of a filter's values, or none if there's one that no record has held.
-pub fn Schema.find_all(self, filter: [Condition]) -> List<ValueId>? {
+// Returns a filter in numbers. It leaves out the values that no record has held.
+pub fn Schema.terms_of(self, filter: [Condition]) -> List<Term> {
   claim succeeds == every condition in filter { @has_field(condition.field) }
-  claim if succeeds and result is some(values) { @encodes_filter(values, filter) }
-  claim if succeeds and result is none {
-    any condition in filter {
-      every id: ValueId { not @stands_for(id, condition.field, condition.value) }
-    }
-  }
+  claim if succeeds { @encodes_terms(result, filter) }
 
-  found = filter.map(condition => @find(condition))
-  if found.has(none) { none } else { found.filter_map(id => id) }
+  filter.map(condition => @term_of(condition))
 }
 
-// Returns the number of a condition's value, or none if no record has held it.
-fn Schema.find(self, condition: Condition) -> ValueId? {
+fn Schema.term_of(self, condition: Condition) -> Term {
   claim succeeds == @has_field(condition.field)
-  claim if succeeds {
-    every id: ValueId {
-      @stands_for(id, condition.field, condition.value) == (result == id)
-    }
-  }
+  claim if succeeds { @encodes_condition(result, condition) }
 
-  @ids.get(@key_of(condition.field, condition.value))
+  field = @field_named(condition.field)
+  values = condition.values.filter_map(text => @find(field, text))
+  Term { values: Frozen.of(values), is_excluded: condition.is_excluded, field }
+}
+
+// Returns the number of a value, or none if no record has held it.
+fn Schema.find(self, field: FieldId, text: Str) -> ValueId? {
+  proved require field < @fields.size
+  claim every id: ValueId { @stands_for(id, @fields[field].name, text) == (result == id) }
+
+  @ids.get(ValueKey { field, name_key: unicode.name_key(text) })
 }
 
 pub fn Schema.value_count(self) -> Size { @values.size }
@@ -141,7 +140,7 @@ pub fn Schema.text_of(self, value: ValueId) -> Str { @values[value].text }
 pub fn Schema.condition(self, value: ValueId) -> Condition {
   claim every id: ValueId { @is_named(id, result) == (id == value) }
 
-  Condition { field: @fields[@values[value].field].name, value: @values[value].text }
+  Condition { field: @fields[@values[value].field].name, values: [@values[value].text] }
 }
 
 // Returns the filter that requires these values.
@@ -170,9 +169,14 @@ fn Schema.key_of(self, field_name: Str, text: Str) -> ValueKey {
       and result.name_key == unicode.name_key(text)
   }
 
-  field =
-    @fields.find_where(each => each.name == field_name) else fail Error.unknown_field(field_name)
-  ValueKey { field, name_key: unicode.name_key(text) }
+  ValueKey { field: @field_named(field_name), name_key: unicode.name_key(text) }
+}
+
+fn Schema.field_named(self, name: Str) -> FieldId {
+  claim succeeds == @has_field(name)
+  claim if succeeds { result < @fields.size and @fields[result].name == name }
+
+  @fields.find_where(each => each.name == name) else fail Error.unknown_field(name)
 }
 
 fn Schema.check_cardinality(self, keys: [ValueKey]) {
@@ -196,13 +200,15 @@ fn Schema.check_cardinality(self, keys: [ValueKey]) {
 
 // Whether a record, as the caller gave it, meets every condition of a filter.
 pub spec fn is_match(record: [(Str, Str)], filter: [Condition]) -> Bool {
-  every condition in filter { has_value(record, condition) }
+  every condition in filter { has_any(record, condition) != condition.is_excluded }
 }
 
-pub spec fn has_value(record: [(Str, Str)], condition: Condition) -> Bool {
-  any pair in record {
-    pair.0 == condition.field and is_same_value(pair.1, condition.value)
-  }
+spec fn has_any(record: [(Str, Str)], condition: Condition) -> Bool {
+  any value in condition.values { has_value(record, condition.field, value) }
+}
+
+pub spec fn has_value(record: [(Str, Str)], field_name: Str, value: Str) -> Bool {
+  any pair in record { pair.0 == field_name and is_same_value(pair.1, value) }
 }
 
 pub spec fn is_same_value(a: Str, b: Str) -> Bool { name_key_of(a) == name_key_of(b) }
@@ -235,11 +241,28 @@ pub spec fn Schema.encodes(self, row: [ValueId], record: [(Str, Str)]) -> Bool {
 // The same, for a filter's values in any order.
 pub spec fn Schema.encodes_filter(self, values: [ValueId], filter: [Condition]) -> Bool {
   (every value in values {
-    any condition in filter { @stands_for(value, condition.field, condition.value) }
+    any condition in filter { @is_named(value, condition) }
   })
     and every condition in filter {
-      any value in values { @stands_for(value, condition.field, condition.value) }
+      any value in values { @is_named(value, condition) }
     }
+}
+
+// Whether these terms are a filter's conditions, in any order.
+pub spec fn Schema.encodes_terms(self, terms: [Term], filter: [Condition]) -> Bool {
+  (every term in terms {
+    any condition in filter { @encodes_condition(term, condition) }
+  })
+    and every condition in filter {
+      any term in terms { @encodes_condition(term, condition) }
+    }
+}
+
+// Whether a term has the number of each of a condition's values that's known, and no others.
+pub spec fn Schema.encodes_condition(self, term: Term, condition: Condition) -> Bool {
+  term.is_excluded == condition.is_excluded and every id: ValueId {
+    term.values.has(id) == any text in condition.values { @stands_for(id, condition.field, text) }
+  }
 }
 
 pub spec fn Schema.stands_for(self, id: ValueId, field_name: Str, text: Str) -> Bool {
@@ -274,7 +297,7 @@ pub spec fn Schema.are_compatible(self, values: [ValueId]) -> Bool {
 pub spec fn Schema.allows(self, filter: [Condition]) -> Bool {
   every a in filter {
     every b in filter {
-      if a.field == b.field and a.value != b.value {
+      if a.field == b.field and a != b and not a.is_excluded and not b.is_excluded {
         every field in @fields { field.name != a.field or field.cardinality is :multiple }
       }
     }
@@ -283,7 +306,8 @@ pub spec fn Schema.allows(self, filter: [Condition]) -> Bool {
 
 pub spec fn Schema.is_named(self, id: ValueId, condition: Condition) -> Bool {
   @values.get(id) is some(value)
-    and value.text == condition.value
+    and condition.values == [value.text]
+    and not condition.is_excluded
     and @fields.get(value.field) is some(field)
     and field.name == condition.field
 }
@@ -298,4 +322,15 @@ pub proof fn row_agrees(
 ) {
   require schema.encodes(row, record), schema.encodes_filter(values, filter)
   claim holds_all(row, values) == is_match(record, filter)
+}
+
+pub proof fn row_meets(
+  schema: Schema,
+  row: [ValueId],
+  record: [(Str, Str)],
+  terms: [Term],
+  filter: [Condition],
+) {
+  require schema.encodes(row, record), schema.encodes_terms(terms, filter)
+  claim meets_all(row, terms) == is_match(record, filter)
 }

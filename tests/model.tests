@@ -117,7 +117,7 @@ fn keep_least(edit costs: Map<List<Pair>, Int>, pairs: [Pair], cost: Int) {
 }
 
 fn pairs_of(found: Reading) -> List<Pair> {
-  found.filter.map(condition => (copy condition.field, condition.value.lower_ascii())).sorted()
+  found.filter.map(condition => (copy condition.field, condition.values[0].lower_ascii())).sorted()
 }
 
 // Checks all that has to hold of an answer, whichever readings it has.
@@ -131,7 +131,7 @@ fn World.expect_sound(self, answer: Interpretation) {
     expect found.match_count == @count(pairs)
     expect found.match_count == @catalog.matching(found.filter).size
     expect pairs == distinct(
-      found.spans.map(span => (copy span.condition.field, span.condition.value.lower_ascii()))
+      found.spans.map(span => (copy span.condition.field, span.values[0].lower_ascii()))
     )
     for at in 0..@words.size {
       uses = found.spans.count(span => span.first_token <= at < span.end_token)
@@ -142,7 +142,7 @@ fn World.expect_sound(self, answer: Interpretation) {
     for span in found.spans {
       typed = @words[span.first_token..span.end_token]
       reported = 100 + 1000 * (span.edits + span.loose_words) + 500 * Int(span.is_partial)
-      expect span_cost(typed, span.condition.value.lower_ascii()) == reported
+      expect span_cost(typed, span.values[0].lower_ascii()) == reported
       expect @words.join(" ")[span.start..span.end] == without_signs(typed.join(" "))
       cost += reported
     }
@@ -293,6 +293,6 @@ test "a value that fits what was typed comes before a loose one, however rare it
 
   catalog.add([("name", typed)])
   readings = catalog.interpret(typed, 100).readings
-  are_loose = readings.map(found => is_loose(typed, found.filter[0].value))
+  are_loose = readings.map(found => is_loose(typed, found.filter[0].values[0]))
   expect are_loose.is_sorted() and not are_loose[0]
 }

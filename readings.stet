@@ -4,10 +4,14 @@ pub module
 
 part proofs/readings
 
+import ./src/clauses { Clause, clauses_of }
 import ./src/drafts { Draft }
-import ./src/index { Index, Term, ValueId, holds_all, meets_all, is_ascending, size_is_count }
-import ./src/phrases { Mention, Phrases }
-import ./src/ranking { cost_of, is_no_worse, rarity_never_falls, values_of }
+import ./src/index { Index, Term, ValueId, is_ascending, meets_all, size_is_count }
+import ./src/meanings { meanings_of }
+import ./src/phrases { Phrases }
+import ./src/ranking {
+  are_in_order, cost_of, is_no_worse, is_possible, price_of, rarity_never_falls, terms_of,
+}
 import ./src/reading
 import ./src/schema { Schema, has_value, is_match }
 import ./src/search
@@ -102,7 +106,7 @@ pub fn Catalog.interpret(
   // A filter requires just what its spans stand for.
   claim every found in result.readings { found.filter_follows_spans() }
 
-  // Only a multi-valued field is required to hold two values.
+  // Only a multi-valued field has two required conditions.
   claim every found in result.readings { @schema.allows(found.filter) }
 
   // A filter only asks for values that some record has.
@@ -132,7 +136,7 @@ pub fn Catalog.interpret(
   }
 
   // Otherwise the lower cost comes first.
-  claim if rarity_never_falls(@index) {
+  claim if rarity_never_falls(@schema, @index) {
     every later, b in result.readings {
       every a in result.readings[..later] {
         is_no_worse(a.match_count > 0, a.cost, b.match_count > 0, b.cost)
@@ -141,8 +145,8 @@ pub fn Catalog.interpret(
   }
 
   // No better reading is left out, unless the answer says that the search was cut short.
-  claim if result.is_exhaustive and rarity_never_falls(@index) {
-    every rival: List<Mention> {
+  claim if result.is_exhaustive and rarity_never_falls(@schema, @index) {
+    every rival: List<Frozen<Clause>> {
       if @is_way_to_read(rival, words_of(query)) {
         @leaves_no_room(result.readings, max_readings, rival, result.tokens.size)
       }
@@ -151,15 +155,16 @@ pub fn Catalog.interpret(
 
   typed = tokenize(query)
   words = words_at(query, typed)
-  mentions = @phrases.mentions(words)
-  outcome = search.best_drafts(@schema, @index, mentions, max_readings, effort)
+  clauses = clauses_of(meanings_of(words, @phrases, @schema))
+  outcome = search.best_drafts(@schema, @index, clauses, max_readings, effort)
   readings = outcome.drafts.map(draft => @describe(draft, typed, words))
-  prove every rival: List<Mention> {
-    if outcome.is_exhaustive and rarity_never_falls(@index) and @is_way_to_read(rival, words) {
+  prove every rival: List<Frozen<Clause>> {
+    if outcome.is_exhaustive
+        and rarity_never_falls(@schema, @index)
+        and @is_way_to_read(rival, words) {
       @leaves_no_room(readings, max_readings, rival, words.size)
     }
   } by {
-    search_sees_rival(self, words, mentions, rival)
     readings_leave_no_room(self, outcome.drafts, readings, max_readings, rival, words.size)
   }
 
@@ -190,28 +195,28 @@ pub fn Catalog.matching(self, filter: [Condition]) -> List<Size> fails Error {
 
   terms = @schema.terms_of(filter)
   numbers = @index.matching(terms)
+  proof rows_agree(self, terms, filter)
   proof size_is_count(@index, numbers, row => meets_all(row, terms))
   numbers
 }
 
 fn Catalog.describe(self, draft: Draft, typed: [Token], words: [Word]) -> Reading {
-  proved require every mention in draft.mentions { @phrases.is_spelled(mention, words) }
+  proved require every clause in draft.clauses { @is_clause(clause, words) }
   proved require draft.is_sound(@schema, @index), draft.position == typed.size
-  proved require draft.cost == cost_of(draft.mentions, typed.size, @index)
+  proved require draft.cost == cost_of(draft.clauses, typed.size, @schema, @index)
   claim result.cost == draft.cost and @is_priced(result, typed.size)
   claim result.uses_each_token_once(typed.size) and result.filter_follows_spans()
   claim @schema.allows(result.filter) and @has_values(result.filter)
   claim result.match_count == draft.match_count == @count_matches(result.filter)
-  claim @schema.encodes_filter(draft.selection.values, result.filter)
+  claim @schema.encodes_filter(draft.selection.terms, result.filter)
   claim every span in result.spans {
     span.covers(typed)
       and every value in span.values { reading.is_spelled(span, words, words_of(value)) }
   }
 
   found = reading.describe(draft, typed, @schema)
-  proof drafts.counts_rows(draft, @index)
-  proof rows_agree(self, draft.selection.values, found.filter)
-  proof values_are_held(self, draft.selection.values, found.filter)
+  proof rows_agree(self, draft.selection.terms, found.filter)
+  proof values_are_held(self, draft.selection.terms, found.filter)
   found
 }
 
@@ -232,18 +237,25 @@ spec fn Catalog.has_values(self, filter: [Condition]) -> Bool {
 spec fn Catalog.is_priced(self, found: Reading, token_count: Int) -> Bool {
   opaque
 
-  any division: List<Mention> {
-    reading.are_spans_of(found.spans, division, @schema)
-      and found.cost == cost_of(division, token_count, @index)
+  any division: List<Frozen<Clause>> {
+    reading.tells(found, division, @schema)
+      and found.cost == cost_of(division, token_count, @schema, @index)
   }
 }
 
-// Whether a rival has some mentions, which share no word, spell their values and don't clash.
-spec fn Catalog.is_way_to_read(self, rival: [Mention], words: [Word]) -> Bool {
+// Whether a rival has some clauses, which share no word, fit the query and don't clash.
+spec fn Catalog.is_way_to_read(self, rival: [Frozen<Clause>], words: [Word]) -> Bool {
   not rival.is_empty()
-    and drafts.are_in_order(rival, words.size)
-    and @schema.are_compatible(values_of(rival))
-    and every mention in rival { @phrases.is_spelled(mention, words) }
+    and are_in_order(rival, words.size)
+    and is_possible(terms_of(rival, @schema))
+    and every clause in rival { @is_clause(clause, words) }
+}
+
+spec fn Catalog.is_clause(self, clause: Clause, words: [Word]) -> Bool {
+  [meaning] = clause.meanings else return false
+  meaning.is_meant(words, @phrases, @schema)
+    and (clause.first, clause.end, clause.price) == (meaning.first, meaning.end, price_of(meaning))
+    and clause.term == Term { values: meaning.values, is_excluded: false, field: meaning.field }
 }
 
 // Whether a rival's filter is in the answer at no greater cost, or else the answer is full of
@@ -252,15 +264,15 @@ spec fn Catalog.leaves_no_room(
   self,
   readings: [Reading],
   max_readings: Int,
-  rival: [Mention],
+  rival: [Frozen<Clause>],
   token_count: Int,
 ) -> Bool {
-  values = values_of(rival)
-  cost = cost_of(rival, token_count, @index)
+  terms = terms_of(rival, @schema)
+  cost = cost_of(rival, token_count, @schema, @index)
   (any found in readings {
-    @schema.encodes_filter(values, found.filter) and found.cost <= cost
+    @schema.encodes_filter(terms, found.filter) and found.cost <= cost
   })
     or (readings.size == max_readings and every found in readings {
-      is_no_worse(found.match_count > 0, found.cost, @index.has_match(values), cost)
+      is_no_worse(found.match_count > 0, found.cost, @index.has_match(terms), cost)
     })
 }

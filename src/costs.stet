@@ -1,7 +1,6 @@
 // What makes one reading worse than another. A reading's cost is the sum of these.
 
-import ./index { Index, ValueId }
-import ./phrases { Mention }
+import ./meanings { Meaning }
 
 // The most that rarity can add to a reading that has matches.
 const rarity_scale = 1000
@@ -27,22 +26,21 @@ pub const leftover_cost = 3000
 // from how often they occur together.
 const independent_weight = 0.1
 
-pub fn mention_cost(mention: Mention) -> Int {
+pub fn meaning_cost(meaning: Meaning) -> Int {
   span_cost
-    + edit_cost * mention.edits
-    + loose_cost * mention.loose_words
-    + partial_cost * Int(mention.is_partial)
+    + edit_cost * meaning.edits
+    + loose_cost * meaning.loose_words
+    + partial_cost * Int(meaning.is_partial)
 }
 
-pub fn filter_rarity(values: [ValueId], match_count: Size, index: Index) -> Int {
-  frequencies: List<Size> = values.map(value => index.holding(value).size)
-  rarity_cost(frequencies, match_count, index.rows.size)
+pub fn filter_rarity(frequencies: [Size], match_count: Size, record_count: Size) -> Int {
+  rarity_cost(frequencies, match_count, record_count)
 }
 
-// Returns how surprising it would be for someone to want these values together. Each frequency is
-// the number of records that hold one value, and `match_count` is the number that hold them all.
+// Returns how surprising it would be for someone to want these conditions together. Each
+// frequency is the number of records that meet one, and `match_count` is the number that meet all.
 //
-// The search relies on this never falling when a value is added to a filter.
+// The search relies on this never falling when a condition is added to a filter, or loses a value.
 fn rarity_cost(frequencies: [Size], match_count: Size, record_count: Size) -> Int {
   if frequencies.is_empty() { return 0 }
   total = F64(record_count)

@@ -1,3 +1,5 @@
+import ./index { Index, ValueId }
+
 expect rarity_cost([], 0, 0) == 0
 expect rarity_cost([1], 1, 1) == 0
 expect rarity_cost([10], 10, 50) == 349      // 1000 ln 5 / ln 100
@@ -60,7 +62,8 @@ fn values_in(bits: Int) -> List<ValueId> {
 }
 
 fn rarity_in(index: Index, values: [ValueId]) -> Int {
-  filter_rarity(values, index.rows.count(row => values.all(value => row.has(value))), index)
+  match_count = index.rows.count(row => values.all(value => row.has(value)))
+  rarity_cost(values.map(value => Size(index.holding(value).size)), match_count, index.rows.size)
 }
 
 // Rounding matters most when the new value changes almost nothing.

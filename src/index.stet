@@ -10,6 +10,8 @@ pub type FieldId = Size
 // A condition, in numbers. Its values may be many, so they're shared.
 pub data Term { values: Frozen<List<ValueId>>, is_excluded: Bool, field: FieldId }
 
+pub Term is Ordered
+
 pub type Index {
   pub readonly rows: List<List<ValueId>> = [],  // For each record, its values.
   holders: List<List<RecordId>> = [],           // For each value, its records in ascending order.
@@ -67,6 +69,11 @@ pub fn Index.holding_any(self, values: [ValueId]) -> List<RecordId> {
   ascending(records)
 }
 
+// Calls `f` with those records. A single value's are already listed, so they aren't copied.
+pub inline fn Index.with_holders<R: Owned>(self, values: [ValueId], f: fn([RecordId]) -> R) -> R {
+  if values.size == 1 { f(@holding(values[0])) } else { f(@holding_any(values)) }
+}
+
 // Returns how many records hold each of these values, added up.
 pub fn Index.holding_total(self, values: [ValueId]) -> Int {
   values.sum(value => @holding(value).size)
@@ -88,17 +95,9 @@ pub fn Index.matching(self, terms: [Term]) -> List<RecordId> {
     invariant @lists_matches(records, rarest_first[..at])
 
     term = rarest_first[at]
-    holders = if term.values.size == 1 {
-      @holding(term.values[0])
-    } else {
-      @holding_any(term.values)
-    }
-
-    records = if term.is_excluded {
-      difference(records, holders)
-    } else {
-      intersection(records, holders)
-    }
+    records = @with_holders(term.values, holders => {
+      if term.is_excluded { difference(records, holders) } else { intersection(records, holders) }
+    })
   }
 
   records
@@ -197,10 +196,6 @@ pub spec fn is_intersection(both: [RecordId], left: [RecordId], right: [RecordId
     }
 }
 
-pub spec fn holds_all(row: [ValueId], values: [ValueId]) -> Bool {
-  every value in values { row.has(value) }
-}
-
 pub spec fn holds_any(row: [ValueId], values: [ValueId]) -> Bool {
   any value in values { row.has(value) }
 }
@@ -213,8 +208,8 @@ pub spec fn Index.is_held(self, value: ValueId) -> Bool {
   any row in @rows { row.has(value) }
 }
 
-pub spec fn Index.has_match(self, values: [ValueId]) -> Bool {
-  any row in @rows { holds_all(row, values) }
+pub spec fn Index.has_match(self, terms: [Term]) -> Bool {
+  any row in @rows { meets_all(row, terms) }
 }
 
 // Whether these are just the records whose rows are wanted, each listed once and in order.

@@ -1,41 +1,54 @@
-// Says what a division of a query costs, as README.md does. A division is a list of mentions that
-// share no token. These terms are only for claims. They test sizes because a proof's lists can be
-// longer than any that a program can hold.
+// Says what filter a division of a query makes and what it costs, as README.md does. A division is
+// a list of clauses that share no token. These terms are only for claims. They test sizes because a
+// proof's lists can be longer than any that a program can hold.
 
+import ./clauses { Clause }
 import ./costs
-import ./index { Index, ValueId, holds_all }
-import ./phrases { Mention }
+import ./index { Index, Term, holds_any, meets_all }
+import ./meanings { Meaning }
+import ./schema { Schema }
 
-pub spec fn cost_of(division: [Mention], token_count: Int, index: Index) -> Int {
-  fit_of(division, token_count) + rarity_of(values_of(division), index)
+pub spec fn cost_of(
+  division: [Frozen<Clause>],
+  token_count: Int,
+  schema: Schema,
+  index: Index,
+) -> Int {
+  fit_of(division, token_count) + rarity_of(terms_of(division, schema), index)
 }
 
-// What the spans and the leftovers cost.
-pub spec fn fit_of(division: [Mention], token_count: Int) -> Int {
-  leftover_count = token_count - division.sum(mention => mention.end - mention.first)
-  division.sum(mention => price_of(mention)) + 3000 * leftover_count
+// What the clauses and the leftovers cost.
+pub spec fn fit_of(division: [Frozen<Clause>], token_count: Int) -> Int {
+  leftover_count = token_count - division.sum(clause => clause.end - clause.first)
+  division.sum(clause => clause.price) + 3000 * leftover_count
 }
 
-pub spec fn price_of(mention: Mention) -> Int {
-  100 + 1000 * mention.edits + 1000 * mention.loose_words + 500 * Int(mention.is_partial)
+pub spec fn price_of(meaning: Meaning) -> Int {
+  100 + 1000 * meaning.edits + 1000 * meaning.loose_words + 500 * Int(meaning.is_partial)
 }
 
-// The prover can't follow logarithms, so this is whatever the code works out for the true count.
-pub spec fn rarity_of(values: [ValueId], index: Index) -> Int {
+// The prover can't follow logarithms, so this is whatever the code works out for the true counts.
+pub spec fn rarity_of(terms: [Term], index: Index) -> Int {
   opaque
 
-  if values.size > Size.max_items() { return 0 }
-  costs.filter_rarity(values, index.rows.count(row => holds_all(row, values)), index)
+  if terms.size > Size.max_items() { return 0 }
+  frequencies = terms.map(term => Size(index.rows.count(row => holds_any(row, term.values))))
+  costs.filter_rarity(frequencies, index.rows.count(row => meets_all(row, terms)), index.rows.size)
 }
 
-// The search's order rests on this, which is only tested, in costs.tests.
-pub spec fn rarity_never_falls(index: Index) -> Bool {
+// The search's order rests on this, which is only tested, in costs.tests and selection.tests.
+pub spec fn rarity_never_falls(schema: Schema, index: Index) -> Bool {
   opaque
 
-  every division: List<Mention> {
-    if not division.is_empty() and division.all(mention => index.is_held(mention.value)) {
-      rarity_of(values_of(division[..division.size - 1]), index)
-        <= rarity_of(values_of(division), index)
+  every terms: List<Term> {
+    every added: Term {
+      longer = with_term(terms, added, schema)
+      if schema.are_known(terms)
+          and schema.is_known(added)
+          and is_possible(longer)
+          and longer.size <= Size.max_items() {
+        rarity_of(terms, index) <= rarity_of(longer, index)
+      }
     }
   }
 }
@@ -50,28 +63,33 @@ pub spec fn is_no_worse(
   if has_matches == other_has_matches { cost <= other_cost } else { has_matches }
 }
 
-// The values that a division requires, each once and in ascending order.
-pub spec fn values_of(division: [Mention]) -> [ValueId] {
-  claim every value: ValueId {
-    result.has(value) == division.any(mention => mention.value == value)
+pub spec fn are_in_order(division: [Frozen<Clause>], token_count: Int) -> Bool {
+  every later, clause in division {
+    clause.first < clause.end <= token_count
+      and every earlier in 0..later { division[earlier].end <= clause.first }
   }
+}
 
+// The filter that a division makes.
+pub spec fn terms_of(division: [Frozen<Clause>], schema: Schema) -> [Term] {
   last = division.last() else return []
-  with_value(values_of(division[..division.size - 1]), last.value)
+  with_term(terms_of(division[..division.size - 1], schema), last.term, schema)
 }
 
-pub spec fn with_value(values: [ValueId], value: ValueId) -> [ValueId] {
-  claim every each: ValueId { result.has(each) == (each == value or values.has(each)) }
-
-  if values.has(value) { return values }
-  if values.size < Size.max_items() { (values + [value]).sorted() } else { values + [value] }
+// If the added term is part of an earlier one, that keeps just the values that they share.
+pub spec fn with_term(terms: [Term], added: Term, schema: Schema) -> [Term] {
+  at = terms.find_where(term => schema.is_part_of(added, term)) else return inserted(terms, added)
+  values = terms[at].values.value.filter(value => added.values.has(value))
+  if values.size >= terms[at].values.size { return terms }
+  inserted(terms.without(at), Term { ..added, values: Frozen.of(values) })
 }
 
-pub proof fn last_mention_adds_rarity(division: [Mention], index: Index) {
-  require 0 < division.size <= Size.max_items()
-  require every mention in division { index.is_held(mention.value) }
-  claim if rarity_never_falls(index) {
-    rarity_of(values_of(division[..division.size - 1]), index)
-      <= rarity_of(values_of(division), index)
-  }
+spec fn inserted(terms: [Term], term: Term) -> [Term] {
+  at = terms.find_where(each => term < each) else terms.size
+  terms[..at] + [term] + terms[at..]
+}
+
+// Whether each term has a value left.
+pub spec fn is_possible(terms: [Term]) -> Bool {
+  every term in terms { not term.values.is_empty() }
 }

@@ -1,9 +1,11 @@
 // What a caller is told about a query, in names and not numbers.
 
-import ./index { ValueId }
-import ./phrases { Mention }
+import ./clauses { Clause }
+import ./drafts { Draft }
+import ./index { Term }
+import ./meanings { Meaning }
+import ./ranking { are_in_order, terms_of }
 import ./schema { Condition, Schema }
-import ./drafts { Draft, are_in_order }
 import ./spelling { spells }
 import ./tokens { Token }
 import ./words { Word }
@@ -25,78 +27,49 @@ pub data Span {
 pub data Reading {
   filter: List<Condition>,  // A record has to meet them all. None is listed twice.
   match_count: Size,
-  spans: List<Span>,      // These are in the query's order. Several may stand for one condition.
+  spans: List<Span>,      // These are in the query's order. Several may be part of one condition.
   leftovers: List<Size>,  // The positions of the tokens that are in no span.
   cost: Int,              // Lower is better. It's only comparable among the readings of one query.
 }
 
 pub fn describe(draft: Draft, tokens: [Token], schema: Schema) -> Reading {
-  proved require draft.is_divided(), draft.position == tokens.size
-  proved require schema.are_compatible(draft.selection.values)
+  proved require are_in_order(draft.clauses, tokens.size)
 
   claim result.uses_each_token_once(tokens.size)
   claim result.filter_follows_spans()
   claim schema.allows(result.filter)
   claim result.match_count == draft.match_count
-  claim result.cost == draft.cost and are_spans_of(result.spans, draft.mentions, schema)
+  claim result.cost == draft.cost and tells(result, draft.clauses, schema)
   claim every span in result.spans { span.covers(tokens) }
-  claim schema.encodes_filter(draft.selection.values, result.filter)
+  claim schema.encodes_filter(draft.selection.terms, result.filter)
 
-  Reading {
-    filter: schema.filter(mentioned_values(draft.mentions)),
-    match_count: draft.match_count,
-    spans: draft.mentions.map(mention => span_of(mention, tokens, schema)),
-    leftovers: uncovered(draft.mentions, tokens.size),
-    cost: draft.cost,
-  }
-}
-
-// Returns each value once, in the order in which they're first mentioned.
-fn mentioned_values(mentions: [Mention]) -> List<ValueId> {
-  claim every mention in mentions { result.has(mention.value) }
-  claim every value in result {
-    any mention in mentions { mention.value == value }
+  var filter = List<Condition>(), spans = List<Span>(), leftovers = List<Size>(), done: Size = 0
+  for clause in draft.clauses {
+    term = draft.selection.terms.first_where(each => schema.is_part_of(clause.term, each))
+      else panic("every clause is part of a term")
+    condition = schema.condition(term)
+    push_range(edit leftovers, done, clause.first)
+    for meaning in clause.meanings { spans.push(span_of(meaning, condition, tokens, schema)) }
+    filter.push_unique(condition)
+    done = clause.end
   }
 
-  var values = List<ValueId>()
-  for mention in mentions { values.push_unique(mention.value) }
-  values
+  push_range(edit leftovers, done, tokens.size)
+  Reading { filter, match_count: draft.match_count, spans, leftovers, cost: draft.cost }
 }
 
-fn span_of(mention: Mention, tokens: [Token], schema: Schema) -> Span {
+fn span_of(meaning: Meaning, condition: Condition, tokens: [Token], schema: Schema) -> Span {
   Span {
-    values: [schema.text_of(mention.value)],
-    condition: schema.condition(mention.value),
-    first_token: mention.first,
-    end_token: mention.end,
-    start: tokens[mention.first].start,
-    end: tokens[mention.end - 1].end,
-    edits: mention.edits,
-    loose_words: mention.loose_words,
-    is_partial: mention.is_partial,
+    values: schema.texts_of(meaning.values),
+    condition,
+    first_token: meaning.first,
+    end_token: meaning.end,
+    start: tokens[meaning.first].start,
+    end: tokens[meaning.end - 1].end,
+    edits: meaning.edits,
+    loose_words: meaning.loose_words,
+    is_partial: meaning.is_partial,
   }
-}
-
-// Returns the positions that fall outside some mentions, which are in order and don't overlap.
-fn uncovered(mentions: [Mention], token_count: Size) -> List<Size> {
-  proved require are_in_order(mentions, token_count)
-  claim every position in result { position < token_count }
-  claim every token in 0..token_count {
-    result.count(position => position == token)
-        + mentions.count(mention => mention.first <= token < mention.end)
-      == 1
-  }
-
-  var positions = List<Size>(), done: Size = 0
-  for at, mention in mentions {
-    invariant done == if at == 0 { 0 } else { mentions[at - 1].end }
-
-    push_range(edit positions, done, mention.first)
-    done = mention.end
-  }
-
-  push_range(edit positions, done, token_count)
-  positions
 }
 
 fn push_range(edit positions: List<Size>, start: Size, end: Size) {
@@ -134,17 +107,31 @@ pub spec fn Span.covers(self, tokens: [Token]) -> Bool {
     and @end == tokens[@end_token - 1].end
 }
 
-pub spec fn are_spans_of(spans: [Span], division: [Mention], schema: Schema) -> Bool {
-  spans.size == division.size and every at, span in spans { describes(span, division[at], schema) }
+// Whether a reading's spans are just those of a division's clauses.
+pub spec fn tells(found: Reading, division: [Frozen<Clause>], schema: Schema) -> Bool {
+  terms = terms_of(division, schema)
+  (every span in found.spans {
+    any clause in division {
+      any meaning in clause.meanings { describes(span, meaning, clause.term, terms, schema) }
+    }
+  })
+    and every clause in division {
+      every meaning in clause.meanings {
+        any span in found.spans { describes(span, meaning, clause.term, terms, schema) }
+      }
+    }
 }
 
-spec fn describes(span: Span, mention: Mention, schema: Schema) -> Bool {
-  schema.is_named(mention.value, span.condition)
-    and span.first_token == mention.first
-    and span.end_token == mention.end
-    and span.edits == mention.edits
-    and span.loose_words == mention.loose_words
-    and span.is_partial == mention.is_partial
+spec fn describes(span: Span, meaning: Meaning, part: Term, terms: [Term], schema: Schema) -> Bool {
+  schema.are_named(meaning.values, span.values)
+    and (any term in terms {
+      schema.is_part_of(part, term) and schema.is_named(term, span.condition)
+    })
+    and span.first_token == meaning.first
+    and span.end_token == meaning.end
+    and span.edits == meaning.edits
+    and span.loose_words == meaning.loose_words
+    and span.is_partial == meaning.is_partial
 }
 
 // Whether a span's part of the typed words spells the words of its value, as the span says it does.

@@ -2,7 +2,7 @@
 
 import unicode
 
-import ./index { FieldId, Term, ValueId, holds_all, holds_any, meets_all }
+import ./index { FieldId, Term, ValueId, holds_any, is_ascending, meets_all }
 
 // Whether a record may hold just one value of a field, or any number.
 pub type Cardinality = single | multiple
@@ -111,7 +111,7 @@ pub fn Schema.learn(edit self, record: [(Str, Str)]) -> List<ValueId> {
 // Returns a filter in numbers. It leaves out the values that no record has held.
 pub fn Schema.terms_of(self, filter: [Condition]) -> List<Term> {
   claim succeeds == every condition in filter { @has_field(condition.field) }
-  claim if succeeds { @encodes_terms(result, filter) }
+  claim if succeeds { @encodes_filter(result, filter) }
 
   filter.map(condition => @term_of(condition))
 }
@@ -137,28 +137,39 @@ pub fn Schema.value_count(self) -> Size { @values.size }
 
 pub fn Schema.text_of(self, value: ValueId) -> Str { @values[value].text }
 
-pub fn Schema.condition(self, value: ValueId) -> Condition {
-  claim every id: ValueId { @is_named(id, result) == (id == value) }
+pub fn Schema.field_of(self, value: ValueId) -> FieldId {
+  claim every field: FieldId { @is_of(value, field) == (field == result) }
 
-  Condition { field: @fields[@values[value].field].name, values: [@values[value].text] }
+  @values[value].field
 }
 
-// Returns the filter that requires these values.
-pub fn Schema.filter(self, values: [ValueId]) -> List<Condition> {
-  claim @encodes_filter(values, result)
-  claim result.size == values.size and every at, value in values { @is_named(value, result[at]) }
-  claim if @are_compatible(values) { @allows(result) }
+pub fn Schema.texts_of(self, values: [ValueId]) -> List<Text> {
+  claim @are_named(values, result)
 
-  values.map(value => @condition(value))
+  values.map(value => copy @values[value].text)
 }
 
-// Returns whether a filter that requires `values` may require `added` too.
-pub fn Schema.can_join(self, values: [ValueId], added: ValueId) -> Bool {
-  claim result == every value in values { not @clash(value, added) }
+pub fn Schema.condition(self, term: Term) -> Condition {
+  proved require @is_known(term)
+  claim @is_named(term, result) and @encodes_condition(term, result)
 
-  field = @values[added].field
-  @fields[field].cardinality is :multiple
-    or values.all(value => value == added or @values[value].field != field)
+  Condition {
+    field: @fields[term.field].name,
+    values: @texts_of(term.values),
+    is_excluded: term.is_excluded,
+  }
+}
+
+// Returns whether a clause that's read as `part` belongs to this term of a filter. All that's
+// required of a single-valued field becomes one term, and any other is just listed once.
+pub fn Schema.is_part_of(self, part: Term, term: Term) -> Bool {
+  part.field == term.field
+    and part.is_excluded == term.is_excluded
+    and (@merges(part) or part.values == term.values)
+}
+
+pub fn Schema.merges(self, term: Term) -> Bool {
+  not term.is_excluded and @fields.get(term.field)?.cardinality == Cardinality.single
 }
 
 fn Schema.key_of(self, field_name: Str, text: Str) -> ValueKey {
@@ -238,18 +249,8 @@ pub spec fn Schema.encodes(self, row: [ValueId], record: [(Str, Str)]) -> Bool {
   row.size == record.size and every at, pair in record { @stands_for(row[at], pair.0, pair.1) }
 }
 
-// The same, for a filter's values in any order.
-pub spec fn Schema.encodes_filter(self, values: [ValueId], filter: [Condition]) -> Bool {
-  (every value in values {
-    any condition in filter { @is_named(value, condition) }
-  })
-    and every condition in filter {
-      any value in values { @is_named(value, condition) }
-    }
-}
-
 // Whether these terms are a filter's conditions, in any order.
-pub spec fn Schema.encodes_terms(self, terms: [Term], filter: [Condition]) -> Bool {
+pub spec fn Schema.encodes_filter(self, terms: [Term], filter: [Condition]) -> Bool {
   (every term in terms {
     any condition in filter { @encodes_condition(term, condition) }
   })
@@ -277,23 +278,22 @@ pub spec fn Schema.extends(self, earlier: Schema) -> Bool {
   @fields == earlier.fields and earlier.values.is_prefix_of(@values)
 }
 
-// Whether these are two values of one single-valued field.
-pub spec fn Schema.clash(self, a: ValueId, b: ValueId) -> Bool {
-  a != b
-    and a < @values.size
-    and b < @values.size
-    and @values[a].field == @values[b].field
-    and @fields.get(@values[a].field) is some(field)
-    and field.cardinality is :single
+pub spec fn Schema.is_of(self, id: ValueId, field: FieldId) -> Bool {
+  id < @values.size and @values[id].field == field
 }
 
-pub spec fn Schema.are_compatible(self, values: [ValueId]) -> Bool {
-  every a in values {
-    every b in values { not @clash(a, b) }
-  }
+// Whether a term has some values of its field, in ascending order.
+pub spec fn Schema.is_known(self, term: Term) -> Bool {
+  not term.values.is_empty()
+    and is_ascending(term.values)
+    and every value in term.values { @is_of(value, term.field) }
 }
 
-// Whether a filter only requires two values of a field if it was declared as multi-valued.
+pub spec fn Schema.are_known(self, terms: [Term]) -> Bool {
+  every term in terms { @is_known(term) }
+}
+
+// Whether a filter only requires two conditions of a field if it was declared as multi-valued.
 pub spec fn Schema.allows(self, filter: [Condition]) -> Bool {
   every a in filter {
     every b in filter {
@@ -304,33 +304,26 @@ pub spec fn Schema.allows(self, filter: [Condition]) -> Bool {
   }
 }
 
-pub spec fn Schema.is_named(self, id: ValueId, condition: Condition) -> Bool {
-  @values.get(id) is some(value)
-    and condition.values == [value.text]
-    and not condition.is_excluded
-    and @fields.get(value.field) is some(field)
+pub spec fn Schema.is_named(self, term: Term, condition: Condition) -> Bool {
+  @fields.get(term.field) is some(field)
     and field.name == condition.field
+    and @are_named(term.values, condition.values)
+    and term.is_excluded == condition.is_excluded
 }
 
-// A row holds a filter's values just when its record matches that filter.
+pub spec fn Schema.are_named(self, values: [ValueId], texts: [Text]) -> Bool {
+  values.size == texts.size
+    and every at, id in values { id < @values.size and @values[id].text == texts[at] }
+}
+
+// A row meets a filter's terms just when its record matches that filter.
 pub proof fn row_agrees(
-  schema: Schema,
-  row: [ValueId],
-  record: [(Str, Str)],
-  values: [ValueId],
-  filter: [Condition],
-) {
-  require schema.encodes(row, record), schema.encodes_filter(values, filter)
-  claim holds_all(row, values) == is_match(record, filter)
-}
-
-pub proof fn row_meets(
   schema: Schema,
   row: [ValueId],
   record: [(Str, Str)],
   terms: [Term],
   filter: [Condition],
 ) {
-  require schema.encodes(row, record), schema.encodes_terms(terms, filter)
+  require schema.encodes(row, record), schema.encodes_filter(terms, filter)
   claim meets_all(row, terms) == is_match(record, filter)
 }

@@ -1,4 +1,4 @@
-// Finds the best ways to divide a query among the values that it mentions.
+// Finds the best ways to divide a query among its clauses.
 //
 // This is an A* search from the first token to the last. A draft never improves as it's extended:
 // it can only lose matches, and its cost already counts the least that the remaining tokens could
@@ -11,12 +11,13 @@
 
 part proofs/search, proofs/rivals
 
+import ./clauses { Clause }
 import ./costs
-import ./drafts { Draft, are_in_order, is_wanted, reaches }
-import ./index { Index, ValueId, holds_all }
-import ./phrases { Mention, is_sorted_by_value }
+import ./drafts { Draft, is_wanted, reaches }
+import ./index { Index, Term }
 import ./ranking {
-  cost_of, fit_of, is_no_worse, price_of, rarity_never_falls, rarity_of, values_of,
+  are_in_order, cost_of, fit_of, is_no_worse, is_possible, rarity_never_falls, rarity_of, terms_of,
+  with_term,
 }
 import ./schema { Schema }
 
@@ -32,69 +33,67 @@ type Queue { with_matches: Heap<Draft> = Heap(), without_matches: Heap<Draft> = 
   claim every draft in @without_matches.items() { draft.match_count == 0 }
   claim is_heap(@with_matches.items(), is_cheaper) and is_heap(@without_matches.items(), is_cheaper)
 
-// Returns up to `limit` readings, best first. Each is the best of those that have its values.
-// `mentions` has, for each token, the mentions that start there, in the order of their values.
+// Returns up to `limit` readings, best first. Each is the best of those that have its filter.
+// `clauses` has, for each token, the clauses that start there.
 // `effort` is shared out among the tokens.
 pub fn best_drafts(
   schema: Schema,
   index: Index,
-  mentions: [List<Mention>],
+  clauses: [List<Frozen<Clause>>],
   limit: Size,
   effort: Size,
 ) -> Outcome {
-  proved require limit > 0, are_placed(mentions, index)
-  proved require every starting in mentions { is_sorted_by_value(starting) }
+  proved require limit > 0, are_placed(clauses, schema, index)
   claim result.drafts.size <= limit
   claim every draft in result.drafts {
-    draft.position == mentions.size and draft.is_sound(schema, index) and draft.is_from(mentions)
+    draft.position == clauses.size and draft.is_sound(schema, index) and draft.is_from(clauses)
   }
 
   claim every draft in result.drafts {
-    draft.selection.values == values_of(draft.mentions)
-      and draft.cost == cost_of(draft.mentions, mentions.size, index)
+    draft.cost == cost_of(draft.clauses, clauses.size, schema, index)
   }
 
   claim matches_come_first(result.drafts)
-  claim if rarity_never_falls(index) { are_ranked(result.drafts) }
-  claim result.drafts.all_distinct(draft => draft.selection.values)
+  claim if rarity_never_falls(schema, index) { are_ranked(result.drafts) }
+  claim result.drafts.all_distinct(draft => draft.selection.terms)
 
-  claim if result.is_exhaustive and rarity_never_falls(index) {
-    every rival: List<Mention> {
-      if not rival.is_empty() and is_rival(rival, mentions, schema) {
-        leaves_no_room(result.drafts, limit, rival, mentions.size, index)
+  claim if result.is_exhaustive and rarity_never_falls(schema, index) {
+    every rival: List<Frozen<Clause>> {
+      if not rival.is_empty() and is_rival(rival, clauses, schema) {
+        leaves_no_room(result.drafts, limit, rival, clauses.size, schema, index)
       }
     }
   }
 
-  var efforts_left: List<Int> = List.filled(mentions.size + 1, effort / max(mentions.size, 1))
-  least_costs = least_remaining_costs(mentions)
-  is_unrecognized = not mentions_at_least(mentions, 1)
+  var efforts_left: List<Int> = List.filled(clauses.size + 1, effort / max(clauses.size, 1))
+  least_costs = least_remaining_costs(clauses)
+  is_unrecognized = not has_at_least(clauses, 1)
 
-  // Each value alone is a reading with matches, so enough of them leave no room for one without.
-  needs_matches = mentions_at_least(mentions, limit)
+  // Each term alone is a reading with matches, so enough of them leave no room for one without.
+  needs_matches = has_at_least(clauses, limit)
   var queue = Queue {}, finished = List<Draft>(), is_exhaustive = true
-  var visited = List.filled(mentions.size + 1, Set<List<ValueId>>())
+  var visited = List.filled(clauses.size + 1, Set<List<Term>>())
   queue.push_all([Draft.blank(index, least_costs)])
 
   // For proofs, all the drafts that have entered the queue, and those that have left it and passed.
-  spec task = Task { schema, index, mentions, least: least_costs, needs_matches }
+  spec task = Task { schema, index, clauses, least: least_costs, needs_matches }
   spec var queued = queue.items()
   spec var closed = List<Draft>()
   while finished.size < limit and queue.pop() is some(draft) {
-    invariant every each in queue.items() { is_valid(each, schema, index, mentions, least_costs) }
-    invariant if rarity_never_falls(index) {
+    invariant every each in queue.items() { is_valid(each, schema, index, clauses, least_costs) }
+    invariant if rarity_never_falls(schema, index) {
       are_ranked(finished) and precede(finished, queue.items())
     }
 
-    invariant every done in finished { visited[mentions.size].has(done.selection.values) }
+    invariant every done in finished { visited[clauses.size].has(done.selection.terms) }
     invariant if needs_matches {
       every each in queue.items() + finished { each.match_count > 0 }
     }
 
     invariant task.are_valid(closed) and task.are_extended(closed, queued)
-    invariant are_visited(closed, visited) and are_finished(closed, finished, mentions.size)
-    invariant if rarity_never_falls(index) { precede(closed, queue.items()) }
-    invariant if is_exhaustive and rarity_never_falls(index) {
+    invariant are_visited(closed, visited) and are_finished(closed, finished, clauses.size)
+    invariant if rarity_never_falls(schema, index) { precede(closed, queue.items()) }
+    invariant if is_exhaustive and rarity_never_falls(schema, index) {
       none_is_lost(queued, queue.items(), closed)
     }
 
@@ -105,34 +104,34 @@ pub fn best_drafts(
       }
     }
 
-    // An earlier draft that got here with the same values was at least as good.
+    // An earlier draft that got here with the same terms was at least as good.
     edit passed = visited[draft.position]
-    if passed.has(draft.selection.values) {
+    if passed.has(draft.selection.terms) {
       proof first_is_cheapest(task, closed, draft)
       continue
     }
 
-    // The draft that has no values takes a place too, so one more than the limit may always pass.
+    // The draft that has no terms takes a place too, so one more than the limit may always pass.
     if passed.size > limit and efforts_left[draft.position] <= 0 {
       is_exhaustive = false
       continue
     }
 
-    passed.add(draft.selection.values)
+    passed.add(draft.selection.terms)
     spec closed += [draft]
-    if draft.position == mentions.size {
-      if is_unrecognized or not draft.selection.values.is_empty() { finished.push(draft) }
+    if draft.position == clauses.size {
+      if is_unrecognized or not draft.selection.terms.is_empty() { finished.push(draft) }
       continue
     }
 
-    starting = mentions[draft.position]
+    starting = clauses[draft.position]
     var steps = 0
     extensions = draft.extensions(starting, schema, index, least_costs, needs_matches, edit steps)
     efforts_left[draft.position] -= 1 + steps / steps_per_effort
     prove every each in extensions {
-      if rarity_never_falls(index) { draft.is_as_good(each) }
+      if rarity_never_falls(schema, index) { draft.is_as_good(each) }
     } by {
-      never_improves(draft, each, schema, index, mentions, least_costs)
+      never_improves(draft, each, schema, index, clauses, least_costs)
     }
 
     proof stay_extended(task, closed[..closed.size - 1], draft, queued, extensions)
@@ -140,12 +139,12 @@ pub fn best_drafts(
     queue.push_all(extensions)
   }
 
-  prove every rival: List<Mention> {
+  prove every rival: List<Frozen<Clause>> {
     if is_exhaustive
-        and rarity_never_falls(index)
+        and rarity_never_falls(schema, index)
         and not rival.is_empty()
-        and is_rival(rival, mentions, schema) {
-      leaves_no_room(finished, limit, rival, mentions.size, index)
+        and is_rival(rival, clauses, schema) {
+      leaves_no_room(finished, limit, rival, clauses.size, schema, index)
     }
   } by {
     rival_is_no_better(task, queued, queue.items(), closed, finished, limit, rival)
@@ -190,23 +189,23 @@ fn Queue.pop(edit self) -> Draft? {
 fn is_cheaper(a: Draft, b: Draft) -> Bool {
   if a.cost != b.cost { return a.cost < b.cost }
   if a.position != b.position { return a.position > b.position }
-  a.selection.values < b.selection.values
+  a.selection.terms < b.selection.terms
 }
 
-// Returns whether the query mentions this many different values.
-fn mentions_at_least(mentions: [List<Mention>], count: Size) -> Bool {
-  claim if result { has_values(mentions, count) }
+// Returns whether the clauses have this many different terms.
+fn has_at_least(clauses: [List<Frozen<Clause>>], count: Size) -> Bool {
+  claim if result { has_terms(clauses, count) }
 
-  var values = Set<ValueId>()
-  for starting in mentions {
-    invariant every value in values { is_mentioned(value, mentions) }
+  var terms = Set<Term>()
+  for starting in clauses {
+    invariant every term in terms { is_offered(term, clauses) }
 
-    for mention in starting {
-      invariant every value in values { is_mentioned(value, mentions) }
+    for clause in starting {
+      invariant every term in terms { is_offered(term, clauses) }
 
-      values.add(mention.value)
-      if values.size >= count {
-        proof enough_values(mentions, values.keys(), count)
+      terms.add(clause.term)
+      if terms.size >= count {
+        proof enough_terms(clauses, terms.keys(), count)
         return true
       }
     }
@@ -216,20 +215,20 @@ fn mentions_at_least(mentions: [List<Mention>], count: Size) -> Bool {
 }
 
 // Returns the least that the tokens from each position on could cost, if no values clashed.
-fn least_remaining_costs(mentions: [List<Mention>]) -> List<Int> {
-  proved require every first, starting in mentions {
-    every mention in starting { first < mention.end <= mentions.size }
+fn least_remaining_costs(clauses: [List<Frozen<Clause>>]) -> List<Int> {
+  proved require every first, starting in clauses {
+    every clause in starting { first < clause.end <= clauses.size }
   }
 
-  claim are_least(result, mentions)
+  claim are_least(result, clauses)
 
-  var least = List.filled(mentions.size + 1, 0)
-  for position in reverse 0..mentions.size {
+  var least = List.filled(clauses.size + 1, 0)
+  for position in reverse 0..clauses.size {
     least[position] = costs.leftover_cost + least[position + 1]
-    for at, mention in mentions[position] {
-      invariant least[mentions.size] == 0 and is_least_at(least, position, mentions[position][..at])
+    for at, clause in clauses[position] {
+      invariant least[clauses.size] == 0 and is_least_at(least, position, clauses[position][..at])
 
-      least[position] = min(least[position], costs.mention_cost(mention) + least[mention.end])
+      least[position] = min(least[position], clause.price + least[clause.end])
     }
   }
 
@@ -254,43 +253,47 @@ pub spec fn are_ranked(drafts: [Draft]) -> Bool {
   }
 }
 
-// Whether each mention is listed under its first token, and has a value that some record holds.
-pub spec fn are_placed(mentions: [List<Mention>], index: Index) -> Bool {
-  every first, starting in mentions {
-    every mention in starting {
-      mention.first == first
-        and first < mention.end <= mentions.size
-        and index.is_held(mention.value)
+// Whether each clause is listed under its first token, and has values that records hold.
+pub spec fn are_placed(clauses: [List<Frozen<Clause>>], schema: Schema, index: Index) -> Bool {
+  every first, starting in clauses {
+    every clause in starting {
+      clause.first == first
+        and first < clause.end <= clauses.size
+        and schema.is_known(clause.term)
+        and every value in clause.term.values { index.is_held(value) }
     }
   }
 }
 
-// Whether it's a division of the query into these mentions, or others that cost more.
-pub spec fn is_rival(rival: [Mention], mentions: [List<Mention>], schema: Schema) -> Bool {
-  are_in_order(rival, mentions.size)
-    and schema.are_compatible(values_of(rival))
-    and every mention in rival {
-      any each in mentions[mention.first] {
-        each.value == mention.value
-          and each.end == mention.end
-          and price_of(each) <= price_of(mention)
+// Whether it's a division of the query into these clauses, or others that cost more.
+pub spec fn is_rival(
+  rival: [Frozen<Clause>],
+  clauses: [List<Frozen<Clause>>],
+  schema: Schema,
+) -> Bool {
+  are_in_order(rival, clauses.size)
+    and is_possible(terms_of(rival, schema))
+    and every clause in rival {
+      any each in clauses[clause.first] {
+        each.term == clause.term and each.end == clause.end and each.price <= clause.price
       }
     }
 }
 
-// Whether the drafts have a rival's values at no greater cost, or are a full answer without it.
+// Whether the drafts have a rival's filter at no greater cost, or are a full answer without it.
 pub spec fn leaves_no_room(
   drafts: [Draft],
   limit: Int,
-  rival: [Mention],
+  rival: [Frozen<Clause>],
   token_count: Int,
+  schema: Schema,
   index: Index,
 ) -> Bool {
-  cost = cost_of(rival, token_count, index)
+  cost = cost_of(rival, token_count, schema, index)
   (any draft in drafts {
-    draft.selection.values == values_of(rival) and draft.cost <= cost
+    draft.selection.terms == terms_of(rival, schema) and draft.cost <= cost
   })
     or (drafts.size == limit and every draft in drafts {
-      is_no_worse(draft.match_count > 0, draft.cost, index.has_match(values_of(rival)), cost)
+      is_no_worse(draft.match_count > 0, draft.cost, index.has_match(terms_of(rival, schema)), cost)
     })
 }

@@ -6,10 +6,10 @@ spec fn is_valid(
   draft: Draft,
   schema: Schema,
   index: Index,
-  mentions: [List<Mention>],
+  clauses: [List<Frozen<Clause>>],
   least: [Int],
 ) -> Bool {
-  draft.is_sound(schema, index) and draft.is_from(mentions) and draft.is_priced(index, least)
+  draft.is_sound(schema, index) and draft.is_from(clauses) and draft.is_priced(index, least)
 }
 
 spec fn precede(earlier: [Draft], later: [Draft]) -> Bool {
@@ -18,18 +18,18 @@ spec fn precede(earlier: [Draft], later: [Draft]) -> Bool {
   }
 }
 
-// Whether no leftover or mention lowers the estimate for the rest by more than it costs.
-spec fn are_least(least: [Int], mentions: [List<Mention>]) -> Bool {
-  least.size == mentions.size + 1
-    and least[mentions.size] == 0
-    and every first, starting in mentions { is_least_at(least, first, starting) }
+// Whether no leftover or clause lowers the estimate for the rest by more than it costs.
+spec fn are_least(least: [Int], clauses: [List<Frozen<Clause>>]) -> Bool {
+  least.size == clauses.size + 1
+    and least[clauses.size] == 0
+    and every first, starting in clauses { is_least_at(least, first, starting) }
 }
 
-spec fn is_least_at(least: [Int], first: Int, starting: [Mention]) -> Bool {
+spec fn is_least_at(least: [Int], first: Int, starting: [Frozen<Clause>]) -> Bool {
   0 <= first < least.size - 1
     and least[first] <= 3000 + least[first + 1]
-    and every mention in starting {
-      first < mention.end < least.size and least[first] <= price_of(mention) + least[mention.end]
+    and every clause in starting {
+      first < clause.end < least.size and least[first] <= clause.price + least[clause.end]
     }
 }
 
@@ -40,16 +40,14 @@ proof fn never_improves(
   extended: Draft,
   schema: Schema,
   index: Index,
-  mentions: [List<Mention>],
+  clauses: [List<Frozen<Clause>>],
   least: [Int],
 ) {
-  require are_placed(mentions, index), are_least(least, mentions), rarity_never_falls(index)
-  require is_valid(draft, schema, index, mentions, least),
-    is_valid(extended, schema, index, mentions, least)
-  require draft.position < mentions.size, extended.follows(draft, mentions[draft.position])
+  require are_placed(clauses, schema, index),
+    are_least(least, clauses),
+    rarity_never_falls(schema, index)
+  require is_valid(draft, schema, index, clauses, least),
+    is_valid(extended, schema, index, clauses, least)
+  require draft.position < clauses.size, extended.follows(draft, clauses[draft.position], schema)
   claim draft.cost <= extended.cost
-
-  if extended.mentions != draft.mentions {
-    ranking.last_mention_adds_rarity(extended.mentions, index)
-  }
 }

@@ -112,13 +112,11 @@ pub fn Catalog.interpret(
   // A filter only asks for values that some record has.
   claim every found in result.readings { @has_values(found.filter) }
 
-  // Each span points to words of the query that really spell its value.
+  // Each span points to words of the query that really spell its values.
   claim result.tokens == tokenize(query)
   claim every found in result.readings {
     every span in found.spans {
-      span.covers(result.tokens) and every value in span.values {
-        reading.is_spelled(span, words_of(query), words_of(value))
-      }
+      span.covers(result.tokens) and spells_its_values(span, words_of(query))
     }
   }
 
@@ -209,10 +207,7 @@ fn Catalog.describe(self, draft: Draft, typed: [Token], words: [Word]) -> Readin
   claim @schema.allows(result.filter) and @has_values(result.filter)
   claim result.match_count == draft.match_count == @count_matches(result.filter)
   claim @schema.encodes_filter(draft.selection.terms, result.filter)
-  claim every span in result.spans {
-    span.covers(typed)
-      and every value in span.values { reading.is_spelled(span, words, words_of(value)) }
-  }
+  claim every span in result.spans { span.covers(typed) and spells_its_values(span, words) }
 
   found = reading.describe(draft, typed, @schema)
   proof rows_agree(self, draft.selection.terms, found.filter)
@@ -232,6 +227,21 @@ spec fn Catalog.has_values(self, filter: [Condition]) -> Bool {
       any record in @records { has_value(record, condition.field, value) }
     }
   }
+}
+
+// Whether a span's words spell each of its values, and cover a third of one of them. It has to be
+// partial just if one has more words, and otherwise has only one.
+spec fn spells_its_values(span: Span, words: [Word]) -> Bool {
+  size = span.end_token - span.first_token
+  (every value in span.values {
+    reading.is_spelled(span, words, words_of(value), has_third: true)
+      or reading.is_spelled(span, words, words_of(value), has_third: false)
+  })
+    and (any value in span.values {
+      reading.is_spelled(span, words, words_of(value), has_third: true)
+    })
+    and span.is_partial == (any value in span.values { size < words_of(value).size })
+    and (span.is_partial or span.values.size == 1)
 }
 
 spec fn Catalog.is_priced(self, found: Reading, token_count: Int) -> Bool {

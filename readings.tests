@@ -223,13 +223,15 @@ test "part of a name can stand for all of it" {
   expect best.spans.map(span => span.is_partial) == [true, false]
 }
 
-test "the one value that has matches is found among a thousand that share a word" {
+test "the one record that matches is found among a thousand whose values share a word" {
   var catalog = Catalog.new([Field.single("name"), Field.single("city")])
   for n in 0..1000 {
     catalog.add([("name", "Smith {n}"), ("city", if n == 777 { "Boston" } else { "Denver" })])
   }
 
-  expect summaries(catalog, "smith boston", 1) == ["name=Smith 777, city=Boston: 1"]
+  smiths = List.filled_by(1000, n => "Smith {n}").join("|")
+  expect summaries(catalog, "smith boston", 1) == ["name={smiths}, city=Boston: 1"]
+  expect catalog.matching(catalog.interpret("smith boston").readings[0].filter) == [777]
 }
 
 test "a query with too many readings to try is still answered, and says that it was cut short" {

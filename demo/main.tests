@@ -7,6 +7,6 @@ test "the demo explains the rival readings" {
     `orange county chair`,
     `  1. "orange county" as place=Orange County, "chair" as kind=Chair (2 matches)`,
     `  2. "orange" as color=Orange, "county" as maker=County, "chair" as kind=Chair (1 match)`,
-    `  3. "orange county" as place=Orange County, "chair" left over (2 matches)`,
+    `  3. "orange" as color=Orange, "county" as maker=County|Orange County Works, "chair" as kind=Chair (1 match)`,
   ]
 }

@@ -15,6 +15,7 @@ pub data Mention {
   edits: Size,
   loose_words: Size,
   is_partial: Bool,
+  has_third: Bool,  // Whether those tokens cover a third of the value's letters.
 }
 
 // Few words have marks, so they're boxed to keep a large catalog small.
@@ -26,7 +27,7 @@ type Phrase { value: ValueId, words: List<KnownWord>, letter_count: Size }
 type Occurrence { phrase: Size, position: Size }
 
 // The words that one token could be, and the accents and signs that it was typed with.
-type TypedWord { spellings: Map<WordId, Edits>, marks: List<Mark> }
+pub type TypedWord { spellings: Map<WordId, Edits>, marks: List<Mark> }
 
 pub type Phrases {
   vocabulary: Vocabulary = Vocabulary.new(),
@@ -85,38 +86,29 @@ fn KnownWord.marks(self) -> [Mark] {
   if @boxed_marks is some(marks) { marks } else { [] }
 }
 
-// Returns, for each of a query's folded words, the mentions that start there, sorted by value.
-pub fn Phrases.mentions(self, words: [Word]) -> List<List<Mention>> {
+// Finds what each of a query's folded words could be.
+pub fn Phrases.look_up(self, words: [Word]) -> List<TypedWord> {
   claim result.size == words.size
-  claim every first, starting in result {
-    every mention in starting { mention.first == first and first < mention.end <= words.size }
-  }
-
-  claim every starting in result { is_sorted_by_value(starting) }
-  claim every starting in result {
-    every mention in starting { @is_spelled(mention, words) }
-  }
-
-  claim every mention: Mention {
-    if @is_spelled(mention, words) { has_as_close(result[mention.first], mention) }
-  }
+  claim every mention: Mention { @offers(mention, result) == @is_spelled(mention, words) }
 
   query = words.map(word => TypedWord { spellings: @vocabulary.near(word.text), marks: word.marks })
   prove every mention: Mention { @offers(mention, query) == @is_spelled(mention, words) } by {
     offers_what_is_spelled(self, query, words, mention)
   }
 
-  List.filled_by(words.size, first => @mentions_at(query, first))
+  query
 }
 
-fn Phrases.mentions_at(self, query: [TypedWord], first: Size) -> List<Mention> {
-  claim every mention in result { mention.first == first and first < mention.end <= query.size }
-
-  claim is_sorted_by_value(result)
-  claim every mention in result { @offers(mention, query) }
+// Returns the mentions that start at a token.
+pub fn Phrases.mentions_at(self, query: [TypedWord], first: Size) -> List<Mention> {
+  claim every mention in result { mention.first == first and @offers(mention, query) }
   claim every mention: Mention {
-    if mention.first == first and @offers(mention, query) { has_as_close(result, mention) }
+    if mention.first == first and @offers(mention, query) {
+      any each in result { each.outdoes(mention) }
+    }
   }
+
+  claim are_unbeaten(result)
 
   var mentions = List<Mention>()
   words = query[first].spellings.keys()
@@ -132,21 +124,35 @@ fn Phrases.mentions_at(self, query: [TypedWord], first: Size) -> List<Mention> {
     }
   }
 
-  keep_closest(edit mentions)
-  mentions
+  closest(mentions)
 }
 
-// The same tokens may fit several places in one value, and only the closest fit matters. That's the
-// cheapest, or else the one with the fewest edits.
-fn keep_closest(edit mentions: List<Mention>) {
-  claim is_sorted_by_value(mentions)
-  claim every mention in mentions { (old mentions).has(mention) }
-  claim every mention in old mentions { has_as_close(mentions, mention) }
+// The same tokens may fit several places in one value, and only the closest fit matters.
+fn closest(take mentions: List<Mention>) -> List<Mention> {
+  claim every mention in result { (old mentions).has(mention) }
+  claim every mention in old mentions {
+    any each in result { each.outdoes(mention) }
+  }
 
-  mentions.sort_by(mention => (mention.value, mention.end, mention.faults(), mention.edits))
-  proof first_of_each_is_closest(mentions)
-  mentions.dedup_by(mention => (mention.value, mention.end))
-  mentions.shrink_to_fit()
+  claim are_unbeaten(result)
+
+  mentions.sort_by(each => (each.value, each.end, each.faults(), each.edits, not each.has_third))
+  var kept = List<Mention>()
+  for mention in mentions {
+    if kept.last() is some(last) and last.outdoes(mention) { continue }
+    kept.push(mention)
+  }
+
+  kept
+}
+
+// Of two places in a value, the cheaper wins, or else the one with fewer edits. But one that covers
+// a third only loses to another that does, or the value might not be found at all.
+pub fn Mention.outdoes(self, other: Mention) -> Bool {
+  @value == other.value
+    and @end == other.end
+    and (@faults(), @edits) <= (other.faults(), other.edits)
+    and (@has_third or not other.has_third)
 }
 
 // An edit and a loose word cost the same.
@@ -193,16 +199,15 @@ fn Phrase.push_mentions(
     edits += needed
     if not marks_fit(typed.marks, word.marks()) { loose_words += 1 }
     letter_count += word.letter_count
-    if is_enough(letter_count, @letter_count) {
-      mentions.push(Mention {
-        first,
-        end,
-        value: @value,
-        edits,
-        loose_words,
-        is_partial: end - first < @words.size,
-      })
-    }
+    mentions.push(Mention {
+      first,
+      end,
+      value: @value,
+      edits,
+      loose_words,
+      is_partial: end - first < @words.size,
+      has_third: is_enough(letter_count, @letter_count),
+    })
   }
 }
 
@@ -213,8 +218,8 @@ fn marks_fit(typed: [Mark], meant: [Mark]) -> Bool {
   typed.all(mark => meant.has(mark)) and typed.has(:minus) == meant.has(:minus)
 }
 
-// Part of a value can stand for it if it has a third of its letters. So "miller" can mean Herman
-// Miller, but "the" can't mean The Chair Company.
+// A span needs a third of the letters of one of its values. So "miller" can mean Herman Miller, but
+// "the" can't mean The Chair Company alone.
 fn is_enough(part_letters: Size, whole_letters: Size) -> Bool { 3 * part_letters >= whole_letters }
 
 // The claims above are written in these terms.
@@ -223,21 +228,29 @@ fn is_enough(part_letters: Size, whole_letters: Size) -> Bool { 3 * part_letters
 pub spec fn Phrases.is_spelled(self, mention: Mention, words: [Word]) -> Bool {
   mention.first < mention.end <= words.size
     and @values.get(mention.value) is some(meant)
-    and spells(words[mention.first..mention.end], meant, mention.edits, mention.loose_words)
+    and spells(
+      words[mention.first..mention.end],
+      meant,
+      mention.edits,
+      mention.loose_words,
+      mention.has_third,
+    )
     and mention.is_partial == (mention.end - mention.first < meant.size)
 }
 
-// Whether one of the mentions ends where this one does, has its value and fits it as closely.
-pub spec fn has_as_close(mentions: [Mention], mention: Mention) -> Bool {
-  any each in mentions {
-    each.value == mention.value
-      and each.end == mention.end
-      and each.edits + each.loose_words <= mention.edits + mention.loose_words
+// Whether they do, and no other place in that value fits them better.
+pub spec fn Phrases.is_closest(self, mention: Mention, words: [Word]) -> Bool {
+  @is_spelled(mention, words) and every other: Mention {
+    if other.first == mention.first and @is_spelled(other, words) and other.outdoes(mention) {
+      mention.outdoes(other)
+    }
   }
 }
 
-pub spec fn is_sorted_by_value(mentions: [Mention]) -> Bool {
-  every later in 0..mentions.size {
-    every earlier in 0..later { mentions[earlier].value <= mentions[later].value }
+pub spec fn are_unbeaten(mentions: [Mention]) -> Bool {
+  every a in mentions {
+    every b in mentions {
+      if a.outdoes(b) { b.outdoes(a) }
+    }
   }
 }

@@ -1,13 +1,14 @@
 import ./words { words_of }
 
-// Describes each mention as the query's words and the value that they stand for.
+// Describes each mention that covers a third of its value, as the query's words and that value.
 fn found(values: [Str], query: Str) -> List<Text> {
   var phrases = Phrases.new()
   for id, value in values { phrases.learn(id, words_of(value)) }
   words = words_of(query)
   var lines = List<Text>()
-  for mentions in phrases.mentions(words) {
-    for mention in mentions {
+  for first in 0..words.size {
+    for mention in phrases.mentions_at(phrases.look_up(words), first) {
+      if not mention.has_third { continue }
       typed = words[mention.first..mention.end].map(word => word.text[..])
       lines.push("{typed.join(" ")}: {values[mention.value]}")
     }
@@ -39,5 +40,6 @@ test "part of a value mentions it if it has a third of its letters" {
 test "tokens that fit a value twice mention it once, with the fewest edits" {
   var phrases = Phrases.new()
   phrases.learn(0, words_of("cable table"))
-  expect phrases.mentions(words_of("table"))[0].map(mention => mention.edits) == [0]
+  expect phrases.mentions_at(phrases.look_up(words_of("table")), 0).map(mention => mention.edits)
+    == [0]
 }

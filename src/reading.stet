@@ -19,8 +19,8 @@ pub data Span {
   start: Size,        // The offset in the query of its first byte.
   end: Size,          // The offset just past its last byte.
   edits: Size,        // How many slips of spelling were corrected.
-  loose_words: Size,  // How many of its words have accents or signs that don't fit the value's.
-  is_partial: Bool,   // Whether it has only some of the value's words.
+  loose_words: Size,  // How many of its words have accents or signs that don't fit its values'.
+  is_partial: Bool,   // Whether it has only some of the words of one of its values.
 }
 
 // One way to understand a query.
@@ -96,7 +96,9 @@ pub spec fn Reading.uses_each_token_once(self, token_count: Int) -> Bool {
 
 pub spec fn Reading.filter_follows_spans(self) -> Bool {
   (every span in @spans { @filter.has(span.condition) }) and every condition in @filter {
-    any span in @spans { span.condition == condition }
+    not condition.values.is_empty() and every value in condition.values {
+      any span in @spans { span.condition == condition and span.values.has(value) }
+    }
   }
 }
 
@@ -134,9 +136,14 @@ spec fn describes(span: Span, meaning: Meaning, part: Term, terms: [Term], schem
     and span.is_partial == meaning.is_partial
 }
 
-// Whether a span's part of the typed words spells the words of its value, as the span says it does.
-pub spec fn is_spelled(span: Span, typed: [Word], meant: [Word]) -> Bool {
+// Whether a span's part of the typed words spells the words of a value, as the span says it does.
+pub spec fn is_spelled(span: Span, typed: [Word], meant: [Word], has_third: Bool) -> Bool {
   span.first_token < span.end_token <= typed.size
-    and spells(typed[span.first_token..span.end_token], meant, span.edits, span.loose_words)
-    and span.is_partial == (span.end_token - span.first_token < meant.size)
+    and spells(
+      typed[span.first_token..span.end_token],
+      meant,
+      span.edits,
+      span.loose_words,
+      has_third,
+    )
 }

@@ -5,12 +5,20 @@ import unicode
 
 import ./words { Mark, Word }
 
-// Whether some typed words stand for a value that has the words `meant`, with this many edits and
-// loose words. They have to spell a run of those words that has at least a third of their letters.
-pub spec fn spells(typed: [Word], meant: [Word], edits: Int, loose_words: Int) -> Bool {
+// Whether some typed words spell a run of the words `meant`, with this many edits and loose words.
+// `has_third` says whether that run has at least a third of their letters.
+pub spec fn spells(
+  typed: [Word],
+  meant: [Word],
+  edits: Int,
+  loose_words: Int,
+  has_third: Bool,
+) -> Bool {
   opaque
 
-  any start in 0..meant.size { spells_from(typed, meant, start, edits, loose_words) }
+  any start in 0..meant.size {
+    spells_from(typed, meant, start, edits, loose_words, has_third)
+  }
 }
 
 pub spec fn spells_from(
@@ -19,11 +27,12 @@ pub spec fn spells_from(
   start: Int,
   edits: Int,
   loose_words: Int,
+  has_third: Bool,
 ) -> Bool {
   0 <= start < start + typed.size <= meant.size
     and run_slips(typed, meant, start) == edits
     and loose_total(typed, meant, start) == loose_words
-    and 3 * letter_total(meant[start..start + typed.size]) >= letter_total(meant)
+    and has_third == (3 * letter_total(meant[start..start + typed.size]) >= letter_total(meant))
 }
 
 // The edits that turn the typed words into those from `start` on, or none if one isn't near enough.

@@ -1,18 +1,18 @@
-// Checks README.md's example of a search that's cut short before it finds the obvious reading.
+// Checks README.md's example of a word that's part of very many values.
 
 import readings { Catalog, Field }
 
 const smith_count = 100_000
 
-fn expect_reading(catalog: Catalog, query: Str, effort: Size, finds_the_one: Bool) {
-  answer = catalog.interpret(query, effort: effort)
+fn expect_the_one(catalog: Catalog, query: Str) {
+  answer = catalog.interpret(query)
   best = answer.readings[0]
-  leaves_boston = best.leftovers.any(position => answer.tokens[position].text == "boston")
-  is_the_one = catalog.matching(best.filter) == [smith_count - 1] and best.spans.size == 2
-  is_expected = if finds_the_one { is_the_one } else { leaves_boston and not answer.is_exhaustive }
-  if not is_expected {
-    panic("\"{query}\" was read as {best.filter} at an effort of {effort}")
+  value_counts = best.filter.map(condition => condition.values.size)
+  if value_counts != [smith_count, 1] or best.match_count != 1 or not answer.is_exhaustive {
+    panic("\"{query}\" has {best.match_count} matches, for {value_counts} values")
   }
+
+  if catalog.matching(best.filter) != [smith_count - 1] { panic("another Smith was found") }
 }
 
 fn main() {
@@ -22,7 +22,6 @@ fn main() {
     catalog.add([("name", "Smith {n}"), ("city", city)])
   }
 
-  expect_reading(catalog, "smith boston", 300_000, finds_the_one: true)
-  expect_reading(catalog, "find me a smith in boston", 300_000, finds_the_one: false)
-  expect_reading(catalog, "find me a smith in boston", 1_000_000, finds_the_one: true)
+  expect_the_one(catalog, "smith boston")
+  expect_the_one(catalog, "find me a smith in boston")
 }

@@ -57,3 +57,52 @@ test "a condition needs a known field, even if it has no values" {
     _
   )
 }
+
+// Describes each reading by its filter, its count and its cost.
+fn summaries(catalog: Catalog, query: Str) -> List<Text> {
+  catalog.interpret(query).readings.map(found => "{found.filter} {found.match_count} {found.cost}")
+}
+
+fn names(values: [Str]) -> Catalog {
+  var catalog = Catalog.new([Field.single("name")])
+  for value in values { catalog.add([("name", value)]) }
+  catalog
+}
+
+fn filters(catalog: Catalog, query: Str) -> List<Text> {
+  catalog.interpret(query).readings.map(found => "{found.filter}")
+}
+
+test "a partial span stands for every value that its words spell" {
+  catalog = furniture()
+  expect summaries(catalog, "chair") == ["[kind=Office Chair|Dining Chair] 4 906"]
+  expect summaries(catalog, "bed") == ["[kind=Sofa Bed|Platform Bed] 2 1137"]
+  expect summaries(catalog, "sofa") == ["[kind=Sofa] 4 406", "[kind=Sofa|Sofa Bed] 5 831"]
+}
+
+test "one value needs a third of its letters covered, and it may be the whole one" {
+  expect filters(names(["Platform Bed"]), "bed") == ["[]"]
+  expect filters(names(["Platform Bed", "Bed", "Bed"]), "bed")
+    == ["[name=Bed]", "[name=Platform Bed|Bed]"]
+}
+
+test "a partial span's values all have the same edits and loose words" {
+  expect filters(names(["Cable Box", "Table Top", "Cable Table"]), "table")
+    == ["[name=Table Top|Cable Table]", "[name=Cable Box]"]
+  expect filters(names(["Rose Oil", "Rosé Wine"]), "rosé")
+    == ["[name=Rosé Wine]", "[name=Rose Oil]"]
+}
+
+test "a value is still found if only its costlier place has a third of its letters" {
+  expect summaries(names(["Chair Cover Chairs"]), "chair") == ["[name=Chair Cover Chairs] 1 1600"]
+}
+
+test "a single-valued field keeps the values that its spans share" {
+  catalog = furniture()
+  expect summaries(catalog, "chair office")[0] == "[kind=Office Chair] 2 1737"
+  best = catalog.interpret("chair office").readings[0]
+  expect best.spans.map(span => span.values.join("|"))
+    == ["Office Chair|Dining Chair", "Office Chair"]
+  expect best.spans.all(span => span.condition == best.filter[0])
+  expect catalog.interpret("chair bed").readings.map(found => found.leftovers.size) == [1, 1]
+}

@@ -1,7 +1,7 @@
 // Compares the package with a model that tries every division of a query and scans every record.
 
 import random
-import readings { Catalog, Field, Interpretation, Reading }
+import readings { Catalog, Condition, Field, Interpretation, Reading }
 
 import ./plain_spelling { bare, is_loose, plain_edits, without_signs }
 
@@ -15,6 +15,17 @@ type Table = List<List<Cell>> where it.size <= 6 and it.all(cells => cells.size 
 
 // A field's name, and a value in lower case.
 type Pair = (Text, Text)
+
+// A condition, with its values in lower case and sorted.
+data Need { field: Text, values: List<Text>, is_excluded: Bool }
+
+Need is Ordered
+
+// What some words could be read as, in one span.
+data Sense { need: Need, edits: Int, loose_words: Int, is_partial: Bool }
+
+// One place where some words fit a value.
+data Place { pair: Pair, edits: Int, loose_words: Int, is_partial: Bool, has_third: Bool }
 
 type World { catalog: Catalog, records: List<List<Pair>>, words: List<Text> }
 
@@ -50,127 +61,205 @@ fn is_possible(pairs: [Pair]) -> Bool {
   pairs.all(a => a.0 == "tags" or pairs.all(b => a.0 != b.0 or a == b))
 }
 
-fn distinct(pairs: [Pair]) -> List<Pair> { Set.of(pairs).keys().sorted() }
-
-fn World.count(self, pairs: [Pair]) -> Int {
-  @records.count(record => pairs.all(pair => record.has(pair)))
+fn Need.of(field: Str, values: [Text], is_excluded: Bool = false) -> Need {
+  lower = values.map(value => value.lower_ascii())
+  Need { field, values: Set.of(lower).keys().sorted(), is_excluded }
 }
 
-// Returns what it costs to read these words as this value, or none if they can't be.
-fn span_cost(typed: [Text], value: Str) -> Int? {
-  words = value.words().list()
-  var costs = List<Int>()
+fn need_of(condition: Condition) -> Need {
+  Need.of(condition.field, condition.values, condition.is_excluded)
+}
+
+fn needs_of(found: Reading) -> List<Need> { found.filter.map(need_of).sorted() }
+
+fn World.known(self) -> List<Pair> { Set.of(@records.flat_map(record => record)).keys() }
+
+fn World.count(self, needs: [Need]) -> Int {
+  @records.count(record => needs.all(need => {
+    record.any(pair => pair.0 == need.field and need.values.has(pair.1)) != need.is_excluded
+  }))
+}
+
+// Returns the cheapest place where these words fit a value, and the cheapest that has a third of
+// it.
+fn best_places(typed: [Text], pair: Pair) -> List<Place> {
+  words = pair.1.words().list()
+  var places = List<Place>()
   for start in 0..words.size - typed.size + 1 {
     run = words[start..start + typed.size]
     pairs = List.filled_by(run.size, at => (typed[at][..], run[at]))
-    edits = pairs.filter_map(pair => plain_edits(bare(pair.0), bare(pair.1)))
-    loose_words = pairs.count(pair => is_loose(pair.0, pair.1))
-    if edits.size == run.size and 3 * letter_count(run) >= letter_count(words) {
-      costs.push(100 + 1000 * (edits.sum() + loose_words) + 500 * Int(run.size < words.size))
-    }
+    edits = pairs.filter_map(each => plain_edits(bare(each.0), bare(each.1)))
+    if edits.size < run.size { continue }
+    places.push(Place {
+      pair,
+      edits: edits.sum(),
+      loose_words: pairs.count(each => is_loose(each.0, each.1)),
+      is_partial: run.size < words.size,
+      has_third: 3 * letter_count(run) >= letter_count(words),
+    })
   }
 
-  costs.min()
+  places.sort_by(place => (place.edits + place.loose_words, place.edits))
+  places.first_items(1) + places.filter(place => place.has_third).first_items(1)
 }
 
 fn letter_count(words: [Str]) -> Int { words.sum(word => bare(word).size) }
 
-fn World.rarity(self, pairs: [Pair]) -> Int {
-  if pairs.is_empty() { return 0 }
+// Returns each way to read these words as one span.
+fn World.senses(self, start: Size, end: Size) -> List<Sense> {
+  places = @known().flat_map(pair => best_places(@words[start..end], pair))
+  var senses = Set<Sense>()
+  for place in places.filter(each => each.has_third) {
+    alike = places.filter(each => {
+      (each.pair.0[..], each.edits, each.loose_words)
+        == (place.pair.0[..], place.edits, place.loose_words)
+    })
+
+    whole = Sense {
+      need: Need.of(place.pair.0, [place.pair.1]),
+      edits: place.edits,
+      loose_words: place.loose_words,
+      is_partial: false,
+    }
+
+    if not place.is_partial { senses.add(whole) }
+    if alike.any(each => each.is_partial) {
+      need = Need.of(place.pair.0, alike.map(each => copy each.pair.1))
+      senses.add(Sense { ..whole, need, is_partial: true })
+    }
+  }
+
+  senses.keys()
+}
+
+fn Sense.cost(self) -> Int {
+  100 + 1000 * (@edits + @loose_words) + 500 * Int(@is_partial)
+}
+
+fn World.rarity(self, needs: [Need]) -> Int {
+  if needs.is_empty() { return 0 }
   total = F64(@records.size)
   var apart = 1.0
-  for pair in pairs { apart *= F64(@count([pair])) / total }
-  likelihood = 0.9 * F64(@count(pairs)) / total + 0.1 * apart
+  for need in needs { apart *= F64(@count([need])) / total }
+  likelihood = 0.9 * F64(@count(needs)) / total + 0.1 * apart
   (-1000.0 * likelihood.ln() / (2.0 * total).ln()).round().to_int() else panic("it isn't finite")
 }
 
-// Returns the least cost of every filter that the query could be read as.
-fn World.best_costs(self) -> Map<List<Pair>, Int> {
-  var best = divisions(@words, distinct(@records.flat_map(record => record)))
-  if best.size > 1 { best.retain((pairs, _) => not pairs.is_empty()) }
-  Map.of_pairs(best.map((pairs, cost) => (copy pairs, cost + @rarity(pairs))))
+// Returns the condition that one of these needs becomes.
+fn merged(need: Need, needs: [Need]) -> Need {
+  if need.field == "tags" { return need }
+  others = needs.filter(other => other.field == need.field)
+  Need { ..need, values: need.values.filter(value => others.all(other => other.values.has(value))) }
 }
 
-// Returns each filter that some division of the words requires, with the least that the spans and
-// leftovers of such a division cost.
-fn divisions(words: [Text], known: [Pair]) -> Map<List<Pair>, Int> {
-  var up_to = List.filled(words.size + 1, Map<List<Pair>, Int>())
+// Returns the filter that these needs make, or none if a single-valued field is left with no value.
+fn filter_of(needs: [Need]) -> List<Need>? {
+  conditions = Set.of(needs.map(need => merged(need, needs))).keys().sorted()
+  if conditions.any(need => need.values.is_empty()) { none } else { conditions }
+}
+
+// Returns the least cost of every filter that the query could be read as.
+fn World.best_costs(self) -> Map<List<Need>, Int> {
+  var best = @divisions()
+  if best.size > 1 { best.retain((needs, _) => not needs.is_empty()) }
+  Map.of_pairs(best.map((needs, cost) => (copy needs, cost + @rarity(needs))))
+}
+
+// Returns each filter that some division of the words makes, with the least that the words of such
+// a division cost.
+fn World.divisions(self) -> Map<List<Need>, Int> {
+  var up_to = List.filled(@words.size + 1, Map<List<Need>, Int>())
   keep_least(edit up_to[0], [], 0)
-  for start in 0..words.size {
+  for start in 0..@words.size {
     before = copy up_to[start]
-    for pairs, cost in before { keep_least(edit up_to[start + 1], pairs, cost + 3000) }
-    for end in start + 1..=words.size {
-      for pair in known {
-        added = span_cost(words[start..end], pair.1) else continue
-        for pairs, cost in before { keep_least(edit up_to[end], pairs + [pair], cost + added) }
+    for needs, cost in before { keep_least(edit up_to[start + 1], needs, cost + 3000) }
+    for end in start + 1..=@words.size {
+      for sense in @senses(start, end) {
+        for needs, cost in before {
+          keep_least(edit up_to[end], needs + [sense.need], cost + sense.cost())
+        }
       }
     }
   }
 
-  up_to[words.size]
+  up_to[@words.size]
 }
 
-fn keep_least(edit costs: Map<List<Pair>, Int>, pairs: [Pair], cost: Int) {
-  if not is_possible(pairs) { return }
-  edit least = costs.get_or_insert(distinct(pairs), cost)
+fn keep_least(edit costs: Map<List<Need>, Int>, needs: [Need], cost: Int) {
+  edit least = costs.get_or_insert(filter_of(needs) else return, cost)
   least = min(least, cost)
 }
 
-fn pairs_of(found: Reading) -> List<Pair> {
-  found.filter.map(condition => (copy condition.field, condition.values[0].lower_ascii())).sorted()
-}
-
 // Checks all that has to hold of an answer, whichever readings it has.
-fn World.expect_sound(self, answer: Interpretation) {
+fn World.expect_sound(self, answer: Interpretation, senses: Map<(Int, Int), List<Sense>>) {
   expect answer.tokens.map(token => token.text[..]) == @words.map(word => without_signs(word))
-  expect Set.of(answer.readings.map(pairs_of)).size == answer.readings.size
+  expect Set.of(answer.readings.map(needs_of)).size == answer.readings.size
   expect answer.readings.map(found => (found.match_count == 0, found.cost)).is_sorted()
+  known = @known()
   for found in answer.readings {
-    pairs = pairs_of(found)
-    expect is_possible(pairs)
-    expect found.match_count == @count(pairs)
+    expect found.match_count == @count(needs_of(found))
     expect found.match_count == @catalog.matching(found.filter).size
-    expect pairs == distinct(
-      found.spans.map(span => (copy span.condition.field, span.values[0].lower_ascii()))
-    )
     for at in 0..@words.size {
       uses = found.spans.count(span => span.first_token <= at < span.end_token)
       expect uses + found.leftovers.count(position => position == at) == 1
     }
 
-    var cost = 3000 * found.leftovers.size + @rarity(pairs)
+    var cost = 3000 * found.leftovers.size + @rarity(needs_of(found))
     for span in found.spans {
+      need = Need.of(span.condition.field, span.values)
+      sense = Sense {
+        need,
+        edits: span.edits,
+        loose_words: span.loose_words,
+        is_partial: span.is_partial,
+      }
+
+      expect senses[(span.first_token, span.end_token)].has(sense)
       typed = @words[span.first_token..span.end_token]
-      reported = 100 + 1000 * (span.edits + span.loose_words) + 500 * Int(span.is_partial)
-      expect span_cost(typed, span.values[0].lower_ascii()) == reported
       expect @words.join(" ")[span.start..span.end] == without_signs(typed.join(" "))
-      cost += reported
+      cost += sense.cost()
+
+      // Values are listed once each, in the order in which they were added.
+      for values in [span.values, span.condition.values] {
+        pairs = values.map(value => (copy need.field, value.lower_ascii()))
+        expect pairs == known.filter(pair => pairs.has(pair))
+      }
     }
 
     expect found.cost == cost
+    needs = found.spans.map(span => Need.of(span.condition.field, span.values))
+    expect filter_of(needs) == needs_of(found)
+    expect found.spans.map(span => need_of(span.condition))
+      == needs.map(need => merged(need, needs))
+    expect found.filter == Set.of(found.spans.map(span => span.condition)).keys()
   }
 }
 
 // Checks that no better reading was left out.
-fn World.expect_best(self, answer: Interpretation, best: Map<List<Pair>, Int>, max_readings: Size) {
-  ranks = best.map((pairs, cost) => (@count(pairs) == 0, cost)).sorted()
+fn World.expect_best(self, answer: Interpretation, best: Map<List<Need>, Int>, max_readings: Size) {
+  ranks = best.map((needs, cost) => (@count(needs) == 0, cost)).sorted()
   expect answer.readings.map(found => (found.match_count == 0, found.cost))
     == ranks.first_items(max_readings)
-  for found in answer.readings { expect best.get(pairs_of(found)) == found.cost }
+  for found in answer.readings { expect best.get(needs_of(found)) == found.cost }
 }
 
 fn World.expect_agreement(self) {
   best = @best_costs()
+  var senses = Map<(Int, Int), List<Sense>>()
+  for start in 0..@words.size {
+    for end in start + 1..=@words.size { senses[(start, end)] = @senses(start, end) }
+  }
+
   for max_readings in [1, 2, 4, 10, 100_000] {
     answer = @catalog.interpret(@words.join(" "), max_readings)
-    @expect_sound(answer)
+    @expect_sound(answer, senses)
     @expect_best(answer, best, max_readings)
     expect answer.is_exhaustive
 
     // A hurried search may miss the best readings, but it says so, and still finds as many with
     // matches.
     hurried = @catalog.interpret(@words.join(" "), max_readings, effort: 0)
-    @expect_sound(hurried)
+    @expect_sound(hurried, senses)
     if hurried.is_exhaustive { @expect_best(hurried, best, max_readings) }
     expect hurried.readings.map(found => found.match_count > 0)
       == answer.readings.map(found => found.match_count > 0)

@@ -28,7 +28,7 @@ spec fn lists_occurrences(
 
 // These four are `is_spelled`, `spells_from`, `run_slips` and `loose_total`, in terms of numbers.
 
-spec fn Phrases.offers(self, mention: Mention, query: [TypedWord]) -> Bool {
+pub spec fn Phrases.offers(self, mention: Mention, query: [TypedWord]) -> Bool {
   mention.value < @phrases.size and any position in 0..@phrases[mention.value].words.size {
     @phrases[mention.value].offers(mention, position, query)
   }
@@ -42,7 +42,8 @@ spec fn Phrase.offers(self, mention: Mention, position: Int, query: [TypedWord])
     and query[mention.first].spellings.has(@words[position].id)
     and @run_edits(position, query, mention.first, size) == mention.edits
     and @run_looseness(position, query, mention.first, size) == mention.loose_words
-    and 3 * @words[position..position + size].sum(word => word.letter_count) >= @letter_count
+    and mention.has_third
+      == (3 * @words[position..position + size].sum(word => word.letter_count) >= @letter_count)
     and mention.is_partial == (size < @words.size)
 }
 
@@ -127,6 +128,7 @@ proof fn offers_what_is_spelled(
             start,
             mention.edits,
             mention.loose_words,
+            mention.has_third,
           ))
     } by {
       runs_agree(phrases, mention.value, start, query, words, mention.first, size)
@@ -164,23 +166,4 @@ proof fn letters_agree(words: [KnownWord], folded: [Word], known: [Text]) {
   if words.size > 0 {
     letters_agree(words[..words.size - 1], folded[..words.size - 1], known)
   }
-}
-
-spec fn first_of_each(mentions: [Mention]) -> [Mention] {
-  mentions.deduped_by(mention => (mention.value, mention.end))
-}
-
-proof fn first_of_each_is_closest(mentions: [Mention]) {
-  require is_sorted_by_value(mentions)
-  require every at in 1..mentions.size {
-    mentions[at - 1].value != mentions[at].value
-      or mentions[at - 1].end != mentions[at].end
-      or mentions[at - 1].faults() <= mentions[at].faults()
-  }
-
-  claim every mention in first_of_each(mentions) { mentions.has(mention) }
-  claim is_sorted_by_value(first_of_each(mentions))
-  claim every mention in mentions { has_as_close(first_of_each(mentions), mention) }
-
-  if mentions.size > 0 { first_of_each_is_closest(mentions[..mentions.size - 1]) }
 }

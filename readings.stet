@@ -8,13 +8,16 @@ import ./src/clauses { Clause, clauses_of }
 import ./src/drafts { Draft }
 import ./src/index { Index, Term, ValueId, is_ascending, meets_all, size_is_count }
 import ./src/meanings { meanings_of }
+import ./src/operators { find_not_words }
 import ./src/phrases { Phrases }
 import ./src/ranking {
-  are_in_order, cost_of, is_no_worse, is_possible, price_of, rarity_never_falls, terms_of,
+  are_in_order, cost_of, heeds_not_words, is_no_worse, is_possible, price_of, rarity_never_falls,
+  terms_of,
 }
 import ./src/reading
 import ./src/schema { Schema, has_value, is_match }
 import ./src/search
+import ./src/spelling { is_not_word }
 import ./src/tokens { tokenize }
 import ./src/words { Word, words_at, words_of }
 
@@ -100,10 +103,13 @@ pub fn Catalog.interpret(
   max_readings: Limit = 10,
   effort: Size = 300_000,
 ) -> Interpretation {
-  // Each token is in exactly one span, or else is listed once as left over.
+  // Each token is in exactly one span, or else is listed once as an operator or as left over.
   claim every found in result.readings { found.uses_each_token_once(result.tokens.size) }
 
-  // A filter requires just what its spans stand for.
+  // The word after a not word never requires anything, unless the not word is in a span.
+  claim every found in result.readings { reading.heeds_not_words(found, words_of(query)) }
+
+  // A filter has just what its spans stand for.
   claim every found in result.readings { found.filter_follows_spans() }
 
   // Only a multi-valued field has two required conditions.
@@ -153,8 +159,9 @@ pub fn Catalog.interpret(
 
   typed = tokenize(query)
   words = words_at(query, typed)
-  clauses = clauses_of(meanings_of(words, @phrases, @schema))
-  outcome = search.best_drafts(@schema, @index, clauses, max_readings, effort)
+  not_words = find_not_words(words)
+  clauses = clauses_of(meanings_of(words, @phrases, @schema), not_words)
+  outcome = search.best_drafts(@schema, @index, clauses, not_words, max_readings, effort)
   readings = outcome.drafts.map(draft => @describe(draft, typed, words))
   prove every rival: List<Frozen<Clause>> {
     if outcome.is_exhaustive
@@ -200,7 +207,8 @@ pub fn Catalog.matching(self, filter: [Condition]) -> List<Size> fails Error {
 
 fn Catalog.describe(self, draft: Draft, typed: [Token], words: [Word]) -> Reading {
   proved require every clause in draft.clauses { @is_clause(clause, words) }
-  proved require draft.is_sound(@schema, @index), draft.position == typed.size
+  proved require draft.is_sound(find_not_words(words), @schema, @index),
+    draft.position == typed.size
   proved require draft.cost == cost_of(draft.clauses, typed.size, @schema, @index)
   claim result.cost == draft.cost and @is_priced(result, typed.size)
   claim result.uses_each_token_once(typed.size) and result.filter_follows_spans()
@@ -257,15 +265,20 @@ spec fn Catalog.is_priced(self, found: Reading, token_count: Int) -> Bool {
 spec fn Catalog.is_way_to_read(self, rival: [Frozen<Clause>], words: [Word]) -> Bool {
   not rival.is_empty()
     and are_in_order(rival, words.size)
+    and heeds_not_words(rival, find_not_words(words))
     and is_possible(terms_of(rival, @schema))
     and every clause in rival { @is_clause(clause, words) }
 }
 
 spec fn Catalog.is_clause(self, clause: Clause, words: [Word]) -> Bool {
   [meaning] = clause.meanings else return false
+  is_excluded = clause.term.is_excluded
   meaning.is_meant(words, @phrases, @schema)
-    and (clause.first, clause.end, clause.price) == (meaning.first, meaning.end, price_of(meaning))
-    and clause.term == Term { values: meaning.values, is_excluded: false, field: meaning.field }
+    and clause.first + Int(is_excluded) == meaning.first
+    and clause.end == meaning.end
+    and clause.price == price_of(meaning) + 100 * Int(is_excluded)
+    and clause.term == Term { values: meaning.values, is_excluded, field: meaning.field }
+    and (not is_excluded or is_not_word(words, clause.first))
 }
 
 // Whether a rival's filter is in the answer at no greater cost, or else the answer is full of

@@ -4,7 +4,8 @@ import ./costs
 import ./index { Term }
 import ./meanings { Meaning }
 
-// The tokens from `first` up to but not including `end` are read as this term.
+// The tokens from `first` up to but not including `end` are read as this term. If it's excluded,
+// the first of them is a not word.
 pub data Clause {
   first: Size,
   end: Size,
@@ -14,8 +15,16 @@ pub data Clause {
 }
 
 // Returns, for each token, the clauses that start there.
-pub fn clauses_of(meanings: [List<Meaning>]) -> List<List<Frozen<Clause>>> {
-  meanings.map(starting => starting.map(meaning => lone(meaning)))
+pub fn clauses_of(meanings: [List<Meaning>], not_words: [Bool]) -> List<List<Frozen<Clause>>> {
+  var clauses = meanings.map(starting => starting.map(meaning => lone(meaning)))
+  for next in 1..clauses.size {
+    if not_words[next - 1] {
+      exclusions = clauses[next].map(clause => excluded(clause))
+      clauses[next - 1].append(exclusions)
+    }
+  }
+
+  clauses
 }
 
 fn lone(meaning: Meaning) -> Frozen<Clause> {
@@ -25,5 +34,15 @@ fn lone(meaning: Meaning) -> Frozen<Clause> {
     term: Term { values: meaning.values, is_excluded: false, field: meaning.field },
     meanings: [Frozen.of(meaning)],
     price: costs.meaning_cost(meaning),
+  })
+}
+
+// Returns the clause that a not word makes of the one after it.
+fn excluded(clause: Clause) -> Frozen<Clause> {
+  Frozen.of(Clause {
+    ..clause,
+    first: clause.first - 1,
+    term: Term { ..clause.term, is_excluded: true },
+    price: clause.price + costs.operator_cost,
   })
 }

@@ -1,5 +1,6 @@
 // What makes one reading worse than another. A reading's cost is the sum of these.
 
+import ./index { Term }
 import ./meanings { Meaning }
 
 // The most that rarity can add to a reading that has matches.
@@ -10,6 +11,9 @@ const span_cost = 100
 
 // This is for a span that has only some of its value's words.
 const partial_cost = 500
+
+// This is for a word that joins or excludes.
+pub const operator_cost = 100
 
 // A rare value that was typed correctly is thus preferred to a common one that needs an edit.
 const edit_cost = rarity_scale
@@ -33,8 +37,25 @@ pub fn meaning_cost(meaning: Meaning) -> Int {
     + partial_cost * Int(meaning.is_partial)
 }
 
-pub fn filter_rarity(frequencies: [Size], match_count: Size, record_count: Size) -> Int {
-  rarity_cost(frequencies, match_count, record_count)
+// Each frequency is the number of records that hold any of a term's values, and `required_count` is
+// the number that meet all of the required terms. An excluded term costs what it would if it were
+// required and alone, since a rare value is as unlikely to be ruled out as to be asked for.
+pub fn filter_rarity(
+  terms: [Term],
+  frequencies: [Size],
+  required_count: Size,
+  record_count: Size,
+) -> Int {
+  var required = List<Size>(), excluded_cost = 0
+  for at, frequency in frequencies {
+    if terms[at].is_excluded {
+      excluded_cost += rarity_cost([frequency], frequency, record_count)
+    } else {
+      required.push(frequency)
+    }
+  }
+
+  rarity_cost(required, required_count, record_count) + excluded_cost
 }
 
 // Returns how surprising it would be for someone to want these conditions together. Each

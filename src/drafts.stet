@@ -3,7 +3,10 @@
 import ./clauses { Clause }
 import ./costs
 import ./index { Index, Term, meets_all }
-import ./ranking { are_in_order, fit_of, is_no_worse, is_possible, rarity_of, terms_of, with_term }
+import ./ranking {
+  are_in_order, fit_of, heeds_not_words, is_blocked, is_no_worse, is_possible, rarity_of, terms_of,
+  with_term,
+}
 import ./schema { Schema }
 import ./selection { Selection, narrowed }
 
@@ -14,6 +17,7 @@ const steps_per_clause = 4
 // A reading of the tokens before `position`. Those that no clause covers are left over.
 pub data Draft {
   position: Size,
+  is_blocked: Bool,  // Whether it has just left a not word over, so that no span may come next.
   clauses: List<Frozen<Clause>>,
   selection: Frozen<Selection>,
   match_count: Size,
@@ -28,6 +32,7 @@ pub fn Draft.blank(index: Index, least_costs: [Int]) -> Draft {
 
   Draft {
     position: 0,
+    is_blocked: false,
     clauses: [],
     selection: Frozen.of(Selection.blank()),
     match_count: index.rows.size,
@@ -42,19 +47,20 @@ pub fn Draft.blank(index: Index, least_costs: [Int]) -> Draft {
 pub fn Draft.extensions(
   self,
   starting: [Frozen<Clause>],
+  not_words: [Bool],
   schema: Schema,
   index: Index,
   least_costs: [Int],
   needs_matches: Bool,
   edit steps: Int,
 ) -> List<Draft> {
-  proved require @is_sound(schema, index), @is_priced(index, least_costs)
+  proved require @is_sound(not_words, schema, index), @is_priced(index, least_costs)
   proved require every clause in starting {
     @position == clause.first < clause.end and schema.is_known(clause.term)
   }
 
   claim every each in result {
-    each.is_sound(schema, index) and each.is_priced(index, least_costs)
+    each.is_sound(not_words, schema, index) and each.is_priced(index, least_costs)
   }
 
   claim every each in result {
@@ -67,19 +73,20 @@ pub fn Draft.extensions(
   }
 
   claim every each in result { each.follows(self, starting, schema) }
-  claim @is_extended(result, starting, schema, index, needs_matches)
+  claim @is_extended(result, starting, not_words, schema, index, needs_matches)
 
-  var extensions: List<Draft> = [@with_leftover(least_costs)]
+  var extensions: List<Draft> = [@with_leftover(not_words, least_costs)]
   steps += @steps_to_copy() + starting.size * (1 + @selection.terms.size)
   for at, clause in starting {
-    invariant reaches(extensions, @position + 1, @selection.terms, @fit_cost + 3000)
+    invariant @is_left_over(extensions, not_words)
     invariant every tried in starting[..at] {
       terms = with_term(@selection.terms, tried.term, schema)
-      if is_wanted(terms, index, needs_matches) {
-        reaches(extensions, tried.end, terms, @fit_cost + tried.price)
+      if (tried.term.is_excluded or not @is_blocked) and is_wanted(terms, index, needs_matches) {
+        reaches(extensions, tried.end, false, terms, @fit_cost + tried.price)
       }
     }
 
+    if @is_blocked and not clause.term.is_excluded { continue }
     selection =
       narrowed(@selection, clause.term, schema, index, needs_matches, edit steps) else continue
     steps += @steps_to_copy()
@@ -89,12 +96,21 @@ pub fn Draft.extensions(
   extensions
 }
 
+// Drafts at one stop can go on in the same ways. Each position has two.
+pub fn Draft.stop(self) -> Int { 2 * @position + Int(@is_blocked) }
+
 fn Draft.steps_to_copy(self) -> Int { steps_per_draft + steps_per_clause * @clauses.size }
 
-fn Draft.with_leftover(self, least_costs: [Int]) -> Draft {
+fn Draft.with_leftover(self, not_words: [Bool], least_costs: [Int]) -> Draft {
   position = @position + 1
   fit_cost = @fit_cost + costs.leftover_cost
-  Draft { ..self, position, fit_cost, cost: fit_cost + @rarity_cost + least_costs[position] }
+  Draft {
+    ..self,
+    position,
+    is_blocked: not_words[@position] and position < not_words.size,
+    fit_cost,
+    cost: fit_cost + @rarity_cost + least_costs[position],
+  }
 }
 
 fn Draft.with_clause(
@@ -110,6 +126,7 @@ fn Draft.with_clause(
   rarity_cost = selection.rarity_cost(index)
   Draft {
     position: clause.end,
+    is_blocked: false,
     clauses: @clauses + [clause],
     match_count: selection.match_count(index),
     selection,
@@ -121,9 +138,12 @@ fn Draft.with_clause(
 
 // The claims above are written in these terms.
 
-// Whether its clauses share no token, and its filter is the one that they make.
-pub spec fn Draft.is_sound(self, schema: Schema, index: Index) -> Bool {
+// Whether its clauses share no token and heed the not words, and its filter is the one that they
+// make.
+pub spec fn Draft.is_sound(self, not_words: [Bool], schema: Schema, index: Index) -> Bool {
   are_in_order(@clauses, @position)
+    and heeds_not_words(@clauses, not_words)
+    and @is_blocked == is_blocked(@clauses, @position, not_words)
     and @selection.terms == terms_of(@clauses, schema)
     and schema.are_known(@selection.terms)
     and @is_counted(index)
@@ -167,16 +187,22 @@ pub spec fn Draft.is_extended(
   self,
   drafts: [Draft],
   starting: [Frozen<Clause>],
+  not_words: [Bool],
   schema: Schema,
   index: Index,
   needs_matches: Bool,
 ) -> Bool {
-  reaches(drafts, @position + 1, @selection.terms, @fit_cost + 3000) and every clause in starting {
+  @is_left_over(drafts, not_words) and every clause in starting {
     terms = with_term(@selection.terms, clause.term, schema)
-    if is_wanted(terms, index, needs_matches) {
-      reaches(drafts, clause.end, terms, @fit_cost + clause.price)
+    if (clause.term.is_excluded or not @is_blocked) and is_wanted(terms, index, needs_matches) {
+      reaches(drafts, clause.end, false, terms, @fit_cost + clause.price)
     }
   }
+}
+
+spec fn Draft.is_left_over(self, drafts: [Draft], not_words: [Bool]) -> Bool {
+  blocked = is_blocked([], @position + 1, not_words)
+  reaches(drafts, @position + 1, blocked, @selection.terms, @fit_cost + 3000)
 }
 
 pub spec fn is_wanted(terms: [Term], index: Index, needs_matches: Bool) -> Bool {
@@ -184,9 +210,18 @@ pub spec fn is_wanted(terms: [Term], index: Index, needs_matches: Bool) -> Bool 
 }
 
 // Whether one of the drafts got to this position with these terms, and has cost no more.
-pub spec fn reaches(drafts: [Draft], position: Int, terms: [Term], fit_cost: Int) -> Bool {
+pub spec fn reaches(
+  drafts: [Draft],
+  position: Int,
+  blocked: Bool,
+  terms: [Term],
+  fit_cost: Int,
+) -> Bool {
   any draft in drafts {
-    draft.position == position and draft.selection.terms == terms and draft.fit_cost <= fit_cost
+    draft.position == position
+      and draft.is_blocked == blocked
+      and draft.selection.terms == terms
+      and draft.fit_cost <= fit_cost
   }
 }
 

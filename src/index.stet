@@ -204,6 +204,10 @@ pub spec fn meets_all(row: [ValueId], terms: [Term]) -> Bool {
   every term in terms { holds_any(row, term.values) != term.is_excluded }
 }
 
+pub spec fn meets_required(row: [ValueId], terms: [Term]) -> Bool {
+  every term in terms { term.is_excluded or holds_any(row, term.values) }
+}
+
 pub spec fn Index.is_held(self, value: ValueId) -> Bool {
   any row in @rows { row.has(value) }
 }

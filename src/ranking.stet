@@ -4,7 +4,7 @@
 
 import ./clauses { Clause }
 import ./costs
-import ./index { Index, Term, holds_any, meets_all }
+import ./index { Index, Term, holds_any, meets_required }
 import ./meanings { Meaning }
 import ./schema { Schema }
 
@@ -33,7 +33,8 @@ pub spec fn rarity_of(terms: [Term], index: Index) -> Int {
 
   if terms.size > Size.max_items() { return 0 }
   frequencies = terms.map(term => Size(index.rows.count(row => holds_any(row, term.values))))
-  costs.filter_rarity(frequencies, index.rows.count(row => meets_all(row, terms)), index.rows.size)
+  required_count = index.rows.count(row => meets_required(row, terms))
+  costs.filter_rarity(terms, frequencies, required_count, index.rows.size)
 }
 
 // The search's order rests on this, which is only tested, in costs.tests and selection.tests.
@@ -68,6 +69,21 @@ pub spec fn are_in_order(division: [Frozen<Clause>], token_count: Int) -> Bool {
     clause.first < clause.end <= token_count
       and every earlier in 0..later { division[earlier].end <= clause.first }
   }
+}
+
+// Whether no span comes right after a not word that's left over.
+pub spec fn heeds_not_words(division: [Frozen<Clause>], not_words: [Bool]) -> Bool {
+  every at, clause in division {
+    clause.term.is_excluded or not is_blocked(division[..at], clause.first, not_words)
+  }
+}
+
+// Whether the token at `position` follows a not word that a division of those before it leaves
+// over.
+pub spec fn is_blocked(division: [Frozen<Clause>], position: Int, not_words: [Bool]) -> Bool {
+  0 < position < not_words.size
+    and not_words[position - 1]
+    and (division.is_empty() or division[division.size - 1].end != position)
 }
 
 // The filter that a division makes.

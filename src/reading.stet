@@ -6,7 +6,7 @@ import ./index { Term }
 import ./meanings { Meaning }
 import ./ranking { are_in_order, terms_of }
 import ./schema { Condition, Schema }
-import ./spelling { spells }
+import ./spelling { is_not_word, spells }
 import ./tokens { Token }
 import ./words { Word }
 
@@ -28,7 +28,8 @@ pub data Reading {
   filter: List<Condition>,  // A record has to meet them all. None is listed twice.
   match_count: Size,
   spans: List<Span>,      // These are in the query's order. Several may be part of one condition.
-  leftovers: List<Size>,  // The positions of the tokens that are in no span.
+  operators: List<Size>,  // The positions of the tokens that join or exclude.
+  leftovers: List<Size>,  // The positions of the tokens that aren't used.
   cost: Int,              // Lower is better. It's only comparable among the readings of one query.
 }
 
@@ -43,19 +44,25 @@ pub fn describe(draft: Draft, tokens: [Token], schema: Schema) -> Reading {
   claim every span in result.spans { span.covers(tokens) }
   claim schema.encodes_filter(draft.selection.terms, result.filter)
 
-  var filter = List<Condition>(), spans = List<Span>(), leftovers = List<Size>(), done: Size = 0
+  var filter = List<Condition>(), spans = List<Span>()
+  var operators = List<Size>(), leftovers = List<Size>(), done: Size = 0
   for clause in draft.clauses {
     term = draft.selection.terms.first_where(each => schema.is_part_of(clause.term, each))
       else panic("every clause is part of a term")
     condition = schema.condition(term)
     push_range(edit leftovers, done, clause.first)
-    for meaning in clause.meanings { spans.push(span_of(meaning, condition, tokens, schema)) }
+    done = clause.first
+    for meaning in clause.meanings {
+      push_range(edit operators, done, meaning.first)
+      spans.push(span_of(meaning, condition, tokens, schema))
+      done = meaning.end
+    }
+
     filter.push_unique(condition)
-    done = clause.end
   }
 
   push_range(edit leftovers, done, tokens.size)
-  Reading { filter, match_count: draft.match_count, spans, leftovers, cost: draft.cost }
+  Reading { filter, match_count: draft.match_count, spans, operators, leftovers, cost: draft.cost }
 }
 
 fn span_of(meaning: Meaning, condition: Condition, tokens: [Token], schema: Schema) -> Span {
@@ -86,9 +93,11 @@ fn push_range(edit positions: List<Size>, start: Size, end: Size) {
 
 pub spec fn Reading.uses_each_token_once(self, token_count: Int) -> Bool {
   (every span in @spans { span.first_token < span.end_token <= token_count })
+    and (every position in @operators { position < token_count })
     and (every position in @leftovers { position < token_count })
     and every token in 0..token_count {
       @leftovers.count(position => position == token)
+          + @operators.count(position => position == token)
           + @spans.count(span => span.first_token <= token < span.end_token)
         == 1
     }
@@ -98,6 +107,18 @@ pub spec fn Reading.filter_follows_spans(self) -> Bool {
   (every span in @spans { @filter.has(span.condition) }) and every condition in @filter {
     not condition.values.is_empty() and every value in condition.values {
       any span in @spans { span.condition == condition and span.values.has(value) }
+    }
+  }
+}
+
+// Whether the word after each not word is only ever excluded, unless the not word is in a span.
+pub spec fn heeds_not_words(found: Reading, words: [Word]) -> Bool {
+  every at in 0..words.size {
+    if is_not_word(words, at)
+        and not found.spans.any(span => span.first_token <= at < span.end_token) {
+      every span in found.spans {
+        if span.first_token <= at + 1 < span.end_token { span.condition.is_excluded }
+      }
     }
   }
 }

@@ -16,8 +16,8 @@ import ./costs
 import ./drafts { Draft, is_wanted, reaches }
 import ./index { Index, Term }
 import ./ranking {
-  are_in_order, cost_of, fit_of, is_no_worse, is_possible, rarity_never_falls, rarity_of, terms_of,
-  with_term,
+  are_in_order, cost_of, fit_of, heeds_not_words, is_blocked, is_no_worse, is_possible,
+  rarity_never_falls, rarity_of, terms_of, with_term,
 }
 import ./schema { Schema }
 
@@ -40,13 +40,16 @@ pub fn best_drafts(
   schema: Schema,
   index: Index,
   clauses: [List<Frozen<Clause>>],
+  not_words: [Bool],
   limit: Size,
   effort: Size,
 ) -> Outcome {
-  proved require limit > 0, are_placed(clauses, schema, index)
+  proved require limit > 0, not_words.size == clauses.size, are_placed(clauses, schema, index)
   claim result.drafts.size <= limit
   claim every draft in result.drafts {
-    draft.position == clauses.size and draft.is_sound(schema, index) and draft.is_from(clauses)
+    draft.position == clauses.size
+      and draft.is_sound(not_words, schema, index)
+      and draft.is_from(clauses)
   }
 
   claim every draft in result.drafts {
@@ -59,7 +62,7 @@ pub fn best_drafts(
 
   claim if result.is_exhaustive and rarity_never_falls(schema, index) {
     every rival: List<Frozen<Clause>> {
-      if not rival.is_empty() and is_rival(rival, clauses, schema) {
+      if not rival.is_empty() and is_rival(rival, clauses, not_words, schema) {
         leaves_no_room(result.drafts, limit, rival, clauses.size, schema, index)
       }
     }
@@ -67,25 +70,26 @@ pub fn best_drafts(
 
   var efforts_left: List<Int> = List.filled(clauses.size + 1, effort / max(clauses.size, 1))
   least_costs = least_remaining_costs(clauses)
-  is_unrecognized = not has_at_least(clauses, 1)
+  is_unrecognized = clauses.all(starting => starting.is_empty())
 
-  // Each term alone is a reading with matches, so enough of them leave no room for one without.
-  needs_matches = has_at_least(clauses, limit)
+  // Each term that can be required alone is a reading with matches, so enough of them leave no room
+  // for one without.
+  needs_matches = has_at_least(clauses, not_words, limit)
   var queue = Queue {}, finished = List<Draft>(), is_exhaustive = true
-  var visited = List.filled(clauses.size + 1, Set<List<Term>>())
+  var visited = List.filled(2 * (clauses.size + 1), Set<List<Term>>())
   queue.push_all([Draft.blank(index, least_costs)])
 
   // For proofs, all the drafts that have entered the queue, and those that have left it and passed.
-  spec task = Task { schema, index, clauses, least: least_costs, needs_matches }
+  spec task = Task { schema, index, clauses, not_words, least: least_costs, needs_matches }
   spec var queued = queue.items()
   spec var closed = List<Draft>()
   while finished.size < limit and queue.pop() is some(draft) {
-    invariant every each in queue.items() { is_valid(each, schema, index, clauses, least_costs) }
+    invariant every each in queue.items() { task.is_valid(each) }
     invariant if rarity_never_falls(schema, index) {
       are_ranked(finished) and precede(finished, queue.items())
     }
 
-    invariant every done in finished { visited[clauses.size].has(done.selection.terms) }
+    invariant every done in finished { visited[2 * clauses.size].has(done.selection.terms) }
     invariant if needs_matches {
       every each in queue.items() + finished { each.match_count > 0 }
     }
@@ -105,7 +109,7 @@ pub fn best_drafts(
     }
 
     // An earlier draft that got here with the same terms was at least as good.
-    edit passed = visited[draft.position]
+    edit passed = visited[draft.stop()]
     if passed.has(draft.selection.terms) {
       proof first_is_cheapest(task, closed, draft)
       continue
@@ -126,12 +130,13 @@ pub fn best_drafts(
 
     starting = clauses[draft.position]
     var steps = 0
-    extensions = draft.extensions(starting, schema, index, least_costs, needs_matches, edit steps)
+    extensions =
+      draft.extensions(starting, not_words, schema, index, least_costs, needs_matches, edit steps)
     efforts_left[draft.position] -= 1 + steps / steps_per_effort
     prove every each in extensions {
       if rarity_never_falls(schema, index) { draft.is_as_good(each) }
     } by {
-      never_improves(draft, each, schema, index, clauses, least_costs)
+      never_improves(task, draft, each)
     }
 
     proof stay_extended(task, closed[..closed.size - 1], draft, queued, extensions)
@@ -143,7 +148,7 @@ pub fn best_drafts(
     if is_exhaustive
         and rarity_never_falls(schema, index)
         and not rival.is_empty()
-        and is_rival(rival, clauses, schema) {
+        and is_rival(rival, clauses, not_words, schema) {
       leaves_no_room(finished, limit, rival, clauses.size, schema, index)
     }
   } by {
@@ -192,20 +197,21 @@ fn is_cheaper(a: Draft, b: Draft) -> Bool {
   a.selection.terms < b.selection.terms
 }
 
-// Returns whether the clauses have this many different terms.
-fn has_at_least(clauses: [List<Frozen<Clause>>], count: Size) -> Bool {
-  claim if result { has_terms(clauses, count) }
+// Returns whether this many different terms can be required alone.
+fn has_at_least(clauses: [List<Frozen<Clause>>], not_words: [Bool], count: Size) -> Bool {
+  claim if result { has_terms(clauses, not_words, count) }
 
   var terms = Set<Term>()
-  for starting in clauses {
-    invariant every term in terms { is_offered(term, clauses) }
+  for first, starting in clauses {
+    invariant every term in terms { is_offered(term, clauses, not_words) }
 
+    if first > 0 and not_words[first - 1] { continue }
     for clause in starting {
-      invariant every term in terms { is_offered(term, clauses) }
+      invariant every term in terms { is_offered(term, clauses, not_words) }
 
-      terms.add(clause.term)
+      if not clause.term.is_excluded { terms.add(clause.term) }
       if terms.size >= count {
-        proof enough_terms(clauses, terms.keys(), count)
+        proof enough_terms(clauses, not_words, terms.keys(), count)
         return true
       }
     }
@@ -269,9 +275,11 @@ pub spec fn are_placed(clauses: [List<Frozen<Clause>>], schema: Schema, index: I
 pub spec fn is_rival(
   rival: [Frozen<Clause>],
   clauses: [List<Frozen<Clause>>],
+  not_words: [Bool],
   schema: Schema,
 ) -> Bool {
   are_in_order(rival, clauses.size)
+    and heeds_not_words(rival, not_words)
     and is_possible(terms_of(rival, schema))
     and every clause in rival {
       any each in clauses[clause.first] {

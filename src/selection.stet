@@ -1,7 +1,10 @@
 // A filter in the making, and the records that meet it.
 
 import ./costs
-import ./index { Index, RecordId, Term, holds_any, intersection, meets_all, size_is_count }
+import ./index {
+  Index, RecordId, Term, ascending, holds_any, intersection, meets_all, meets_required,
+  size_is_count,
+}
 import ./ranking { is_possible, rarity_of, with_term }
 import ./schema { Schema }
 
@@ -9,25 +12,34 @@ pub data Selection {
   terms: List<Term>,        // These are sorted, so that each filter has one form.
   frequencies: List<Size>,  // For each term, how many records hold any of its values.
 
-  // The records that meet the terms. If there are none, that's every record, and they aren't
-  // listed.
-  records: Frozen<List<RecordId>>?,
+  // The records that meet the required terms. With none that's every record, so they aren't listed.
+  candidates: Frozen<List<RecordId>>?,
+
+  // Those of them that hold an excluded value. An exclusion may leave nearly every record, so these
+  // are listed in place of the matches.
+  ruled_out: List<RecordId>,
 }
 
-pub fn Selection.blank() -> Selection { Selection { terms: [], frequencies: [], records: none } }
+pub fn Selection.blank() -> Selection {
+  Selection { terms: [], frequencies: [], candidates: none, ruled_out: [] }
+}
 
 pub fn Selection.match_count(self, index: Index) -> Size {
   proved require @is_counted(index)
   claim result == index.rows.count(row => meets_all(row, @terms))
 
-  if @records is some(records) { records.size } else { index.rows.size }
+  @candidate_count(index) - @ruled_out.size
 }
 
 pub fn Selection.rarity_cost(self, index: Index) -> Int {
   proved require @is_counted(index)
   claim result == rarity_of(@terms, index)
 
-  costs.filter_rarity(@frequencies, @match_count(index), index.rows.size)
+  costs.filter_rarity(@terms, @frequencies, @candidate_count(index), index.rows.size)
+}
+
+fn Selection.candidate_count(self, index: Index) -> Size {
+  if @candidates is some(records) { records.size } else { index.rows.size }
 }
 
 // Returns a selection with one more term. That's none if a single-valued field would have no value
@@ -61,19 +73,28 @@ pub fn narrowed(
     term.values = Frozen.of(values)
   }
 
-  (frequency, records) =
-    index.with_holders(term.values, holders => { (holders.size, selection.records_among(holders)) })
+  var next = Selection { ..selection.value, ruled_out: [] }
+  frequency = index.with_holders(term.values, holders => {
+    among = if selection.candidates is some(records) {
+      intersection(records, holders)
+    } else {
+      copy holders
+    }
 
-  steps += min(selection.match_count(index), frequency)
-  if needs_matches and records.is_empty() { return none }
-  var next = Selection { ..selection.value, records: Frozen.of(records) }
+    if term.is_excluded {
+      next.ruled_out = ascending(among + selection.ruled_out)
+    } else {
+      next.candidates = Frozen.of(among)
+      next.ruled_out = intersection(selection.ruled_out, holders)
+    }
+
+    holders.size
+  })
+
+  steps += min(selection.candidate_count(index), frequency) + next.ruled_out.size
   if replaced is some(at) { next.remove(at) }
   next.insert(term, frequency)
-  Frozen.of(next)
-}
-
-fn Selection.records_among(self, holders: [RecordId]) -> List<RecordId> {
-  if @records is some(records) { intersection(records, holders) } else { holders }
+  if needs_matches and next.match_count(index) == 0 { none } else { Frozen.of(next) }
 }
 
 fn Selection.remove(edit self, at: Size) {
@@ -94,9 +115,10 @@ pub spec fn Selection.is_counted(self, index: Index) -> Bool {
     and (every at, term in @terms {
       @frequencies[at] == index.rows.count(row => holds_any(row, term.values))
     })
-    and if @records is some(records) {
-      index.lists_matches(records, @terms)
+    and index.lists(@ruled_out, row => meets_required(row, @terms) and not meets_all(row, @terms))
+    and if @candidates is some(records) {
+      index.lists(records, row => meets_required(row, @terms))
     } else {
-      @terms.is_empty()
+      every term in @terms { term.is_excluded }
     }
 }

@@ -62,7 +62,23 @@ pub spec fn is_near(typed: Str, meant: Str) -> Bool {
   typed == meant
     or (has_no_digit(typed)
       and has_no_digit(meant)
+      and not is_spelled_as_not_word(typed)
       and slips(typed, meant) <= min(letters(typed).size / 4, 2))
+}
+
+pub spec fn is_spelled_as_not_word(word: Str) -> Bool {
+  word == "not" or word == "non" or word == "without" or word == "except" or word == "no"
+}
+
+// Whether the word at this position is a not word. "No" isn't one if a digit starts the next word.
+pub spec fn is_not_word(words: [Word], at: Int) -> Bool {
+  opaque
+
+  word = words.get(at) else return false
+  is_before_digit = words.get(at + 1) is some(next)
+    and letters(next.text).first() is some(letter)
+    and unicode.is_digit(letter)
+  is_spelled_as_not_word(word.text) and not (word.text == "no" and is_before_digit)
 }
 
 pub spec fn has_no_digit(word: Str) -> Bool {

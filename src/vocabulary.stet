@@ -4,6 +4,7 @@ part proofs/vocabulary
 
 import unicode
 
+import ./operators { means_not }
 import ./spelling { distance, has_no_digit, is_near, letters, slips }
 
 pub type WordId = Size
@@ -87,7 +88,7 @@ pub fn Vocabulary.near(self, word: Str) -> Map<WordId, Edits> {
   proof no_distance_to_itself(letters(word))
   var found = Map<WordId, Edits>()
   if @ids.get(word) is some(exact) { found[exact] = 0 }
-  if not is_correctable(word) { return found }
+  if not is_correctable(word) or means_not(word) { return found }
 
   // Each round spends one more edit, so an alignment is first reached with the fewest.
   typed = word.char_list()

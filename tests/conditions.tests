@@ -106,3 +106,74 @@ test "a single-valued field keeps the values that its spans share" {
   expect best.spans.all(span => span.condition == best.filter[0])
   expect catalog.interpret("chair bed").readings.map(found => found.leftovers.size) == [1, 1]
 }
+
+test "a not word excludes the span after it" {
+  catalog = furniture()
+  expect summaries(catalog, "sofa not leather")[..2] == [
+    "[kind=Sofa, material!=Leather] 3 1008",
+    "[kind=Sofa, material!=Leather|Faux Leather] 2 1412",
+  ]
+  readings = catalog.interpret("sofa not leather").readings
+  expect catalog.matching(readings[0].filter) == [5, 6, 7]
+  expect readings[0].operators == [1] and readings[0].leftovers == []
+  expect readings.size == 8
+  expect readings.all(
+    found => found.filter.all(each => each.field != "material" or each.is_excluded)
+  )
+}
+
+test "a not word's case, accents and signs don't matter" {
+  word = each("NOT", "non", "Without", "except", "no", "nó", "non-", "$not")
+  expect summaries(furniture(), "{word} red") == ["[color!=Red] 7 602"]
+}
+
+test "a not word is never corrected, nor is another word to one" {
+  expect filters(names(["Excerpt", "Red"]), "except red") == ["[name!=Red]"]
+  expect filters(names(["Excerpt", "Red"]), "withot red") == ["[name=Red]"]
+  expect filters(names(["Without Arms"]), "withot arms")[0] == "[name=Without Arms]"
+}
+
+test "exclusions never merge or clash" {
+  catalog = furniture()
+  expect summaries(catalog, "chair not office")[0]
+    == "[kind=Office Chair|Dining Chair, kind!=Office Chair] 2 2143"
+  expect summaries(catalog, "red not red")
+    == ["[color!=Red] 7 3602", "[color=Red] 3 6502", "[color=Red, color!=Red] 0 1104"]
+  expect filters(catalog, "not red not black")[0] == "[color!=Red, color!=Black]"
+  expect summaries(catalog, "not red not red") == ["[color!=Red] 7 802"]
+}
+
+test "a not word can't reach past another word" {
+  expect summaries(furniture(), "not in red") == ["[color=Red] 3 6502"]
+  expect summaries(furniture(), "not not red") == ["[color!=Red] 7 3602"]
+}
+
+test "a word after a not word may be required if the not word is in a span" {
+  var catalog = Catalog.new([Field.single("answer"), Field.single("color")])
+  catalog.add([("answer", "No"), ("color", "Red")])
+  expect filters(catalog, "no red") == ["[answer=No, color=Red]", "[answer=No]", "[color!=Red]"]
+}
+
+test "an exclusion that leaves no matches is still offered before an empty filter" {
+  var catalog = Catalog.new([Field.single("kind"), Field.single("color")])
+  for _ in 0..2 { catalog.add([("kind", "Sofa"), ("color", "Red")]) }
+  expect summaries(catalog, "not red") == ["[color!=Red] 0 200"]
+  expect summaries(catalog, "sofa not red")
+    == ["[kind=Sofa] 2 6100", "[kind=Sofa, color!=Red] 0 300", "[color!=Red] 0 3200"]
+  expect filters(catalog, "not") == ["[]"]
+}
+
+fn pencils() -> Catalog {
+  var catalog = Catalog.new(["kind", "size", "state"].map(name => Field.single(name)))
+  catalog.add([("kind", "Pencil"), ("size", "2"), ("state", "OR")])
+  catalog.add([("kind", "Pencil"), ("size", "3"), ("state", "WA")])
+  catalog
+}
+
+test "no isn't a not word before a digit" {
+  expect summaries(pencils(), "no. 2 pencil")[0] == "[size=2, kind=Pencil] 1 3700"
+  expect pencils().interpret("no. 2 pencil").readings[0].leftovers == [0]
+  expect summaries(pencils(), "pencil not 2")[0] == "[kind=Pencil, size!=2] 1 800"
+  expect filters(names(["-5", "$5"]), "no -5") == ["[name!=-5]"]
+  expect filters(names(["-5", "$5"]), "no $5") == ["[name=$5]"]
+}

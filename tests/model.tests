@@ -136,7 +136,19 @@ fn Sense.cost(self) -> Int {
   100 + 1000 * (@edits + @loose_words) + 500 * Int(@is_partial)
 }
 
+fn World.is_not_word(self, at: Int) -> Bool {
+  word = bare(@words.get(at) else return false)
+  is_before_digit = @words.get(at + 1) is some(next) and bare(next)[0].is_digit()
+  word is "not" | "non" | "without" | "except" or (word == "no" and not is_before_digit)
+}
+
 fn World.rarity(self, needs: [Need]) -> Int {
+  excluded = needs.filter(need => need.is_excluded)
+  @required_rarity(needs.filter(need => not need.is_excluded))
+    + excluded.sum(need => @required_rarity([Need { ..need, is_excluded: false }]))
+}
+
+fn World.required_rarity(self, needs: [Need]) -> Int {
   if needs.is_empty() { return 0 }
   total = F64(@records.size)
   var apart = 1.0
@@ -147,8 +159,8 @@ fn World.rarity(self, needs: [Need]) -> Int {
 
 // Returns the condition that one of these needs becomes.
 fn merged(need: Need, needs: [Need]) -> Need {
-  if need.field == "tags" { return need }
-  others = needs.filter(other => other.field == need.field)
+  if need.field == "tags" or need.is_excluded { return need }
+  others = needs.filter(other => other.field == need.field and not other.is_excluded)
   Need { ..need, values: need.values.filter(value => others.all(other => other.values.has(value))) }
 }
 
@@ -168,21 +180,42 @@ fn World.best_costs(self) -> Map<List<Need>, Int> {
 // Returns each filter that some division of the words makes, with the least that the words of such
 // a division cost.
 fn World.divisions(self) -> Map<List<Need>, Int> {
-  var up_to = List.filled(@words.size + 1, Map<List<Need>, Int>())
-  keep_least(edit up_to[0], [], 0)
+  // These are kept apart by whether the last word is a not word that's left over.
+  var up_to = List.filled(@words.size + 1, List.filled(2, Map<List<Need>, Int>()))
+  keep_least(edit up_to[0][0], [], 0)
   for start in 0..@words.size {
-    before = copy up_to[start]
-    for needs, cost in before { keep_least(edit up_to[start + 1], needs, cost + 3000) }
-    for end in start + 1..=@words.size {
-      for sense in @senses(start, end) {
-        for needs, cost in before {
-          keep_least(edit up_to[end], needs + [sense.need], cost + sense.cost())
+    phrases = @phrases(start)
+      + if @is_not_word(start) {
+        @phrases(start + 1)
+          .map(((end, need, cost)) => (end, Need { ..need, is_excluded: true }, cost + 100))
+      } else {
+        []
+      }
+
+    for is_after_not, before in copy up_to[start] {
+      for needs, cost in before {
+        keep_least(edit up_to[start + 1][Int(@is_not_word(start))], needs, cost + 3000)
+        for (end, need, added) in phrases {
+          if is_after_not == 1 and not need.is_excluded { continue }
+          keep_least(edit up_to[end][0], needs + [need], cost + added)
         }
       }
     }
   }
 
-  up_to[@words.size]
+  var all = copy up_to[@words.size][0]
+  for needs, cost in up_to[@words.size][1] { keep_least(edit all, needs, cost) }
+  all
+}
+
+// Returns the end, the need and the cost of each span that starts here.
+fn World.phrases(self, start: Size) -> List<(Int, Need, Int)> {
+  var phrases = List<(Int, Need, Int)>()
+  for end in start + 1..=@words.size {
+    for sense in @senses(start, end) { phrases.push((end, sense.need, sense.cost())) }
+  }
+
+  phrases
 }
 
 fn keep_least(edit costs: Map<List<Need>, Int>, needs: [Need], cost: Int) {
@@ -201,10 +234,10 @@ fn World.expect_sound(self, answer: Interpretation, senses: Map<(Int, Int), List
     expect found.match_count == @catalog.matching(found.filter).size
     for at in 0..@words.size {
       uses = found.spans.count(span => span.first_token <= at < span.end_token)
-      expect uses + found.leftovers.count(position => position == at) == 1
+      expect uses + (found.operators + found.leftovers).count(position => position == at) == 1
     }
 
-    var cost = 3000 * found.leftovers.size + @rarity(needs_of(found))
+    var cost = 3000 * found.leftovers.size + 100 * found.operators.size + @rarity(needs_of(found))
     for span in found.spans {
       need = Need.of(span.condition.field, span.values)
       sense = Sense {
@@ -227,12 +260,25 @@ fn World.expect_sound(self, answer: Interpretation, senses: Map<(Int, Int), List
     }
 
     expect found.cost == cost
-    needs = found.spans.map(span => Need.of(span.condition.field, span.values))
+    needs = @span_needs(found)
     expect filter_of(needs) == needs_of(found)
     expect found.spans.map(span => need_of(span.condition))
       == needs.map(need => merged(need, needs))
     expect found.filter == Set.of(found.spans.map(span => span.condition)).keys()
   }
+}
+
+// Returns what each of a reading's spans asks for, going by the words around it.
+fn World.span_needs(self, found: Reading) -> List<Need> {
+  for at in found.operators {
+    expect @is_not_word(at) and found.spans.any(span => span.first_token == at + 1)
+  }
+
+  found.spans.map(span => {
+    before = span.first_token - 1
+    expect not (@is_not_word(before) and found.leftovers.has(before))
+    Need.of(span.condition.field, span.values, is_excluded: found.operators.any(at => at == before))
+  })
 }
 
 // Checks that no better reading was left out.
@@ -346,6 +392,41 @@ fn misspelled(edit rng: random.Rng, word: Str) -> Text {
 
 test "the readings of long, misspelled queries in larger catalogs are the model's" {
   large_world(u64(each(0..40))).expect_agreement()
+}
+
+// Its queries are thick with operators, and some of its values have those words too.
+fn operator_world(seed: u64) -> World {
+  var rng = random.new(seed)
+  plain: List<Text> = ["oak", "pine", "pink", "ash", "2", "expect"]
+  operators: List<Text> = ["not", "not", "no", "nó", "non-", "without", "except", "withot"]
+  values = List.filled_by(2 + rng.below(6), _ => {
+    List
+      .filled_by(
+        1 + rng.below(2),
+        _ => any_of(edit rng, if rng.below(6) == 0 { operators } else { plain }),
+      )
+      .join(" ")
+  })
+
+  fields = [FieldName.color, :maker, :tags, :tags]
+  rows = List.filled_by(1 + rng.below(8), _ => {
+    fields.filter(_ => rng.below(4) > 0).map(field => ("{field}", any_of(edit rng, values)))
+  })
+
+  known = values.flat_map(value => value.words().map(word => "{word}"))
+  query = List.filled_by(2 + rng.below(5), _ => {
+    any_of(edit rng, match rng.below(8) {
+      0 => plain
+      1..=3 => operators
+      else => known
+    })
+  })
+
+  World.new(rows, query)
+}
+
+test "the readings of queries with operators are the model's" (seed: u64) {
+  operator_world(seed).expect_agreement()
 }
 
 // Returns one of a few words, often with an accent or a sign. Two of them are an edit apart.

@@ -4,12 +4,12 @@
 import unicode
 
 const signs = "$€%°'\"-"
-const accented = "áéè"
+const accented = "áéèó"
 
 pub fn without_signs(text: Str) -> Str { unicode.trim_where(text, char => has_char(signs, char)) }
 
 pub fn bare(word: Str) -> Text {
-  without_signs(word).replace("á", "a").replace("é", "e").replace("è", "e")
+  without_signs(word).replace("á", "a").replace("é", "e").replace("è", "e").replace("ó", "o")
 }
 
 pub fn is_loose(typed: Str, meant: Str) -> Bool {
@@ -22,7 +22,14 @@ fn has_char(text: Str, char: Char) -> Bool { text.char_list().has(char) }
 // Returns how many edits turn `typed` into `meant`, or none if that isn't a small misspelling.
 pub fn plain_edits(typed: Str, meant: Str) -> Int? {
   has_digit = (typed + meant).bytes.any(byte => byte.is_digit())
-  allowed = if has_digit or typed.size < 4 { 0 } else if typed.size < 8 { 1 } else { 2 }
+  allowed = if has_digit or typed is "without" | "except" or typed.size < 4 {
+    0
+  } else if typed.size < 8 {
+    1
+  } else {
+    2
+  }
+
   edits = distance(typed, meant)
   if edits <= allowed { edits } else { none }
 }

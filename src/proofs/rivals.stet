@@ -11,27 +11,33 @@ spec data Task {
   schema: Schema,
   index: Index,
   clauses: List<List<Frozen<Clause>>>,
+  not_words: List<Bool>,
   least: List<Int>,
   needs_matches: Bool,
 }
 
 spec fn Task.are_valid(self, drafts: [Draft]) -> Bool {
-  every draft in drafts { is_valid(draft, @schema, @index, @clauses, @least) }
+  every draft in drafts { @is_valid(draft) }
 }
 
 spec fn Task.are_extended(self, closed: [Draft], queued: [Draft]) -> Bool {
-  reaches(queued, 0, [], 0) and every draft in closed {
+  reaches(queued, 0, false, [], 0) and every draft in closed {
     draft.position >= @clauses.size
-      or draft.is_extended(queued, @clauses[draft.position], @schema, @index, @needs_matches)
+      or draft.is_extended(
+        queued,
+        @clauses[draft.position],
+        @not_words,
+        @schema,
+        @index,
+        @needs_matches,
+      )
   }
 }
 
 spec fn are_visited(closed: [Draft], visited: [Set<List<Term>>]) -> Bool {
-  every position, passed in visited {
+  every stop, passed in visited {
     every terms in passed {
-      any draft in closed {
-        draft.position == position and draft.selection.terms == terms
-      }
+      any draft in closed { draft.stop() == stop and draft.selection.terms == terms }
     }
   }
 }
@@ -44,13 +50,15 @@ spec fn are_finished(closed: [Draft], finished: [Draft], token_count: Int) -> Bo
 
 spec fn none_is_lost(queued: [Draft], waiting: [Draft], closed: [Draft]) -> Bool {
   every draft in queued {
-    waiting.has(draft) or reaches(closed, draft.position, draft.selection.terms, draft.fit_cost)
+    waiting.has(draft)
+      or reaches(closed, draft.position, draft.is_blocked, draft.selection.terms, draft.fit_cost)
   }
 }
 
 // What's known between two rounds of a search that has turned no draft away.
 spec fn Task.is_thorough(self, queued: [Draft], waiting: [Draft], closed: [Draft]) -> Bool {
-  are_placed(@clauses, @schema, @index)
+  @not_words.size == @clauses.size
+    and are_placed(@clauses, @schema, @index)
     and are_least(@least, @clauses)
     and rarity_never_falls(@schema, @index)
     and @are_valid(waiting)
@@ -71,25 +79,41 @@ spec fn Task.is_as_good(self, draft: Draft, rival: [Frozen<Clause>], position: I
     )
 }
 
-spec fn is_offered(term: Term, clauses: [List<Frozen<Clause>>]) -> Bool {
-  any starting in clauses {
-    any clause in starting { clause.term == term }
+// Whether a draft has got as far as a division of the tokens before `position`, for no more.
+spec fn Task.is_reached(self, drafts: [Draft], rival: [Frozen<Clause>], position: Int) -> Bool {
+  blocked = is_blocked(rival, position, @not_words)
+  reaches(drafts, position, blocked, terms_of(rival, @schema), fit_of(rival, position))
+}
+
+spec fn is_offered(term: Term, clauses: [List<Frozen<Clause>>], not_words: [Bool]) -> Bool {
+  not term.is_excluded and any first, starting in clauses {
+    not is_blocked([], first, not_words) and any clause in starting { clause.term == term }
   }
 }
 
-spec fn are_enough(terms: [Term], clauses: [List<Frozen<Clause>>], count: Int) -> Bool {
+spec fn are_enough(
+  terms: [Term],
+  clauses: [List<Frozen<Clause>>],
+  not_words: [Bool],
+  count: Int,
+) -> Bool {
   terms.size >= count
     and terms.all_distinct(term => term)
-    and every term in terms { is_offered(term, clauses) }
+    and every term in terms { is_offered(term, clauses, not_words) }
 }
 
-spec fn has_terms(clauses: [List<Frozen<Clause>>], count: Int) -> Bool {
-  any terms: List<Term> { are_enough(terms, clauses, count) }
+spec fn has_terms(clauses: [List<Frozen<Clause>>], not_words: [Bool], count: Int) -> Bool {
+  any terms: List<Term> { are_enough(terms, clauses, not_words, count) }
 }
 
-proof fn enough_terms(clauses: [List<Frozen<Clause>>], terms: List<Term>, count: Int) {
-  require terms.size <= Size.max_items(), are_enough(terms, clauses, count)
-  claim has_terms(clauses, count)
+proof fn enough_terms(
+  clauses: [List<Frozen<Clause>>],
+  not_words: [Bool],
+  terms: List<Term>,
+  count: Int,
+) {
+  require terms.size <= Size.max_items(), are_enough(terms, clauses, not_words, count)
+  claim has_terms(clauses, not_words, count)
 }
 
 proof fn count_shows_match(draft: Draft, index: Index) {
@@ -106,15 +130,15 @@ proof fn counts_show_matches(task: Task, drafts: [Draft]) {
   }
 }
 
-// Drafts with the same position and terms differ only in their fit, so the first one's is best.
+// Drafts with the same stop and terms differ only in their fit, so the first one's is best.
 proof fn first_is_cheapest(task: Task, closed: [Draft], draft: Draft) {
   require task.are_valid(closed), task.are_valid([draft])
   require any each in closed {
-    each.position == draft.position and each.selection.terms == draft.selection.terms
+    each.stop() == draft.stop() and each.selection.terms == draft.selection.terms
   }
 
   claim if every each in closed { each.is_as_good(draft) } {
-    reaches(closed, draft.position, draft.selection.terms, draft.fit_cost)
+    reaches(closed, draft.position, draft.is_blocked, draft.selection.terms, draft.fit_cost)
   }
 
   counts_show_matches(task, closed)
@@ -125,6 +149,7 @@ proof fn stay_extended(task: Task, closed: [Draft], draft: Draft, queued: [Draft
   require draft.is_extended(
     added,
     task.clauses[draft.position],
+    task.not_words,
     task.schema,
     task.index,
     task.needs_matches,
@@ -144,11 +169,11 @@ proof fn rival_is_matched(
   decreases position
   require task.is_thorough(queued, waiting, closed), 0 <= position <= task.clauses.size
   require rival.size <= Size.max_items(),
-    is_rival(rival, task.clauses, task.schema),
+    is_rival(rival, task.clauses, task.not_words, task.schema),
     are_in_order(rival, position)
   require not task.needs_matches or task.index.has_match(terms_of(rival, task.schema))
   require every draft in waiting { not task.is_as_good(draft, rival, position) }
-  claim reaches(closed, position, terms_of(rival, task.schema), fit_of(rival, position))
+  claim task.is_reached(closed, rival, position)
 
   if rival.last() is some(last) and last.end == position {
     shorter = rival[..rival.size - 1]
@@ -159,7 +184,7 @@ proof fn rival_is_matched(
     rival_is_matched(task, queued, waiting, closed, rival, position - 1)
   }
 
-  prove reaches(queued, position, terms_of(rival, task.schema), fit_of(rival, position))
+  prove task.is_reached(queued, rival, position)
   counts_show_matches(task, waiting)
 }
 
@@ -167,11 +192,13 @@ proof fn shorter_is_better(task: Task, rival: [Frozen<Clause>], waiting: [Draft]
   require are_placed(task.clauses, task.schema, task.index),
     are_least(task.least, task.clauses),
     rarity_never_falls(task.schema, task.index)
-  require 0 < rival.size <= Size.max_items(), is_rival(rival, task.clauses, task.schema)
+  require 0 < rival.size <= Size.max_items(),
+    is_rival(rival, task.clauses, task.not_words, task.schema)
 
   spec shorter = rival[..rival.size - 1]
   spec last = rival[rival.size - 1]
-  claim is_rival(shorter, task.clauses, task.schema) and are_in_order(shorter, last.first)
+  claim is_rival(shorter, task.clauses, task.not_words, task.schema)
+    and are_in_order(shorter, last.first)
   claim if task.index.has_match(terms_of(rival, task.schema)) {
     task.index.has_match(terms_of(shorter, task.schema))
   }
@@ -187,15 +214,15 @@ proof fn shorter_is_better(task: Task, rival: [Frozen<Clause>], waiting: [Draft]
 proof fn clause_is_queued(task: Task, queued: [Draft], closed: [Draft], rival: [Frozen<Clause>]) {
   require task.are_extended(closed, queued),
     rival.size > 0,
-    is_rival(rival, task.clauses, task.schema)
+    is_rival(rival, task.clauses, task.not_words, task.schema)
   require not task.needs_matches or task.index.has_match(terms_of(rival, task.schema))
 
   spec shorter = rival[..rival.size - 1]
   spec last = rival[rival.size - 1]
 
-  require reaches(closed, last.first, terms_of(shorter, task.schema), fit_of(shorter, last.first))
+  require task.is_reached(closed, shorter, last.first)
 
-  claim reaches(queued, last.end, terms_of(rival, task.schema), fit_of(rival, last.end))
+  claim task.is_reached(queued, rival, last.end)
 }
 
 proof fn rival_is_no_better(
@@ -213,15 +240,19 @@ proof fn rival_is_no_better(
     finished.size <= limit,
     finished.size == limit or waiting.is_empty()
   require if task.needs_matches {
-    has_terms(task.clauses, limit) and every draft in finished { draft.match_count > 0 }
+    has_terms(task.clauses, task.not_words, limit)
+      and every draft in finished { draft.match_count > 0 }
   }
 
-  require 0 < rival.size <= Size.max_items(), is_rival(rival, task.clauses, task.schema)
+  require 0 < rival.size <= Size.max_items(),
+    is_rival(rival, task.clauses, task.not_words, task.schema)
   claim leaves_no_room(finished, limit, rival, task.clauses.size, task.schema, task.index)
 
   if task.needs_matches and not task.index.has_match(terms_of(rival, task.schema)) {
     prove every terms: List<Term> {
-      if waiting.is_empty() and are_enough(terms, task.clauses, limit) { finished.size >= limit }
+      if waiting.is_empty() and are_enough(terms, task.clauses, task.not_words, limit) {
+        finished.size >= limit
+      }
     } by {
       single_terms_fill_it(task, queued, closed, finished, terms, limit)
     }
@@ -240,12 +271,16 @@ proof fn single_terms_fill_it(
   limit: Int,
 ) {
   require task.is_thorough(queued, [], closed), are_finished(closed, finished, task.clauses.size)
-  require are_enough(terms, task.clauses, limit)
+  require are_enough(terms, task.clauses, task.not_words, limit)
   claim finished.size >= limit
 
   filters = finished.map(draft => draft.selection.terms)
   prove every starting in task.clauses {
-    every clause in starting { filters.has([clause.term]) }
+    every clause in starting {
+      if not clause.term.is_excluded and not is_blocked([], clause.first, task.not_words) {
+        filters.has([clause.term])
+      }
+    }
   } by {
     prove task.index.has_match([clause.term])
     rival_is_matched(task, queued, [], closed, [clause], task.clauses.size)

@@ -2,14 +2,10 @@
 
 part of search
 
-spec fn is_valid(
-  draft: Draft,
-  schema: Schema,
-  index: Index,
-  clauses: [List<Frozen<Clause>>],
-  least: [Int],
-) -> Bool {
-  draft.is_sound(schema, index) and draft.is_from(clauses) and draft.is_priced(index, least)
+spec fn Task.is_valid(self, draft: Draft) -> Bool {
+  draft.is_sound(@not_words, @schema, @index)
+    and draft.is_from(@clauses)
+    and draft.is_priced(@index, @least)
 }
 
 spec fn precede(earlier: [Draft], later: [Draft]) -> Bool {
@@ -35,19 +31,10 @@ spec fn is_least_at(least: [Int], first: Int, starting: [Frozen<Clause>]) -> Boo
 
 proof fn drafts_are_ordered(drafts: [Draft]) { claim is_strict_weak_order(drafts, is_cheaper) }
 
-proof fn never_improves(
-  draft: Draft,
-  extended: Draft,
-  schema: Schema,
-  index: Index,
-  clauses: [List<Frozen<Clause>>],
-  least: [Int],
-) {
-  require are_placed(clauses, schema, index),
-    are_least(least, clauses),
-    rarity_never_falls(schema, index)
-  require is_valid(draft, schema, index, clauses, least),
-    is_valid(extended, schema, index, clauses, least)
-  require draft.position < clauses.size, extended.follows(draft, clauses[draft.position], schema)
+proof fn never_improves(task: Task, draft: Draft, extended: Draft) {
+  require are_placed(task.clauses, task.schema, task.index), are_least(task.least, task.clauses)
+  require rarity_never_falls(task.schema, task.index), task.is_valid(draft), task.is_valid(extended)
+  require draft.position < task.clauses.size,
+    extended.follows(draft, task.clauses[draft.position], task.schema)
   claim draft.cost <= extended.cost
 }

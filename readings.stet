@@ -4,20 +4,18 @@ pub module
 
 part proofs/readings
 
-import ./src/clauses { Clause, clauses_of }
+import ./src/clauses { Clause, chart_of }
 import ./src/drafts { Draft }
 import ./src/index { Index, Term, ValueId, is_ascending, meets_all, size_is_count }
 import ./src/meanings { meanings_of }
-import ./src/operators { find_not_words }
+import ./src/operators { find_not_words, find_or_words }
 import ./src/phrases { Phrases }
 import ./src/ranking {
-  are_in_order, cost_of, heeds_not_words, is_no_worse, is_possible, price_of, rarity_never_falls,
-  terms_of,
+  are_in_order, cost_of, heeds_not_words, is_no_worse, is_possible, rarity_never_falls, terms_of,
 }
 import ./src/reading
 import ./src/schema { Schema, has_value, is_match }
 import ./src/search
-import ./src/spelling { is_not_word }
 import ./src/tokens { tokenize }
 import ./src/words { Word, words_at, words_of }
 
@@ -160,20 +158,20 @@ pub fn Catalog.interpret(
   typed = tokenize(query)
   words = words_at(query, typed)
   not_words = find_not_words(words)
-  clauses = clauses_of(meanings_of(words, @phrases, @schema), not_words)
-  outcome = search.best_drafts(@schema, @index, clauses, not_words, max_readings, effort)
+  meanings = meanings_of(words, @phrases, @schema)
+  chart = chart_of(meanings, find_or_words(words), not_words, @index, max_readings, effort)
+  outcome = search.best_drafts(@schema, @index, chart.clauses, not_words, max_readings, effort)
+  is_exhaustive = chart.is_complete and outcome.is_exhaustive
   readings = outcome.drafts.map(draft => @describe(draft, typed, words))
   prove every rival: List<Frozen<Clause>> {
-    if outcome.is_exhaustive
-        and rarity_never_falls(@schema, @index)
-        and @is_way_to_read(rival, words) {
+    if is_exhaustive and rarity_never_falls(@schema, @index) and @is_way_to_read(rival, words) {
       @leaves_no_room(readings, max_readings, rival, words.size)
     }
   } by {
     readings_leave_no_room(self, outcome.drafts, readings, max_readings, rival, words.size)
   }
 
-  Interpretation { tokens: typed, readings, is_exhaustive: outcome.is_exhaustive }
+  Interpretation { tokens: typed, readings, is_exhaustive }
 }
 
 pub fn Catalog.record_count(self) -> Size {
@@ -271,14 +269,8 @@ spec fn Catalog.is_way_to_read(self, rival: [Frozen<Clause>], words: [Word]) -> 
 }
 
 spec fn Catalog.is_clause(self, clause: Clause, words: [Word]) -> Bool {
-  [meaning] = clause.meanings else return false
-  is_excluded = clause.term.is_excluded
-  meaning.is_meant(words, @phrases, @schema)
-    and clause.first + Int(is_excluded) == meaning.first
-    and clause.end == meaning.end
-    and clause.price == price_of(meaning) + 100 * Int(is_excluded)
-    and clause.term == Term { values: meaning.values, is_excluded, field: meaning.field }
-    and (not is_excluded or is_not_word(words, clause.first))
+  clause.is_well_formed(find_or_words(words), find_not_words(words))
+    and every meaning in clause.meanings { meaning.is_meant(words, @phrases, @schema) }
 }
 
 // Whether a rival's filter is in the answer at no greater cost, or else the answer is full of

@@ -2,6 +2,7 @@
 
 import ./clauses { Clause }
 import ./costs
+import ./effort { steps_to_copy }
 import ./index { Index, Term, meets_all }
 import ./ranking {
   are_in_order, fit_of, heeds_not_words, is_blocked, is_no_worse, is_possible, rarity_of, terms_of,
@@ -9,10 +10,6 @@ import ./ranking {
 }
 import ./schema { Schema }
 import ./selection { Selection, narrowed }
-
-// The search's work is counted in steps. Looking at a record or a value is one step.
-const steps_per_draft = 32
-const steps_per_clause = 4
 
 // A reading of the tokens before `position`. Those that no clause covers are left over.
 pub data Draft {
@@ -76,7 +73,7 @@ pub fn Draft.extensions(
   claim @is_extended(result, starting, not_words, schema, index, needs_matches)
 
   var extensions: List<Draft> = [@with_leftover(not_words, least_costs)]
-  steps += @steps_to_copy() + starting.size * (1 + @selection.terms.size)
+  steps += steps_to_copy(@clauses.size) + starting.size * (1 + @selection.terms.size)
   for at, clause in starting {
     invariant @is_left_over(extensions, not_words)
     invariant every tried in starting[..at] {
@@ -89,7 +86,7 @@ pub fn Draft.extensions(
     if @is_blocked and not clause.term.is_excluded { continue }
     selection =
       narrowed(@selection, clause.term, schema, index, needs_matches, edit steps) else continue
-    steps += @steps_to_copy()
+    steps += steps_to_copy(@clauses.size)
     extensions.push(@with_clause(clause, selection, index, least_costs))
   }
 
@@ -98,8 +95,6 @@ pub fn Draft.extensions(
 
 // Drafts at one stop can go on in the same ways. Each position has two.
 pub fn Draft.stop(self) -> Int { 2 * @position + Int(@is_blocked) }
-
-fn Draft.steps_to_copy(self) -> Int { steps_per_draft + steps_per_clause * @clauses.size }
 
 fn Draft.with_leftover(self, not_words: [Bool], least_costs: [Int]) -> Draft {
   position = @position + 1

@@ -27,3 +27,11 @@ fn means_number(words: [Word], at: Size) -> Bool {
     and next.text.char_list().first() is some(letter)
     and unicode.is_digit(letter)
 }
+
+// Returns, for each of a query's words, whether it can join two spans.
+pub fn find_or_words(words: [Word]) -> List<Bool> {
+  claim result.size == words.size
+  claim every at, is_or in result { is_or == (words[at].text == "or") }
+
+  words.map(word => word.text == "or")
+}

@@ -14,16 +14,13 @@ part proofs/search, proofs/rivals
 import ./clauses { Clause }
 import ./costs
 import ./drafts { Draft, is_wanted, reaches }
+import ./effort { effort_for }
 import ./index { Index, Term }
 import ./ranking {
   are_in_order, cost_of, fit_of, heeds_not_words, is_blocked, is_no_worse, is_possible,
   rarity_never_falls, rarity_of, terms_of, with_term,
 }
 import ./schema { Schema }
-
-// Extending a draft takes one unit of effort, and one more for each time that it takes this many
-// steps.
-const steps_per_effort = 128
 
 pub data Outcome { drafts: List<Draft>, is_exhaustive: Bool }
 
@@ -132,7 +129,7 @@ pub fn best_drafts(
     var steps = 0
     extensions =
       draft.extensions(starting, not_words, schema, index, least_costs, needs_matches, edit steps)
-    efforts_left[draft.position] -= 1 + steps / steps_per_effort
+    efforts_left[draft.position] -= effort_for(steps)
     prove every each in extensions {
       if rarity_never_falls(schema, index) { draft.is_as_good(each) }
     } by {

@@ -1,6 +1,7 @@
 // Conditions that allow several values or rule them out, and the queries that lead to them.
 
 import readings { Catalog, Condition, Field }
+import tasks
 
 fn furniture() -> Catalog {
   var catalog =
@@ -176,4 +177,51 @@ test "no isn't a not word before a digit" {
   expect summaries(pencils(), "pencil not 2")[0] == "[kind=Pencil, size!=2] 1 800"
   expect filters(names(["-5", "$5"]), "no -5") == ["[name!=-5]"]
   expect filters(names(["-5", "$5"]), "no $5") == ["[name=$5]"]
+}
+
+test "spans of one field that are joined by or are one condition" {
+  catalog = furniture()
+  expect summaries(catalog, "black or red sofa")[0] == "[color=Red|Black, kind=Sofa] 3 804"
+  best = catalog.interpret("black or red sofa").readings[0]
+  expect best.spans.map(span => span.values.join("|")) == ["Black", "Red", "Sofa"]
+  expect best.spans.map(span => "{span.condition}")
+    == ["color=Red|Black", "color=Red|Black", "kind=Sofa"]
+  expect best.operators == [1] and best.leftovers == []
+  expect summaries(catalog, "black {each("OR", "ór", "or-")} red sofa")[0]
+    == "[color=Red|Black, kind=Sofa] 3 804"
+}
+
+test "a list only needs an or before its last span" {
+  catalog = furniture()
+  expect summaries(catalog, "oak, steel or velvet")[0] == "[material=Steel|Oak|Velvet] 6 571"
+  expect not filters(catalog, "oak or steel velvet").has("[material=Steel|Oak|Velvet]")
+}
+
+test "or never joins two fields" {
+  expect furniture().interpret("red or oak").readings.all(found => found.leftovers.has(1))
+}
+
+test "a not word excludes a whole list" {
+  expect summaries(furniture(), "chair without red or white")[0]
+    == "[kind=Office Chair|Dining Chair, color!=Red|White] 2 1477"
+}
+
+test "two lists of a single-valued field keep the values that they share" {
+  expect filters(furniture(), "red or black sofa black or white")[0] == "[color=Black, kind=Sofa]"
+}
+
+test "or can be a value too" {
+  expect summaries(pencils(), "or or wa")[0] == "[state=OR|WA] 2 300"
+}
+
+test "a list of forty spans with two meanings each is read with little work" {
+  values = List.filled_by(40, n => "t{n + 1}")
+  catalog = names((values + values.map(value => "{value} x")).map(value => value[..]))
+  limits = tasks.Limits { memory: 20 << 20 }
+  expect tasks.isolated(limits, f: () => summaries(catalog, values.join(" or ")))[0]
+    == "[name={values.join("|")}] 40 8037"
+
+  // Here the last span has all the values that the others could add, so few of the lists differ.
+  answer = tasks.isolated(limits, f: () => catalog.interpret("{values.join(" ")} or x"))
+  expect answer.readings[0].match_count == 80 and answer.readings[0].leftovers == []
 }

@@ -1,7 +1,7 @@
 // Compares the package with a model that tries every division of a query and scans every record.
 
 import random
-import readings { Catalog, Condition, Field, Interpretation, Reading }
+import readings { Catalog, Condition, Field, Interpretation, Reading, Span }
 
 import ./plain_spelling { bare, is_loose, plain_edits, without_signs }
 
@@ -27,7 +27,12 @@ data Sense { need: Need, edits: Int, loose_words: Int, is_partial: Bool }
 // One place where some words fit a value.
 data Place { pair: Pair, edits: Int, loose_words: Int, is_partial: Bool, has_third: Bool }
 
-type World { catalog: Catalog, records: List<List<Pair>>, words: List<Text> }
+type World {
+  catalog: Catalog,
+  records: List<List<Pair>>,
+  words: List<Text>,
+  senses: Map<(Int, Int), List<Sense>>,
+}
 
 fn World.new(rows: [List<Pair>], words: [Text]) -> World {
   var catalog = Catalog.new([Field.single("color"), Field.single("maker"), Field.multiple("tags")])
@@ -45,7 +50,12 @@ fn World.new(rows: [List<Pair>], words: [Text]) -> World {
     if is_added { records.push(record) }
   }
 
-  World { catalog, records, words }
+  var world = World { catalog, records, words, senses: Map() }
+  for start in 0..words.size {
+    for end in start + 1..=words.size { world.senses[(start, end)] = world.find_senses(start, end) }
+  }
+
+  world
 }
 
 fn small_world(rows: [List<Cell>], query: [Word]) -> World {
@@ -106,7 +116,7 @@ fn best_places(typed: [Text], pair: Pair) -> List<Place> {
 fn letter_count(words: [Str]) -> Int { words.sum(word => bare(word).size) }
 
 // Returns each way to read these words as one span.
-fn World.senses(self, start: Size, end: Size) -> List<Sense> {
+fn World.find_senses(self, start: Size, end: Size) -> List<Sense> {
   places = @known().flat_map(pair => best_places(@words[start..end], pair))
   var senses = Set<Sense>()
   for place in places.filter(each => each.has_third) {
@@ -135,6 +145,8 @@ fn World.senses(self, start: Size, end: Size) -> List<Sense> {
 fn Sense.cost(self) -> Int {
   100 + 1000 * (@edits + @loose_words) + 500 * Int(@is_partial)
 }
+
+fn World.is_or(self, at: Int) -> Bool { @words.get(at) is some(word) and bare(word) == "or" }
 
 fn World.is_not_word(self, at: Int) -> Bool {
   word = bare(@words.get(at) else return false)
@@ -208,14 +220,36 @@ fn World.divisions(self) -> Map<List<Need>, Int> {
   all
 }
 
-// Returns the end, the need and the cost of each span that starts here.
+// Returns the end, the need and the cost of each lone span and each list that starts here.
 fn World.phrases(self, start: Size) -> List<(Int, Need, Int)> {
-  var phrases = List<(Int, Need, Int)>()
-  for end in start + 1..=@words.size {
-    for sense in @senses(start, end) { phrases.push((end, sense.need, sense.cost())) }
+  var phrases = @lone_spans(start), unfinished = Set.of(phrases)
+  while not unfinished.is_empty() {
+    var longer = Set<(Int, Need, Int)>()
+    for (end, need, cost) in unfinished {
+      for or_count in 0..=Int(@is_or(end)) {
+        for (next_end, next, next_cost) in @lone_spans(end + or_count) {
+          if next.field != need.field { continue }
+          both = Need.of(need.field, need.values + next.values)
+          list = (next_end, both, cost + 100 * or_count + next_cost)
+          longer.add(list)
+          if or_count == 1 { phrases.push_unique(list) }
+        }
+      }
+    }
+
+    unfinished = longer
   }
 
   phrases
+}
+
+fn World.lone_spans(self, start: Size) -> List<(Int, Need, Int)> {
+  var spans = List<(Int, Need, Int)>()
+  for end in start + 1..=@words.size {
+    for sense in @senses[(start, end)] { spans.push((end, sense.need, sense.cost())) }
+  }
+
+  spans
 }
 
 fn keep_least(edit costs: Map<List<Need>, Int>, needs: [Need], cost: Int) {
@@ -224,7 +258,7 @@ fn keep_least(edit costs: Map<List<Need>, Int>, needs: [Need], cost: Int) {
 }
 
 // Checks all that has to hold of an answer, whichever readings it has.
-fn World.expect_sound(self, answer: Interpretation, senses: Map<(Int, Int), List<Sense>>) {
+fn World.expect_sound(self, answer: Interpretation) {
   expect answer.tokens.map(token => token.text[..]) == @words.map(word => without_signs(word))
   expect Set.of(answer.readings.map(needs_of)).size == answer.readings.size
   expect answer.readings.map(found => (found.match_count == 0, found.cost)).is_sorted()
@@ -247,7 +281,7 @@ fn World.expect_sound(self, answer: Interpretation, senses: Map<(Int, Int), List
         is_partial: span.is_partial,
       }
 
-      expect senses[(span.first_token, span.end_token)].has(sense)
+      expect @senses[(span.first_token, span.end_token)].has(sense)
       typed = @words[span.first_token..span.end_token]
       expect @words.join(" ")[span.start..span.end] == without_signs(typed.join(" "))
       cost += sense.cost()
@@ -260,25 +294,51 @@ fn World.expect_sound(self, answer: Interpretation, senses: Map<(Int, Int), List
     }
 
     expect found.cost == cost
-    needs = @span_needs(found)
-    expect filter_of(needs) == needs_of(found)
-    expect found.spans.map(span => need_of(span.condition))
-      == needs.map(need => merged(need, needs))
+    expect @span_needs(found).any(needs => {
+      filter_of(needs) == needs_of(found)
+        and found.spans.map(span => need_of(span.condition))
+          == needs.map(each => merged(each, needs))
+    })
+
     expect found.filter == Set.of(found.spans.map(span => span.condition)).keys()
   }
 }
 
-// Returns what each of a reading's spans asks for, going by the words around it.
-fn World.span_needs(self, found: Reading) -> List<Need> {
+// Returns what each of a reading's spans is part of, going by the words around it. With no word
+// between them, two spans may or may not be in one list, so this returns each possibility.
+fn World.span_needs(self, found: Reading) -> List<List<Need>> {
   for at in found.operators {
-    expect @is_not_word(at) and found.spans.any(span => span.first_token == at + 1)
+    expect found.spans.any(span => span.first_token == at + 1)
+    expect @is_not_word(at) or (@is_or(at) and found.spans.any(span => span.end_token == at))
   }
 
-  found.spans.map(span => {
-    before = span.first_token - 1
-    expect not (@is_not_word(before) and found.leftovers.has(before))
-    Need.of(span.condition.field, span.values, is_excluded: found.operators.any(at => at == before))
-  })
+  for span in found.spans {
+    expect not found.leftovers.any(at => at + 1 == span.first_token and @is_not_word(at))
+  }
+
+  @groupings(found.spans, found.operators)
+}
+
+fn World.groupings(self, spans: [Span], operators: [Size]) -> List<List<Need>> {
+  if spans.is_empty() { return [[]] }
+  is_excluded = operators.any(at => at + 1 == spans[0].first_token)
+  var groupings = List<List<Need>>(), may_end = true
+  for size in 1..=spans.size {
+    last = spans[size - 1]
+    is_joined = @is_or(last.end_token) and operators.has(last.end_token)
+    if may_end and not is_joined {
+      values = spans[..size].flat_map(span => copy span.values)
+      needs = List.filled(size, Need.of(last.condition.field, values, is_excluded))
+      for rest in @groupings(spans[size..], operators) { groupings.push(needs + rest) }
+    }
+
+    next = spans.get(size) else break
+    if next.condition.field != last.condition.field { break }
+    if next.first_token != last.end_token + Int(is_joined) { break }
+    may_end = is_joined
+  }
+
+  groupings
 }
 
 // Checks that no better reading was left out.
@@ -291,21 +351,16 @@ fn World.expect_best(self, answer: Interpretation, best: Map<List<Need>, Int>, m
 
 fn World.expect_agreement(self) {
   best = @best_costs()
-  var senses = Map<(Int, Int), List<Sense>>()
-  for start in 0..@words.size {
-    for end in start + 1..=@words.size { senses[(start, end)] = @senses(start, end) }
-  }
-
   for max_readings in [1, 2, 4, 10, 100_000] {
     answer = @catalog.interpret(@words.join(" "), max_readings)
-    @expect_sound(answer, senses)
+    @expect_sound(answer)
     @expect_best(answer, best, max_readings)
     expect answer.is_exhaustive
 
     // A hurried search may miss the best readings, but it says so, and still finds as many with
     // matches.
     hurried = @catalog.interpret(@words.join(" "), max_readings, effort: 0)
-    @expect_sound(hurried, senses)
+    @expect_sound(hurried)
     if hurried.is_exhaustive { @expect_best(hurried, best, max_readings) }
     expect hurried.readings.map(found => found.match_count > 0)
       == answer.readings.map(found => found.match_count > 0)
@@ -398,7 +453,8 @@ test "the readings of long, misspelled queries in larger catalogs are the model'
 fn operator_world(seed: u64) -> World {
   var rng = random.new(seed)
   plain: List<Text> = ["oak", "pine", "pink", "ash", "2", "expect"]
-  operators: List<Text> = ["not", "not", "no", "nó", "non-", "without", "except", "withot"]
+  operators: List<Text> =
+    "or or or or or or or ór not not no nó non- without except withot".words().map(word => "{word}")
   values = List.filled_by(2 + rng.below(6), _ => {
     List
       .filled_by(
@@ -414,7 +470,7 @@ fn operator_world(seed: u64) -> World {
   })
 
   known = values.flat_map(value => value.words().map(word => "{word}"))
-  query = List.filled_by(2 + rng.below(5), _ => {
+  query = List.filled_by(2 + rng.below(6), _ => {
     any_of(edit rng, match rng.below(8) {
       0 => plain
       1..=3 => operators
@@ -427,6 +483,29 @@ fn operator_world(seed: u64) -> World {
 
 test "the readings of queries with operators are the model's" (seed: u64) {
   operator_world(seed).expect_agreement()
+}
+
+// Its queries are long lists of a few values that overlap, so a hurried search has to drop some.
+fn list_world(seed: u64) -> World {
+  var rng = random.new(seed)
+  words: List<Text> = ["oak", "ash", "elm"]
+  fields = if rng.below(2) == 0 { [FieldName.color].list() } else { [FieldName.tags, :tags].list() }
+  rows = List.filled_by(1 + rng.below(5), _ => fields.map(field => {
+    ("{field}", List.filled_by(1 + rng.below(2), _ => any_of(edit rng, words)).join(" "))
+  }))
+
+  var query = List<Text>()
+  while query.size < 8 {
+    if rng.below(8) == 0 { query.push("not") }
+    query.push(any_of(edit rng, words))
+    if rng.below(4) > 0 { query.push("or") }
+  }
+
+  World.new(rows, query)
+}
+
+test "the readings of long lists are the model's" (seed: u64) {
+  list_world(seed).expect_agreement()
 }
 
 // Returns one of a few words, often with an accent or a sign. Two of them are an edit apart.

@@ -1,0 +1,12 @@
+// The search's work is counted in steps, and its caller limits it in units of effort. Looking at a
+// record or a value is one step.
+
+const steps_per_copy = 32
+const steps_per_part = 4
+const steps_per_effort = 128
+
+// Returns what it takes to copy a draft or a list that has this many clauses or spans.
+pub fn steps_to_copy(part_count: Size) -> Int { steps_per_copy + steps_per_part * part_count }
+
+// A piece of work takes one unit of effort, and more if it has many steps.
+pub fn effort_for(steps: Int) -> Int { 1 + steps / steps_per_effort }

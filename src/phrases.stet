@@ -103,14 +103,12 @@ pub fn Phrases.look_up(self, words: [Word]) -> List<TypedWord> {
 pub fn Phrases.mentions_at(self, query: [TypedWord], first: Size) -> List<Mention> {
   claim every mention in result { mention.first == first and @offers(mention, query) }
   claim every mention: Mention {
-    if mention.first == first and @offers(mention, query) {
-      any each in result { each.outdoes(mention) }
-    }
+    if mention.first == first and @offers(mention, query) { is_outdone(mention, result) }
   }
 
   claim are_unbeaten(result)
 
-  var mentions = List<Mention>()
+  var mentions = List<Mention>(), latest = List<Size>()
   words = query[first].spellings.keys()
   for at, word in words {
     invariant every phrase in @phrases {
@@ -120,7 +118,13 @@ pub fn Phrases.mentions_at(self, query: [TypedWord], first: Size) -> List<Mentio
     }
 
     for occurrence in @occurrences[word] {
-      @phrases[occurrence.phrase].push_mentions(edit mentions, occurrence.position, query, first)
+      @phrases[occurrence.phrase].push_mentions(
+        edit mentions,
+        edit latest,
+        occurrence.position,
+        query,
+        first,
+      )
     }
   }
 
@@ -130,9 +134,7 @@ pub fn Phrases.mentions_at(self, query: [TypedWord], first: Size) -> List<Mentio
 // The same tokens may fit several places in one value, and only the closest fit matters.
 fn closest(take mentions: List<Mention>) -> List<Mention> {
   claim every mention in result { (old mentions).has(mention) }
-  claim every mention in old mentions {
-    any each in result { each.outdoes(mention) }
-  }
+  claim every mention in old mentions { is_outdone(mention, result) }
 
   claim are_unbeaten(result)
 
@@ -159,9 +161,12 @@ pub fn Mention.outdoes(self, other: Mention) -> Bool {
 fn Mention.faults(self) -> Int { @edits + @loose_words }
 
 // Adds each mention that lines up the words from `position` on with the tokens from `first` on.
+// `latest` has the index of the last one that was added of each length. A value that repeats its
+// words has very many places, and most of them can be skipped because that one outdoes them.
 fn Phrase.push_mentions(
   self,
   edit mentions: List<Mention>,
+  edit latest: List<Size>,
   position: Size,
   query: [TypedWord],
   first: Size,
@@ -182,7 +187,7 @@ fn Phrase.push_mentions(
     invariant letter_count == @words[position..position + done].sum(each => each.letter_count)
     invariant every mention: Mention {
       if mention.first == first and mention.end <= end and @offers(mention, position, query) {
-        mentions.has(mention)
+        is_outdone(mention, mentions)
       }
     }
 
@@ -199,7 +204,7 @@ fn Phrase.push_mentions(
     edits += needed
     if not marks_fit(typed.marks, word.marks()) { loose_words += 1 }
     letter_count += word.letter_count
-    mentions.push(Mention {
+    found = Mention {
       first,
       end,
       value: @value,
@@ -207,7 +212,16 @@ fn Phrase.push_mentions(
       loose_words,
       is_partial: end - first < @words.size,
       has_third: is_enough(letter_count, @letter_count),
-    })
+    }
+
+    if done == latest.size {
+      latest.push(mentions.size)
+    } else if mentions[latest[done]].outdoes(found) {
+      continue
+    }
+
+    latest[done] = mentions.size
+    mentions.push(found)
   }
 }
 
@@ -245,6 +259,10 @@ pub spec fn Phrases.is_closest(self, mention: Mention, words: [Word]) -> Bool {
       mention.outdoes(other)
     }
   }
+}
+
+pub spec fn is_outdone(mention: Mention, mentions: [Mention]) -> Bool {
+  any each in mentions { each.outdoes(mention) }
 }
 
 pub spec fn are_unbeaten(mentions: [Mention]) -> Bool {

@@ -68,7 +68,7 @@ spec fn Phrase.run_looseness(
   @run_looseness(position, query, first, size - 1) + Int(is_loose(typed.marks, word.marks()))
 }
 
-// Whether `mentions` has all that start at this word of the phrase and this token.
+// Whether `mentions` has all that start at this word of the phrase and this token, or better ones.
 spec fn Phrase.is_listed(
   self,
   mentions: [Mention],
@@ -77,7 +77,9 @@ spec fn Phrase.is_listed(
   first: Int,
 ) -> Bool {
   every mention: Mention {
-    if mention.first == first and @offers(mention, position, query) { mentions.has(mention) }
+    if mention.first == first and @offers(mention, position, query) {
+      is_outdone(mention, mentions)
+    }
   }
 }
 

@@ -130,7 +130,7 @@ test "a reading points back at the query" {
   answer = shop().interpret("très cheap SAO-paulo oak!")
   best = answer.readings[0]
   expect best.filter == filter_of([("place", "São Paulo"), ("material", "Oak")])
-  expect best.spans.map(span => span.condition) == best.filter
+  expect best.spans.map(span => span.condition.value) == best.filter
   expect best.spans.map(span => (span.first_token, span.end_token)) == [(2, 4), (4, 5)]
   expect best.spans.map(span => (span.start, span.end)) == [(12, 21), (22, 25)]
   expect best.leftovers == [0, 1]

@@ -7,7 +7,7 @@
 
 import ./costs
 import ./effort { effort_for, steps_to_copy }
-import ./index { Index, Term, ValueId, ascending, is_ascending }
+import ./index { Index, Term, ValueId, is_ascending, union }
 import ./meanings { Meaning }
 import ./ranking { price_of }
 
@@ -127,7 +127,7 @@ fn shortest_of_each(tails: [Frozen<Clause>], limit: Size) -> List<Frozen<Clause>
 }
 
 fn joined(head: Clause, tail: Clause) -> Frozen<Clause> {
-  values = ascending(head.term.values.value + tail.term.values.value)
+  values = union(head.term.values, tail.term.values)
   Frozen.of(Clause {
     first: head.first,
     end: tail.end,

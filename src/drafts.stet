@@ -74,6 +74,7 @@ pub fn Draft.extensions(
 
   var extensions: List<Draft> = [@with_leftover(not_words, least_costs)]
   steps += steps_to_copy(@clauses.size) + starting.size * (1 + @selection.terms.size)
+  steps += @selection.terms.sum(term => term.values.size)
   for at, clause in starting {
     invariant @is_left_over(extensions, not_words)
     invariant every tried in starting[..at] {

@@ -1,5 +1,8 @@
 // Knows which records hold each value, and finds those that meet some conditions.
 
+// If one record in this many is wanted, marking them is quicker than sorting them.
+const dense_share = 16
+
 // Values and records are both numbered from 0, in the order in which they were added.
 pub type ValueId = Size
 pub type RecordId = Size
@@ -66,7 +69,16 @@ pub fn Index.holding_any(self, values: [ValueId]) -> List<RecordId> {
 
   var records = List<RecordId>()
   for value in values { records.extend(@holding(value)) }
-  ascending(records)
+  if records.size * dense_share < @rows.size { return ascending(records) }
+
+  var is_held = List.filled(@rows.size, false)
+  for record in records { is_held[record] = true }
+  records.clear()
+  for record, is_marked in is_held {
+    if is_marked { records.push(record) }
+  }
+
+  records
 }
 
 // Calls `f` with those records. A single value's are already listed, so they aren't copied.
@@ -134,6 +146,27 @@ fn find_each(few: [RecordId], many: [RecordId]) -> List<RecordId> {
   }
 
   found
+}
+
+// Returns the numbers that are in either of two ascending lists.
+pub fn union(left: [Size], right: [Size]) -> List<Size> {
+  proved require is_ascending(left), is_ascending(right)
+  claim is_ascending(result)
+  claim every number: Size {
+    result.has(number) == (left.has(number) or right.has(number))
+  }
+
+  var both = List<Size>(), at: Size = 0
+  both.reserve(left.size + right.size)
+  for number in left {
+    end = skip_below(right, at, number)
+    both.extend(right[at..end])
+    at = end
+    if at == right.size or right[at] != number { both.push(number) }
+  }
+
+  both.extend(right[at..])
+  both
 }
 
 // Returns the records that are in the first of two ascending lists, and not in the second.

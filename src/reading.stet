@@ -13,7 +13,10 @@ import ./words { Word }
 // A run of the query's tokens, and the values that it was read as.
 pub data Span {
   values: List<Text>,
-  condition: Condition,  // The one in the filter that it's part of.
+
+  // The one in the filter that it's part of. A long list's spans share theirs, as it may be large.
+  condition: Frozen<Condition>,
+
   first_token: Size,
   end_token: Size,    // The position just past its last token.
   start: Size,        // The offset in the query of its first byte.
@@ -44,28 +47,34 @@ pub fn describe(draft: Draft, tokens: [Token], schema: Schema) -> Reading {
   claim every span in result.spans { span.covers(tokens) }
   claim schema.encodes_filter(draft.selection.terms, result.filter)
 
-  var filter = List<Condition>(), spans = List<Span>()
+  terms = draft.selection.terms
+  conditions = terms.map(term => Frozen.of(schema.condition(term)))
+  var order = List<Size>(), spans = List<Span>()
   var operators = List<Size>(), leftovers = List<Size>(), done: Size = 0
   for clause in draft.clauses {
-    term = draft.selection.terms.first_where(each => schema.is_part_of(clause.term, each))
+    at = terms.find_where(term => schema.is_part_of(clause.term, term))
       else panic("every clause is part of a term")
-    condition = schema.condition(term)
+    order.push_unique(at)
     push_range(edit leftovers, done, clause.first)
     done = clause.first
     for meaning in clause.meanings {
       push_range(edit operators, done, meaning.first)
-      spans.push(span_of(meaning, condition, tokens, schema))
+      spans.push(span_of(meaning, conditions[at], tokens, schema))
       done = meaning.end
     }
-
-    filter.push_unique(condition)
   }
 
   push_range(edit leftovers, done, tokens.size)
+  filter = order.map(at => copy conditions[at].value)
   Reading { filter, match_count: draft.match_count, spans, operators, leftovers, cost: draft.cost }
 }
 
-fn span_of(meaning: Meaning, condition: Condition, tokens: [Token], schema: Schema) -> Span {
+fn span_of(
+  meaning: Meaning,
+  condition: Frozen<Condition>,
+  tokens: [Token],
+  schema: Schema,
+) -> Span {
   Span {
     values: schema.texts_of(meaning.values),
     condition,
@@ -104,9 +113,9 @@ pub spec fn Reading.uses_each_token_once(self, token_count: Int) -> Bool {
 }
 
 pub spec fn Reading.filter_follows_spans(self) -> Bool {
-  (every span in @spans { @filter.has(span.condition) }) and every condition in @filter {
+  (every span in @spans { @filter.has(span.condition.value) }) and every condition in @filter {
     not condition.values.is_empty() and every value in condition.values {
-      any span in @spans { span.condition == condition and span.values.has(value) }
+      any span in @spans { span.condition.value == condition and span.values.has(value) }
     }
   }
 }

@@ -2,8 +2,7 @@
 
 import ./costs
 import ./index {
-  Index, RecordId, Term, ascending, holds_any, intersection, meets_all, meets_required,
-  size_is_count,
+  Index, RecordId, Term, union, holds_any, intersection, meets_all, meets_required, size_is_count,
 }
 import ./ranking { is_possible, rarity_of, with_term }
 import ./schema { Schema }
@@ -82,7 +81,7 @@ pub fn narrowed(
     }
 
     if term.is_excluded {
-      next.ruled_out = ascending(among + selection.ruled_out)
+      next.ruled_out = union(among, selection.ruled_out)
     } else {
       next.candidates = Frozen.of(among)
       next.ruled_out = intersection(selection.ruled_out, holders)
@@ -91,6 +90,7 @@ pub fn narrowed(
     holders.size
   })
 
+  if term.values.size > 1 { steps += term.values.size + frequency }
   steps += min(selection.candidate_count(index), frequency) + next.ruled_out.size
   if replaced is some(at) { next.remove(at) }
   next.insert(term, frequency)

@@ -104,7 +104,7 @@ test "a single-valued field keeps the values that its spans share" {
   best = catalog.interpret("chair office").readings[0]
   expect best.spans.map(span => span.values.join("|"))
     == ["Office Chair|Dining Chair", "Office Chair"]
-  expect best.spans.all(span => span.condition == best.filter[0])
+  expect best.spans.all(span => span.condition.value == best.filter[0])
   expect catalog.interpret("chair bed").readings.map(found => found.leftovers.size) == [1, 1]
 }
 

@@ -300,7 +300,7 @@ fn World.expect_sound(self, answer: Interpretation) {
           == needs.map(each => merged(each, needs))
     })
 
-    expect found.filter == Set.of(found.spans.map(span => span.condition)).keys()
+    expect found.filter == Set.of(found.spans.map(span => span.condition.value)).keys()
   }
 }
 

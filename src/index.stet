@@ -91,6 +91,21 @@ pub fn Index.holding_total(self, values: [ValueId]) -> Int {
   values.sum(value => @holding(value).size)
 }
 
+// Returns whether one of some records holds any of these values.
+pub fn Index.any_holds(self, records: [RecordId], values: [ValueId]) -> Bool {
+  proved require is_ascending(values), every record in records { record < @rows.size }
+  claim result == any record in records { holds_any(@rows[record], values) }
+
+  records.any(record => @rows[record].any(value => has_number(values, value)))
+}
+
+fn has_number(numbers: [Size], number: Size) -> Bool {
+  proved require is_ascending(numbers)
+  claim result == numbers.has(number)
+
+  numbers.get(skip_below(numbers, 0, number)) == number
+}
+
 // Returns the records that meet all of these terms, in ascending order.
 pub fn Index.matching(self, terms: [Term]) -> List<RecordId> {
   claim @lists_matches(result, terms)

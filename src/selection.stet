@@ -2,10 +2,14 @@
 
 import ./costs
 import ./index {
-  Index, RecordId, Term, union, holds_any, intersection, meets_all, meets_required, size_is_count,
+  Index, RecordId, Term, union, holds_any, intersection, is_ascending, meets_all, meets_required,
+  size_is_count,
 }
 import ./ranking { is_possible, rarity_of, with_term }
 import ./schema { Schema }
+
+// About what it takes to look for each of a record's values in a long list.
+const steps_per_row = 32
 
 pub data Selection {
   terms: List<Term>,        // These are sorted, so that each filter has one form.
@@ -72,6 +76,7 @@ pub fn narrowed(
     term.values = Frozen.of(values)
   }
 
+  if needs_matches and selection.plainly_fails(term, index, edit steps) { return none }
   var next = Selection { ..selection.value, ruled_out: [] }
   frequency = index.with_holders(term.values, holders => {
     among = if selection.candidates is some(records) {
@@ -95,6 +100,21 @@ pub fn narrowed(
   if replaced is some(at) { next.remove(at) }
   next.insert(term, frequency)
   if needs_matches and next.match_count(index) == 0 { none } else { Frozen.of(next) }
+}
+
+// A word may be part of thousands of titles, and then it's quicker to start from a few candidates.
+fn Selection.plainly_fails(self, term: Term, index: Index, edit steps: Int) -> Bool {
+  proved require @is_counted(index), is_ascending(term.values)
+  claim if result {
+    not term.is_excluded and every row in index.rows {
+      not (meets_required(row, @terms) and holds_any(row, term.values))
+    }
+  }
+
+  records = @candidates else return false
+  if term.is_excluded or records.size * steps_per_row > term.values.size { return false }
+  steps += records.size * steps_per_row
+  not index.any_holds(records, term.values)
 }
 
 fn Selection.remove(edit self, at: Size) {

@@ -225,3 +225,12 @@ test "a list of forty spans with two meanings each is read with little work" {
   answer = tasks.isolated(limits, f: () => catalog.interpret("{values.join(" ")} or x"))
   expect answer.readings[0].match_count == 80 and answer.readings[0].leftovers == []
 }
+
+test "a partial span with many values is kept just if one of them leaves matches" {
+  var catalog = Catalog.new([Field.single("name"), Field.single("city")])
+  for n in 0..100 { catalog.add([("name", "Smith {n}"), ("city", "City{n}")]) }
+  catalog.add([("name", "Jones"), ("city", "Boston")])
+  expect catalog.matching(catalog.interpret("city77 smith", 1).readings[0].filter) == [77]
+  expect catalog.interpret("boston smith", 1).readings[0].leftovers == [0]
+  expect catalog.interpret("boston not smith", 1).readings[0].leftovers == []
+}

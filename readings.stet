@@ -7,15 +7,17 @@ part proofs/readings
 import ./src/clauses { Clause, chart_of }
 import ./src/drafts { Draft }
 import ./src/index { Index, Term, ValueId, is_ascending, meets_all, size_is_count }
-import ./src/meanings { meanings_of }
+import ./src/meanings { Meaning, lists_meanings, meanings_of }
 import ./src/operators { find_not_words, find_or_words }
-import ./src/phrases { Phrases }
+import ./src/phrases { Mention, Phrases }
 import ./src/ranking {
-  are_in_order, cost_of, heeds_not_words, is_no_worse, is_possible, rarity_never_falls, terms_of,
+  are_in_order, cost_of, heeds_not_words, is_filter_of, is_no_worse, is_possible,
+  rarity_never_falls, terms_of,
 }
 import ./src/reading
 import ./src/schema { Schema, has_value, is_match }
 import ./src/search
+import ./src/spelling { is_not_word }
 import ./src/tokens { tokenize }
 import ./src/words { Word, words_at, words_of }
 
@@ -127,8 +129,9 @@ pub fn Catalog.interpret(
   // Each count is what a scan of the caller's records would give.
   claim every found in result.readings { found.match_count == @count_matches(found.filter) }
 
-  // Each cost is that of the reading's spans, leftovers and filter.
-  claim every found in result.readings { @is_priced(found, result.tokens.size) }
+  // Each reading is made of lone spans, lists and exclusions as the rules allow, and has the filter
+  // and the cost that those make.
+  claim every found in result.readings { @is_by_the_rules(found, words_of(query)) }
 
   // No reading without matches comes before one that has some.
   claim every later in 0..result.readings.size {
@@ -149,7 +152,7 @@ pub fn Catalog.interpret(
   // No better reading is left out, unless the answer says that the search was cut short.
   claim if result.is_exhaustive and rarity_never_falls(@schema, @index) {
     every rival: List<Frozen<Clause>> {
-      if @is_way_to_read(rival, words_of(query)) {
+      if not rival.is_empty() and @is_way_to_read(rival, words_of(query)) {
         @leaves_no_room(result.readings, max_readings, rival, result.tokens.size)
       }
     }
@@ -159,15 +162,37 @@ pub fn Catalog.interpret(
   words = words_at(query, typed)
   not_words = find_not_words(words)
   meanings = meanings_of(words, @phrases, @schema)
+  proof meanings_are_placed(self, words, meanings)
   chart = chart_of(meanings, find_or_words(words), not_words, @index, max_readings, effort)
+  prove every starting in chart.clauses {
+    every clause in starting { @is_clause(clause, words) }
+  }
+
+  proof clauses_are_placed(self, words, chart.clauses)
   outcome = search.best_drafts(@schema, @index, chart.clauses, not_words, max_readings, effort)
   is_exhaustive = chart.is_complete and outcome.is_exhaustive
-  readings = outcome.drafts.map(draft => @describe(draft, typed, words))
+  prove every draft in outcome.drafts {
+    every clause in draft.clauses { @is_clause(clause, words) }
+  }
+
+  var readings = List<Reading>()
+  for count, draft in outcome.drafts {
+    invariant readings.size == count
+      and every at, found in readings { @is_account_of(found, outcome.drafts[at], typed, words) }
+
+    readings.push(@describe(draft, typed, words))
+  }
+
   prove every rival: List<Frozen<Clause>> {
-    if is_exhaustive and rarity_never_falls(@schema, @index) and @is_way_to_read(rival, words) {
+    if is_exhaustive
+        and rarity_never_falls(@schema, @index)
+        and not rival.is_empty()
+        and @is_way_to_read(rival, words) {
       @leaves_no_room(readings, max_readings, rival, words.size)
     }
   } by {
+    prove every clause in rival { clause.is_from(meanings, find_or_words(words), not_words) }
+    prove search.is_rival(rival, chart.clauses, not_words, @schema)
     readings_leave_no_room(self, outcome.drafts, readings, max_readings, rival, words.size)
   }
 
@@ -206,16 +231,39 @@ pub fn Catalog.matching(self, filter: [Condition]) -> List<Size> fails Error {
 fn Catalog.describe(self, draft: Draft, typed: [Token], words: [Word]) -> Reading {
   proved require every clause in draft.clauses { @is_clause(clause, words) }
   proved require draft.is_sound(find_not_words(words), @schema, @index),
-    draft.position == typed.size
+    draft.position == typed.size,
+    words.size == typed.size
   proved require draft.cost == cost_of(draft.clauses, typed.size, @schema, @index)
-  claim result.cost == draft.cost and @is_priced(result, typed.size)
-  claim result.uses_each_token_once(typed.size) and result.filter_follows_spans()
-  claim @schema.allows(result.filter) and @has_values(result.filter)
-  claim result.match_count == draft.match_count == @count_matches(result.filter)
-  claim @schema.encodes_filter(draft.selection.terms, result.filter)
-  claim every span in result.spans { span.covers(typed) and spells_its_values(span, words) }
+  claim @is_account_of(result, draft, typed, words)
+
+  prove every clause in draft.clauses { clause.is_laid_out() } by {
+    clause_is_placed(self, clause, words)
+  }
 
   found = reading.describe(draft, typed, @schema)
+  proof schema.names_are_encoded(@schema, draft.selection.terms, found.filter)
+  proof reading.filter_is_allowed(found, draft.clauses, @schema)
+  proof reading.filter_follows(found, draft.clauses, @schema)
+  proof operators_differ(words)
+  proof reading.not_words_are_heeded(
+    found,
+    draft.clauses,
+    words,
+    find_or_words(words),
+    find_not_words(words),
+    @schema,
+  )
+  proof ranking.terms_are_its_filter(draft.clauses, @schema)
+  prove every clause in draft.clauses {
+    every meaning in clause.meanings {
+      every span in found.spans {
+        if reading.describes(span, meaning, @schema) { spells_its_values(span, words) }
+      }
+    }
+  } by {
+    span_is_spelled(self, span, meaning, words)
+  }
+
   proof rows_agree(self, draft.selection.terms, found.filter)
   proof values_are_held(self, draft.selection.terms, found.filter)
   found
@@ -250,19 +298,20 @@ spec fn spells_its_values(span: Span, words: [Word]) -> Bool {
     and (span.is_partial or span.values.size == 1)
 }
 
-spec fn Catalog.is_priced(self, found: Reading, token_count: Int) -> Bool {
+spec fn Catalog.is_by_the_rules(self, found: Reading, words: [Word]) -> Bool {
   opaque
 
   any division: List<Frozen<Clause>> {
-    reading.tells(found, division, @schema)
-      and found.cost == cost_of(division, token_count, @schema, @index)
+    @is_way_to_read(division, words)
+      and reading.tells(found, division, @schema)
+      and is_filter_of(terms_of(division, @schema), division, @schema)
+      and found.cost == cost_of(division, words.size, @schema, @index)
   }
 }
 
-// Whether a rival has some clauses, which share no word, fit the query and don't clash.
+// Whether a rival's clauses fit the query, share no word, heed its not words and don't clash.
 spec fn Catalog.is_way_to_read(self, rival: [Frozen<Clause>], words: [Word]) -> Bool {
-  not rival.is_empty()
-    and are_in_order(rival, words.size)
+  are_in_order(rival, words.size)
     and heeds_not_words(rival, find_not_words(words))
     and is_possible(terms_of(rival, @schema))
     and every clause in rival { @is_clause(clause, words) }

@@ -3,9 +3,129 @@
 
 part of readings
 
+// All that `interpret` claims of one reading, and how it follows its draft.
+spec fn Catalog.is_account_of(
+  self,
+  found: Reading,
+  draft: Draft,
+  typed: [Token],
+  words: [Word],
+) -> Bool {
+  found.cost == draft.cost
+    and found.match_count == draft.match_count == @count_matches(found.filter)
+    and @schema.encodes_filter(draft.selection.terms, found.filter)
+    and @is_by_the_rules(found, words)
+    and reading.heeds_not_words(found, words)
+    and found.uses_each_token_once(typed.size)
+    and found.filter_follows_spans()
+    and @schema.allows(found.filter)
+    and @has_values(found.filter)
+    and every span in found.spans { span.covers(typed) and spells_its_values(span, words) }
+}
+
 proof fn values_are_held(catalog: Catalog, terms: [Term], filter: [Condition]) {
-  require catalog.schema.encodes_filter(terms, filter)
+  require catalog.schema.are_known(terms), catalog.schema.names_filter(terms, filter)
   claim catalog.has_values(filter)
+
+  prove every term in terms {
+    every value in term.values { catalog.index.is_held(value) }
+  }
+
+  prove every condition in filter {
+    every text in condition.values {
+      every at, row in catalog.index.rows {
+        every value in row {
+          if catalog.schema.stands_for(value, condition.field, text) {
+            has_value(catalog.records[at], condition.field, text)
+          }
+        }
+      }
+    }
+  }
+}
+
+proof fn meanings_are_placed(catalog: Catalog, words: [Word], found: [List<Meaning>]) {
+  require found.size == words.size
+  require every first, starting in found {
+    lists_meanings(starting, first, words, catalog.phrases, catalog.schema)
+  }
+
+  claim clauses.are_placed(found)
+  claim every meaning: Meaning {
+    if meaning.is_meant(words, catalog.phrases, catalog.schema) {
+      meaning.first < meaning.end <= words.size and is_ascending(meaning.values)
+    }
+  } by {
+    meanings.is_placed(meaning, words, catalog.phrases, catalog.schema)
+  }
+}
+
+proof fn clause_is_placed(catalog: Catalog, clause: Clause, words: [Word]) {
+  require words.size <= Size.max_items(), catalog.is_clause(clause, words)
+  claim clause.is_laid_out() and clause.first < clause.end <= words.size
+  claim catalog.schema.is_known(clause.term)
+
+  prove every meaning in clause.meanings {
+    meaning.first < meaning.end <= words.size
+      and not meaning.values.is_empty()
+      and every value in meaning.values { catalog.schema.is_of(value, meaning.field) }
+  } by {
+    meanings.is_placed(meaning, words, catalog.phrases, catalog.schema)
+  }
+
+  clauses.is_laid_out(clause, find_or_words(words), find_not_words(words))
+  prove clause.term.values.has(clause.meanings[0].values[0])
+}
+
+proof fn clauses_are_placed(catalog: Catalog, words: [Word], found: [List<Frozen<Clause>>]) {
+  require found.size == words.size <= Size.max_items()
+  require every first, starting in found {
+    every clause in starting { clause.first == first and catalog.is_clause(clause, words) }
+  }
+
+  claim search.are_placed(found, catalog.schema, catalog.index)
+
+  prove every starting in found {
+    every clause in starting {
+      clause.first < clause.end <= words.size and catalog.schema.is_known(clause.term)
+    }
+  } by {
+    clause_is_placed(catalog, clause, words)
+  }
+}
+
+proof fn operators_differ(words: [Word]) {
+  claim every at, word in words { not (word.text == "or" and is_not_word(words, at)) }
+}
+
+proof fn span_is_spelled(catalog: Catalog, span: Span, meaning: Meaning, words: [Word]) {
+  require meaning.is_meant(words, catalog.phrases, catalog.schema)
+  require reading.describes(span, meaning, catalog.schema)
+  claim spells_its_values(span, words)
+
+  size = span.end_token - span.first_token
+  prove every mention: Mention {
+    if catalog.phrases.is_spelled(mention, words) and not mention.is_partial { mention.has_third }
+  } by {
+    phrases.whole_has_third(catalog.phrases, mention, words)
+  }
+
+  prove every at, value in meaning.values {
+    every mention: Mention {
+      if catalog.phrases.is_spelled(mention, words)
+          and meaning.fits_like(mention, catalog.schema)
+          and mention.value == value {
+        reading.is_spelled(span, words, words_of(span.values[at]), mention.has_third)
+          and mention.is_partial == (size < words_of(span.values[at]).size)
+      }
+    }
+  }
+
+  if span.is_partial {
+    prove any at, _ in meaning.values { size < words_of(span.values[at]).size }
+  } else {
+    prove span.values.size == 1 and size >= words_of(span.values[0]).size
+  }
 }
 
 // The rows that meet a filter's terms are those of the records that match it.

@@ -5,9 +5,11 @@
 // can be exponentially many, so a span is only joined to as many of those tails as its share of the
 // effort allows, and to enough different ones to fill the answer.
 
+part proofs/clauses
+
 import ./costs
 import ./effort { effort_for, steps_to_copy }
-import ./index { Index, Term, ValueId, is_ascending, union }
+import ./index { Index, Term, ValueId, is_ascending, same_members_ascending, union }
 import ./meanings { Meaning }
 import ./ranking { price_of }
 
@@ -36,33 +38,119 @@ pub fn chart_of(
   limit: Size,
   effort: Size,
 ) -> Chart {
-  lones = meanings.map(starting => starting.map(meaning => lone(meaning)))
-  var lists = List.filled(lones.size, List<Frozen<Clause>>()), is_complete = true
-  for first in reverse 0..lones.size {
-    var cheapest = Map<(Size, Term), Frozen<Clause>>()
-    for head in lones[first] {
-      var tails = tails_after(head, lones, lists, or_words)
-
-      // The search may try each list on one more draft than the limit, however little effort is
-      // left.
-      share = effort / lones.size / lones[first].size / (limit + 1)
-      if not keep_affordable(edit tails, head, index, limit, share) { is_complete = false }
-      for tail in tails { keep_cheaper(edit cheapest, joined(head, tail)) }
+  proved require are_placed(meanings)
+  proved require or_words.size == meanings.size and not_words.size == meanings.size
+  claim result.clauses.size == meanings.size
+  claim every first, starting in result.clauses {
+    every clause in starting {
+      clause.first == first and clause.is_from(meanings, or_words, not_words)
     }
-
-    lists[first] = cheapest.values()
   }
 
-  clauses = List.filled_by(lones.size, first => {
-    required = lones[first] + lists[first]
-    if not not_words[first] or first + 1 == lones.size { return required }
-    required + (lones[first + 1] + lists[first + 1]).map(clause => excluded(clause))
-  })
+  claim if result.is_complete {
+    every rival: Clause {
+      if rival.is_from(meanings, or_words, not_words) { has_as_cheap(result.clauses, rival) }
+    }
+  }
+
+  spec query = Query { meanings, or_words, not_words }
+  lones = meanings.map(starting => starting.map(meaning => lone(meaning)))
+  prove query.are_lones(lones)
+  var lists = List.filled(lones.size, List<Frozen<Clause>>()), is_complete = true
+  for first in reverse 0..lones.size {
+    invariant query.are_lists(lists)
+    invariant if is_complete { query.has_lists(lists, first) }
+
+    // The search may try each list on one more draft than the limit, however little effort is left.
+    share = effort / lones.size / (limit + 1)
+    found = lists_from(lones[first], lones, lists, or_words, index, limit, share, edit is_complete)
+    prove every list in found { query.is_required(list, first) and list.meanings.size > 1 } by {
+      is_a_list(query, lones, lists, first, list)
+    }
+
+    prove every run: List<Frozen<Meaning>> {
+      if is_complete and query.is_run(run) and run.size > 1 and run[0].first == first {
+        has_run(found, run)
+      }
+    } by {
+      run_is_joined(query, lones, lists, found, run)
+    }
+
+    lists[first] = found
+  }
+
+  var clauses = List<List<Frozen<Clause>>>()
+  for first in 0..lones.size {
+    invariant clauses.size == first
+    invariant every done, starting in clauses { query.are_charted(starting, done, lones, lists) }
+
+    var starting = lones[first] + lists[first]
+    if not_words[first] and first + 1 < lones.size {
+      starting += (lones[first + 1] + lists[first + 1]).map(clause => excluded(clause))
+    }
+
+    prove query.are_charted(starting, first, lones, lists)
+    clauses.push(starting)
+  }
+
+  prove every rival: Clause {
+    if is_complete and rival.is_from(meanings, or_words, not_words) { has_as_cheap(clauses, rival) }
+  } by {
+    rival_is_charted(query, lones, lists, clauses, rival)
+  }
 
   Chart { clauses, is_complete }
 }
 
+// Returns the lists that start with these spans, and clears `is_complete` if it drops any.
+fn lists_from(
+  heads: [Frozen<Clause>],
+  lones: [List<Frozen<Clause>>],
+  lists: [List<Frozen<Clause>>],
+  or_words: [Bool],
+  index: Index,
+  limit: Size,
+  effort: Size,
+  edit is_complete: Bool,
+) -> List<Frozen<Clause>> {
+  proved require lists.size == lones.size and or_words.size == lones.size
+  proved require every head in heads {
+    is_ascending(head.term.values) and every tail: Frozen<Clause> {
+      if can_follow(head, tail, lones, lists, or_words) { is_ascending(tail.term.values) }
+    }
+  }
+
+  claim every list in result { is_made_from(list, heads, lones, lists, or_words) }
+  claim if is_complete {
+    old is_complete and are_joined(result, heads, lones, lists, or_words)
+  }
+
+  var cheapest = Map<(Size, Term), Frozen<Clause>>()
+  for at, head in heads {
+    invariant are_keyed(cheapest)
+    invariant every _, list in cheapest { is_made_from(list, heads, lones, lists, or_words) }
+    invariant if is_complete {
+      old is_complete and every done in heads[..at] {
+        every tail: Frozen<Clause> {
+          if can_follow(done, tail, lones, lists, or_words) { keeps_join(cheapest, done, tail) }
+        }
+      }
+    }
+
+    var tails = tails_after(head, lones, lists, or_words)
+    if not keep_affordable(edit tails, head, index, limit, effort / heads.size) {
+      is_complete = false
+    }
+
+    join_each(edit cheapest, head, tails)
+  }
+
+  cheapest.values()
+}
+
 fn lone(meaning: Meaning) -> Frozen<Clause> {
+  claim is_lone(result, meaning)
+
   Frozen.of(Clause {
     first: meaning.first,
     end: meaning.end,
@@ -79,9 +167,17 @@ fn tails_after(
   lists: [List<Frozen<Clause>>],
   or_words: [Bool],
 ) -> List<Frozen<Clause>> {
-  if head.end + 1 >= lones.size { return [] }
+  proved require lists.size == lones.size and or_words.size == lones.size
+  claim every tail: Frozen<Clause> {
+    result.has(tail) == can_follow(head, tail, lones, lists, or_words)
+  }
+
+  if head.end >= lones.size { return [] }
   var tails = copy lists[head.end]
-  if or_words[head.end] { tails += lones[head.end + 1] + lists[head.end + 1] }
+  if or_words[head.end] and head.end + 1 < lones.size {
+    tails += lones[head.end + 1] + lists[head.end + 1]
+  }
+
   tails.retain(tail => tail.term.field == head.term.field)
   tails
 }
@@ -94,6 +190,11 @@ fn keep_affordable(
   limit: Size,
   effort: Size,
 ) -> Bool {
+  claim every tail in tails { (old tails).has(tail) }
+  claim if result {
+    every tail in old tails { tails.has(tail) }
+  }
+
   if tails.size <= limit + 1 { return true }
   tails.sort_by(tail => tail.price - costs.leftover_cost * tail.end)
   head_steps = head.steps_to_try(index)
@@ -117,6 +218,8 @@ fn Clause.steps_to_try(self, index: Index) -> Int {
 // Returns the shortest tail with each term, which leaves the most words for other clauses. It stops
 // once there are more than `limit`, since each alone is a reading with matches.
 fn shortest_of_each(tails: [Frozen<Clause>], limit: Size) -> List<Frozen<Clause>> {
+  claim every tail in result { tails.has(tail) }
+
   var terms = Set<Term>(), shortest = List<Frozen<Clause>>()
   for tail in tails.sorted_by(each => each.end) {
     if terms.size > limit { break }
@@ -126,24 +229,53 @@ fn shortest_of_each(tails: [Frozen<Clause>], limit: Size) -> List<Frozen<Clause>
   shortest
 }
 
+// Adds the list that a span makes with each tail, unless it has a cheaper twin.
+fn join_each(
+  edit cheapest: Map<(Size, Term), Frozen<Clause>>,
+  head: Clause,
+  tails: [Frozen<Clause>],
+) {
+  proved require is_ascending(head.term.values), are_keyed(cheapest)
+  proved require every tail in tails { is_ascending(tail.term.values) }
+  claim are_keyed(cheapest) and only_gets_cheaper(old cheapest, cheapest)
+  claim every key, list in cheapest {
+    (old cheapest).get(key) == list or any tail in tails { is_join(list, head, tail) }
+  }
+
+  claim every tail in tails { keeps_join(cheapest, head, tail) }
+
+  for at, tail in tails {
+    invariant are_keyed(cheapest) and only_gets_cheaper(old cheapest, cheapest)
+    invariant every key, list in cheapest {
+      (old cheapest).get(key) == list or any each in tails { is_join(list, head, each) }
+    }
+
+    invariant every done in tails[..at] { keeps_join(cheapest, head, done) }
+
+    list = joined(head, tail)
+    key = (list.end, list.term)
+    if cheapest.get(key) is some(twin) and twin.price <= list.price { continue }
+    cheapest[key] = list
+  }
+}
+
 fn joined(head: Clause, tail: Clause) -> Frozen<Clause> {
-  values = union(head.term.values, tail.term.values)
+  proved require is_ascending(head.term.values), is_ascending(tail.term.values)
+  claim is_join(result, head, tail)
+
   Frozen.of(Clause {
     first: head.first,
     end: tail.end,
-    term: Term { ..head.term, values: Frozen.of(values) },
+    term: Term { ..head.term, values: Frozen.of(union(head.term.values, tail.term.values)) },
     meanings: head.meanings + tail.meanings,
     price: head.price + costs.operator_cost * (tail.first - head.end) + tail.price,
   })
 }
 
-fn keep_cheaper(edit cheapest: Map<(Size, Term), Frozen<Clause>>, list: Frozen<Clause>) {
-  edit kept = cheapest.get_or_insert((list.end, list.term), list)
-  if list.price < kept.price { kept = list }
-}
-
 // Returns the clause that a not word makes of the one after it.
 fn excluded(clause: Clause) -> Frozen<Clause> {
+  claim is_exclusion(result, clause)
+
   Frozen.of(Clause {
     ..clause,
     first: clause.first - 1,
@@ -153,6 +285,39 @@ fn excluded(clause: Clause) -> Frozen<Clause> {
 }
 
 // The claims are written in these terms.
+
+// Whether each meaning is listed under its first token, and has its values in order.
+pub spec fn are_placed(meanings: [List<Meaning>]) -> Bool {
+  every first, starting in meanings {
+    every meaning in starting {
+      meaning.first == first
+        and first < meaning.end <= meanings.size
+        and is_ascending(meaning.values)
+    }
+  }
+}
+
+pub spec fn Clause.is_from(
+  self,
+  meanings: [List<Meaning>],
+  or_words: [Bool],
+  not_words: [Bool],
+) -> Bool {
+  @is_well_formed(or_words, not_words) and are_from(@meanings, meanings)
+}
+
+pub spec fn are_from(run: [Frozen<Meaning>], meanings: [List<Meaning>]) -> Bool {
+  every meaning in run {
+    meaning.first < meanings.size and meanings[meaning.first].has(meaning.value)
+  }
+}
+
+// Whether one of the clauses has a rival's tokens and term, and costs no more.
+pub spec fn has_as_cheap(clauses: [List<Frozen<Clause>>], rival: Clause) -> Bool {
+  rival.first < clauses.size and any each in clauses[rival.first] {
+    each.term == rival.term and each.end == rival.end and each.price <= rival.price
+  }
+}
 
 // Whether it's a lone span or a list, after a not word if it's excluded, with the term and the
 // price that those make.

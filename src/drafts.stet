@@ -88,6 +88,7 @@ pub fn Draft.extensions(
     selection =
       narrowed(@selection, clause.term, schema, index, needs_matches, edit steps) else continue
     steps += steps_to_copy(@clauses.size)
+    proof ranking.only_narrows(@selection.terms, clause.term, schema)
     extensions.push(@with_clause(clause, selection, index, least_costs))
   }
 

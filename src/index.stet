@@ -68,13 +68,30 @@ pub fn Index.holding_any(self, values: [ValueId]) -> List<RecordId> {
   claim @lists_holders(result, values)
 
   var records = List<RecordId>()
-  for value in values { records.extend(@holding(value)) }
+  for at, value in values {
+    invariant every record in records { record < @rows.size and holds_any(@rows[record], values) }
+    invariant every record, row in @rows {
+      if holds_any(row, values[..at]) { records.has(record) }
+    }
+
+    records.extend(@holding(value))
+  }
+
   if records.size * dense_share < @rows.size { return ascending(records) }
 
   var is_held = List.filled(@rows.size, false)
-  for record in records { is_held[record] = true }
+  for at, record in records {
+    invariant every each, is_marked in is_held { is_marked == records[..at].has(each) }
+
+    is_held[record] = true
+  }
+
+  prove every record, row in @rows { is_held[record] == holds_any(row, values) }
   records.clear()
   for record, is_marked in is_held {
+    invariant is_ascending(records) and every each in records { each < record and is_held[each] }
+    invariant every each in 0..record { not is_held[each] or records.has(each) }
+
     if is_marked { records.push(record) }
   }
 
@@ -173,7 +190,15 @@ pub fn union(left: [Size], right: [Size]) -> List<Size> {
 
   var both = List<Size>(), at: Size = 0
   both.reserve(left.size + right.size)
-  for number in left {
+  for done, number in left {
+    invariant at <= right.size and is_ascending(both)
+    invariant every each in both { done > 0 and each <= left[done - 1] }
+    invariant every each in both { at == right.size or each < right[at] }
+    invariant every skipped in 0..at { done > 0 and right[skipped] < left[done - 1] }
+    invariant every each in both { left.has(each) or right.has(each) }
+    invariant every each in right[..at] { both.has(each) }
+    invariant every each in left[..done] { both.has(each) or right.has(each) }
+
     end = skip_below(right, at, number)
     both.extend(right[at..end])
     at = end
@@ -314,4 +339,13 @@ proof fn count_listed_rows(
       count_listed_rows(rows[..last], records, is_wanted)
     }
   }
+}
+
+pub proof fn same_members_ascending(a: [Size], b: [Size]) {
+  require is_ascending(a), is_ascending(b)
+  require every each in a { b.has(each) }
+  require every each in b { a.has(each) }
+  claim a == b
+
+  same_members_sorted(a, b, (x, y) => x < y)
 }

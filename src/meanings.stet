@@ -1,7 +1,9 @@
 // Turns a query's mentions into what its spans may stand for.
 
-import ./index { FieldId, ValueId, ascending, is_ascending }
-import ./phrases { Mention, Phrases }
+part proofs/meanings
+
+import ./index { FieldId, ValueId, ascending, is_ascending, same_members_ascending }
+import ./phrases { Mention, Phrases, are_unbeaten, is_outdone }
 import ./schema { Schema }
 import ./words { Word }
 
@@ -22,30 +24,83 @@ data Fit { first: Size, end: Size, field: FieldId, edits: Size, loose_words: Siz
 
 // Returns, for each of a query's words, the meanings that start there.
 pub fn meanings_of(words: [Word], phrases: Phrases, schema: Schema) -> List<List<Meaning>> {
+  proved require phrases.values.size == schema.value_count()
   claim result.size == words.size
-  claim every first, starting in result {
-    every meaning: Meaning {
-      starting.has(meaning) == (meaning.first == first and meaning.is_meant(words, phrases, schema))
-    }
-  }
+  claim every first, starting in result { lists_meanings(starting, first, words, phrases, schema) }
 
   query = phrases.look_up(words)
-  List.filled_by(words.size, first => gather(phrases.mentions_at(query, first), schema))
+  var meanings = List<List<Meaning>>()
+  for first in 0..words.size {
+    invariant meanings.size == first and every done, starting in meanings {
+      lists_meanings(starting, done, words, phrases, schema)
+    }
+
+    mentions = phrases.mentions_at(query, first)
+    proof just_the_closest(mentions, first, words, phrases)
+    starting = gather(mentions, schema)
+    prove every meaning: Meaning {
+      starting.has(meaning) == (meaning.first == first and meaning.is_meant(words, phrases, schema))
+    } by {
+      gathers_what_is_meant(meaning, mentions, first, words, phrases, schema)
+    }
+
+    meanings.push(starting)
+  }
+
+  meanings
 }
 
-// Returns a meaning for each value that's mentioned whole, and one for each set of values that fit
-// alike, if one of them is mentioned in part.
 fn gather(mentions: [Mention], schema: Schema) -> List<Meaning> {
+  proved require every mention in mentions { mention.value < schema.value_count() }
+  claim every meaning: Meaning { result.has(meaning) == meaning.is_among(mentions, schema) }
+
+  wholes(mentions, schema) + partials(mentions, schema)
+}
+
+fn wholes(mentions: [Mention], schema: Schema) -> List<Meaning> {
+  claim every meaning: Meaning {
+    result.has(meaning) == (not meaning.is_partial and meaning.is_among(mentions, schema))
+  }
+
   var meanings = List<Meaning>()
-  for mention in mentions {
+  for at, mention in mentions {
+    invariant every meaning: Meaning {
+      meanings.has(meaning) == (not meaning.is_partial and meaning.is_among(mentions[..at], schema))
+    }
+
     if not mention.is_partial {
       meanings.push(fit_of(mention, schema).meaning([mention.value], is_partial: false))
     }
   }
 
-  for fit, alike in mentions.group_by(mention => fit_of(mention, schema)) {
+  meanings
+}
+
+// Returns a meaning for each set of values that fit alike, if one is mentioned in part and one has
+// a third of its letters covered.
+fn partials(mentions: [Mention], schema: Schema) -> List<Meaning> {
+  proved require every mention in mentions { mention.value < schema.value_count() }
+  claim every meaning: Meaning {
+    result.has(meaning) == (meaning.is_partial and meaning.is_among(mentions, schema))
+  }
+
+  var meanings = List<Meaning>()
+  groups = mentions.group_by(mention => fit_of(mention, schema))
+  for fit, alike in groups {
+    invariant every meaning: Meaning {
+      meanings.has(meaning)
+        == (meaning.is_partial
+          and meaning.is_among(mentions, schema)
+          and not _rest.has(meaning.fit()))
+    }
+
+    prove fit.has_just(alike, mentions, schema)
+
     if alike.any(mention => mention.is_partial) and alike.any(mention => mention.has_third) {
-      meanings.push(fit.meaning(ascending(alike.map(mention => mention.value)), is_partial: true))
+      added = fit.meaning(ascending(alike.map(mention => mention.value)), is_partial: true)
+      prove every mention in alike { added.values.has(mention.value) }
+      proof is_the_only_one(added, alike, mentions, schema)
+      meanings.push(added)
     }
   }
 
@@ -75,6 +130,18 @@ fn Fit.meaning(self, take values: List<ValueId>, is_partial: Bool) -> Meaning {
 }
 
 // The claims above are written in these terms.
+
+pub spec fn lists_meanings(
+  starting: [Meaning],
+  first: Int,
+  words: [Word],
+  phrases: Phrases,
+  schema: Schema,
+) -> Bool {
+  every meaning: Meaning {
+    starting.has(meaning) == (meaning.first == first and meaning.is_meant(words, phrases, schema))
+  }
+}
 
 // Whether it's a span that the typed words allow.
 pub spec fn Meaning.is_meant(self, words: [Word], phrases: Phrases, schema: Schema) -> Bool {

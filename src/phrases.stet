@@ -140,7 +140,20 @@ fn closest(take mentions: List<Mention>) -> List<Mention> {
 
   mentions.sort_by(each => (each.value, each.end, each.faults(), each.edits, not each.has_third))
   var kept = List<Mention>()
-  for mention in mentions {
+  prove every later, b in mentions {
+    every a in mentions[..later] { comes_before(a, b) }
+  }
+
+  for at, mention in mentions {
+    invariant every each in kept { mentions[..at].has(each) }
+    invariant every each in mentions[..at] { is_outdone(each, kept) }
+    invariant every later, b in kept {
+      every a in kept[..later] {
+        comes_before(a, b)
+          and (a.value != b.value or a.end != b.end or (b.has_third and not a.has_third))
+      }
+    }
+
     if kept.last() is some(last) and last.outdoes(mention) { continue }
     kept.push(mention)
   }
@@ -150,7 +163,9 @@ fn closest(take mentions: List<Mention>) -> List<Mention> {
 
 // Of two places in a value, the cheaper wins, or else the one with fewer edits. But one that covers
 // a third only loses to another that does, or the value might not be found at all.
-pub fn Mention.outdoes(self, other: Mention) -> Bool {
+fn Mention.outdoes(self, other: Mention) -> Bool {
+  claim result == is_as_close(self, other)
+
   @value == other.value
     and @end == other.end
     and (@faults(), @edits) <= (other.faults(), other.edits)
@@ -255,20 +270,29 @@ pub spec fn Phrases.is_spelled(self, mention: Mention, words: [Word]) -> Bool {
 // Whether they do, and no other place in that value fits them better.
 pub spec fn Phrases.is_closest(self, mention: Mention, words: [Word]) -> Bool {
   @is_spelled(mention, words) and every other: Mention {
-    if other.first == mention.first and @is_spelled(other, words) and other.outdoes(mention) {
-      mention.outdoes(other)
+    if other.first == mention.first and @is_spelled(other, words) and is_as_close(other, mention) {
+      is_as_close(mention, other)
     }
   }
 }
 
+// Whether two mentions of one value end together, and the second is no better in any way.
+pub spec fn is_as_close(a: Mention, b: Mention) -> Bool {
+  saved = (b.edits + b.loose_words) - (a.edits + a.loose_words)
+  a.value == b.value
+    and a.end == b.end
+    and (saved > 0 or (saved == 0 and a.edits <= b.edits))
+    and (a.has_third or not b.has_third)
+}
+
 pub spec fn is_outdone(mention: Mention, mentions: [Mention]) -> Bool {
-  any each in mentions { each.outdoes(mention) }
+  any each in mentions { is_as_close(each, mention) }
 }
 
 pub spec fn are_unbeaten(mentions: [Mention]) -> Bool {
   every a in mentions {
     every b in mentions {
-      if a.outdoes(b) { b.outdoes(a) }
+      if is_as_close(a, b) { is_as_close(b, a) }
     }
   }
 }

@@ -2,9 +2,11 @@
 // a list of clauses that share no token. These terms are only for claims. They test sizes because a
 // proof's lists can be longer than any that a program can hold.
 
+part proofs/ranking
+
 import ./clauses { Clause }
 import ./costs
-import ./index { Index, Term, holds_any, meets_required }
+import ./index { Index, Term, ValueId, holds_any, is_ascending, meets_all, meets_required }
 import ./meanings { Meaning }
 import ./schema { Schema }
 
@@ -88,21 +90,54 @@ pub spec fn is_blocked(division: [Frozen<Clause>], position: Int, not_words: [Bo
 
 // The filter that a division makes.
 pub spec fn terms_of(division: [Frozen<Clause>], schema: Schema) -> [Term] {
+  claim result.size <= division.size
+
   last = division.last() else return []
   with_term(terms_of(division[..division.size - 1], schema), last.term, schema)
 }
 
 // If the added term is part of an earlier one, that keeps just the values that they share.
 pub spec fn with_term(terms: [Term], added: Term, schema: Schema) -> [Term] {
+  opaque
+
+  claim result.size <= terms.size + 1
+
   at = terms.find_where(term => schema.is_part_of(added, term)) else return inserted(terms, added)
   values = terms[at].values.value.filter(value => added.values.has(value))
   if values.size >= terms[at].values.size { return terms }
   inserted(terms.without(at), Term { ..added, values: Frozen.of(values) })
 }
 
-spec fn inserted(terms: [Term], term: Term) -> [Term] {
+pub spec fn inserted(terms: [Term], term: Term) -> [Term] {
+  claim result.size == terms.size + 1
+  claim every each: Term { result.has(each) == (each == term or terms.has(each)) }
+
   at = terms.find_where(each => term < each) else terms.size
   terms[..at] + [term] + terms[at..]
+}
+
+// This says what that comes to. Each clause is part of just one term, which has just the values
+// that its clauses all share.
+pub spec fn is_filter_of(terms: [Term], division: [Frozen<Clause>], schema: Schema) -> Bool {
+  are_apart(terms, schema)
+    and (every clause in division {
+      any term in terms { schema.is_part_of(clause.term, term) }
+    })
+    and every term in terms { is_shared_by(term, division, schema) }
+}
+
+pub spec fn are_apart(terms: [Term], schema: Schema) -> Bool {
+  every later in 0..terms.size {
+    every earlier in 0..later { not schema.is_part_of(terms[earlier], terms[later]) }
+  }
+}
+
+pub spec fn is_shared_by(term: Term, division: [Frozen<Clause>], schema: Schema) -> Bool {
+  (any clause in division { schema.is_part_of(clause.term, term) }) and every value: ValueId {
+    term.values.has(value) == every clause in division {
+      not schema.is_part_of(clause.term, term) or clause.term.values.has(value)
+    }
+  }
 }
 
 // Whether each term has a value left.

@@ -1,10 +1,12 @@
 // What a caller is told about a query, in names and not numbers.
 
+part proofs/reading
+
 import ./clauses { Clause }
 import ./drafts { Draft }
 import ./index { Term }
 import ./meanings { Meaning }
-import ./ranking { are_in_order, terms_of }
+import ./ranking { are_in_order, is_filter_of, terms_of }
 import ./schema { Condition, Schema }
 import ./spelling { is_not_word, spells }
 import ./tokens { Token }
@@ -37,36 +39,122 @@ pub data Reading {
 }
 
 pub fn describe(draft: Draft, tokens: [Token], schema: Schema) -> Reading {
-  proved require are_in_order(draft.clauses, tokens.size)
-
-  claim result.uses_each_token_once(tokens.size)
-  claim result.filter_follows_spans()
-  claim schema.allows(result.filter)
-  claim result.match_count == draft.match_count
-  claim result.cost == draft.cost and tells(result, draft.clauses, schema)
-  claim every span in result.spans { span.covers(tokens) }
-  claim schema.encodes_filter(draft.selection.terms, result.filter)
+  proved require are_in_order(draft.clauses, tokens.size), schema.are_known(draft.selection.terms)
+  proved require draft.selection.terms == terms_of(draft.clauses, schema)
+  proved require every clause in draft.clauses { clause.is_laid_out() }
+  claim result.uses_each_token_once(tokens.size) and tells(result, draft.clauses, schema)
+  claim result.match_count == draft.match_count and result.cost == draft.cost
+  claim every span in result.spans {
+    span.covers(tokens) and result.filter.has(span.condition.value)
+  }
 
   terms = draft.selection.terms
   conditions = terms.map(term => Frozen.of(schema.condition(term)))
   var order = List<Size>(), spans = List<Span>()
   var operators = List<Size>(), leftovers = List<Size>(), done: Size = 0
-  for clause in draft.clauses {
+  for count, clause in draft.clauses {
+    invariant done == if count == 0 { 0 } else { draft.clauses[count - 1].end }
+    invariant every token: Int {
+      uses_of(token, leftovers) + uses_of(token, operators) + spans_at(token, spans)
+        == Int(0 <= token < done)
+    }
+
+    invariant every position in leftovers {
+      position < done and not is_inside(position, draft.clauses)
+    }
+
+    invariant every position in operators { position < done and is_inside(position, draft.clauses) }
+    invariant every at in order { at < terms.size }
+    invariant every span in spans {
+      span.covers(tokens) and any at in order { span.condition == conditions[at] }
+    }
+
+    invariant every span in spans { is_from(span, draft.clauses, terms, schema) }
+    invariant every told in draft.clauses[..count] { is_told(told, spans, terms, schema) }
+    invariant every told in draft.clauses[..count] {
+      any at in order { schema.is_part_of(told.term, terms[at]) }
+    }
+
     at = terms.find_where(term => schema.is_part_of(clause.term, term))
       else panic("every clause is part of a term")
     order.push_unique(at)
+    prove every position in done..clause.first { not is_inside(position, draft.clauses) }
     push_range(edit leftovers, done, clause.first)
-    done = clause.first
-    for meaning in clause.meanings {
-      push_range(edit operators, done, meaning.first)
-      spans.push(span_of(meaning, conditions[at], tokens, schema))
-      done = meaning.end
-    }
+    push_operators(edit operators, clause)
+    added = spans_of(clause, conditions[at], tokens, schema)
+    prove is_told(clause, added, terms, schema)
+    prove every span in added { is_from(span, draft.clauses, terms, schema) }
+    spans.append(added)
+    done = clause.end
   }
 
+  prove every position in done..tokens.size { not is_inside(position, draft.clauses) }
   push_range(edit leftovers, done, tokens.size)
   filter = order.map(at => copy conditions[at].value)
+  proof ranking.terms_are_its_filter(draft.clauses, schema)
+  prove every at in 0..terms.size { order.has(at) }
+  prove schema.names_filter(terms, filter)
   Reading { filter, match_count: draft.match_count, spans, operators, leftovers, cost: draft.cost }
+}
+
+// Adds the positions in a clause that are in none of its spans.
+fn push_operators(edit positions: List<Size>, clause: Clause) {
+  proved require clause.is_laid_out()
+  claim every position in positions {
+    clause.first <= position < clause.end or (old positions).has(position)
+  }
+
+  claim every token: Int {
+    uses_of(token, positions) + meanings_at(token, clause.meanings)
+      == uses_of(token, old positions) + Int(clause.first <= token < clause.end)
+  }
+
+  var done = clause.first
+  for at, meaning in clause.meanings {
+    invariant done == if at == 0 { clause.first } else { clause.meanings[at - 1].end }
+    invariant every token: Int {
+      uses_of(token, positions) + meanings_at(token, clause.meanings[..at])
+        == uses_of(token, old positions) + Int(clause.first <= token < done)
+    }
+
+    push_range(edit positions, done, meaning.first)
+    done = meaning.end
+  }
+}
+
+fn spans_of(
+  clause: Clause,
+  condition: Frozen<Condition>,
+  tokens: [Token],
+  schema: Schema,
+) -> List<Span> {
+  proved require clause.is_laid_out()
+  claim result.size == clause.meanings.size and every at, span in result {
+    describes(span, clause.meanings[at], schema)
+      and span.condition == condition
+      and span.covers(tokens)
+  }
+
+  claim every token: Int {
+    spans_at(token, result) == meanings_at(token, clause.meanings)
+  }
+
+  var spans = List<Span>()
+  for count, meaning in clause.meanings {
+    invariant spans.size == count and every at, span in spans {
+      describes(span, clause.meanings[at], schema)
+        and span.condition == condition
+        and span.covers(tokens)
+    }
+
+    invariant every token: Int {
+      spans_at(token, spans) == meanings_at(token, clause.meanings[..count])
+    }
+
+    spans.push(span_of(meaning, condition, tokens, schema))
+  }
+
+  spans
 }
 
 fn span_of(
@@ -89,7 +177,7 @@ fn span_of(
 }
 
 fn push_range(edit positions: List<Size>, start: Size, end: Size) {
-  claim every position in positions { position < end or (old positions).has(position) }
+  claim every position in positions { start <= position < end or (old positions).has(position) }
   claim every token: Int {
     positions.count(position => position == token)
       == (old positions).count(position => position == token) + Int(start <= token < end)
@@ -139,26 +227,44 @@ pub spec fn Span.covers(self, tokens: [Token]) -> Bool {
     and @end == tokens[@end_token - 1].end
 }
 
-// Whether a reading's spans are just those of a division's clauses.
+// Whether a reading's spans, operators, leftovers and filter are just those of a division.
 pub spec fn tells(found: Reading, division: [Frozen<Clause>], schema: Schema) -> Bool {
   terms = terms_of(division, schema)
-  (every span in found.spans {
-    any clause in division {
-      any meaning in clause.meanings { describes(span, meaning, clause.term, terms, schema) }
-    }
-  })
-    and every clause in division {
-      every meaning in clause.meanings {
-        any span in found.spans { describes(span, meaning, clause.term, terms, schema) }
-      }
-    }
+  schema.names_filter(terms, found.filter)
+    and (every span in found.spans { is_from(span, division, terms, schema) })
+    and (every clause in division { is_told(clause, found.spans, terms, schema) })
+    and (every position in found.operators { is_inside(position, division) })
+    and every position in found.leftovers { not is_inside(position, division) }
 }
 
-spec fn describes(span: Span, meaning: Meaning, part: Term, terms: [Term], schema: Schema) -> Bool {
+pub spec fn is_from(span: Span, division: [Frozen<Clause>], terms: [Term], schema: Schema) -> Bool {
+  any clause in division {
+    belongs(span, clause, terms, schema)
+      and any meaning in clause.meanings { describes(span, meaning, schema) }
+  }
+}
+
+spec fn is_told(clause: Clause, spans: [Span], terms: [Term], schema: Schema) -> Bool {
+  every meaning in clause.meanings {
+    any span in spans {
+      belongs(span, clause, terms, schema) and describes(span, meaning, schema)
+    }
+  }
+}
+
+// Whether a span's condition is the one that a clause is part of.
+spec fn belongs(span: Span, clause: Clause, terms: [Term], schema: Schema) -> Bool {
+  any term in terms {
+    schema.is_part_of(clause.term, term) and schema.is_named(term, span.condition)
+  }
+}
+
+spec fn is_inside(position: Int, division: [Frozen<Clause>]) -> Bool {
+  any clause in division { clause.first <= position < clause.end }
+}
+
+pub spec fn describes(span: Span, meaning: Meaning, schema: Schema) -> Bool {
   schema.are_named(meaning.values, span.values)
-    and (any term in terms {
-      schema.is_part_of(part, term) and schema.is_named(term, span.condition)
-    })
     and span.first_token == meaning.first
     and span.end_token == meaning.end
     and span.edits == meaning.edits

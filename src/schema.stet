@@ -150,8 +150,7 @@ pub fn Schema.texts_of(self, values: [ValueId]) -> List<Text> {
 }
 
 pub fn Schema.condition(self, term: Term) -> Condition {
-  proved require @is_known(term)
-  claim @is_named(term, result) and @encodes_condition(term, result)
+  claim @is_named(term, result)
 
   Condition {
     field: @fields[term.field].name,
@@ -163,6 +162,14 @@ pub fn Schema.condition(self, term: Term) -> Condition {
 // Returns whether a clause that's read as `part` belongs to this term of a filter. All that's
 // required of a single-valued field becomes one term, and any other is just listed once.
 pub fn Schema.is_part_of(self, part: Term, term: Term) -> Bool {
+  claim result
+    == (part.field == term.field
+      and part.is_excluded == term.is_excluded
+      and (part.values == term.values
+        or (not part.is_excluded
+          and @fields.get(part.field) is some(field)
+          and field.cardinality is :single)))
+
   part.field == term.field
     and part.is_excluded == term.is_excluded
     and (@merges(part) or part.values == term.values)
@@ -304,6 +311,16 @@ pub spec fn Schema.allows(self, filter: [Condition]) -> Bool {
   }
 }
 
+// Whether a filter is just these terms, in any order, spelled as in the first records to hold them.
+pub spec fn Schema.names_filter(self, terms: [Term], filter: [Condition]) -> Bool {
+  (every term in terms {
+    any condition in filter { @is_named(term, condition) }
+  })
+    and every condition in filter {
+      any term in terms { @is_named(term, condition) }
+    }
+}
+
 pub spec fn Schema.is_named(self, term: Term, condition: Condition) -> Bool {
   @fields.get(term.field) is some(field)
     and field.name == condition.field
@@ -314,6 +331,30 @@ pub spec fn Schema.is_named(self, term: Term, condition: Condition) -> Bool {
 pub spec fn Schema.are_named(self, values: [ValueId], texts: [Text]) -> Bool {
   values.size == texts.size
     and every at, id in values { id < @values.size and @values[id].text == texts[at] }
+}
+
+pub proof fn names_are_encoded(schema: Schema, terms: [Term], filter: [Condition]) {
+  require schema.are_known(terms), schema.names_filter(terms, filter)
+  claim schema.encodes_filter(terms, filter)
+
+  prove every term in terms {
+    every condition in filter {
+      if schema.is_named(term, condition) { schema.encodes_condition(term, condition) }
+    }
+  } by {
+    name_is_encoded(schema, term, condition)
+  }
+}
+
+proof fn name_is_encoded(schema: Schema, term: Term, condition: Condition) {
+  require schema.is_known(term), schema.is_named(term, condition)
+  claim schema.encodes_condition(term, condition)
+
+  prove every at, text in condition.values {
+    every id: ValueId {
+      schema.stands_for(id, condition.field, text) == (id == term.values[at])
+    }
+  }
 }
 
 // A row meets a filter's terms just when its record matches that filter.

@@ -169,3 +169,17 @@ proof fn letters_agree(words: [KnownWord], folded: [Word], known: [Text]) {
     letters_agree(words[..words.size - 1], folded[..words.size - 1], known)
   }
 }
+
+// The order in which `closest` sorts.
+spec fn comes_before(a: Mention, b: Mention) -> Bool {
+  if a.value != b.value { return a.value < b.value }
+  if a.end != b.end { return a.end < b.end }
+  saved = (b.edits + b.loose_words) - (a.edits + a.loose_words)
+  if saved != 0 { return saved > 0 }
+  if a.edits != b.edits { a.edits < b.edits } else { a.has_third or not b.has_third }
+}
+
+pub proof fn whole_has_third(phrases: Phrases, mention: Mention, words: [Word]) {
+  require phrases.is_spelled(mention, words), not mention.is_partial
+  claim mention.has_third
+}

@@ -207,6 +207,12 @@ proof fn shorter_is_better(task: Task, rival: [Frozen<Clause>], waiting: [Draft]
     if task.is_as_good(draft, shorter, last.first) { task.is_as_good(draft, rival, last.end) }
   }
 
+  earlier = terms_of(shorter, task.schema)
+  ranking.only_narrows(earlier, last.term, task.schema)
+  prove every clause in rival { task.schema.is_known(clause.term) }
+  ranking.terms_are_known(shorter, task.schema)
+  ranking.adds_rarity(earlier, last.term, task.schema, task.index)
+
   // The last clause costs at least what it takes off the estimate for the rest.
   prove task.least[last.first] <= last.price + task.least[last.end]
 }

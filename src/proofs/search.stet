@@ -37,4 +37,9 @@ proof fn never_improves(task: Task, draft: Draft, extended: Draft) {
   require draft.position < task.clauses.size,
     extended.follows(draft, task.clauses[draft.position], task.schema)
   claim draft.cost <= extended.cost
+
+  if extended.clauses != draft.clauses {
+    last = extended.clauses[extended.clauses.size - 1]
+    ranking.adds_rarity(draft.selection.terms, last.term, task.schema, task.index)
+  }
 }

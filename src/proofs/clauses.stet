@@ -1,0 +1,342 @@
+// Why a chart has only well-formed clauses, and has them all if it dropped none.
+//
+// A run is the spans of a lone span or a list. What follows a list's first span is a run too, and
+// starts later, so it has been found by the time that span is looked at.
+
+part of clauses
+
+spec data Query { meanings: List<List<Meaning>>, or_words: List<Bool>, not_words: List<Bool> }
+
+spec fn Query.is_sound(self) -> Bool {
+  are_placed(@meanings) and @or_words.size == @meanings.size and @not_words.size == @meanings.size
+}
+
+spec fn Query.is_run(self, run: [Frozen<Meaning>]) -> Bool {
+  are_listed(run, @or_words)
+    and are_from(run, @meanings)
+    and every meaning in run { meaning.field == run[0].field }
+}
+
+spec fn Query.is_required(self, clause: Clause, first: Int) -> Bool {
+  clause.first == first
+    and not clause.term.is_excluded
+    and clause.is_from(@meanings, @or_words, @not_words)
+}
+
+spec fn Query.are_lones(self, lones: [List<Frozen<Clause>>]) -> Bool {
+  lones.size == @meanings.size and every first, starting in lones {
+    (every clause in starting { @is_required(clause, first) and clause.meanings.size == 1 })
+      and every meaning in @meanings[first] {
+        any clause in starting { is_lone(clause, meaning) }
+      }
+  }
+}
+
+spec fn Query.are_lists(self, lists: [List<Frozen<Clause>>]) -> Bool {
+  lists.size == @meanings.size and every first, starting in lists {
+    every clause in starting { @is_required(clause, first) and clause.meanings.size > 1 }
+  }
+}
+
+// Whether no list is missing from this position on.
+spec fn Query.has_lists(self, lists: [List<Frozen<Clause>>], start: Int) -> Bool {
+  every run: List<Frozen<Meaning>> {
+    if @is_run(run) and run.size > 1 and start <= run[0].first < lists.size {
+      has_run(lists[run[0].first], run)
+    }
+  }
+}
+
+spec fn has_run(clauses: [Frozen<Clause>], run: [Frozen<Meaning>]) -> Bool {
+  any clause in clauses { stands_for(clause, run) }
+}
+
+spec fn stands_for(clause: Clause, run: [Frozen<Meaning>]) -> Bool {
+  not run.is_empty()
+    and clause.end == run[run.size - 1].end
+    and unites(clause.term, run)
+    and clause.price <= price_of_list(run)
+}
+
+spec fn Query.are_charted(
+  self,
+  starting: [Frozen<Clause>],
+  first: Int,
+  lones: [List<Frozen<Clause>>],
+  lists: [List<Frozen<Clause>>],
+) -> Bool {
+  0 <= first < lones.size
+    and lones.size == lists.size == @not_words.size
+    and (every clause in starting {
+      clause.first == first and clause.is_from(@meanings, @or_words, @not_words)
+    })
+    and (every clause in lones[first] + lists[first] { starting.has(clause) })
+    and (not @not_words[first]
+      or first + 1 == lones.size
+      or every clause in lones[first + 1] + lists[first + 1] {
+        any each in starting { is_exclusion(each, clause) }
+      })
+}
+
+spec fn is_lone(clause: Clause, meaning: Meaning) -> Bool {
+  clause.first == meaning.first
+    and clause.end == meaning.end
+    and clause.term == Term { values: meaning.values, is_excluded: false, field: meaning.field }
+    and clause.meanings.size == 1
+    and clause.meanings[0].value == meaning
+    and clause.price == price_of(meaning)
+}
+
+spec fn is_exclusion(exclusion: Clause, clause: Clause) -> Bool {
+  exclusion.first + 1 == clause.first
+    and exclusion.end == clause.end
+    and exclusion.term == Term { ..clause.term, is_excluded: true }
+    and exclusion.meanings == clause.meanings
+    and exclusion.price == clause.price + 100
+}
+
+spec fn can_follow(
+  head: Clause,
+  tail: Frozen<Clause>,
+  lones: [List<Frozen<Clause>>],
+  lists: [List<Frozen<Clause>>],
+  or_words: [Bool],
+) -> Bool {
+  next = head.end + 1
+  tail.term.field == head.term.field
+    and head.end < lones.size
+    and lones.size == lists.size == or_words.size
+    and (lists[head.end].has(tail)
+      or (or_words[head.end]
+        and next < lones.size
+        and (lones[next].has(tail) or lists[next].has(tail))))
+}
+
+spec fn is_join(list: Clause, head: Clause, tail: Clause) -> Bool {
+  covers_join(list, head, tail)
+    and list.first == head.first
+    and list.meanings == head.meanings + tail.meanings
+    and list.price == head.price + 100 * (tail.first - head.end) + tail.price
+}
+
+// Whether a list is as good as the one that a span makes with a tail.
+spec fn covers_join(list: Clause, head: Clause, tail: Clause) -> Bool {
+  list.end == tail.end
+    and is_union(list.term, head.term, tail.term)
+    and list.price <= head.price + 100 * (tail.first - head.end) + tail.price
+}
+
+spec fn is_union(both: Term, a: Term, b: Term) -> Bool {
+  opaque
+
+  both.field == a.field
+    and both.is_excluded == a.is_excluded
+    and is_ascending(both.values)
+    and every value: ValueId {
+      both.values.has(value) == (a.values.has(value) or b.values.has(value))
+    }
+}
+
+spec fn are_keyed(cheapest: Map<(Size, Term), Frozen<Clause>>) -> Bool {
+  every key, list in cheapest { key.0 == list.end and key.1 == list.term }
+}
+
+spec fn only_gets_cheaper(
+  before: Map<(Size, Term), Frozen<Clause>>,
+  after: Map<(Size, Term), Frozen<Clause>>,
+) -> Bool {
+  every key, list in before { after.get(key) is some(kept) and kept.price <= list.price }
+}
+
+spec fn keeps_join(
+  cheapest: Map<(Size, Term), Frozen<Clause>>,
+  head: Clause,
+  tail: Clause,
+) -> Bool {
+  any _, list in cheapest { covers_join(list, head, tail) }
+}
+
+spec fn is_made_from(
+  list: Clause,
+  heads: [Frozen<Clause>],
+  lones: [List<Frozen<Clause>>],
+  lists: [List<Frozen<Clause>>],
+  or_words: [Bool],
+) -> Bool {
+  any head in heads {
+    any tail: Frozen<Clause> {
+      can_follow(head, tail, lones, lists, or_words) and is_join(list, head, tail)
+    }
+  }
+}
+
+spec fn are_joined(
+  found: [Frozen<Clause>],
+  heads: [Frozen<Clause>],
+  lones: [List<Frozen<Clause>>],
+  lists: [List<Frozen<Clause>>],
+  or_words: [Bool],
+) -> Bool {
+  every head in heads {
+    every tail: Frozen<Clause> {
+      if can_follow(head, tail, lones, lists, or_words) {
+        any list in found { covers_join(list, head, tail) }
+      }
+    }
+  }
+}
+
+proof fn price_adds_up(run: [Frozen<Meaning>]) {
+  require run.size > 1
+  claim price_of_list(run)
+    == price_of(run[0]) + 100 * (run[1].first - run[0].end) + price_of_list(run[1..])
+
+  prove run == [run[0]] + run[1..]
+}
+
+proof fn values_add_up(both: Term, head: Term, tail: Term, run: [Frozen<Meaning>]) {
+  require run.size > 1, is_union(both, head, tail), head.field == tail.field
+  require unites(head, run[..1]), unites(tail, run[1..])
+  claim unites(both, run) and both.is_excluded == head.is_excluded
+}
+
+proof fn is_a_list(
+  query: Query,
+  lones: [List<Frozen<Clause>>],
+  lists: [List<Frozen<Clause>>],
+  first: Int,
+  list: Clause,
+) {
+  require query.are_lones(lones), query.are_lists(lists), 0 <= first < lones.size
+  require is_made_from(list, lones[first], lones, lists, query.or_words)
+  claim query.is_required(list, first) and list.meanings.size > 1
+
+  prove every head in lones[first] {
+    every tail: Frozen<Clause> {
+      if can_follow(head, tail, lones, lists, query.or_words) and is_join(list, head, tail) {
+        query.is_required(list, first) and list.meanings.size > 1
+      }
+    }
+  } by {
+    join_is_a_list(query, head, tail, list)
+  }
+}
+
+proof fn join_is_a_list(query: Query, head: Clause, tail: Clause, list: Clause) {
+  require query.is_required(head, head.first), query.is_required(tail, tail.first)
+  require head.meanings.size == 1, tail.term.field == head.term.field, is_join(list, head, tail)
+  require (tail.first == head.end and tail.meanings.size > 1)
+    or (tail.first == head.end + 1 and query.or_words.get(head.end) == true)
+  claim query.is_required(list, head.first) and list.meanings.size > 1
+
+  prove list.meanings[..1] == head.meanings and list.meanings[1..] == tail.meanings
+
+  price_adds_up(list.meanings)
+  values_add_up(list.term, head.term, tail.term, list.meanings)
+  prove are_listed(list.meanings, query.or_words)
+}
+
+proof fn run_is_found(
+  query: Query,
+  lones: [List<Frozen<Clause>>],
+  lists: [List<Frozen<Clause>>],
+  start: Int,
+  run: List<Frozen<Meaning>>,
+) {
+  require query.is_sound(), query.are_lones(lones), query.are_lists(lists)
+  require query.has_lists(lists, start), query.is_run(run), start <= run[0].first
+  require run.size <= Size.max_items()
+  claim run[0].first < lones.size
+  claim if run.size == 1 {
+    has_run(lones[run[0].first], run)
+  } else {
+    has_run(lists[run[0].first], run)
+  }
+}
+
+proof fn run_is_joined(
+  query: Query,
+  lones: [List<Frozen<Clause>>],
+  lists: [List<Frozen<Clause>>],
+  found: [Frozen<Clause>],
+  run: List<Frozen<Meaning>>,
+) {
+  require query.is_sound(), query.are_lones(lones), query.are_lists(lists)
+  require query.is_run(run),
+    1 < run.size <= Size.max_items(),
+    query.has_lists(lists, run[0].first + 1)
+  require are_joined(found, lones[run[0].first], lones, lists, query.or_words)
+  claim has_run(found, run)
+
+  rest = run[1..]
+  next = run[1].first
+  prove query.is_run(rest) and run[0].first < run[0].end <= next
+  run_is_found(query, lones, lists, run[0].first + 1, rest)
+  price_adds_up(run)
+  tails = if rest.size == 1 { lones[next] } else { lists[next] }
+  prove every head in lones[run[0].first] {
+    every tail in tails {
+      if is_lone(head, run[0]) and stands_for(tail, rest) { has_run(found, run) }
+    }
+  } by {
+    prove tail.first == next and can_follow(head, tail, lones, lists, query.or_words)
+    prove every list in found {
+      if covers_join(list, head, tail) { stands_for(list, run) }
+    } by {
+      values_add_up(list.term, head.term, tail.term, run)
+    }
+  }
+}
+
+proof fn rival_is_charted(
+  query: Query,
+  lones: [List<Frozen<Clause>>],
+  lists: [List<Frozen<Clause>>],
+  clauses: [List<Frozen<Clause>>],
+  rival: Clause,
+) {
+  require query.is_sound(),
+    query.are_lones(lones),
+    query.are_lists(lists),
+    query.has_lists(lists, 0)
+  require clauses.size == lones.size
+  require every first, starting in clauses { query.are_charted(starting, first, lones, lists) }
+  require rival.is_from(query.meanings, query.or_words, query.not_words)
+  claim has_as_cheap(clauses, rival)
+
+  run_is_found(query, lones, lists, 0, rival.meanings)
+  first = rival.meanings[0].first
+  prove every clause in lones[first] + lists[first] {
+    if stands_for(clause, rival.meanings) { has_as_cheap(clauses, rival) }
+  } by {
+    same_members_ascending(clause.term.values, rival.term.values)
+    prove clause.term == Term { ..rival.term, is_excluded: false }
+    prove query.are_charted(clauses[rival.first], rival.first, lones, lists)
+  }
+}
+
+// Whether a clause's spans are in order, from its start or just after, to its end.
+pub spec fn Clause.is_laid_out(self) -> Bool {
+  not @meanings.is_empty()
+    and @end == @meanings[@meanings.size - 1].end
+    and (every meaning in @meanings { @first <= meaning.first < meaning.end <= @end })
+    and every at in 1..@meanings.size { @meanings[at - 1].end <= @meanings[at].first }
+}
+
+pub proof fn is_laid_out(clause: Clause, or_words: [Bool], not_words: [Bool]) {
+  require clause.is_well_formed(or_words, not_words)
+  require every meaning in clause.meanings { meaning.first < meaning.end }
+  claim clause.is_laid_out() and clause.first < clause.end
+
+  stays_inside(clause.meanings)
+}
+
+proof fn stays_inside(run: [Frozen<Meaning>]) {
+  require every meaning in run { meaning.first < meaning.end }
+  require every at in 1..run.size { run[at - 1].end <= run[at].first }
+  claim every meaning in run {
+    run[0].first <= meaning.first and meaning.end <= run[run.size - 1].end
+  }
+
+  if run.size > 1 { stays_inside(run[..run.size - 1]) }
+}

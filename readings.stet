@@ -17,7 +17,6 @@ import ./src/ranking {
 import ./src/reading
 import ./src/schema { Schema, has_value, is_match }
 import ./src/search
-import ./src/spelling { is_not_word }
 import ./src/tokens { tokenize }
 import ./src/words { Word, words_at, words_of }
 
@@ -171,9 +170,6 @@ pub fn Catalog.interpret(
   proof clauses_are_placed(self, words, chart.clauses)
   outcome = search.best_drafts(@schema, @index, chart.clauses, not_words, max_readings, effort)
   is_exhaustive = chart.is_complete and outcome.is_exhaustive
-  prove every draft in outcome.drafts {
-    every clause in draft.clauses { @is_clause(clause, words) }
-  }
 
   var readings = List<Reading>()
   for count, draft in outcome.drafts {
@@ -244,7 +240,6 @@ fn Catalog.describe(self, draft: Draft, typed: [Token], words: [Word]) -> Readin
   proof schema.names_are_encoded(@schema, draft.selection.terms, found.filter)
   proof reading.filter_is_allowed(found, draft.clauses, @schema)
   proof reading.filter_follows(found, draft.clauses, @schema)
-  proof operators_differ(words)
   proof reading.not_words_are_heeded(
     found,
     draft.clauses,

@@ -55,8 +55,6 @@ proof fn meanings_are_placed(catalog: Catalog, words: [Word], found: [List<Meani
     if meaning.is_meant(words, catalog.phrases, catalog.schema) {
       meaning.first < meaning.end <= words.size and is_ascending(meaning.values)
     }
-  } by {
-    meanings.is_placed(meaning, words, catalog.phrases, catalog.schema)
   }
 }
 
@@ -94,10 +92,6 @@ proof fn clauses_are_placed(catalog: Catalog, words: [Word], found: [List<Frozen
   }
 }
 
-proof fn operators_differ(words: [Word]) {
-  claim every at, word in words { not (word.text == "or" and is_not_word(words, at)) }
-}
-
 proof fn span_is_spelled(catalog: Catalog, span: Span, meaning: Meaning, words: [Word]) {
   require meaning.is_meant(words, catalog.phrases, catalog.schema)
   require reading.describes(span, meaning, catalog.schema)
@@ -106,8 +100,6 @@ proof fn span_is_spelled(catalog: Catalog, span: Span, meaning: Meaning, words: 
   size = span.end_token - span.first_token
   prove every mention: Mention {
     if catalog.phrases.is_spelled(mention, words) and not mention.is_partial { mention.has_third }
-  } by {
-    phrases.whole_has_third(catalog.phrases, mention, words)
   }
 
   prove every at, value in meaning.values {
@@ -123,8 +115,6 @@ proof fn span_is_spelled(catalog: Catalog, span: Span, meaning: Meaning, words: 
 
   if span.is_partial {
     prove any at, _ in meaning.values { size < words_of(span.values[at]).size }
-  } else {
-    prove span.values.size == 1 and size >= words_of(span.values[0]).size
   }
 }
 

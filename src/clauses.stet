@@ -127,7 +127,6 @@ fn lists_from(
 
   var cheapest = Map<(Size, Term), Frozen<Clause>>()
   for at, head in heads {
-    invariant are_keyed(cheapest)
     invariant every _, list in cheapest { is_made_from(list, heads, lones, lists, or_words) }
     invariant if is_complete {
       old is_complete and every done in heads[..at] {
@@ -244,14 +243,7 @@ fn join_each(
 
   claim every tail in tails { keeps_join(cheapest, head, tail) }
 
-  for at, tail in tails {
-    invariant are_keyed(cheapest) and only_gets_cheaper(old cheapest, cheapest)
-    invariant every key, list in cheapest {
-      (old cheapest).get(key) == list or any each in tails { is_join(list, head, each) }
-    }
-
-    invariant every done in tails[..at] { keeps_join(cheapest, head, done) }
-
+  for tail in tails {
     list = joined(head, tail)
     key = (list.end, list.term)
     if cheapest.get(key) is some(twin) and twin.price <= list.price { continue }

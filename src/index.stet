@@ -86,7 +86,6 @@ pub fn Index.holding_any(self, values: [ValueId]) -> List<RecordId> {
     is_held[record] = true
   }
 
-  prove every record, row in @rows { is_held[record] == holds_any(row, values) }
   records.clear()
   for record, is_marked in is_held {
     invariant is_ascending(records) and every each in records { each < record and is_held[each] }
@@ -191,13 +190,8 @@ pub fn union(left: [Size], right: [Size]) -> List<Size> {
   var both = List<Size>(), at: Size = 0
   both.reserve(left.size + right.size)
   for done, number in left {
-    invariant at <= right.size and is_ascending(both)
     invariant every each in both { done > 0 and each <= left[done - 1] }
     invariant every each in both { at == right.size or each < right[at] }
-    invariant every skipped in 0..at { done > 0 and right[skipped] < left[done - 1] }
-    invariant every each in both { left.has(each) or right.has(each) }
-    invariant every each in right[..at] { both.has(each) }
-    invariant every each in left[..done] { both.has(each) or right.has(each) }
 
     end = skip_below(right, at, number)
     both.extend(right[at..end])
@@ -346,6 +340,4 @@ pub proof fn same_members_ascending(a: [Size], b: [Size]) {
   require every each in a { b.has(each) }
   require every each in b { a.has(each) }
   claim a == b
-
-  same_members_sorted(a, b, (x, y) => x < y)
 }

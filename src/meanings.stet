@@ -63,11 +63,7 @@ fn wholes(mentions: [Mention], schema: Schema) -> List<Meaning> {
   }
 
   var meanings = List<Meaning>()
-  for at, mention in mentions {
-    invariant every meaning: Meaning {
-      meanings.has(meaning) == (not meaning.is_partial and meaning.is_among(mentions[..at], schema))
-    }
-
+  for mention in mentions {
     if not mention.is_partial {
       meanings.push(fit_of(mention, schema).meaning([mention.value], is_partial: false))
     }

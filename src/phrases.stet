@@ -111,6 +111,7 @@ pub fn Phrases.mentions_at(self, query: [TypedWord], first: Size) -> List<Mentio
   var mentions = List<Mention>(), latest = List<Size>()
   words = query[first].spellings.keys()
   for at, word in words {
+    invariant every mention in mentions { mention.first == first and @offers(mention, query) }
     invariant every phrase in @phrases {
       every position, each in phrase.words {
         if words[..at].has(each.id) { phrase.is_listed(mentions, position, query, first) }
@@ -118,6 +119,9 @@ pub fn Phrases.mentions_at(self, query: [TypedWord], first: Size) -> List<Mentio
     }
 
     for occurrence in @occurrences[word] {
+      // The proof finds this by itself, but slowly.
+      invariant every mention in mentions { mention.first == first and @offers(mention, query) }
+
       @phrases[occurrence.phrase].push_mentions(
         edit mentions,
         edit latest,
@@ -146,7 +150,6 @@ fn closest(take mentions: List<Mention>) -> List<Mention> {
 
   for at, mention in mentions {
     invariant every each in kept { mentions[..at].has(each) }
-    invariant every each in mentions[..at] { is_outdone(each, kept) }
     invariant every later, b in kept {
       every a in kept[..later] {
         comes_before(a, b)

@@ -54,10 +54,6 @@ pub fn describe(draft: Draft, tokens: [Token], schema: Schema) -> Reading {
   var operators = List<Size>(), leftovers = List<Size>(), done: Size = 0
   for count, clause in draft.clauses {
     invariant done == if count == 0 { 0 } else { draft.clauses[count - 1].end }
-    invariant every token: Int {
-      uses_of(token, leftovers) + uses_of(token, operators) + spans_at(token, spans)
-        == Int(0 <= token < done)
-    }
 
     invariant every position in leftovers {
       position < done and not is_inside(position, draft.clauses)
@@ -69,7 +65,6 @@ pub fn describe(draft: Draft, tokens: [Token], schema: Schema) -> Reading {
       span.covers(tokens) and any at in order { span.condition == conditions[at] }
     }
 
-    invariant every span in spans { is_from(span, draft.clauses, terms, schema) }
     invariant every told in draft.clauses[..count] { is_told(told, spans, terms, schema) }
     invariant every told in draft.clauses[..count] {
       any at in order { schema.is_part_of(told.term, terms[at]) }
@@ -78,12 +73,9 @@ pub fn describe(draft: Draft, tokens: [Token], schema: Schema) -> Reading {
     at = terms.find_where(term => schema.is_part_of(clause.term, term))
       else panic("every clause is part of a term")
     order.push_unique(at)
-    prove every position in done..clause.first { not is_inside(position, draft.clauses) }
     push_range(edit leftovers, done, clause.first)
     push_operators(edit operators, clause)
     added = spans_of(clause, conditions[at], tokens, schema)
-    prove is_told(clause, added, terms, schema)
-    prove every span in added { is_from(span, draft.clauses, terms, schema) }
     spans.append(added)
     done = clause.end
   }
@@ -92,7 +84,6 @@ pub fn describe(draft: Draft, tokens: [Token], schema: Schema) -> Reading {
   push_range(edit leftovers, done, tokens.size)
   filter = order.map(at => copy conditions[at].value)
   proof ranking.terms_are_its_filter(draft.clauses, schema)
-  prove every at in 0..terms.size { order.has(at) }
   prove schema.names_filter(terms, filter)
   Reading { filter, match_count: draft.match_count, spans, operators, leftovers, cost: draft.cost }
 }
@@ -145,10 +136,6 @@ fn spans_of(
       describes(span, clause.meanings[at], schema)
         and span.condition == condition
         and span.covers(tokens)
-    }
-
-    invariant every token: Int {
-      spans_at(token, spans) == meanings_at(token, clause.meanings[..count])
     }
 
     spans.push(span_of(meaning, condition, tokens, schema))

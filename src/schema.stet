@@ -349,12 +349,6 @@ pub proof fn names_are_encoded(schema: Schema, terms: [Term], filter: [Condition
 proof fn name_is_encoded(schema: Schema, term: Term, condition: Condition) {
   require schema.is_known(term), schema.is_named(term, condition)
   claim schema.encodes_condition(term, condition)
-
-  prove every at, text in condition.values {
-    every id: ValueId {
-      schema.stands_for(id, condition.field, text) == (id == term.values[at])
-    }
-  }
 }
 
 // A row meets a filter's terms just when its record matches that filter.

@@ -38,7 +38,6 @@ pub fn Selection.match_count(self, index: Index) -> Size {
     @ruled_out,
     row => meets_required(row, @terms) and not meets_all(row, @terms),
   )
-  proof counts_add_up(index.rows, @terms)
   @candidate_count(index) - @ruled_out.size
 }
 

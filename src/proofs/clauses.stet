@@ -186,14 +186,6 @@ spec fn are_joined(
   }
 }
 
-proof fn price_adds_up(run: [Frozen<Meaning>]) {
-  require run.size > 1
-  claim price_of_list(run)
-    == price_of(run[0]) + 100 * (run[1].first - run[0].end) + price_of_list(run[1..])
-
-  prove run == [run[0]] + run[1..]
-}
-
 proof fn values_add_up(both: Term, head: Term, tail: Term, run: [Frozen<Meaning>]) {
   require run.size > 1, is_union(both, head, tail), head.field == tail.field
   require unites(head, run[..1]), unites(tail, run[1..])
@@ -229,11 +221,7 @@ proof fn join_is_a_list(query: Query, head: Clause, tail: Clause, list: Clause) 
     or (tail.first == head.end + 1 and query.or_words.get(head.end) == true)
   claim query.is_required(list, head.first) and list.meanings.size > 1
 
-  prove list.meanings[..1] == head.meanings and list.meanings[1..] == tail.meanings
-
-  price_adds_up(list.meanings)
   values_add_up(list.term, head.term, tail.term, list.meanings)
-  prove are_listed(list.meanings, query.or_words)
 }
 
 proof fn run_is_found(
@@ -270,9 +258,10 @@ proof fn run_is_joined(
 
   rest = run[1..]
   next = run[1].first
+
+  // The rest of a list is a run that starts later.
   prove query.is_run(rest) and run[0].first < run[0].end <= next
   run_is_found(query, lones, lists, run[0].first + 1, rest)
-  price_adds_up(run)
   tails = if rest.size == 1 { lones[next] } else { lists[next] }
   prove every head in lones[run[0].first] {
     every tail in tails {
@@ -310,8 +299,6 @@ proof fn rival_is_charted(
     if stands_for(clause, rival.meanings) { has_as_cheap(clauses, rival) }
   } by {
     same_members_ascending(clause.term.values, rival.term.values)
-    prove clause.term == Term { ..rival.term, is_excluded: false }
-    prove query.are_charted(clauses[rival.first], rival.first, lones, lists)
   }
 }
 

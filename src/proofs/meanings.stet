@@ -46,8 +46,6 @@ proof fn is_the_only_one(added: Meaning, alike: [Mention], mentions: [Mention], 
       other == added
     }
   } by {
-    prove every value in other.values { added.values.has(value) }
-    prove every value in added.values { other.values.has(value) }
     same_members_ascending(other.values, added.values)
   }
 }

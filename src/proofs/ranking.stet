@@ -67,7 +67,6 @@ pub proof fn terms_are_its_filter(division: [Frozen<Clause>], schema: Schema) {
     shorter = division[..division.size - 1]
     terms_are_its_filter(shorter, schema)
     stays_its_filter(terms_of(shorter, schema), shorter, last, schema)
-    prove division == shorter + [last]
   }
 }
 
@@ -88,20 +87,13 @@ proof fn stays_its_filter(
 
   if terms.find_where(term => schema.is_part_of(last.term, term)) is some(at) {
     others = terms.without(at)
-    prove are_apart(others, schema)
     prove every term in others { terms.has(term) and not schema.is_part_of(last.term, term) }
     prove every term in terms { term == terms[at] or others.has(term) }
-    if every value in terms[at].values { last.term.values.has(value) } {
-      prove is_shared_by(terms[at], longer, schema)
-    } else {
+    if every value in terms[at].values { last.term.values.has(value) } {} else {
       term = shared(terms[at], last.term)
       prove is_shared_by(term, longer, schema)
       stay_apart(others, term, schema)
     }
-  } else {
-    prove every clause in division { not schema.is_part_of(clause.term, last.term) }
-    prove is_shared_by(last.term, longer, schema)
-    stay_apart(terms, last.term, schema)
   }
 }
 

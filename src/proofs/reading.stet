@@ -19,10 +19,6 @@ pub proof fn filter_is_allowed(found: Reading, division: [Frozen<Clause>], schem
   claim schema.allows(found.filter)
 
   ranking.terms_are_its_filter(division, schema)
-  terms = terms_of(division, schema)
-  prove every a in terms {
-    every b in terms { a == b or not schema.is_part_of(a, b) }
-  }
 }
 
 pub proof fn filter_follows(found: Reading, division: [Frozen<Clause>], schema: Schema) {
@@ -36,9 +32,6 @@ pub proof fn filter_follows(found: Reading, division: [Frozen<Clause>], schema: 
 
   ranking.terms_are_its_filter(division, schema)
   terms = terms_of(division, schema)
-  prove every a in terms {
-    every b in terms { a == b or not schema.is_part_of(a, b) }
-  }
 
   prove every term in terms {
     every value in term.values {
@@ -54,7 +47,6 @@ pub proof fn filter_follows(found: Reading, division: [Frozen<Clause>], schema: 
         }
       }
     } by {
-      prove clause.term.values.has(value)
       prove any meaning in clause.meanings { meaning.values.has(value) }
     }
   }
@@ -103,7 +95,6 @@ pub proof fn not_words_are_heeded(
     if at > 0 {
       prove clause.meanings[at - 1].end == meaning.first
     } else {
-      prove place > 0 and division[place - 1].end == meaning.first
       earlier = division[place - 1].meanings
       prove earlier[earlier.size - 1].end == meaning.first
     }

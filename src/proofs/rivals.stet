@@ -116,17 +116,10 @@ proof fn enough_terms(
   claim has_terms(clauses, not_words, count)
 }
 
-proof fn count_shows_match(draft: Draft, index: Index) {
-  require draft.is_counted(index)
-  claim (draft.match_count > 0) == index.has_match(draft.selection.terms)
-}
-
 proof fn counts_show_matches(task: Task, drafts: [Draft]) {
   require task.are_valid(drafts)
   claim every draft in drafts {
     (draft.match_count > 0) == task.index.has_match(draft.selection.terms)
-  } by {
-    count_shows_match(draft, task.index)
   }
 }
 
@@ -140,8 +133,6 @@ proof fn first_is_cheapest(task: Task, closed: [Draft], draft: Draft) {
   claim if every each in closed { each.is_as_good(draft) } {
     reaches(closed, draft.position, draft.is_blocked, draft.selection.terms, draft.fit_cost)
   }
-
-  counts_show_matches(task, closed)
 }
 
 proof fn stay_extended(task: Task, closed: [Draft], draft: Draft, queued: [Draft], added: [Draft]) {
@@ -179,7 +170,6 @@ proof fn rival_is_matched(
     shorter = rival[..rival.size - 1]
     shorter_is_better(task, rival, waiting)
     rival_is_matched(task, queued, waiting, closed, shorter, last.first)
-    clause_is_queued(task, queued, closed, rival)
   } else if position > 0 {
     rival_is_matched(task, queued, waiting, closed, rival, position - 1)
   }
@@ -209,26 +199,10 @@ proof fn shorter_is_better(task: Task, rival: [Frozen<Clause>], waiting: [Draft]
 
   earlier = terms_of(shorter, task.schema)
   ranking.only_narrows(earlier, last.term, task.schema)
-  prove every clause in rival { task.schema.is_known(clause.term) }
   ranking.terms_are_known(shorter, task.schema)
-  ranking.adds_rarity(earlier, last.term, task.schema, task.index)
 
   // The last clause costs at least what it takes off the estimate for the rest.
   prove task.least[last.first] <= last.price + task.least[last.end]
-}
-
-proof fn clause_is_queued(task: Task, queued: [Draft], closed: [Draft], rival: [Frozen<Clause>]) {
-  require task.are_extended(closed, queued),
-    rival.size > 0,
-    is_rival(rival, task.clauses, task.not_words, task.schema)
-  require not task.needs_matches or task.index.has_match(terms_of(rival, task.schema))
-
-  spec shorter = rival[..rival.size - 1]
-  spec last = rival[rival.size - 1]
-
-  require task.is_reached(closed, shorter, last.first)
-
-  claim task.is_reached(queued, rival, last.end)
 }
 
 proof fn rival_is_no_better(

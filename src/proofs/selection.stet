@@ -2,14 +2,6 @@
 
 part of selection
 
-proof fn counts_add_up(rows: [List<ValueId>], terms: [Term]) {
-  claim rows.count(row => meets_required(row, terms))
-    == rows.count(row => meets_all(row, terms))
-      + rows.count(row => meets_required(row, terms) and not meets_all(row, terms))
-
-  if rows.size > 0 { counts_add_up(rows[..rows.size - 1], terms) }
-}
-
 proof fn intersection_is_shared(values: [ValueId], earlier: Term, added: Term) {
   require is_ascending(earlier.values), is_intersection(values, earlier.values, added.values)
   claim values == shared(earlier, added).values.value

@@ -234,3 +234,8 @@ test "a partial span with many values is kept just if one of them leaves matches
   expect catalog.interpret("boston smith", 1).readings[0].leftovers == [0]
   expect catalog.interpret("boston not smith", 1).readings[0].leftovers == []
 }
+
+test "a list of several partial spans isn't cut short" {
+  query = "not faux or leather or oak sofa, bed or chair or dining, red white or black"
+  expect furniture().interpret(query, each(1, 10)).is_exhaustive
+}

@@ -488,7 +488,7 @@ test "the readings of queries with operators are the model's" (seed: u64) {
 // Its queries are long lists of a few values that overlap, so a hurried search has to drop some.
 fn list_world(seed: u64) -> World {
   var rng = random.new(seed)
-  words: List<Text> = ["oak", "ash", "elm"]
+  words: List<Text> = ["oak", "ash", any_of(edit rng, ["elm", "no"])]
   fields = if rng.below(2) == 0 { [FieldName.color].list() } else { [FieldName.tags, :tags].list() }
   rows = List.filled_by(1 + rng.below(5), _ => fields.map(field => {
     ("{field}", List.filled_by(1 + rng.below(2), _ => any_of(edit rng, words)).join(" "))
@@ -544,4 +544,13 @@ test "a value that fits what was typed comes before a loose one, however rare it
   readings = catalog.interpret(typed, 100).readings
   are_loose = readings.map(found => is_loose(typed, found.filter[0].values[0]))
   expect are_loose.is_sorted() and not are_loose[0]
+
+  // The same goes for a value in a list or an exclusion. The last record gives them all a match.
+  for name in ["other", "spare"] { catalog.add([("name", name)]) }
+  for start in ["not", "other or", "not other or"] {
+    whole =
+      catalog.interpret("{start} {typed}", 100).readings.filter(found => found.leftovers == [])
+    values = whole.map(found => copy found.spans[found.spans.size - 1].values[0])
+    expect values.map(value => is_loose(typed, value)) == are_loose
+  }
 }

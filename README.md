@@ -38,14 +38,18 @@ To try your own words on a small shop, build the demo: `stet build demo/main.ste
 | `Catalog.new(fields)` | Starts a catalog. It fails if two fields have one name. |
 | `add(record)` | Learns a record's (field, value) pairs, and returns its number, from 0. It fails for an unknown field, or two values in a single-valued one. Records can't be changed or removed, so build a new catalog for that. |
 | `interpret(query, max_readings = 10, effort = 300_000)` | Returns the query's `tokens`, and its best `readings`. There's always at least one, and no two have the same filter. If no word is known, the only reading has an empty filter, which matches every record. |
-| `matching(filter)` | Returns the numbers of the records that meet all of a filter's conditions. It fails for an unknown field. |
+| `matching(filter)` | Returns the numbers of the records that meet all of a filter's conditions. It fails for an unknown field. No record holds an unknown value. |
 | `record_count()` | Returns how many records there are. |
 
-A reading has a `filter`, a `match_count`, a `cost`, its `spans`, and its `leftovers`, which are positions in `tokens`. A span has its `condition`, its tokens (`first_token..end_token`), its bytes in the query (`start..end`), its `edits`, its count of `loose_words` and `is_partial`.
+A filter is a list of conditions. A condition has a `field` and some `values`, and is required unless it `is_excluded`. A record meets a required one by holding any of its values, and an excluded one by holding none, even if it lacks the field. They print as `color=Red|Black` and `color!=Red|Black`. You can write your own, as in `Condition { field: "color", values: ["Red"], is_excluded: true }`.
+
+A reading has a `filter`, a `match_count`, a `cost`, its `spans`, its `operators` (the words that join or exclude) and its `leftovers`. The last two are positions in `tokens`. Its values are listed once each, in the order in which they were first added. A span has its own `values`, the `condition` that it's part of, its tokens (`first_token..end_token`), its bytes in the query (`start..end`), its `edits`, its count of `loose_words` and `is_partial`. Spans share their condition, so it's a `Frozen<Condition>`. Read its fields as usual, and write `span.condition.value` for the whole `Condition`.
 
 ## How a query is read
 
-Words are compared without case, accents or apostrophes. A span stands for a value if it has all of the value's words, or a run of them with at least a third of its letters, so "miller" can mean Herman Miller. A typed word of 4 to 7 letters may be one edit off, and a longer one two. An edit adds, drops or replaces a letter, or swaps two neighbors, and no letter is edited twice. Words with digits are never corrected.
+Words are compared without case, accents or apostrophes. A *whole* span has all of a value's words, and stands for that value. A *partial* span stands for every value of one field that its words spell, wholly or as a run of the value's words, with the same numbers of edits and loose words. At least one of them has to be spelled only in part, and at least one has to have a third of its letters covered. So "chair" can mean `kind=Office Chair|Dining Chair`, and "miller" Herman Miller.
+
+A typed word of 4 to 7 letters may be one edit off, and a longer one two. An edit adds, drops or replaces a letter, or swaps two neighbors, and no letter is edited twice. Words with digits are never corrected.
 
 A typed word in a span is *loose* if it has an accented letter or a sign that the value's word lacks, or if only the value's word has a minus. So "Rosé" is loose for Rose, "10%" for $10 and "BBB" for BBB-. Leaving out an accent or any other sign is free. A word's signs are these, in their plain or full-width forms, and they aren't part of its token or its span's bytes:
 - a currency sign that touches it, on either side
@@ -55,24 +59,39 @@ A typed word in a span is *loose* if it has an accented letter or a sign that th
 
 A sign can't always be told from punctuation. The closing quote in `"size 10"` is taken for an inch mark, and the dash in `chair- oak` for a minus, so 10 and chair can be loose there.
 
+Consecutive spans of one field can form a *list*, with "or" before the last, and "or" or no word between the others, as in "oak, steel or velvet". A list is one condition, with all of its spans' values. **"Or" never joins two fields,** so "red or oak" leaves it over, and may then require both.
+
+A *not word* excludes the span or the list right after it. The not words are not, non, without, except and no, but "no" isn't one if a digit starts the next word, as in No. 5. **A not word can't reach past another word,** so "not in red" excludes nothing, and is read as `color=Red` with two words left over.
+
+"Or" and the not words are never corrected, and their case, accents and signs don't matter. Each can also be in a span, since OR may be Oregon, or be left over. But no span may come right after a not word that's left over.
+
+All that a reading requires of a single-valued field becomes one condition, with just the values that its lists and lone spans all share. If they share none, there's no such reading. Exclusions never merge or clash, though they may leave no matches.
+
 Readings with matches come first, and then the lower cost wins:
 
 | For | Cost |
 |-|-|
 | Each span | 100 |
-| A span that's only part of its value | 500 more |
+| A partial span, however many values it has | 500 more |
 | Each edit | 1,000 |
 | Each loose word | 1,000 |
+| Each word that joins or excludes | 100 |
 | Each leftover word | 3,000 |
-| The filter's rarity | -1,000 ln(p) / ln(2 × records), which is at most 1,000 if it has a match |
+| The rarity of the required conditions | -1,000 ln(p) / ln(2 × records), which is at most 1,000 if a record meets them |
+| Each excluded condition | The rarity that it would have if it were required and alone |
 
-Here p is 0.9 times the share of records that hold all the values together, plus 0.1 times the product of each value's own share.
+Here p is 0.9 times the share of records that meet all the required conditions, plus 0.1 times the product of each one's own share.
 
-A long query, or a word that's part of very many values, can have too many readings to try. The search then keeps the most promising, as many as `effort` allows, and sets `is_exhaustive` to false. All that's proved below still holds, but the best reading may be missing, even if it's the obvious one. With 100,000 Smiths, of whom one is in Boston, "find me a smith in boston" leaves boston over. More words make that happen sooner, since they share the effort, so "smith boston" is still read right. More effort cures it, and the longer query is right at an effort of 1,000,000.
+A long query can have too many readings to try, and so can a long list whose spans each have several meanings. The search then keeps the most promising, as many as `effort` allows, and sets `is_exhaustive` to false. All that's proved below still holds, but the best reading may be missing, even if it's the obvious one. More words make that happen sooner, since they share the effort. A word that's part of very many values is still just one span. With 100,000 Smiths, of whom one is in Boston, "find me a smith in boston" gives all the Smiths and Boston, with one match.
 
-bench/main.stet learns a million products with different titles in about 3.5 s, and peaks at 870 MB. Three words then take 3 ms. A query of up to six words takes up to half a second if one of them is in tens of thousands of titles, and up to a third of those are cut short. So leave out titles and descriptions unless people should filter by them. 600 words take about a second.
+bench/main.stet learns a million products with different titles in about 4 s, and peaks at 1,060 MB. Three words then take 3 ms. A query of up to six words takes up to 0.15 s if one of them is in tens of thousands of titles, and its conditions can have that many values. So leave out titles and descriptions unless people should filter by them. 600 words take about 2 s.
 
-`effort` doesn't limit all of the work. So that the answer can be filled, the search always takes `max_readings` + 1 readings past each word, and tries every value that the word could mean on each of them. Its time and memory grow with the records that hold those values, and with the square of the query's length. With a million records that each have 20 yes-or-no fields, "yes yes no" takes 3 s and 900 MB at any effort up to the default. If a value and a query both repeat the same words hundreds of times, the time grows with the cube of their length, and 1,500 words take about 15 s. So a server should limit both a query's size and `max_readings`, and can call `interpret` inside `tasks.isolated` for a hard limit.
+`effort` doesn't limit all of the work. So that the answer can be filled, the search always takes `max_readings` + 1 readings past each word. On each of them it tries every span that starts there, and up to twice that many lists for each span. Its time and memory grow with those values and the records that hold them, and with the square of the query's length. These are some of the worst cases:
+- With a million records that each have 20 yes-or-no fields, "yes yes no" takes 3 s and 900 MB at any effort up to the default.
+- With a million records, a list of 300 makers takes 3 s. A list of 40 words that are each in 25,000 titles takes 20 s and 2 GB.
+- If a value and a query both repeat the same words hundreds of times, the time grows with the cube of their length, and 800 words take about a second.
+
+So a server should limit both a query's size and `max_readings`, and can call `interpret` inside `tasks.isolated` for a hard limit.
 
 ## What's proved
 
@@ -83,14 +102,16 @@ Of records:
 - `matching` lists just those of your records that meet every condition, once each and in order.
 
 Of the readings that `interpret` returns:
-- Every token is in exactly one span, or else is listed once as left over. The filter has just the conditions that the spans stand for.
-- No filter requires two values of a single-valued field, or a value that none of your records has.
+- Every token is in exactly one span, or else is listed once as an operator or as left over.
+- The spans and operators form lone spans, lists and exclusions by the rules above, and the filter has just the conditions that those make.
+- The word right after a not word is never in a span that requires anything, unless the not word is itself in a span.
+- No filter has two required conditions on a single-valued field, a condition with no values, or a value that none of your records has.
 - Each match count is the number of your records that meet the filter, which is as many as `matching` lists.
 - No reading without matches comes before one that has some.
-- A span's bytes are those of its tokens, and its words spell its value by the rules above, with the `edits`, `loose_words` and `is_partial` that it reports. Dividing text into those words, and finding their accents and signs, is only tested.
-- A reading's cost is the sum in the table above. The formula for rarity is only tested.
+- A span's bytes are those of its tokens, and its words spell each of its values by the rules above, with the `edits`, `loose_words` and `is_partial` that it reports. A partial span leaves out no value that it should have. Dividing text into those words, and finding their accents and signs, is only tested.
+- A reading's cost is the sum in the table above. The formula for rarity, and adding it up for the exclusions, is only tested.
 
-Two more are proved on one assumption, that adding a value to a filter never lowers its rarity cost. That cost is worked out with logarithms, so the assumption is only tested.
+Two more are proved on one assumption, that a filter's rarity never falls when a condition is added, or when a required one loses values. That cost is worked out with logarithms, so the assumption is only tested.
 - Among the readings with matches, and among those without, the lower cost comes first.
 - If `is_exhaustive` is true, no better reading is left out. Take any way to read the query that has a span. Either its filter is in the answer at no greater cost, or the answer has `max_readings` readings that are all at least as good.
 
@@ -102,6 +123,6 @@ Two more are proved on one assumption, that adding a value to a filter never low
 - That ordinary queries aren't cut short, and that `effort` limits a search's memory. Its time is mostly measured by hand.
 - That there's at least one reading and at most `max_readings`, that no two have the same filter, and that a filter is only empty if no word is known.
 - That a reading without matches is only returned if every filter with matches was too, even in a search that's cut short.
-- The order of readings that tie, and that a filter lists each condition once, in the query's order, spelled as in the first record to hold it.
+- The order of readings that tie, and that a filter lists each condition once, in the query's order, with its values in the order in which they were added, and spelled as in the first record to hold them.
 
-tests/model.tests compares whole answers with a model that tries every division of a query. Its catalogs have up to about 60 records, with values of several words, and its longer queries have eight words or more, some of them misspelled. Shorter ones have accents and signs. Indexes and arithmetic that the compiler can't prove safe are checked at run time.
+tests/model.tests compares whole answers with a model that tries every division of a query. Its catalogs have up to about 60 records, with values of several words, and its longer queries have eight words or more, some of them misspelled. Shorter ones have accents and signs, or are full of lists and not words. Indexes and arithmetic that the compiler can't prove safe are checked at run time.

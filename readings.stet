@@ -94,8 +94,9 @@ pub fn Catalog.add(edit self, record: [(Str, Str)]) -> ignorable Size fails Erro
 // over.
 //
 // `effort` is about how many unfinished readings the search may extend. One that has many ways to
-// go on, or many records to look at, counts as several. However small it is, each token lets one
-// more than `max_readings` pass, so that the answer can be filled.
+// go on, or many records to look at, counts as several. It limits how many lists are tried too.
+// However small it is, each token lets at least one more than `max_readings` pass, so that the
+// answer can be filled.
 pub fn Catalog.interpret(
   self,
   query: Str,

@@ -89,7 +89,7 @@ bench/main.stet learns a million products with different titles in about 4 s, an
 `effort` doesn't limit all of the work. So that the answer can be filled, the search always takes `max_readings` + 1 readings past each word. On each of them it tries every span that starts there, and up to twice that many lists for each span. Its time and memory grow with those values and the records that hold them, and with the square of the query's length. These are some of the worst cases:
 - With a million records that each have 20 yes-or-no fields, "yes yes no" takes 3 s and 900 MB at any effort up to the default.
 - With a million records, a list of 300 makers takes 3 s. A list of 40 words that are each in 25,000 titles takes 20 s and 2 GB.
-- If a value and a query both repeat the same words hundreds of times, the time grows with the cube of their length, and 800 words take about a second.
+- If a value and a query both repeat the same words hundreds of times, the time grows with the cube of their length, and 2,000 words take about 10 s.
 
 So a server should limit both a query's size and `max_readings`, and can call `interpret` inside `tasks.isolated` for a hard limit.
 

@@ -251,6 +251,9 @@ test "a query with too many readings to try is still answered, and says that it 
 }
 
 test "any value that has a word is found by typing it" (values: [Text]) {
+  // A generated value may repeat its words thousands of times, which takes cubic time.
+  set_time_limit(10m)
+
   var catalog = Catalog.new([Field.single("name")])
   for value in values { catalog.add([("name", value)]) }
   for record, value in values {

@@ -1,17 +1,14 @@
 # Notes
 
 ## Open questions
-- **If a partial span's words fit one value in two places, does the value go with both numbers of edits?** Here the cheaper place wins, as it does elsewhere. So "table" has one span for Cable Table, with no edits, and the span that corrects it to "cable" stands for Cable Box without Cable Table.
-- **Does "never corrected" hold inside a span?** Here it does, so "except" doesn't find Excerpt, and "withot" excludes nothing. But "withot arms" still finds the value Without Arms.
-- **Do the accents and signs of "or" or a not word matter inside a span?** Here they do, for rule 7. So "nó" excludes as "no" does, but it's loose for the value No.
-- **Does a digit start -5 or .5?** Here it doesn't, so "no -5" can exclude -5. It does start $5 and ½.
+- **May respacing join two numbers, or split one?** Words with digits can be respaced, but rule 8 outranks that, so here it may not. "1 2" doesn't find 12, "11/2" doesn't find 1 1/2, and "1 .5" doesn't find 1.5. The price is that "555 1234" doesn't find 5551234 either. A space between a letter and a digit may always come or go.
 
 ## Rules that must always hold
 1. Every word that I typed is used exactly once in a reading: it's in a span, or is listed as joining or excluding, or is listed as left over.
 2. No reading requires two conditions of a field that can only hold one value. Its one condition has just the values that the field's lists and lone spans all share, and there's at least one.
 3. A reading's count is exactly the number of my records that match its filter.
 4. Every reading that finds something comes before every reading that finds nothing, whichever words they use.
-5. A reading only requires or excludes values that are in my records, and that the words it points to really spell, give or take a small slip.
+5. A reading only requires or excludes values that are in my records, and that the words it points to really spell, give or take a small slip or where the spaces fall.
 6. No better reading is left out, unless I'm told that the search was cut short.
 7. Of two readings that have matches, and differ only in one value's accents or signs, the one with fewer loose words comes first.
 8. A number that I type is never read as a different number.
@@ -20,6 +17,10 @@
 ## Other rules that a user would notice
 - Two values are the same when they differ only in case, in spaces at their ends or in how an accent is encoded. So Rose and Rosé are two values. A caller who runs a filter in a store of their own has to compare that way to get the same count.
 - If some words fit one value in two places, the cheaper place wins, so "crème brûlée" is read in "Creme Brulee Crème Brûlées" with one edit, and not with two loose words. If they cost the same, the fewer edits win. A place that has a third of the value's letters only loses to another that has.
+- A value only joins the partial span of its cheaper place, unless a costlier one alone has a third of its letters. So "table" has one span for Cable Table, with no edits, and the span that corrects it to "cable" stands for Cable Box without Cable Table.
+- "Or" and the not words aren't corrected inside a span either, so "except" doesn't find Excerpt, and "withot" excludes nothing. But "withot arms" still finds the value Without Arms.
+- Their accents and signs do matter inside a span, for rule 7. So "nó" excludes as "no" does, but it's loose for the value No.
+- A digit doesn't start -5 or .5, so "no -5" can exclude -5. It does start $5 and ½.
 - An accent only has to be on the same letter somewhere in the value's word, so "résumé" isn't loose for Resumé.
 - Each word is a number of its own. So "1/2" or "½" can stand for part of the value 1 1/2, and the span then says `is_partial`.
 - A condition that I write with no values is met by no record if it's required, and by every record if it's excluded.
@@ -40,5 +41,6 @@
 - An apostrophe between a digit and an s that ends the word joins them, so "70's" finds 70s. Any other apostrophe after a digit divides words, so 6'2" is two.
 - A + or # that ends a word counts as a letter when it's corrected, so "A+++" may be corrected to A++ with one edit.
 - Each Chinese character is a word. Other scripts that have no spaces aren't divided.
-- A missing or an extra space isn't a misspelling, so "armchair" doesn't find Arm Chair.
+- A missing or an extra space isn't a misspelling. "armchair" finds Arm Chair as a respaced span, with no edits, and "armchiar" doesn't find it.
+- Words are divided differently if one starts at a letter where none of the others does. So a word with nothing left to compare, such as an Arabic tatweel that's typed alone, doesn't make a span respaced.
 - A value with no words, such as a blank, is stored like any other, but no query can name it.

@@ -3,6 +3,7 @@
 part proofs/phrases
 
 import ./index { ValueId }
+import ./respacing { JoinedValues, is_respacing, word_starts }
 import ./spelling { is_loose, letter_total, letters, loose_total, run_slips, spells, spells_from }
 import ./vocabulary { Edits, Vocabulary, WordId, lists_near }
 import ./words { Mark, Word }
@@ -17,6 +18,9 @@ pub data Mention {
   is_partial: Bool,
   has_third: Bool,  // Whether those tokens cover a third of the value's letters.
 }
+
+// Those tokens are all of this value's words, with the spaces in other places.
+pub data Respacing { first: Size, end: Size, value: ValueId, loose_words: Size }
 
 // Few words have marks, so they're boxed to keep a large catalog small.
 type KnownWord { id: WordId, letter_count: Size, boxed_marks: Box<List<Mark>>? }
@@ -33,6 +37,7 @@ pub type Phrases {
   vocabulary: Vocabulary = Vocabulary.new(),
   phrases: List<Phrase> = [],
   occurrences: List<List<Occurrence>> = [],  // These are listed by word.
+  joined: JoinedValues = JoinedValues.new(),
 
   // For proofs, each value's folded words.
   pub readonly values: ProofOnly<List<List<Word>>> = proof_only([]),
@@ -62,6 +67,7 @@ pub fn Phrases.learn(edit self, value: ValueId, folded: [Word]) {
     @occurrences[word.id].push(Occurrence { phrase: @phrases.size, position })
   }
 
+  @joined.learn(value, folded)
   @phrases.push(Phrase { value, letter_count: words.sum(word => word.letter_count), words })
   @values = proof_only(@values + [folded])
 }
@@ -241,6 +247,32 @@ fn Phrase.push_mentions(
     latest[done] = mentions.size
     mentions.push(found)
   }
+}
+
+// Returns the respacings that start at one of a query's words.
+pub fn Phrases.respacings_at(self, words: [Word], first: Size) -> List<Respacing> {
+  var respacings = List<Respacing>(), text = List<u8>()
+  for last in first..words.size {
+    text.extend(words[last].text)
+    if not @joined.may_start_with(text) { break }
+    for value in @joined.find(text) {
+      loose_words = @phrases[value].respaced_looseness(words[first..last + 1]) else continue
+      respacings.push(Respacing { first, end: last + 1, value, loose_words })
+    }
+  }
+
+  respacings
+}
+
+// Given words that have just this phrase's letters, returns none unless they respace it. For
+// accents and signs, they count as one word, and so do the phrase's.
+fn Phrase.respaced_looseness(self, typed: [Word]) -> Size? {
+  if not is_respacing(typed, @words.flat_map(word => word_starts(word.letter_count))) {
+    return none
+  }
+
+  typed_marks = typed.flat_map(word => copy word.marks)
+  if marks_fit(typed_marks, @words.flat_map(word => copy word.marks())) { 0 } else { 1 }
 }
 
 // Any accent or sign may be left out, except the minus that makes BBB- another rating than BBB.

@@ -1,0 +1,64 @@
+// Compares words with their spaces left out.
+
+import unicode
+
+import ./index { ValueId }
+import ./words { Word }
+
+// A text's stem is this many of its first bytes. Few values share so many by chance.
+const stem_size = 32
+
+// Finds values by their words, run together.
+pub type JoinedValues {
+  ids: Map<List<u8>, List<ValueId>> = Map(),
+
+  // The size of the longest text that has each stem. With this, one very long value doesn't make
+  // every word of a query look that far ahead.
+  longest: Map<List<u8>, Size> = Map(),
+}
+
+pub fn JoinedValues.new() -> JoinedValues { JoinedValues {} }
+
+pub fn JoinedValues.learn(edit self, value: ValueId, words: [Word]) {
+  var text = List<u8>()
+  for word in words { text.extend(word.text) }
+  @ids.get_or_insert(text, []).push(value)
+  if text.size > stem_size {
+    edit size = @longest.get_or_insert(text[..stem_size].list(), 0)
+    size = max(size, text.size)
+  }
+}
+
+pub fn JoinedValues.find(self, text: [u8]) -> [ValueId] {
+  if @ids.get(text) is some(values) { values } else { [] }
+}
+
+// Returns false only if no value's text starts with this one.
+pub fn JoinedValues.may_start_with(self, text: [u8]) -> Bool {
+  text.size <= stem_size or (@longest.get(text[..stem_size]) is some(size) and text.size <= size)
+}
+
+// Returns, for each letter of a word, whether it's the first. A run of these says where some words
+// are divided.
+pub fn word_starts(letter_count: Size) -> List<Bool> { List.filled_by(letter_count, at => at == 0) }
+
+// Returns whether some typed words are divided differently from a value that has the same letters.
+// No space may come or go between two digits, since "1 2" isn't 12, and 11/2 isn't "1 1/2".
+pub fn is_respacing(typed: [Word], meant_starts: [Bool]) -> Bool {
+  typed_starts = typed.flat_map(word => word_starts(word.text.char_count()))
+  if typed_starts == meant_starts { return false }
+  joined = typed.flat_map(word => word.text.char_list())
+  for at in 1..joined.size {
+    is_in_number = is_numeric(joined[at - 1]) and is_numeric(joined[at])
+    if is_in_number and typed_starts[at] != meant_starts[at] { return false }
+  }
+
+  true
+}
+
+// A folded word only has this punctuation as part of a number. An enclosing mark makes a digit into
+// a keycap.
+fn is_numeric(char: Char) -> Bool {
+  char is '.' | ',' | '/' | '-'
+    or unicode.category(char) is :decimal_number | :letter_number | :other_number | :enclosing_mark
+}

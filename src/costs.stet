@@ -12,6 +12,9 @@ const span_cost = 100
 // This is for a span that has only some of its value's words.
 const partial_cost = 500
 
+// This is for a span whose spaces aren't where its value's are, however many differ.
+const respaced_cost = 500
+
 // This is for a word that joins or excludes.
 pub const operator_cost = 100
 
@@ -35,6 +38,7 @@ pub fn meaning_cost(meaning: Meaning) -> Int {
     + edit_cost * meaning.edits
     + loose_cost * meaning.loose_words
     + partial_cost * Int(meaning.is_partial)
+    + respaced_cost * Int(meaning.is_respaced)
 }
 
 // Each frequency is the number of records that hold any of a term's values, and `required_count` is

@@ -3,7 +3,7 @@
 part proofs/meanings
 
 import ./index { FieldId, ValueId, ascending, is_ascending, same_members_ascending }
-import ./phrases { Mention, Phrases, are_unbeaten, is_outdone }
+import ./phrases { Mention, Phrases, Respacing, are_unbeaten, is_outdone }
 import ./schema { Schema }
 import ./words { Word }
 
@@ -17,6 +17,7 @@ pub data Meaning {
   edits: Size,
   loose_words: Size,
   is_partial: Bool,
+  is_respaced: Bool,
 }
 
 // What the mentions of one partial span have in common.
@@ -37,7 +38,8 @@ pub fn meanings_of(words: [Word], phrases: Phrases, schema: Schema) -> List<List
 
     mentions = phrases.mentions_at(query, first)
     proof just_the_closest(mentions, first, words, phrases)
-    starting = gather(mentions, schema)
+    respacings = phrases.respacings_at(words, first)
+    starting = gather(mentions, schema) + respacings.map(each => respaced(each, schema))
     prove every meaning: Meaning {
       starting.has(meaning) == (meaning.first == first and meaning.is_meant(words, phrases, schema))
     } by {
@@ -122,6 +124,20 @@ fn Fit.meaning(self, take values: List<ValueId>, is_partial: Bool) -> Meaning {
     edits: @edits,
     loose_words: @loose_words,
     is_partial,
+    is_respaced: false,
+  }
+}
+
+fn respaced(respacing: Respacing, schema: Schema) -> Meaning {
+  Meaning {
+    first: respacing.first,
+    end: respacing.end,
+    field: schema.field_of(respacing.value),
+    values: Frozen.of([respacing.value]),
+    edits: 0,
+    loose_words: respacing.loose_words,
+    is_partial: false,
+    is_respaced: true,
   }
 }
 

@@ -26,6 +26,7 @@ pub data Span {
   edits: Size,        // How many slips of spelling were corrected.
   loose_words: Size,  // How many of its words have accents or signs that don't fit its values'.
   is_partial: Bool,   // Whether it has only some of the words of one of its values.
+  is_respaced: Bool,  // Whether it's all of its value, with the spaces in other places.
 }
 
 // One way to understand a query.
@@ -160,6 +161,7 @@ fn span_of(
     edits: meaning.edits,
     loose_words: meaning.loose_words,
     is_partial: meaning.is_partial,
+    is_respaced: meaning.is_respaced,
   }
 }
 

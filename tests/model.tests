@@ -3,7 +3,7 @@
 import random
 import readings { Catalog, Condition, Field, Interpretation, Reading, Span }
 
-import ./plain_spelling { bare, is_loose, plain_edits, without_signs }
+import ./plain_spelling { bare, is_loose, numbers_in, plain_edits, without_signs }
 
 // There are few words, so that phrases overlap. Some are an edit apart, and one is too short to
 // stand for a longer value.
@@ -22,7 +22,7 @@ data Need { field: Text, values: List<Text>, is_excluded: Bool }
 Need is Ordered
 
 // What some words could be read as, in one span.
-data Sense { need: Need, edits: Int, loose_words: Int, is_partial: Bool }
+data Sense { need: Need, edits: Int, loose_words: Int, is_partial: Bool, is_respaced: Bool }
 
 // One place where some words fit a value.
 data Place { pair: Pair, edits: Int, loose_words: Int, is_partial: Bool, has_third: Bool }
@@ -130,6 +130,7 @@ fn World.find_senses(self, start: Size, end: Size) -> List<Sense> {
       edits: place.edits,
       loose_words: place.loose_words,
       is_partial: false,
+      is_respaced: false,
     }
 
     if not place.is_partial { senses.add(whole) }
@@ -139,11 +140,27 @@ fn World.find_senses(self, start: Size, end: Size) -> List<Sense> {
     }
   }
 
-  senses.keys()
+  senses.keys() + @known().filter_map(pair => respaced_sense(@words[start..end], pair))
+}
+
+fn respaced_sense(typed: [Text], pair: Pair) -> Sense? {
+  meant = pair.1.words().map(word => "{word}")
+  (ours, theirs) = (typed.map(word => bare(word)), meant.map(word => bare(word)))
+  if ours == theirs or ours.join("") != theirs.join("") { return none }
+
+  // A typed number is never read as another.
+  if numbers_in(ours.join(" ")) != numbers_in(theirs.join(" ")) { return none }
+  Sense {
+    need: Need.of(pair.0, [pair.1]),
+    edits: 0,
+    loose_words: Int(is_loose(typed.join(""), meant.join(""))),
+    is_partial: false,
+    is_respaced: true,
+  }
 }
 
 fn Sense.cost(self) -> Int {
-  100 + 1000 * (@edits + @loose_words) + 500 * Int(@is_partial)
+  100 + 1000 * (@edits + @loose_words) + 500 * Int(@is_partial) + 500 * Int(@is_respaced)
 }
 
 fn World.is_or(self, at: Int) -> Bool { @words.get(at) is some(word) and bare(word) == "or" }
@@ -279,6 +296,7 @@ fn World.expect_sound(self, answer: Interpretation) {
         edits: span.edits,
         loose_words: span.loose_words,
         is_partial: span.is_partial,
+        is_respaced: span.is_respaced,
       }
 
       expect @senses[(span.first_token, span.end_token)].has(sense)

@@ -14,7 +14,12 @@ pub fn bare(word: Str) -> Text {
 
 pub fn is_loose(typed: Str, meant: Str) -> Bool {
   (signs + accented).chars.any(char => has_char(typed, char) and not has_char(meant, char))
-    or (meant.ends_with("-") and not typed.ends_with("-"))
+    or (meant.contains("-") and not typed.contains("-"))
+}
+
+pub fn numbers_in(text: Str) -> List<Text> {
+  runs = text.bytes.split_where(byte => byte.is_letter() or byte == ' ')
+  runs.filter(run => not run.is_empty()).map(run => run.utf8_lossy())
 }
 
 fn has_char(text: Str, char: Char) -> Bool { text.char_list().has(char) }

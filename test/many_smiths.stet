@@ -24,4 +24,9 @@ fn main() {
 
   expect_the_one(catalog, "smith boston")
   expect_the_one(catalog, "find me a smith in boston")
+
+  found = catalog.interpret("smith777").readings
+    .map(each => { "{each.filter} {each.match_count} {each.cost}" })
+
+  if found != ["[name=Smith 777] 1 1543"] { panic("smith777 was read as {found}") }
 }

@@ -526,6 +526,46 @@ test "the readings of long lists are the model's" (seed: u64) {
   list_world(seed).expect_agreement()
 }
 
+// Its values and its queries are the same few runs of pieces, with spaces in different places. The
+// pieces include numbers and operators, and some have an accent.
+fn respaced_world(seed: u64) -> World {
+  var rng = random.new(seed)
+  pieces: List<Text> = "oak oak table cafe café a s 1 2 12 or no t".words().map(word => "{word}")
+  runs = List.filled_by(3, _ => List.filled_by(1 + rng.below(3), _ => any_of(edit rng, pieces)))
+  rows = List.filled_by(1 + rng.below(6), _ => {
+    FieldName.all.map(field => ("{field}", any_spacing(edit rng, runs)))
+  })
+
+  var query = List<Text>()
+  while query.size < 5 {
+    if rng.below(2) == 0 { query.push(any_of(edit rng, ["or", "or", "not"])) }
+    query += any_spacing(edit rng, runs).words().map(word => "{word}")
+  }
+
+  World.new(rows, query)
+}
+
+// Returns one of the runs, with or without a space between each two pieces. Some words have a sign.
+fn any_spacing(edit rng: random.Rng, runs: [List<Text>]) -> Text {
+  run = runs[rng.below(runs.size)]
+  var text = ""
+  for at, piece in run {
+    text.add(piece)
+    if at < run.size - 1 and rng.below(2) == 0 { continue }
+    if rng.below(8) == 0 {
+      text.add(if piece[0].is_digit() { "%" } else { "-" })
+    }
+
+    text.add(" ")
+  }
+
+  text.trim()
+}
+
+test "the readings of respaced words are the model's" (seed: u64) {
+  respaced_world(seed).expect_agreement()
+}
+
 // Returns one of a few words, often with an accent or a sign. Two of them are an edit apart.
 fn marked_word(edit rng: random.Rng) -> Text {
   word = any_of(edit rng, ["cafe", "cake", "creme", "10"])

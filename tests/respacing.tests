@@ -1,6 +1,9 @@
 // Queries whose spaces aren't where the catalog's are.
 
+import random
 import readings { Catalog, Field }
+
+import ./plain_spelling { numbers_in }
 
 fn shop() -> Catalog {
   var catalog = Catalog.new([Field.single("kind"), Field.single("maker")])
@@ -110,4 +113,31 @@ test "or and the not words can be in a respaced span" {
   expect summaries(catalog, "non stick pan")[0] == "[finish=Nonstick, kind=Pan] 1 1200"
   expect summaries(catalog, "pan not non-stick")[0] == "[kind=Pan, finish!=Nonstick] 1 1300"
   expect summaries(models(["Doormat"]), "do or mat") == ["[model=Doormat] 1 600"]
+}
+
+// Returns some pieces with or without a space after each.
+fn any_spacing(edit rng: random.Rng, pieces: [Str]) -> Text {
+  pieces.map(piece => piece + if rng.below(2) == 0 { " " } else { "" }).join("")
+}
+
+test "wherever the spaces fall, a span's numbers are its value's" (seed: u64) {
+  var rng = random.new(seed)
+  choices: List<Str> = ["1", "2", "10", "1/2", "2.5", ".5", "-2", "1,000", "x", "mm"]
+  pieces = List.filled_by(2 + rng.below(4), _ => choices[rng.below(choices.size)])
+  values = List.filled_by(8, _ => any_spacing(edit rng, pieces))
+  catalog = models(values.map(value => value[..]))
+  answer = catalog.interpret(any_spacing(edit rng, pieces), 100)
+  for span in answer.readings.flat_map(found => copy found.spans) {
+    if span.is_partial { continue }
+    typed = answer.tokens[span.first_token..span.end_token]
+    expect typed.flat_map(token => numbers_in(token.text))
+      == catalog.interpret(span.values[0]).tokens.flat_map(token => numbers_in(token.text))
+  }
+}
+
+test "a respaced value that fits what was typed comes before a loose one, however rare it is" {
+  var catalog = models(["Rosé Wine"])
+  for _ in 0..1000 { catalog.add([("model", "Rose Wine")]) }
+  expect catalog.interpret("roséwine").readings.map(found => "{found.filter}")
+    == ["[model=Rosé Wine]", "[model=Rose Wine]"]
 }

@@ -280,8 +280,16 @@ spec fn Catalog.has_values(self, filter: [Condition]) -> Bool {
 }
 
 // Whether a span's words spell each of its values, and cover a third of one of them. It has to be
-// partial just if one has more words, and otherwise has only one.
+// partial just if one has more words, and otherwise has only one. A respaced span has all of one
+// value's letters, with no edits.
 spec fn spells_its_values(span: Span, words: [Word]) -> Bool {
+  if span.is_respaced {
+    return span.values.size == 1
+      and reading.is_respaced(span, words, words_of(span.values[0]))
+      and span.edits == 0
+      and not span.is_partial
+  }
+
   size = span.end_token - span.first_token
   (every value in span.values {
     reading.is_spelled(span, words, words_of(value), has_third: true)

@@ -39,7 +39,7 @@ pub fn meanings_of(words: [Word], phrases: Phrases, schema: Schema) -> List<List
     mentions = phrases.mentions_at(query, first)
     proof just_the_closest(mentions, first, words, phrases)
     respacings = phrases.respacings_at(words, first)
-    starting = gather(mentions, schema) + respacings.map(each => respaced(each, schema))
+    starting = gather(mentions, schema) + respaced(respacings, schema)
     prove every meaning: Meaning {
       starting.has(meaning) == (meaning.first == first and meaning.is_meant(words, phrases, schema))
     } by {
@@ -128,8 +128,14 @@ fn Fit.meaning(self, take values: List<ValueId>, is_partial: Bool) -> Meaning {
   }
 }
 
-fn respaced(respacing: Respacing, schema: Schema) -> Meaning {
-  Meaning {
+fn respaced(respacings: [Respacing], schema: Schema) -> List<Meaning> {
+  proved require every respacing in respacings { respacing.value < schema.value_count() }
+  claim every meaning: Meaning {
+    result.has(meaning)
+      == (meaning.is_respaced and any each in respacings { meaning.stands_for(each, schema) })
+  }
+
+  respacings.map(respacing => Meaning {
     first: respacing.first,
     end: respacing.end,
     field: schema.field_of(respacing.value),
@@ -138,7 +144,7 @@ fn respaced(respacing: Respacing, schema: Schema) -> Meaning {
     loose_words: respacing.loose_words,
     is_partial: false,
     is_respaced: true,
-  }
+  })
 }
 
 // The claims above are written in these terms.
@@ -158,6 +164,12 @@ pub spec fn lists_meanings(
 // Whether it's a span that the typed words allow.
 pub spec fn Meaning.is_meant(self, words: [Word], phrases: Phrases, schema: Schema) -> Bool {
   opaque
+
+  if @is_respaced {
+    return any respacing: Respacing {
+      phrases.is_respaced(respacing, words) and @stands_for(respacing, schema)
+    }
+  }
 
   if not @is_partial {
     return any mention: Mention {
@@ -182,6 +194,16 @@ pub spec fn Meaning.is_meant(self, words: [Word], phrases: Phrases, schema: Sche
     and any mention: Mention {
       phrases.is_closest(mention, words) and @fits_like(mention, schema) and mention.has_third
     }
+}
+
+pub spec fn Meaning.stands_for(self, respacing: Respacing, schema: Schema) -> Bool {
+  respacing.first == @first
+    and respacing.end == @end
+    and @values.value == [respacing.value]
+    and schema.is_of(respacing.value, @field)
+    and @edits == 0
+    and respacing.loose_words == @loose_words
+    and not @is_partial
 }
 
 pub spec fn Meaning.fits_like(self, mention: Mention, schema: Schema) -> Bool {

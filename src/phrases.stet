@@ -4,7 +4,10 @@ part proofs/phrases
 
 import ./index { ValueId }
 import ./respacing { JoinedValues, is_respacing, word_starts }
-import ./spelling { is_loose, letter_total, letters, loose_total, run_slips, spells, spells_from }
+import ./spelling {
+  all_marks, divides_numbers_alike, division, respaces, run_together, is_loose, letter_total,
+  letters, loose_total, run_slips, spells, spells_from,
+}
 import ./vocabulary { Edits, Vocabulary, WordId, lists_near }
 import ./words { Mark, Word }
 
@@ -47,6 +50,8 @@ pub type Phrases {
     phrase.value == value and phrase.has_words(@values[value], @vocabulary.words)
   }
   claim every at, phrase in @phrases { lists_occurrences(@occurrences, at, phrase.words) }
+  claim @joined.texts.size == @values.size
+  claim every value, text in @joined.texts { text == run_together(@values[value]) }
 
 pub fn Phrases.new() -> Phrases {
   claim result.values.is_empty()
@@ -251,22 +256,70 @@ fn Phrase.push_mentions(
 
 // Returns the respacings that start at one of a query's words.
 pub fn Phrases.respacings_at(self, words: [Word], first: Size) -> List<Respacing> {
+  proved require first < words.size
+  claim every each: Respacing {
+    result.has(each) == (each.first == first and @is_respaced(each, words))
+  }
+
   var respacings = List<Respacing>(), text = List<u8>()
   for last in first..words.size {
-    text.extend(words[last].text)
-    if not @joined.may_start_with(text) { break }
-    for value in @joined.find(text) {
-      loose_words = @phrases[value].respaced_looseness(words[first..last + 1]) else continue
-      respacings.push(Respacing { first, end: last + 1, value, loose_words })
+    invariant text == run_together(words[first..last])
+    invariant every each: Respacing {
+      respacings.has(each)
+        == (each.first == first and each.end <= last and @is_respaced(each, words))
     }
+
+    text.extend(words[last].text)
+    prove text == run_together(words[first..last + 1])
+    if not @joined.may_start_with(text) {
+      prove every each: Respacing {
+        if each.first == first and each.end > last { not @is_respaced(each, words) }
+      } by {
+        starts_its_value(self, each, words, last + 1)
+      }
+
+      break
+    }
+
+    respacings.append(@respacings_of(words, first, last + 1, text))
   }
 
   respacings
 }
 
+// Returns the respacings of just the words from `first` up to `end`, which run together as `text`.
+fn Phrases.respacings_of(
+  self,
+  words: [Word],
+  first: Size,
+  end: Size,
+  text: [u8],
+) -> List<Respacing> {
+  proved require first < end <= words.size, text == run_together(words[first..end])
+  claim every each: Respacing {
+    result.has(each) == (each.first == first and each.end == end and @is_respaced(each, words))
+  }
+
+  typed = words[first..end]
+  prove every value, phrase in @phrases {
+    phrase.division() == division(@values[value])
+      and phrase.all_marks() == all_marks(@values[value])
+  } by {
+    divisions_agree(phrase, @values[value], @vocabulary.words)
+  }
+
+  @joined.find(text).filter_map(value => {
+    Respacing { first, end, value, loose_words: try @phrases[value].respaced_looseness(typed) }
+  })
+}
+
 // Given words that have just this phrase's letters, returns none unless they respace it. For
 // accents and signs, they count as one word, and so do the phrase's.
 fn Phrase.respaced_looseness(self, typed: [Word]) -> Size? {
+  claim (result is not none)
+    == (division(typed) != @division() and divides_numbers_alike(typed, @division()))
+  claim if result is some(count) { count == Int(is_loose(all_marks(typed), @all_marks())) }
+
   if not is_respacing(typed, @words.flat_map(word => word_starts(word.letter_count))) {
     return none
   }
@@ -302,7 +355,14 @@ pub spec fn Phrases.is_spelled(self, mention: Mention, words: [Word]) -> Bool {
     and mention.is_partial == (mention.end - mention.first < meant.size)
 }
 
-// Whether they do, and no other place in that value fits them better.
+// Whether a respacing's words are all of its value's words, divided differently.
+pub spec fn Phrases.is_respaced(self, respacing: Respacing, words: [Word]) -> Bool {
+  respacing.first < respacing.end <= words.size
+    and @values.get(respacing.value) is some(meant)
+    and respaces(words[respacing.first..respacing.end], meant, respacing.loose_words)
+}
+
+// Whether a mention's words spell its value, and no other place in that value fits them better.
 pub spec fn Phrases.is_closest(self, mention: Mention, words: [Word]) -> Bool {
   @is_spelled(mention, words) and every other: Mention {
     if other.first == mention.first and @is_spelled(other, words) and is_as_close(other, mention) {

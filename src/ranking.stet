@@ -26,7 +26,11 @@ pub spec fn fit_of(division: [Frozen<Clause>], token_count: Int) -> Int {
 }
 
 pub spec fn price_of(meaning: Meaning) -> Int {
-  100 + 1000 * meaning.edits + 1000 * meaning.loose_words + 500 * Int(meaning.is_partial)
+  100
+    + 1000 * meaning.edits
+    + 1000 * meaning.loose_words
+    + 500 * Int(meaning.is_partial)
+    + 500 * Int(meaning.is_respaced)
 }
 
 // The prover can't follow logarithms, so this is whatever the code works out for the true counts.

@@ -8,7 +8,7 @@ import ./index { Term }
 import ./meanings { Meaning }
 import ./ranking { are_in_order, is_filter_of, terms_of }
 import ./schema { Condition, Schema }
-import ./spelling { is_not_word, spells }
+import ./spelling { is_not_word, respaces, spells }
 import ./tokens { Token }
 import ./words { Word }
 
@@ -259,6 +259,7 @@ pub spec fn describes(span: Span, meaning: Meaning, schema: Schema) -> Bool {
     and span.edits == meaning.edits
     and span.loose_words == meaning.loose_words
     and span.is_partial == meaning.is_partial
+    and span.is_respaced == meaning.is_respaced
 }
 
 // Whether a span's part of the typed words spells the words of a value, as the span says it does.
@@ -271,4 +272,10 @@ pub spec fn is_spelled(span: Span, typed: [Word], meant: [Word], has_third: Bool
       span.loose_words,
       has_third,
     )
+}
+
+// Whether it's all of those words, divided differently, with the loose words that the span says.
+pub spec fn is_respaced(span: Span, typed: [Word], meant: [Word]) -> Bool {
+  span.first_token < span.end_token <= typed.size
+    and respaces(typed[span.first_token..span.end_token], meant, span.loose_words)
 }

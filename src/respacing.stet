@@ -3,6 +3,7 @@
 import unicode
 
 import ./index { ValueId }
+import ./spelling { all_letters, divides_numbers_alike, division, is_in_numbers, run_together }
 import ./words { Word }
 
 // A text's stem is this many of its first bytes. Few values share so many by chance.
@@ -15,36 +16,68 @@ pub type JoinedValues {
   // The size of the longest text that has each stem. With this, one very long value doesn't make
   // every word of a query look that far ahead.
   longest: Map<List<u8>, Size> = Map(),
+
+  // For proofs, each value's text.
+  pub readonly texts: ProofOnly<List<List<u8>>> = proof_only([]),
+}
+  claim every text, values in @ids {
+    every value in values { value < @texts.size and @texts[value] == text }
+  }
+  claim every value, text in @texts {
+    @ids.get(text) is some(values) and any each in values { each == value }
+  }
+  claim every text in @texts {
+    text.size <= stem_size or (@longest.get(text[..stem_size]) is some(size) and text.size <= size)
+  }
+
+pub fn JoinedValues.new() -> JoinedValues {
+  claim result.texts.is_empty()
+
+  JoinedValues {}
 }
 
-pub fn JoinedValues.new() -> JoinedValues { JoinedValues {} }
-
 pub fn JoinedValues.learn(edit self, value: ValueId, words: [Word]) {
-  var text = List<u8>()
-  for word in words { text.extend(word.text) }
+  proved require value == @texts.size
+  claim @texts == old @texts + [run_together(words)]
+
+  text = words.flat_map(word => copy word.text.bytes)
   @ids.get_or_insert(text, []).push(value)
   if text.size > stem_size {
     edit size = @longest.get_or_insert(text[..stem_size].list(), 0)
     size = max(size, text.size)
   }
+
+  @texts = proof_only(@texts + [text])
 }
 
 pub fn JoinedValues.find(self, text: [u8]) -> [ValueId] {
+  claim every value: ValueId {
+    result.has(value) == (value < @texts.size and @texts[value] == text)
+  }
+
   if @ids.get(text) is some(values) { values } else { [] }
 }
 
 // Returns false only if no value's text starts with this one.
 pub fn JoinedValues.may_start_with(self, text: [u8]) -> Bool {
+  claim result or every each in @texts { not text.is_prefix_of(each) }
+
   text.size <= stem_size or (@longest.get(text[..stem_size]) is some(size) and text.size <= size)
 }
 
 // Returns, for each letter of a word, whether it's the first. A run of these says where some words
 // are divided.
-pub fn word_starts(letter_count: Size) -> List<Bool> { List.filled_by(letter_count, at => at == 0) }
+pub fn word_starts(letter_count: Size) -> List<Bool> {
+  claim result == range_list(0, letter_count).map(at => at == 0)
+
+  List.filled_by(letter_count, at => at == 0)
+}
 
 // Returns whether some typed words are divided differently from a value that has the same letters.
 // No space may come or go between two digits, since "1 2" isn't 12, and 11/2 isn't "1 1/2".
 pub fn is_respacing(typed: [Word], meant_starts: [Bool]) -> Bool {
+  claim result == (division(typed) != meant_starts and divides_numbers_alike(typed, meant_starts))
+
   typed_starts = typed.flat_map(word => word_starts(word.text.char_count()))
   if typed_starts == meant_starts { return false }
   joined = typed.flat_map(word => word.text.char_list())
@@ -59,6 +92,8 @@ pub fn is_respacing(typed: [Word], meant_starts: [Bool]) -> Bool {
 // A folded word only has this punctuation as part of a number. An enclosing mark makes a digit into
 // a keycap.
 fn is_numeric(char: Char) -> Bool {
+  claim result == is_in_numbers(char)
+
   char is '.' | ',' | '/' | '-'
     or unicode.category(char) is :decimal_number | :letter_number | :other_number | :enclosing_mark
 }

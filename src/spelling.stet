@@ -55,6 +55,41 @@ pub spec fn is_loose(typed: [Mark], meant: [Mark]) -> Bool {
   (any mark in typed { not meant.has(mark) }) or (meant.has(:minus) and not typed.has(:minus))
 }
 
+// Whether some typed words are all of the words `meant`, divided differently, with this many loose
+// words. Wherever a number's characters are side by side, they have to be divided alike.
+pub spec fn respaces(typed: [Word], meant: [Word], loose_words: Int) -> Bool {
+  opaque
+
+  run_together(typed) == run_together(meant)
+    and division(typed) != division(meant)
+    and divides_numbers_alike(typed, division(meant))
+    and loose_words == Int(is_loose(all_marks(typed), all_marks(meant)))
+}
+
+pub spec fn run_together(words: [Word]) -> [u8] { words.flat_map(word => word.text.bytes) }
+
+pub spec fn all_letters(words: [Word]) -> [Char] { words.flat_map(word => letters(word.text)) }
+
+pub spec fn all_marks(words: [Word]) -> [Mark] { words.flat_map(word => word.marks) }
+
+// For each letter of some words, whether a word starts there.
+pub spec fn division(words: [Word]) -> [Bool] {
+  words.flat_map(word => range_list(0, letters(word.text).size).map(at => at == 0))
+}
+
+pub spec fn divides_numbers_alike(words: [Word], other: [Bool]) -> Bool {
+  every at in 1..all_letters(words).size {
+    if is_in_numbers(all_letters(words)[at - 1]) and is_in_numbers(all_letters(words)[at]) {
+      division(words).get(at) == other.get(at)
+    }
+  }
+}
+
+pub spec fn is_in_numbers(letter: Char) -> Bool {
+  unicode.category(letter) is :decimal_number | :letter_number | :other_number | :enclosing_mark
+    or letter is '-' | '.' | ',' | '/'
+}
+
 pub spec fn letter_total(words: [Word]) -> Int { words.sum(word => letters(word.text).size) }
 
 // Whether a typed word is the one that was meant, give or take a small slip.

@@ -2,8 +2,9 @@
 
 part of meanings
 
-// This is `is_meant`, given the closest mentions.
+// This is `is_meant` for a span that isn't respaced, given the closest mentions.
 spec fn Meaning.is_among(self, mentions: [Mention], schema: Schema) -> Bool {
+  if @is_respaced { return false }
   if not @is_partial {
     return any mention in mentions {
       @fits_like(mention, schema) and not mention.is_partial and @values.value == [mention.value]
@@ -36,6 +37,7 @@ spec fn Fit.has_just(self, alike: [Mention], mentions: [Mention], schema: Schema
 proof fn is_the_only_one(added: Meaning, alike: [Mention], mentions: [Mention], schema: Schema) {
   require added.fit().has_just(alike, mentions, schema),
     added.is_partial,
+    not added.is_respaced,
     is_ascending(added.values)
   require alike.any(mention => mention.is_partial), alike.any(mention => mention.has_third)
   require every mention in alike { added.values.has(mention.value) }
@@ -81,7 +83,9 @@ proof fn gathers_what_is_meant(
 ) {
   require lists_closest(mentions, first, words, phrases)
   claim meaning.is_among(mentions, schema)
-    == (meaning.first == first and meaning.is_meant(words, phrases, schema))
+    == (not meaning.is_respaced
+      and meaning.first == first
+      and meaning.is_meant(words, phrases, schema))
 }
 
 // What the rest of the search needs to know of a meaning.

@@ -183,3 +183,37 @@ pub proof fn whole_has_third(phrases: Phrases, mention: Mention, words: [Word]) 
   require phrases.is_spelled(mention, words), not mention.is_partial
   claim mention.has_third
 }
+
+// These two are `division` and `all_marks`, from what a phrase keeps of its words.
+
+spec fn Phrase.division(self) -> [Bool] {
+  @words.flat_map(word => range_list(0, word.letter_count).map(at => at == 0))
+}
+
+spec fn Phrase.all_marks(self) -> [Mark] { @words.flat_map(word => word.marks()) }
+
+proof fn divisions_agree(phrase: Phrase, folded: [Word], known: [Text]) {
+  require phrase.has_words(folded, known)
+  claim phrase.division() == division(folded) and phrase.all_marks() == all_marks(folded)
+
+  flat_map_same(
+    phrase.words,
+    word => range_list(0, word.letter_count).map(at => at == 0),
+    folded,
+    word => range_list(0, letters(word.text).size).map(at => at == 0),
+  )
+}
+
+// A respacing's first words, run together, are the start of its value's text.
+proof fn starts_its_value(phrases: Phrases, respacing: Respacing, words: [Word], end: Int) {
+  require respacing.first <= end <= respacing.end
+  claim if phrases.is_respaced(respacing, words) {
+    run_together(words[respacing.first..end]).is_prefix_of(phrases.joined.texts[respacing.value])
+  }
+
+  if respacing.end <= words.size {
+    (start, rest) = (words[respacing.first..end], words[end..respacing.end])
+    prove words[respacing.first..respacing.end] == start + rest
+    prove run_together(start + rest) == run_together(start) + run_together(rest)
+  }
+}

@@ -98,9 +98,6 @@ proof fn span_is_spelled(catalog: Catalog, span: Span, meaning: Meaning, words: 
   claim spells_its_values(span, words)
 
   size = span.end_token - span.first_token
-  prove every mention: Mention {
-    if catalog.phrases.is_spelled(mention, words) and not mention.is_partial { mention.has_third }
-  }
 
   prove every at, value in meaning.values {
     every mention: Mention {

@@ -191,7 +191,6 @@ pub fn union(left: [Size], right: [Size]) -> List<Size> {
   both.reserve(left.size + right.size)
   for done, number in left {
     invariant every each in both { done > 0 and each <= left[done - 1] }
-    invariant every each in both { at == right.size or each < right[at] }
 
     end = skip_below(right, at, number)
     both.extend(right[at..end])

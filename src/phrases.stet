@@ -122,7 +122,6 @@ pub fn Phrases.mentions_at(self, query: [TypedWord], first: Size) -> List<Mentio
   var mentions = List<Mention>(), latest = List<Size>()
   words = query[first].spellings.keys()
   for at, word in words {
-    invariant every mention in mentions { mention.first == first and @offers(mention, query) }
     invariant every phrase in @phrases {
       every position, each in phrase.words {
         if words[..at].has(each.id) { phrase.is_listed(mentions, position, query, first) }
@@ -263,7 +262,7 @@ pub fn Phrases.respacings_at(self, words: [Word], first: Size) -> List<Respacing
 
   var respacings = List<Respacing>(), text = List<u8>()
   for last in first..words.size {
-    invariant text == run_together(words[first..last])
+    // All that end before this word have been found.
     invariant every each: Respacing {
       respacings.has(each)
         == (each.first == first and each.end <= last and @is_respaced(each, words))
@@ -271,16 +270,7 @@ pub fn Phrases.respacings_at(self, words: [Word], first: Size) -> List<Respacing
 
     text.extend(words[last].text)
     prove text == run_together(words[first..last + 1])
-    if not @joined.may_start_with(text) {
-      prove every each: Respacing {
-        if each.first == first and each.end > last { not @is_respaced(each, words) }
-      } by {
-        starts_its_value(self, each, words, last + 1)
-      }
-
-      break
-    }
-
+    if not @joined.may_start_with(text) { break }
     respacings.append(@respacings_of(words, first, last + 1, text))
   }
 

@@ -60,7 +60,6 @@ pub fn describe(draft: Draft, tokens: [Token], schema: Schema) -> Reading {
       position < done and not is_inside(position, draft.clauses)
     }
 
-    invariant every position in operators { position < done and is_inside(position, draft.clauses) }
     invariant every at in order { at < terms.size }
     invariant every span in spans {
       span.covers(tokens) and any at in order { span.condition == conditions[at] }
@@ -81,7 +80,6 @@ pub fn describe(draft: Draft, tokens: [Token], schema: Schema) -> Reading {
     done = clause.end
   }
 
-  prove every position in done..tokens.size { not is_inside(position, draft.clauses) }
   push_range(edit leftovers, done, tokens.size)
   filter = order.map(at => copy conditions[at].value)
   proof ranking.terms_are_its_filter(draft.clauses, schema)

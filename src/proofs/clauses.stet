@@ -220,8 +220,6 @@ proof fn join_is_a_list(query: Query, head: Clause, tail: Clause, list: Clause) 
   require (tail.first == head.end and tail.meanings.size > 1)
     or (tail.first == head.end + 1 and query.or_words.get(head.end) == true)
   claim query.is_required(list, head.first) and list.meanings.size > 1
-
-  values_add_up(list.term, head.term, tail.term, list.meanings)
 }
 
 proof fn run_is_found(

@@ -94,4 +94,13 @@ pub proof fn is_placed(meaning: Meaning, words: [Word], phrases: Phrases, schema
   claim meaning.first < meaning.end <= words.size
   claim not meaning.values.is_empty() and is_ascending(meaning.values)
   claim every value in meaning.values { schema.is_of(value, meaning.field) }
+
+  // A partial span has the value of each mention that fits it, and there's at least one.
+  prove every mention: Mention {
+    if meaning.is_partial
+        and phrases.is_closest(mention, words)
+        and meaning.fits_like(mention, schema) {
+      meaning.values.has(mention.value)
+    }
+  }
 }

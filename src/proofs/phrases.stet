@@ -203,17 +203,3 @@ proof fn divisions_agree(phrase: Phrase, folded: [Word], known: [Text]) {
     word => range_list(0, letters(word.text).size).map(at => at == 0),
   )
 }
-
-// A respacing's first words, run together, are the start of its value's text.
-proof fn starts_its_value(phrases: Phrases, respacing: Respacing, words: [Word], end: Int) {
-  require respacing.first <= end <= respacing.end
-  claim if phrases.is_respaced(respacing, words) {
-    run_together(words[respacing.first..end]).is_prefix_of(phrases.joined.texts[respacing.value])
-  }
-
-  if respacing.end <= words.size {
-    (start, rest) = (words[respacing.first..end], words[end..respacing.end])
-    prove words[respacing.first..respacing.end] == start + rest
-    prove run_together(start + rest) == run_together(start) + run_together(rest)
-  }
-}

@@ -42,5 +42,5 @@
 - A + or # that ends a word counts as a letter when it's corrected, so "A+++" may be corrected to A++ with one edit.
 - Each Chinese character is a word. Other scripts that have no spaces aren't divided.
 - A missing or an extra space isn't a misspelling. "armchair" finds Arm Chair as a respaced span, with no edits, and "armchiar" doesn't find it.
-- Words are divided differently if one starts at a letter where none of the others does. So a word with nothing left to compare, such as an Arabic tatweel that's typed alone, doesn't make a span respaced.
+- A word with nothing left to compare, such as an Arabic tatweel that's typed alone, can't start or end a respaced span, and doesn't count when words' divisions are compared.
 - A value with no words, such as a blank, is stored like any other, but no query can name it.

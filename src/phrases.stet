@@ -260,6 +260,9 @@ pub fn Phrases.respacings_at(self, words: [Word], first: Size) -> List<Respacing
     result.has(each) == (each.first == first and @is_respaced(each, words))
   }
 
+  // Folding leaves nothing of a few words, such as a lone Arabic tatweel. They can't start or end a
+  // respacing, or each pair of them would make another.
+  if words[first].text.is_empty() { return [] }
   var respacings = List<Respacing>(), text = List<u8>()
   for last in first..words.size {
     // All that end before this word have been found.
@@ -268,6 +271,7 @@ pub fn Phrases.respacings_at(self, words: [Word], first: Size) -> List<Respacing
         == (each.first == first and each.end <= last and @is_respaced(each, words))
     }
 
+    if words[last].text.is_empty() { continue }
     text.extend(words[last].text)
     prove text == run_together(words[first..last + 1])
     if not @joined.may_start_with(text) { break }
@@ -286,6 +290,7 @@ fn Phrases.respacings_of(
   text: [u8],
 ) -> List<Respacing> {
   proved require first < end <= words.size, text == run_together(words[first..end])
+  proved require not words[first].text.is_empty(), not words[end - 1].text.is_empty()
   claim every each: Respacing {
     result.has(each) == (each.first == first and each.end == end and @is_respaced(each, words))
   }

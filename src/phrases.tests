@@ -81,7 +81,9 @@ test "a value of any length is respaced, beside longer and shorter ones that sta
     == ["{values[2]} a: {values[0]}", "{query}: {values[1]}"]
 }
 
-test "a word with nothing to compare doesn't divide others, or name a blank value" {
+test "a word with nothing to compare doesn't start or end a respacing, or name a blank value" {
+  // A tatweel counts as an accent, since folding takes it away.
+  expect respaced(["Sofa"], "\u{640} so \u{640} fa \u{640}") == ["so  fa: Sofa?"]
   expect respaced(["Sofa", ""], "\u{640} sofa \u{640}") == []
 }
 

@@ -60,7 +60,10 @@ pub spec fn is_loose(typed: [Mark], meant: [Mark]) -> Bool {
 pub spec fn respaces(typed: [Word], meant: [Word], loose_words: Int) -> Bool {
   opaque
 
-  run_together(typed) == run_together(meant)
+  not typed.is_empty()
+    and not typed[0].text.is_empty()
+    and not typed[typed.size - 1].text.is_empty()
+    and run_together(typed) == run_together(meant)
     and division(typed) != division(meant)
     and divides_numbers_alike(typed, division(meant))
     and loose_words == Int(is_loose(all_marks(typed), all_marks(meant)))

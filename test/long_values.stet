@@ -17,8 +17,13 @@ fn main() {
   others = best_of(catalog, List.filled_by(word_count, n => "x{n}").join(" "))
   if not others.spans.is_empty() { panic("an unknown word was read") }
 
+  // Nothing is left of a tatweel when it's compared, so any run of them has a blank's letters.
+  catalog.add([("text", "")])
+  blanks = best_of(catalog, "\u{640} ".repeat(word_count))
+  if not blanks.spans.is_empty() { panic("a blank value was named") }
+
   respaced = best_of(catalog, List.filled_by(word_count, n => "w {n}").join(" "))
-  if respaced.spans.map(span => span.is_respaced) != [true] or respaced.cost != 600 {
+  if respaced.spans.map(span => span.is_respaced) != [true] or respaced.cost != 1100 {
     panic("the value wasn't respaced")
   }
 }

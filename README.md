@@ -43,15 +43,19 @@ To try your own words on a small shop, build the demo: `stet build demo/main.ste
 
 A filter is a list of conditions. A condition has a `field` and some `values`, and is required unless it `is_excluded`. A record meets a required one by holding any of its values, and an excluded one by holding none, even if it lacks the field. They print as `color=Red|Black` and `color!=Red|Black`. You can write your own, as in `Condition { field: "color", values: ["Red"], is_excluded: true }`.
 
-A reading has a `filter`, a `match_count`, a `cost`, its `spans`, its `operators` (the words that join or exclude) and its `leftovers`. The last two are positions in `tokens`. Its values are listed once each, in the order in which they were first added. A span has its own `values`, the `condition` that it's part of, its tokens (`first_token..end_token`), its bytes in the query (`start..end`), its `edits`, its count of `loose_words` and `is_partial`. Spans share their condition, so it's a `Frozen<Condition>`. Read its fields as usual, and write `span.condition.value` for the whole `Condition`.
+A reading has a `filter`, a `match_count`, a `cost`, its `spans`, its `operators` (the words that join or exclude) and its `leftovers`. The last two are positions in `tokens`. Its values are listed once each, in the order in which they were first added. A span has its own `values`, the `condition` that it's part of, its tokens (`first_token..end_token`), its bytes in the query (`start..end`), its `edits`, its count of `loose_words`, `is_partial` and `is_respaced`. Spans share their condition, so it's a `Frozen<Condition>`. Read its fields as usual, and write `span.condition.value` for the whole `Condition`.
 
 ## How a query is read
 
 Words are compared without case, accents or apostrophes. A *whole* span has all of a value's words, and stands for that value. A *partial* span stands for every value of one field that its words spell, wholly or as a run of the value's words, with the same numbers of edits and loose words. At least one of them has to be spelled only in part, and at least one has to have a third of its letters covered. So "chair" can mean `kind=Office Chair|Dining Chair`, and "miller" Herman Miller.
 
+A *respaced* span has words that, run together, are all of one value's words run together, but are divided differently. So "book shelf" finds Bookshelf, "lazboy" La-Z-Boy and "iphone15" iPhone 15. It stands for that one value, has no edits and isn't partial, and it's offered beside any other span of those words. It has two limits:
+- **Nothing else is corrected in it, and part of a value is never respaced.** So "barstools" doesn't find Bar Stool, nor "15pro" iPhone 15 Pro.
+- **It never joins two numbers or splits one,** since that would read one number as another. So "rtx 4090" finds RTX4090, but "rtx 40 90" doesn't, and "11/2" doesn't find 1 1/2.
+
 A typed word of 4 to 7 letters may be one edit off, and a longer one two. An edit adds, drops or replaces a letter, or swaps two neighbors, and no letter is edited twice. Words with digits are never corrected.
 
-A typed word in a span is *loose* if it has an accented letter or a sign that the value's word lacks, or if only the value's word has a minus. So "Rosé" is loose for Rose, "10%" for $10 and "BBB" for BBB-. Leaving out an accent or any other sign is free. A word's signs are these, in their plain or full-width forms, and they aren't part of its token or its span's bytes:
+A typed word in a span is *loose* if it has an accented letter or a sign that the value's word lacks, or if only the value's word has a minus. So "Rosé" is loose for Rose, "10%" for $10 and "BBB" for BBB-. Leaving out an accent or any other sign is free. For this, a respaced span's words count as one, and so do its value's, so it has at most one loose word. A word's signs are these, in their plain or full-width forms, and they aren't part of its token or its span's bytes:
 - a currency sign that touches it, on either side
 - a % or ° right after it
 - a foot or inch mark (straight, curly or prime) right after its last character, if that's a digit. Two foot marks make an inch mark.
@@ -63,7 +67,7 @@ Consecutive spans of one field can form a *list*, with "or" before the last, and
 
 A *not word* excludes the span or the list right after it. The not words are not, non, without, except and no, but "no" isn't one if a digit starts the next word, as in No. 5. **A not word can't reach past another word,** so "not in red" excludes nothing, and is read as `color=Red` with two words left over.
 
-"Or" and the not words are never corrected, and their case, accents and signs don't matter. Each can also be in a span, since OR may be Oregon, or be left over. But no span may come right after a not word that's left over.
+"Or" and the not words are never corrected, and their case, accents and signs don't matter. Each can also be in a span, since OR may be Oregon, or be left over. But no span may come right after a not word that's left over. Respacing never makes one of these words, so "with out" excludes nothing, though "non stick" finds Nonstick.
 
 All that a reading requires of a single-valued field becomes one condition, with just the values that its lists and lone spans all share. If they share none, there's no such reading. Exclusions never merge or clash, though they may leave no matches.
 
@@ -73,6 +77,7 @@ Readings with matches come first, and then the lower cost wins:
 |-|-|
 | Each span | 100 |
 | A partial span, however many values it has | 500 more |
+| A respaced span, however many spaces differ | 500 more |
 | Each edit | 1,000 |
 | Each loose word | 1,000 |
 | Each word that joins or excludes | 100 |
@@ -84,12 +89,12 @@ Here p is 0.9 times the share of records that meet all the required conditions, 
 
 A long query can have too many readings to try, and so can a long list whose spans each have several meanings. The search then keeps the most promising, as many as `effort` allows, and sets `is_exhaustive` to false. All that's proved below still holds, but the best reading may be missing, even if it's the obvious one. More words make that happen sooner, since they share the effort. A word that's part of very many values is still just one span. With 100,000 Smiths, of whom one is in Boston, "find me a smith in boston" gives all the Smiths and Boston, with one match.
 
-bench/main.stet learns a million products with different titles in about 4 s, and peaks at 1,060 MB. Three words then take 3 ms. A query of up to six words takes up to 0.15 s if one of them is in tens of thousands of titles, and its conditions can have that many values. So leave out titles and descriptions unless people should filter by them. 600 words take about 2 s.
+bench/main.stet learns a million products with different titles in about 5 s, and peaks at 1,190 MB. Three words then take 3 ms. A query of up to six words takes up to 0.15 s if one of them is in tens of thousands of titles, and its conditions can have that many values. So leave out titles and descriptions unless people should filter by them. 600 words take about 2 s.
 
 `effort` doesn't limit all of the work. So that the answer can be filled, the search always takes `max_readings` + 1 readings past each word. On each of them it tries every span that starts there, and up to twice that many lists for each span. Its time and memory grow with those values and the records that hold them, and with the square of the query's length. These are some of the worst cases:
 - With a million records that each have 20 yes-or-no fields, "yes yes no" takes 3 s and 900 MB at any effort up to the default.
 - With a million records, a list of 300 makers takes 3 s. A list of 40 words that are each in 25,000 titles takes 20 s and 2 GB.
-- If a value and a query both repeat the same words hundreds of times, the time grows with the cube of their length, and 2,000 words take about 10 s.
+- If a value and a query both repeat the same words hundreds of times, the time grows with the cube of their length, and 2,000 words take about 10 s. So it does if they only repeat the same letters, but then 2,000 words of one letter take 0.1 s.
 
 So a server should limit both a query's size and `max_readings`, and can call `interpret` inside `tasks.isolated` for a hard limit.
 
@@ -108,7 +113,7 @@ Of the readings that `interpret` returns:
 - No filter has two required conditions on a single-valued field, a condition with no values, or a value that none of your records has.
 - Each match count is the number of your records that meet the filter, which is as many as `matching` lists.
 - No reading without matches comes before one that has some.
-- A span's bytes are those of its tokens, and its words spell each of its values by the rules above, with the `edits`, `loose_words` and `is_partial` that it reports. A partial span leaves out no value that it should have. Dividing text into those words, and finding their accents and signs, is only tested.
+- A span's bytes are those of its tokens, and its words spell each of its values by the rules above, with the `edits`, `loose_words`, `is_partial` and `is_respaced` that it reports. A partial span leaves out no value that it should have. A respaced span has just its value's letters, and is divided as the value is between any two digits. Dividing text into those words, and finding their accents and signs, is only tested.
 - A reading's cost is the sum in the table above. The formula for rarity, and adding it up for the exclusions, is only tested.
 
 Two more are proved on one assumption, that a filter's rarity never falls when a condition is added, or when a required one loses values. That cost is worked out with logarithms, so the assumption is only tested.
@@ -119,10 +124,11 @@ Two more are proved on one assumption, that a filter's rarity never falls when a
 
 - Dividing text into words, ignoring their case and apostrophes, and finding their accents and signs. It's only proved that tokens are pieces of the query, in order.
 - That two different numbers are never the same word, as 10² and 102 aren't, and that ½ and 1/2 are.
+- That respacing never makes one number of another in some other way, as "1 .5" would make 1.5. The rule that's proved keeps the spaces beside a number's point, comma, slash or minus too, but it's only tested that this is enough.
 - The formula for rarity, that it never falls, and that with a match it's too small to outweigh a loose word.
 - That ordinary queries aren't cut short, and that `effort` limits a search's memory. Its time is mostly measured by hand.
 - That there's at least one reading and at most `max_readings`, that no two have the same filter, and that a filter is only empty if no word is known.
 - That a reading without matches is only returned if every filter with matches was too, even in a search that's cut short.
 - The order of readings that tie, and that a filter lists each condition once, in the query's order, with its values in the order in which they were added, and spelled as in the first record to hold them.
 
-tests/model.tests compares whole answers with a model that tries every division of a query. Its catalogs have up to about 60 records, with values of several words, and its longer queries have eight words or more, some of them misspelled. Shorter ones have accents and signs, or are full of lists and not words. Indexes and arithmetic that the compiler can't prove safe are checked at run time.
+tests/model.tests compares whole answers with a model that tries every division of a query. Its catalogs have up to about 60 records, with values of several words, and its longer queries have eight words or more, some of them misspelled. Shorter ones have accents and signs, are full of lists and not words, or have their spaces in other places. Indexes and arithmetic that the compiler can't prove safe are checked at run time.

@@ -5,8 +5,8 @@ part proofs/phrases
 import ./index { ValueId }
 import ./respacing { JoinedValues, is_respacing, word_starts }
 import ./spelling {
-  all_marks, divides_numbers_alike, division, respaces, run_together, is_loose, letter_total,
-  letters, loose_total, run_slips, spells, spells_from,
+  all_marks, divides_numbers_alike, division, is_loose, letter_total, letters, loose_total,
+  respaces, run_slips, run_together, spells, spells_from,
 }
 import ./vocabulary { Edits, Vocabulary, WordId, lists_near }
 import ./words { Mark, Word }

@@ -2,6 +2,7 @@
 
 ## Open questions
 - **May respacing join two numbers, or split one?** Words with digits can be respaced, but rule 8 outranks that, so here it may not. "1 2" doesn't find 12, "11/2" doesn't find 1 1/2, and "1 .5" doesn't find 1.5. The price is that "555 1234" doesn't find 5551234 either. A space between a letter and a digit may always come or go.
+- **Does rule 7 cover two values if the sign also divides one into words?** Here it doesn't, since one reading is then respaced and the other isn't. So "us10$" is loose for US10 and respaced for US$10, and the loose one comes first if it's much more common.
 
 ## Rules that must always hold
 1. Every word that I typed is used exactly once in a reading: it's in a span, or is listed as joining or excluding, or is listed as left over.

@@ -51,7 +51,7 @@ Words are compared without case, accents or apostrophes. A *whole* span has all 
 
 A *respaced* span has words that, run together, are all of one value's words run together, but are divided differently. So "book shelf" finds Bookshelf, "lazboy" La-Z-Boy and "iphone15" iPhone 15. It stands for that one value, has no edits and isn't partial, and it's offered beside any other span of those words. It has two limits:
 - **Nothing else is corrected in it, and part of a value is never respaced.** So "barstools" doesn't find Bar Stool, nor "15pro" iPhone 15 Pro.
-- **It never joins two numbers or splits one,** since that would read one number as another. So "rtx 4090" finds RTX4090, but "rtx 40 90" doesn't, and "11/2" doesn't find 1 1/2.
+- **It never joins two numbers or splits one,** since that would read one number as another. So "rtx 4090" finds RTX4090, but "rtx 40 90" doesn't, and "11/2" doesn't find 1 1/2. Numbers that are written with letters, such as III and 1e5, break this rule today (see REVIEWS.md).
 
 A typed word of 4 to 7 letters may be one edit off, and a longer one two. An edit adds, drops or replaces a letter, or swaps two neighbors, and no letter is edited twice. Words with digits are never corrected.
 
@@ -100,7 +100,9 @@ So a server should limit both a query's size and `max_readings`, and can call `i
 
 ## What's proved
 
-These hold for every catalog, record, filter and query, whenever the call returns. "Your records" are the pairs just as you gave them to `add`. Field names are compared exactly, and values by Stet's `unicode.name_key`.
+These hold for every catalog, record, filter and query, whenever the call returns. "Your records" are the pairs just as you gave them to `add`. Field names are compared exactly, and values without regard to case, spaces at their ends or how an accent is encoded.
+
+The proofs start from the words that are found in a query or a value. Finding those words, and their accents and signs, is only tested. So it isn't proved that a number is read as the one that was typed.
 
 Of records:
 - `Catalog.new`, `add` and `matching` fail in just the cases listed under Calls. A record that `add` refuses leaves the catalog as it was, and any other gets the next number.
@@ -110,10 +112,12 @@ Of the readings that `interpret` returns:
 - Every token is in exactly one span, or else is listed once as an operator or as left over.
 - The spans and operators form lone spans, lists and exclusions by the rules above, and the filter has just the conditions that those make.
 - The word right after a not word is never in a span that requires anything, unless the not word is itself in a span.
-- No filter has two required conditions on a single-valued field, a condition with no values, or a value that none of your records has.
+- No filter has two different required conditions on a single-valued field, a condition with no values, or a value that none of your records has.
 - Each match count is the number of your records that meet the filter, which is as many as `matching` lists.
 - No reading without matches comes before one that has some.
-- A span's bytes are those of its tokens, and its words spell each of its values by the rules above, with the `edits`, `loose_words`, `is_partial` and `is_respaced` that it reports. A partial span leaves out no value that it should have. A respaced span has just its value's letters, and is divided as the value is between any two digits. Dividing text into those words, and finding their accents and signs, is only tested.
+- A span's bytes are those of its tokens, and its words spell each of its values by the rules above, with the `edits`, `loose_words`, `is_partial` and `is_respaced` that it reports.
+- A partial span leaves out no value that it should have.
+- A respaced span has just its value's letters and digits, in order. It never adds or drops a space that has a digit on each side, or a number's point, comma, slash or minus in place of either digit.
 - A reading's cost is the sum in the table above. The formula for rarity, and adding it up for the exclusions, is only tested.
 
 Two more are proved on one assumption, that a filter's rarity never falls when a condition is added, or when a required one loses values. That cost is worked out with logarithms, so the assumption is only tested.
@@ -123,8 +127,8 @@ Two more are proved on one assumption, that a filter's rarity never falls when a
 ## What's only tested
 
 - Dividing text into words, ignoring their case and apostrophes, and finding their accents and signs. It's only proved that tokens are pieces of the query, in order.
-- That two different numbers are never the same word, as 10² and 102 aren't, and that ½ and 1/2 are.
-- That respacing never makes one number of another in some other way, as "1 .5" would make 1.5. The rule that's proved keeps the spaces beside a number's point, comma, slash or minus too, but it's only tested that this is enough.
+- That a number is never read as another, so that "10²" doesn't find 102, nor "1 .5" 1.5. **This is known to fail** for Roman numerals ("I/II" finds III), for exponents ("1e-5" finds 1e5), and for a minus or a point after punctuation with no space ("-1,-2" finds 2). REVIEWS.md has the cases.
+- That ½ and 1/2 are the same word.
 - The formula for rarity, that it never falls, and that with a match it's too small to outweigh a loose word.
 - That ordinary queries aren't cut short, and that `effort` limits a search's memory. Its time is mostly measured by hand.
 - That there's at least one reading and at most `max_readings`, that no two have the same filter, and that a filter is only empty if no word is known.

@@ -41,3 +41,43 @@ These follow the written rules, or are gaps that README.md or NOTES.md names, bu
 - **A closing quote can pick the value.** With nine of Size 10 and one of `Size 10"`, `"size 10"` first gives the rare one.
 - **"red or oak" requires both,** so it finds fewer records than either word does.
 - **One query can hold a server for seconds.** 2,000 words of "a", against a value of the same, took 11 s, much as README.md says.
+
+## 2027-01-09, of 1dd3d5e
+
+The code is the same as at the last review, so its three bugs still stand. I looked elsewhere, with callers that aren't committed. These found nothing wrong:
+- 30,000 random queries on 1,500 small catalogs, each at three efforts. The costs of 460,000 readings agree with README.md's formula for rarity, worked out separately. No answer had a reading without matches while it left out one with some, even among the 2,149 that were cut short. Two queries had ties out of order, which led to bug 3.
+- Each of 1,791 Unicode numerals, typed against all the others. Only Ⅷ found another number, by the correction that the last review lists.
+- 500,000 titles that share common words, 300,000 Chinese titles, a million Korean words, 100 fields of digits, a record with 200,000 tags, and 10,000 readings of one query. The slowest query took 3 s. The benchmark's time and memory are about as README.md says, though its 3 ms is for three words that are in no title. With some that are, it's 16 ms.
+- README.md's example from another project, 200 tasks on one catalog, and a time limit by `tasks.isolated`, which stopped a runaway query on time.
+
+### Bugs
+
+A reading is given with its match count and its cost. No wrong reading here has an edit, a loose word or a leftover.
+
+**1. An amount loses its minus if its currency sign has letters, as in CA$, US$, HK$ or R$.**
+- Input: one single-valued field, with nine records of CA$10.00 and one of -CA$10.00, and the query "-CA$10.00". That's a usual way to print a negative amount.
+- Right answer: -CA$10.00 (1, 869), and no reading of CA$10.00. Rule 8 says that a number is never read as another, and NOTES.md that "a currency sign doesn't part a number from its minus". With a plain $, that's the answer that it gives.
+- It gave: **CA$10.00 (9, 135)** first, as an exact match.
+- Likewise, with the counts swapped, "CA$10.00" first gives -CA$10.00. Unlike the last review's third bug, this minus follows no word or punctuation.
+
+**2. A number with the Arabic decimal point (٫, U+066B) is read as two numbers.**
+- Input: one single-valued field, with one record each of ٢, ٣, ٥ and ٢٫٥ (2, 3, 5 and 2.5), and the query "٢٫٥ or ٣".
+- Right answer: ٣|٢٫٥, with 2 matches, and no reading of ٢ or ٥. That's rule 8 again, and NOTES.md says that punctuation doesn't divide words inside a number. This character has no other use. The package does read Arabic digits, and "٢.٥" with a plain point finds 2.5.
+- It gave: **٢|٣|٥ (3, 538)** first, which leaves out the record that was asked for.
+- Likewise, with nine records of 2-5 and one of 2.5, "٢٫٥" gives only 2-5. The Arabic thousands separator (٬, U+066C) divides a number too, so "١٫٥٠٠" (1.5) is an exact match for ١٬٥٠٠ (1,500).
+
+**3. Values that tie for a word don't always come in the order in which they were added.** This one is small.
+- Input: color, maker and kind are single-valued. Add 100 records of (color Orange, kind Chair), then 100 of (maker Orange, kind Chair), one of (maker Orange, kind Table), and 799 of just (kind Chair). The query is "orange chair".
+- Right answer: [color=Orange, kind=Chair] (100, 503), and then [maker=Orange, kind=Chair] (100, 503). NOTES.md says, "Of the values that tie for one word, the one that was added first comes first", and "chair orange" does give that order. If that rule is only meant for a query of one word, it should say so.
+- It gave: **the maker first**, with those same counts and costs.
+
+### For the owner to decide
+
+These follow the written rules, but could hurt a user. I saw each one.
+- **In a catalog with a yes-or-no field, "no" can require what it was meant to rule out.** Take a Leather sofa and a Velvet one, both with sale=No, and eight Oak tables, four of them with sale=No and four with Yes. "sofa no leather" first gives **[kind=Sofa, sale=No, material=Leather] (1, 1,099)**, and only then [kind=Sofa, material!=Leather] (1, 1,606). Rule 9 allows it, since "no" is in a span. But the cost table favors it when the ruled-out value goes with the rest of the query, which is just when a shopper would rule it out. I'd settle this one first.
+- **A correction or a respacing can reverse the meaning.** "unsalted" finds Salted with two edits, as "unleaded" finds Leaded. With nine of Notebook and one of Ebook, "not ebook" first gives Notebook.
+- **A symbol that isn't one of README.md's signs is ignored, so the opposite value is an exact match.** With nine of the other value and one of the typed one, ">5" first gives <5, "40℃" gives 40℉, "10㎏" gives 10㎎ and "B♯" gives B♭. No query can name a price band such as $$.
+- **A plus is lost if a space is left out after it.** "galaxy s21+5g" is an exact match for Galaxy S21 5G, and no reading is of Galaxy S21+ 5G alone. The ticket keeps the tokens as they are, but this is a value that isn't found however its spaces fall.
+- **Other numbers that are divided can become a list, with nothing left over.** The Swiss "1'500 or 2000" first gives 1|500|2000, "2·5 or 3" gives 2|5|3, and "三十 or 五" (30 or 5) gives 三|十|五 (3, 10 or 5).
+- **Numbers that are spelled out are corrected.** "eight" finds Eighty and "million" finds billion, with one edit each. Does rule 8 allow that?
+- **Units that differ only in case are one value.** With nine of 10 mW and one of 10 MW, "10 MW" gives 10 mW, with 10 matches.

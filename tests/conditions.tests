@@ -155,6 +155,37 @@ test "a word after a not word may be required if the not word is in a span" {
   expect filters(catalog, "no red") == ["[answer=No, color=Red]", "[answer=No]", "[color!=Red]"]
 }
 
+fn sale() -> Catalog {
+  var catalog = Catalog.new(["kind", "material", "sale"].map(name => Field.single(name)))
+  for material in ["Leather", "Velvet"] {
+    catalog.add([("kind", "Sofa"), ("material", material), ("sale", "No")])
+  }
+
+  for answer in ["No", "Yes"] {
+    for _ in 0..4 {
+      catalog.add([("kind", "Table"), ("material", "Oak"), ("sale", answer)])
+    }
+  }
+
+  catalog
+}
+
+test "no doesn't require what it rules out, even if it's a value too" {
+  expect summaries(sale(), "sofa no leather")[..2]
+    == ["[kind=Sofa, material!=Leather] 1 1606", "[kind=Sofa, sale=No] 2 3751"]
+  expect sale().interpret("sofa no leather").readings[1].leftovers == [2]
+  expect filters(sale(), "sofa no leather")[2..]
+    == ["[material!=Leather]", "[sale=No]", "[kind=Sofa]"]
+  expect summaries(sale(), "leather sofa no")[0] == "[material=Leather, kind=Sofa, sale=No] 1 1099"
+}
+
+test "a span may follow a longer one that ends with a not word" {
+  var catalog = Catalog.new([Field.single("title"), Field.single("format")])
+  catalog.add([("title", "Dr. No"), ("format", "DVD")])
+  catalog.add([("title", "Goldfinger"), ("format", "Blu-ray")])
+  expect summaries(catalog, "dr no dvd")[0] == "[title=Dr. No, format=DVD] 1 737"
+}
+
 test "an exclusion that leaves no matches is still offered before an empty filter" {
   var catalog = Catalog.new([Field.single("kind"), Field.single("color")])
   for _ in 0..2 { catalog.add([("kind", "Sofa"), ("color", "Red")]) }

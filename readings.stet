@@ -106,7 +106,8 @@ pub fn Catalog.interpret(
   // Each token is in exactly one span, or else is listed once as an operator or as left over.
   claim every found in result.readings { found.uses_each_token_once(result.tokens.size) }
 
-  // The word after a not word never requires anything, unless the not word is in a span.
+  // The word after a not word never requires anything, unless the not word is in a span with
+  // another word.
   claim every found in result.readings { reading.heeds_not_words(found, words_of(query)) }
 
   // A filter has just what its spans stand for.

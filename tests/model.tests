@@ -27,6 +27,9 @@ data Sense { need: Need, edits: Int, loose_words: Int, is_partial: Bool, is_resp
 // One place where some words fit a value.
 data Place { pair: Pair, edits: Int, loose_words: Int, is_partial: Bool, has_third: Bool }
 
+// A lone span or a list. `ends_with_not` says whether its last span's only word is a not word.
+data Phrase { end: Int, need: Need, cost: Int, ends_with_not: Bool }
+
 type World {
   catalog: Catalog,
   records: List<List<Pair>>,
@@ -209,14 +212,20 @@ fn World.best_costs(self) -> Map<List<Need>, Int> {
 // Returns each filter that some division of the words makes, with the least that the words of such
 // a division cost.
 fn World.divisions(self) -> Map<List<Need>, Int> {
-  // These are kept apart by whether the last word is a not word that's left over.
+  // These are kept apart by whether the last word is a not word that's left over, or a span by
+  // itself.
   var up_to = List.filled(@words.size + 1, List.filled(2, Map<List<Need>, Int>()))
   keep_least(edit up_to[0][0], [], 0)
   for start in 0..@words.size {
     phrases = @phrases(start)
       + if @is_not_word(start) {
-        @phrases(start + 1)
-          .map(((end, need, cost)) => (end, Need { ..need, is_excluded: true }, cost + 100))
+        @phrases(start + 1).map(phrase => {
+          Phrase {
+            ..phrase,
+            need: Need { ..phrase.need, is_excluded: true },
+            cost: phrase.cost + 100,
+          }
+        })
       } else {
         []
       }
@@ -224,9 +233,10 @@ fn World.divisions(self) -> Map<List<Need>, Int> {
     for is_after_not, before in copy up_to[start] {
       for needs, cost in before {
         keep_least(edit up_to[start + 1][Int(@is_not_word(start))], needs, cost + 3000)
-        for (end, need, added) in phrases {
-          if is_after_not == 1 and not need.is_excluded { continue }
-          keep_least(edit up_to[end][0], needs + [need], cost + added)
+        for phrase in phrases {
+          if is_after_not == 1 and not phrase.need.is_excluded { continue }
+          edit after = up_to[phrase.end][Int(phrase.ends_with_not)]
+          keep_least(edit after, needs + [phrase.need], cost + phrase.cost)
         }
       }
     }
@@ -237,17 +247,17 @@ fn World.divisions(self) -> Map<List<Need>, Int> {
   all
 }
 
-// Returns the end, the need and the cost of each lone span and each list that starts here.
-fn World.phrases(self, start: Size) -> List<(Int, Need, Int)> {
+// Returns each lone span and each list that starts here.
+fn World.phrases(self, start: Size) -> List<Phrase> {
   var phrases = @lone_spans(start), unfinished = Set.of(phrases)
   while not unfinished.is_empty() {
-    var longer = Set<(Int, Need, Int)>()
-    for (end, need, cost) in unfinished {
-      for or_count in 0..=Int(@is_or(end)) {
-        for (next_end, next, next_cost) in @lone_spans(end + or_count) {
-          if next.field != need.field { continue }
-          both = Need.of(need.field, need.values + next.values)
-          list = (next_end, both, cost + 100 * or_count + next_cost)
+    var longer = Set<Phrase>()
+    for head in unfinished {
+      for or_count in Int(head.ends_with_not)..=Int(@is_or(head.end)) {
+        for next in @lone_spans(head.end + or_count) {
+          if next.need.field != head.need.field { continue }
+          need = Need.of(head.need.field, head.need.values + next.need.values)
+          list = Phrase { ..next, need, cost: head.cost + 100 * or_count + next.cost }
           longer.add(list)
           if or_count == 1 { phrases.push_unique(list) }
         }
@@ -260,10 +270,13 @@ fn World.phrases(self, start: Size) -> List<(Int, Need, Int)> {
   phrases
 }
 
-fn World.lone_spans(self, start: Size) -> List<(Int, Need, Int)> {
-  var spans = List<(Int, Need, Int)>()
+fn World.lone_spans(self, start: Size) -> List<Phrase> {
+  var spans = List<Phrase>()
   for end in start + 1..=@words.size {
-    for sense in @senses[(start, end)] { spans.push((end, sense.need, sense.cost())) }
+    ends_with_not = end == start + 1 and @is_not_word(start)
+    for sense in @senses[(start, end)] {
+      spans.push(Phrase { end, need: sense.need, cost: sense.cost(), ends_with_not })
+    }
   }
 
   spans
@@ -330,8 +343,10 @@ fn World.span_needs(self, found: Reading) -> List<List<Need>> {
     expect @is_not_word(at) or (@is_or(at) and found.spans.any(span => span.end_token == at))
   }
 
+  short_spans = found.spans.filter(span => span.end_token == span.first_token + 1)
+  alone = found.leftovers + short_spans.map(span => span.first_token)
   for span in found.spans {
-    expect not found.leftovers.any(at => at + 1 == span.first_token and @is_not_word(at))
+    expect not alone.any(at => at + 1 == span.first_token and @is_not_word(at))
   }
 
   @groupings(found.spans, found.operators)

@@ -13,7 +13,7 @@
 6. No better reading is left out, unless I'm told that the search was cut short.
 7. Of two readings that have matches, and differ only in one value's accents or signs, the one with fewer loose words comes first.
 8. A number that I type is never read as a different number.
-9. The word right after my not word is never used to require anything, unless the not word is itself in a span.
+9. The word right after my not word never requires anything, unless the not word is in a span with another word.
 
 ## Other rules that a user would notice
 - Two values are the same when they differ only in case, in spaces at their ends or in how an accent is encoded. So Rose and Rosé are two values. A caller who runs a filter in a store of their own has to compare that way to get the same count.

@@ -67,7 +67,7 @@ Consecutive spans of one field can form a *list*, with "or" before the last, and
 
 A *not word* excludes the span or the list right after it. The not words are not, non, without, except and no, but "no" isn't one if a digit starts the next word, as in No. 5. **A not word can't reach past another word,** so "not in red" excludes nothing, and is read as `color=Red` with two words left over.
 
-"Or" and the not words are never corrected, and their case, accents and signs don't matter. Each can also be in a span, since OR may be Oregon, or be left over. But no span may come right after a not word that's left over. Respacing never makes one of these words, so "with out" excludes nothing, though "non stick" finds Nonstick.
+"Or" and the not words are never corrected, and their case, accents and signs don't matter. Each can also be in a span, since OR may be Oregon, or be left over. But no span may come right after a not word that's left over, or that's a span's only word. So "sofa no leather" never requires Leather, even if a field has the value No, while "dr no dvd" can require both Dr. No and DVD. **Someone who means the value No can't put another value right after it,** and has to write "leather sofa no". Respacing never makes one of these words, so "with out" excludes nothing, though "non stick" finds Nonstick.
 
 All that a reading requires of a single-valued field becomes one condition, with just the values that its lists and lone spans all share. If they share none, there's no such reading. Exclusions never merge or clash, though they may leave no matches.
 
@@ -111,7 +111,7 @@ Of records:
 Of the readings that `interpret` returns:
 - Every token is in exactly one span, or else is listed once as an operator or as left over.
 - The spans and operators form lone spans, lists and exclusions by the rules above, and the filter has just the conditions that those make.
-- The word right after a not word is never in a span that requires anything, unless the not word is itself in a span.
+- The word right after a not word is never in a span that requires anything, unless the not word is in a span with another word.
 - No filter has two different required conditions on a single-valued field, a condition with no values, or a value that none of your records has.
 - Each match count is the number of your records that meet the filter, which is as many as `matching` lists.
 - No reading without matches comes before one that has some.

@@ -20,8 +20,12 @@ pub data Clause {
   end: Size,
   term: Term,
   meanings: List<Frozen<Meaning>>,
-  price: Int,  // What its tokens cost.
+  price: Int,           // What its tokens cost.
+  ends_with_not: Bool,  // Whether its last span's only word is a not word, so no span may follow.
 }
+
+// Lists with the same start, end, term and `ends_with_not` fit in the same readings.
+type ListKey = (Size, Term, Bool)
 
 pub data Chart {
   clauses: List<List<Frozen<Clause>>>,  // These are listed by their first token.
@@ -54,7 +58,7 @@ pub fn chart_of(
   }
 
   spec query = Query { meanings, or_words, not_words }
-  lones = meanings.map(starting => starting.map(meaning => lone(meaning)))
+  lones = meanings.map(starting => starting.map(meaning => lone(meaning, not_words)))
   prove query.are_lones(lones)
   var lists = List.filled(lones.size, List<Frozen<Clause>>()), is_complete = true
   for first in reverse 0..lones.size {
@@ -70,7 +74,7 @@ pub fn chart_of(
 
     prove every run: List<Frozen<Meaning>> {
       if is_complete and query.is_run(run) and run.size > 1 and run[0].first == first {
-        has_run(found, run)
+        query.has_run(found, run)
       }
     } by {
       run_is_joined(query, lones, lists, found, run)
@@ -125,7 +129,7 @@ fn lists_from(
     old is_complete and are_joined(result, heads, lones, lists, or_words)
   }
 
-  var cheapest = Map<(Size, Term), Frozen<Clause>>()
+  var cheapest = Map<ListKey, Frozen<Clause>>()
   for at, head in heads {
     invariant every _, list in cheapest { is_made_from(list, heads, lones, lists, or_words) }
     invariant if is_complete {
@@ -147,8 +151,8 @@ fn lists_from(
   cheapest.values()
 }
 
-fn lone(meaning: Meaning) -> Frozen<Clause> {
-  claim is_lone(result, meaning)
+fn lone(meaning: Meaning, not_words: [Bool]) -> Frozen<Clause> {
+  claim is_lone(result, meaning, not_words)
 
   Frozen.of(Clause {
     first: meaning.first,
@@ -156,6 +160,7 @@ fn lone(meaning: Meaning) -> Frozen<Clause> {
     term: Term { values: meaning.values, is_excluded: false, field: meaning.field },
     meanings: [Frozen.of(meaning)],
     price: costs.meaning_cost(meaning),
+    ends_with_not: meaning.end == meaning.first + 1 and not_words[meaning.first],
   })
 }
 
@@ -172,7 +177,7 @@ fn tails_after(
   }
 
   if head.end >= lones.size { return [] }
-  var tails = copy lists[head.end]
+  var tails = if head.ends_with_not { List<Frozen<Clause>>() } else { copy lists[head.end] }
   if or_words[head.end] and head.end + 1 < lones.size {
     tails += lones[head.end + 1] + lists[head.end + 1]
   }
@@ -220,7 +225,7 @@ fn shortest_of_each(tails: [Frozen<Clause>], limit: Size) -> List<Frozen<Clause>
   claim every tail in result { tails.has(tail) }
 
   var terms = Set<Term>(), shortest = List<Frozen<Clause>>()
-  for tail in tails.sorted_by(each => each.end) {
+  for tail in tails.sorted_by(each => (each.end, each.ends_with_not)) {
     if terms.size > limit { break }
     if terms.add(tail.term) { shortest.push(tail) }
   }
@@ -229,11 +234,7 @@ fn shortest_of_each(tails: [Frozen<Clause>], limit: Size) -> List<Frozen<Clause>
 }
 
 // Adds the list that a span makes with each tail, unless it has a cheaper twin.
-fn join_each(
-  edit cheapest: Map<(Size, Term), Frozen<Clause>>,
-  head: Clause,
-  tails: [Frozen<Clause>],
-) {
+fn join_each(edit cheapest: Map<ListKey, Frozen<Clause>>, head: Clause, tails: [Frozen<Clause>]) {
   proved require is_ascending(head.term.values), are_keyed(cheapest)
   proved require every tail in tails { is_ascending(tail.term.values) }
   claim are_keyed(cheapest) and only_gets_cheaper(old cheapest, cheapest)
@@ -245,7 +246,7 @@ fn join_each(
 
   for tail in tails {
     list = joined(head, tail)
-    key = (list.end, list.term)
+    key = (list.end, list.term, list.ends_with_not)
     if cheapest.get(key) is some(twin) and twin.price <= list.price { continue }
     cheapest[key] = list
   }
@@ -261,6 +262,7 @@ fn joined(head: Clause, tail: Clause) -> Frozen<Clause> {
     term: Term { ..head.term, values: Frozen.of(union(head.term.values, tail.term.values)) },
     meanings: head.meanings + tail.meanings,
     price: head.price + costs.operator_cost * (tail.first - head.end) + tail.price,
+    ends_with_not: tail.ends_with_not,
   })
 }
 
@@ -304,32 +306,43 @@ pub spec fn are_from(run: [Frozen<Meaning>], meanings: [List<Meaning>]) -> Bool 
   }
 }
 
-// Whether one of the clauses has a rival's tokens and term, and costs no more.
+// Whether one of the clauses can take a rival's place.
 pub spec fn has_as_cheap(clauses: [List<Frozen<Clause>>], rival: Clause) -> Bool {
   rival.first < clauses.size and any each in clauses[rival.first] {
-    each.term == rival.term and each.end == rival.end and each.price <= rival.price
+    each.term == rival.term
+      and each.end == rival.end
+      and each.ends_with_not == rival.ends_with_not
+      and each.price <= rival.price
   }
 }
 
 // Whether it's a lone span or a list, after a not word if it's excluded, with the term and the
 // price that those make.
 pub spec fn Clause.is_well_formed(self, or_words: [Bool], not_words: [Bool]) -> Bool {
-  are_listed(@meanings, or_words)
+  are_listed(@meanings, or_words, not_words)
     and @first + Int(@term.is_excluded) == @meanings[0].first
     and @end == @meanings[@meanings.size - 1].end
+    and @ends_with_not == is_just_not(@meanings[@meanings.size - 1], not_words)
     and (not @term.is_excluded or not_words.get(@first) == true)
     and unites(@term, @meanings)
     and @price == price_of_list(@meanings) + 100 * Int(@term.is_excluded)
 }
 
 // Whether some spans are one alone, or have "or" before the last, and "or" or no word between the
-// others.
-pub spec fn are_listed(meanings: [Frozen<Meaning>], or_words: [Bool]) -> Bool {
+// others. One that's just a not word needs the "or" after it.
+pub spec fn are_listed(meanings: [Frozen<Meaning>], or_words: [Bool], not_words: [Bool]) -> Bool {
   not meanings.is_empty() and every at in 1..meanings.size {
     end = meanings[at - 1].end
     (meanings[at].first == end + 1 and or_words.get(end) == true)
-      or (meanings[at].first == end and at < meanings.size - 1)
+      or (meanings[at].first == end
+        and at < meanings.size - 1
+        and not is_just_not(meanings[at - 1], not_words))
   }
+}
+
+// Whether a span's only word is a not word.
+pub spec fn is_just_not(meaning: Meaning, not_words: [Bool]) -> Bool {
+  meaning.end - meaning.first == 1 and not_words.get(meaning.first) == true
 }
 
 // Whether some spans are all of a term's field, and it has just their values.

@@ -14,7 +14,11 @@ import ./selection { Selection, narrowed }
 // A reading of the tokens before `position`. Those that no clause covers are left over.
 pub data Draft {
   position: Size,
-  is_blocked: Bool,  // Whether it has just left a not word over, so that no span may come next.
+
+  // Whether its last word is a not word that's left over or is a span by itself, so that no span
+  // may come next.
+  is_blocked: Bool,
+
   clauses: List<Frozen<Clause>>,
   selection: Frozen<Selection>,
   match_count: Size,
@@ -80,7 +84,8 @@ pub fn Draft.extensions(
     invariant every tried in starting[..at] {
       terms = with_term(@selection.terms, tried.term, schema)
       if (tried.term.is_excluded or not @is_blocked) and is_wanted(terms, index, needs_matches) {
-        reaches(extensions, tried.end, false, terms, @fit_cost + tried.price)
+        blocked = is_blocked([tried], tried.end, not_words)
+        reaches(extensions, tried.end, blocked, terms, @fit_cost + tried.price)
       }
     }
 
@@ -89,7 +94,7 @@ pub fn Draft.extensions(
       narrowed(@selection, clause.term, schema, index, needs_matches, edit steps) else continue
     steps += steps_to_copy(@clauses.size)
     proof ranking.only_narrows(@selection.terms, clause.term, schema)
-    extensions.push(@with_clause(clause, selection, index, least_costs))
+    extensions.push(@with_clause(clause, selection, not_words, index, least_costs))
   }
 
   extensions
@@ -114,6 +119,7 @@ fn Draft.with_clause(
   self,
   clause: Frozen<Clause>,
   take selection: Frozen<Selection>,
+  not_words: [Bool],
   index: Index,
   least_costs: [Int],
 ) -> Draft {
@@ -123,7 +129,7 @@ fn Draft.with_clause(
   rarity_cost = selection.rarity_cost(index)
   Draft {
     position: clause.end,
-    is_blocked: false,
+    is_blocked: clause.ends_with_not and clause.end < not_words.size,
     clauses: @clauses + [clause],
     match_count: selection.match_count(index),
     selection,
@@ -192,7 +198,8 @@ pub spec fn Draft.is_extended(
   @is_left_over(drafts, not_words) and every clause in starting {
     terms = with_term(@selection.terms, clause.term, schema)
     if (clause.term.is_excluded or not @is_blocked) and is_wanted(terms, index, needs_matches) {
-      reaches(drafts, clause.end, false, terms, @fit_cost + clause.price)
+      blocked = is_blocked([clause], clause.end, not_words)
+      reaches(drafts, clause.end, blocked, terms, @fit_cost + clause.price)
     }
   }
 }

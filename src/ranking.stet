@@ -77,7 +77,7 @@ pub spec fn are_in_order(division: [Frozen<Clause>], token_count: Int) -> Bool {
   }
 }
 
-// Whether no span comes right after a not word that's left over.
+// Whether no span comes right after a not word that's left over, or that's a span by itself.
 pub spec fn heeds_not_words(division: [Frozen<Clause>], not_words: [Bool]) -> Bool {
   every at, clause in division {
     clause.term.is_excluded or not is_blocked(division[..at], clause.first, not_words)
@@ -85,11 +85,14 @@ pub spec fn heeds_not_words(division: [Frozen<Clause>], not_words: [Bool]) -> Bo
 }
 
 // Whether the token at `position` follows a not word that a division of those before it leaves
-// over.
+// over, or makes a span of by itself.
 pub spec fn is_blocked(division: [Frozen<Clause>], position: Int, not_words: [Bool]) -> Bool {
-  0 < position < not_words.size
-    and not_words[position - 1]
-    and (division.is_empty() or division[division.size - 1].end != position)
+  if not (0 < position < not_words.size) { return false }
+  if division.last() is some(last) and last.end == position {
+    last.ends_with_not
+  } else {
+    not_words[position - 1]
+  }
 }
 
 // The filter that a division makes.

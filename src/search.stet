@@ -11,7 +11,7 @@
 
 part proofs/search, proofs/rivals
 
-import ./clauses { Clause }
+import ./clauses { Clause, has_as_cheap }
 import ./costs
 import ./drafts { Draft, is_wanted, reaches }
 import ./effort { effort_for }
@@ -278,11 +278,7 @@ pub spec fn is_rival(
   are_in_order(rival, clauses.size)
     and heeds_not_words(rival, not_words)
     and is_possible(terms_of(rival, schema))
-    and every clause in rival {
-      any each in clauses[clause.first] {
-        each.term == clause.term and each.end == clause.end and each.price <= clause.price
-      }
-    }
+    and every clause in rival { has_as_cheap(clauses, clause) }
 }
 
 // Whether the drafts have a rival's filter at no greater cost, or are a full answer without it.

@@ -149,10 +149,11 @@ test "a not word can't reach past another word" {
   expect summaries(furniture(), "not not red") == ["[color!=Red] 7 3602"]
 }
 
-test "a word after a not word may be required if the not word is in a span" {
+test "no span comes right after one that's just a not word" {
   var catalog = Catalog.new([Field.single("answer"), Field.single("color")])
   catalog.add([("answer", "No"), ("color", "Red")])
-  expect filters(catalog, "no red") == ["[answer=No, color=Red]", "[answer=No]", "[color!=Red]"]
+  expect filters(catalog, "no red") == ["[answer=No]", "[color!=Red]"]
+  expect filters(catalog, "no the red")[0] == "[answer=No, color=Red]"
 }
 
 fn sale() -> Catalog {
@@ -184,6 +185,15 @@ test "a span may follow a longer one that ends with a not word" {
   catalog.add([("title", "Dr. No"), ("format", "DVD")])
   catalog.add([("title", "Goldfinger"), ("format", "Blu-ray")])
   expect summaries(catalog, "dr no dvd")[0] == "[title=Dr. No, format=DVD] 1 737"
+}
+
+test "a span that's just a not word may be in a list or be excluded, but no span follows it" {
+  expect filters(sale(), "no or yes")[0] == "[sale=No|Yes]"
+  expect filters(sale(), "sofa no not leather")[0] == "[kind=Sofa, sale=No, material!=Leather]"
+  query = each("yes or no leather", "not no leather", "not yes or no leather")
+  expect filters(sale(), query).all(filter => not filter.contains("material=Leather"))
+  expect filters(names(["No", "Red", "Oak"]), "no red or oak")[0] == "[name!=Red|Oak]"
+  expect not filters(names(["No", "Red", "Oak"]), "no red or oak").has("[name=No|Red|Oak]")
 }
 
 test "an exclusion that leaves no matches is still offered before an empty filter" {

@@ -12,7 +12,7 @@ spec fn Query.is_sound(self) -> Bool {
 }
 
 spec fn Query.is_run(self, run: [Frozen<Meaning>]) -> Bool {
-  are_listed(run, @or_words)
+  are_listed(run, @or_words, @not_words)
     and are_from(run, @meanings)
     and every meaning in run { meaning.field == run[0].field }
 }
@@ -27,7 +27,7 @@ spec fn Query.are_lones(self, lones: [List<Frozen<Clause>>]) -> Bool {
   lones.size == @meanings.size and every first, starting in lones {
     (every clause in starting { @is_required(clause, first) and clause.meanings.size == 1 })
       and every meaning in @meanings[first] {
-        any clause in starting { is_lone(clause, meaning) }
+        any clause in starting { is_lone(clause, meaning, @not_words) }
       }
   }
 }
@@ -42,18 +42,19 @@ spec fn Query.are_lists(self, lists: [List<Frozen<Clause>>]) -> Bool {
 spec fn Query.has_lists(self, lists: [List<Frozen<Clause>>], start: Int) -> Bool {
   every run: List<Frozen<Meaning>> {
     if @is_run(run) and run.size > 1 and start <= run[0].first < lists.size {
-      has_run(lists[run[0].first], run)
+      @has_run(lists[run[0].first], run)
     }
   }
 }
 
-spec fn has_run(clauses: [Frozen<Clause>], run: [Frozen<Meaning>]) -> Bool {
-  any clause in clauses { stands_for(clause, run) }
+spec fn Query.has_run(self, clauses: [Frozen<Clause>], run: [Frozen<Meaning>]) -> Bool {
+  any clause in clauses { @stands_for(clause, run) }
 }
 
-spec fn stands_for(clause: Clause, run: [Frozen<Meaning>]) -> Bool {
+spec fn Query.stands_for(self, clause: Clause, run: [Frozen<Meaning>]) -> Bool {
   not run.is_empty()
     and clause.end == run[run.size - 1].end
+    and clause.ends_with_not == is_just_not(run[run.size - 1], @not_words)
     and unites(clause.term, run)
     and clause.price <= price_of_list(run)
 }
@@ -78,13 +79,14 @@ spec fn Query.are_charted(
       })
 }
 
-spec fn is_lone(clause: Clause, meaning: Meaning) -> Bool {
+spec fn is_lone(clause: Clause, meaning: Meaning, not_words: [Bool]) -> Bool {
   clause.first == meaning.first
     and clause.end == meaning.end
     and clause.term == Term { values: meaning.values, is_excluded: false, field: meaning.field }
     and clause.meanings.size == 1
     and clause.meanings[0].value == meaning
     and clause.price == price_of(meaning)
+    and clause.ends_with_not == is_just_not(meaning, not_words)
 }
 
 spec fn is_exclusion(exclusion: Clause, clause: Clause) -> Bool {
@@ -93,6 +95,7 @@ spec fn is_exclusion(exclusion: Clause, clause: Clause) -> Bool {
     and exclusion.term == Term { ..clause.term, is_excluded: true }
     and exclusion.meanings == clause.meanings
     and exclusion.price == clause.price + 100
+    and exclusion.ends_with_not == clause.ends_with_not
 }
 
 spec fn can_follow(
@@ -106,7 +109,7 @@ spec fn can_follow(
   tail.term.field == head.term.field
     and head.end < lones.size
     and lones.size == lists.size == or_words.size
-    and (lists[head.end].has(tail)
+    and ((not head.ends_with_not and lists[head.end].has(tail))
       or (or_words[head.end]
         and next < lones.size
         and (lones[next].has(tail) or lists[next].has(tail))))
@@ -122,6 +125,7 @@ spec fn is_join(list: Clause, head: Clause, tail: Clause) -> Bool {
 // Whether a list is as good as the one that a span makes with a tail.
 spec fn covers_join(list: Clause, head: Clause, tail: Clause) -> Bool {
   list.end == tail.end
+    and list.ends_with_not == tail.ends_with_not
     and is_union(list.term, head.term, tail.term)
     and list.price <= head.price + 100 * (tail.first - head.end) + tail.price
 }
@@ -137,22 +141,20 @@ spec fn is_union(both: Term, a: Term, b: Term) -> Bool {
     }
 }
 
-spec fn are_keyed(cheapest: Map<(Size, Term), Frozen<Clause>>) -> Bool {
-  every key, list in cheapest { key.0 == list.end and key.1 == list.term }
+spec fn are_keyed(cheapest: Map<ListKey, Frozen<Clause>>) -> Bool {
+  every key, list in cheapest {
+    key.0 == list.end and key.1 == list.term and key.2 == list.ends_with_not
+  }
 }
 
 spec fn only_gets_cheaper(
-  before: Map<(Size, Term), Frozen<Clause>>,
-  after: Map<(Size, Term), Frozen<Clause>>,
+  before: Map<ListKey, Frozen<Clause>>,
+  after: Map<ListKey, Frozen<Clause>>,
 ) -> Bool {
   every key, list in before { after.get(key) is some(kept) and kept.price <= list.price }
 }
 
-spec fn keeps_join(
-  cheapest: Map<(Size, Term), Frozen<Clause>>,
-  head: Clause,
-  tail: Clause,
-) -> Bool {
+spec fn keeps_join(cheapest: Map<ListKey, Frozen<Clause>>, head: Clause, tail: Clause) -> Bool {
   any _, list in cheapest { covers_join(list, head, tail) }
 }
 
@@ -217,7 +219,7 @@ proof fn is_a_list(
 proof fn join_is_a_list(query: Query, head: Clause, tail: Clause, list: Clause) {
   require query.is_required(head, head.first), query.is_required(tail, tail.first)
   require head.meanings.size == 1, tail.term.field == head.term.field, is_join(list, head, tail)
-  require (tail.first == head.end and tail.meanings.size > 1)
+  require (tail.first == head.end and tail.meanings.size > 1 and not head.ends_with_not)
     or (tail.first == head.end + 1 and query.or_words.get(head.end) == true)
   claim query.is_required(list, head.first) and list.meanings.size > 1
 }
@@ -234,9 +236,9 @@ proof fn run_is_found(
   require run.size <= Size.max_items()
   claim run[0].first < lones.size
   claim if run.size == 1 {
-    has_run(lones[run[0].first], run)
+    query.has_run(lones[run[0].first], run)
   } else {
-    has_run(lists[run[0].first], run)
+    query.has_run(lists[run[0].first], run)
   }
 }
 
@@ -252,7 +254,7 @@ proof fn run_is_joined(
     1 < run.size <= Size.max_items(),
     query.has_lists(lists, run[0].first + 1)
   require are_joined(found, lones[run[0].first], lones, lists, query.or_words)
-  claim has_run(found, run)
+  claim query.has_run(found, run)
 
   rest = run[1..]
   next = run[1].first
@@ -263,12 +265,14 @@ proof fn run_is_joined(
   tails = if rest.size == 1 { lones[next] } else { lists[next] }
   prove every head in lones[run[0].first] {
     every tail in tails {
-      if is_lone(head, run[0]) and stands_for(tail, rest) { has_run(found, run) }
+      if is_lone(head, run[0], query.not_words) and query.stands_for(tail, rest) {
+        query.has_run(found, run)
+      }
     }
   } by {
     prove tail.first == next and can_follow(head, tail, lones, lists, query.or_words)
     prove every list in found {
-      if covers_join(list, head, tail) { stands_for(list, run) }
+      if covers_join(list, head, tail) { query.stands_for(list, run) }
     } by {
       values_add_up(list.term, head.term, tail.term, run)
     }
@@ -294,7 +298,7 @@ proof fn rival_is_charted(
   run_is_found(query, lones, lists, 0, rival.meanings)
   first = rival.meanings[0].first
   prove every clause in lones[first] + lists[first] {
-    if stands_for(clause, rival.meanings) { has_as_cheap(clauses, rival) }
+    if query.stands_for(clause, rival.meanings) { has_as_cheap(clauses, rival) }
   } by {
     same_members_ascending(clause.term.values, rival.term.values)
   }

@@ -52,8 +52,8 @@ pub proof fn filter_follows(found: Reading, division: [Frozen<Clause>], schema: 
   }
 }
 
-// A span that starts a required clause has the clause before it next to it, and any other follows
-// a span or an "or".
+// If a span that starts a required clause follows a not word, the clause before it ends there, with
+// a longer span. Any other span follows a longer one or an "or".
 pub proof fn not_words_are_heeded(
   found: Reading,
   division: [Frozen<Clause>],
@@ -87,7 +87,7 @@ pub proof fn not_words_are_heeded(
     every at, meaning in clause.meanings {
       if meaning.first > 0 and not_words[meaning.first - 1] and not clause.term.is_excluded {
         any span in found.spans {
-          span.first_token < span.end_token and span.end_token == meaning.first
+          span.first_token + 1 < span.end_token and span.end_token == meaning.first
         }
       }
     }

@@ -1,0 +1,47 @@
+// Numbers and names that are easily read as others.
+
+import readings { Catalog, Field }
+
+// Returns a catalog that has one field, and a record for each of these values.
+fn catalog_of(values: [Str]) -> Catalog {
+  var catalog = Catalog.new([Field.single("v")])
+  for value in values { catalog.add([("v", value)]) }
+  catalog
+}
+
+// Describes each reading by its filter, its count and its cost.
+fn summaries(catalog: Catalog, query: Str) -> List<Text> {
+  catalog.interpret(query).readings.map(found => "{found.filter} {found.match_count} {found.cost}")
+}
+
+// Lists the words that one of the readings leaves over.
+fn leftovers(catalog: Catalog, query: Str, rank: Size) -> List<Text> {
+  answer = catalog.interpret(query)
+  answer.readings[rank].leftovers.map(position => copy answer.tokens[position].text)
+}
+
+test "a lens keeps the minus after its slash" {
+  catalog = catalog_of(["-2.50/+1.25", "-2.50/+1.25", "-2.50/-1.25"])
+  query = each("-2.50/-1.25", "-2.50 -1.25")
+  expect summaries(catalog, query)
+    == ["[v=-2.50/-1.25] 1 713", "[v=-2.50/+1.25|-2.50/-1.25] 3 3600"]
+  expect leftovers(catalog, query, 1) == ["-1.25"]
+}
+
+test "a width keeps the point after a comma" {
+  found = summaries(catalog_of([".5mm", ".7mm", "7mm", ".9mm"]), ".5mm,.7mm or .9mm")
+  expect found[0] == "[v=.5mm|.7mm|.9mm] 3 538"
+  expect not found.any(line => line.contains("=7mm") or line.contains("|7mm"))
+}
+
+test "a minus after a comma, a bracket or a colon is its number's" {
+  catalog = catalog_of(["-1", "-2", "2", "-3"])
+  expect summaries(catalog, "-1,-2 or -3")[0] == "[v=-1|-2|-3] 3 538"
+  expect summaries(catalog, "not(-2)") == ["[v!=-2] 3 867"]
+  expect summaries(catalog, "size:-2") == ["[v=-2] 1 3767"]
+}
+
+test "the dash of a range and the point of an abbreviation aren't a number's" {
+  catalog = catalog_of(["-1", "-2", "2", "-3"])
+  expect summaries(catalog, each("1-2", "1%-2", "No.2")) == ["[v=2] 1 3767"]
+}

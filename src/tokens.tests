@@ -74,6 +74,10 @@ table Key    | forms: Str {
   plus       | "+\u{ff0b}"
   hash       | "#\u{ff03}"
   hyphen     | "-\u{2010}\u{2011}\u{2013}\u{2212}\u{ff0d}"
+  colon      | ":\u{ff1a}"
+  semicolon  | ";\u{ff1b}"
+  bracket    | "(\u{ff08}"
+  relation   | "=\u{ff1d}"
   space      | " \t\n\u{a0}\u{3000}\u{200b}"
 }
 
@@ -127,4 +131,29 @@ test "an apostrophe before a word's last s changes no word, and no sign" (seed: 
 test "any other apostrophe after a digit divides words" {
   rest = each("2\"", "c", "sofa", "s2", "s's", "ś", "s\u{301}", "s\u{ad}c", "'s", " s")
   expect words_of("6'{rest}") == ["6"] + words_of(rest)
+}
+
+// The plain ones, their full-width forms, and those of other scripts.
+const dividers = ",;:/([\{=<>^，；：\u{ff0f}（［\u{ff5b}＝＜＞＾\u{2044}、\u{60c}\u{61b}「【⟨"
+
+fn any_of(edit rng: random.Rng, texts: [Str]) -> Text { texts[rng.below(texts.size)] }
+
+test "a number is the same word after any divider as it is alone, whatever came before" (
+  seed: u64,
+) {
+  var rng = random.new(seed)
+  for divider in dividers.chars {
+    before = any_text(edit rng) + any_of(edit rng, ["", "size", "5", "2.5mm", "10%", "--", "..."])
+    hidden = if rng.below(4) == 0 { "{any_char(edit rng, invisibles)}" } else { "" }
+    minus = any_char(edit rng, Key.hyphen.forms)
+    point = any_char(edit rng, Key.point.forms)
+    start = any_of(edit rng, ["{minus}", "{point}", "{minus}{point}", "{minus}$", "€{minus}"])
+    number = start + any_of(edit rng, ["2", "25mm", "1,000"])
+    expect words_of("{before}{divider}{hidden}{number}") == words_of(before) + words_of(number)
+  }
+}
+
+test "after any other punctuation that touches a word, a minus or a point only divides" {
+  lead = each("-", ".")
+  for mark in `!"$%&')*-.?@\]_|}~`.chars { expect words_of("10{mark}{lead}20") == ["10", "20"] }
 }

@@ -39,17 +39,21 @@ pub fn tokenize(text: Str) -> List<Token> {
 
   var tokens = List<Token>(), done: Size = 0
 
-  // The dash in "10%-20%" and the dots in "...5" aren't part of the number that follows them.
-  var may_lead = true
+  // The dash in "10%-20%" and the dots in "...5" aren't part of the number that follows them, but
+  // the minus in "size:-2" is.
+  var may_lead = true, is_introduced = false
   while next_glyph(text, done) is some(first) {
-    if first.role is :letter | :digit | :ideograph or (may_lead and leads_number(text, first)) {
+    if first.role is :letter | :digit | :ideograph
+        or ((may_lead or is_introduced) and leads_number(text, first)) {
       done = word_end(text, first)
       tokens.push(Token { text: text[first.start..done], start: first.start, end: done })
       may_lead = false
+      is_introduced = false
     } else {
       done = first.end
       if first.role is :minus | :point { may_lead = false }
       if first.role is :space { may_lead = true }
+      is_introduced = introduces_number(first.char)
     }
   }
 
@@ -63,6 +67,17 @@ fn leads_number(text: Str, glyph: Glyph) -> Bool {
     (:minus | :point, :digit) => true
     (:minus, :point) => next_role(text, second.end) is :digit
     else => false
+  }
+}
+
+// Returns whether a minus or a point right after this character can start a number.
+fn introduces_number(char: Char) -> Bool {
+  match char {
+    ',' | '\u{ff0c}' | '、' | '\u{60c}' => true  // The last is Arabic, as is the last semicolon.
+    ';' | '\u{ff1b}' | '\u{61b}' | ':' | '\u{ff1a}' => true
+    '/' | '\u{ff0f}' | '\u{2044}' => true
+    '=' | '<' | '>' | '\u{ff1c}'..='\u{ff1e}' | '^' | '\u{ff3e}' => true
+    else => unicode.category(char) is :open_punctuation
   }
 }
 

@@ -45,3 +45,32 @@ test "the dash of a range and the point of an abbreviation aren't a number's" {
   catalog = catalog_of(["-1", "-2", "2", "-3"])
   expect summaries(catalog, each("1-2", "1%-2", "No.2")) == ["[v=2] 1 3767"]
 }
+
+fn nine_and_one(common: Str, rare: Str) -> Catalog { catalog_of(List.filled(9, common) + [rare]) }
+
+test "two Roman numerals aren't respaced into a third, nor one into two" {
+  catalog = nine_and_one("Phase III", "Phase I/II")
+  both = "[v=Phase III|Phase I/II] 10"
+  expect summaries(catalog, "phase I/II") == ["[v=Phase I/II] 1 869", "{both} 6600"]
+  expect summaries(catalog, "phase III") == ["[v=Phase III] 9 135", "{both} 3600"]
+  expect summaries(catalog, "phaseIII") == ["[v=Phase III] 9 635"]
+}
+
+fn sequels() -> Catalog {
+  catalog_of(["Phase IIIa", "Rocky VII", "Minivan", "iPhone X"])
+}
+
+test "a Roman numeral isn't joined to the one that starts the next word" {
+  expect summaries(sequels(), "phase I/IIa") == ["[v=Phase IIIa] 1 7267"]
+  expect leftovers(sequels(), "phase I/IIa", 0) == ["I", "IIa"]
+}
+
+test "a Roman numeral isn't corrected" {
+  expect summaries(sequels(), "rocky viii") == ["[v=Rocky VII] 1 4267"]
+  expect leftovers(sequels(), "rocky viii", 0) == ["viii"]
+}
+
+test "any other space next to an I, a V or an X may come or go" {
+  expect summaries(sequels(), "mini van") == ["[v=Minivan] 1 1267"]
+  expect summaries(sequels(), "iphonex") == ["[v=iPhone X] 1 1267"]
+}

@@ -56,7 +56,8 @@ pub spec fn is_loose(typed: [Mark], meant: [Mark]) -> Bool {
 }
 
 // Whether some typed words are all of the words `meant`, divided differently, with this many loose
-// words. Wherever a number's characters are side by side, they have to be divided alike.
+// words. Wherever a number's characters are side by side, they have to be divided alike, and so do
+// a Roman numeral's.
 pub spec fn respaces(typed: [Word], meant: [Word], loose_words: Int) -> Bool {
   opaque
 
@@ -66,6 +67,8 @@ pub spec fn respaces(typed: [Word], meant: [Word], loose_words: Int) -> Bool {
     and run_together(typed) == run_together(meant)
     and division(typed) != division(meant)
     and divides_numbers_alike(typed, division(meant))
+    and keeps_numerals_apart(all_letters(typed), division(typed), division(meant))
+    and keeps_numerals_apart(all_letters(typed), division(meant), division(typed))
     and loose_words == Int(is_loose(all_marks(typed), all_marks(meant)))
 }
 
@@ -93,13 +96,36 @@ pub spec fn is_in_numbers(letter: Char) -> Bool {
     or letter is '-' | '.' | ',' | '/'
 }
 
+// Whether `other` has each space of `starts` that has a Roman numeral on one side, and an I, a V or
+// an X on the other.
+pub spec fn keeps_numerals_apart(joined: [Char], starts: [Bool], other: [Bool]) -> Bool {
+  every at in 1..joined.size {
+    if starts.get(at) == true and borders_numeral(joined, starts, at) { other.get(at) == true }
+  }
+}
+
+// Whether I, V and X are all that's found from a word's start to the letter at `at`, or from the
+// letter before that to a word's end.
+pub spec fn borders_numeral(joined: [Char], starts: [Bool], at: Int) -> Bool {
+  (any start in 0..at {
+    starts.get(start) == true and are_roman(joined, start, at + 1)
+  })
+    or any end in at + 1..joined.size + 1 {
+      starts.get(end) != false and are_roman(joined, at - 1, end)
+    }
+}
+
+pub spec fn are_roman(chars: [Char], start: Int, end: Int) -> Bool {
+  0 <= start < end <= chars.size and every at in start..end { chars[at] is 'i' | 'v' | 'x' }
+}
+
 pub spec fn letter_total(words: [Word]) -> Int { words.sum(word => letters(word.text).size) }
 
 // Whether a typed word is the one that was meant, give or take a small slip.
 pub spec fn is_near(typed: Str, meant: Str) -> Bool {
   typed == meant
-    or (has_no_digit(typed)
-      and has_no_digit(meant)
+    or (is_no_number(typed)
+      and is_no_number(meant)
       and not is_spelled_as_not_word(typed)
       and slips(typed, meant) <= min(letters(typed).size / 4, 2))
 }
@@ -117,6 +143,11 @@ pub spec fn is_not_word(words: [Word], at: Int) -> Bool {
     and letters(next.text).first() is some(letter)
     and unicode.is_digit(letter)
   is_spelled_as_not_word(word.text) and not (word.text == "no" and is_before_digit)
+}
+
+// Whether a word has no digit, and isn't a Roman numeral.
+pub spec fn is_no_number(word: Str) -> Bool {
+  has_no_digit(word) and not are_roman(letters(word), 0, letters(word).size)
 }
 
 pub spec fn has_no_digit(word: Str) -> Bool {

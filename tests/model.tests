@@ -3,7 +3,7 @@
 import random
 import readings { Catalog, Condition, Field, Interpretation, Reading, Span }
 
-import ./plain_spelling { bare, is_loose, numbers_in, plain_edits, without_signs }
+import ./plain_spelling { bare, is_loose, is_roman, numbers_in, plain_edits, without_signs }
 
 // There are few words, so that phrases overlap. Some are an edit apart, and one is too short to
 // stand for a longer value.
@@ -153,6 +153,7 @@ fn respaced_sense(typed: [Text], pair: Pair) -> Sense? {
 
   // A typed number is never read as another.
   if numbers_in(ours.join(" ")) != numbers_in(theirs.join(" ")) { return none }
+  if loses_numeral(ours, theirs) or loses_numeral(theirs, ours) { return none }
   Sense {
     need: Need.of(pair.0, [pair.1]),
     edits: 0,
@@ -160,6 +161,20 @@ fn respaced_sense(typed: [Text], pair: Pair) -> Sense? {
     is_partial: false,
     is_respaced: true,
   }
+}
+
+// Returns whether the other words lack a space that has a Roman numeral on one side, and an I, a V
+// or an X on the other.
+fn loses_numeral(words: [Text], others: [Text]) -> Bool {
+  other_starts = List.filled_by(others.size, at => others[..at].join(""))
+  for at in 1..words.size {
+    (left, right) = (words[at - 1][..], words[at][..])
+    is_needed = (is_roman(left) and is_roman(right.first_bytes(1)))
+      or (is_roman(right) and is_roman(left.last_bytes(1)))
+    if is_needed and not other_starts.has(words[..at].join("")) { return true }
+  }
+
+  false
 }
 
 fn Sense.cost(self) -> Int {
@@ -541,11 +556,10 @@ test "the readings of long lists are the model's" (seed: u64) {
   list_world(seed).expect_agreement()
 }
 
-// Its values and its queries are the same few runs of pieces, with spaces in different places. The
-// pieces include numbers and operators, and some have an accent.
-fn respaced_world(seed: u64) -> World {
+// Its values and its queries are the same few runs of pieces, with spaces in different places.
+fn respaced_world(seed: u64, choices: Str) -> World {
   var rng = random.new(seed)
-  pieces: List<Text> = "oak oak table cafe café a s 1 2 12 or no t".words().map(word => "{word}")
+  pieces: List<Text> = choices.words().map(word => "{word}")
   runs = List.filled_by(3, _ => List.filled_by(1 + rng.below(3), _ => any_of(edit rng, pieces)))
   rows = List.filled_by(1 + rng.below(6), _ => {
     FieldName.all.map(field => ("{field}", any_spacing(edit rng, runs)))
@@ -578,7 +592,13 @@ fn any_spacing(edit rng: random.Rng, runs: [List<Text>]) -> Text {
 }
 
 test "the readings of respaced words are the model's" (seed: u64) {
-  respaced_world(seed).expect_agreement()
+  respaced_world(seed, "oak oak table cafe café a s 1 2 12 or no t").expect_agreement()
+}
+
+test "the readings of Roman numerals, and of words that are nearly ones, are the model's" (
+  seed: u64,
+) {
+  respaced_world(seed, "i i ii v x vii viii xiii viia a mini van 2").expect_agreement()
 }
 
 // Returns one of a few words, often with an accent or a sign. Two of them are an edit apart.

@@ -4,6 +4,7 @@
 import unicode
 
 const signs = "$€%°'\"-"
+const roman_letters = ascii_set("ivx")
 const accented = "áéèó"
 
 pub fn without_signs(text: Str) -> Str { unicode.trim_where(text, char => has_char(signs, char)) }
@@ -22,12 +23,15 @@ pub fn numbers_in(text: Str) -> List<Text> {
   runs.filter(run => not run.is_empty()).map(run => run.utf8_lossy())
 }
 
+pub fn is_roman(word: Str) -> Bool { word.trim_chars(roman_letters).is_empty() }
+
 fn has_char(text: Str, char: Char) -> Bool { text.char_list().has(char) }
 
 // Returns how many edits turn `typed` into `meant`, or none if that isn't a small misspelling.
 pub fn plain_edits(typed: Str, meant: Str) -> Int? {
-  has_digit = (typed + meant).bytes.any(byte => byte.is_digit())
-  allowed = if has_digit or typed is "without" | "except" or typed.size < 4 {
+  has_number =
+    (typed + meant).bytes.any(byte => byte.is_digit()) or is_roman(typed) or is_roman(meant)
+  allowed = if has_number or typed is "without" | "except" or typed.size < 4 {
     0
   } else if typed.size < 8 {
     1

@@ -21,6 +21,7 @@
 - A value only joins the partial span of its cheaper place, unless a costlier one alone has a third of its letters. So "table" has one span for Cable Table, with no edits, and the span that corrects it to "cable" stands for Cable Box without Cable Table.
 - "Or" and the not words aren't corrected inside a span either, so "except" doesn't find Excerpt, and "withot" excludes nothing. But "withot arms" still finds the value Without Arms.
 - Their accents and signs do matter inside a span, for rule 7. So "nó" excludes as "no" does, but it's loose for the value No.
+- A word is a Roman numeral if it is one without its accents and apostrophes. So "ví" is one, and so is Unicode's Ⅷ.
 - A digit doesn't start -5 or .5, so "no -5" can exclude -5. It does start $5 and ½.
 - An accent only has to be on the same letter somewhere in the value's word, so "résumé" isn't loose for Resumé.
 - Each word is a number of its own. So "1/2" or "½" can stand for part of the value 1 1/2, and the span then says `is_partial`.

@@ -51,9 +51,9 @@ Words are compared without case, accents or apostrophes. A *whole* span has all 
 
 A *respaced* span has words that, run together, are all of one value's words run together, but are divided differently. So "book shelf" finds Bookshelf, "lazboy" La-Z-Boy and "iphone15" iPhone 15. It stands for that one value, has no edits and isn't partial, and it's offered beside any other span of those words. It has two limits:
 - **Nothing else is corrected in it, and part of a value is never respaced.** So "barstools" doesn't find Bar Stool, nor "15pro" iPhone 15 Pro.
-- **It never joins two numbers or splits one,** since that would read one number as another. So "rtx 4090" finds RTX4090, but "rtx 40 90" doesn't, and "11/2" doesn't find 1 1/2. Numbers that are written with letters, such as III and 1e5, break this rule today (see REVIEWS.md).
+- **It never joins two numbers or splits one,** since that would read one number as another. So "rtx 4090" finds RTX4090, but "rtx 40 90" doesn't, and "11/2" doesn't find 1 1/2. Nor does it add or drop a space that has a Roman numeral on one side and an I, V or X right on the other. So "phase I/II" isn't respaced to Phase III, though "iphonex" finds iPhone X.
 
-A typed word of 4 to 7 letters may be one edit off, and a longer one two. An edit adds, drops or replaces a letter, or swaps two neighbors, and no letter is edited twice. Words with digits are never corrected.
+A typed word of 4 to 7 letters may be one edit off, and a longer one two. An edit adds, drops or replaces a letter, or swaps two neighbors, and no letter is edited twice. A word with digits or a *Roman numeral* is never corrected, and nothing is corrected to one, so "rocky viii" isn't corrected to Rocky VII. Here a Roman numeral is any word that's made only of I, V and X, in either case. **Other Roman numerals, such as XLII, and numbers that are spelled out are ordinary words,** so they can be corrected and respaced.
 
 A typed word in a span is *loose* if it has an accented letter or a sign that the value's word lacks, or if only the value's word has a minus. So "Rosé" is loose for Rose, "10%" for $10 and "BBB" for BBB-. Leaving out an accent or any other sign is free. For this, a respaced span's words count as one, and so do its value's, so it has at most one loose word. A word's signs are these, in their plain or full-width forms, and they aren't part of its token or its span's bytes:
 - a currency sign that touches it, on either side
@@ -117,7 +117,7 @@ Of the readings that `interpret` returns:
 - No reading without matches comes before one that has some.
 - A span's bytes are those of its tokens, and its words spell each of its values by the rules above, with the `edits`, `loose_words`, `is_partial` and `is_respaced` that it reports.
 - A partial span leaves out no value that it should have.
-- A respaced span has just its value's letters and digits, in order. It never adds or drops a space that has a digit on each side, or a number's point, comma, slash or minus in place of either digit.
+- A respaced span has just its value's letters and digits, in order. It never adds or drops a space that has a digit on each side, or a number's point, comma, slash or minus in place of either digit, or one that has a Roman numeral on one side and an I, V or X right on the other.
 - A reading's cost is the sum in the table above. The formula for rarity, and adding it up for the exclusions, is only tested.
 
 Two more are proved on one assumption, that a filter's rarity never falls when a condition is added, or when a required one loses values. That cost is worked out with logarithms, so the assumption is only tested.
@@ -127,7 +127,7 @@ Two more are proved on one assumption, that a filter's rarity never falls when a
 ## What's only tested
 
 - Dividing text into words, ignoring their case and apostrophes, and finding their accents and signs. It's only proved that tokens are pieces of the query, in order.
-- That a number is never read as another, so that "10²" doesn't find 102, nor "1 .5" 1.5. **This is known to fail** for Roman numerals ("I/II" finds III) and for exponents ("1e-5" finds 1e5). REVIEWS.md has the cases.
+- That a number is never read as another, so that "10²" doesn't find 102, nor "1 .5" 1.5. **This is known to fail** for exponents ("1e-5" finds 1e5). REVIEWS.md has the cases.
 - That ½ and 1/2 are the same word.
 - The formula for rarity, that it never falls, and that with a match it's too small to outweigh a loose word.
 - That ordinary queries aren't cut short, and that `effort` limits a search's memory. Its time is mostly measured by hand.

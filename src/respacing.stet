@@ -3,7 +3,11 @@
 import unicode
 
 import ./index { ValueId }
-import ./spelling { all_letters, divides_numbers_alike, division, is_in_numbers, run_together }
+import ./numerals { is_roman }
+import ./spelling {
+  all_letters, borders_numeral, divides_numbers_alike, division, is_in_numbers,
+  keeps_numerals_apart, run_together,
+}
 import ./words { Word }
 
 // A text's stem is this many of its first bytes. Few values share so many by chance.
@@ -74,7 +78,8 @@ pub fn word_starts(letter_count: Size) -> List<Bool> {
 }
 
 // Returns whether some typed words are divided differently from a value that has the same letters.
-// No space may come or go between two digits, since "1 2" isn't 12, and 11/2 isn't "1 1/2".
+// No space may come or go between two digits, since "1 2" isn't 12, and 11/2 isn't "1 1/2". Nor is
+// "I II" III.
 pub fn is_respacing(typed: [Word], meant_starts: [Bool]) -> Bool {
   claim result == (division(typed) != meant_starts and divides_numbers_alike(typed, meant_starts))
 
@@ -86,7 +91,32 @@ pub fn is_respacing(typed: [Word], meant_starts: [Bool]) -> Bool {
     if is_in_number and typed_starts[at] != meant_starts[at] { return false }
   }
 
+  has_numerals_spaces(joined, typed_starts, meant_starts)
+    and has_numerals_spaces(joined, meant_starts, typed_starts)
+}
+
+// Returns whether `other` has each space of `starts` without which a Roman numeral would run into
+// an I, a V or an X.
+fn has_numerals_spaces(joined: [Char], starts: [Bool], other: [Bool]) -> Bool {
+  require starts.size == joined.size
+  claim result == keeps_numerals_apart(joined, starts, other)
+
+  for at in 1..joined.size {
+    if starts[at] and not other[at] and is_beside_numeral(joined, starts, at) { return false }
+  }
+
   true
+}
+
+// Looks at the word on each side of the space before a letter, with the one letter across from it.
+fn is_beside_numeral(joined: [Char], starts: [Bool], at: Size) -> Bool {
+  proved require 0 < at < joined.size, starts.size == joined.size
+  claim result == borders_numeral(joined, starts, at)
+
+  start = starts[..at].find_last_where(is_start => is_start) else panic("a word starts the text")
+  rest = starts[at + 1..]
+  end = at + 1 + (rest.find_where(is_start => is_start) else rest.size)
+  is_roman(joined[start..at + 1]) or is_roman(joined[at - 1..end])
 }
 
 // A folded word only has this punctuation as part of a number. An enclosing mark makes a digit into

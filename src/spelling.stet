@@ -67,8 +67,6 @@ pub spec fn respaces(typed: [Word], meant: [Word], loose_words: Int) -> Bool {
     and run_together(typed) == run_together(meant)
     and division(typed) != division(meant)
     and divides_numbers_alike(typed, division(meant))
-    and keeps_numerals_apart(all_letters(typed), division(typed), division(meant))
-    and keeps_numerals_apart(all_letters(typed), division(meant), division(typed))
     and loose_words == Int(is_loose(all_marks(typed), all_marks(meant)))
 }
 
@@ -84,11 +82,13 @@ pub spec fn division(words: [Word]) -> [Bool] {
 }
 
 pub spec fn divides_numbers_alike(words: [Word], other: [Bool]) -> Bool {
-  every at in 1..all_letters(words).size {
-    if is_in_numbers(all_letters(words)[at - 1]) and is_in_numbers(all_letters(words)[at]) {
-      division(words).get(at) == other.get(at)
+  keeps_numerals_apart(all_letters(words), division(words), other)
+    and keeps_numerals_apart(all_letters(words), other, division(words))
+    and every at in 1..all_letters(words).size {
+      if is_in_numbers(all_letters(words)[at - 1]) and is_in_numbers(all_letters(words)[at]) {
+        division(words).get(at) == other.get(at)
+      }
     }
-  }
 }
 
 pub spec fn is_in_numbers(letter: Char) -> Bool {

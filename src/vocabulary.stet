@@ -4,8 +4,9 @@ part proofs/vocabulary
 
 import unicode
 
+import ./numerals { is_roman }
 import ./operators { means_not }
-import ./spelling { distance, has_no_digit, is_near, letters, slips }
+import ./spelling { distance, is_no_number, is_near, letters, slips }
 
 pub type WordId = Size
 
@@ -38,14 +39,14 @@ pub type Vocabulary {
   }
   claim every at, node in @nodes {
     if node.word is some(id) {
-      id < @words.size and has_no_digit(@words[id]) and letters(@words[id]) == @paths[at]
+      id < @words.size and is_no_number(@words[id]) and letters(@words[id]) == @paths[at]
     }
   }
 
   // No word is missing from the map or the trie, and each path has just one node.
   claim every id, word in @words { @ids.get(word) == id }
   claim every id, word in @words {
-    if has_no_digit(word) {
+    if is_no_number(word) {
       any node in @nodes { node.word == id }
     }
   }
@@ -146,11 +147,12 @@ table allowed_edits(letter_count: Size) -> Edits {
   else  => 2
 }
 
-// A size or a model number that differs by a digit names another product.
+// A size or a model number that differs by a digit names another product, and so does Rocky VIII.
 fn is_correctable(word: Str) -> Bool {
-  claim result == has_no_digit(word)
+  claim result == is_no_number(word)
 
-  not word.char_list().any(unicode.is_digit)
+  chars = word.char_list()
+  not chars.any(unicode.is_digit) and not is_roman(chars)
 }
 
 // Adds every alignment that's one edit from `here`.

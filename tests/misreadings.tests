@@ -74,3 +74,11 @@ test "any other space next to an I, a V or an X may come or go" {
   expect summaries(sequels(), "mini van") == ["[v=Minivan] 1 1267"]
   expect summaries(sequels(), "iphonex") == ["[v=iPhone X] 1 1267"]
 }
+
+test "a negative exponent isn't a positive one" {
+  (positive, negative) = each(("1e5", "1e-5"), ("1E+05", "1E-05"), ("m²", "m⁻²"))
+  catalog = nine_and_one(positive, negative)
+  expect summaries(catalog, negative) == ["[v={negative}] 1 869"]
+  expect summaries(catalog, positive) == ["[v={positive}] 9 135"]
+  expect catalog.interpret(negative).tokens.map(token => token.text[..]) == [negative]
+}

@@ -157,3 +157,46 @@ test "after any other punctuation that touches a word, a minus or a point only d
   lead = each("-", ".")
   for mark in `!"$%&')*-.?@\]_|}~`.chars { expect words_of("10{mark}{lead}20") == ["10", "20"] }
 }
+
+test "a number with an exponent is one word, which has both of its signs" (seed: u64) {
+  var rng = random.new(seed)
+  for _ in 0..20 {
+    number =
+      any_of(edit rng, ["", "-"]) + any_of(edit rng, ["1", "25", "2.5", ".5", "1,000", "\u{ff11}"])
+    e = any_char(edit rng, "eE\u{ff45}\u{ff25}")
+    sign = if rng.below(2) == 0 { Key.plus } else { Key.hyphen }
+    power = any_of(edit rng, ["5", "05", "12", "3mol"])
+    var typed = any_of(edit rng, ["", " ", "(", "="])
+    for char in "{number}{e}{any_char(edit rng, sign.forms)}{power}".chars {
+      typed.push_char(char)
+      if rng.below(8) == 0 { typed.push_char(any_char(edit rng, invisibles)) }
+    }
+
+    expect words_of(typed) == ["{words_of(number)[0]}e{sign.forms[..1]}{power}"]
+  }
+}
+
+test "a sign after any other word, or before anything but a digit, isn't an exponent's" {
+  sign = each("-", "+")
+  for word in ["e", "size", "x1e", "1ee", "1x", "1é", "1e\u{301}", "1e5", "1x2e", "1e-5e"] {
+    expect words_of("{word}{sign}5") == words_of(word) + ["5"]
+  }
+
+  expect words_of("1e{sign}x 1e#5") == ["1e", "x", "1e", "5"]
+}
+
+test "a raised number keeps its minus, whatever comes before it" (seed: u64) {
+  var rng = random.new(seed)
+  for digit in "⁰¹²³⁴⁵⁶⁷⁸⁹".chars {
+    before = any_text(edit rng) + any_of(edit rng, ["", "", "m", "10", "m²", "(m)", "5%"])
+    hidden = if rng.below(4) == 0 { "{any_char(edit rng, invisibles)}" } else { "" }
+    negative = words_of("{before}⁻{hidden}{digit}")
+    positive = words_of("{before}{digit}")
+    expect negative.size == positive.size
+    expect negative[negative.size - 1].ends_with("-{words_of("{digit}")[0]}")
+  }
+}
+
+test "a raised minus only starts a number before a raised digit" {
+  expect words_of("Cl⁻ m⁻2 ⁻x") == ["cl", "m", "2", "x"]
+}

@@ -34,7 +34,8 @@
 - Readings that tie always come in the same order for the same records, added in the same order. Of the values that tie for one word, the one that was added first comes first.
 - Punctuation divides words, except inside a number (1.5, 3/4 or 1,000), an apostrophe between letters (Levi's) or before a last s (70's), and a + or # that ends a word (C++).
 - A minus sign or a point that starts a number is part of it (-2, .5), unless it follows a word, a dash or a point with no space between (10-12, No.5). But right after a comma, semicolon, colon, slash, opening bracket, =, <, > or ^, it starts a number as it would after a space (size:-2). Those include the Chinese and Arabic commas, the Arabic semicolon, and all that Unicode calls opening punctuation.
-- Numbers are compared as they're written, so "22" doesn't find .22, nor ".5" 0.5, nor "1000" 1,000. A currency sign doesn't part a number from its minus, so "-$10" doesn't find $10, though its token is just 10.
+- After a word that's just a number and an e, a plus or a minus with a digit right after it carries on the word (1e-5, 1E+05). A raised minus right before a raised digit is always part of that number, so m⁻² is one word, as m² is.
+- Numbers are compared as they're written, so "22" doesn't find .22, nor ".5" 0.5, nor "1000" 1,000, nor "1e5" 1e+5. A currency sign doesn't part a number from its minus, so "-$10" doesn't find $10, though its token is just 10.
 - A raised, lowered or circled digit counts as an ordinary one ("m²" finds m2), unless that would run two numbers together. So "10²" finds only 10², and the same goes for 10⁻², 10₂ and ①②.
 - A fraction that's one character is the same word as its form with a slash, unless a digit touches it. So "½" finds 1/2, but 1½ is one word, which is neither 11/2 nor 1 1/2. Unicode's fraction slash counts as a slash.
 - A curly quote, a prime, an okina or an accent that's typed alone (´ or `) counts as an apostrophe. A full-width character counts as its plain form, but a full-width comma always divides words.

@@ -127,7 +127,7 @@ Two more are proved on one assumption, that a filter's rarity never falls when a
 ## What's only tested
 
 - Dividing text into words, ignoring their case and apostrophes, and finding their accents and signs. It's only proved that tokens are pieces of the query, in order.
-- That a number is never read as another, so that "10²" doesn't find 102, nor "1 .5" 1.5. **This is known to fail** for exponents ("1e-5" finds 1e5). REVIEWS.md has the cases.
+- That a number is never read as another, so that "10²" doesn't find 102, nor "1 .5" 1.5. **This is known to fail** for the cases in REVIEWS.md's second review.
 - That ½ and 1/2 are the same word.
 - The formula for rarity, that it never falls, and that with a match it's too small to outweigh a loose word.
 - That ordinary queries aren't cut short, and that `effort` limits a search's memory. Its time is mostly measured by hand.

@@ -87,8 +87,12 @@ fn word_end(text: Str, first: Glyph) -> Size {
 
   var end = first.end, previous = first.role
   while next_glyph(text, end) is some(glyph) {
-    is_joined = continues_word(previous, glyph.role, next_role(text, glyph.end))
+    next = next_role(text, glyph.end)
+    is_joined = continues_word(previous, glyph.role, next)
       or (previous is :digit and glyph.role is :apostrophe and is_last_s(text, glyph.end))
+      or (next is :digit
+        and (glyph.role is :minus or is_plus(glyph.char))
+        and starts_exponent(text[first.start..end]))
     if not is_joined { break }
     if glyph.role is not :mark { previous = glyph.role }
     end = glyph.end
@@ -99,6 +103,20 @@ fn word_end(text: Str, first: Glyph) -> Size {
   while next_glyph(text, signs_end) is some(sign) and sign.role is :suffix { signs_end = sign.end }
   if next_role(text, signs_end) is :letter | :digit | :ideograph { end } else { signs_end }
 }
+
+// Returns whether a word is just a number and an e, as before the sign in 1e-5.
+fn starts_exponent(word: Str) -> Bool {
+  var chars = visible_chars(word)
+  chars.pop() is some('e' | 'E' | '\u{ff45}' | '\u{ff25}')
+    and not chars.is_empty()
+    and chars.all(char => role_of(char) is :digit | :minus | :point | :punctuation)
+}
+
+fn visible_chars(word: Str) -> List<Char> {
+  word.chars.filter(char => role_of(char) is not :invisible)
+}
+
+fn is_plus(char: Char) -> Bool { char is '+' | '\u{ff0b}' }
 
 // Returns whether an s comes next and ends its word, as after the apostrophe in 70's.
 fn is_last_s(text: Str, from: Size) -> Bool {
@@ -143,18 +161,25 @@ pub fn role_of(char: Char) -> Role {
   }
 }
 
-// Returns the first glyph from this offset on.
+// Returns the first glyph from this offset on. The minus in m⁻² counts as one of its number's
+// digits.
 pub fn next_glyph(text: Str, from: Size) -> Glyph? {
   claim if result is some(glyph) { from <= glyph.start < glyph.end }
 
   var start = from
   for char in text[from..].chars {
     glyph = Glyph { char, role: role_of(char), start, end: start + char.utf8_size() }
+    if char == '⁻' and starts_raised(text[glyph.end..]) { return Glyph { ..glyph, role: :digit } }
     if glyph.role is not :invisible { return glyph }
     start = glyph.end
   }
 
   none
+}
+
+fn starts_raised(text: Str) -> Bool {
+  first = text.chars.first_where(char => role_of(char) is not :invisible)
+  first is some('⁰' | '¹' | '²' | '³' | '⁴'..='⁹')
 }
 
 pub fn next_role(text: Str, from: Size) -> Role { next_glyph(text, from)?.role else :separator }

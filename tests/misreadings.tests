@@ -82,3 +82,22 @@ test "a negative exponent isn't a positive one" {
   expect summaries(catalog, positive) == ["[v={positive}] 9 135"]
   expect catalog.interpret(negative).tokens.map(token => token.text[..]) == [negative]
 }
+
+test "C++ and C# keep their signs with no space before a version" {
+  catalog = catalog_of(["C11", "C++ 11", "C++ 14", "C# 10"])
+  expect summaries(catalog, "c++11") == ["[v=C++ 11] 1 767", "[v=C++ 11|C++ 14] 2 3933"]
+  expect catalog.interpret("c++11").tokens.map(token => token.text) == ["c++", "11"]
+  expect summaries(catalog, "c#10") == ["[v=C# 10] 1 767"]
+}
+
+fn parts() -> Catalog { catalog_of(["C++11", "8GB", "Item 5"]) }
+
+test "a value keeps its pluses too" {
+  expect summaries(parts(), "c++ 11") == ["[v=C++11] 1 713"]
+  expect not parts().interpret("c++ 11").readings[0].spans[0].is_respaced
+}
+
+test "one plus, or a # after a longer word, only divides words" {
+  expect summaries(parts(), "8gb+256gb") == ["[v=8GB] 1 3713"]
+  expect summaries(parts(), "item#5") == ["[v=Item 5] 1 713"]
+}

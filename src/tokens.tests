@@ -30,10 +30,11 @@ test "every punctuation mark divides words, but for the few exceptions" {
     mark = "{Char(byte)}"
     is_in_number = mark is "." | "," | "/"
     expect words_of("1{mark}2").join(" ") == if is_in_number { "1{mark}2" } else { "1 2" }
-    expect words_of("a{mark}b").join(" ") == if mark == "'" { "ab" } else { "a b" }
+    word = if mark == "#" { "a#" } else { "a" }
+    expect words_of("a{mark}b").join(" ") == if mark == "'" { "ab" } else { "{word} b" }
     expect words_of("a{mark} b").join(" ") == if mark is "+" | "#" { "a{mark} b" } else { "a b" }
     number = if mark is "-" | "." { "{mark}2" } else { "2" }
-    expect words_of("{mark}a{mark}1{mark}b {mark}2") == ["a", "1", "b", number]
+    expect words_of("{mark}a{mark}1{mark}b {mark}2") == [word, "1", "b", number]
   }
 }
 
@@ -199,4 +200,39 @@ test "a raised number keeps its minus, whatever comes before it" (seed: u64) {
 
 test "a raised minus only starts a number before a raised digit" {
   expect words_of("Cl⁻ m⁻2 ⁻x") == ["cl", "m", "2", "x"]
+}
+
+test "pluses, or a # after one letter, are a word's with or without a space after them" (
+  seed: u64,
+) {
+  var rng = random.new(seed)
+  for _ in 0..20 {
+    (stem, signs) = if rng.below(2) == 0 {
+      (any_of(edit rng, ["c", "F", "é", "e\u{301}", "я", "\u{ff43}\u{ad}"]), [Key.hash].list())
+    } else {
+      (any_of(edit rng, ["c", "Notepad", "5", "1e", "红"]), List.filled(2 + rng.below(3), Key.plus))
+    }
+
+    var word = stem
+    for sign in signs {
+      word.push_char(any_char(edit rng, sign.forms))
+      if rng.below(4) == 0 { word.push_char(any_char(edit rng, invisibles)) }
+    }
+
+    other_sign = if signs[0] == :hash { "+" } else { "#" }
+    rest = any_of(edit rng, ["", "", other_sign])
+      + any_of(edit rng, ["11", "x", "c#", "红"])
+      + any_text(edit rng)
+    expect words_of(word + rest) == words_of(word) + words_of(rest)
+  }
+}
+
+test "any other + or # between two words only divides them" {
+  for word in ["c+", "s21+", "item#", "item##", "5#", "c5#", "红#", "c+#", "item#++"] {
+    expect words_of("{word}5") == [word.trim_chars(ascii_set("+#")), "5"]
+  }
+}
+
+test "a word keeps all of its signs if no other word touches them" {
+  expect words_of("F## A+++ c#+ c++#") == ["f##", "a+++", "c#+", "c++#"]
 }

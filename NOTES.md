@@ -3,6 +3,7 @@
 ## Open questions
 - **May respacing join two numbers, or split one?** Words with digits can be respaced, but rule 8 outranks that, so here it may not. "1 2" doesn't find 12, "11/2" doesn't find 1 1/2, and "1 .5" doesn't find 1.5. The price is that "555 1234" doesn't find 5551234 either. A space between a letter and a digit may always come or go.
 - **Does rule 7 cover two values if the sign also divides one into words?** Here it doesn't, since one reading is then respaced and the other isn't. So "us10$" is loose for US10 and respaced for US$10, and the loose one comes first if it's much more common.
+- **Should F## be read as F#?** A # after one letter ends its word "whatever follows", but that would make F## an exact match for F#, against rule 5. So a word still keeps all of its pluses and #s if no other word touches them. "F##m" is F# and m.
 
 ## Rules that must always hold
 1. Every word that I typed is used exactly once in a reading: it's in a span, or is listed as joining or excluding, or is listed as left over.
@@ -33,6 +34,7 @@
 - A condition that's typed twice is listed once, with all of its spans, and its rarity counts once.
 - Readings that tie always come in the same order for the same records, added in the same order. Of the values that tie for one word, the one that was added first comes first.
 - Punctuation divides words, except inside a number (1.5, 3/4 or 1,000), an apostrophe between letters (Levi's) or before a last s (70's), and a + or # that ends a word (C++).
+- Two or more pluses right after a word, or a # right after a word of one letter, end that word and are part of it, whatever word follows (c++11, c#10). Any other + or # between two words divides them (8gb+256gb, item#5). A Chinese character isn't a letter here.
 - A minus sign or a point that starts a number is part of it (-2, .5), unless it follows a word, a dash or a point with no space between (10-12, No.5). But right after a comma, semicolon, colon, slash, opening bracket, =, <, > or ^, it starts a number as it would after a space (size:-2). Those include the Chinese and Arabic commas, the Arabic semicolon, and all that Unicode calls opening punctuation.
 - After a word that's just a number and an e, a plus or a minus with a digit right after it carries on the word (1e-5, 1E+05). A raised minus right before a raised digit is always part of that number, so m⁻² is one word, as m² is.
 - Numbers are compared as they're written, so "22" doesn't find .22, nor ".5" 0.5, nor "1000" 1,000, nor "1e5" 1e+5. A currency sign doesn't part a number from its minus, so "-$10" doesn't find $10, though its token is just 10.

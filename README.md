@@ -63,6 +63,8 @@ A typed word in a span is *loose* if it has an accented letter or a sign that th
 
 A sign can't always be told from punctuation. The closing quote in `"size 10"` is taken for an inch mark, and the dash in `chair- oak` for a minus, so 10 and chair can be loose there.
 
+Two or more pluses after a word are part of it even with no space after them, and so is a # after a word of one letter. So "c++11" finds C++ 11, and "c#10" C# 10. Any other + or # between two words only divides them, since people type "8gb+256gb" and "item#5". **So "s21+5g" is read as S21 and 5G,** and not as S21+.
+
 Consecutive spans of one field can form a *list*, with "or" before the last, and "or" or no word between the others, as in "oak, steel or velvet". A list is one condition, with all of its spans' values. **"Or" never joins two fields,** so "red or oak" leaves it over, and may then require both.
 
 A *not word* excludes the span or the list right after it. The not words are not, non, without, except and no, but "no" isn't one if a digit starts the next word, as in No. 5. **A not word can't reach past another word,** so "not in red" excludes nothing, and is read as `color=Red` with two words left over.

@@ -98,22 +98,39 @@ fn word_end(text: Str, first: Glyph) -> Size {
     end = glyph.end
   }
 
-  // The signs in "C++" and "F#" belong to the word, but the one in "red+chair" divides two.
-  var signs_end = end
-  while next_glyph(text, signs_end) is some(sign) and sign.role is :suffix { signs_end = sign.end }
-  if next_role(text, signs_end) is :letter | :digit | :ideograph { end } else { signs_end }
+  end_with_signs(text, first, end)
+}
+
+// Returns where a word ends with any pluses and #s that are its own. Those in "A+", "C++11" and
+// "C#10" are, but those in "red+chair" and "item#5" divide two words.
+fn end_with_signs(text: Str, first: Glyph, end: Size) -> Size {
+  claim result >= end
+
+  var signs = List<Glyph>(), signs_end = end
+  while next_glyph(text, signs_end) is some(sign) and sign.role is :suffix {
+    invariant signs_end >= end and every each in signs { each.end >= end }
+
+    signs.push(sign)
+    signs_end = sign.end
+  }
+
+  if signs.is_empty() or next_role(text, signs_end) is not :letter | :digit | :ideograph {
+    return signs_end
+  }
+
+  plus_count = signs.find_where(sign => not is_plus(sign.char)) else signs.size
+  if plus_count >= 2 { return signs[plus_count - 1].end }
+  is_one_letter = first.role is :letter
+    and text[first.end..end].chars.all(char => role_of(char) is :mark | :invisible)
+  if plus_count == 0 and is_one_letter { signs[0].end } else { end }
 }
 
 // Returns whether a word is just a number and an e, as before the sign in 1e-5.
 fn starts_exponent(word: Str) -> Bool {
-  var chars = visible_chars(word)
+  var chars = word.chars.filter(char => role_of(char) is not :invisible)
   chars.pop() is some('e' | 'E' | '\u{ff45}' | '\u{ff25}')
     and not chars.is_empty()
     and chars.all(char => role_of(char) is :digit | :minus | :point | :punctuation)
-}
-
-fn visible_chars(word: Str) -> List<Char> {
-  word.chars.filter(char => role_of(char) is not :invisible)
 }
 
 fn is_plus(char: Char) -> Bool { char is '+' | '\u{ff0b}' }

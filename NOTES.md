@@ -1,8 +1,7 @@
 # Notes
 
 ## Open questions
-- **May respacing join two numbers, or split one?** Words with digits can be respaced, but rule 8 outranks that, so here it may not. "1 2" doesn't find 12, "11/2" doesn't find 1 1/2, and "1 .5" doesn't find 1.5. The price is that "555 1234" doesn't find 5551234 either. A space between a letter and a digit may always come or go.
-- **Does rule 7 cover two values if the sign also divides one into words?** Here it doesn't, since one reading is then respaced and the other isn't. So "us10$" is loose for US10 and respaced for US$10, and the loose one comes first if it's much more common.
+- **Should a quote, a plus or a currency sign between a colon and its number matter?** The minus or the point has to come right after the colon, comma or the like. So `size:"-2"` is read as 2, "$.50,$.99" has 99 and "-.25/+.50" has 50, though each is read rightly after a space. README.md gives that as a limit.
 - **Should F## be read as F#?** A # after one letter ends its word "whatever follows", but that would make F## an exact match for F#, against rule 5. So a word still keeps all of its pluses and #s if no other word touches them. "F##m" is F# and m.
 
 ## Rules that must always hold
@@ -12,8 +11,8 @@
 4. Every reading that finds something comes before every reading that finds nothing, whichever words they use.
 5. A reading only requires or excludes values that are in my records, and that the words it points to really spell, give or take a small slip or where the spaces fall.
 6. No better reading is left out, unless I'm told that the search was cut short.
-7. Of two readings that have matches, and differ only in one value's accents or signs, the one with fewer loose words comes first.
-8. A number that I type is never read as a different number.
+7. Of two readings that have matches, and differ only in one value's accents or signs, the one with fewer loose words comes first. That doesn't cover a sign that also divides a value into words, as in US$10.
+8. A number that I type is never read as a different one, outside the limits that README.md gives.
 9. The word right after my not word never requires anything, unless the not word is in a span with another word.
 
 ## Other rules that a user would notice
@@ -32,7 +31,7 @@
 - A filter spells a value as the first record to hold it did, and lists each condition where its first span comes in the query.
 - Field names are compared exactly.
 - A condition that's typed twice is listed once, with all of its spans, and its rarity counts once.
-- Readings that tie always come in the same order for the same records, added in the same order. Of the values that tie for one word, the one that was added first comes first.
+- Readings that tie always come in the same order for the same records, added in the same order. For a query of one word, of the values that tie, the one that was added first comes first. A longer query has no such promise.
 - Punctuation divides words, except inside a number (1.5, 3/4 or 1,000), an apostrophe between letters (Levi's) or before a last s (70's), and a + or # that ends a word (C++).
 - Two or more pluses right after a word, or a # right after a word of one letter, end that word and are part of it, whatever word follows (c++11, c#10). Any other + or # between two words divides them (8gb+256gb, item#5). A Chinese character isn't a letter here.
 - A minus sign or a point that starts a number is part of it (-2, .5), unless it follows a word, a dash or a point with no space between (10-12, No.5). But right after a comma, semicolon, colon, slash, opening bracket, =, <, > or ^, it starts a number as it would after a space (size:-2). Those include the Chinese and Arabic commas, the Arabic semicolon, and all that Unicode calls opening punctuation.
@@ -47,6 +46,8 @@
 - An apostrophe between a digit and an s that ends the word joins them, so "70's" finds 70s. Any other apostrophe after a digit divides words, so 6'2" is two.
 - A + or # that ends a word counts as a letter when it's corrected, so "A+++" may be corrected to A++ with one edit.
 - Each Chinese character is a word. Other scripts that have no spaces aren't divided.
+- Respacing never joins or splits numbers. So "1 2" doesn't find 12, "1 .5" doesn't find 1.5, and "555 1234" doesn't find 5551234. A space between a letter and a digit may always come or go.
+- A sign that divides a value into words makes one reading respaced and another not. So "us10$" is loose for US10 and respaced for US$10, and the loose one comes first if it's much more common.
 - A missing or an extra space isn't a misspelling. "armchair" finds Arm Chair as a respaced span, with no edits, and "armchiar" doesn't find it.
 - A word with nothing left to compare, such as an Arabic tatweel that's typed alone, can't start or end a respaced span, and doesn't count when words' divisions are compared.
 - A value with no words, such as a blank, is stored like any other, but no query can name it.

@@ -63,6 +63,8 @@ A typed word in a span is *loose* if it has an accented letter or a sign that th
 
 A sign can't always be told from punctuation. The closing quote in `"size 10"` is taken for an inch mark, and the dash in `chair- oak` for a minus, so 10 and chair can be loose there.
 
+A number keeps its minus or its point after a space, and right after a comma, semicolon, colon, slash, opening bracket, =, <, > or ^. So "-2.50/-1.25" has two negative numbers, but 10-12 has none. An exponent keeps its sign too, so 1e-5 and m⁻² are each one word. Numbers are compared as they're written.
+
 Two or more pluses after a word are part of it even with no space after them, and so is a # after a word of one letter. So "c++11" finds C++ 11, and "c#10" C# 10. Any other + or # between two words only divides them, since people type "8gb+256gb" and "item#5". **So "s21+5g" is read as S21 and 5G,** and not as S21+.
 
 Consecutive spans of one field can form a *list*, with "or" before the last, and "or" or no word between the others, as in "oak, steel or velvet". A list is one condition, with all of its spans' values. **"Or" never joins two fields,** so "red or oak" leaves it over, and may then require both.
@@ -91,7 +93,7 @@ Here p is 0.9 times the share of records that meet all the required conditions, 
 
 A long query can have too many readings to try, and so can a long list whose spans each have several meanings. The search then keeps the most promising, as many as `effort` allows, and sets `is_exhaustive` to false. All that's proved below still holds, but the best reading may be missing, even if it's the obvious one. More words make that happen sooner, since they share the effort. A word that's part of very many values is still just one span. With 100,000 Smiths, of whom one is in Boston, "find me a smith in boston" gives all the Smiths and Boston, with one match.
 
-bench/main.stet learns a million products with different titles in about 5 s, and peaks at 1,190 MB. Three words then take 3 ms. A query of up to six words takes up to 0.15 s if one of them is in tens of thousands of titles, and its conditions can have that many values. So leave out titles and descriptions unless people should filter by them. 600 words take about 2 s.
+bench/main.stet learns a million products with different titles in about 5 s, and peaks at 1,190 MB. Three words that are in no title then take 3 ms, and about 20 ms if some are. A query of up to six words takes up to 0.15 s if one of them is in tens of thousands of titles, and its conditions can have that many values. So leave out titles and descriptions unless people should filter by them. 600 words take about 2 s.
 
 `effort` doesn't limit all of the work. So that the answer can be filled, the search always takes `max_readings` + 1 readings past each word. On each of them it tries every span that starts there, and up to twice that many lists for each span. Its time and memory grow with those values and the records that hold them, and with the square of the query's length. These are some of the worst cases:
 - With a million records that each have 20 yes-or-no fields, "yes yes no" takes 3 s and 900 MB at any effort up to the default.
@@ -99,6 +101,25 @@ bench/main.stet learns a million products with different titles in about 5 s, an
 - If a value and a query both repeat the same words hundreds of times, the time grows with the cube of their length, and 2,000 words take about 10 s. So it does if they only repeat the same letters, but then 2,000 words of one letter take 0.1 s.
 
 So a server should limit both a query's size and `max_readings`, and can call `interpret` inside `tasks.isolated` for a hard limit.
+
+## Where one number or value is still read as another
+
+In each of these cases the wrong value can come first, often as an exact match.
+
+Numbers:
+- **A minus is lost if anything but a currency symbol parts it from its digits.** "-CA$10.00" finds CA$10.00, and "-€ 2" finds 2. A figure dash or an em dash isn't a minus at all.
+- **A minus or a point is lost if no space parts it from the word before,** unless it's right after one of the characters listed above. "size-2", "x≥-2" and `size:"-2"` find 2, "price:$.99" finds $99, and "-.25/+.50" has 50.
+- **An exponent's sign is lost in any form but those above.** "1 e-5" finds 1e5, "2x1e-5" 2x1e5, "m-2" m² and "x₋₂" x₂. A space next to a letter may come or go, so "1e 5" finds 1e5 too.
+- **A number is divided at anything but a point, a comma or a slash,** and each piece can be read alone or in a list. So "٢٫٥" (2.5, with the Arabic decimal point) is read as 2 and 5, and can't be told from ٢٬٥. The same goes for "1'500", "2·5", "10 000" and "三十". "1 1/2" can find 1/2, and "555 1234" 555-9999, with the other piece left over.
+- **A number in letters is an ordinary word, unless it's a Roman numeral as above.** "xliii" finds XLII, "eight" Eighty and "phaseI/IIa" Phase IIIa.
+
+Other values:
+- **A symbol that isn't one of the signs above is ignored.** ">5" finds <5, "40℃" 40℉, "10㎏" 10㎎ and "B♯" B♭. No query can name $$.
+- **One plus between two words is ignored,** so "s21+5g" finds S21 5G. So is a second #, as in "F##m".
+- **Case is ignored,** so 10 mW and 10 MW are one value.
+- **A correction or a respacing can change the meaning.** "unsalted" finds Salted, "A+++" A++, "not ebook" Notebook and "A-, B-" AB-.
+- **A sign doesn't always pick the right value.** `6x9'` can first give a common 6x9 and not a rare 6'x9', and `"size 10"` in quotes first gives `Size 10"`.
+- **A not word only excludes one span or list.** "without any leather" requires Leather, and "not leather, oak" and "not leather nor oak" can require Oak.
 
 ## What's proved
 
@@ -129,7 +150,7 @@ Two more are proved on one assumption, that a filter's rarity never falls when a
 ## What's only tested
 
 - Dividing text into words, ignoring their case and apostrophes, and finding their accents and signs. It's only proved that tokens are pieces of the query, in order.
-- That a number is never read as another, so that "10²" doesn't find 102, nor "1 .5" 1.5. **This is known to fail** for the cases in REVIEWS.md's second review.
+- That a number is never read as another, outside the limits above. So "10²" doesn't find 102, nor "1e-5" 1e5, nor "size:-2" 2.
 - That ½ and 1/2 are the same word.
 - The formula for rarity, that it never falls, and that with a match it's too small to outweigh a loose word.
 - That ordinary queries aren't cut short, and that `effort` limits a search's memory. Its time is mostly measured by hand.
@@ -137,4 +158,4 @@ Two more are proved on one assumption, that a filter's rarity never falls when a
 - That a reading without matches is only returned if every filter with matches was too, even in a search that's cut short.
 - The order of readings that tie, and that a filter lists each condition once, in the query's order, with its values in the order in which they were added, and spelled as in the first record to hold them.
 
-tests/model.tests compares whole answers with a model that tries every division of a query. Its catalogs have up to about 60 records, with values of several words, and its longer queries have eight words or more, some of them misspelled. Shorter ones have accents and signs, are full of lists and not words, or have their spaces in other places. Indexes and arithmetic that the compiler can't prove safe are checked at run time.
+tests/model.tests compares whole answers with a model that tries every division of a query. Its catalogs have up to about 60 records, with values of several words, and its longer queries have eight words or more, some of them misspelled. Shorter ones have accents and signs, are full of lists and not words, or have their spaces in other places, some among Roman numerals. Indexes and arithmetic that the compiler can't prove safe are checked at run time.

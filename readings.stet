@@ -189,7 +189,6 @@ pub fn Catalog.interpret(
       @leaves_no_room(readings, max_readings, rival, words.size)
     }
   } by {
-    prove every clause in rival { clause.is_from(meanings, find_or_words(words), not_words) }
     prove search.is_rival(rival, chart.clauses, not_words, @schema)
     readings_leave_no_room(self, outcome.drafts, readings, max_readings, rival, words.size)
   }

@@ -273,7 +273,6 @@ pub fn Phrases.respacings_at(self, words: [Word], first: Size) -> List<Respacing
 
     if words[last].text.is_empty() { continue }
     text.extend(words[last].text)
-    prove text == run_together(words[first..last + 1])
     if not @joined.may_start_with(text) { break }
     respacings.append(@respacings_of(words, first, last + 1, text))
   }

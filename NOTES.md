@@ -1,9 +1,5 @@
 # Notes
 
-## Open questions
-- **Should a quote, a plus or a currency sign between a colon and its number matter?** The minus or the point has to come right after the colon, comma or the like. So `size:"-2"` is read as 2, "$.50,$.99" has 99 and "-.25/+.50" has 50, though each is read rightly after a space. README.md gives that as a limit.
-- **Should F## be read as F#?** A # after one letter ends its word "whatever follows", but that would make F## an exact match for F#, against rule 5. So a word still keeps all of its pluses and #s if no other word touches them. "F##m" is F# and m.
-
 ## Rules that must always hold
 1. Every word that I typed is used exactly once in a reading: it's in a span, or is listed as joining or excluding, or is listed as left over.
 2. No reading requires two conditions of a field that can only hold one value. Its one condition has just the values that the field's lists and lone spans all share, and there's at least one.
@@ -33,8 +29,8 @@
 - A condition that's typed twice is listed once, with all of its spans, and its rarity counts once.
 - Readings that tie always come in the same order for the same records, added in the same order. For a query of one word, of the values that tie, the one that was added first comes first. A longer query has no such promise.
 - Punctuation divides words, except inside a number (1.5, 3/4 or 1,000), an apostrophe between letters (Levi's) or before a last s (70's), and a + or # that ends a word (C++).
-- Two or more pluses right after a word, or a # right after a word of one letter, end that word and are part of it, whatever word follows (c++11, c#10). Any other + or # between two words divides them (8gb+256gb, item#5). A Chinese character isn't a letter here.
-- A minus sign or a point that starts a number is part of it (-2, .5), unless it follows a word, a dash or a point with no space between (10-12, No.5). But right after a comma, semicolon, colon, slash, opening bracket, =, <, > or ^, it starts a number as it would after a space (size:-2). Those include the Chinese and Arabic commas, the Arabic semicolon, and all that Unicode calls opening punctuation.
+- Two or more pluses right after a word, or a # right after a word of one letter, end that word and are part of it, whatever word follows (c++11, c#10). Any other + or # between two words divides them (8gb+256gb, item#5). A Chinese character isn't a letter here. A word keeps all its pluses and #s if no other word touches them (F##).
+- A minus sign or a point that starts a number is part of it (-2, .5), unless it follows a word, a dash or a point with no space between (10-12, No.5). But right after a comma, semicolon, colon, slash, opening bracket, =, <, > or ^, it starts a number as it would after a space (size:-2). It has to come right after that character, so `size:"-2"` is read as 2. Those include the Chinese and Arabic commas, the Arabic semicolon, and all that Unicode calls opening punctuation.
 - After a word that's just a number and an e, a plus or a minus with a digit right after it carries on the word (1e-5, 1E+05). A raised minus right before a raised digit is always part of that number, so m⁻² is one word, as m² is.
 - Numbers are compared as they're written, so "22" doesn't find .22, nor ".5" 0.5, nor "1000" 1,000, nor "1e5" 1e+5. A currency sign doesn't part a number from its minus, so "-$10" doesn't find $10, though its token is just 10.
 - A raised, lowered or circled digit counts as an ordinary one ("m²" finds m2), unless that would run two numbers together. So "10²" finds only 10², and the same goes for 10⁻², 10₂ and ①②.

@@ -1,5 +1,7 @@
 import random
 
+import ./tests/helpers { catalog_of, nine_and_one, outlines }
+
 fn shop() -> Catalog {
   var catalog = Catalog.new([
     Field.single("kind"),
@@ -75,7 +77,7 @@ test "field names are compared exactly" {
   both.add([("café", "Noir"), (other, "Latte")])
   expect both.matching(filter_of([(other, "Latte")])) == [0]
   expect both.matching(filter_of([(other, "Noir")])) == []
-  expect summaries(both, "noir latte", 1) == ["café=Noir, {other}=Latte: 1"]
+  expect outlines(both, "noir latte", 1) == ["café=Noir, {other}=Latte: 1"]
 }
 
 test "every value of a wide record counts, and every condition of a long filter" {
@@ -100,29 +102,19 @@ test "a value with no words is stored, but no query names it" {
   expect catalog.matching(filter_of([("name", "")])) == [0, 1]
   expect catalog.matching(filter_of([("name", "--")])) == [2]
   expect catalog.add([("name", ""), ("name", "Oak")]) fails :several_values("name")
-  expect summaries(catalog, "--") == [": 3"]
-}
-
-// Describes each reading by its filter, its leftover words and its count.
-fn summaries(catalog: Catalog, query: Str, max_readings: Limit = 10) -> List<Text> {
-  answer = catalog.interpret(query, max_readings)
-  answer.readings.map(found => {
-    conditions = found.filter.map(condition => "{condition}")
-    leftovers = found.leftovers.map(position => "?{answer.tokens[position].text}")
-    "{(conditions + leftovers).join(", ")}: {found.match_count}"
-  })
+  expect outlines(catalog, "--") == [": 3"]
 }
 
 test "orange county chair may mean a place, a color or a maker" {
-  found = summaries(shop(), "orange county chair", 100)
+  found = outlines(shop(), "orange county chair", 100)
   expect found[0] == "place=Orange County, kind=Chair: 2"
   expect found[1] == "color=Orange, maker=County, kind=Chair: 1"
   expect found.first_where(line => line.ends_with(": 0")) == "maker=Orange County, kind=Chair: 0"
 }
 
 test "the other words decide which field a phrase belongs to" {
-  expect summaries(shop(), "orange county table", 1) == ["maker=Orange County, kind=Table: 1"]
-  expect summaries(shop(), "orange county", 2)
+  expect outlines(shop(), "orange county table", 1) == ["maker=Orange County, kind=Table: 1"]
+  expect outlines(shop(), "orange county", 2)
     == ["place=Orange County: 2", "maker=Orange County: 1"]
 }
 
@@ -137,12 +129,12 @@ test "a reading points back at the query" {
 }
 
 test "only a multi-valued field takes two values" {
-  expect summaries(shop(), "red black") == ["color=Black, ?red: 2", "color=Red, ?black: 1"]
-  expect summaries(shop(), "steel oak", 1) == ["material=Steel, material=Oak: 1"]
+  expect outlines(shop(), "red black") == ["color=Black, ?red: 2", "color=Red, ?black: 1"]
+  expect outlines(shop(), "steel oak", 1) == ["material=Steel, material=Oak: 1"]
 }
 
 test "a value that's typed twice is required once" {
-  expect summaries(shop(), "red red") == ["color=Red: 1"]
+  expect outlines(shop(), "red red") == ["color=Red: 1"]
   expect shop().interpret("red red").readings[0].spans.size == 2
 }
 
@@ -150,12 +142,12 @@ test "a filter spells values as their first records did, in the order of the que
   var catalog = Catalog.new([Field.multiple("material")])
   catalog.add([("material", " oAK"), ("material", "Steel")])
   catalog.add([("material", "STEEL"), ("material", "Oak")])
-  expect summaries(catalog, "oak steel", 1) == ["material= oAK, material=Steel: 2"]
-  expect summaries(catalog, "steel oak steel", 1) == ["material=Steel, material= oAK: 2"]
+  expect outlines(catalog, "oak steel", 1) == ["material= oAK, material=Steel: 2"]
+  expect outlines(catalog, "steel oak steel", 1) == ["material=Steel, material= oAK: 2"]
 }
 
 test "a reading without matches follows those that leave a word over" {
-  expect summaries(shop(), "purple chair")
+  expect outlines(shop(), "purple chair")
     == ["kind=Chair, ?purple: 3", "color=Purple, ?chair: 1", "color=Purple, kind=Chair: 0"]
 }
 
@@ -166,7 +158,7 @@ test "of the values that tie for a word, the one that was added first comes firs
   for field in fields { catalog.add([(field, "Orange")]) }
   expected = fields.map(field => "{field}=Orange: 1")
   for limit in 1..=3 {
-    expect summaries(catalog, "orange", limit) == expected[..limit]
+    expect outlines(catalog, "orange", limit) == expected[..limit]
   }
 }
 
@@ -183,17 +175,17 @@ test "the search finishes one reading before it starts on those that tie with it
 }
 
 test "a query with no known word has one reading, which filters nothing" {
-  expect summaries(shop(), "something nice") == ["?something, ?nice: 5"]
-  expect summaries(shop(), "") == [": 5"]
-  expect summaries(Catalog.new([]), "chair") == ["?chair: 0"]
+  expect outlines(shop(), "something nice") == ["?something, ?nice: 5"]
+  expect outlines(shop(), "") == [": 5"]
+  expect outlines(Catalog.new([]), "chair") == ["?chair: 0"]
 }
 
 test "a record counts as soon as it's added, and one that's refused never does" {
   var catalog = shop()
   expect catalog.add([("kind", "Lamp"), ("kind", "Rug")]) fails :several_values("kind")
-  expect summaries(catalog, "lamp") == ["?lamp: 5"]
+  expect outlines(catalog, "lamp") == ["?lamp: 5"]
   catalog.add([("kind", "LAMP")])
-  expect summaries(catalog, "lamp") == ["kind=LAMP: 1"]
+  expect outlines(catalog, "lamp") == ["kind=LAMP: 1"]
 }
 
 test "small misspellings are corrected, and counted" {
@@ -206,13 +198,13 @@ test "a rare value that's spelled right outranks a common one that isn't" {
   var catalog = Catalog.new([Field.single("kind")])
   for _ in 0..1000 { catalog.add([("kind", "Table")]) }
   catalog.add([("kind", "Cable")])
-  expect summaries(catalog, "cable") == ["kind=Cable: 1", "kind=Table: 1000"]
+  expect outlines(catalog, "cable") == ["kind=Cable: 1", "kind=Table: 1000"]
 }
 
 test "a correction that has matches outranks the exact words that have none" {
   var catalog = shop()
   catalog.add([("kind", "Cable")])
-  found = summaries(catalog, "purple cable")
+  found = outlines(catalog, "purple cable")
   expect found[0] == "color=Purple, kind=Table: 1"
   expect found.last() == "color=Purple, kind=Cable: 0"
 }
@@ -230,7 +222,7 @@ test "the one record that matches is found among a thousand whose values share a
   }
 
   smiths = List.filled_by(1000, n => "Smith {n}").join("|")
-  expect summaries(catalog, "smith boston", 1) == ["name={smiths}, city=Boston: 1"]
+  expect outlines(catalog, "smith boston", 1) == ["name={smiths}, city=Boston: 1"]
   expect catalog.matching(catalog.interpret("smith boston").readings[0].filter) == [777]
 }
 
@@ -265,11 +257,7 @@ test "any value that has a word is found by typing it" (values: [Text]) {
 }
 
 test "a value is found however its characters were typed" {
-  var catalog = Catalog.new([Field.single("name")])
-  for name in ["Levi's", "S", "C", "C++", "5", "1.5", "X100", "Ka\u{2bb}ū"] {
-    catalog.add([("name", name)])
-  }
-
+  catalog = catalog_of(["Levi's", "S", "C", "C++", "5", "1.5", "X100", "Ka\u{2bb}ū"])
   (query, name) = each(
     ("Levi\u{b4}s", "Levi's"),
     ("Levi\u{2018}s", "Levi's"),
@@ -279,16 +267,16 @@ test "a value is found however its characters were typed" {
     ("X\u{ad}100", "X100"),
     ("kau", "Ka\u{2bb}ū"),
   )
-  expect summaries(catalog, query) == ["name={name}: 1"]
+  expect outlines(catalog, query) == ["v={name}: 1"]
 }
 
 test "a minus sign or a leading point makes another number" {
   var catalog = Catalog.new([Field.single("power"), Field.single("width")])
   for power in ["+2.50", "+2.50", "-2.50"] { catalog.add([("power", power)]) }
   for width in ["5mm", "5mm", ".5mm"] { catalog.add([("width", width)]) }
-  expect summaries(catalog, "-2.50") == ["power=-2.50: 1"]
-  expect summaries(catalog, "2.50") == ["power=+2.50: 2"]
-  expect summaries(catalog, ".5mm") == ["width=.5mm: 1"]
+  expect outlines(catalog, "-2.50") == ["power=-2.50: 1"]
+  expect outlines(catalog, "2.50") == ["power=+2.50: 2"]
+  expect outlines(catalog, ".5mm") == ["width=.5mm: 1"]
 }
 
 // Each choice gives another number, and none can be written in two ways.
@@ -310,14 +298,6 @@ test "a number that's typed is read as that number, and as no other" (seed: u64)
   expect found == if sizes.has(typed) { filter_of([("size", typed)]) } else { [] }
 }
 
-// Returns a catalog of ten records, nine of which hold the common value.
-fn nine_and_one(common: Str, rare: Str) -> Catalog {
-  var catalog = Catalog.new([Field.single("name")])
-  for _ in 0..9 { catalog.add([("name", common)]) }
-  catalog.add([("name", rare)])
-  catalog
-}
-
 // Lists the value and the cost of each reading, in a catalog that has one single-valued field.
 fn prices(catalog: Catalog, query: Str) -> List<(Text, Int)> {
   catalog.interpret(query).readings.map(found => (found.filter[0].values.join("|"), found.cost))
@@ -327,7 +307,7 @@ test "a minus after a letter counts, whether it's typed or left out" {
   catalog = nine_and_one("BBB", "BBB-")
   expect prices(catalog, "BBB-") == [("BBB-", 869), ("BBB", 1135)]
   expect prices(catalog, "bbb-rated") == [("BBB", 3135), ("BBB-", 4869)]
-  expect summaries(catalog, "bbb-rated") == ["name=BBB, ?rated: 9", "name=BBB-, ?rated: 1"]
+  expect outlines(catalog, "bbb-rated") == ["v=BBB, ?rated: 9", "v=BBB-, ?rated: 1"]
   expect prices(nine_and_one("BBB-", "BBB"), "bbb") == [("BBB", 869), ("BBB-", 1135)]
 }
 
@@ -391,34 +371,30 @@ test "an era is found with an apostrophe too, and its s isn't a size" {
   expect answer.readings.all(found => found.filter.all(condition => condition.field != "size"))
 }
 
-fn odd_numbers() -> Catalog {
-  var catalog = Catalog.new([Field.single("name")])
-  for name in ["102", "m2", "1/2", "¾", "11/2"] { catalog.add([("name", name)]) }
-  catalog
-}
+fn odd_numbers() -> Catalog { catalog_of(["102", "m2", "1/2", "¾", "11/2"]) }
 
 test "a raised digit is a plain one after a letter, but not after a digit" {
   var catalog = odd_numbers()
   expect prices(catalog, "m²") == [("m2", 799)]
-  expect summaries(catalog, "10²") == ["?10²: 5"]
-  catalog.add([("name", "10²")])
-  expect summaries(catalog, "10²") == ["name=10²: 1"]
-  expect summaries(catalog, "102") == ["name=102: 1"]
+  expect outlines(catalog, "10²") == ["?10²: 5"]
+  catalog.add([("v", "10²")])
+  expect outlines(catalog, "10²") == ["v=10²: 1"]
+  expect outlines(catalog, "102") == ["v=102: 1"]
 }
 
 test "a fraction is found in either form, and a mixed number isn't a fraction" {
   var catalog = odd_numbers()
   expect prices(catalog, "½") == [("1/2", 799)]
   expect prices(catalog, "3/4") == [("¾", 799)]
-  expect summaries(catalog, "1½") == ["?1½: 5"]
-  for name in ["1 1/2", "1½"] { catalog.add([("name", name)]) }
-  expect summaries(catalog, "1½") == ["name=1½: 1"]
-  expect summaries(catalog, "11/2") == ["name=11/2: 1"]
+  expect outlines(catalog, "1½") == ["?1½: 5"]
+  for name in ["1 1/2", "1½"] { catalog.add([("v", name)]) }
+  expect outlines(catalog, "1½") == ["v=1½: 1"]
+  expect outlines(catalog, "11/2") == ["v=11/2: 1"]
 }
 
 test "a minus before a currency sign makes another number" {
   catalog = nine_and_one("$10", "-$10")
-  expect summaries(catalog, "-$10") == ["name=-$10: 1"]
-  expect summaries(catalog, "$10") == ["name=$10: 9"]
+  expect outlines(catalog, "-$10") == ["v=-$10: 1"]
+  expect outlines(catalog, "$10") == ["v=$10: 9"]
   expect catalog.interpret("-$10").tokens == [Token { text: "10", start: 2, end: 4 }]
 }

@@ -1,40 +1,39 @@
 import random
 
-import ./words as folding
+import ../tests/helpers { texts_of }
+import ./words { words_of }
 
-fn words_of(text: Str) -> List<Text> { folding.words_of(text).map(word => copy word.text) }
+expect texts_of("") == []
+expect texts_of(" -- ?! ") == []
+expect texts_of("Orange-County,  CHAIR.") == ["orange", "county", "chair"]
+expect texts_of("Café Cafe\u{301} Straße ＴＶ") == ["cafe", "cafe", "strasse", "tv"]
+expect texts_of("Levi's Levi’s 'kids' arm\u{ad}chair") == ["levis", "levis", "kids", "armchair"]
+expect texts_of("1.5 3/4 oak/ash 2. 5") == ["1.5", "3/4", "oak", "ash", "2", "5"]
+expect texts_of("1,000 1,234,567.89, 1,,2 1.,2") == ["1,000", "1,234,567.89", "1", "2", "1", "2"]
+expect texts_of("-2 .5 -.5 (\u{2212}3) $.99 +.5") == ["-2", ".5", "-.5", "-3", ".99", ".5"]
 
-expect words_of("") == []
-expect words_of(" -- ?! ") == []
-expect words_of("Orange-County,  CHAIR.") == ["orange", "county", "chair"]
-expect words_of("Café Cafe\u{301} Straße ＴＶ") == ["cafe", "cafe", "strasse", "tv"]
-expect words_of("Levi's Levi’s 'kids' arm\u{ad}chair") == ["levis", "levis", "kids", "armchair"]
-expect words_of("1.5 3/4 oak/ash 2. 5") == ["1.5", "3/4", "oak", "ash", "2", "5"]
-expect words_of("1,000 1,234,567.89, 1,,2 1.,2") == ["1,000", "1,234,567.89", "1", "2", "1", "2"]
-expect words_of("-2 .5 -.5 (\u{2212}3) $.99 +.5") == ["-2", ".5", "-.5", "-3", ".99", ".5"]
-
-expect words_of("10-12 10%-20% No.5 - 6 ...7 --8 -.")
+expect texts_of("10-12 10%-20% No.5 - 6 ...7 --8 -.")
   == ["10", "12", "10", "20", "no", "5", "6", "7", "8"]
 
-expect words_of("C++, F# red+chair #1") == ["c++", "f#", "red", "chair", "1"]
-expect words_of("red\u{200b}chair\u{a0}oak") == ["red", "chair", "oak"]
-expect words_of("红色ikea椅子") == ["红", "色", "ikea", "椅", "子"]
-expect words_of("लाल कुर्सी") == ["लाल", "कुर्सी"]
-expect words_of("เก้าอี้สีแดง あかいいす").size == 2
-expect words_of("oʼclock it''s café's cafe\u{301}'s") == ["oclock", "it", "s", "cafes", "cafes"]
-expect words_of("1\u{ff0c}2") == ["1", "2"]
-expect words_of("m² Ⅳ c+红") == ["m2", "iv", "c", "红"]
+expect texts_of("C++, F# red+chair #1") == ["c++", "f#", "red", "chair", "1"]
+expect texts_of("red\u{200b}chair\u{a0}oak") == ["red", "chair", "oak"]
+expect texts_of("红色ikea椅子") == ["红", "色", "ikea", "椅", "子"]
+expect texts_of("लाल कुर्सी") == ["लाल", "कुर्सी"]
+expect texts_of("เก้าอี้สีแดง あかいいす").size == 2
+expect texts_of("oʼclock it''s café's cafe\u{301}'s") == ["oclock", "it", "s", "cafes", "cafes"]
+expect texts_of("1\u{ff0c}2") == ["1", "2"]
+expect texts_of("m² Ⅳ c+红") == ["m2", "iv", "c", "红"]
 
 test "every punctuation mark divides words, but for the few exceptions" {
   for byte in `!"#$%&'()*+,-./:;<=>?@[\]^_{|}~`.bytes {
     mark = "{Char(byte)}"
     is_in_number = mark is "." | "," | "/"
-    expect words_of("1{mark}2").join(" ") == if is_in_number { "1{mark}2" } else { "1 2" }
+    expect texts_of("1{mark}2").join(" ") == if is_in_number { "1{mark}2" } else { "1 2" }
     word = if mark == "#" { "a#" } else { "a" }
-    expect words_of("a{mark}b").join(" ") == if mark == "'" { "ab" } else { "{word} b" }
-    expect words_of("a{mark} b").join(" ") == if mark is "+" | "#" { "a{mark} b" } else { "a b" }
+    expect texts_of("a{mark}b").join(" ") == if mark == "'" { "ab" } else { "{word} b" }
+    expect texts_of("a{mark} b").join(" ") == if mark is "+" | "#" { "a{mark} b" } else { "a b" }
     number = if mark is "-" | "." { "{mark}2" } else { "2" }
-    expect words_of("{mark}a{mark}1{mark}b {mark}2") == [word, "1", "b", number]
+    expect texts_of("{mark}a{mark}1{mark}b {mark}2") == [word, "1", "b", number]
   }
 }
 
@@ -59,7 +58,7 @@ test "tokens are pieces of the text, in order, and no letter falls between them"
 // The claims about spelling use `words_of` too, so only tests would notice if it lost something.
 test "no word is too long, and no text has too many" {
   words = List.filled_by(2000, n => "word{n}") + ["ab".repeat(5000) + "c"]
-  expect words_of(words.join(" ").upper_ascii()) == words
+  expect texts_of(words.join(" ").upper_ascii()) == words
 }
 
 // A character's plain form, and then the other ways to type it.
@@ -98,7 +97,7 @@ test "a text has the same words however it's typed, and whatever is hidden in it
     while rng.below(4) == 0 { typed.push_char(any_char(edit rng, invisibles)) }
   }
 
-  expect words_of(typed) == words_of(plain)
+  expect texts_of(typed) == texts_of(plain)
 }
 
 // Returns a few characters of any kind, each typed in any way.
@@ -124,14 +123,13 @@ test "an apostrophe before a word's last s changes no word, and no sign" (seed: 
       "{any_char(edit rng, " .,-/)红")}{any_text(edit rng)}"
     }
 
-    expect folding.words_of("{stem}{apostrophe}{hidden}{s}{rest}")
-      == folding.words_of("{stem}{s}{rest}")
+    expect words_of("{stem}{apostrophe}{hidden}{s}{rest}") == words_of("{stem}{s}{rest}")
   }
 }
 
 test "any other apostrophe after a digit divides words" {
   rest = each("2\"", "c", "sofa", "s2", "s's", "ś", "s\u{301}", "s\u{ad}c", "'s", " s")
-  expect words_of("6'{rest}") == ["6"] + words_of(rest)
+  expect texts_of("6'{rest}") == ["6"] + texts_of(rest)
 }
 
 // The plain ones, their full-width forms, and those of other scripts.
@@ -150,13 +148,13 @@ test "a number is the same word after any divider as it is alone, whatever came 
     point = any_char(edit rng, Key.point.forms)
     start = any_of(edit rng, ["{minus}", "{point}", "{minus}{point}", "{minus}$", "€{minus}"])
     number = start + any_of(edit rng, ["2", "25mm", "1,000"])
-    expect words_of("{before}{divider}{hidden}{number}") == words_of(before) + words_of(number)
+    expect texts_of("{before}{divider}{hidden}{number}") == texts_of(before) + texts_of(number)
   }
 }
 
 test "after any other punctuation that touches a word, a minus or a point only divides" {
   lead = each("-", ".")
-  for mark in `!"$%&')*-.?@\]_|}~`.chars { expect words_of("10{mark}{lead}20") == ["10", "20"] }
+  for mark in `!"$%&')*-.?@\]_|}~`.chars { expect texts_of("10{mark}{lead}20") == ["10", "20"] }
 }
 
 test "a number with an exponent is one word, which has both of its signs" (seed: u64) {
@@ -173,17 +171,17 @@ test "a number with an exponent is one word, which has both of its signs" (seed:
       if rng.below(8) == 0 { typed.push_char(any_char(edit rng, invisibles)) }
     }
 
-    expect words_of(typed) == ["{words_of(number)[0]}e{sign.forms[..1]}{power}"]
+    expect texts_of(typed) == ["{texts_of(number)[0]}e{sign.forms[..1]}{power}"]
   }
 }
 
 test "a sign after any other word, or before anything but a digit, isn't an exponent's" {
   sign = each("-", "+")
   for word in ["e", "size", "x1e", "1ee", "1x", "1é", "1e\u{301}", "1e5", "1x2e", "1e-5e"] {
-    expect words_of("{word}{sign}5") == words_of(word) + ["5"]
+    expect texts_of("{word}{sign}5") == texts_of(word) + ["5"]
   }
 
-  expect words_of("1e{sign}x 1e#5") == ["1e", "x", "1e", "5"]
+  expect texts_of("1e{sign}x 1e#5") == ["1e", "x", "1e", "5"]
 }
 
 test "a raised number keeps its minus, whatever comes before it" (seed: u64) {
@@ -191,15 +189,15 @@ test "a raised number keeps its minus, whatever comes before it" (seed: u64) {
   for digit in "⁰¹²³⁴⁵⁶⁷⁸⁹".chars {
     before = any_text(edit rng) + any_of(edit rng, ["", "", "m", "10", "m²", "(m)", "5%"])
     hidden = if rng.below(4) == 0 { "{any_char(edit rng, invisibles)}" } else { "" }
-    negative = words_of("{before}⁻{hidden}{digit}")
-    positive = words_of("{before}{digit}")
+    negative = texts_of("{before}⁻{hidden}{digit}")
+    positive = texts_of("{before}{digit}")
     expect negative.size == positive.size
-    expect negative[negative.size - 1].ends_with("-{words_of("{digit}")[0]}")
+    expect negative[negative.size - 1].ends_with("-{texts_of("{digit}")[0]}")
   }
 }
 
 test "a raised minus only starts a number before a raised digit" {
-  expect words_of("Cl⁻ m⁻2 ⁻x") == ["cl", "m", "2", "x"]
+  expect texts_of("Cl⁻ m⁻2 ⁻x") == ["cl", "m", "2", "x"]
 }
 
 test "pluses, or a # after one letter, are a word's with or without a space after them" (
@@ -223,16 +221,16 @@ test "pluses, or a # after one letter, are a word's with or without a space afte
     rest = any_of(edit rng, ["", "", other_sign])
       + any_of(edit rng, ["11", "x", "c#", "红"])
       + any_text(edit rng)
-    expect words_of(word + rest) == words_of(word) + words_of(rest)
+    expect texts_of(word + rest) == texts_of(word) + texts_of(rest)
   }
 }
 
 test "any other + or # between two words only divides them" {
   for word in ["c+", "s21+", "item#", "item##", "5#", "c5#", "红#", "c+#", "item#++"] {
-    expect words_of("{word}5") == [word.trim_chars(ascii_set("+#")), "5"]
+    expect texts_of("{word}5") == [word.trim_chars(ascii_set("+#")), "5"]
   }
 }
 
 test "a word keeps all of its signs if no other word touches them" {
-  expect words_of("F## A+++ c#+ c++#") == ["f##", "a+++", "c#+", "c++#"]
+  expect texts_of("F## A+++ c#+ c++#") == ["f##", "a+++", "c#+", "c++#"]
 }

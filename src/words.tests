@@ -1,3 +1,5 @@
+import ../tests/helpers { texts_of }
+
 fn marks_of(text: Str) -> List<List<Mark>> { words_of(text).map(word => copy word.marks) }
 
 fn accent(letter: Char, accent: Char) -> Mark { :accent(Accent { letter, accent }) }
@@ -60,8 +62,6 @@ test "no letter's accents depend on its case or its encoding" {
     }
   }
 }
-
-fn texts_of(text: Str) -> List<Text> { words_of(text).map(word => copy word.text) }
 
 const numerals: List<Text> = ["1", "2", "¹", "²", "⁻²", "⁺²", "₁", "₂", "₋₂", "①", "②"]
 

@@ -3,6 +3,8 @@
 import readings { Catalog, Condition, Field }
 import tasks
 
+import ./helpers { catalog_of, summaries }
+
 fn furniture() -> Catalog {
   var catalog =
     Catalog.new([Field.single("kind"), Field.single("color"), Field.multiple("material")])
@@ -59,17 +61,6 @@ test "a condition needs a known field, even if it has no values" {
   )
 }
 
-// Describes each reading by its filter, its count and its cost.
-fn summaries(catalog: Catalog, query: Str) -> List<Text> {
-  catalog.interpret(query).readings.map(found => "{found.filter} {found.match_count} {found.cost}")
-}
-
-fn names(values: [Str]) -> Catalog {
-  var catalog = Catalog.new([Field.single("name")])
-  for value in values { catalog.add([("name", value)]) }
-  catalog
-}
-
 fn filters(catalog: Catalog, query: Str) -> List<Text> {
   catalog.interpret(query).readings.map(found => "{found.filter}")
 }
@@ -82,20 +73,19 @@ test "a partial span stands for every value that its words spell" {
 }
 
 test "one value needs a third of its letters covered, and it may be the whole one" {
-  expect filters(names(["Platform Bed"]), "bed") == ["[]"]
-  expect filters(names(["Platform Bed", "Bed", "Bed"]), "bed")
-    == ["[name=Bed]", "[name=Platform Bed|Bed]"]
+  expect filters(catalog_of(["Platform Bed"]), "bed") == ["[]"]
+  expect filters(catalog_of(["Platform Bed", "Bed", "Bed"]), "bed")
+    == ["[v=Bed]", "[v=Platform Bed|Bed]"]
 }
 
 test "a partial span's values all have the same edits and loose words" {
-  expect filters(names(["Cable Box", "Table Top", "Cable Table"]), "table")
-    == ["[name=Table Top|Cable Table]", "[name=Cable Box]"]
-  expect filters(names(["Rose Oil", "Rosé Wine"]), "rosé")
-    == ["[name=Rosé Wine]", "[name=Rose Oil]"]
+  expect filters(catalog_of(["Cable Box", "Table Top", "Cable Table"]), "table")
+    == ["[v=Table Top|Cable Table]", "[v=Cable Box]"]
+  expect filters(catalog_of(["Rose Oil", "Rosé Wine"]), "rosé") == ["[v=Rosé Wine]", "[v=Rose Oil]"]
 }
 
 test "a value is still found if only its costlier place has a third of its letters" {
-  expect summaries(names(["Chair Cover Chairs"]), "chair") == ["[name=Chair Cover Chairs] 1 1600"]
+  expect summaries(catalog_of(["Chair Cover Chairs"]), "chair") == ["[v=Chair Cover Chairs] 1 1600"]
 }
 
 test "a single-valued field keeps the values that its spans share" {
@@ -129,9 +119,9 @@ test "a not word's case, accents and signs don't matter" {
 }
 
 test "a not word is never corrected, nor is another word to one" {
-  expect filters(names(["Excerpt", "Red"]), "except red") == ["[name!=Red]"]
-  expect filters(names(["Excerpt", "Red"]), "withot red") == ["[name=Red]"]
-  expect filters(names(["Without Arms"]), "withot arms")[0] == "[name=Without Arms]"
+  expect filters(catalog_of(["Excerpt", "Red"]), "except red") == ["[v!=Red]"]
+  expect filters(catalog_of(["Excerpt", "Red"]), "withot red") == ["[v=Red]"]
+  expect filters(catalog_of(["Without Arms"]), "withot arms")[0] == "[v=Without Arms]"
 }
 
 test "exclusions never merge or clash" {
@@ -192,8 +182,8 @@ test "a span that's just a not word may be in a list or be excluded, but no span
   expect filters(sale(), "sofa no not leather")[0] == "[kind=Sofa, sale=No, material!=Leather]"
   query = each("yes or no leather", "not no leather", "not yes or no leather")
   expect filters(sale(), query).all(filter => not filter.contains("material=Leather"))
-  expect filters(names(["No", "Red", "Oak"]), "no red or oak")[0] == "[name!=Red|Oak]"
-  expect not filters(names(["No", "Red", "Oak"]), "no red or oak").has("[name=No|Red|Oak]")
+  expect filters(catalog_of(["No", "Red", "Oak"]), "no red or oak")[0] == "[v!=Red|Oak]"
+  expect not filters(catalog_of(["No", "Red", "Oak"]), "no red or oak").has("[v=No|Red|Oak]")
 }
 
 test "an exclusion that leaves no matches is still offered before an empty filter" {
@@ -216,8 +206,8 @@ test "no isn't a not word before a digit" {
   expect summaries(pencils(), "no. 2 pencil")[0] == "[size=2, kind=Pencil] 1 3700"
   expect pencils().interpret("no. 2 pencil").readings[0].leftovers == [0]
   expect summaries(pencils(), "pencil not 2")[0] == "[kind=Pencil, size!=2] 1 800"
-  expect filters(names(["-5", "$5"]), "no -5") == ["[name!=-5]"]
-  expect filters(names(["-5", "$5"]), "no $5") == ["[name=$5]"]
+  expect filters(catalog_of(["-5", "$5"]), "no -5") == ["[v!=-5]"]
+  expect filters(catalog_of(["-5", "$5"]), "no $5") == ["[v=$5]"]
 }
 
 test "spans of one field that are joined by or are one condition" {
@@ -257,10 +247,10 @@ test "or can be a value too" {
 
 test "a list of forty spans with two meanings each is read with little work" {
   values = List.filled_by(40, n => "t{n + 1}")
-  catalog = names((values + values.map(value => "{value} x")).map(value => value[..]))
+  catalog = catalog_of((values + values.map(value => "{value} x")).map(value => value[..]))
   limits = tasks.Limits { memory: 20 << 20 }
   expect tasks.isolated(limits, f: () => summaries(catalog, values.join(" or ")))[0]
-    == "[name={values.join("|")}] 40 8037"
+    == "[v={values.join("|")}] 40 8037"
 
   // Here the last span has all the values that the others could add, so few of the lists differ.
   answer = tasks.isolated(limits, f: () => catalog.interpret("{values.join(" ")} or x"))

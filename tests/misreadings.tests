@@ -1,18 +1,8 @@
 // Numbers and names that are easily read as others.
 
-import readings { Catalog, Field }
+import readings { Catalog }
 
-// Returns a catalog that has one field, and a record for each of these values.
-fn catalog_of(values: [Str]) -> Catalog {
-  var catalog = Catalog.new([Field.single("v")])
-  for value in values { catalog.add([("v", value)]) }
-  catalog
-}
-
-// Describes each reading by its filter, its count and its cost.
-fn summaries(catalog: Catalog, query: Str) -> List<Text> {
-  catalog.interpret(query).readings.map(found => "{found.filter} {found.match_count} {found.cost}")
-}
+import ./helpers { catalog_of, nine_and_one, summaries }
 
 // Lists the words that one of the readings leaves over.
 fn leftovers(catalog: Catalog, query: Str, rank: Size) -> List<Text> {
@@ -45,8 +35,6 @@ test "the dash of a range and the point of an abbreviation aren't a number's" {
   catalog = catalog_of(["-1", "-2", "2", "-3"])
   expect summaries(catalog, each("1-2", "1%-2", "No.2")) == ["[v=2] 1 3767"]
 }
-
-fn nine_and_one(common: Str, rare: Str) -> Catalog { catalog_of(List.filled(9, common) + [rare]) }
 
 test "two Roman numerals aren't respaced into a third, nor one into two" {
   catalog = nine_and_one("Phase III", "Phase I/II")

@@ -3,6 +3,7 @@
 import random
 import readings { Catalog, Field }
 
+import ./helpers { catalog_of, summaries }
 import ./plain_spelling { numbers_in }
 
 fn shop() -> Catalog {
@@ -22,17 +23,6 @@ fn shop() -> Catalog {
   }
 
   catalog
-}
-
-fn models(values: [Str]) -> Catalog {
-  var catalog = Catalog.new([Field.single("model")])
-  for value in values { catalog.add([("model", value)]) }
-  catalog
-}
-
-// Describes each reading by its filter, its count and its cost.
-fn summaries(catalog: Catalog, query: Str) -> List<Text> {
-  catalog.interpret(query).readings.map(found => "{found.filter} {found.match_count} {found.cost}")
 }
 
 // Lists whether each span of the best reading is respaced.
@@ -97,12 +87,12 @@ test "respacing never makes a word that joins or excludes" {
 }
 
 test "words with digits are respaced, but part of a value isn't" {
-  catalog = models(["iPhone 15", "iPhone 15 Pro", "iPhone X", "RTX4090"])
-  expect summaries(catalog, "rtx 4090") == ["[model=RTX4090] 1 1267"]
-  expect summaries(catalog, "iphone15") == ["[model=iPhone 15] 1 1267"]
-  expect summaries(catalog, "iphone15 pro")[0] == "[model=iPhone 15 Pro] 1 1267"
+  catalog = catalog_of(["iPhone 15", "iPhone 15 Pro", "iPhone X", "RTX4090"])
+  expect summaries(catalog, "rtx 4090") == ["[v=RTX4090] 1 1267"]
+  expect summaries(catalog, "iphone15") == ["[v=iPhone 15] 1 1267"]
+  expect summaries(catalog, "iphone15 pro")[0] == "[v=iPhone 15 Pro] 1 1267"
   expect summaries(catalog, "iphonex")
-    == ["[model=iPhone X] 1 1267", "[model=iPhone 15|iPhone 15 Pro|iPhone X] 3 1738"]
+    == ["[v=iPhone X] 1 1267", "[v=iPhone 15|iPhone 15 Pro|iPhone X] 3 1738"]
   expect summaries(catalog, "15pro") == ["[] 4 3000"]
   expect summaries(catalog, "rtx 40 90") == ["[] 4 9000"]
 }
@@ -112,7 +102,7 @@ test "or and the not words can be in a respaced span" {
   for finish in ["Nonstick", "Enamel"] { catalog.add([("kind", "Pan"), ("finish", finish)]) }
   expect summaries(catalog, "non stick pan")[0] == "[finish=Nonstick, kind=Pan] 1 1200"
   expect summaries(catalog, "pan not non-stick")[0] == "[kind=Pan, finish!=Nonstick] 1 1300"
-  expect summaries(models(["Doormat"]), "do or mat") == ["[model=Doormat] 1 600"]
+  expect summaries(catalog_of(["Doormat"]), "do or mat") == ["[v=Doormat] 1 600"]
 }
 
 // Returns some pieces with or without a space after each.
@@ -125,7 +115,7 @@ test "wherever the spaces fall, a span's numbers are its value's" (seed: u64) {
   choices: List<Str> = ["1", "2", "10", "1/2", "2.5", ".5", "-2", "1,000", "x", "mm"]
   pieces = List.filled_by(2 + rng.below(4), _ => choices[rng.below(choices.size)])
   values = List.filled_by(8, _ => any_spacing(edit rng, pieces))
-  catalog = models(values.map(value => value[..]))
+  catalog = catalog_of(values.map(value => value[..]))
   answer = catalog.interpret(any_spacing(edit rng, pieces), 100)
   for span in answer.readings.flat_map(found => copy found.spans) {
     if span.is_partial { continue }
@@ -136,8 +126,8 @@ test "wherever the spaces fall, a span's numbers are its value's" (seed: u64) {
 }
 
 test "a respaced value that fits what was typed comes before a loose one, however rare it is" {
-  var catalog = models(["Rosé Wine"])
-  for _ in 0..1000 { catalog.add([("model", "Rose Wine")]) }
+  var catalog = catalog_of(["Rosé Wine"])
+  for _ in 0..1000 { catalog.add([("v", "Rose Wine")]) }
   expect catalog.interpret("roséwine").readings.map(found => "{found.filter}")
-    == ["[model=Rosé Wine]", "[model=Rose Wine]"]
+    == ["[v=Rosé Wine]", "[v=Rose Wine]"]
 }

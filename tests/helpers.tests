@@ -1,0 +1,36 @@
+// What the tests of several files share.
+
+import readings { Catalog, Field }
+
+import ../src/words { words_of }
+
+// Returns a catalog that has one single-valued field, v, and a record for each of these values.
+pub fn catalog_of(values: [Str]) -> Catalog {
+  var catalog = Catalog.new([Field.single("v")])
+  for value in values { catalog.add([("v", value)]) }
+  catalog
+}
+
+// Returns such a catalog of ten records, nine of which hold the common value.
+pub fn nine_and_one(common: Str, rare: Str) -> Catalog {
+  catalog_of(List.filled(9, common) + [rare])
+}
+
+// Describes each reading by its filter, its count and its cost.
+pub fn summaries(catalog: Catalog, query: Str) -> List<Text> {
+  catalog.interpret(query).readings.map(found => "{found.filter} {found.match_count} {found.cost}")
+}
+
+// Describes each reading by its conditions, its leftover words and its count, as in
+// "kind=Chair, ?cheap: 3".
+pub fn outlines(catalog: Catalog, query: Str, max_readings: Size = 10) -> List<Text> {
+  answer = catalog.interpret(query, max_readings)
+  answer.readings.map(found => {
+    conditions = found.filter.map(condition => "{condition}")
+    unused = found.leftovers.map(position => "?{answer.tokens[position].text}")
+    "{(conditions + unused).join(", ")}: {found.match_count}"
+  })
+}
+
+// Returns a text's words, in the form in which they're compared.
+pub fn texts_of(text: Str) -> List<Text> { words_of(text).map(word => copy word.text) }

@@ -1,6 +1,7 @@
-import random
+// The catalog's calls, and how plain words are read and ranked. Queries about numbers, accents and
+// signs, lists and not words, and respacing each have a file in tests/.
 
-import ./tests/helpers { catalog_of, nine_and_one, outlines }
+import ./tests/helpers { filter_of, outlines }
 
 fn shop() -> Catalog {
   var catalog = Catalog.new([
@@ -29,10 +30,6 @@ fn shop() -> Catalog {
   }
 
   catalog
-}
-
-fn filter_of(pairs: [(Str, Str)]) -> List<Condition> {
-  pairs.map(((field, value)) => Condition { field, values: [value] })
 }
 
 test "a filter finds the records that meet all of its conditions" {
@@ -254,147 +251,4 @@ test "any value that has a word is found by typing it" (values: [Text]) {
       found.leftovers.is_empty() and catalog.matching(found.filter).has(record)
     })
   }
-}
-
-test "a value is found however its characters were typed" {
-  catalog = catalog_of(["Levi's", "S", "C", "C++", "5", "1.5", "X100", "Ka\u{2bb}ū"])
-  (query, name) = each(
-    ("Levi\u{b4}s", "Levi's"),
-    ("Levi\u{2018}s", "Levi's"),
-    ("\u{ff23}\u{ff0b}\u{ff0b}", "C++"),
-    ("\u{ff11}\u{ff0e}\u{ff15}", "1.5"),
-    ("1\u{2060}.5", "1.5"),
-    ("X\u{ad}100", "X100"),
-    ("kau", "Ka\u{2bb}ū"),
-  )
-  expect outlines(catalog, query) == ["v={name}: 1"]
-}
-
-test "a minus sign or a leading point makes another number" {
-  var catalog = Catalog.new([Field.single("power"), Field.single("width")])
-  for power in ["+2.50", "+2.50", "-2.50"] { catalog.add([("power", power)]) }
-  for width in ["5mm", "5mm", ".5mm"] { catalog.add([("width", width)]) }
-  expect outlines(catalog, "-2.50") == ["power=-2.50: 1"]
-  expect outlines(catalog, "2.50") == ["power=+2.50: 2"]
-  expect outlines(catalog, ".5mm") == ["width=.5mm: 1"]
-}
-
-// Each choice gives another number, and none can be written in two ways.
-fn any_number(edit rng: random.Rng) -> Text {
-  sign = ["", "-"][rng.below(2)]
-  digits = ["2", "5", "25", "2,500", "2.5", "5.2", ".2", ".5", ".25", "2/3", "3/2"][rng.below(11)]
-  "{sign}{digits}"
-}
-
-test "a number that's typed is read as that number, and as no other" (seed: u64) {
-  var rng = random.new(seed), catalog = Catalog.new([Field.single("size")])
-  unit = ["", "mm", "°", "%"][rng.below(4)]
-  sizes = List.filled_by(20, _ => any_number(edit rng) + unit)
-  for size in sizes { catalog.add([("size", size)]) }
-
-  typed = any_number(edit rng) + unit
-  query = [typed, "size {typed}", "({typed})", "size: \"{typed}\"."][rng.below(4)]
-  found = catalog.interpret(query).readings.flat_map(each => each.filter)
-  expect found == if sizes.has(typed) { filter_of([("size", typed)]) } else { [] }
-}
-
-// Lists the value and the cost of each reading, in a catalog that has one single-valued field.
-fn prices(catalog: Catalog, query: Str) -> List<(Text, Int)> {
-  catalog.interpret(query).readings.map(found => (found.filter[0].values.join("|"), found.cost))
-}
-
-test "a minus after a letter counts, whether it's typed or left out" {
-  catalog = nine_and_one("BBB", "BBB-")
-  expect prices(catalog, "BBB-") == [("BBB-", 869), ("BBB", 1135)]
-  expect prices(catalog, "bbb-rated") == [("BBB", 3135), ("BBB-", 4869)]
-  expect outlines(catalog, "bbb-rated") == ["v=BBB, ?rated: 9", "v=BBB-, ?rated: 1"]
-  expect prices(nine_and_one("BBB-", "BBB"), "bbb") == [("BBB", 869), ("BBB-", 1135)]
-}
-
-test "an accent counts if it's typed, and is free to leave out" {
-  catalog = nine_and_one("Rose", "Rosé")
-  expect prices(catalog, each("ROSÉ", "rose\u{301}")) == [("Rosé", 869), ("Rose", 1135)]
-  expect prices(catalog, "rose") == [("Rose", 135), ("Rosé", 869)]
-  expect prices(nine_and_one("Cake", "Cafe"), "café") == [("Cafe", 1869), ("Cake", 2135)]
-}
-
-test "a currency or percent sign counts if it's typed, and is free to leave out" {
-  catalog = nine_and_one("$10", "10%")
-  expect prices(catalog, "10%") == [("10%", 869), ("$10", 1135)]
-  expect prices(catalog, "10") == [("$10", 135), ("10%", 869)]
-  expect prices(catalog, "10$") == [("$10", 135), ("10%", 1869)]
-  expect prices(catalog, "€10") == [("$10", 1135), ("10%", 1869)]
-  expect catalog.interpret("10%").tokens == [Token { text: "10", start: 0, end: 2 }]
-}
-
-test "inches aren't feet" {
-  expect prices(nine_and_one("6'", "6\""), each("6”", "6''")) == [("6\"", 869), ("6'", 1135)]
-}
-
-// Lists the edits and the loose words of each reading's first span.
-fn faults(catalog: Catalog, query: Str) -> List<(Size, Size)> {
-  catalog.interpret(query).readings.map(found => (found.spans[0].edits, found.spans[0].loose_words))
-}
-
-test "a span counts each loose word once, apart from its edits" {
-  expect faults(nine_and_one("BBB", "BBB-"), "BBB-") == [(0, 0), (0, 1)]
-  expect faults(nine_and_one("Rose", "Rosé"), "rose") == [(0, 0), (0, 0)]
-  expect faults(nine_and_one("Cake", "Cafe"), "café") == [(0, 1), (1, 1)]
-  expect faults(nine_and_one("Creme Brulee", "Tart"), "$crème- brûlée%") == [(0, 2)]
-}
-
-test "an accent fits the same letter anywhere in the word, even beside another accent" {
-  expect faults(nine_and_one("Resumé", "Resúme"), "résumé") == [(0, 0), (0, 1)]
-  expect faults(nine_and_one("Việt", "Vièt"), "viêt") == [(0, 0), (0, 1)]
-}
-
-test "words that fit a value twice take the cheaper place, or else the one with fewer edits" {
-  expect faults(nine_and_one("Rose Rosé", "Tart"), "rosé") == [(0, 0)]
-  expect faults(nine_and_one("Rosés Rose", "Tart"), "rosé") == [(0, 1)]
-  expect faults(nine_and_one("Creme Brulee Crème Brûlées", "Tart"), "crème brûlée") == [(1, 0)]
-}
-
-test "an era is found with an apostrophe too, and its s isn't a size" {
-  var catalog = Catalog.new([Field.single("era"), Field.single("size"), Field.single("kind")])
-  for _ in 0..9 {
-    catalog.add([("era", "80s"), ("size", "S"), ("kind", "Dress")])
-  }
-
-  catalog.add([("era", "70s"), ("size", "M"), ("kind", "Dress")])
-
-  answer = catalog.interpret("70's dress")
-  best = answer.readings[0]
-  expect answer.tokens.map(token => token.text) == ["70's", "dress"]
-  expect best.filter == filter_of([("era", "70s"), ("kind", "Dress")])
-  expect (best.match_count, best.cost) == (1, 969)
-  expect best.spans.map(span => (span.edits, span.loose_words)) == [(0, 0), (0, 0)]
-  expect answer.readings.all(found => found.filter.all(condition => condition.field != "size"))
-}
-
-fn odd_numbers() -> Catalog { catalog_of(["102", "m2", "1/2", "¾", "11/2"]) }
-
-test "a raised digit is a plain one after a letter, but not after a digit" {
-  var catalog = odd_numbers()
-  expect prices(catalog, "m²") == [("m2", 799)]
-  expect outlines(catalog, "10²") == ["?10²: 5"]
-  catalog.add([("v", "10²")])
-  expect outlines(catalog, "10²") == ["v=10²: 1"]
-  expect outlines(catalog, "102") == ["v=102: 1"]
-}
-
-test "a fraction is found in either form, and a mixed number isn't a fraction" {
-  var catalog = odd_numbers()
-  expect prices(catalog, "½") == [("1/2", 799)]
-  expect prices(catalog, "3/4") == [("¾", 799)]
-  expect outlines(catalog, "1½") == ["?1½: 5"]
-  for name in ["1 1/2", "1½"] { catalog.add([("v", name)]) }
-  expect outlines(catalog, "1½") == ["v=1½: 1"]
-  expect outlines(catalog, "11/2") == ["v=11/2: 1"]
-}
-
-test "a minus before a currency sign makes another number" {
-  catalog = nine_and_one("$10", "-$10")
-  expect outlines(catalog, "-$10") == ["v=-$10: 1"]
-  expect outlines(catalog, "$10") == ["v=$10: 9"]
-  expect catalog.interpret("-$10").tokens == [Token { text: "10", start: 2, end: 4 }]
 }

@@ -1,6 +1,6 @@
 // What the tests of several files share.
 
-import readings { Catalog, Field }
+import readings { Catalog, Condition, Field }
 
 import ../src/words { words_of }
 
@@ -30,6 +30,22 @@ pub fn outlines(catalog: Catalog, query: Str, max_readings: Size = 10) -> List<T
     unused = found.leftovers.map(position => "?{answer.tokens[position].text}")
     "{(conditions + unused).join(", ")}: {found.match_count}"
   })
+}
+
+// Lists the value and the cost of each reading, in a catalog that has one single-valued field.
+pub fn prices(catalog: Catalog, query: Str) -> List<(Text, Int)> {
+  catalog.interpret(query).readings.map(found => (found.filter[0].values.join("|"), found.cost))
+}
+
+// Lists the words that one of the readings leaves over.
+pub fn leftovers(catalog: Catalog, query: Str, rank: Size) -> List<Text> {
+  answer = catalog.interpret(query)
+  answer.readings[rank].leftovers.map(position => copy answer.tokens[position].text)
+}
+
+// Returns a filter that requires each of these (field, value) pairs.
+pub fn filter_of(pairs: [(Str, Str)]) -> List<Condition> {
+  pairs.map(((field, value)) => Condition { field, values: [value] })
 }
 
 // Returns a text's words, in the form in which they're compared.

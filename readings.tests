@@ -64,6 +64,18 @@ test "a record that doesn't fit the fields is refused, and takes no number" {
   expect catalog.matching(filter_of([("color", "Teal")])) == [5]
 }
 
+test "an error names the field at fault" {
+  var catalog = shop(), messages = List<Text>()
+  _ = Catalog.new([Field.single("a"), Field.single("a")]) catch e { messages.push("{e}") }
+  _ = catalog.add([("size", "L")]) catch e { messages.push("{e}") }
+  _ = catalog.add([("color", "Red"), ("color", "Blue")]) catch e { messages.push("{e}") }
+  expect messages == [
+    `the field "a" is declared twice`,
+    `the catalog has no field called "size"`,
+    `a record has two values for the single-valued field "color"`,
+  ]
+}
+
 test "field names are compared exactly" {
   other = each("Café", "café ", "cafe", "cafe\u{301}", "caf", "")
   var catalog = Catalog.new([Field.single("café")])

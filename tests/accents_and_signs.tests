@@ -3,7 +3,7 @@
 
 import readings { Catalog, Field, Token }
 
-import ./helpers { catalog_of, filter_of, nine_and_one, outlines, prices, summaries }
+import ./helpers { catalog_of, faults, filter_of, nine_and_one, outlines, prices, summaries }
 
 test "an accent counts if it's typed, and is free to leave out" {
   catalog = nine_and_one("Rose", "Rosé")
@@ -33,11 +33,6 @@ test "a minus after a letter counts, whether it's typed or left out" {
   expect prices(nine_and_one("BBB-", "BBB"), "bbb") == [("BBB", 869), ("BBB-", 1135)]
 }
 
-// Lists the edits and the loose words of each reading's first span.
-fn faults(catalog: Catalog, query: Str) -> List<(Size, Size)> {
-  catalog.interpret(query).readings.map(found => (found.spans[0].edits, found.spans[0].loose_words))
-}
-
 test "a span counts each loose word once, apart from its edits" {
   expect faults(nine_and_one("BBB", "BBB-"), "BBB-") == [(0, 0), (0, 1)]
   expect faults(nine_and_one("Rose", "Rosé"), "rose") == [(0, 0), (0, 0)]
@@ -54,6 +49,16 @@ test "words that fit a value twice take the cheaper place, or else the one with 
   expect faults(nine_and_one("Rose Rosé", "Tart"), "rosé") == [(0, 0)]
   expect faults(nine_and_one("Rosés Rose", "Tart"), "rosé") == [(0, 1)]
   expect faults(nine_and_one("Creme Brulee Crème Brûlées", "Tart"), "crème brûlée") == [(1, 0)]
+}
+
+test "a sign that divides a value makes it respaced, so a common loose one can come first" {
+  catalog = catalog_of(["US10", "US$10"])
+  expect summaries(catalog, "us10$") == ["[v=US$10] 1 1100", "[v=US10] 1 1600"]
+  expect catalog.interpret("us10$").readings.map(found => found.spans[0].is_respaced)
+    == [true, false]
+  expect faults(catalog, "us10$") == [(0, 0), (0, 1)]
+  expect summaries(nine_and_one("US10", "US$10"), "us10$")
+    == ["[v=US10] 9 1135", "[v=US$10] 1 1369"]
 }
 
 test "a value is found however its characters were typed" {
@@ -104,4 +109,17 @@ test "a value keeps its pluses too" {
 test "one plus, or a # after a longer word, only divides words" {
   expect summaries(parts(), "8gb+256gb") == ["[v=8GB] 1 3713"]
   expect summaries(parts(), "item#5") == ["[v=Item 5] 1 713"]
+}
+
+test "a word keeps its second # unless another word touches it" {
+  catalog = catalog_of(["F#", "F##", "F#m"])
+  expect summaries(catalog, "F##") == ["[v=F##] 1 713"]
+  expect catalog.interpret("F##m").tokens.map(token => token.text) == ["F#", "m"]
+  expect summaries(catalog, "F##m")[0] == "[v=F#m] 1 713"
+}
+
+test "a plus counts as a letter when its word is corrected" {
+  catalog = catalog_of(["A++", "A+"])
+  expect summaries(catalog, "A+++") == ["[v=A++] 1 1600"]
+  expect faults(catalog, "A+++") == [(1, 0)]
 }

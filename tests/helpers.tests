@@ -37,6 +37,11 @@ pub fn prices(catalog: Catalog, query: Str) -> List<(Text, Int)> {
   catalog.interpret(query).readings.map(found => (found.filter[0].values.join("|"), found.cost))
 }
 
+// Lists the edits and the loose words of each reading's first span.
+pub fn faults(catalog: Catalog, query: Str) -> List<(Size, Size)> {
+  catalog.interpret(query).readings.map(found => (found.spans[0].edits, found.spans[0].loose_words))
+}
+
 // Lists the words that one of the readings leaves over.
 pub fn leftovers(catalog: Catalog, query: Str, rank: Size) -> List<Text> {
   answer = catalog.interpret(query)

@@ -4,7 +4,9 @@
 import random
 import readings { Catalog, Field, Token }
 
-import ./helpers { catalog_of, filter_of, leftovers, nine_and_one, outlines, prices, summaries }
+import ./helpers {
+  catalog_of, faults, filter_of, leftovers, nine_and_one, outlines, prices, summaries,
+}
 
 test "a minus sign or a leading point makes another number" {
   var catalog = Catalog.new([Field.single("power"), Field.single("width")])
@@ -62,9 +64,22 @@ test "a minus after a comma, a bracket or a colon is its number's" {
   expect summaries(catalog, "size:-2") == ["[v=-2] 1 3767"]
 }
 
+test "a quote parts a minus from the colon before it, unless there's a space too" {
+  catalog = catalog_of(["-2", "2"])
+  expect summaries(catalog, `size: "-2"`) == ["[v=-2] 1 4600"]
+  expect faults(catalog, `size: "-2"`) == [(0, 1)]
+  expect leftovers(catalog, `size: "-2"`, 0) == ["size"]
+  expect summaries(catalog, `size:"-2"`) == ["[v=2] 1 4600"]
+}
+
 test "the dash of a range and the point of an abbreviation aren't a number's" {
   catalog = catalog_of(["-1", "-2", "2", "-3"])
   expect summaries(catalog, each("1-2", "1%-2", "No.2")) == ["[v=2] 1 3767"]
+}
+
+test "numbers are compared as they're written" {
+  catalog = catalog_of([".22", "0.5", "1,000", "1e+5"])
+  expect summaries(catalog, each("22", ".5", "1000", "1e5")) == ["[] 4 3000"]
 }
 
 test "a negative exponent isn't a positive one" {
@@ -96,6 +111,13 @@ test "a fraction is found in either form, and a mixed number isn't a fraction" {
   expect outlines(catalog, "11/2") == ["v=11/2: 1"]
 }
 
+test "a fraction can stand for part of a mixed number" {
+  catalog = catalog_of(["1 1/2", "3/4"])
+  query = each("1/2", "½")
+  expect summaries(catalog, query) == ["[v=1 1/2] 1 1100"]
+  expect catalog.interpret(query).readings[0].spans[0].is_partial
+}
+
 test "two Roman numerals aren't respaced into a third, nor one into two" {
   catalog = nine_and_one("Phase III", "Phase I/II")
   both = "[v=Phase III|Phase I/II] 10"
@@ -116,6 +138,15 @@ test "a Roman numeral isn't joined to the one that starts the next word" {
 test "a Roman numeral isn't corrected" {
   expect summaries(sequels(), "rocky viii") == ["[v=Rocky VII] 1 4267"]
   expect leftovers(sequels(), "rocky viii", 0) == ["viii"]
+}
+
+test "a Roman numeral is still one as a single character, or with an accent" {
+  catalog = catalog_of(["Rocky VII", "Rocky VIII"])
+  (numeral, cost, loose_words) = each(("Ⅷ", 600, 0), ("víii", 1600, 1))
+  query = "rocky {numeral}"
+  expect summaries(catalog, query) == ["[v=Rocky VIII] 1 {cost}", "[v=Rocky VII|Rocky VIII] 2 3600"]
+  expect faults(catalog, query)[0] == (0, loose_words)
+  expect leftovers(catalog, query, 1) == [numeral]
 }
 
 test "any other space next to an I, a V or an X may come or go" {

@@ -1,8 +1,6 @@
 // Divides text into words. Queries and field values both go through here, so that they agree.
 
-import unicode
-
-const zero_width_space: Char = '\u{200b}'
+import ./glyphs { Glyph, Role, introduces_number, next_glyph, next_role, role_of }
 
 // One word of a text.
 pub data Token {
@@ -10,24 +8,6 @@ pub data Token {
   start: Size,  // The offset of its first byte.
   end: Size,    // The offset just past its last byte.
 }
-
-// What a character does to the word around it.
-pub type Role =
-  | letter
-  | digit
-  | mark
-  | ideograph
-  | invisible
-  | apostrophe
-  | minus
-  | point
-  | punctuation
-  | suffix
-  | space
-  | separator
-
-// A character that can be seen, and the offsets of its bytes.
-pub data Glyph { char: Char, role: Role, start: Size, end: Size }
 
 // Returns the words of a text, in order.
 pub fn tokenize(text: Str) -> List<Token> {
@@ -70,17 +50,6 @@ fn leads_number(text: Str, glyph: Glyph) -> Bool {
   }
 }
 
-// Returns whether a minus or a point right after this character can start a number.
-fn introduces_number(char: Char) -> Bool {
-  match char {
-    ',' | '\u{ff0c}' | '、' | '\u{60c}' => true  // The last is Arabic, as is the last semicolon.
-    ';' | '\u{ff1b}' | '\u{61b}' | ':' | '\u{ff1a}' => true
-    '/' | '\u{ff0f}' | '\u{2044}' => true
-    '=' | '<' | '>' | '\u{ff1c}'..='\u{ff1e}' | '^' | '\u{ff3e}' => true
-    else => unicode.category(char) is :open_punctuation
-  }
-}
-
 // Returns where the word that starts with this glyph ends.
 fn word_end(text: Str, first: Glyph) -> Size {
   claim result >= first.end
@@ -91,10 +60,10 @@ fn word_end(text: Str, first: Glyph) -> Size {
     is_joined = continues_word(previous, glyph.role, next)
       or (previous is :digit and glyph.role is :apostrophe and is_last_s(text, glyph.end))
       or (next is :digit
-        and (glyph.role is :minus or is_plus(glyph.char))
+        and glyph.role is :minus | :plus
         and starts_exponent(text[first.start..end]))
     if not is_joined { break }
-    if glyph.role is not :mark { previous = glyph.role }
+    if glyph.role is not :combining { previous = glyph.role }
     end = glyph.end
   }
 
@@ -107,7 +76,7 @@ fn end_with_signs(text: Str, first: Glyph, end: Size) -> Size {
   claim result >= end
 
   var signs = List<Glyph>(), signs_end = end
-  while next_glyph(text, signs_end) is some(sign) and sign.role is :suffix {
+  while next_glyph(text, signs_end) is some(sign) and sign.role is :plus | :hash {
     invariant signs_end >= end and every each in signs { each.end >= end }
 
     signs.push(sign)
@@ -118,10 +87,10 @@ fn end_with_signs(text: Str, first: Glyph, end: Size) -> Size {
     return signs_end
   }
 
-  plus_count = signs.find_where(sign => not is_plus(sign.char)) else signs.size
+  plus_count = signs.find_where(sign => sign.role is not :plus) else signs.size
   if plus_count >= 2 { return signs[plus_count - 1].end }
   is_one_letter = first.role is :letter
-    and text[first.end..end].chars.all(char => role_of(char) is :mark | :invisible)
+    and text[first.end..end].chars.all(char => role_of(char) is :combining | :invisible)
   if plus_count == 0 and is_one_letter { signs[0].end } else { end }
 }
 
@@ -130,10 +99,8 @@ fn starts_exponent(word: Str) -> Bool {
   var chars = word.chars.filter(char => role_of(char) is not :invisible)
   chars.pop() is some('e' | 'E' | '\u{ff45}' | '\u{ff25}')
     and not chars.is_empty()
-    and chars.all(char => role_of(char) is :digit | :minus | :point | :punctuation)
+    and chars.all(char => role_of(char) is :digit | :minus | :point | :joiner)
 }
-
-fn is_plus(char: Char) -> Bool { char is '+' | '\u{ff0b}' }
 
 // Returns whether an s comes next and ends its word, as after the apostrophe in 70's.
 fn is_last_s(text: Str, from: Size) -> Bool {
@@ -145,58 +112,11 @@ fn is_last_s(text: Str, from: Size) -> Bool {
 
 // Chinese has no spaces, so each ideograph is a word, and the catalog's phrases join them up.
 table continues_word(previous: Role, current: Role, next: Role) -> Bool {
-  _          | :mark                  | _       => true
-  :ideograph | _                      | _       => false
-  _          | :letter or :digit      | _       => true
-  :letter    | :apostrophe            | :letter => true  // Levi's
-  :digit     | :point or :punctuation | :digit  => true  // 1.5 or 3/4
-  :minus     | :point                 | :digit  => true  // -.5
-  _          | _                      | _       => false
+  _          | :combining        | _       => true
+  :ideograph | _                 | _       => false
+  _          | :letter or :digit | _       => true
+  :letter    | :apostrophe       | :letter => true  // Levi's
+  :digit     | :point or :joiner | :digit  => true  // 1.5 or 3/4
+  :minus     | :point            | :digit  => true  // -.5
+  _          | _                 | _       => false
 }
-
-// The forms from U+FF00 on are full-width. That comma is left out, since it divides the items of a
-// Chinese list with no space after it.
-pub fn role_of(char: Char) -> Role {
-  match char {
-    '\'' | '\u{2018}' | '\u{2019}' | '\u{2032}' | '\u{ff07}' => :apostrophe  // Quotes, a prime
-    '`' | '\u{b4}' | '\u{ff40}' => :apostrophe                               // Lone accents
-    '\u{2bb}' | '\u{2bc}' => :apostrophe                                     // As in Hawaiian
-    '-' | '\u{2010}' | '\u{2011}' | '\u{2013}' | '\u{2212}' | '\u{ff0d}' => :minus
-    '.' | '\u{ff0e}' => :point
-    ',' | '/' | '\u{2044}' | '\u{ff0f}' => :punctuation
-    '⁺' | '⁻' | '₊' | '₋' => :punctuation  // As in 10⁻²
-    '+' | '#' | '\u{ff0b}' | '\u{ff03}' => :suffix
-    _ if char.is_space() or char == zero_width_space => :space
-    _ if unicode.is_default_ignorable(char) => :invisible
-    _ if unicode.script(char) is :han => :ideograph
-    _ if unicode.is_letter(char) => :letter
-    else => match unicode.category(char) {
-      :decimal_number | :letter_number | :other_number => :digit
-      :nonspacing_mark | :spacing_mark | :enclosing_mark => :mark
-      else => :separator
-    }
-  }
-}
-
-// Returns the first glyph from this offset on. The minus in m⁻² counts as one of its number's
-// digits.
-pub fn next_glyph(text: Str, from: Size) -> Glyph? {
-  claim if result is some(glyph) { from <= glyph.start < glyph.end }
-
-  var start = from
-  for char in text[from..].chars {
-    glyph = Glyph { char, role: role_of(char), start, end: start + char.utf8_size() }
-    if char == '⁻' and starts_raised(text[glyph.end..]) { return Glyph { ..glyph, role: :digit } }
-    if glyph.role is not :invisible { return glyph }
-    start = glyph.end
-  }
-
-  none
-}
-
-fn starts_raised(text: Str) -> Bool {
-  first = text.chars.first_where(char => role_of(char) is not :invisible)
-  first is some('⁰' | '¹' | '²' | '³' | '⁴'..='⁹')
-}
-
-pub fn next_role(text: Str, from: Size) -> Role { next_glyph(text, from)?.role else :separator }

@@ -3,13 +3,14 @@
 import text_search
 import unicode
 
-import ./tokens { Role, Token, next_glyph, next_role, role_of, tokenize }
+import ./glyphs {
+  Role, fraction_slash, is_double_quote, is_raised_digit, is_single_quote, next_glyph, next_role,
+  role_of,
+}
+import ./tokens { Token, tokenize }
 
 // Its capital is a plain I, so it can't count as accented without making case matter.
 const dotless_i: Char = '\u{131}'
-
-// This is what Unicode puts in the long form of ½.
-const fraction_slash = "\u{2044}"
 
 // Something that a word's folded text leaves out: an accent on one of its letters, or a sign.
 pub type Mark = accent(Accent) | currency(Char) | percent | degree | foot | inch | minus
@@ -68,7 +69,7 @@ fn plain_form(token: Str) -> Text {
   for char in token.replace("⅟", "¹/").chars {
     role = role_of(char)
     if role is :invisible | :apostrophe { continue }
-    if role is not :mark {
+    if role is not :combining {
       numeral = numeral_of(char)
       spoken.add(break_between(previous, numeral))
       previous = numeral
@@ -77,7 +78,7 @@ fn plain_form(token: Str) -> Text {
     spoken.push_char(char)
   }
 
-  unicode.nfkc(spoken).replace(fraction_slash, "/")
+  unicode.nfkc(spoken).replace("{fraction_slash}", "/")
 }
 
 // All numerals become ordinary digits, so this keeps 10² from becoming 102. No token has these
@@ -96,7 +97,8 @@ table break_between(previous: Numeral, next: Numeral) -> Str {
 
 fn numeral_of(char: Char) -> Numeral {
   match char {
-    '⁰' | '¹' | '²' | '³' | '⁴'..='⁻' => :raised
+    '⁺' | '⁻' => :raised
+    _ if is_raised_digit(char) => :raised
     '₀'..='₋' => :lowered
     else => match unicode.category(char) {
       :decimal_number => :ordinary
@@ -112,7 +114,7 @@ fn accents_of(caseless: Str) -> List<Mark> {
   for char in caseless.chars {
     parts = if is_changed_by_folding(char) { unicode.nfd("{char}") } else { "{char}" }
     for part in parts.chars {
-      if role_of(part) is not :mark { letter = part }
+      if role_of(part) is not :combining { letter = part }
       if role_of(letter) is :letter and part != dotless_i and is_changed_by_folding(part) {
         accents.add(:accent(Accent { letter, accent: part }))
       }
@@ -130,7 +132,7 @@ fn currency_before(gap: Str) -> Mark? {
 
 fn sign_after(token: Str, rest: Str) -> Mark? {
   glyph = try next_glyph(rest, 0)
-  last = role_of(try last_char(token, role => role is not :invisible | :mark))
+  last = role_of(try last_char(token, role => role is not :invisible | :combining))
   if glyph.role is :minus {
     is_hyphen = next_role(rest, glyph.end) is :letter | :digit | :ideograph
     return if last is :letter | :ideograph and not is_hyphen { :minus } else { none }
@@ -142,13 +144,12 @@ fn sign_after(token: Str, rest: Str) -> Mark? {
   if sign is :foot and is_doubled { :inch } else { sign }
 }
 
-// Feet and inches may be straight, curly, prime or full-width.
 fn sign_of(char: Char) -> Mark? {
   match char {
     '%' | '\u{ff05}' => :percent
     '°' => :degree
-    '\'' | '\u{2018}' | '\u{2019}' | '\u{2032}' | '\u{ff07}' => :foot
-    '"' | '\u{201c}' | '\u{201d}' | '\u{2033}' | '\u{ff02}' => :inch
+    _ if is_single_quote(char) => :foot
+    _ if is_double_quote(char) => :inch
     else => currency_of(char)
   }
 }

@@ -18,7 +18,7 @@ import ./src/reading
 import ./src/schema { Schema, has_value, is_match }
 import ./src/search
 import ./src/tokens { tokenize }
-import ./src/words { Word, words_at, words_of }
+import ./src/words { Word, words_of }
 
 pub type Cardinality = schema.Cardinality
 pub type Condition = schema.Condition
@@ -160,7 +160,7 @@ pub fn Catalog.interpret(
   }
 
   typed = tokenize(query)
-  words = words_at(query, typed)
+  words = words_of(query)
   not_words = find_not_words(words)
   meanings = meanings_of(words, @phrases, @schema)
   proof meanings_are_placed(self, words, meanings)

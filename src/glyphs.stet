@@ -20,50 +20,72 @@ pub type Role =
   | plus
   | hash
   | space
-  | invisible
   | other  // All other punctuation and symbols. They're never part of a word.
 
-// A character that can be seen, and the offsets of its bytes.
-pub data Glyph { char: Char, role: Role, start: Size, end: Size }
+// A character that can be seen, and the offset of its first byte.
+pub data Glyph { char: Char, role: Role, start: Size }
 
-// Returns the first glyph from this offset on. The minus in m⁻² counts as one of its number's
-// digits.
-pub fn next_glyph(text: Str, from: Size) -> Glyph? {
-  claim if result is some(glyph) { from <= glyph.start < glyph.end }
+pub fn Glyph.end(self) -> Size { @start + @char.utf8_size() }
 
-  var start = from
-  for char in text[from..].chars {
-    glyph = Glyph { char, role: role_of(char), start, end: start + char.utf8_size() }
-    if char == '⁻' and starts_raised(text[glyph.end..]) { return Glyph { ..glyph, role: :digit } }
-    if glyph.role is not :invisible { return glyph }
-    start = glyph.end
+// Returns a text's glyphs, in order. Invisible characters are left out, so they part nothing.
+pub fn glyphs_of(text: Str) -> List<Glyph> {
+  claim every glyph in result { glyph.end() <= text.size }
+  claim every later, glyph in result {
+    every earlier in result[..later] { earlier.end() <= glyph.start }
   }
 
-  none
+  var glyphs = List<Glyph>(), start: Size = 0
+  glyphs.reserve(text.char_count())
+  for char in text.chars {
+    if not is_invisible(char) { glyphs.push(Glyph { char, role: :other, start }) }
+    start += char.utf8_size()
+  }
+
+  assign_roles(edit glyphs)
+  glyphs
 }
 
-fn starts_raised(text: Str) -> Bool {
-  text.chars.first_where(char => role_of(char) is not :invisible) is some(first)
-    and is_raised_digit(first)
+// Returns the glyphs that a text would have if some of its characters were invisible too.
+pub fn ignoring(glyphs: [Glyph], is_ignored: fn(Char) -> Bool) -> List<Glyph> {
+  var kept = glyphs.filter(glyph => not is_ignored(glyph.char))
+  assign_roles(edit kept)
+  kept
 }
 
-pub fn next_role(text: Str, from: Size) -> Role { next_glyph(text, from)?.role else :other }
+// The end of a text divides words as any other punctuation does.
+pub fn role_at(glyphs: [Glyph], at: Size) -> Role { glyphs.get(at)?.role else :other }
 
-pub fn role_of(char: Char) -> Role {
+// Returns the role of a word's last glyph, not counting any accents on it.
+pub fn last_role(word: [Glyph]) -> Role {
+  word.last_where(glyph => glyph.role is not :combining)?.role else :other
+}
+
+pub fn Role.is_alphanumeric(self) -> Bool { self is :letter | :digit | :ideograph }
+
+// A role can depend on the next glyph, so roles are assigned once all the glyphs are known.
+fn assign_roles(edit glyphs: [Glyph]) {
+  for at in 0..glyphs.size {
+    glyphs[at].role = role_of(glyphs[at].char, glyphs.get(at + 1)?.char)
+  }
+}
+
+fn role_of(char: Char, next: Char?) -> Role {
   match char {
     '-' | '\u{2010}' | '\u{2011}' | '\u{2013}' | '\u{2212}' | '\u{ff0d}' => :minus
     '.' | '\u{ff0e}' => :point
     '+' | '\u{ff0b}' => :plus
     '#' | '\u{ff03}' => :hash
 
-    // The full-width comma isn't one, since it divides a Chinese list with no space after it.
+    // The minus in m⁻² is as much a part of the number as its digits are.
+    '⁻' if next is some(digit) and is_raised_digit(digit) => :digit
+
+    // The full-width comma isn't a joiner, since it divides a Chinese list with no space after it.
     ',' | '⁺' | '⁻' | '₊' | '₋' => :joiner
     _ if is_slash(char) => :joiner
     '`' | '\u{b4}' | '\u{ff40}' => :apostrophe  // These are accents that are typed alone.
     '\u{2bb}' | '\u{2bc}' => :apostrophe        // These are letters, as in Hawaiian.
     _ if is_single_quote(char) => :apostrophe
     _ if char.is_space() or char == zero_width_space => :space
-    _ if unicode.is_default_ignorable(char) => :invisible
     _ if unicode.script(char) is :han => :ideograph
     _ if unicode.is_letter(char) => :letter
     else => match unicode.category(char) {
@@ -72,6 +94,10 @@ pub fn role_of(char: Char) -> Role {
       else => :other
     }
   }
+}
+
+fn is_invisible(char: Char) -> Bool {
+  unicode.is_default_ignorable(char) and char != zero_width_space
 }
 
 // Returns whether a minus or a point right after this character can start a number.

@@ -1,6 +1,6 @@
 // Divides text into words. Queries and field values both go through here, so that they agree.
 
-import ./glyphs { Glyph, Role, introduces_number, next_glyph, next_role, role_of }
+import ./glyphs { Glyph, glyphs_of, introduces_number, last_role, role_at }
 
 // One word of a text.
 pub data Token {
@@ -8,6 +8,9 @@ pub data Token {
   start: Size,  // The offset of its first byte.
   end: Size,    // The offset just past its last byte.
 }
+
+// A word is a text's glyphs from `first` up to but not including `end`.
+pub data Extent { first: Size, end: Size }
 
 // Returns the words of a text, in order.
 pub fn tokenize(text: Str) -> List<Token> {
@@ -17,106 +20,99 @@ pub fn tokenize(text: Str) -> List<Token> {
 
   claim every at in 1..result.size { result[at - 1].end <= result[at].start }
 
-  var tokens = List<Token>(), done: Size = 0
-
-  // The dash in "10%-20%" and the dots in "...5" aren't part of the number that follows them, but
-  // the minus in "size:-2" is.
-  var may_lead = true, is_introduced = false
-  while next_glyph(text, done) is some(first) {
-    if first.role is :letter | :digit | :ideograph
-        or ((may_lead or is_introduced) and leads_number(text, first)) {
-      done = word_end(text, first)
-      tokens.push(Token { text: text[first.start..done], start: first.start, end: done })
-      may_lead = false
-      is_introduced = false
-    } else {
-      done = first.end
-      if first.role is :minus | :point { may_lead = false }
-      if first.role is :space { may_lead = true }
-      is_introduced = introduces_number(first.char)
-    }
-  }
-
-  tokens
+  glyphs = glyphs_of(text)
+  find_words(glyphs).map(word => {
+    (start, end) = (glyphs[word.first].start, glyphs[word.end - 1].end())
+    Token { text: text[start..end], start, end }
+  })
 }
 
-// Returns whether a glyph is the sign or the point that starts a number such as -2, .5 or -.5.
-fn leads_number(text: Str, glyph: Glyph) -> Bool {
-  second = next_glyph(text, glyph.end) else return false
-  match (glyph.role, second.role) {
-    (:minus | :point, :digit) => true
-    (:minus, :point) => next_role(text, second.end) is :digit
+// Each word is a stem, and then any pluses and #s that are its own.
+pub fn find_words(glyphs: [Glyph]) -> List<Extent> {
+  claim every word in result { word.first < word.end <= glyphs.size }
+  claim every at in 1..result.size { result[at - 1].end <= result[at].first }
+
+  var words = List<Extent>(), end: Size = 0
+  while word_start(glyphs[end..], follows_word: end > 0) is some(gap_size) {
+    first = end + gap_size
+    end = first + 1
+    while continues_stem(glyphs[first..end], glyphs[end..]) { end += 1 }
+    end += suffix_size(glyphs[first..end], glyphs[end..])
+    words.push(Extent { first, end })
+  }
+
+  words
+}
+
+// Returns where the first word among some glyphs starts. They come right after another word, or
+// else start their text.
+pub fn word_start(glyphs: [Glyph], follows_word: Bool) -> Size? {
+  for at, glyph in glyphs {
+    if glyph.role.is_alphanumeric() { return at }
+    if leads_number(glyphs[at..]) and may_lead_after(glyphs[..at], follows_word) { return at }
+  }
+
+  none
+}
+
+// Returns whether some glyphs start with the minus or the point of a number such as -2, .5 or -.5.
+fn leads_number(glyphs: [Glyph]) -> Bool {
+  match (role_at(glyphs, 0), role_at(glyphs, 1), role_at(glyphs, 2)) {
+    (:minus | :point, :digit, _) => true
+    (:minus, :point, :digit) => true
     else => false
   }
 }
 
-// Returns where the word that starts with this glyph ends.
-fn word_end(text: Str, first: Glyph) -> Size {
-  claim result >= first.end
+// Returns whether a minus or a point that comes after this gap is its number's. It is right after a
+// colon or the like, as in "size:-2". Otherwise it needs a space since the last word, dash or
+// point, so the dash in "10%-20%" and the dots in "...5" only divide words.
+fn may_lead_after(gap: [Glyph], follows_word: Bool) -> Bool {
+  if gap.last() is some(last) and introduces_number(last.char) { return true }
+  nearest =
+    gap.last_where(glyph => glyph.role is :space | :minus | :point) else return not follows_word
+  nearest.role is :space
+}
 
-  var end = first.end, previous = first.role
-  while next_glyph(text, end) is some(glyph) {
-    next = next_role(text, glyph.end)
-    is_joined = continues_word(previous, glyph.role, next)
-      or (previous is :digit and glyph.role is :apostrophe and is_last_s(text, glyph.end))
-      or (next is :digit
-        and glyph.role is :minus | :plus
-        and starts_exponent(text[first.start..end]))
-    if not is_joined { break }
-    if glyph.role is not :combining { previous = glyph.role }
-    end = glyph.end
+// Returns whether the first glyph of `rest` is part of the stem before it. Chinese has no spaces,
+// so each ideograph is a word, and the catalog's phrases join them up.
+fn continues_stem(stem: [Glyph], rest: [Glyph]) -> Bool {
+  if role_at(rest, 0) is :combining { return true }
+  match (last_role(stem), role_at(rest, 0), role_at(rest, 1)) {
+    (:ideograph, _, _) => false
+    (_, :letter | :digit, _) => true
+    (:letter, :apostrophe, :letter) => true                     // Levi's
+    (:digit, :apostrophe, :letter) => is_last_s(rest[1..])      // 70's
+    (:digit, :point | :joiner, :digit) => true                  // 1.5 or 3/4
+    (:minus, :point, :digit) => true                            // -.5
+    (:letter, :minus | :plus, :digit) => is_number_and_e(stem)  // 1e-5
+    else => false
   }
-
-  end_with_signs(text, first, end)
 }
 
-// Returns where a word ends with any pluses and #s that are its own. Those in "A+", "C++11" and
-// "C#10" are, but those in "red+chair" and "item#5" divide two words.
-fn end_with_signs(text: Str, first: Glyph, end: Size) -> Size {
-  claim result >= end
-
-  var signs = List<Glyph>(), signs_end = end
-  while next_glyph(text, signs_end) is some(sign) and sign.role is :plus | :hash {
-    invariant signs_end >= end and every each in signs { each.end >= end }
-
-    signs.push(sign)
-    signs_end = sign.end
+// Returns whether some glyphs start with an s that ends its stem, as it doesn't in "sofa" or "s's".
+fn is_last_s(glyphs: [Glyph]) -> Bool {
+  match (role_at(glyphs, 1), role_at(glyphs, 2)) {
+    (:letter | :digit | :combining, _) | (:apostrophe, :letter) => false
+    else => glyphs[0].char is 's' | 'S' | '\u{ff53}' | '\u{ff33}'
   }
-
-  if signs.is_empty() or next_role(text, signs_end) is not :letter | :digit | :ideograph {
-    return signs_end
-  }
-
-  plus_count = signs.find_where(sign => sign.role is not :plus) else signs.size
-  if plus_count >= 2 { return signs[plus_count - 1].end }
-  is_one_letter = first.role is :letter
-    and text[first.end..end].chars.all(char => role_of(char) is :combining | :invisible)
-  if plus_count == 0 and is_one_letter { signs[0].end } else { end }
 }
 
-// Returns whether a word is just a number and an e, as before the sign in 1e-5.
-fn starts_exponent(word: Str) -> Bool {
-  var chars = word.chars.filter(char => role_of(char) is not :invisible)
-  chars.pop() is some('e' | 'E' | '\u{ff45}' | '\u{ff25}')
-    and not chars.is_empty()
-    and chars.all(char => role_of(char) is :digit | :minus | :point | :joiner)
+fn is_number_and_e(stem: [Glyph]) -> Bool {
+  last = stem.size - 1
+  last > 0
+    and stem[last].char is 'e' | 'E' | '\u{ff45}' | '\u{ff25}'
+    and stem[..last].all(glyph => glyph.role is :digit | :minus | :point | :joiner)
 }
 
-// Returns whether an s comes next and ends its word, as after the apostrophe in 70's.
-fn is_last_s(text: Str, from: Size) -> Bool {
-  letter = next_glyph(text, from) else return false
-  if letter.char is not 's' | 'S' | '\u{ff53}' | '\u{ff33}' { return false }
-  after = next_glyph(text, letter.end) else return true
-  not continues_word(:letter, after.role, next_role(text, after.end))
-}
-
-// Chinese has no spaces, so each ideograph is a word, and the catalog's phrases join them up.
-table continues_word(previous: Role, current: Role, next: Role) -> Bool {
-  _          | :combining        | _       => true
-  :ideograph | _                 | _       => false
-  _          | :letter or :digit | _       => true
-  :letter    | :apostrophe       | :letter => true  // Levi's
-  :digit     | :point or :joiner | :digit  => true  // 1.5 or 3/4
-  :minus     | :point            | :digit  => true  // -.5
-  _          | _                 | _       => false
+// Returns how many of the pluses and #s right after a stem are its own. They all are if no other
+// word touches them, as in "A+" and "F##". Otherwise those in "C++11" and "C#10" are, but those in
+// "red+chair" and "item#5" only divide two words.
+fn suffix_size(stem: [Glyph], rest: [Glyph]) -> Size {
+  sign_count = rest.find_where(glyph => glyph.role is not :plus | :hash) else rest.size
+  if not role_at(rest, sign_count).is_alphanumeric() { return sign_count }
+  plus_count = rest.find_where(glyph => glyph.role is not :plus) else rest.size
+  if plus_count >= 2 { return plus_count }
+  is_one_letter = stem[0].role is :letter and stem[1..].all(glyph => glyph.role is :combining)
+  if is_one_letter and rest[0].role is :hash { 1 } else { 0 }
 }

@@ -4,10 +4,10 @@ import text_search
 import unicode
 
 import ./glyphs {
-  Role, fraction_slash, is_double_quote, is_raised_digit, is_single_quote, next_glyph, next_role,
-  role_of,
+  Glyph, fraction_slash, glyphs_of, ignoring, is_double_quote, is_raised_digit, is_single_quote,
+  last_role, role_at,
 }
-import ./tokens { Token, tokenize }
+import ./tokens { find_words, tokenize, word_start }
 
 // Its capital is a plain I, so it can't count as accented without making case matter.
 const dotless_i: Char = '\u{131}'
@@ -26,56 +26,60 @@ pub data Word {
 // How a character writes part of a number. A whole one, such as ½ or ⑫, is a number by itself.
 type Numeral = ordinary | raised | lowered | whole | other
 
-pub fn words_of(text: Str) -> List<Word> { words_at(text, tokenize(text)) }
-
 // Returns a word for each of a text's tokens.
-pub fn words_at(text: Str, found: [Token]) -> List<Word> {
+pub fn words_of(text: Str) -> List<Word> {
+  claim result.size == tokenize(text).size
+
+  glyphs = glyphs_of(text)
+  found = find_words(glyphs)
   List.filled_by(found.size, at => {
-    gap_start = if at == 0 { 0 } else { found[at - 1].end }
-    gap = text[gap_start..found[at].start]
-    word_of(gap, with_minus(gap, found[at].text, follows_word: at > 0), text[found[at].end..])
+    gap = glyphs[if at == 0 { 0 } else { found[at - 1].end }..found[at].first]
+    token = glyphs[found[at].first..found[at].end]
+    rest = glyphs[found[at].end..]
+    if may_hide_minus(gap) {
+      word_of(gap, with_minus(gap, token, follows_word: at > 0), rest)
+    } else {
+      word_of(gap, token, rest)
+    }
   })
 }
 
-// A currency sign keeps the minus in -$10 out of the token, though it's part of the number. So this
-// returns the token that there would be without that sign.
-fn with_minus(gap: Str, token: Str, follows_word: Bool) -> Text {
-  has_currency = gap.chars.any(char => currency_of(char) is not none)
-  if not has_currency or not gap.chars.any(char => role_of(char) is :minus) { return token }
-  var text = if follows_word { "x" } else { "" }
-  for char in gap.chars {
-    if currency_of(char) is none { text.push_char(char) }
-  }
-
-  last = tokenize(text + token).last() else panic("the token is still there")
-  last.text
+// A currency sign keeps the minus in -$10 out of the token, though it's part of the number.
+fn may_hide_minus(gap: [Glyph]) -> Bool {
+  gap.any(glyph => glyph.role is :minus) and gap.any(glyph => is_currency(glyph.char))
 }
 
-// `gap` is the text since the last token, and `rest` is all that follows this one.
-fn word_of(gap: Str, token: Str, rest: Str) -> Word {
+// Returns a token from where it would start if the gap before it had no currency signs.
+fn with_minus(gap: [Glyph], token: [Glyph], follows_word: Bool) -> List<Glyph> {
+  kept = ignoring(gap + token, is_currency)
+  start = word_start(kept, follows_word) else panic("the token is still there")
+  kept[start..]
+}
+
+// `gap` is what has come since the last token, and `rest` is all that follows this one.
+fn word_of(gap: [Glyph], token: [Glyph], rest: [Glyph]) -> Word {
   caseless = unicode.fold_full(plain_form(token))
   text = text_search.fold(caseless)
   var marks = if text == caseless { List<Mark>() } else { accents_of(caseless) }
-  if currency_before(gap) is some(sign) { marks.push(sign) }
+  if sign_before(gap) is some(sign) { marks.push(sign) }
   if sign_after(token, rest) is some(sign) { marks.push(sign) }
   Word { text, marks }
 }
 
-// Returns a token without its apostrophes and invisible characters, and the rest in one form each.
-fn plain_form(token: Str) -> Text {
+// Returns a token without its apostrophes, and with the rest in one form each.
+fn plain_form(token: [Glyph]) -> Text {
   var spoken = "", previous = Numeral.other
-
-  // ⅟ isn't a whole number, since the digits after it are its own.
-  for char in token.replace("⅟", "¹/").chars {
-    role = role_of(char)
-    if role is :invisible | :apostrophe { continue }
-    if role is not :combining {
-      numeral = numeral_of(char)
+  for glyph in token {
+    if glyph.role is :apostrophe { continue }
+    if glyph.role is not :combining {
+      numeral = numeral_of(glyph.char)
       spoken.add(break_between(previous, numeral))
-      previous = numeral
+
+      // ⅟ is a raised 1 and a slash, so the digits after it are its own.
+      previous = if glyph.char == '⅟' { :other } else { numeral }
     }
 
-    spoken.push_char(char)
+    spoken.push_char(glyph.char)
   }
 
   unicode.nfkc(spoken).replace("{fraction_slash}", "/")
@@ -97,7 +101,7 @@ table break_between(previous: Numeral, next: Numeral) -> Str {
 
 fn numeral_of(char: Char) -> Numeral {
   match char {
-    '⁺' | '⁻' => :raised
+    '⁺' | '⁻' | '⅟' => :raised
     _ if is_raised_digit(char) => :raised
     '₀'..='₋' => :lowered
     else => match unicode.category(char) {
@@ -110,14 +114,17 @@ fn numeral_of(char: Char) -> Numeral {
 
 // An accent is whatever folding takes from a letter, so the breve of the Russian й isn't one.
 fn accents_of(caseless: Str) -> List<Mark> {
-  var accents = Set<Mark>(), letter: Char = ' '
+  var parts = ""
   for char in caseless.chars {
-    parts = if is_changed_by_folding(char) { unicode.nfd("{char}") } else { "{char}" }
-    for part in parts.chars {
-      if role_of(part) is not :combining { letter = part }
-      if role_of(letter) is :letter and part != dotless_i and is_changed_by_folding(part) {
-        accents.add(:accent(Accent { letter, accent: part }))
-      }
+    parts.add(if is_changed_by_folding(char) { unicode.nfd("{char}") } else { "{char}" })
+  }
+
+  var accents = Set<Mark>(), base: Glyph? = none
+  for part in glyphs_of(parts) {
+    if part.role is not :combining { base = part }
+    letter = base else continue
+    if letter.role is :letter and part.char != dotless_i and is_changed_by_folding(part.char) {
+      accents.add(:accent(Accent { letter: letter.char, accent: part.char }))
     }
   }
 
@@ -126,21 +133,18 @@ fn accents_of(caseless: Str) -> List<Mark> {
 
 fn is_changed_by_folding(char: Char) -> Bool { text_search.fold("{char}") != "{char}" }
 
-fn currency_before(gap: Str) -> Mark? {
-  currency_of(try last_char(gap, role => role is not :invisible))
-}
+fn sign_before(gap: [Glyph]) -> Mark? { currency_of(try gap.last()?.char) }
 
-fn sign_after(token: Str, rest: Str) -> Mark? {
-  glyph = try next_glyph(rest, 0)
-  last = role_of(try last_char(token, role => role is not :invisible | :combining))
-  if glyph.role is :minus {
-    is_hyphen = next_role(rest, glyph.end) is :letter | :digit | :ideograph
-    return if last is :letter | :ideograph and not is_hyphen { :minus } else { none }
+fn sign_after(token: [Glyph], rest: [Glyph]) -> Mark? {
+  next = try rest.first()
+  if next.role is :minus {
+    is_hyphen = role_at(rest, 1).is_alphanumeric()
+    return if last_role(token) is :letter | :ideograph and not is_hyphen { :minus } else { none }
   }
 
-  sign = try sign_of(glyph.char)
-  if sign is :foot | :inch and last is not :digit { return none }
-  is_doubled = next_glyph(rest, glyph.end) is some(second) and sign_of(second.char) == sign
+  sign = try sign_of(next.char)
+  if sign is :foot | :inch and last_role(token) is not :digit { return none }
+  is_doubled = rest.get(1) is some(second) and sign_of(second.char) == sign
   if sign is :foot and is_doubled { :inch } else { sign }
 }
 
@@ -155,18 +159,11 @@ fn sign_of(char: Char) -> Mark? {
 }
 
 fn currency_of(char: Char) -> Mark? {
-  if unicode.category(char) is not :currency_symbol { return none }
+  if not is_currency(char) { return none }
 
   // A full-width sign has a plain form, but ₨ would become two letters.
   [plain] = unicode.nfkc("{char}").char_list() else return :currency(char)
   :currency(plain)
 }
 
-fn last_char(text: Str, is_wanted: fn(Role) -> Bool) -> Char? {
-  var chars = text.chars
-  while chars.next_back() is some(char) {
-    if is_wanted(role_of(char)) { return char }
-  }
-
-  none
-}
+fn is_currency(char: Char) -> Bool { unicode.category(char) is :currency_symbol }

@@ -4,9 +4,10 @@ pub module
 
 part proofs/readings
 
+import ./src/ascending_lists { is_ascending }
 import ./src/clauses { Clause, chart_of }
 import ./src/drafts { Draft }
-import ./src/index { Index, Term, ValueId, is_ascending, meets_all, size_is_count }
+import ./src/index { Index, Term, ValueId, meets_all, size_is_count }
 import ./src/meanings { Meaning, lists_meanings, meanings_of }
 import ./src/operators { find_not_words, find_or_words }
 import ./src/phrases { Mention, Phrases }

@@ -7,9 +7,10 @@
 
 part proofs/clauses
 
+import ./ascending_lists { is_ascending, same_members_ascending, union }
 import ./costs
 import ./effort { effort_for, steps_to_copy }
-import ./index { Index, Term, ValueId, is_ascending, same_members_ascending, union }
+import ./index { Index, Term, ValueId }
 import ./meanings { Meaning }
 import ./ranking { price_of }
 

@@ -1,5 +1,7 @@
 // Knows which records hold each value, and finds those that meet some conditions.
 
+import ./ascending_lists { ascending, difference, has_number, intersection, is_ascending }
+
 // If one record in this many is wanted, marking them is quicker than sorting them.
 const dense_share = 16
 
@@ -115,13 +117,6 @@ pub fn Index.any_holds(self, records: [RecordId], values: [ValueId]) -> Bool {
   records.any(record => @rows[record].any(value => has_number(values, value)))
 }
 
-fn has_number(numbers: [Size], number: Size) -> Bool {
-  proved require is_ascending(numbers)
-  claim result == numbers.has(number)
-
-  numbers.get(skip_below(numbers, 0, number)) == number
-}
-
 // Returns the records that meet all of these terms, in ascending order.
 pub fn Index.matching(self, terms: [Term]) -> List<RecordId> {
   claim @lists_matches(result, terms)
@@ -146,121 +141,7 @@ pub fn Index.matching(self, terms: [Term]) -> List<RecordId> {
   records
 }
 
-// Returns each of some numbers once, in ascending order.
-pub fn ascending(take numbers: List<Size>) -> List<Size> {
-  claim is_ascending(result)
-  claim every number: Size { result.has(number) == (old numbers).has(number) }
-
-  numbers.sort()
-  numbers.dedup()
-  numbers
-}
-
-// Returns the records that are in both of two ascending lists.
-pub fn intersection(left: [RecordId], right: [RecordId]) -> List<RecordId> {
-  proved require is_ascending(left), is_ascending(right)
-  claim is_intersection(result, left, right)
-
-  if left.size <= right.size { find_each(left, right) } else { find_each(right, left) }
-}
-
-fn find_each(few: [RecordId], many: [RecordId]) -> List<RecordId> {
-  proved require is_ascending(few), is_ascending(many)
-  claim is_intersection(result, few, many)
-
-  var found = List<RecordId>(), at: Size = 0
-  for done, record in few {
-    invariant every skipped in 0..at { done > 0 and many[skipped] < few[done - 1] }
-
-    at = skip_below(many, at, record)
-    if at < many.size and many[at] == record { found.push(record) }
-  }
-
-  found
-}
-
-// Returns the numbers that are in either of two ascending lists.
-pub fn union(left: [Size], right: [Size]) -> List<Size> {
-  proved require is_ascending(left), is_ascending(right)
-  claim is_ascending(result)
-  claim every number: Size {
-    result.has(number) == (left.has(number) or right.has(number))
-  }
-
-  var both = List<Size>(), at: Size = 0
-  both.reserve(left.size + right.size)
-  for done, number in left {
-    invariant every each in both { done > 0 and each <= left[done - 1] }
-
-    end = skip_below(right, at, number)
-    both.extend(right[at..end])
-    at = end
-    if at == right.size or right[at] != number { both.push(number) }
-  }
-
-  both.extend(right[at..])
-  both
-}
-
-// Returns the records that are in the first of two ascending lists, and not in the second.
-fn difference(left: [RecordId], right: [RecordId]) -> List<RecordId> {
-  proved require is_ascending(left), is_ascending(right)
-  claim is_ascending(result)
-  claim every record: RecordId {
-    result.has(record) == (left.has(record) and not right.has(record))
-  }
-
-  var kept = List<RecordId>(), at: Size = 0
-  for done, record in left {
-    invariant every skipped in 0..at { done > 0 and right[skipped] < left[done - 1] }
-
-    at = skip_below(right, at, record)
-    if at == right.size or right[at] != record { kept.push(record) }
-  }
-
-  kept
-}
-
-// Returns the first position from `start` on whose record isn't below `target`. The stride doubles
-// and then halves, so that the time depends on the logarithm of the distance.
-fn skip_below(records: [RecordId], start: Size, target: RecordId) -> Size {
-  proved require is_ascending(records), start <= records.size
-  claim start <= result <= records.size
-  claim every skipped in start..result { records[skipped] < target }
-  claim result == records.size or records[result] >= target
-
-  var at = start, stride = 1
-  while stride <= records.size - at and records[at + stride - 1] < target {
-    at += stride
-    stride *= 2
-  }
-
-  while stride > 1 {
-    // The answer is less than a stride ahead.
-    invariant stride > records.size - at or records[at + stride - 1] >= target
-
-    stride -= stride / 2
-    if stride <= records.size - at and records[at + stride - 1] < target { at += stride }
-  }
-
-  at
-}
-
 // The claims above are written in these terms.
-
-pub spec fn is_ascending(records: [RecordId]) -> Bool {
-  every later in 0..records.size {
-    every earlier in 0..later { records[earlier] < records[later] }
-  }
-}
-
-pub spec fn is_intersection(both: [RecordId], left: [RecordId], right: [RecordId]) -> Bool {
-  is_ascending(both)
-    and (every record in both { left.has(record) and right.has(record) })
-    and every record in left {
-      if right.has(record) { both.has(record) }
-    }
-}
 
 pub spec fn holds_any(row: [ValueId], values: [ValueId]) -> Bool {
   any value in values { row.has(value) }
@@ -332,11 +213,4 @@ proof fn count_listed_rows(
       count_listed_rows(rows[..last], records, is_wanted)
     }
   }
-}
-
-pub proof fn same_members_ascending(a: [Size], b: [Size]) {
-  require is_ascending(a), is_ascending(b)
-  require every each in a { b.has(each) }
-  require every each in b { a.has(each) }
-  claim a == b
 }

@@ -18,10 +18,3 @@ test "it finds what a scan of every record does" (
 
   expect index.matching(terms) == expected
 }
-
-test "a record is found at any distance along a long list" {
-  evens = List.filled_by(70, at => RecordId(2 * at))
-  for record in 0..150 {
-    expect intersection([record], evens).size == Int(record % 2 == 0 and record < 140)
-  }
-}

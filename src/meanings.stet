@@ -2,7 +2,8 @@
 
 part proofs/meanings
 
-import ./index { FieldId, ValueId, ascending, is_ascending, same_members_ascending }
+import ./ascending_lists { ascending, is_ascending, same_members_ascending }
+import ./index { FieldId, ValueId }
 import ./phrases { Mention, Phrases, Respacing, are_unbeaten, is_outdone }
 import ./schema { Schema }
 import ./words { Word }

@@ -6,7 +6,7 @@ part proofs/ranking
 
 import ./clauses { Clause }
 import ./costs
-import ./index { Index, Term, ValueId, holds_any, is_ascending, meets_all, meets_required }
+import ./index { Index, Term, ValueId, holds_any, meets_all, meets_required }
 import ./meanings { Meaning }
 import ./schema { Schema }
 

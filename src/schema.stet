@@ -2,7 +2,8 @@
 
 import unicode
 
-import ./index { FieldId, Term, ValueId, holds_any, is_ascending, meets_all }
+import ./ascending_lists { is_ascending }
+import ./index { FieldId, Term, ValueId, holds_any, meets_all }
 
 // Whether a record may hold just one value of a field, or any number.
 pub type Cardinality = single | multiple

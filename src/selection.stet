@@ -2,10 +2,12 @@
 
 part proofs/selection
 
+import ./ascending_lists {
+  intersection, is_ascending, is_intersection, same_members_ascending, union,
+}
 import ./costs
 import ./index {
-  Index, RecordId, Term, ValueId, holds_any, intersection, is_ascending, meets_all, meets_required,
-  is_intersection, same_members_ascending, size_is_count, union,
+  Index, RecordId, Term, ValueId, holds_any, meets_all, meets_required, size_is_count,
 }
 import ./ranking { inserted, is_possible, rarity_of, shared, with_term }
 import ./schema { Schema }

@@ -109,7 +109,9 @@ pub fn Catalog.interpret(
 
   // The word after a not word never requires anything, unless the not word is in a span with
   // another word.
-  claim every found in result.readings { reading.heeds_not_words(found, words_of(query)) }
+  claim every found in result.readings {
+    reading.requires_nothing_after_not(found, words_of(query))
+  }
 
   // A filter has just what its spans stand for.
   claim every found in result.readings { found.filter_follows_spans() }

@@ -15,7 +15,7 @@ spec fn Catalog.is_account_of(
     and found.match_count == draft.match_count == @count_matches(found.filter)
     and @schema.encodes_filter(draft.selection.terms, found.filter)
     and @is_by_the_rules(found, words)
-    and reading.heeds_not_words(found, words)
+    and reading.requires_nothing_after_not(found, words)
     and found.uses_each_token_once(typed.size)
     and found.filter_follows_spans()
     and @schema.allows(found.filter)
@@ -50,7 +50,7 @@ proof fn meanings_are_placed(catalog: Catalog, words: [Word], found: [List<Meani
     lists_meanings(starting, first, words, catalog.phrases, catalog.schema)
   }
 
-  claim clauses.are_placed(found)
+  claim clauses.are_listed_by_start(found)
   claim every meaning: Meaning {
     if meaning.is_meant(words, catalog.phrases, catalog.schema) {
       meaning.first < meaning.end <= words.size and is_ascending(meaning.values)

@@ -43,7 +43,7 @@ pub fn chart_of(
   limit: Size,
   effort: Size,
 ) -> Chart {
-  proved require are_placed(meanings)
+  proved require are_listed_by_start(meanings)
   proved require or_words.size == meanings.size and not_words.size == meanings.size
   claim result.clauses.size == meanings.size
   claim every first, starting in result.clauses {
@@ -282,7 +282,7 @@ fn excluded(clause: Clause) -> Frozen<Clause> {
 // The claims are written in these terms.
 
 // Whether each meaning is listed under its first token, and has its values in order.
-pub spec fn are_placed(meanings: [List<Meaning>]) -> Bool {
+pub spec fn are_listed_by_start(meanings: [List<Meaning>]) -> Bool {
   every first, starting in meanings {
     every meaning in starting {
       meaning.first == first

@@ -5,8 +5,8 @@ import ./costs
 import ./effort { steps_to_copy }
 import ./index { Index, Term, meets_all }
 import ./ranking {
-  are_in_order, fit_of, heeds_not_words, is_blocked, is_no_worse, is_possible, rarity_of, terms_of,
-  with_term,
+  are_in_order, fit_cost_of, heeds_not_words, is_blocked, is_no_worse, is_possible, rarity_of,
+  terms_of, with_term,
 }
 import ./schema { Schema }
 import ./selection { Selection, narrowed }
@@ -165,7 +165,7 @@ pub spec fn Draft.is_counted(self, index: Index) -> Bool {
 }
 
 pub spec fn Draft.is_priced(self, index: Index, least_costs: [Int]) -> Bool {
-  @fit_cost == fit_of(@clauses, @position)
+  @fit_cost == fit_cost_of(@clauses, @position)
     and @rarity_cost == rarity_of(@selection.terms, index)
     and @position < least_costs.size
     and @cost == @fit_cost + @rarity_cost + least_costs[@position]

@@ -3,10 +3,10 @@
 part proofs/phrases
 
 import ./index { ValueId }
-import ./respacing { JoinedValues, is_respacing, word_starts }
+import ./respacing { JoinedValues, is_respacing, starts_of_word }
 import ./spelling {
-  all_marks, divides_numbers_alike, division, is_loose, letter_total, letters, loose_total,
-  respaces, run_slips, run_together, spells, spells_from,
+  all_marks, divides_numbers_alike, is_loose, letter_total, letters, loose_total, respaces,
+  run_slips, run_together, spells, spells_from, word_starts,
 }
 import ./vocabulary { Edits, Vocabulary, WordId, lists_near }
 import ./words { Mark, Word }
@@ -296,10 +296,10 @@ fn Phrases.respacings_of(
 
   typed = words[first..end]
   prove every value, phrase in @phrases {
-    phrase.division() == division(@values[value])
+    phrase.word_starts() == word_starts(@values[value])
       and phrase.all_marks() == all_marks(@values[value])
   } by {
-    divisions_agree(phrase, @values[value], @vocabulary.words)
+    word_starts_agree(phrase, @values[value], @vocabulary.words)
   }
 
   @joined.find(text).filter_map(value => {
@@ -311,10 +311,10 @@ fn Phrases.respacings_of(
 // accents and signs, they count as one word, and so do the phrase's.
 fn Phrase.respaced_looseness(self, typed: [Word]) -> Size? {
   claim (result is not none)
-    == (division(typed) != @division() and divides_numbers_alike(typed, @division()))
+    == (word_starts(typed) != @word_starts() and divides_numbers_alike(typed, @word_starts()))
   claim if result is some(count) { count == Int(is_loose(all_marks(typed), @all_marks())) }
 
-  if not is_respacing(typed, @words.flat_map(word => word_starts(word.letter_count))) {
+  if not is_respacing(typed, @words.flat_map(word => starts_of_word(word.letter_count))) {
     return none
   }
 

@@ -16,11 +16,11 @@ pub spec fn cost_of(
   schema: Schema,
   index: Index,
 ) -> Int {
-  fit_of(division, token_count) + rarity_of(terms_of(division, schema), index)
+  fit_cost_of(division, token_count) + rarity_of(terms_of(division, schema), index)
 }
 
 // What the clauses and the leftovers cost.
-pub spec fn fit_of(division: [Frozen<Clause>], token_count: Int) -> Int {
+pub spec fn fit_cost_of(division: [Frozen<Clause>], token_count: Int) -> Int {
   leftover_count = token_count - division.sum(clause => clause.end - clause.first)
   division.sum(clause => clause.price) + 3000 * leftover_count
 }

@@ -197,7 +197,7 @@ pub spec fn Reading.filter_follows_spans(self) -> Bool {
 
 // Whether the word after each not word is only ever excluded, unless the not word is in a span with
 // another word.
-pub spec fn heeds_not_words(found: Reading, words: [Word]) -> Bool {
+pub spec fn requires_nothing_after_not(found: Reading, words: [Word]) -> Bool {
   every at in 0..words.size {
     if is_not_word(words, at) and not found.spans.any(span => {
       span.first_token <= at < span.end_token and span.end_token - span.first_token > 1

@@ -3,10 +3,10 @@
 import unicode
 
 import ./index { ValueId }
-import ./numerals { is_roman }
+import ./roman_numerals { is_roman }
 import ./spelling {
-  all_letters, borders_numeral, divides_numbers_alike, division, is_in_numbers,
-  keeps_numerals_apart, run_together,
+  all_letters, borders_numeral, divides_numbers_alike, is_in_numbers, keeps_numerals_apart,
+  run_together, word_starts,
 }
 import ./words { Word }
 
@@ -71,7 +71,7 @@ pub fn JoinedValues.may_start_with(self, text: [u8]) -> Bool {
 
 // Returns, for each letter of a word, whether it's the first. A run of these says where some words
 // are divided.
-pub fn word_starts(letter_count: Size) -> List<Bool> {
+pub fn starts_of_word(letter_count: Size) -> List<Bool> {
   claim result == range_list(0, letter_count).map(at => at == 0)
 
   List.filled_by(letter_count, at => at == 0)
@@ -81,9 +81,10 @@ pub fn word_starts(letter_count: Size) -> List<Bool> {
 // No space may come or go between two digits, since "1 2" isn't 12, and 11/2 isn't "1 1/2". Nor is
 // "I II" III.
 pub fn is_respacing(typed: [Word], meant_starts: [Bool]) -> Bool {
-  claim result == (division(typed) != meant_starts and divides_numbers_alike(typed, meant_starts))
+  claim result
+    == (word_starts(typed) != meant_starts and divides_numbers_alike(typed, meant_starts))
 
-  typed_starts = typed.flat_map(word => word_starts(word.text.char_count()))
+  typed_starts = typed.flat_map(word => starts_of_word(word.text.char_count()))
   if typed_starts == meant_starts { return false }
   joined = typed.flat_map(word => word.text.char_list())
   for at in 1..joined.size {

@@ -17,7 +17,7 @@ import ./drafts { Draft, is_wanted, reaches }
 import ./effort { effort_for }
 import ./index { Index, Term }
 import ./ranking {
-  are_in_order, cost_of, fit_of, heeds_not_words, is_blocked, is_no_worse, is_possible,
+  are_in_order, cost_of, fit_cost_of, heeds_not_words, is_blocked, is_no_worse, is_possible,
   rarity_never_falls, rarity_of, terms_of, with_term,
 }
 import ./schema { Schema }
@@ -71,7 +71,7 @@ pub fn best_drafts(
 
   // Each term that can be required alone is a reading with matches, so enough of them leave no room
   // for one without.
-  needs_matches = has_at_least(clauses, not_words, limit)
+  needs_matches = has_enough_terms(clauses, not_words, limit)
   var queue = Queue {}, finished = List<Draft>(), is_exhaustive = true
   var visited = List.filled(2 * (clauses.size + 1), Set<List<Term>>())
   queue.push_all([Draft.blank(index, least_costs)])
@@ -195,7 +195,7 @@ fn is_cheaper(a: Draft, b: Draft) -> Bool {
 }
 
 // Returns whether this many different terms can be required alone.
-fn has_at_least(clauses: [List<Frozen<Clause>>], not_words: [Bool], count: Size) -> Bool {
+fn has_enough_terms(clauses: [List<Frozen<Clause>>], not_words: [Bool], count: Size) -> Bool {
   claim if result { has_terms(clauses, not_words, count) }
 
   var terms = Set<Term>()

@@ -65,8 +65,8 @@ pub spec fn respaces(typed: [Word], meant: [Word], loose_words: Int) -> Bool {
     and not typed[0].text.is_empty()
     and not typed[typed.size - 1].text.is_empty()
     and run_together(typed) == run_together(meant)
-    and division(typed) != division(meant)
-    and divides_numbers_alike(typed, division(meant))
+    and word_starts(typed) != word_starts(meant)
+    and divides_numbers_alike(typed, word_starts(meant))
     and loose_words == Int(is_loose(all_marks(typed), all_marks(meant)))
 }
 
@@ -77,16 +77,16 @@ pub spec fn all_letters(words: [Word]) -> [Char] { words.flat_map(word => letter
 pub spec fn all_marks(words: [Word]) -> [Mark] { words.flat_map(word => word.marks) }
 
 // For each letter of some words, whether a word starts there.
-pub spec fn division(words: [Word]) -> [Bool] {
+pub spec fn word_starts(words: [Word]) -> [Bool] {
   words.flat_map(word => range_list(0, letters(word.text).size).map(at => at == 0))
 }
 
 pub spec fn divides_numbers_alike(words: [Word], other: [Bool]) -> Bool {
-  keeps_numerals_apart(all_letters(words), division(words), other)
-    and keeps_numerals_apart(all_letters(words), other, division(words))
+  keeps_numerals_apart(all_letters(words), word_starts(words), other)
+    and keeps_numerals_apart(all_letters(words), other, word_starts(words))
     and every at in 1..all_letters(words).size {
       if is_in_numbers(all_letters(words)[at - 1]) and is_in_numbers(all_letters(words)[at]) {
-        division(words).get(at) == other.get(at)
+        word_starts(words).get(at) == other.get(at)
       }
     }
 }
@@ -124,8 +124,8 @@ pub spec fn letter_total(words: [Word]) -> Int { words.sum(word => letters(word.
 // Whether a typed word is the one that was meant, give or take a small slip.
 pub spec fn is_near(typed: Str, meant: Str) -> Bool {
   typed == meant
-    or (is_no_number(typed)
-      and is_no_number(meant)
+    or (is_ordinary_word(typed)
+      and is_ordinary_word(meant)
       and not is_spelled_as_not_word(typed)
       and slips(typed, meant) <= min(letters(typed).size / 4, 2))
 }
@@ -146,7 +146,7 @@ pub spec fn is_not_word(words: [Word], at: Int) -> Bool {
 }
 
 // Whether a word has no digit, and isn't a Roman numeral.
-pub spec fn is_no_number(word: Str) -> Bool {
+pub spec fn is_ordinary_word(word: Str) -> Bool {
   has_no_digit(word) and not are_roman(letters(word), 0, letters(word).size)
 }
 

@@ -4,9 +4,9 @@ part proofs/vocabulary
 
 import unicode
 
-import ./numerals { is_roman }
 import ./operators { means_not }
-import ./spelling { distance, is_no_number, is_near, letters, slips }
+import ./roman_numerals { is_roman }
+import ./spelling { distance, is_near, is_ordinary_word, letters, slips }
 
 pub type WordId = Size
 
@@ -39,14 +39,14 @@ pub type Vocabulary {
   }
   claim every at, node in @nodes {
     if node.word is some(id) {
-      id < @words.size and is_no_number(@words[id]) and letters(@words[id]) == @paths[at]
+      id < @words.size and is_ordinary_word(@words[id]) and letters(@words[id]) == @paths[at]
     }
   }
 
   // No word is missing from the map or the trie, and each path has just one node.
   claim every id, word in @words { @ids.get(word) == id }
   claim every id, word in @words {
-    if is_no_number(word) {
+    if is_ordinary_word(word) {
       any node in @nodes { node.word == id }
     }
   }
@@ -149,7 +149,7 @@ table allowed_edits(letter_count: Size) -> Edits {
 
 // A size or a model number that differs by a digit names another product, and so does Rocky VIII.
 fn is_correctable(word: Str) -> Bool {
-  claim result == is_no_number(word)
+  claim result == is_ordinary_word(word)
 
   chars = word.char_list()
   not chars.any(unicode.is_digit) and not is_roman(chars)

@@ -24,7 +24,7 @@ pub data Word {
 }
 
 // How a character writes part of a number. A whole one, such as ½ or ⑫, is a number by itself.
-type Numeral = ordinary | raised | lowered | whole | other
+type DigitForm = ordinary | raised | lowered | whole | other
 
 // Returns a word for each of a text's tokens.
 pub fn words_of(text: Str) -> List<Word> {
@@ -68,15 +68,15 @@ fn word_of(gap: [Glyph], token: [Glyph], rest: [Glyph]) -> Word {
 
 // Returns a token without its apostrophes, and with the rest in one form each.
 fn plain_form(token: [Glyph]) -> Text {
-  var spoken = "", previous = Numeral.other
+  var spoken = "", previous = DigitForm.other
   for glyph in token {
     if glyph.role is :apostrophe { continue }
     if glyph.role is not :combining {
-      numeral = numeral_of(glyph.char)
-      spoken.add(break_between(previous, numeral))
+      form = digit_form_of(glyph.char)
+      spoken.add(break_between(previous, form))
 
       // ⅟ is a raised 1 and a slash, so the digits after it are its own.
-      previous = if glyph.char == '⅟' { :other } else { numeral }
+      previous = if glyph.char == '⅟' { :other } else { form }
     }
 
     spoken.push_char(glyph.char)
@@ -85,9 +85,9 @@ fn plain_form(token: [Glyph]) -> Text {
   unicode.nfkc(spoken).replace("{fraction_slash}", "/")
 }
 
-// All numerals become ordinary digits, so this keeps 10² from becoming 102. No token has these
-// characters of its own.
-table break_between(previous: Numeral, next: Numeral) -> Str {
+// Digits of every form become ordinary ones, so this keeps 10² from becoming 102. No token has
+// these characters of its own.
+table break_between(previous: DigitForm, next: DigitForm) -> Str {
   :other    | _         => ""
   _         | :other    => ""
   :ordinary | :ordinary => ""
@@ -99,7 +99,7 @@ table break_between(previous: Numeral, next: Numeral) -> Str {
   _         | :whole    => "|"
 }
 
-fn numeral_of(char: Char) -> Numeral {
+fn digit_form_of(char: Char) -> DigitForm {
   match char {
     '⁺' | '⁻' | '⅟' => :raised
     _ if is_raised_digit(char) => :raised

@@ -8,7 +8,9 @@ part of clauses
 spec data Query { meanings: List<List<Meaning>>, or_words: List<Bool>, not_words: List<Bool> }
 
 spec fn Query.is_sound(self) -> Bool {
-  are_placed(@meanings) and @or_words.size == @meanings.size and @not_words.size == @meanings.size
+  are_listed_by_start(@meanings)
+    and @or_words.size == @meanings.size
+    and @not_words.size == @meanings.size
 }
 
 spec fn Query.is_run(self, run: [Frozen<Meaning>]) -> Bool {

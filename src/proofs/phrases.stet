@@ -184,17 +184,17 @@ pub proof fn whole_has_third(phrases: Phrases, mention: Mention, words: [Word]) 
   claim mention.has_third
 }
 
-// These two are `division` and `all_marks`, from what a phrase keeps of its words.
+// These two are `word_starts` and `all_marks`, from what a phrase keeps of its words.
 
-spec fn Phrase.division(self) -> [Bool] {
+spec fn Phrase.word_starts(self) -> [Bool] {
   @words.flat_map(word => range_list(0, word.letter_count).map(at => at == 0))
 }
 
 spec fn Phrase.all_marks(self) -> [Mark] { @words.flat_map(word => word.marks()) }
 
-proof fn divisions_agree(phrase: Phrase, folded: [Word], known: [Text]) {
+proof fn word_starts_agree(phrase: Phrase, folded: [Word], known: [Text]) {
   require phrase.has_words(folded, known)
-  claim phrase.division() == division(folded) and phrase.all_marks() == all_marks(folded)
+  claim phrase.word_starts() == word_starts(folded) and phrase.all_marks() == all_marks(folded)
 
   flat_map_same(
     phrase.words,

@@ -73,7 +73,7 @@ pub proof fn not_words_are_heeded(
     not_words[at] == is_not_word(words, at) and not (not_words[at] and or_words[at])
   }
 
-  claim heeds_not_words(found, words)
+  claim requires_nothing_after_not(found, words)
 
   prove every clause in division {
     every meaning in clause.meanings {

@@ -82,7 +82,7 @@ spec fn Task.is_as_good(self, draft: Draft, rival: [Frozen<Clause>], position: I
 // Whether a draft has got as far as a division of the tokens before `position`, for no more.
 spec fn Task.is_reached(self, drafts: [Draft], rival: [Frozen<Clause>], position: Int) -> Bool {
   blocked = is_blocked(rival, position, @not_words)
-  reaches(drafts, position, blocked, terms_of(rival, @schema), fit_of(rival, position))
+  reaches(drafts, position, blocked, terms_of(rival, @schema), fit_cost_of(rival, position))
 }
 
 spec fn is_offered(term: Term, clauses: [List<Frozen<Clause>>], not_words: [Bool]) -> Bool {

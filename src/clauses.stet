@@ -33,8 +33,9 @@ pub data Chart {
   is_complete: Bool,                    // This is false if there were too many lists to keep.
 }
 
-// Returns a query's clauses. Of the lists that have the same tokens and values, it keeps the
-// cheapest. `limit` is how many readings are wanted.
+// Returns a query's clauses. Of the lists that start together and have the same `ListKey`, it keeps
+// the cheapest. It drops others too if the effort runs out, and then isn't complete.
+// `limit` is how many readings are wanted.
 pub fn chart_of(
   meanings: [List<Meaning>],
   or_words: [Bool],

@@ -28,17 +28,17 @@ pub data Respacing { first: Size, end: Size, value: ValueId, loose_words: Size }
 // Few words have marks, so they're boxed to keep a large catalog small.
 type KnownWord { id: WordId, letter_count: Size, boxed_marks: Box<List<Mark>>? }
 
-type Phrase { value: ValueId, words: List<KnownWord>, letter_count: Size }
+type Phrase { words: List<KnownWord>, letter_count: Size }
 
-// The position of a word in one of the phrases.
-type Occurrence { phrase: Size, position: Size }
+// The position of a word in one value's phrase.
+type Occurrence { value: ValueId, position: Size }
 
 // The words that one token could be, and the accents and signs that it was typed with.
 pub type TypedWord { spellings: Map<WordId, Edits>, marks: List<Mark> }
 
 pub type Phrases {
   vocabulary: Vocabulary = Vocabulary.new(),
-  phrases: List<Phrase> = [],
+  phrases: List<Phrase> = [],                // These are listed by value.
   occurrences: List<List<Occurrence>> = [],  // These are listed by word.
   joined: JoinedValues = JoinedValues.new(),
 
@@ -46,10 +46,8 @@ pub type Phrases {
   pub readonly values: ProofOnly<List<List<Word>>> = proof_only([]),
 }
   claim @values.size == @phrases.size
-  claim every value, phrase in @phrases {
-    phrase.value == value and phrase.has_words(@values[value], @vocabulary.words)
-  }
-  claim every at, phrase in @phrases { lists_occurrences(@occurrences, at, phrase.words) }
+  claim every value, phrase in @phrases { phrase.has_words(@values[value], @vocabulary.words) }
+  claim every value, phrase in @phrases { lists_occurrences(@occurrences, value, phrase.words) }
   claim @joined.texts.size == @values.size
   claim every value, text in @joined.texts { text == run_together(@values[value]) }
 
@@ -66,14 +64,14 @@ pub fn Phrases.learn(edit self, value: ValueId, folded: [Word]) {
 
   words = learn_words(edit @vocabulary, folded)
   for position, word in words {
-    invariant lists_occurrences(@occurrences, @phrases.size, words[..position])
+    invariant lists_occurrences(@occurrences, value, words[..position])
 
     @occurrences.grow_to(word.id + 1, [])
-    @occurrences[word.id].push(Occurrence { phrase: @phrases.size, position })
+    @occurrences[word.id].push(Occurrence { value, position })
   }
 
   @joined.learn(value, folded)
-  @phrases.push(Phrase { value, letter_count: words.sum(word => word.letter_count), words })
+  @phrases.push(Phrase { letter_count: words.sum(word => word.letter_count), words })
   @values = proof_only(@values + [folded])
 }
 
@@ -122,9 +120,9 @@ pub fn Phrases.mentions_at(self, query: [TypedWord], first: Size) -> List<Mentio
   var mentions = List<Mention>(), latest = List<Size>()
   words = query[first].spellings.keys()
   for at, word in words {
-    invariant every phrase in @phrases {
+    invariant every value, phrase in @phrases {
       every position, each in phrase.words {
-        if words[..at].has(each.id) { phrase.is_listed(mentions, position, query, first) }
+        if words[..at].has(each.id) { phrase.is_listed(mentions, value, position, query, first) }
       }
     }
 
@@ -132,13 +130,7 @@ pub fn Phrases.mentions_at(self, query: [TypedWord], first: Size) -> List<Mentio
       // The proof finds this by itself, but slowly.
       invariant every mention in mentions { mention.first == first and @offers(mention, query) }
 
-      @phrases[occurrence.phrase].push_mentions(
-        edit mentions,
-        edit latest,
-        occurrence.position,
-        query,
-        first,
-      )
+      @phrases[occurrence.value].push_mentions(edit mentions, edit latest, occurrence, query, first)
     }
   }
 
@@ -188,24 +180,28 @@ fn Mention.outdoes(self, other: Mention) -> Bool {
 // An edit and a loose word cost the same.
 fn Mention.faults(self) -> Int { @edits + @loose_words }
 
-// Adds each mention that lines up the words from `position` on with the tokens from `first` on.
+// Adds each mention that lines up the words from an occurrence on with the tokens from `first` on.
 // `latest` has the index of the last one that was added of each length. A value that repeats its
 // words has very many places, and most of them can be skipped because that one outdoes them.
 fn Phrase.push_mentions(
   self,
   edit mentions: List<Mention>,
   edit latest: List<Size>,
-  position: Size,
+  occurrence: Occurrence,
   query: [TypedWord],
   first: Size,
 ) {
   claim every mention in mentions {
-    (old mentions).has(mention) or (mention.first == first and @offers(mention, position, query))
+    (old mentions).has(mention)
+      or (mention.first == first
+        and mention.value == occurrence.value
+        and @offers(mention, occurrence.position, query))
   }
 
   claim every mention in old mentions { mentions.has(mention) }
-  claim @is_listed(mentions, position, query, first)
+  claim @is_listed(mentions, occurrence.value, occurrence.position, query, first)
 
+  Occurrence { value, position } = occurrence
   var end = first, edits: Size = 0, loose_words: Size = 0, letter_count: Size = 0
   for done, word in @words[position..] {
     invariant end == first + done and @run_edits(position, query, first, done) == edits
@@ -214,7 +210,10 @@ fn Phrase.push_mentions(
 
     invariant letter_count == @words[position..position + done].sum(each => each.letter_count)
     invariant every mention: Mention {
-      if mention.first == first and mention.end <= end and @offers(mention, position, query) {
+      if mention.value == value
+          and mention.first == first
+          and mention.end <= end
+          and @offers(mention, position, query) {
         is_outdone(mention, mentions)
       }
     }
@@ -235,7 +234,7 @@ fn Phrase.push_mentions(
     found = Mention {
       first,
       end,
-      value: @value,
+      value,
       edits,
       loose_words,
       is_partial: end - first < @words.size,

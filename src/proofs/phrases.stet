@@ -15,14 +15,10 @@ spec fn Phrase.has_words(self, folded: [Word], known: [Text]) -> Bool {
   are_numbered(@words, folded, known) and @letter_count == @words.sum(word => word.letter_count)
 }
 
-spec fn lists_occurrences(
-  occurrences: [List<Occurrence>],
-  phrase: Int,
-  words: [KnownWord],
-) -> Bool {
+spec fn lists_occurrences(occurrences: [List<Occurrence>], value: Int, words: [KnownWord]) -> Bool {
   every position, word in words {
     word.id < occurrences.size
-      and any each in occurrences[word.id] { each.phrase == phrase and each.position == position }
+      and any each in occurrences[word.id] { each.value == value and each.position == position }
   }
 }
 
@@ -36,8 +32,7 @@ pub spec fn Phrases.offers(self, mention: Mention, query: [TypedWord]) -> Bool {
 
 spec fn Phrase.offers(self, mention: Mention, position: Int, query: [TypedWord]) -> Bool {
   size = mention.end - mention.first
-  mention.value == @value
-    and 0 <= position < position + size <= @words.size
+  0 <= position < position + size <= @words.size
     and mention.end <= query.size
     and query[mention.first].spellings.has(@words[position].id)
     and @run_edits(position, query, mention.first, size) == mention.edits
@@ -72,12 +67,13 @@ spec fn Phrase.run_looseness(
 spec fn Phrase.is_listed(
   self,
   mentions: [Mention],
+  value: Int,
   position: Int,
   query: [TypedWord],
   first: Int,
 ) -> Bool {
   every mention: Mention {
-    if mention.first == first and @offers(mention, position, query) {
+    if mention.value == value and mention.first == first and @offers(mention, position, query) {
       is_outdone(mention, mentions)
     }
   }
@@ -177,11 +173,6 @@ spec fn comes_before(a: Mention, b: Mention) -> Bool {
   saved = (b.edits + b.loose_words) - (a.edits + a.loose_words)
   if saved != 0 { return saved > 0 }
   if a.edits != b.edits { a.edits < b.edits } else { a.has_third or not b.has_third }
-}
-
-pub proof fn whole_has_third(phrases: Phrases, mention: Mention, words: [Word]) {
-  require phrases.is_spelled(mention, words), not mention.is_partial
-  claim mention.has_third
 }
 
 // These two are `word_starts` and `all_marks`, from what a phrase keeps of its words.

@@ -4,7 +4,8 @@ part proofs/meanings
 
 import ./ascending_lists { ascending, is_ascending, same_members_ascending }
 import ./index { FieldId, ValueId }
-import ./phrases { Mention, Phrases, Respacing, are_unbeaten, is_outdone }
+import ./phrases { Mention, Phrases, are_unbeaten, is_outdone }
+import ./respacing { Respacing, is_respaced, respacings_at }
 import ./schema { Schema }
 import ./words { Word }
 
@@ -39,7 +40,7 @@ pub fn meanings_of(words: [Word], phrases: Phrases, schema: Schema) -> List<List
 
     mentions = phrases.mentions_at(query, first)
     proof just_the_closest(mentions, first, words, phrases)
-    respacings = phrases.respacings_at(words, first)
+    respacings = respacings_at(phrases, words, first)
     starting = gather(mentions, schema) + respaced(respacings, schema)
     prove every meaning: Meaning {
       starting.has(meaning) == (meaning.first == first and meaning.is_meant(words, phrases, schema))
@@ -168,7 +169,7 @@ pub spec fn Meaning.is_meant(self, words: [Word], phrases: Phrases, schema: Sche
 
   if @is_respaced {
     return any respacing: Respacing {
-      phrases.is_respaced(respacing, words) and @stands_for(respacing, schema)
+      is_respaced(phrases, respacing, words) and @stands_for(respacing, schema)
     }
   }
 

@@ -3,13 +3,12 @@
 part proofs/phrases
 
 import ./index { ValueId }
-import ./respacing { JoinedValues, is_respacing, starts_of_word }
+import ./joined_values { JoinedValues }
 import ./spelling {
-  all_marks, divides_numbers_alike, is_loose, letter_total, letters, loose_total, respaces,
-  run_slips, run_together, spells, spells_from, word_starts,
+  is_loose, letter_total, letters, loose_total, run_slips, run_together, spells, spells_from,
 }
 import ./vocabulary { Edits, Vocabulary, WordId, lists_near }
-import ./words { Mark, Word }
+import ./words { Mark, Word, marks_fit }
 
 // The query's tokens from `first` up to but not including `end` could stand for this value.
 pub data Mention {
@@ -22,11 +21,8 @@ pub data Mention {
   has_third: Bool,  // Whether those tokens cover a third of the value's letters.
 }
 
-// Those tokens are all of this value's words, with the spaces in other places.
-pub data Respacing { first: Size, end: Size, value: ValueId, loose_words: Size }
-
 // Few words have marks, so they're boxed to keep a large catalog small.
-type KnownWord { id: WordId, letter_count: Size, boxed_marks: Box<List<Mark>>? }
+pub type KnownWord { id: WordId, pub readonly letter_count: Size, boxed_marks: Box<List<Mark>>? }
 
 type Phrase { words: List<KnownWord>, letter_count: Size }
 
@@ -40,7 +36,7 @@ pub type Phrases {
   vocabulary: Vocabulary = Vocabulary.new(),
   phrases: List<Phrase> = [],                // These are listed by value.
   occurrences: List<List<Occurrence>> = [],  // These are listed by word.
-  joined: JoinedValues = JoinedValues.new(),
+  pub readonly joined: JoinedValues = JoinedValues.new(),
 
   // For proofs, each value's folded words.
   pub readonly values: ProofOnly<List<List<Word>>> = proof_only([]),
@@ -91,8 +87,15 @@ fn learn_words(edit vocabulary: Vocabulary, folded: [Word]) -> List<KnownWord> {
   words
 }
 
-fn KnownWord.marks(self) -> [Mark] {
+pub fn KnownWord.marks(self) -> [Mark] {
   if @boxed_marks is some(marks) { marks } else { [] }
+}
+
+pub fn Phrases.known_words(self, value: ValueId) -> [KnownWord] {
+  proved require value < @values.size
+  claim are_kept_as(@values[value], result)
+
+  @phrases[value].words
 }
 
 // Finds what each of a query's folded words could be.
@@ -252,82 +255,6 @@ fn Phrase.push_mentions(
   }
 }
 
-// Returns the respacings that start at one of a query's words.
-pub fn Phrases.respacings_at(self, words: [Word], first: Size) -> List<Respacing> {
-  proved require first < words.size
-  claim every each: Respacing {
-    result.has(each) == (each.first == first and @is_respaced(each, words))
-  }
-
-  // Folding leaves nothing of a few words, such as a lone Arabic tatweel. They can't start or end a
-  // respacing, or each pair of them would make another.
-  if words[first].text.is_empty() { return [] }
-  var respacings = List<Respacing>(), text = List<u8>()
-  for last in first..words.size {
-    // All that end before this word have been found.
-    invariant every each: Respacing {
-      respacings.has(each)
-        == (each.first == first and each.end <= last and @is_respaced(each, words))
-    }
-
-    if words[last].text.is_empty() { continue }
-    text.extend(words[last].text)
-    if not @joined.may_start_with(text) { break }
-    respacings.append(@respacings_of(words, first, last + 1, text))
-  }
-
-  respacings
-}
-
-// Returns the respacings of just the words from `first` up to `end`, which run together as `text`.
-fn Phrases.respacings_of(
-  self,
-  words: [Word],
-  first: Size,
-  end: Size,
-  text: [u8],
-) -> List<Respacing> {
-  proved require first < end <= words.size, text == run_together(words[first..end])
-  proved require not words[first].text.is_empty(), not words[end - 1].text.is_empty()
-  claim every each: Respacing {
-    result.has(each) == (each.first == first and each.end == end and @is_respaced(each, words))
-  }
-
-  typed = words[first..end]
-  prove every value, phrase in @phrases {
-    phrase.word_starts() == word_starts(@values[value])
-      and phrase.all_marks() == all_marks(@values[value])
-  } by {
-    word_starts_agree(phrase, @values[value], @vocabulary.words)
-  }
-
-  @joined.find(text).filter_map(value => {
-    Respacing { first, end, value, loose_words: try @phrases[value].respaced_looseness(typed) }
-  })
-}
-
-// Given words that have just this phrase's letters, returns none unless they respace it. For
-// accents and signs, they count as one word, and so do the phrase's.
-fn Phrase.respaced_looseness(self, typed: [Word]) -> Size? {
-  claim (result is not none)
-    == (word_starts(typed) != @word_starts() and divides_numbers_alike(typed, @word_starts()))
-  claim if result is some(count) { count == Int(is_loose(all_marks(typed), @all_marks())) }
-
-  if not is_respacing(typed, @words.flat_map(word => starts_of_word(word.letter_count))) {
-    return none
-  }
-
-  typed_marks = typed.flat_map(word => copy word.marks)
-  if marks_fit(typed_marks, @words.flat_map(word => copy word.marks())) { 0 } else { 1 }
-}
-
-// Any accent or sign may be left out, except the minus that makes BBB- another rating than BBB.
-fn marks_fit(typed: [Mark], meant: [Mark]) -> Bool {
-  claim result == not is_loose(typed, meant)
-
-  typed.all(mark => meant.has(mark)) and typed.has(:minus) == meant.has(:minus)
-}
-
 // A span needs a third of the letters of one of its values. So "miller" can mean Herman Miller, but
 // "the" can't mean The Chair Company alone.
 fn is_enough(part_letters: Size, whole_letters: Size) -> Bool { 3 * part_letters >= whole_letters }
@@ -348,11 +275,11 @@ pub spec fn Phrases.is_spelled(self, mention: Mention, words: [Word]) -> Bool {
     and mention.is_partial == (mention.end - mention.first < meant.size)
 }
 
-// Whether a respacing's words are all of its value's words, divided differently.
-pub spec fn Phrases.is_respaced(self, respacing: Respacing, words: [Word]) -> Bool {
-  respacing.first < respacing.end <= words.size
-    and @values.get(respacing.value) is some(meant)
-    and respaces(words[respacing.first..respacing.end], meant, respacing.loose_words)
+// Whether known words have the letter counts and the marks of some folded ones.
+pub spec fn are_kept_as(folded: [Word], words: [KnownWord]) -> Bool {
+  words.size == folded.size and every at, word in words {
+    word.letter_count == letters(folded[at].text).size and word.marks() == folded[at].marks
+  }
 }
 
 // Whether a mention's words spell its value, and no other place in that value fits them better.

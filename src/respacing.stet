@@ -1,77 +1,103 @@
-// Compares words with their spaces left out.
+// Finds where a query has all of a value's words, with the spaces in other places.
 
 import unicode
 
 import ./index { ValueId }
+import ./phrases { KnownWord, Phrases, are_kept_as }
 import ./roman_numerals { is_roman }
 import ./spelling {
-  all_letters, borders_numeral, divides_numbers_alike, is_in_numbers, keeps_numerals_apart,
-  run_together, word_starts,
+  all_letters, all_marks, borders_numeral, divides_numbers_alike, is_in_numbers, is_loose,
+  keeps_numerals_apart, letters, respaces, run_together, word_starts,
 }
-import ./words { Word }
+import ./words { Word, marks_fit }
 
-// A text's stem is this many of its first bytes. Few values share so many by chance.
-const stem_size = 32
+// The query's tokens from `first` up to but not including `end` are all of this value's words, with
+// the spaces in other places.
+pub data Respacing { first: Size, end: Size, value: ValueId, loose_words: Size }
 
-// Finds values by their words, run together.
-pub type JoinedValues {
-  ids: Map<List<u8>, List<ValueId>> = Map(),
-
-  // The size of the longest text that has each stem. With this, one very long value doesn't make
-  // every word of a query look that far ahead.
-  longest: Map<List<u8>, Size> = Map(),
-
-  // For proofs, each value's text.
-  pub readonly texts: ProofOnly<List<List<u8>>> = proof_only([]),
-}
-  claim every text, values in @ids {
-    every value in values { value < @texts.size and @texts[value] == text }
-  }
-  claim every value, text in @texts {
-    @ids.get(text) is some(values) and any each in values { each == value }
-  }
-  claim every text in @texts {
-    text.size <= stem_size or (@longest.get(text[..stem_size]) is some(size) and text.size <= size)
+// Returns the respacings that start at one of a query's words.
+pub fn respacings_at(phrases: Phrases, words: [Word], first: Size) -> List<Respacing> {
+  proved require first < words.size
+  claim every each: Respacing {
+    result.has(each) == (each.first == first and is_respaced(phrases, each, words))
   }
 
-pub fn JoinedValues.new() -> JoinedValues {
-  claim result.texts.is_empty()
+  // Folding leaves nothing of a few words, such as a lone Arabic tatweel. They can't start or end a
+  // respacing, or each pair of them would make another.
+  if words[first].text.is_empty() { return [] }
+  var respacings = List<Respacing>(), text = List<u8>()
+  for last in first..words.size {
+    // All that end before this word have been found.
+    invariant every each: Respacing {
+      respacings.has(each)
+        == (each.first == first and each.end <= last and is_respaced(phrases, each, words))
+    }
 
-  JoinedValues {}
-}
-
-pub fn JoinedValues.learn(edit self, value: ValueId, words: [Word]) {
-  proved require value == @texts.size
-  claim @texts == old @texts + [run_together(words)]
-
-  text = words.flat_map(word => copy word.text.bytes)
-  @ids.get_or_insert(text, []).push(value)
-  if text.size > stem_size {
-    edit size = @longest.get_or_insert(text[..stem_size].list(), 0)
-    size = max(size, text.size)
+    if words[last].text.is_empty() { continue }
+    text.extend(words[last].text)
+    if not phrases.joined.may_start_with(text) { break }
+    respacings.append(respacings_of(phrases, words, first, last + 1, text))
   }
 
-  @texts = proof_only(@texts + [text])
+  respacings
 }
 
-pub fn JoinedValues.find(self, text: [u8]) -> [ValueId] {
-  claim every value: ValueId {
-    result.has(value) == (value < @texts.size and @texts[value] == text)
+// Returns the respacings of just the words from `first` up to `end`, which run together as `text`.
+fn respacings_of(
+  phrases: Phrases,
+  words: [Word],
+  first: Size,
+  end: Size,
+  text: [u8],
+) -> List<Respacing> {
+  proved require first < end <= words.size, text == run_together(words[first..end])
+  proved require not words[first].text.is_empty(), not words[end - 1].text.is_empty()
+  claim every each: Respacing {
+    result.has(each)
+      == (each.first == first and each.end == end and is_respaced(phrases, each, words))
   }
 
-  if @ids.get(text) is some(values) { values } else { [] }
+  values = phrases.joined.find(text)
+  var respacings = List<Respacing>()
+  for at, value in values {
+    invariant every each: Respacing {
+      respacings.has(each)
+        == (each.first == first
+          and each.end == end
+          and values[..at].has(each.value)
+          and is_respaced(phrases, each, words))
+    }
+
+    loose_words = looseness(phrases, value, words[first..end]) else continue
+    respacings.push(Respacing { first, end, value, loose_words })
+  }
+
+  respacings
 }
 
-// Returns false only if no value's text starts with this one.
-pub fn JoinedValues.may_start_with(self, text: [u8]) -> Bool {
-  claim result or every each in @texts { not text.is_prefix_of(each) }
+// Given words that have just a value's letters, returns none unless they respace it. For accents
+// and signs, they count as one word, and so do the value's.
+fn looseness(phrases: Phrases, value: ValueId, typed: [Word]) -> Size? {
+  proved require value < phrases.values.size, not typed.is_empty()
+  proved require not typed[0].text.is_empty(), not typed[typed.size - 1].text.is_empty()
+  proved require run_together(typed) == run_together(phrases.values[value])
+  claim every count: Size {
+    (result == count) == respaces(typed, phrases.values[value], count)
+  }
 
-  text.size <= stem_size or (@longest.get(text[..stem_size]) is some(size) and text.size <= size)
+  meant = phrases.known_words(value)
+  proof known_words_agree(meant, phrases.values[value])
+  if not is_respacing(typed, meant.flat_map(word => starts_of_word(word.letter_count))) {
+    return none
+  }
+
+  typed_marks = typed.flat_map(word => copy word.marks)
+  if marks_fit(typed_marks, meant.flat_map(word => copy word.marks())) { 0 } else { 1 }
 }
 
 // Returns, for each letter of a word, whether it's the first. A run of these says where some words
 // are divided.
-pub fn starts_of_word(letter_count: Size) -> List<Bool> {
+fn starts_of_word(letter_count: Size) -> List<Bool> {
   claim result == range_list(0, letter_count).map(at => at == 0)
 
   List.filled_by(letter_count, at => at == 0)
@@ -80,7 +106,7 @@ pub fn starts_of_word(letter_count: Size) -> List<Bool> {
 // Returns whether some typed words are divided differently from a value that has the same letters.
 // No space may come or go between two digits, since "1 2" isn't 12, and 11/2 isn't "1 1/2". Nor is
 // "I II" III.
-pub fn is_respacing(typed: [Word], meant_starts: [Bool]) -> Bool {
+fn is_respacing(typed: [Word], meant_starts: [Bool]) -> Bool {
   claim result
     == (word_starts(typed) != meant_starts and divides_numbers_alike(typed, meant_starts))
 
@@ -127,4 +153,28 @@ fn is_numeric(char: Char) -> Bool {
 
   char is '.' | ',' | '/' | '-'
     or unicode.category(char) is :decimal_number | :letter_number | :other_number | :enclosing_mark
+}
+
+// The claims above are written in these terms.
+
+// Whether a respacing's words are all of its value's words, divided differently.
+pub spec fn is_respaced(phrases: Phrases, respacing: Respacing, words: [Word]) -> Bool {
+  respacing.first < respacing.end <= words.size
+    and phrases.values.get(respacing.value) is some(meant)
+    and respaces(words[respacing.first..respacing.end], meant, respacing.loose_words)
+}
+
+// What a phrase keeps of its words is enough to judge a respacing.
+proof fn known_words_agree(words: [KnownWord], folded: [Word]) {
+  require are_kept_as(folded, words)
+  claim words.flat_map(word => range_list(0, word.letter_count).map(at => at == 0))
+    == word_starts(folded)
+  claim words.flat_map(word => word.marks()) == all_marks(folded)
+
+  flat_map_same(
+    words,
+    word => range_list(0, word.letter_count).map(at => at == 0),
+    folded,
+    word => range_list(0, letters(word.text).size).map(at => at == 0),
+  )
 }

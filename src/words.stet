@@ -7,6 +7,7 @@ import ./glyphs {
   Glyph, fraction_slash, glyphs_of, ignoring, is_double_quote, is_raised_digit, is_single_quote,
   last_role, role_at,
 }
+import ./spelling { is_loose }
 import ./tokens { find_words, tokenize, word_start }
 
 // Its capital is a plain I, so it can't count as accented without making case matter.
@@ -42,6 +43,13 @@ pub fn words_of(text: Str) -> List<Word> {
       word_of(gap, token, rest)
     }
   })
+}
+
+// Any accent or sign may be left out, except the minus that makes BBB- another rating than BBB.
+pub fn marks_fit(typed: [Mark], meant: [Mark]) -> Bool {
+  claim result == not is_loose(typed, meant)
+
+  typed.all(mark => meant.has(mark)) and typed.has(:minus) == meant.has(:minus)
 }
 
 // A currency sign keeps the minus in -$10 out of the token, though it's part of the number.

@@ -2,6 +2,7 @@
 
 import readings { Catalog, Condition, Field }
 
+import ../src/phrases { Phrases }
 import ../src/words { words_of }
 
 // Returns a catalog that has one single-valued field, v, and a record for each of these values.
@@ -55,3 +56,9 @@ pub fn filter_of(pairs: [(Str, Str)]) -> List<Condition> {
 
 // Returns a text's words, in the form in which they're compared.
 pub fn texts_of(text: Str) -> List<Text> { words_of(text).map(word => copy word.text) }
+
+pub fn phrases_of(values: [Str]) -> Phrases {
+  var phrases = Phrases.new()
+  for id, value in values { phrases.learn(id, words_of(value)) }
+  phrases
+}

@@ -3,12 +3,8 @@
 part of phrases
 
 spec fn are_numbered(words: [KnownWord], folded: [Word], known: [Text]) -> Bool {
-  words.size == folded.size and every at, word in words {
-    word.id < known.size
-      and known[word.id] == folded[at].text
-      and word.letter_count == letters(folded[at].text).size
-      and word.marks() == folded[at].marks
-  }
+  are_kept_as(folded, words)
+    and every at, word in words { word.id < known.size and known[word.id] == folded[at].text }
 }
 
 spec fn Phrase.has_words(self, folded: [Word], known: [Text]) -> Bool {
@@ -173,24 +169,4 @@ spec fn comes_before(a: Mention, b: Mention) -> Bool {
   saved = (b.edits + b.loose_words) - (a.edits + a.loose_words)
   if saved != 0 { return saved > 0 }
   if a.edits != b.edits { a.edits < b.edits } else { a.has_third or not b.has_third }
-}
-
-// These two are `word_starts` and `all_marks`, from what a phrase keeps of its words.
-
-spec fn Phrase.word_starts(self) -> [Bool] {
-  @words.flat_map(word => range_list(0, word.letter_count).map(at => at == 0))
-}
-
-spec fn Phrase.all_marks(self) -> [Mark] { @words.flat_map(word => word.marks()) }
-
-proof fn word_starts_agree(phrase: Phrase, folded: [Word], known: [Text]) {
-  require phrase.has_words(folded, known)
-  claim phrase.word_starts() == word_starts(folded) and phrase.all_marks() == all_marks(folded)
-
-  flat_map_same(
-    phrase.words,
-    word => range_list(0, word.letter_count).map(at => at == 0),
-    folded,
-    word => range_list(0, letters(word.text).size).map(at => at == 0),
-  )
 }

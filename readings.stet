@@ -5,8 +5,9 @@ pub module
 part proofs/readings
 
 import ./src/ascending_lists { is_ascending }
-import ./src/clauses { Clause, chart_of }
+import ./src/clauses { Clause, Query, chart_of }
 import ./src/drafts { Draft }
+import ./src/effort { Budget }
 import ./src/index { Index, Term, ValueId, meets_all, size_is_count }
 import ./src/meanings { Meaning, lists_meanings, meanings_of }
 import ./src/operators { find_not_words, find_or_words }
@@ -164,16 +165,21 @@ pub fn Catalog.interpret(
 
   typed = tokenize(query)
   words = words_of(query)
-  not_words = find_not_words(words)
-  meanings = meanings_of(words, @phrases, @schema)
-  proof meanings_are_placed(self, words, meanings)
-  chart = chart_of(meanings, find_or_words(words), not_words, @index, max_readings, effort)
+  budget = Budget { limit: max_readings, effort }
+  parsed = Query {
+    meanings: meanings_of(words, @phrases, @schema),
+    or_words: find_or_words(words),
+    not_words: find_not_words(words),
+  }
+
+  proof query_is_sound(self, words, parsed)
+  chart = chart_of(parsed, @index, budget)
   prove every starting in chart.clauses {
     every clause in starting { @is_clause(clause, words) }
   }
 
   proof clauses_are_placed(self, words, chart.clauses)
-  outcome = search.best_drafts(@schema, @index, chart.clauses, not_words, max_readings, effort)
+  outcome = search.best_drafts(@schema, @index, chart.clauses, parsed.not_words, budget)
   is_exhaustive = chart.is_complete and outcome.is_exhaustive
 
   var readings = List<Reading>()
@@ -192,7 +198,7 @@ pub fn Catalog.interpret(
       @leaves_no_room(readings, max_readings, rival, words.size)
     }
   } by {
-    prove search.is_rival(rival, chart.clauses, not_words, @schema)
+    prove search.is_rival(rival, chart.clauses, parsed.not_words, @schema)
     readings_leave_no_room(self, outcome.drafts, readings, max_readings, rival, words.size)
   }
 

@@ -44,13 +44,13 @@ proof fn values_are_held(catalog: Catalog, terms: [Term], filter: [Condition]) {
   }
 }
 
-proof fn meanings_are_placed(catalog: Catalog, words: [Word], found: [List<Meaning>]) {
-  require found.size == words.size
-  require every first, starting in found {
+proof fn query_is_sound(catalog: Catalog, words: [Word], query: Query) {
+  require query.meanings.size == query.or_words.size == query.not_words.size == words.size
+  require every first, starting in query.meanings {
     lists_meanings(starting, first, words, catalog.phrases, catalog.schema)
   }
 
-  claim clauses.are_listed_by_start(found)
+  claim query.is_sound()
   claim every meaning: Meaning {
     if meaning.is_meant(words, catalog.phrases, catalog.schema) {
       meaning.first < meaning.end <= words.size and is_ascending(meaning.values)

@@ -9,10 +9,17 @@ part proofs/clauses
 
 import ./ascending_lists { is_ascending, same_members_ascending, union }
 import ./costs
-import ./effort { effort_for, steps_to_copy }
+import ./effort { Budget, effort_for, steps_to_copy }
 import ./index { Index, Term, ValueId }
 import ./meanings { Meaning }
 import ./ranking { price_of }
+
+// What each of a query's tokens could be.
+pub data Query {
+  meanings: List<List<Meaning>>,  // These are listed by their first token.
+  or_words: List<Bool>,
+  not_words: List<Bool>,
+}
 
 // The tokens from `first` up to but not including `end` are read as this term. Those that are in
 // none of its spans join or exclude them.
@@ -26,52 +33,49 @@ pub data Clause {
 }
 
 // Lists with the same start, end, term and `ends_with_not` fit in the same readings.
-type ListKey = (Size, Term, Bool)
+data ListKey { end: Size, term: Term, ends_with_not: Bool }
 
 pub data Chart {
   clauses: List<List<Frozen<Clause>>>,  // These are listed by their first token.
   is_complete: Bool,                    // This is false if there were too many lists to keep.
 }
 
+// A chart in the making. It has the clauses that require something, listed by their first token.
+type Builder {
+  query: read Query,
+  lones: List<List<Frozen<Clause>>>,
+  lists: List<List<Frozen<Clause>>>,
+}
+
 // Returns a query's clauses. Of the lists that start together and have the same `ListKey`, it keeps
 // the cheapest. It drops others too if the effort runs out, and then isn't complete.
-// `limit` is how many readings are wanted.
-pub fn chart_of(
-  meanings: [List<Meaning>],
-  or_words: [Bool],
-  not_words: [Bool],
-  index: Index,
-  limit: Size,
-  effort: Size,
-) -> Chart {
-  proved require are_listed_by_start(meanings)
-  proved require or_words.size == meanings.size and not_words.size == meanings.size
-  claim result.clauses.size == meanings.size
+pub fn chart_of(query: Query, index: Index, budget: Budget) -> Chart {
+  proved require query.is_sound()
+  claim result.clauses.size == query.meanings.size
   claim every first, starting in result.clauses {
-    every clause in starting {
-      clause.first == first and clause.is_from(meanings, or_words, not_words)
-    }
+    every clause in starting { clause.first == first and clause.is_from(query) }
   }
 
   claim if result.is_complete {
     every rival: Clause {
-      if rival.is_from(meanings, or_words, not_words) { has_as_cheap(result.clauses, rival) }
+      if rival.is_from(query) { has_as_cheap(result.clauses, rival) }
     }
   }
 
-  spec query = Query { meanings, or_words, not_words }
-  lones = meanings.map(starting => starting.map(meaning => lone(meaning, not_words)))
+  token_count = query.meanings.size
+  lones = query.meanings.map(starting => starting.map(meaning => lone(meaning, query.not_words)))
   prove query.are_lones(lones)
-  var lists = List.filled(lones.size, List<Frozen<Clause>>()), is_complete = true
-  for first in reverse 0..lones.size {
-    invariant query.are_lists(lists)
-    invariant if is_complete { query.has_lists(lists, first) }
+  var builder = Builder { query, lones, lists: List.filled(token_count, List<Frozen<Clause>>()) }
+  var is_complete = true
+  for first in reverse 0..token_count {
+    invariant query.are_lists(builder.lists)
+    invariant if is_complete { query.has_lists(builder.lists, first) }
 
     // The search may try each list on one more draft than the limit, however little effort is left.
-    share = effort / lones.size / (limit + 1)
-    found = lists_from(lones[first], lones, lists, or_words, index, limit, share, edit is_complete)
+    share = budget.shared_among(token_count).shared_among(budget.limit + 1)
+    found = builder.lists_from(builder.lones[first], index, share, edit is_complete)
     prove every list in found { query.is_required(list, first) and list.meanings.size > 1 } by {
-      is_a_list(query, lones, lists, first, list)
+      is_a_list(builder, first, list)
     }
 
     prove every run: List<Frozen<Meaning>> {
@@ -79,71 +83,68 @@ pub fn chart_of(
         query.has_run(found, run)
       }
     } by {
-      run_is_joined(query, lones, lists, found, run)
+      run_is_joined(builder, found, run)
     }
 
-    lists[first] = found
+    builder.lists[first] = found
   }
 
   var clauses = List<List<Frozen<Clause>>>()
-  for first in 0..lones.size {
+  for first in 0..token_count {
     invariant clauses.size == first
-    invariant every done, starting in clauses { query.are_charted(starting, done, lones, lists) }
+    invariant every done, starting in clauses { builder.are_charted(starting, done) }
 
-    var starting = lones[first] + lists[first]
-    if not_words[first] and first + 1 < lones.size {
-      starting += (lones[first + 1] + lists[first + 1]).map(clause => excluded(clause))
+    var starting = builder.required_at(first)
+    if query.not_words[first] and first + 1 < token_count {
+      starting += builder.required_at(first + 1).map(clause => excluded(clause))
     }
 
-    prove query.are_charted(starting, first, lones, lists)
+    prove builder.are_charted(starting, first)
     clauses.push(starting)
   }
 
   prove every rival: Clause {
-    if is_complete and rival.is_from(meanings, or_words, not_words) { has_as_cheap(clauses, rival) }
+    if is_complete and rival.is_from(query) { has_as_cheap(clauses, rival) }
   } by {
-    rival_is_charted(query, lones, lists, clauses, rival)
+    rival_is_charted(builder, clauses, rival)
   }
 
   Chart { clauses, is_complete }
 }
 
+fn Builder.required_at(self, first: Size) -> List<Frozen<Clause>> { @lones[first] + @lists[first] }
+
 // Returns the lists that start with these spans, and clears `is_complete` if it drops any.
-fn lists_from(
+fn Builder.lists_from(
+  self,
   heads: [Frozen<Clause>],
-  lones: [List<Frozen<Clause>>],
-  lists: [List<Frozen<Clause>>],
-  or_words: [Bool],
   index: Index,
-  limit: Size,
-  effort: Size,
+  budget: Budget,
   edit is_complete: Bool,
 ) -> List<Frozen<Clause>> {
-  proved require lists.size == lones.size and or_words.size == lones.size
+  proved require @lists.size == @lones.size and @query.or_words.size == @lones.size
   proved require every head in heads {
     is_ascending(head.term.values) and every tail: Frozen<Clause> {
-      if can_follow(head, tail, lones, lists, or_words) { is_ascending(tail.term.values) }
+      if @can_follow(head, tail) { is_ascending(tail.term.values) }
     }
   }
 
-  claim every list in result { is_made_from(list, heads, lones, lists, or_words) }
-  claim if is_complete {
-    old is_complete and are_joined(result, heads, lones, lists, or_words)
-  }
+  claim every list in result { @is_made_from(list, heads) }
+  claim if is_complete { old is_complete and @are_joined(result, heads) }
 
   var cheapest = Map<ListKey, Frozen<Clause>>()
   for at, head in heads {
-    invariant every _, list in cheapest { is_made_from(list, heads, lones, lists, or_words) }
+    invariant every _, list in cheapest { @is_made_from(list, heads) }
     invariant if is_complete {
       old is_complete and every done in heads[..at] {
         every tail: Frozen<Clause> {
-          if can_follow(done, tail, lones, lists, or_words) { keeps_join(cheapest, done, tail) }
+          if @can_follow(done, tail) { keeps_join(cheapest, done, tail) }
         }
       }
     }
 
-    var tails = tails_after(head, lones, lists, or_words)
-    if not keep_affordable(edit tails, head, index, limit, effort / heads.size) {
+    var tails = @tails_after(head)
+    if not keep_affordable(edit tails, head, index, budget.shared_among(heads.size)) {
       is_complete = false
     }
 
@@ -167,21 +168,14 @@ fn lone(meaning: Meaning, not_words: [Bool]) -> Frozen<Clause> {
 }
 
 // Returns the clauses that could follow a span in a list. Only a list's last span needs an "or".
-fn tails_after(
-  head: Clause,
-  lones: [List<Frozen<Clause>>],
-  lists: [List<Frozen<Clause>>],
-  or_words: [Bool],
-) -> List<Frozen<Clause>> {
-  proved require lists.size == lones.size and or_words.size == lones.size
-  claim every tail: Frozen<Clause> {
-    result.has(tail) == can_follow(head, tail, lones, lists, or_words)
-  }
+fn Builder.tails_after(self, head: Clause) -> List<Frozen<Clause>> {
+  proved require @lists.size == @lones.size and @query.or_words.size == @lones.size
+  claim every tail: Frozen<Clause> { result.has(tail) == @can_follow(head, tail) }
 
-  if head.end >= lones.size { return [] }
-  var tails = if head.ends_with_not { List<Frozen<Clause>>() } else { copy lists[head.end] }
-  if or_words[head.end] and head.end + 1 < lones.size {
-    tails += lones[head.end + 1] + lists[head.end + 1]
+  if head.end >= @lones.size { return [] }
+  var tails = if head.ends_with_not { List<Frozen<Clause>>() } else { copy @lists[head.end] }
+  if @query.or_words[head.end] and head.end + 1 < @lones.size {
+    tails += @required_at(head.end + 1)
   }
 
   tails.retain(tail => tail.term.field == head.term.field)
@@ -193,25 +187,24 @@ fn keep_affordable(
   edit tails: List<Frozen<Clause>>,
   head: Clause,
   index: Index,
-  limit: Size,
-  effort: Size,
+  budget: Budget,
 ) -> Bool {
   claim every tail in tails { (old tails).has(tail) }
   claim if result {
     every tail in old tails { tails.has(tail) }
   }
 
-  if tails.size <= limit + 1 { return true }
+  if tails.size <= budget.limit + 1 { return true }
   tails.sort_by(tail => tail.price - costs.leftover_cost * tail.end)
   head_steps = head.steps_to_try(index)
   var count: Size = 0, spent = 0
-  while count < tails.size and (count <= limit or spent < effort) {
+  while count < tails.size and (count <= budget.limit or spent < budget.effort) {
     spent += effort_for(head_steps + tails[count].steps_to_try(index))
     count += 1
   }
 
   if count == tails.size { return true }
-  varied = shortest_of_each(tails, limit)
+  varied = shortest_of_each(tails, budget.limit)
   tails.truncate(count)
   tails.append(varied)
   false
@@ -248,7 +241,7 @@ fn join_each(edit cheapest: Map<ListKey, Frozen<Clause>>, head: Clause, tails: [
 
   for tail in tails {
     list = joined(head, tail)
-    key = (list.end, list.term, list.ends_with_not)
+    key = ListKey { end: list.end, term: list.term, ends_with_not: list.ends_with_not }
     if cheapest.get(key) is some(twin) and twin.price <= list.price { continue }
     cheapest[key] = list
   }
@@ -283,23 +276,20 @@ fn excluded(clause: Clause) -> Frozen<Clause> {
 // The claims are written in these terms.
 
 // Whether each meaning is listed under its first token, and has its values in order.
-pub spec fn are_listed_by_start(meanings: [List<Meaning>]) -> Bool {
-  every first, starting in meanings {
-    every meaning in starting {
-      meaning.first == first
-        and first < meaning.end <= meanings.size
-        and is_ascending(meaning.values)
+pub spec fn Query.is_sound(self) -> Bool {
+  @or_words.size == @meanings.size
+    and @not_words.size == @meanings.size
+    and every first, starting in @meanings {
+      every meaning in starting {
+        meaning.first == first
+          and first < meaning.end <= @meanings.size
+          and is_ascending(meaning.values)
+      }
     }
-  }
 }
 
-pub spec fn Clause.is_from(
-  self,
-  meanings: [List<Meaning>],
-  or_words: [Bool],
-  not_words: [Bool],
-) -> Bool {
-  @is_well_formed(or_words, not_words) and are_from(@meanings, meanings)
+pub spec fn Clause.is_from(self, query: Query) -> Bool {
+  @is_well_formed(query.or_words, query.not_words) and are_from(@meanings, query.meanings)
 }
 
 pub spec fn are_from(run: [Frozen<Meaning>], meanings: [List<Meaning>]) -> Bool {

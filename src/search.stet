@@ -14,7 +14,7 @@ part proofs/search, proofs/rivals
 import ./clauses { Clause, has_as_cheap }
 import ./costs
 import ./drafts { Draft, is_wanted, reaches }
-import ./effort { effort_for }
+import ./effort { Budget, effort_for }
 import ./index { Index, Term }
 import ./ranking {
   are_in_order, cost_of, fit_cost_of, heeds_not_words, is_blocked, is_no_worse, is_possible,
@@ -30,19 +30,20 @@ type Queue { with_matches: Heap<Draft> = Heap(), without_matches: Heap<Draft> = 
   claim every draft in @without_matches.items() { draft.match_count == 0 }
   claim is_heap(@with_matches.items(), is_cheaper) and is_heap(@without_matches.items(), is_cheaper)
 
-// Returns up to `limit` readings, best first. Each is the best of those that have its filter.
-// `clauses` has, for each token, the clauses that start there.
-// `effort` is shared out among the tokens.
+// Returns up to the budget's limit of readings, best first. Each is the best of those that have its
+// filter. `clauses` has, for each token, the clauses that start there.
+// The effort is shared out among the tokens.
 pub fn best_drafts(
   schema: Schema,
   index: Index,
   clauses: [List<Frozen<Clause>>],
   not_words: [Bool],
-  limit: Size,
-  effort: Size,
+  budget: Budget,
 ) -> Outcome {
-  proved require limit > 0, not_words.size == clauses.size, are_placed(clauses, schema, index)
-  claim result.drafts.size <= limit
+  proved require budget.limit > 0,
+    not_words.size == clauses.size,
+    are_placed(clauses, schema, index)
+  claim result.drafts.size <= budget.limit
   claim every draft in result.drafts {
     draft.position == clauses.size
       and draft.is_sound(not_words, schema, index)
@@ -60,18 +61,19 @@ pub fn best_drafts(
   claim if result.is_exhaustive and rarity_never_falls(schema, index) {
     every rival: List<Frozen<Clause>> {
       if not rival.is_empty() and is_rival(rival, clauses, not_words, schema) {
-        leaves_no_room(result.drafts, limit, rival, clauses.size, schema, index)
+        leaves_no_room(result.drafts, budget.limit, rival, clauses.size, schema, index)
       }
     }
   }
 
-  var efforts_left: List<Int> = List.filled(clauses.size + 1, effort / max(clauses.size, 1))
+  var efforts_left: List<Int> =
+    List.filled(clauses.size + 1, budget.shared_among(max(clauses.size, 1)).effort)
   least_costs = least_remaining_costs(clauses)
   is_unrecognized = clauses.all(starting => starting.is_empty())
 
   // Each term that can be required alone is a reading with matches, so enough of them leave no room
   // for one without.
-  needs_matches = has_enough_terms(clauses, not_words, limit)
+  needs_matches = has_enough_terms(clauses, not_words, budget.limit)
   var queue = Queue {}, finished = List<Draft>(), is_exhaustive = true
   var visited = List.filled(2 * (clauses.size + 1), Set<List<Term>>())
   queue.push_all([Draft.blank(index, least_costs)])
@@ -80,7 +82,7 @@ pub fn best_drafts(
   spec task = Task { schema, index, clauses, not_words, least: least_costs, needs_matches }
   spec var queued = queue.items()
   spec var closed = List<Draft>()
-  while finished.size < limit and queue.pop() is some(draft) {
+  while finished.size < budget.limit and queue.pop() is some(draft) {
     invariant every each in queue.items() { task.is_valid(each) }
     invariant if rarity_never_falls(schema, index) {
       are_ranked(finished) and precede(finished, queue.items())
@@ -113,7 +115,7 @@ pub fn best_drafts(
     }
 
     // The draft that has no terms takes a place too, so one more than the limit may always pass.
-    if passed.size > limit and efforts_left[draft.position] <= 0 {
+    if passed.size > budget.limit and efforts_left[draft.position] <= 0 {
       is_exhaustive = false
       continue
     }
@@ -146,10 +148,10 @@ pub fn best_drafts(
         and rarity_never_falls(schema, index)
         and not rival.is_empty()
         and is_rival(rival, clauses, not_words, schema) {
-      leaves_no_room(finished, limit, rival, clauses.size, schema, index)
+      leaves_no_room(finished, budget.limit, rival, clauses.size, schema, index)
     }
   } by {
-    rival_is_no_better(task, queued, queue.items(), closed, finished, limit, rival)
+    rival_is_no_better(task, queued, queue.items(), closed, finished, budget.limit, rival)
   }
 
   Outcome { drafts: finished, is_exhaustive }

@@ -5,14 +5,6 @@
 
 part of clauses
 
-spec data Query { meanings: List<List<Meaning>>, or_words: List<Bool>, not_words: List<Bool> }
-
-spec fn Query.is_sound(self) -> Bool {
-  are_listed_by_start(@meanings)
-    and @or_words.size == @meanings.size
-    and @not_words.size == @meanings.size
-}
-
 spec fn Query.is_run(self, run: [Frozen<Meaning>]) -> Bool {
   are_listed(run, @or_words, @not_words)
     and are_from(run, @meanings)
@@ -20,9 +12,7 @@ spec fn Query.is_run(self, run: [Frozen<Meaning>]) -> Bool {
 }
 
 spec fn Query.is_required(self, clause: Clause, first: Int) -> Bool {
-  clause.first == first
-    and not clause.term.is_excluded
-    and clause.is_from(@meanings, @or_words, @not_words)
+  clause.first == first and not clause.term.is_excluded and clause.is_from(self)
 }
 
 spec fn Query.are_lones(self, lones: [List<Frozen<Clause>>]) -> Bool {
@@ -38,6 +28,10 @@ spec fn Query.are_lists(self, lists: [List<Frozen<Clause>>]) -> Bool {
   lists.size == @meanings.size and every first, starting in lists {
     every clause in starting { @is_required(clause, first) and clause.meanings.size > 1 }
   }
+}
+
+spec fn Builder.is_sound(self) -> Bool {
+  @query.is_sound() and @query.are_lones(@lones) and @query.are_lists(@lists)
 }
 
 // Whether no list is missing from this position on.
@@ -61,22 +55,14 @@ spec fn Query.stands_for(self, clause: Clause, run: [Frozen<Meaning>]) -> Bool {
     and clause.price <= price_of_list(run)
 }
 
-spec fn Query.are_charted(
-  self,
-  starting: [Frozen<Clause>],
-  first: Int,
-  lones: [List<Frozen<Clause>>],
-  lists: [List<Frozen<Clause>>],
-) -> Bool {
-  0 <= first < lones.size
-    and lones.size == lists.size == @not_words.size
-    and (every clause in starting {
-      clause.first == first and clause.is_from(@meanings, @or_words, @not_words)
-    })
-    and (every clause in lones[first] + lists[first] { starting.has(clause) })
-    and (not @not_words[first]
-      or first + 1 == lones.size
-      or every clause in lones[first + 1] + lists[first + 1] {
+spec fn Builder.are_charted(self, starting: [Frozen<Clause>], first: Int) -> Bool {
+  0 <= first < @lones.size
+    and @lones.size == @lists.size == @query.not_words.size
+    and (every clause in starting { clause.first == first and clause.is_from(@query) })
+    and (every clause in @lones[first] + @lists[first] { starting.has(clause) })
+    and (not @query.not_words[first]
+      or first + 1 == @lones.size
+      or every clause in @lones[first + 1] + @lists[first + 1] {
         any each in starting { is_exclusion(each, clause) }
       })
 }
@@ -100,21 +86,15 @@ spec fn is_exclusion(exclusion: Clause, clause: Clause) -> Bool {
     and exclusion.ends_with_not == clause.ends_with_not
 }
 
-spec fn can_follow(
-  head: Clause,
-  tail: Frozen<Clause>,
-  lones: [List<Frozen<Clause>>],
-  lists: [List<Frozen<Clause>>],
-  or_words: [Bool],
-) -> Bool {
+spec fn Builder.can_follow(self, head: Clause, tail: Frozen<Clause>) -> Bool {
   next = head.end + 1
   tail.term.field == head.term.field
-    and head.end < lones.size
-    and lones.size == lists.size == or_words.size
-    and ((not head.ends_with_not and lists[head.end].has(tail))
-      or (or_words[head.end]
-        and next < lones.size
-        and (lones[next].has(tail) or lists[next].has(tail))))
+    and head.end < @lones.size
+    and @lones.size == @lists.size == @query.or_words.size
+    and ((not head.ends_with_not and @lists[head.end].has(tail))
+      or (@query.or_words[head.end]
+        and next < @lones.size
+        and (@lones[next].has(tail) or @lists[next].has(tail))))
 }
 
 spec fn is_join(list: Clause, head: Clause, tail: Clause) -> Bool {
@@ -145,7 +125,7 @@ spec fn is_union(both: Term, a: Term, b: Term) -> Bool {
 
 spec fn are_keyed(cheapest: Map<ListKey, Frozen<Clause>>) -> Bool {
   every key, list in cheapest {
-    key.0 == list.end and key.1 == list.term and key.2 == list.ends_with_not
+    key.end == list.end and key.term == list.term and key.ends_with_not == list.ends_with_not
   }
 }
 
@@ -160,30 +140,16 @@ spec fn keeps_join(cheapest: Map<ListKey, Frozen<Clause>>, head: Clause, tail: C
   any _, list in cheapest { covers_join(list, head, tail) }
 }
 
-spec fn is_made_from(
-  list: Clause,
-  heads: [Frozen<Clause>],
-  lones: [List<Frozen<Clause>>],
-  lists: [List<Frozen<Clause>>],
-  or_words: [Bool],
-) -> Bool {
+spec fn Builder.is_made_from(self, list: Clause, heads: [Frozen<Clause>]) -> Bool {
   any head in heads {
-    any tail: Frozen<Clause> {
-      can_follow(head, tail, lones, lists, or_words) and is_join(list, head, tail)
-    }
+    any tail: Frozen<Clause> { @can_follow(head, tail) and is_join(list, head, tail) }
   }
 }
 
-spec fn are_joined(
-  found: [Frozen<Clause>],
-  heads: [Frozen<Clause>],
-  lones: [List<Frozen<Clause>>],
-  lists: [List<Frozen<Clause>>],
-  or_words: [Bool],
-) -> Bool {
+spec fn Builder.are_joined(self, found: [Frozen<Clause>], heads: [Frozen<Clause>]) -> Bool {
   every head in heads {
     every tail: Frozen<Clause> {
-      if can_follow(head, tail, lones, lists, or_words) {
+      if @can_follow(head, tail) {
         any list in found { covers_join(list, head, tail) }
       }
     }
@@ -196,25 +162,19 @@ proof fn values_add_up(both: Term, head: Term, tail: Term, run: [Frozen<Meaning>
   claim unites(both, run) and both.is_excluded == head.is_excluded
 }
 
-proof fn is_a_list(
-  query: Query,
-  lones: [List<Frozen<Clause>>],
-  lists: [List<Frozen<Clause>>],
-  first: Int,
-  list: Clause,
-) {
-  require query.are_lones(lones), query.are_lists(lists), 0 <= first < lones.size
-  require is_made_from(list, lones[first], lones, lists, query.or_words)
-  claim query.is_required(list, first) and list.meanings.size > 1
+proof fn is_a_list(builder: Builder, first: Int, list: Clause) {
+  require builder.is_sound(), 0 <= first < builder.lones.size
+  require builder.is_made_from(list, builder.lones[first])
+  claim builder.query.is_required(list, first) and list.meanings.size > 1
 
-  prove every head in lones[first] {
+  prove every head in builder.lones[first] {
     every tail: Frozen<Clause> {
-      if can_follow(head, tail, lones, lists, query.or_words) and is_join(list, head, tail) {
-        query.is_required(list, first) and list.meanings.size > 1
+      if builder.can_follow(head, tail) and is_join(list, head, tail) {
+        builder.query.is_required(list, first) and list.meanings.size > 1
       }
     }
   } by {
-    join_is_a_list(query, head, tail, list)
+    join_is_a_list(builder.query, head, tail, list)
   }
 }
 
@@ -226,81 +186,62 @@ proof fn join_is_a_list(query: Query, head: Clause, tail: Clause, list: Clause) 
   claim query.is_required(list, head.first) and list.meanings.size > 1
 }
 
-proof fn run_is_found(
-  query: Query,
-  lones: [List<Frozen<Clause>>],
-  lists: [List<Frozen<Clause>>],
-  start: Int,
-  run: List<Frozen<Meaning>>,
-) {
-  require query.is_sound(), query.are_lones(lones), query.are_lists(lists)
-  require query.has_lists(lists, start), query.is_run(run), start <= run[0].first
+proof fn run_is_found(builder: Builder, start: Int, run: List<Frozen<Meaning>>) {
+  require builder.is_sound()
+  require builder.query.has_lists(builder.lists, start),
+    builder.query.is_run(run),
+    start <= run[0].first
   require run.size <= Size.max_items()
-  claim run[0].first < lones.size
+  claim run[0].first < builder.lones.size
   claim if run.size == 1 {
-    query.has_run(lones[run[0].first], run)
+    builder.query.has_run(builder.lones[run[0].first], run)
   } else {
-    query.has_run(lists[run[0].first], run)
+    builder.query.has_run(builder.lists[run[0].first], run)
   }
 }
 
-proof fn run_is_joined(
-  query: Query,
-  lones: [List<Frozen<Clause>>],
-  lists: [List<Frozen<Clause>>],
-  found: [Frozen<Clause>],
-  run: List<Frozen<Meaning>>,
-) {
-  require query.is_sound(), query.are_lones(lones), query.are_lists(lists)
-  require query.is_run(run),
+proof fn run_is_joined(builder: Builder, found: [Frozen<Clause>], run: List<Frozen<Meaning>>) {
+  require builder.is_sound()
+  require builder.query.is_run(run),
     1 < run.size <= Size.max_items(),
-    query.has_lists(lists, run[0].first + 1)
-  require are_joined(found, lones[run[0].first], lones, lists, query.or_words)
-  claim query.has_run(found, run)
+    builder.query.has_lists(builder.lists, run[0].first + 1)
+  require builder.are_joined(found, builder.lones[run[0].first])
+  claim builder.query.has_run(found, run)
 
   rest = run[1..]
   next = run[1].first
 
   // The rest of a list is a run that starts later.
-  prove query.is_run(rest) and run[0].first < run[0].end <= next
-  run_is_found(query, lones, lists, run[0].first + 1, rest)
-  tails = if rest.size == 1 { lones[next] } else { lists[next] }
-  prove every head in lones[run[0].first] {
+  prove builder.query.is_run(rest) and run[0].first < run[0].end <= next
+  run_is_found(builder, run[0].first + 1, rest)
+  tails = if rest.size == 1 { builder.lones[next] } else { builder.lists[next] }
+  prove every head in builder.lones[run[0].first] {
     every tail in tails {
-      if is_lone(head, run[0], query.not_words) and query.stands_for(tail, rest) {
-        query.has_run(found, run)
+      if is_lone(head, run[0], builder.query.not_words) and builder.query.stands_for(tail, rest) {
+        builder.query.has_run(found, run)
       }
     }
   } by {
-    prove tail.first == next and can_follow(head, tail, lones, lists, query.or_words)
+    prove tail.first == next and builder.can_follow(head, tail)
     prove every list in found {
-      if covers_join(list, head, tail) { query.stands_for(list, run) }
+      if covers_join(list, head, tail) { builder.query.stands_for(list, run) }
     } by {
       values_add_up(list.term, head.term, tail.term, run)
     }
   }
 }
 
-proof fn rival_is_charted(
-  query: Query,
-  lones: [List<Frozen<Clause>>],
-  lists: [List<Frozen<Clause>>],
-  clauses: [List<Frozen<Clause>>],
-  rival: Clause,
-) {
-  require query.is_sound(),
-    query.are_lones(lones),
-    query.are_lists(lists),
-    query.has_lists(lists, 0)
-  require clauses.size == lones.size
-  require every first, starting in clauses { query.are_charted(starting, first, lones, lists) }
-  require rival.is_from(query.meanings, query.or_words, query.not_words)
+proof fn rival_is_charted(builder: Builder, clauses: [List<Frozen<Clause>>], rival: Clause) {
+  require builder.is_sound(), builder.query.has_lists(builder.lists, 0)
+  require clauses.size == builder.lones.size
+  require every first, starting in clauses { builder.are_charted(starting, first) }
+  require rival.is_from(builder.query)
   claim has_as_cheap(clauses, rival)
 
-  run_is_found(query, lones, lists, 0, rival.meanings)
+  run_is_found(builder, 0, rival.meanings)
   first = rival.meanings[0].first
-  prove every clause in lones[first] + lists[first] {
-    if query.stands_for(clause, rival.meanings) { has_as_cheap(clauses, rival) }
+  prove every clause in builder.lones[first] + builder.lists[first] {
+    if builder.query.stands_for(clause, rival.meanings) { has_as_cheap(clauses, rival) }
   } by {
     same_members_ascending(clause.term.values, rival.term.values)
   }

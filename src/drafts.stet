@@ -11,6 +11,16 @@ import ./ranking {
 import ./schema { Schema }
 import ./selection { Selection, narrowed }
 
+// What stays the same throughout a search.
+pub data Task {
+  schema: read Schema,
+  index: read Index,
+  clauses: [List<Frozen<Clause>>],  // These are listed by their first token.
+  not_words: [Bool],
+  least_costs: List<Int>,  // The least that the tokens from each position on could cost.
+  needs_matches: Bool,     // Whether enough readings have matches to leave no room for any other.
+}
+
 // A reading of the tokens before `position`. Those that no clause covers are left over.
 pub data Draft {
   position: Size,
@@ -27,91 +37,76 @@ pub data Draft {
   cost: Int,  // Those two, and the least that the remaining tokens could cost.
 }
 
-// `least_costs` has the least that the tokens from each position on could cost.
-pub fn Draft.blank(index: Index, least_costs: [Int]) -> Draft {
-  claim result.is_counted(index) and result.is_priced(index, least_costs)
+pub fn Draft.blank(task: Task) -> Draft {
+  claim result.is_counted(task.index) and result.is_priced(task)
 
   Draft {
     position: 0,
     is_blocked: false,
     clauses: [],
     selection: Frozen.of(Selection.blank()),
-    match_count: index.rows.size,
+    match_count: task.index.rows.size,
     fit_cost: 0,
     rarity_cost: 0,
-    cost: least_costs[0],
+    cost: task.least_costs[0],
   }
 }
 
 // Returns the drafts that leave the next token over, or use one of the clauses that start there.
 // The work of finding them is added to `steps`.
-pub fn Draft.extensions(
-  self,
-  starting: [Frozen<Clause>],
-  not_words: [Bool],
-  schema: Schema,
-  index: Index,
-  least_costs: [Int],
-  needs_matches: Bool,
-  edit steps: Int,
-) -> List<Draft> {
-  proved require @is_sound(not_words, schema, index), @is_priced(index, least_costs)
-  proved require every clause in starting {
-    @position == clause.first < clause.end and schema.is_known(clause.term)
+pub fn Draft.extensions(self, task: Task, edit steps: Int) -> List<Draft> {
+  proved require task.is_valid(self), @position < task.clauses.size
+  proved require every clause in task.clauses[@position] {
+    @position == clause.first < clause.end and task.schema.is_known(clause.term)
   }
 
+  claim every each in result { task.is_valid(each) }
   claim every each in result {
-    each.is_sound(not_words, schema, index) and each.is_priced(index, least_costs)
-  }
-
-  claim every each in result {
-    every clause in each.clauses { @clauses.has(clause) or starting.has(clause) }
+    every clause in each.clauses { @clauses.has(clause) or task.clauses[@position].has(clause) }
   }
 
   claim every each in result { @match_count > 0 or each.match_count == 0 }
   claim every each in result {
-    not needs_matches or @match_count == 0 or each.match_count > 0
+    not task.needs_matches or @match_count == 0 or each.match_count > 0
   }
 
-  claim every each in result { each.follows(self, starting, schema) }
-  claim @is_extended(result, starting, not_words, schema, index, needs_matches)
+  claim every each in result { each.follows(self, task) }
+  claim @is_extended(result, task)
 
-  var extensions: List<Draft> = [@with_leftover(not_words, least_costs)]
+  starting = task.clauses[@position]
+  var extensions: List<Draft> = [@with_leftover(task)]
   steps += steps_to_copy(@clauses.size) + starting.size * (1 + @selection.terms.size)
   steps += @selection.terms.sum(term => term.values.size)
   for at, clause in starting {
-    invariant @is_left_over(extensions, not_words)
-    invariant every tried in starting[..at] {
-      terms = with_term(@selection.terms, tried.term, schema)
-      if (tried.term.is_excluded or not @is_blocked) and is_wanted(terms, index, needs_matches) {
-        blocked = is_blocked([tried], tried.end, not_words)
-        reaches(extensions, tried.end, blocked, terms, @fit_cost + tried.price)
-      }
-    }
+    invariant @is_left_over(extensions, task.not_words)
+    invariant every tried in starting[..at] { @is_extended_by(tried, extensions, task) }
 
     if @is_blocked and not clause.term.is_excluded { continue }
-    selection =
-      narrowed(@selection, clause.term, schema, index, needs_matches, edit steps) else continue
+    selection = narrowed(
+      @selection,
+      clause.term,
+      task.schema,
+      task.index,
+      task.needs_matches,
+      edit steps,
+    ) else continue
     steps += steps_to_copy(@clauses.size)
-    proof ranking.only_narrows(@selection.terms, clause.term, schema)
-    extensions.push(@with_clause(clause, selection, not_words, index, least_costs))
+    proof ranking.only_narrows(@selection.terms, clause.term, task.schema)
+    extensions.push(@with_clause(clause, selection, task))
   }
 
   extensions
 }
 
-// Drafts at one stop can go on in the same ways. Each position has two.
-pub fn Draft.stop(self) -> Int { 2 * @position + Int(@is_blocked) }
-
-fn Draft.with_leftover(self, not_words: [Bool], least_costs: [Int]) -> Draft {
+fn Draft.with_leftover(self, task: Task) -> Draft {
   position = @position + 1
   fit_cost = @fit_cost + costs.leftover_cost
   Draft {
     ..self,
     position,
-    is_blocked: not_words[@position] and position < not_words.size,
+    is_blocked: task.not_words[@position] and position < task.not_words.size,
     fit_cost,
-    cost: fit_cost + @rarity_cost + least_costs[position],
+    cost: fit_cost + @rarity_cost + task.least_costs[position],
   }
 }
 
@@ -119,27 +114,29 @@ fn Draft.with_clause(
   self,
   clause: Frozen<Clause>,
   take selection: Frozen<Selection>,
-  not_words: [Bool],
-  index: Index,
-  least_costs: [Int],
+  task: Task,
 ) -> Draft {
-  proved require selection.is_counted(index)
+  proved require selection.is_counted(task.index)
 
   fit_cost = @fit_cost + clause.price
-  rarity_cost = selection.rarity_cost(index)
+  rarity_cost = selection.rarity_cost(task.index)
   Draft {
     position: clause.end,
-    is_blocked: clause.ends_with_not and clause.end < not_words.size,
+    is_blocked: clause.ends_with_not and clause.end < task.not_words.size,
     clauses: @clauses + [clause],
-    match_count: selection.match_count(index),
+    match_count: selection.match_count(task.index),
     selection,
     fit_cost,
     rarity_cost,
-    cost: fit_cost + rarity_cost + least_costs[clause.end],
+    cost: fit_cost + rarity_cost + task.least_costs[clause.end],
   }
 }
 
 // The claims above are written in these terms.
+
+pub spec fn Task.is_valid(self, draft: Draft) -> Bool {
+  draft.is_sound(@not_words, @schema, @index) and draft.is_from(@clauses) and draft.is_priced(self)
+}
 
 // Whether its clauses share no token and heed the not words, and its filter is the one that they
 // make.
@@ -164,44 +161,37 @@ pub spec fn Draft.is_counted(self, index: Index) -> Bool {
     and @match_count == index.rows.count(row => meets_all(row, @selection.terms))
 }
 
-pub spec fn Draft.is_priced(self, index: Index, least_costs: [Int]) -> Bool {
+pub spec fn Draft.is_priced(self, task: Task) -> Bool {
   @fit_cost == fit_cost_of(@clauses, @position)
-    and @rarity_cost == rarity_of(@selection.terms, index)
-    and @position < least_costs.size
-    and @cost == @fit_cost + @rarity_cost + least_costs[@position]
+    and @rarity_cost == rarity_of(@selection.terms, task.index)
+    and @position < task.least_costs.size
+    and @cost == @fit_cost + @rarity_cost + task.least_costs[@position]
 }
 
-// Whether it's an earlier draft with one more leftover, or one of these clauses.
-pub spec fn Draft.follows(
-  self,
-  earlier: Draft,
-  starting: [Frozen<Clause>],
-  schema: Schema,
-) -> Bool {
+// Whether it's an earlier draft with one more leftover, or one of the clauses that start there.
+pub spec fn Draft.follows(self, earlier: Draft, task: Task) -> Bool {
+  starting = task.clauses.get(earlier.position) else return false
   (@position == earlier.position + 1 and @clauses == earlier.clauses) or any clause in starting {
     @position == clause.end
       and @clauses == earlier.clauses + [clause]
-      and @selection.terms == with_term(earlier.selection.terms, clause.term, schema)
+      and @selection.terms == with_term(earlier.selection.terms, clause.term, task.schema)
   }
 }
 
-// Whether `drafts` has each wanted way of going on from this one, or another that's as good.
-pub spec fn Draft.is_extended(
-  self,
-  drafts: [Draft],
-  starting: [Frozen<Clause>],
-  not_words: [Bool],
-  schema: Schema,
-  index: Index,
-  needs_matches: Bool,
-) -> Bool {
-  @is_left_over(drafts, not_words) and every clause in starting {
-    terms = with_term(@selection.terms, clause.term, schema)
-    if (clause.term.is_excluded or not @is_blocked) and is_wanted(terms, index, needs_matches) {
-      blocked = is_blocked([clause], clause.end, not_words)
-      reaches(drafts, clause.end, blocked, terms, @fit_cost + clause.price)
-    }
-  }
+// Whether `drafts` has each wanted way of going on from this one, or another that's as good. A
+// finished draft has none.
+pub spec fn Draft.is_extended(self, drafts: [Draft], task: Task) -> Bool {
+  starting = task.clauses.get(@position) else return true
+  @is_left_over(drafts, task.not_words)
+    and every clause in starting { @is_extended_by(clause, drafts, task) }
+}
+
+spec fn Draft.is_extended_by(self, clause: Frozen<Clause>, drafts: [Draft], task: Task) -> Bool {
+  terms = with_term(@selection.terms, clause.term, task.schema)
+  blocked = is_blocked([clause], clause.end, task.not_words)
+  (@is_blocked and not clause.term.is_excluded)
+    or not is_wanted(terms, task.index, task.needs_matches)
+    or reaches(drafts, clause.end, blocked, terms, @fit_cost + clause.price)
 }
 
 spec fn Draft.is_left_over(self, drafts: [Draft], not_words: [Bool]) -> Bool {

@@ -13,7 +13,7 @@ part proofs/search, proofs/rivals
 
 import ./clauses { Clause, has_as_cheap }
 import ./costs
-import ./drafts { Draft, is_wanted, reaches }
+import ./drafts { Draft, Task, reaches }
 import ./effort { Budget, effort_for }
 import ./index { Index, Term }
 import ./ranking {
@@ -29,6 +29,10 @@ type Queue { with_matches: Heap<Draft> = Heap(), without_matches: Heap<Draft> = 
   claim every draft in @with_matches.items() { draft.match_count > 0 }
   claim every draft in @without_matches.items() { draft.match_count == 0 }
   claim is_heap(@with_matches.items(), is_cheaper) and is_heap(@without_matches.items(), is_cheaper)
+
+// The search has one of these at each position, to turn drafts away. It has the terms of those that
+// have passed. Blocked drafts can't go on in the same ways as the others, so they're kept apart.
+type Gate { effort_left: Int, unblocked: Set<List<Term>> = Set(), blocked: Set<List<Term>> = Set() }
 
 // Returns up to the budget's limit of readings, best first. Each is the best of those that have its
 // filter. `clauses` has, for each token, the clauses that start there.
@@ -66,20 +70,18 @@ pub fn best_drafts(
     }
   }
 
-  var efforts_left: List<Int> =
-    List.filled(clauses.size + 1, budget.shared_among(max(clauses.size, 1)).effort)
-  least_costs = least_remaining_costs(clauses)
-  is_unrecognized = clauses.all(starting => starting.is_empty())
-
   // Each term that can be required alone is a reading with matches, so enough of them leave no room
   // for one without.
   needs_matches = has_enough_terms(clauses, not_words, budget.limit)
+  least_costs = least_remaining_costs(clauses)
+  task = Task { schema, index, clauses, not_words, least_costs, needs_matches }
+  is_unrecognized = clauses.all(starting => starting.is_empty())
+  share = budget.shared_among(max(clauses.size, 1))
+  var gates = List.filled(clauses.size + 1, Gate { effort_left: share.effort })
   var queue = Queue {}, finished = List<Draft>(), is_exhaustive = true
-  var visited = List.filled(2 * (clauses.size + 1), Set<List<Term>>())
-  queue.push_all([Draft.blank(index, least_costs)])
+  queue.push_all([Draft.blank(task)])
 
   // For proofs, all the drafts that have entered the queue, and those that have left it and passed.
-  spec task = Task { schema, index, clauses, not_words, least: least_costs, needs_matches }
   spec var queued = queue.items()
   spec var closed = List<Draft>()
   while finished.size < budget.limit and queue.pop() is some(draft) {
@@ -88,13 +90,13 @@ pub fn best_drafts(
       are_ranked(finished) and precede(finished, queue.items())
     }
 
-    invariant every done in finished { visited[2 * clauses.size].has(done.selection.terms) }
+    invariant every done in finished { gates[clauses.size].unblocked.has(done.selection.terms) }
     invariant if needs_matches {
       every each in queue.items() + finished { each.match_count > 0 }
     }
 
-    invariant task.are_valid(closed) and task.are_extended(closed, queued)
-    invariant are_visited(closed, visited) and are_finished(closed, finished, clauses.size)
+    invariant are_valid(task, closed) and are_extended(task, closed, queued)
+    invariant are_visited(closed, gates) and are_finished(closed, finished, clauses.size)
     invariant if rarity_never_falls(schema, index) { precede(closed, queue.items()) }
     invariant if is_exhaustive and rarity_never_falls(schema, index) {
       none_is_lost(queued, queue.items(), closed)
@@ -108,14 +110,15 @@ pub fn best_drafts(
     }
 
     // An earlier draft that got here with the same terms was at least as good.
-    edit passed = visited[draft.stop()]
+    edit gate = gates[draft.position]
+    edit passed = if draft.is_blocked { gate.blocked } else { gate.unblocked }
     if passed.has(draft.selection.terms) {
       proof first_is_cheapest(task, closed, draft)
       continue
     }
 
     // The draft that has no terms takes a place too, so one more than the limit may always pass.
-    if passed.size > budget.limit and efforts_left[draft.position] <= 0 {
+    if passed.size > budget.limit and gate.effort_left <= 0 {
       is_exhaustive = false
       continue
     }
@@ -127,11 +130,9 @@ pub fn best_drafts(
       continue
     }
 
-    starting = clauses[draft.position]
     var steps = 0
-    extensions =
-      draft.extensions(starting, not_words, schema, index, least_costs, needs_matches, edit steps)
-    efforts_left[draft.position] -= effort_for(steps)
+    extensions = draft.extensions(task, edit steps)
+    gate.effort_left -= effort_for(steps)
     prove every each in extensions {
       if rarity_never_falls(schema, index) { draft.is_as_good(each) }
     } by {

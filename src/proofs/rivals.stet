@@ -6,39 +6,24 @@
 
 part of search
 
-// What stays the same throughout a search.
-spec data Task {
-  schema: Schema,
-  index: Index,
-  clauses: List<List<Frozen<Clause>>>,
-  not_words: List<Bool>,
-  least: List<Int>,
-  needs_matches: Bool,
+spec fn are_valid(task: Task, drafts: [Draft]) -> Bool {
+  every draft in drafts { task.is_valid(draft) }
 }
 
-spec fn Task.are_valid(self, drafts: [Draft]) -> Bool {
-  every draft in drafts { @is_valid(draft) }
+spec fn are_extended(task: Task, closed: [Draft], queued: [Draft]) -> Bool {
+  reaches(queued, 0, false, [], 0) and every draft in closed { draft.is_extended(queued, task) }
 }
 
-spec fn Task.are_extended(self, closed: [Draft], queued: [Draft]) -> Bool {
-  reaches(queued, 0, false, [], 0) and every draft in closed {
-    draft.position >= @clauses.size
-      or draft.is_extended(
-        queued,
-        @clauses[draft.position],
-        @not_words,
-        @schema,
-        @index,
-        @needs_matches,
-      )
+spec fn are_visited(closed: [Draft], gates: [Gate]) -> Bool {
+  every position, gate in gates {
+    (every terms in gate.unblocked { has_passed(closed, position, false, terms) })
+      and every terms in gate.blocked { has_passed(closed, position, true, terms) }
   }
 }
 
-spec fn are_visited(closed: [Draft], visited: [Set<List<Term>>]) -> Bool {
-  every stop, passed in visited {
-    every terms in passed {
-      any draft in closed { draft.stop() == stop and draft.selection.terms == terms }
-    }
+spec fn has_passed(closed: [Draft], position: Int, blocked: Bool, terms: [Term]) -> Bool {
+  any draft in closed {
+    draft.position == position and draft.is_blocked == blocked and draft.selection.terms == terms
   }
 }
 
@@ -56,33 +41,38 @@ spec fn none_is_lost(queued: [Draft], waiting: [Draft], closed: [Draft]) -> Bool
 }
 
 // What's known between two rounds of a search that has turned no draft away.
-spec fn Task.is_thorough(self, queued: [Draft], waiting: [Draft], closed: [Draft]) -> Bool {
-  @not_words.size == @clauses.size
-    and are_placed(@clauses, @schema, @index)
-    and are_least(@least, @clauses)
-    and rarity_never_falls(@schema, @index)
-    and @are_valid(waiting)
-    and @are_valid(closed)
-    and @are_extended(closed, queued)
+spec fn is_thorough(task: Task, queued: [Draft], waiting: [Draft], closed: [Draft]) -> Bool {
+  task.not_words.size == task.clauses.size
+    and are_placed(task.clauses, task.schema, task.index)
+    and are_least(task.least_costs, task.clauses)
+    and rarity_never_falls(task.schema, task.index)
+    and are_valid(task, waiting)
+    and are_valid(task, closed)
+    and are_extended(task, closed, queued)
     and none_is_lost(queued, waiting, closed)
 }
 
 // Whether a draft is as good as one would be that had divided the tokens before `position` this
 // way.
-spec fn Task.is_as_good(self, draft: Draft, rival: [Frozen<Clause>], position: Int) -> Bool {
-  0 <= position < @least.size
+spec fn is_as_good_as_rival(
+  task: Task,
+  draft: Draft,
+  rival: [Frozen<Clause>],
+  position: Int,
+) -> Bool {
+  0 <= position < task.least_costs.size
     and is_no_worse(
       draft.match_count > 0,
       draft.cost,
-      @index.has_match(terms_of(rival, @schema)),
-      cost_of(rival, position, @schema, @index) + @least[position],
+      task.index.has_match(terms_of(rival, task.schema)),
+      cost_of(rival, position, task.schema, task.index) + task.least_costs[position],
     )
 }
 
 // Whether a draft has got as far as a division of the tokens before `position`, for no more.
-spec fn Task.is_reached(self, drafts: [Draft], rival: [Frozen<Clause>], position: Int) -> Bool {
-  blocked = is_blocked(rival, position, @not_words)
-  reaches(drafts, position, blocked, terms_of(rival, @schema), fit_cost_of(rival, position))
+spec fn is_reached(task: Task, drafts: [Draft], rival: [Frozen<Clause>], position: Int) -> Bool {
+  blocked = is_blocked(rival, position, task.not_words)
+  reaches(drafts, position, blocked, terms_of(rival, task.schema), fit_cost_of(rival, position))
 }
 
 spec fn is_offered(term: Term, clauses: [List<Frozen<Clause>>], not_words: [Bool]) -> Bool {
@@ -117,35 +107,26 @@ proof fn enough_terms(
 }
 
 proof fn counts_show_matches(task: Task, drafts: [Draft]) {
-  require task.are_valid(drafts)
+  require are_valid(task, drafts)
   claim every draft in drafts {
     (draft.match_count > 0) == task.index.has_match(draft.selection.terms)
   }
 }
 
-// Drafts with the same stop and terms differ only in their fit, so the first one's is best.
+// Drafts that can go on in the same ways, and have the same terms, differ only in their fit. So the
+// first one's is best.
 proof fn first_is_cheapest(task: Task, closed: [Draft], draft: Draft) {
-  require task.are_valid(closed), task.are_valid([draft])
-  require any each in closed {
-    each.stop() == draft.stop() and each.selection.terms == draft.selection.terms
-  }
-
+  require are_valid(task, closed), are_valid(task, [draft])
+  require has_passed(closed, draft.position, draft.is_blocked, draft.selection.terms)
   claim if every each in closed { each.is_as_good(draft) } {
     reaches(closed, draft.position, draft.is_blocked, draft.selection.terms, draft.fit_cost)
   }
 }
 
 proof fn stay_extended(task: Task, closed: [Draft], draft: Draft, queued: [Draft], added: [Draft]) {
-  require task.are_extended(closed, queued), draft.position < task.clauses.size
-  require draft.is_extended(
-    added,
-    task.clauses[draft.position],
-    task.not_words,
-    task.schema,
-    task.index,
-    task.needs_matches,
-  )
-  claim task.are_extended(closed + [draft], queued + added)
+  require are_extended(task, closed, queued), draft.position < task.clauses.size
+  require draft.is_extended(added, task)
+  claim are_extended(task, closed + [draft], queued + added)
 }
 
 // A division that's better than every waiting draft has been matched by a closed one.
@@ -158,13 +139,13 @@ proof fn rival_is_matched(
   position: Int,
 ) {
   decreases position
-  require task.is_thorough(queued, waiting, closed), 0 <= position <= task.clauses.size
+  require is_thorough(task, queued, waiting, closed), 0 <= position <= task.clauses.size
   require rival.size <= Size.max_items(),
     is_rival(rival, task.clauses, task.not_words, task.schema),
     are_in_order(rival, position)
   require not task.needs_matches or task.index.has_match(terms_of(rival, task.schema))
-  require every draft in waiting { not task.is_as_good(draft, rival, position) }
-  claim task.is_reached(closed, rival, position)
+  require every draft in waiting { not is_as_good_as_rival(task, draft, rival, position) }
+  claim is_reached(task, closed, rival, position)
 
   if rival.last() is some(last) and last.end == position {
     shorter = rival[..rival.size - 1]
@@ -174,13 +155,13 @@ proof fn rival_is_matched(
     rival_is_matched(task, queued, waiting, closed, rival, position - 1)
   }
 
-  prove task.is_reached(queued, rival, position)
+  prove is_reached(task, queued, rival, position)
   counts_show_matches(task, waiting)
 }
 
 proof fn shorter_is_better(task: Task, rival: [Frozen<Clause>], waiting: [Draft]) {
   require are_placed(task.clauses, task.schema, task.index),
-    are_least(task.least, task.clauses),
+    are_least(task.least_costs, task.clauses),
     rarity_never_falls(task.schema, task.index)
   require 0 < rival.size <= Size.max_items(),
     is_rival(rival, task.clauses, task.not_words, task.schema)
@@ -194,7 +175,9 @@ proof fn shorter_is_better(task: Task, rival: [Frozen<Clause>], waiting: [Draft]
   }
 
   claim every draft in waiting {
-    if task.is_as_good(draft, shorter, last.first) { task.is_as_good(draft, rival, last.end) }
+    if is_as_good_as_rival(task, draft, shorter, last.first) {
+      is_as_good_as_rival(task, draft, rival, last.end)
+    }
   }
 
   earlier = terms_of(shorter, task.schema)
@@ -202,7 +185,7 @@ proof fn shorter_is_better(task: Task, rival: [Frozen<Clause>], waiting: [Draft]
   ranking.terms_are_known(shorter, task.schema)
 
   // The last clause costs at least what it takes off the estimate for the rest.
-  prove task.least[last.first] <= last.price + task.least[last.end]
+  prove task.least_costs[last.first] <= last.price + task.least_costs[last.end]
 }
 
 proof fn rival_is_no_better(
@@ -214,7 +197,7 @@ proof fn rival_is_no_better(
   limit: Int,
   rival: [Frozen<Clause>],
 ) {
-  require task.is_thorough(queued, waiting, closed),
+  require is_thorough(task, queued, waiting, closed),
     are_finished(closed, finished, task.clauses.size)
   require precede(finished, waiting),
     finished.size <= limit,
@@ -236,7 +219,7 @@ proof fn rival_is_no_better(
     } by {
       single_terms_fill_it(task, queued, closed, finished, terms, limit)
     }
-  } else if not waiting.any(draft => task.is_as_good(draft, rival, task.clauses.size)) {
+  } else if not waiting.any(draft => is_as_good_as_rival(task, draft, rival, task.clauses.size)) {
     rival_is_matched(task, queued, waiting, closed, rival, task.clauses.size)
   }
 }
@@ -250,7 +233,7 @@ proof fn single_terms_fill_it(
   terms: [Term],
   limit: Int,
 ) {
-  require task.is_thorough(queued, [], closed), are_finished(closed, finished, task.clauses.size)
+  require is_thorough(task, queued, [], closed), are_finished(closed, finished, task.clauses.size)
   require are_enough(terms, task.clauses, task.not_words, limit)
   claim finished.size >= limit
 

@@ -2,12 +2,6 @@
 
 part of search
 
-spec fn Task.is_valid(self, draft: Draft) -> Bool {
-  draft.is_sound(@not_words, @schema, @index)
-    and draft.is_from(@clauses)
-    and draft.is_priced(@index, @least)
-}
-
 spec fn precede(earlier: [Draft], later: [Draft]) -> Bool {
   every a in earlier {
     every b in later { a.is_as_good(b) }
@@ -32,10 +26,10 @@ spec fn is_least_at(least: [Int], first: Int, starting: [Frozen<Clause>]) -> Boo
 proof fn drafts_are_ordered(drafts: [Draft]) { claim is_strict_weak_order(drafts, is_cheaper) }
 
 proof fn never_improves(task: Task, draft: Draft, extended: Draft) {
-  require are_placed(task.clauses, task.schema, task.index), are_least(task.least, task.clauses)
+  require are_placed(task.clauses, task.schema, task.index),
+    are_least(task.least_costs, task.clauses)
   require rarity_never_falls(task.schema, task.index), task.is_valid(draft), task.is_valid(extended)
-  require draft.position < task.clauses.size,
-    extended.follows(draft, task.clauses[draft.position], task.schema)
+  require draft.position < task.clauses.size, extended.follows(draft, task)
   claim draft.cost <= extended.cost
 
   if extended.clauses != draft.clauses {

@@ -29,7 +29,7 @@ type DigitForm = ordinary | raised | lowered | whole | other
 
 // Returns a word for each of a text's tokens.
 pub fn words_of(text: Str) -> List<Word> {
-  claim result.size == tokenize(text).size
+  claim if tokenize(text) returns found_tokens { result.size == found_tokens.size }
 
   glyphs = glyphs_of(text)
   found = find_words(glyphs)

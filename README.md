@@ -1,8 +1,12 @@
 # readings
 
-A Stet package that reads plain search words as the field values of your own records. Someone who types "orange county chair" may mean a color, a maker or a place. You get those rival readings, best first, each as a filter with its exact match count and the words that it came from.
+This Stet package reads plain search words as the field values of your own records. Someone who types "orange county chair" may mean a color, a maker or a place. You get those rival readings, best first, each as a filter with its exact match count and the words that it came from.
 
-Add it with `stet add PATH_TO_THIS_FOLDER shop/readings`, and then:
+Start with the [example](#example), and read the [limits](#limits) before you rely on it. The later sections say [what's proved](#whats-proved) and [what's only tested](#whats-only-tested).
+
+## Example
+
+In your own Stet project, run `stet add PATH_TO_THIS_FOLDER shop/readings`. Save this program as src/main.stet, and run it with `stet run src/main.stet`. It declares three fields, adds two records and reads one query.
 
 ```stet
 import shop/readings { Catalog, Field }
@@ -22,6 +26,9 @@ fn main() {
   if not answer.is_exhaustive { Console.print("There may be better readings.") }
 }
 ```
+
+It prints the two best readings:
+
 ```text
 [color=Orange, kind=Chair] matches 1, and leaves cheap
   records [1]
@@ -29,7 +36,7 @@ fn main() {
   records [0]
 ```
 
-To try your own words on a small shop, build the demo: `stet build demo/main.stet -o tmp/demo && tmp/demo oak tabel`.
+To try your own words on a small shop, build the demo in this folder: `stet build demo/main.stet -o tmp/demo && tmp/demo oak tabel`.
 
 ## Calls
 
@@ -41,39 +48,35 @@ To try your own words on a small shop, build the demo: `stet build demo/main.ste
 | `matching(filter)` | Returns the numbers of the records that meet all of a filter's conditions. It fails for an unknown field. No record holds an unknown value. |
 | `record_count()` | Returns how many records there are. |
 
+Field names are compared exactly. Two values are the same if they differ only in case, in spaces at their ends or in how an accent is encoded, so Rose and Rosé are two values. If you run a filter in a store of your own, compare values that way to get the same count.
+
+### Filters
+
 A filter is a list of conditions. A condition has a `field` and some `values`, and is required unless it `is_excluded`. A record meets a required one by holding any of its values, and an excluded one by holding none, even if it lacks the field. They print as `color=Red|Black` and `color!=Red|Black`. You can write your own, as in `Condition { field: "color", values: ["Red"], is_excluded: true }`.
 
-A reading has a `filter`, a `match_count`, a `cost`, its `spans`, its `operators` (the words that join or exclude) and its `leftovers`. The last two are positions in `tokens`. Its values are listed once each, in the order in which they were first added. A span has its own `values`, the `condition` that it's part of, its tokens (`first_token..end_token`), its bytes in the query (`start..end`), its `edits`, its count of `loose_words`, `is_partial` and `is_respaced`. Spans share their condition, so it's a `Frozen<Condition>`. Read its fields as usual, and write `span.condition.value` for the whole `Condition`.
+### Readings and spans
+
+A reading has a `filter`, a `match_count`, a `cost`, its `spans`, its `operators` (the words that join or exclude) and its `leftovers`. The last two are positions in `tokens`. The filter lists each condition once, where its first span comes in the query. A condition lists each value once, in the order in which they were first added, and spells it as the first record to hold it did.
+
+A span is a run of the query's words that's read as one or more values. It has its own `values`, the `condition` that it's part of, its tokens (`first_token..end_token`), its bytes in the query (`start..end`), its `edits`, its count of `loose_words`, `is_partial` and `is_respaced`. Spans share their condition, so it's a `Frozen<Condition>`. Read its fields as usual, and write `span.condition.value` for the whole `Condition`.
 
 ## How a query is read
 
-Words are compared without case, accents or apostrophes. A *whole* span has all of a value's words, and stands for that value. A *partial* span stands for every value of one field that its words spell, wholly or as a run of the value's words, with the same numbers of edits and loose words. At least one of them has to be spelled only in part, and at least one has to have a third of its letters covered. So "chair" can mean `kind=Office Chair|Dining Chair`, and "miller" Herman Miller.
+The query is divided into words, which are compared with your values' words without case, accents or apostrophes. A reading puts each word in a span, uses it to join or exclude spans, or leaves it over. The spans make the reading's filter. Most queries need only the next three sections.
 
-A *respaced* span has words that, run together, are all of one value's words run together, but are divided differently. So "book shelf" finds Bookshelf, "lazboy" La-Z-Boy and "iphone15" iPhone 15. It stands for that one value, has no edits and isn't partial, and it's offered beside any other span of those words. It has two limits:
-- **Nothing else is corrected in it, and part of a value is never respaced.** So "barstools" doesn't find Bar Stool, nor "15pro" iPhone 15 Pro.
-- **It never joins two numbers or splits one,** since that would read one number as another. So "rtx 4090" finds RTX4090, but "rtx 40 90" doesn't, and "11/2" doesn't find 1 1/2. Nor does it add or drop a space that has a Roman numeral on one side and an I, V or X right on the other. So "phase I/II" isn't respaced to Phase III, though "iphonex" finds iPhone X.
+### Whole and partial spans
 
-A typed word of 4 to 7 letters may be one edit off, and a longer one two. An edit adds, drops or replaces a letter, or swaps two neighbors, and no letter is edited twice. A word with digits or a *Roman numeral* is never corrected, and nothing is corrected to one, so "rocky viii" isn't corrected to Rocky VII. Here a Roman numeral is any word that's made only of I, V and X, in either case. **Other Roman numerals, such as XLII, and numbers that are spelled out are ordinary words,** so they can be corrected and respaced.
+A *whole* span has all of a value's words, and stands for that value. A *partial* span stands for every value of one field that its words spell, wholly or as a run of the value's words, with the same numbers of [edits](#misspellings) and [loose words](#accents-and-signs). At least one of them has to be spelled only in part, and at least one has to have a third of its letters covered. So "chair" can mean `kind=Office Chair|Dining Chair`, and "miller" Herman Miller.
 
-A typed word in a span is *loose* if it has an accented letter or a sign that the value's word lacks, or if only the value's word has a minus. So "Rosé" is loose for Rose, "10%" for $10 and "BBB" for BBB-. Leaving out an accent or any other sign is free. For this, a respaced span's words count as one, and so do its value's, so it has at most one loose word. A word's signs are these, in their plain or full-width forms, and they aren't part of its token or its span's bytes:
-- a currency sign that touches it, on either side
-- a % or ° right after it
-- a foot or inch mark (straight, curly or prime) right after its last character, if that's a digit. Two foot marks make an inch mark.
-- a minus right after its last character, if that's a letter and no letter or digit comes next
+All that a reading requires of a single-valued field becomes one condition, with just the values that its lists and lone spans all share. If they share none, there's no such reading.
 
-A sign can't always be told from punctuation. The closing quote in `"size 10"` is taken for an inch mark, and the dash in `chair- oak` for a minus, so 10 and chair can be loose there.
+### Misspellings
 
-A number keeps its minus or its point after a space, and right after a comma, semicolon, colon, slash, opening bracket, =, <, > or ^. So "-2.50/-1.25" has two negative numbers, but 10-12 has none. An exponent keeps its sign too, so 1e-5 and m⁻² are each one word. Numbers are compared as they're written.
+A typed word of 4 to 7 letters may be one edit off, and a longer one two. An edit adds, drops or replaces a letter, or swaps two neighbors, and no letter is edited twice.
 
-Two or more pluses after a word are part of it even with no space after them, and so is a # after a word of one letter. So "c++11" finds C++ 11, and "c#10" C# 10. Any other + or # between two words only divides them, since people type "8gb+256gb" and "item#5". **So "s21+5g" is read as S21 and 5G,** and not as S21+.
+A word with digits or a *Roman numeral* is never corrected, and nothing is corrected to one, so "rocky viii" isn't corrected to Rocky VII. Here a Roman numeral is any word that's made only of I, V and X, in either case.
 
-Consecutive spans of one field can form a *list*, with "or" before the last, and "or" or no word between the others, as in "oak, steel or velvet". A list is one condition, with all of its spans' values. **"Or" never joins two fields,** so "red or oak" leaves it over, and may then require both.
-
-A *not word* excludes the span or the list right after it. The not words are not, non, without, except and no, but "no" isn't one if a digit starts the next word, as in No. 5. **A not word can't reach past another word,** so "not in red" excludes nothing, and is read as `color=Red` with two words left over.
-
-"Or" and the not words are never corrected, and their case, accents and signs don't matter. Each can also be in a span, since OR may be Oregon, or be left over. But no span may come right after a not word that's left over, or that's a span's only word. So "sofa no leather" never requires Leather, even if a field has the value No, while "dr no dvd" can require both Dr. No and DVD. **Someone who means the value No can't put another value right after it,** and has to write "leather sofa no". Respacing never makes one of these words, so "with out" excludes nothing, though "non stick" finds Nonstick.
-
-All that a reading requires of a single-valued field becomes one condition, with just the values that its lists and lone spans all share. If they share none, there's no such reading. Exclusions never merge or clash, though they may leave no matches.
+### Which reading comes first
 
 Readings with matches come first, and then the lower cost wins:
 
@@ -91,7 +94,82 @@ Readings with matches come first, and then the lower cost wins:
 
 Here p is 0.9 times the share of records that meet all the required conditions, plus 0.1 times the product of each one's own share.
 
+### Lists
+
+Consecutive spans of one field can form a *list*, with "or" before the last, and "or" or no word between the others, as in "oak, steel or velvet". A list is one condition, with all of its spans' values.
+
+### Not words
+
+A *not word* excludes the span or the list right after it. The not words are not, non, without, except and no, but "no" isn't one if a digit starts the next word, as in No. 5. Exclusions never merge or clash, though they may leave no matches.
+
+"Or" and the not words are never corrected, and their case, accents and signs don't matter. Each can also be in a span, since OR may be Oregon, or be left over. But no span may come right after a not word that's left over, or that's a span's only word. So "sofa no leather" never requires Leather, even if a field has the value No, while "dr no dvd" can require both Dr. No and DVD.
+
+### Spaces in other places
+
+A *respaced* span has words that, run together, are all of one value's words run together, but are divided differently. So "book shelf" finds Bookshelf, "lazboy" La-Z-Boy and "iphone15" iPhone 15. It stands for that one value, has no edits and isn't partial, and it's offered beside any other span of those words.
+
+Respacing never joins two numbers or splits one, since that would read one number as another. Nor does it add or drop a space that has a Roman numeral on one side and an I, V or X right on the other. Any other space next to a letter may come or go, so "rtx 4090" finds RTX4090, and "iphonex" iPhone X.
+
+### Accents and signs
+
+A typed word in a span is *loose* if it has an accented letter or a sign that the value's word lacks, or if only the value's word has a minus. So "Rosé" is loose for Rose, "10%" for $10 and "BBB" for BBB-. Leaving out an accent or any other sign is free. For this, a respaced span's words count as one, and so do its value's, so it has at most one loose word. A word's signs are these, in their plain or full-width forms, and they aren't part of its token or its span's bytes:
+- a currency sign that touches it, on either side
+- a % or ° right after it
+- a foot or inch mark (straight, curly or prime) right after its last character, if that's a digit. Two foot marks make an inch mark.
+- a minus right after its last character, if that's a letter and no letter or digit comes next
+
+### Numbers
+
+A number keeps its minus or its point after a space, and right after a comma, semicolon, colon, slash, opening bracket, =, <, > or ^. So "-2.50/-1.25" has two negative numbers, but 10-12 has none.
+
+An exponent keeps its sign too, so 1e-5, 1E+05 and m⁻² are each one word. That goes for a plus or a minus that has just a number and an e before it, and a digit right after it. It also goes for a raised minus right before a raised digit.
+
+### Pluses and #s
+
+Two or more pluses after a word are part of it even with no space after them, and so is a # after a word of one letter. So "c++11" finds C++ 11, and "c#10" C# 10. Any other + or # between two words only divides them, since people type "8gb+256gb" and "item#5".
+
+## Limits
+
+Records can't be changed or removed once they're added. The other limits are grouped below.
+
+### Values that aren't found
+
+- **Nothing else is corrected in a respaced span, and part of a value is never respaced.** So "barstools" doesn't find Bar Stool, nor "armchiar" Arm Chair, nor "15pro" iPhone 15 Pro.
+- **A number has to be divided as its value's is.** "rtx 40 90" doesn't find RTX4090, nor "555 1234" 5551234, nor "11/2" 1 1/2. Likewise, "phase I/II" isn't respaced to Phase III.
+- **Numbers are compared as they're written.** "22" doesn't find .22, nor ".5" 0.5, nor "1000" 1,000, nor "1e5" 1e+5.
+
+### Where "or" and the not words fall short
+
+- **"Or" never joins two fields,** so "red or oak" leaves it over, and may then require both.
+- **A not word can't reach past another word,** so "not in red" excludes nothing, and is read as `color=Red` with two words left over. "without any leather" requires Leather.
+- **A not word only excludes one span or list.** "not leather, oak" and "not leather nor oak" can require Oak.
+- **Someone who means the value No can't put another value right after it,** and has to write "leather sofa no".
+- **Respacing never makes one of these words,** so "with out" excludes nothing, though "non stick" finds Nonstick.
+
+### Where one number is read as another
+
+In each of these cases, and in those of the next section, the wrong value can come first, often as an exact match.
+
+- **A minus is lost if anything but a currency symbol parts it from its digits.** "-CA$10.00" finds CA$10.00, and "-€ 2" finds 2. A figure dash or an em dash isn't a minus at all.
+- **A minus or a point is lost if no space parts it from the word before,** unless it's right after one of the characters listed under [Numbers](#numbers). "size-2", "x≥-2" and `size:"-2"` find 2, "price:$.99" finds $99, and "-.25/+.50" has 50.
+- **An exponent's sign is lost in any form but those under [Numbers](#numbers).** "1 e-5" finds 1e5, "2x1e-5" 2x1e5, "m-2" m² and "x₋₂" x₂. A space next to a letter may come or go, so "1e 5" finds 1e5 too.
+- **A number is divided at anything but a point, a comma or a slash,** and each piece can be read alone or in a list. So "٢٫٥" (2.5, with the Arabic decimal point) is read as 2 and 5, and can't be told from ٢٬٥. The same goes for "1'500", "2·5", "10 000" and "三十". "1 1/2" can find 1/2, and "555 1234" 555-9999, with the other piece left over.
+- **A number in letters is an ordinary word, unless it's made only of I, V and X.** So other Roman numerals and numbers that are spelled out can be corrected and respaced. "xliii" finds XLII, "eight" Eighty and "phaseI/IIa" Phase IIIa.
+
+### Where another value is read wrongly
+
+- **A symbol that isn't listed under [Accents and signs](#accents-and-signs) is ignored.** ">5" finds <5, "40℃" 40℉, "10㎏" 10㎎ and "B♯" B♭. No query can name $$.
+- **One plus between two words is ignored,** and so is a second #, as in "F##m". So "s21+5g" is read as S21 and 5G, and not as S21+, and it finds S21 5G.
+- **Case is ignored,** so 10 mW and 10 MW are one value.
+- **A correction or a respacing can change the meaning.** "unsalted" finds Salted, "A+++" A++, "not ebook" Notebook and "A-, B-" AB-.
+- **A sign can't always be told from punctuation.** The closing quote in `"size 10"` is taken for an inch mark, and the dash in `chair- oak` for a minus, so 10 and chair can be loose there.
+- **A sign doesn't always pick the right value.** `6x9'` can first give a common 6x9 and not a rare 6'x9', and `"size 10"` in quotes first gives `Size 10"`.
+
+### Searches that are cut short
+
 A long query can have too many readings to try, and so can a long list whose spans each have several meanings. The search then keeps the most promising, as many as `effort` allows, and sets `is_exhaustive` to false. All that's proved below still holds, but the best reading may be missing, even if it's the obvious one. More words make that happen sooner, since they share the effort. A word that's part of very many values is still just one span. With 100,000 Smiths, of whom one is in Boston, "find me a smith in boston" gives all the Smiths and Boston, with one match.
+
+### Time and memory
 
 bench/main.stet learns a million products with different titles in about 5 s, and peaks at 1,190 MB. Three words that are in no title then take 3 ms, and about 20 ms if some are. A query of up to six words takes up to 0.15 s if one of them is in tens of thousands of titles, and its conditions can have that many values. So leave out titles and descriptions unless people should filter by them. 600 words take about 2 s.
 
@@ -101,25 +179,6 @@ bench/main.stet learns a million products with different titles in about 5 s, an
 - If a value and a query both repeat the same words hundreds of times, the time grows with the cube of their length, and 2,000 words take about 10 s. So it does if they only repeat the same letters, but then 2,000 words of one letter take 0.1 s.
 
 So a server should limit both a query's size and `max_readings`, and can call `interpret` inside `tasks.isolated` for a hard limit.
-
-## Where one number or value is still read as another
-
-In each of these cases the wrong value can come first, often as an exact match.
-
-Numbers:
-- **A minus is lost if anything but a currency symbol parts it from its digits.** "-CA$10.00" finds CA$10.00, and "-€ 2" finds 2. A figure dash or an em dash isn't a minus at all.
-- **A minus or a point is lost if no space parts it from the word before,** unless it's right after one of the characters listed above. "size-2", "x≥-2" and `size:"-2"` find 2, "price:$.99" finds $99, and "-.25/+.50" has 50.
-- **An exponent's sign is lost in any form but those above.** "1 e-5" finds 1e5, "2x1e-5" 2x1e5, "m-2" m² and "x₋₂" x₂. A space next to a letter may come or go, so "1e 5" finds 1e5 too.
-- **A number is divided at anything but a point, a comma or a slash,** and each piece can be read alone or in a list. So "٢٫٥" (2.5, with the Arabic decimal point) is read as 2 and 5, and can't be told from ٢٬٥. The same goes for "1'500", "2·5", "10 000" and "三十". "1 1/2" can find 1/2, and "555 1234" 555-9999, with the other piece left over.
-- **A number in letters is an ordinary word, unless it's a Roman numeral as above.** "xliii" finds XLII, "eight" Eighty and "phaseI/IIa" Phase IIIa.
-
-Other values:
-- **A symbol that isn't one of the signs above is ignored.** ">5" finds <5, "40℃" 40℉, "10㎏" 10㎎ and "B♯" B♭. No query can name $$.
-- **One plus between two words is ignored,** so "s21+5g" finds S21 5G. So is a second #, as in "F##m".
-- **Case is ignored,** so 10 mW and 10 MW are one value.
-- **A correction or a respacing can change the meaning.** "unsalted" finds Salted, "A+++" A++, "not ebook" Notebook and "A-, B-" AB-.
-- **A sign doesn't always pick the right value.** `6x9'` can first give a common 6x9 and not a rare 6'x9', and `"size 10"` in quotes first gives `Size 10"`.
-- **A not word only excludes one span or list.** "without any leather" requires Leather, and "not leather, oak" and "not leather nor oak" can require Oak.
 
 ## What's proved
 
@@ -159,3 +218,30 @@ Two more are proved on one assumption, that a filter's rarity never falls when a
 - The order of readings that tie, and that a filter lists each condition once, in the query's order, with its values in the order in which they were added, and spelled as in the first record to hold them.
 
 tests/model.tests compares whole answers with a model that tries every division of a query. Its catalogs have up to about 60 records, with values of several words, and its longer queries have eight words or more, some of them misspelled. Shorter ones have accents and signs, are full of lists and not words, or have their spaces in other places, some among Roman numerals. Indexes and arithmetic that the compiler can't prove safe are checked at run time.
+
+## Working on the package
+
+Run `stet test --scripts` for the tests, and `stet prove` for the claims. NOTES.md has the rules that must always hold, and the finer ones that this page leaves out.
+
+readings.stet has the calls and their claims. A query goes through these files in src/, in order:
+
+| Step | Files |
+|-|-|
+| Dividing text into words | glyphs, tokens, words |
+| Finding what each run of words could stand for | vocabulary, phrases, respacing, joined_values, meanings |
+| Making lists and exclusions | operators, clauses |
+| Searching for the best readings | search, drafts, selection, costs, effort |
+| Describing them to the caller | reading |
+
+The records are kept by schema and index. spelling.stet and ranking.stet state the rules for the claims, and the lemmas are in proofs/ and src/proofs/. Those two files, tests/model.tests and tests/plain_spelling.tests repeat the code's rules on purpose, so keep them apart from the code that they check.
+
+A module's own tests are beside it. Tests of whole queries are filed by their rule, and share tests/helpers.tests:
+
+| Rule | File |
+|-|-|
+| The calls, plain words, misspellings and ranking | readings.tests |
+| Partial spans, lists and not words | tests/conditions.tests |
+| Spaces in other places | tests/respacing.tests |
+| Accents, signs, apostrophes, pluses and #s | tests/accents_and_signs.tests |
+| Numbers and Roman numerals | tests/numbers.tests |
+| Time and memory | tests/effort.tests, and the scripts in test/ |

@@ -6,7 +6,7 @@ import ./clauses { Clause }
 import ./drafts { Draft }
 import ./index { Term }
 import ./meanings { Meaning }
-import ./ranking { are_in_order, is_filter_of, terms_of }
+import ./ranking { are_in_order, terms_of }
 import ./schema { Condition, Schema }
 import ./spelling { is_not_word, respaces, spells }
 import ./tokens { Token }

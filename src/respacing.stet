@@ -6,8 +6,8 @@ import ./index { ValueId }
 import ./phrases { KnownWord, Phrases, are_kept_as }
 import ./roman_numerals { is_roman }
 import ./spelling {
-  all_letters, all_marks, borders_numeral, divides_numbers_alike, is_in_numbers, is_loose,
-  keeps_numerals_apart, letters, respaces, run_together, word_starts,
+  all_marks, borders_numeral, divides_numbers_alike, is_in_numbers, keeps_numerals_apart, letters,
+  respaces, run_together, word_starts,
 }
 import ./words { Word, marks_fit }
 

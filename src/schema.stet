@@ -3,7 +3,7 @@
 import unicode
 
 import ./ascending_lists { is_ascending }
-import ./index { FieldId, Term, ValueId, holds_any, meets_all }
+import ./index { FieldId, Term, ValueId, meets_all }
 
 // Whether a record may hold just one value of a field, or any number.
 pub type Cardinality = single | multiple

@@ -18,7 +18,7 @@ import ./effort { Budget, effort_for }
 import ./index { Index, Term }
 import ./ranking {
   are_in_order, cost_of, fit_cost_of, heeds_not_words, is_blocked, is_no_worse, is_possible,
-  rarity_never_falls, rarity_of, terms_of, with_term,
+  rarity_never_falls, terms_of,
 }
 import ./schema { Schema }
 

@@ -27,6 +27,13 @@ pub data Word {
 // How a character writes part of a number. A whole one, such as ½ or ⑫, is a number by itself.
 type DigitForm = ordinary | raised | lowered | whole | other
 
+// Any accent or sign may be left out, except the minus that makes BBB- another rating than BBB.
+pub fn marks_fit(typed: [Mark], meant: [Mark]) -> Bool {
+  claim result == not is_loose(typed, meant)
+
+  typed.all(mark => meant.has(mark)) and typed.has(:minus) == meant.has(:minus)
+}
+
 // Returns a word for each of a text's tokens.
 pub fn words_of(text: Str) -> List<Word> {
   claim if tokenize(text) returns found_tokens { result.size == found_tokens.size }
@@ -43,13 +50,6 @@ pub fn words_of(text: Str) -> List<Word> {
       word_of(gap, token, rest)
     }
   })
-}
-
-// Any accent or sign may be left out, except the minus that makes BBB- another rating than BBB.
-pub fn marks_fit(typed: [Mark], meant: [Mark]) -> Bool {
-  claim result == not is_loose(typed, meant)
-
-  typed.all(mark => meant.has(mark)) and typed.has(:minus) == meant.has(:minus)
 }
 
 // A currency sign keeps the minus in -$10 out of the token, though it's part of the number.

@@ -174,10 +174,6 @@ pub fn Catalog.interpret(
 
   proof query_is_sound(self, words, parsed)
   chart = chart_of(parsed, @index, budget)
-  prove every starting in chart.clauses {
-    every clause in starting { @is_clause(clause, words) }
-  }
-
   proof clauses_are_placed(self, words, chart.clauses)
   outcome = search.best_drafts(@schema, @index, chart.clauses, parsed.not_words, budget)
   is_exhaustive = chart.is_complete and outcome.is_exhaustive

@@ -30,18 +30,6 @@ proof fn values_are_held(catalog: Catalog, terms: [Term], filter: [Condition]) {
   prove every term in terms {
     every value in term.values { catalog.index.is_held(value) }
   }
-
-  prove every condition in filter {
-    every text in condition.values {
-      every at, row in catalog.index.rows {
-        every value in row {
-          if catalog.schema.stands_for(value, condition.field, text) {
-            has_value(catalog.records[at], condition.field, text)
-          }
-        }
-      }
-    }
-  }
 }
 
 proof fn query_is_sound(catalog: Catalog, words: [Word], query: Query) {

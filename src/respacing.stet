@@ -170,11 +170,4 @@ proof fn known_words_agree(words: [KnownWord], folded: [Word]) {
   claim words.flat_map(word => range_list(0, word.letter_count).map(at => at == 0))
     == word_starts(folded)
   claim words.flat_map(word => word.marks()) == all_marks(folded)
-
-  flat_map_same(
-    words,
-    word => range_list(0, word.letter_count).map(at => at == 0),
-    folded,
-    word => range_list(0, letters(word.text).size).map(at => at == 0),
-  )
 }

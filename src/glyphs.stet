@@ -46,10 +46,10 @@ pub fn glyphs_of(text: Str) -> List<Glyph> {
 }
 
 // Returns the glyphs that a text would have if some of its characters were invisible too.
-pub fn ignoring(glyphs: [Glyph], is_ignored: fn(Char) -> Bool) -> List<Glyph> {
-  var kept = glyphs.filter(glyph => not is_ignored(glyph.char))
-  assign_roles(edit kept)
-  kept
+pub fn ignoring(take glyphs: List<Glyph>, is_ignored: fn(Char) -> Bool) -> List<Glyph> {
+  glyphs.retain(glyph => not is_ignored(glyph.char))
+  assign_roles(edit glyphs)
+  glyphs
 }
 
 // The end of a text divides words as any other punctuation does.
